@@ -1,0 +1,68 @@
+// Who is calling, and which rows they may reach. A statement takes each table from one of these
+// functions, so a handler can't forget whose the rows are.
+
+import error
+import json { Json }
+import keys
+import sql { Row }
+import server/auth
+import server/http { Staff }
+import server/tables
+import server/verbs
+
+// ## Callers
+
+// The library knows a role by its number, and counts those from technician on as staff.
+pub type Role = customer | technician | counter | manager
+pub Role is Json
+pub Role is Row
+
+// The first migration adds this account, which is a manager's.
+const admin_id: Str = "1"
+
+data TokenOwner is Row { id: Int, role: Role }
+
+// The admin's token is a setting. Every other is stored, as its hash.
+pub fn sign_in(request: http.SignInRequest, admin_token: keys.Key) -> auth.SignIn<Text> {
+  proof = auth.verify_key("ADMIN_TOKEN", request.bearer(), admin_token) catch e {
+    return auth.key_unavailable(e)
+  }
+
+  if proof is not none {
+    return auth.by_proof_lookup(proof, _ => :found(copy admin_id, Int(Role.manager)))
+  }
+
+  auth.by_hash(request.bearer(), hash => {
+    owner = Accounts.whole().find_by_token<TokenOwner>("token_hash", hash) else return :unknown
+    :found("{owner.id}", Int(owner.role))
+  })
+}
+
+// Someone who works at the counter, or a manager.
+pub check Counter { staff: Staff<Text>, is_manager: Bool }
+
+pub Counter is verbs.Caller<Text> {
+  checks = ["not customer", "not technician"]
+
+  fn admit(take by: Staff<Text>, _given: (), edit _tx: verbs.NoDatabase) -> Counter {
+    is_manager = by.role == Int(Role.manager)
+    if not is_manager and by.role != Int(Role.counter) { fail error.forbidden() }
+    Counter { staff: by, is_manager }
+  }
+}
+
+// ## Accounts
+
+pub type Accounts {}
+
+Accounts is tables.OfMember {
+  name = "account"
+  member_column = "id"
+}
+
+// A manager looks after every account, and the counter only after customers'.
+pub fn managed_accounts(counter: Counter) -> sql.Writable<Accounts, sql.Everyone> {
+  Accounts.whole()
+    .for_staff(counter.staff)
+    .restrict_to("{counter.is_manager} or role = {Role.customer}")
+}
