@@ -46,3 +46,20 @@ test "the counter adds customers, and only a manager adds staff" {
     }
   })
 }
+
+test "the counter finds a customer and replaces their token, but can't do that to staff" {
+  with_server(() => {
+    (cleo, tom) = (add_person("cleo", :counter), add_person("tom", :technician))
+    (ann, _) = (add_person("Ann Thomas", :customer), add_person("bo", :customer))
+    expect cleo.client.get("/accounts").int_at("items.size") == 2
+    found = cleo.client.get("/accounts?name=THO")
+    expect found.int_at("items.size") == 1 and found.int_at("items.0.id") == ann.id
+
+    expect ann.client.get("/accounts").status() == 403
+    expect cleo.client.post("/accounts/{ann.id}/token", "").status() == 201
+    expect ann.client.get("/accounts").status() == 401
+
+    expect cleo.client.post("/accounts/{tom.id}/token", "").status() == 404
+    expect admin().post("/accounts/{tom.id}/token", "").status() == 201
+  })
+}
