@@ -6,7 +6,8 @@ import json { Json }
 import keys
 import sql { Row }
 import server/auth
-import server/http { Staff }
+import server/http { SignedIn, Staff }
+import server/row_ids
 import server/tables
 import server/verbs
 
@@ -38,8 +39,25 @@ pub fn sign_in(request: http.SignInRequest, admin_token: keys.Key) -> auth.SignI
   })
 }
 
+// Anyone with an account.
+pub check User { pub id: Int, is_staff: Bool }
+
+fn account_id(id: Str) -> Int {
+  id.to_int() else panic("sign_in names an account by its number")
+}
+
+fn User.of_staff(staff: Staff<Text>) -> User { User { id: account_id(staff.id), is_staff: true } }
+
+pub User is verbs.Caller<Text> {
+  checks = []
+
+  fn admit(take by: SignedIn<Text>, _given: (), edit _tx: verbs.NoDatabase) -> User {
+    User { id: account_id(by.id), is_staff: by.role != Int(Role.customer) }
+  }
+}
+
 // Someone who works at the counter, or a manager.
-pub check Counter { staff: Staff<Text>, is_manager: Bool }
+pub check Counter { staff: Staff<Text>, pub user: User, is_manager: Bool }
 
 pub Counter is verbs.Caller<Text> {
   checks = ["not customer", "not technician"]
@@ -47,7 +65,7 @@ pub Counter is verbs.Caller<Text> {
   fn admit(take by: Staff<Text>, _given: (), edit _tx: verbs.NoDatabase) -> Counter {
     is_manager = by.role == Int(Role.manager)
     if not is_manager and by.role != Int(Role.counter) { fail error.forbidden() }
-    Counter { staff: by, is_manager }
+    Counter { user: User.of_staff(by), staff: by, is_manager }
   }
 }
 
@@ -65,4 +83,23 @@ pub fn managed_accounts(counter: Counter) -> sql.Writable<Accounts, sql.Everyone
   Accounts.whole()
     .for_staff(counter.staff)
     .restrict_to("{counter.is_manager} or role = {Role.customer}")
+}
+
+// ## Jobs
+
+pub type Jobs {}
+
+Jobs is tables.Shared {
+  name = "job"
+  fixed = ["customer_id"]
+}
+
+pub Jobs is row_ids.Table {
+  Key = Int
+  fn column() -> row_ids.Column { Jobs.whole().ids_in("id") }
+}
+
+// Staff reach every job, and a customer only their own.
+pub fn jobs(user: User) -> sql.Writable<Jobs, sql.Everyone> {
+  if user.is_staff { Jobs.rows() } else { Jobs.rows().restrict_to("customer_id = {user.id}") }
 }

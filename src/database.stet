@@ -21,5 +21,17 @@ pub Migrations is db.Schema {
         insert into account (name, role) values ('admin', 'manager')
         """,
     ),
+    db.step(
+      "create_job",
+      """
+        create table job (
+          id bigserial primary key,
+          customer_id bigint not null references account,
+          device text not null,
+          complaint text not null,
+          opened_at timestamptz not null default now());
+        create index job_by_customer on job (customer_id, id)
+        """,
+    ),
   ]
 }

@@ -63,3 +63,37 @@ test "the counter finds a customer and replaces their token, but can't do that t
     expect admin().post("/accounts/{tom.id}/token", "").status() == 201
   })
 }
+
+// ## Jobs
+
+// Ann's job, and the people who work on it.
+data Shop { ann: Person, technician: TestClient, counter: TestClient, path: Text }
+
+fn post_job(client: TestClient, customer_id: Int, device: Str = "ThinkPad T480") -> Reply {
+  body = json.object().put("customer_id", customer_id).put("device", device)
+  client.post("/jobs", body.put("complaint", "It's hot, and dies in an hour").finish())
+}
+
+fn open_shop(name: Str = "ann") -> Shop {
+  (ann, counter) = (add_person(name, :customer), add_person("cleo", :counter).client)
+  Shop {
+    path: "/jobs/{post_job(counter, ann.id, "{name}'s laptop").int_at("id")}",
+    technician: add_person("tom", :technician).client,
+    ann,
+    counter,
+  }
+}
+
+test "the counter opens a job for a customer, and no other customer sees it" {
+  with_server(() => {
+    (shop, bo) = (open_shop(), add_person("bo", :customer))
+    expect shop.ann.client.get(shop.path).text_at("device") == "ann's laptop"
+    expect shop.technician.get(shop.path).status() == 200
+    expect bo.client.get(shop.path).status() == 404
+
+    expect post_job(bo.client, bo.id).status() == 403
+    expect post_job(shop.technician, bo.id).status() == 403
+    expect post_job(shop.counter, 999).text_at("code") == "no_such_customer"
+    expect post_job(admin(), 1).text_at("code") == "no_such_customer"  // That's the admin's id.
+  })
+}
