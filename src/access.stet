@@ -56,6 +56,18 @@ pub User is verbs.Caller<Text> {
   }
 }
 
+// A technician, or a manager.
+pub check Technician { pub user: User }
+
+pub Technician is verbs.Caller<Text> {
+  checks = ["not customer", "not counter"]
+
+  fn admit(take by: Staff<Text>, _given: (), edit _tx: verbs.NoDatabase) -> Technician {
+    if by.role != Int(Role.technician) and by.role != Int(Role.manager) { fail error.forbidden() }
+    Technician { user: User.of_staff(by) }
+  }
+}
+
 // Someone who works at the counter, or a manager.
 pub check Counter { staff: Staff<Text>, pub user: User, is_manager: Bool }
 
@@ -102,4 +114,30 @@ pub Jobs is row_ids.Table {
 // Staff reach every job, and a customer only their own.
 pub fn jobs(user: User) -> sql.Writable<Jobs, sql.Everyone> {
   if user.is_staff { Jobs.rows() } else { Jobs.rows().restrict_to("customer_id = {user.id}") }
+}
+
+// A job's other rows are reached by whoever reaches the job.
+
+pub type Steps {}
+
+Steps is tables.OfParent {
+  Parent = Jobs
+  name = "step"
+  parent_column = "job_id"
+}
+
+pub fn steps(user: User, job_id: Int) -> sql.Writable<Steps> {
+  Steps.under(jobs(user).as_parents()).writable().under_parent(job_id)
+}
+
+pub type Repairs {}
+
+Repairs is tables.OfParent {
+  Parent = Jobs
+  name = "repair"
+  parent_column = "job_id"
+}
+
+pub fn repairs(user: User, job_id: Int) -> sql.Writable<Repairs> {
+  Repairs.under(jobs(user).as_parents()).writable().under_parent(job_id)
 }

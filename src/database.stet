@@ -33,5 +33,27 @@ pub Migrations is db.Schema {
         create index job_by_customer on job (customer_id, id)
         """,
     ),
+    db.step(
+      "create_estimate",
+      """
+        create table step (
+          job_id bigint not null references job,
+          number bigint not null,
+          name text not null,
+          kind text not null,
+          cents bigint not null,
+          primary key (job_id, number));
+        create table repair (
+          job_id bigint not null references job,
+          number bigint not null,
+          title text not null,
+          finding text,
+          steps bigint[] not null,
+          depends_on bigint[] not null,
+          part text,
+          part_cents bigint not null,
+          primary key (job_id, number))
+        """,
+    ),
   ]
 }

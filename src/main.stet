@@ -12,10 +12,12 @@ import ./access { Role }
 import ./accounts
 import ./database
 import ./counter
+import ./bench
 
 fn add_routes(edit router: http.Router<Text>) {
   accounts.add_routes(edit router)
   counter.add_routes(edit router)
+  bench.add_routes(edit router)
   router.health("/healthz", () => true)
 }
 

@@ -97,3 +97,70 @@ test "the counter opens a job for a customer, and no other customer sees it" {
     expect post_job(admin(), 1).text_at("code") == "no_such_customer"  // That's the admin's id.
   })
 }
+
+// ## Estimates
+
+// A battery, a keyboard and a fan, which all need the case opened and a final test.
+const example_steps: List<Text> = [
+  `{"name": "Open the case", "kind": "access", "cents": 4000}`,
+  `{"name": "Swap the battery", "kind": "once", "cents": 1500}`,
+  `{"name": "Swap the keyboard", "kind": "once", "cents": 3000}`,
+  `{"name": "Swap the fan", "kind": "once", "cents": 2000}`,
+  `{"name": "Final test", "kind": "finishing", "cents": 1000}`,
+]
+
+const example_repairs: List<Text> = [
+  `{"title": "Battery", "steps": [1, 2, 5], "part": {"name": "57 Wh battery", "cents": 8000}}`,
+  `{"title": "Keyboard", "steps": [1, 3, 5], "part": {"name": "US keyboard", "cents": 6000}}`,
+  `{"title": "Fan", "steps": [1, 4, 5], "part": {"name": "Fan", "cents": 2500}}`,
+]
+
+fn Shop.bench(self, path: Str, body: Str = "") -> Reply { @technician.post(@path + path, body) }
+
+fn Shop.job(self) -> Reply { @ann.client.get(@path) }
+
+fn estimated_shop(name: Str = "ann") -> Shop {
+  shop = open_shop(name)
+  for step in example_steps { expect shop.bench("/steps", step).status() == 201 }
+  for repair in example_repairs { expect shop.bench("/repairs", repair).status() == 201 }
+  shop
+}
+
+test "an estimate counts the steps that its repairs share once" {
+  with_server(() => {
+    job = estimated_shop().job()
+    expect job.int_at("repairs.size") == 3 and job.text_at("repairs.2.part.name") == "Fan"
+    expect job.int_at("estimate_cents") == 4000 + 1000 + 9500 + 9000 + 4500
+  })
+}
+
+test "only technicians write an estimate, and it has to make sense" {
+  with_server(() => {
+    shop = estimated_shop()
+    for client in [shop.ann.client, shop.counter] {
+      expect client.post("{shop.path}/steps", example_steps[0]).status() == 403
+      expect client.post("{shop.path}/repairs", example_repairs[0]).status() == 403
+    }
+
+    twin = `{"name": " OPEN the case", "kind": "once", "cents": 1}`
+    expect shop.bench("/steps", twin).text_at("code") == "step_exists"
+    expect shop.bench("/steps", `{"name": "Pay us", "kind": "once", "cents": -1}`).status() == 400
+    expect shop.bench("/steps", `{"name": " ", "kind": "once", "cents": 1}`).status() == 400
+    expect shop.bench("/repairs", `{"title": "Hinge", "steps": []}`).status() == 400
+    expect shop.bench("/repairs", `{"title": "Hinge", "steps": [6]}`).text_at("code")
+      == "no_such_step"
+
+    on_itself = `{"title": "Hinge", "steps": [1], "depends_on": [4]}`
+    expect shop.bench("/repairs", on_itself).text_at("code") == "no_such_repair"
+  })
+}
+
+test "a repair depends on whatever its prerequisites depend on" {
+  with_server(() => {
+    shop = estimated_shop()
+    _ = shop.bench("/repairs", `{"title": "Heat pipe", "steps": [1], "depends_on": [3]}`)
+    job = shop.bench("/repairs", `{"title": "Paste", "steps": [1, 1], "depends_on": [4]}`)
+    expect job.json_at("repairs.4.depends_on") == "[3,4]"
+      and job.json_at("repairs.4.steps") == "[1]"
+  })
+}

@@ -1,0 +1,35 @@
+// The lines of an estimate: the repairs, and the steps of labor behind them. Each is numbered from
+// 1 within its job.
+import json { Json }
+import sql { Row }
+
+pub const max_steps = 200
+pub const max_repairs = 100
+
+// The price of one step or part, up to a million dollars.
+pub type Price = Int where 0 <= it <= 100_000_000
+
+// A step's kind says how long it stays in effect, and so whether it may ever have to be repeated.
+pub type StepKind =
+  | once       // It's done for good, like swapping the battery or backing up the disk.
+  | access     // It lasts until it's closed again, like opening the case.
+  | finishing  // It comes after the repairs that need it, like a final test.
+
+pub StepKind is Json
+pub StepKind is Row
+
+pub data Step { number: Int, name: Text, kind: StepKind, cents: Price }
+pub Step is Row { keyed_by = ["number"] }
+
+pub data Repair {
+  number: Int,
+  title: Text,
+  finding: Text?,  // Why it's needed, in words for the customer.
+  steps: List<Int>,
+  // The earlier repairs that it can't be done without, including those that they depend on.
+  depends_on: List<Int>,
+  part: Text?,
+  part_cents: Price,
+}
+
+pub Repair is Row { keyed_by = ["number"] }

@@ -1,0 +1,65 @@
+// Loads a job from its rows, and saves what a change did to it.
+import error
+import sql { Row }
+import server/db { Tx }
+import server/row
+import server/row_ids { Id }
+import ./access { Jobs, User }
+import ./job { Job }
+import ./lines { Repair, Step }
+
+// What the counter wrote down when the laptop came in.
+pub data Intake { id: Id<Jobs>, customer_id: Int, device: Text, complaint: Text, opened_at: Moment }
+pub Intake is Row
+
+pub data Stored { intake: Intake, job: Job }
+
+pub fn add(edit tx: Tx, user: User, customer_id: Int, device: Str, complaint: Str) -> Stored {
+  intake = row.required(tx.execute_one<Intake>("""
+    insert into {access.jobs(user)} (customer_id, device, complaint)
+    values ({customer_id}, {device}, {complaint}) returning *
+    """))
+  Stored { intake, job: Job() }
+}
+
+// The transaction has to be a snapshot, or the rows could come from different moments.
+pub fn read(edit tx: Tx, user: User, id: Int) -> Stored {
+  intake = error.found(tx.find<Intake>(access.jobs(user), id))
+  Stored { job: load(edit tx, user, id), intake }
+}
+
+// Every change to a job goes through here. It locks the job's row before it reads the others, so
+// that changes take turns.
+pub fn change(
+  edit tx: Tx,
+  user: User,
+  id: Int,
+  apply: pure fn(edit Job) fails error.Error,
+) -> Stored {
+  intake = error.found(tx.find_for_update<Intake>(access.jobs(user), id))
+  before = load(edit tx, user, id)
+  var after = copy before
+  apply(edit after)
+
+  save_rows(edit tx, access.steps(user, id), before.steps, after.steps)
+  save_rows(edit tx, access.repairs(user, id), before.repairs, after.repairs)
+  Stored { intake, job: after }
+}
+
+fn load(edit tx: Tx, user: User, id: Int) -> Job {
+  steps = tx.all<Step>("select * from {access.steps(user, id)} order by number")
+  repairs = tx.all<Repair>("select * from {access.repairs(user, id)} order by number")
+  Job.restore(steps, repairs)
+}
+
+// Steps and repairs are only edited or added at the end.
+inline fn save_rows<T: sql.Named, R: Row>(
+  edit tx: Tx,
+  rows: sql.Writable<T>,
+  before: [R],
+  after: [R],
+) {
+  for at, item in after {
+    if at < before.size { tx.save(rows, before[at], item) } else { tx.insert(rows, item) }
+  }
+}
