@@ -56,6 +56,18 @@ pub User is verbs.Caller<Text> {
   }
 }
 
+// No member of staff passes for one, so none can decide on a customer's behalf.
+pub check Customer { pub user: User }
+
+pub Customer is verbs.Caller<Text> {
+  checks = ["not technician", "not counter", "not manager"]
+
+  fn admit(take by: SignedIn<Text>, _given: (), edit _tx: verbs.NoDatabase) -> Customer {
+    if by.role != Int(Role.customer) { fail error.forbidden() }
+    Customer { user: User { id: account_id(by.id), is_staff: false } }
+  }
+}
+
 // A technician, or a manager.
 pub check Technician { pub user: User }
 

@@ -55,5 +55,17 @@ pub Migrations is db.Schema {
           primary key (job_id, number))
         """,
     ),
+    db.step(
+      "add_consent",
+      """
+        alter table job
+          add approved_cents bigint,
+          add ceiling_cents bigint,
+          add constraint approved_within_ceiling check (approved_cents <= ceiling_cents);
+        alter table repair
+          add status text not null default 'proposed',
+          add is_supplement boolean not null default false
+        """,
+    ),
   ]
 }

@@ -1,15 +1,30 @@
 // One laptop's job, and every change that can be made to it. Nothing here reads or writes.
 import error
 import json { Json }
+import sql { Row }
 import unicode
-import ./lines { Price, Repair, Step, StepKind, max_repairs, max_steps }
+import ./lines { Price, Repair, RepairNumbers, Step, StepKind, max_repairs, max_steps }
+import ./pricing
 
-pub type Job { pub readonly steps: List<Step> = [], pub readonly repairs: List<Repair> = [] }
+pub type Amount = Int where it >= 0
+
+pub data Money {
+  approved_cents: Amount? = none,  // The total that the customer accepted in their latest decision.
+  ceiling_cents: Amount? = none,
+}
+
+pub Money is Row
+
+pub type Job {
+  pub readonly steps: List<Step> = [],
+  pub readonly repairs: List<Repair> = [],
+  pub readonly money: Money = Money {},
+}
 
 pub fn Job.new() -> Job { Job {} }
 
-pub fn Job.restore(take steps: List<Step>, take repairs: List<Repair>) -> Job {
-  Job { steps, repairs }
+pub fn Job.restore(take steps: List<Step>, take repairs: List<Repair>, money: Money) -> Job {
+  Job { steps, repairs, money }
 }
 
 // ## Writing the estimate
@@ -19,7 +34,6 @@ type Name = Text
 
 type Finding = Text where it.char_count() <= 2_000
 type StepNumbers = List<Int> where 1 <= it.size <= 30
-type RepairNumbers = List<Int> where it.size <= max_repairs
 
 pub data NewStep { name: Name, kind: StepKind, cents: Price }
 pub NewStep is Json
@@ -71,6 +85,7 @@ pub fn Job.add_repair(edit self, new: NewRepair) {
     depends_on: @with_prerequisites(new.depends_on),
     part: new.part?.name,
     part_cents: new.part?.cents else 0,
+    is_supplement: @money.approved_cents is not none,
   })
 }
 
@@ -85,4 +100,78 @@ fn Job.with_prerequisites(self, numbers: [Int]) -> List<Int> {
   var all = Set.of(numbers)
   for number in numbers { all.extend(@repairs[number - 1].depends_on) }
   all.keys().sorted()
+}
+
+// ## The customer's decisions
+
+pub data Decision {
+  approve: RepairNumbers = [],
+  decline: RepairNumbers = [],
+  total_cents: Amount,            // The price of all that's then approved, as it was quoted.
+  ceiling_cents: Amount? = none,  // If it's left out, the last one stands.
+}
+
+pub Decision is Json
+
+// A job's lines as a decision would leave them.
+pub data Quote { steps: List<Step>, repairs: List<Repair> }
+
+pub fn Job.quote(self, approve: [Int], decline: [Int]) -> Quote {
+  @check_repairs_exist(approve)
+  @check_repairs_exist(decline)
+  if approve.first_where(number => decline.has(number)) is some(number) {
+    fail error.bad_request("repair {number} is both approved and declined", code: "contradiction")
+  }
+
+  quote = @apply_choice(approve, decline)
+  check_prerequisites(quote.repairs)
+  quote
+}
+
+fn Job.apply_choice(self, approve: [Int], decline: [Int]) -> Quote {
+  Quote { steps: @steps, repairs: @repairs.map(repair => chosen(repair, approve, decline)) }
+}
+
+fn chosen(repair: Repair, approve: [Int], decline: [Int]) -> Repair {
+  if approve.has(repair.number) { return Repair { ..repair, status: :approved } }
+  if decline.has(repair.number) { return Repair { ..repair, status: :declined } }
+  repair
+}
+
+fn check_prerequisites(repairs: [Repair]) {
+  for repair in repairs {
+    if repair.status.has_consent and repair.blocker(repairs) is some(number) {
+      fail error.conflict(
+        "repair {repair.number} can't stand approved without repair {number}",
+        code: "prerequisite_declined",
+      )
+    }
+  }
+}
+
+// The price if the customer approved everything that awaits their consent.
+pub fn Job.estimate(self) -> Int {
+  open = @repairs.filter(repair => repair.awaits_consent(@repairs)).map(repair => repair.number)
+  quote = @apply_choice(open, [])
+  pricing.total(quote.steps, quote.repairs)
+}
+
+// The customer names the total, so a price that moved after they saw it is never agreed to.
+pub fn Job.decide(edit self, decision: Decision) {
+  quote = @quote(decision.approve, decision.decline)
+  total = pricing.total(quote.steps, quote.repairs)
+  if total != decision.total_cents {
+    fail error.conflict("the total for that choice is {total} cents", code: "total_differs")
+  }
+
+  ceiling = decision.ceiling_cents else @money.ceiling_cents
+  if ceiling is some(most) and total > most {
+    fail error.conflict("{total} cents is over the ceiling of {most}", code: "over_ceiling")
+  }
+
+  self = Job {
+    steps: quote.steps,
+    repairs: quote.repairs,
+    money: Money { ..@money, approved_cents: decision.total_cents, ceiling_cents: ceiling },
+  }
 }

@@ -6,6 +6,8 @@ import sql { Row }
 pub const max_steps = 200
 pub const max_repairs = 100
 
+pub type RepairNumbers = List<Int> where it.size <= max_repairs
+
 // The price of one step or part, up to a million dollars.
 pub type Price = Int where 0 <= it <= 100_000_000
 
@@ -21,6 +23,15 @@ pub StepKind is Row
 pub data Step { number: Int, name: Text, kind: StepKind, cents: Price }
 pub Step is Row { keyed_by = ["number"] }
 
+pub table Status | has_consent: Bool | is_refused: Bool {
+  proposed       | false             | false
+  approved       | true              | false
+  declined       | false             | true
+}
+
+pub Status is Json
+pub Status is Row
+
 pub data Repair {
   number: Int,
   title: Text,
@@ -30,6 +41,18 @@ pub data Repair {
   depends_on: List<Int>,
   part: Text?,
   part_cents: Price,
+  is_supplement: Bool,  // It was listed after the customer first decided.
+  status: Status = :proposed,
 }
 
 pub Repair is Row { keyed_by = ["number"] }
+
+// Returns a repair that this one depends on, and that isn't going to be done.
+pub fn Repair.blocker(self, repairs: [Repair]) -> Int? {
+  @depends_on.first_where(number => repairs[number - 1].status.is_refused)
+}
+
+// A blocked repair can't be approved, so the shop isn't waiting for an answer about it.
+pub fn Repair.awaits_consent(self, repairs: [Repair]) -> Bool {
+  @status == :proposed and @blocker(repairs) is none
+}

@@ -11,6 +11,7 @@ import server/http
 import ./access { Role }
 import ./accounts
 import ./database
+import ./consent
 import ./counter
 import ./bench
 
@@ -18,6 +19,7 @@ fn add_routes(edit router: http.Router<Text>) {
   accounts.add_routes(edit router)
   counter.add_routes(edit router)
   bench.add_routes(edit router)
+  consent.add_routes(edit router)
   router.health("/healthz", () => true)
 }
 

@@ -164,3 +164,73 @@ test "a repair depends on whatever its prerequisites depend on" {
       and job.json_at("repairs.4.steps") == "[1]"
   })
 }
+
+// ## Decisions
+
+fn Shop.decide(self, body: Str) -> Reply { @ann.client.post("{@path}/decisions", body) }
+
+fn Shop.quote(self, query: Str) -> Reply { @ann.client.get("{@path}/quote?{query}") }
+
+test "shared labor is repriced as the customer approves and declines" {
+  with_server(() => {
+    shop = estimated_shop()
+    expect shop.quote("approve=1").int_at("total_cents") == 14_500
+    expect shop.quote("approve=1&approve=3").int_at("total_cents") == 19_000
+    expect shop.job().json_at("approved_cents") == "null"
+
+    job = shop.decide(`{"approve": [1, 3], "decline": [2], "total_cents": 19000}`)
+    expect job.int_at("approved_cents") == 19_000 and job.int_at("estimate_cents") == 19_000
+    expect job.json_at("bill.labor.0")
+      == `{"step":1,"name":"Open the case","repairs":[1,3],"cents":4000}`
+
+    // The fan now bears the shared steps alone.
+    expect shop.decide(`{"decline": [1], "total_cents": 9500}`).status() == 200
+    expect shop.job().int_at("bill.total_cents") == 9500
+  })
+}
+
+test "only the job's customer decides, and only at the right total" {
+  with_server(() => {
+    (shop, body) = (estimated_shop(), `{"approve": [1], "total_cents": 14500}`)
+    for staff in [shop.technician, shop.counter, admin()] {
+      expect staff.post("{shop.path}/decisions", body).status() == 403
+    }
+
+    expect add_person("bo", :customer).client.post("{shop.path}/decisions", body).status() == 404
+    expect shop.decide(`{"approve": [1], "total_cents": 9500}`).text_at("code") == "total_differs"
+    expect shop.quote("approve=4").text_at("code") == "no_such_repair"
+    expect shop.quote("approve=1&decline=1").text_at("code") == "contradiction"
+    expect shop.job().text_at("repairs.0.status") == "proposed"
+  })
+}
+
+test "the ceiling stands until the customer moves it" {
+  with_server(() => {
+    shop = estimated_shop()
+    expect shop.decide(`{"approve": [1], "total_cents": 14500, "ceiling_cents": 18999}`).status()
+      == 200
+    expect shop.decide(`{"approve": [3], "total_cents": 19000}`).text_at("code") == "over_ceiling"
+    expect shop.decide(`{"total_cents": 14500, "ceiling_cents": 14499}`).text_at("code")
+      == "over_ceiling"
+    expect shop.decide(`{"approve": [3], "total_cents": 19000, "ceiling_cents": 19000}`).status()
+      == 200
+  })
+}
+
+test "a supplement isn't approved while a repair that it depends on is declined" {
+  with_server(() => {
+    shop = estimated_shop()
+    _ = shop.decide(`{"decline": [3], "total_cents": 0}`)
+    job = shop.bench("/repairs", `{"title": "Heat pipe", "steps": [1], "depends_on": [3]}`)
+    expect job.json_at("repairs.3.is_supplement") == "true"
+      and job.int_at("repairs.3.blocked_by") == 3
+    expect job.json_at("repairs.2.is_supplement") == "false"
+
+    expect shop.decide(`{"approve": [4], "total_cents": 4000}`).text_at("code")
+      == "prerequisite_declined"
+    expect shop.decide(`{"approve": [3, 4], "total_cents": 9500}`).status() == 200
+    expect shop.decide(`{"decline": [3], "total_cents": 4000}`).text_at("code")
+      == "prerequisite_declined"
+    expect shop.decide(`{"decline": [3, 4], "total_cents": 0}`).status() == 200
+  })
+}

@@ -2,11 +2,17 @@
 // several repairs share is counted once.
 import ./lines { Repair, Step }
 
-pub fn times_charged(step: Step, repairs: [Repair]) -> Int {
-  if repairs.any(repair => repair.steps.has(step.number)) { 1 } else { 0 }
+// Whether an approved repair is waiting for this step.
+pub fn is_wanted(step: Step, repairs: [Repair]) -> Bool {
+  repairs.any(repair => repair.status == :approved and repair.steps.has(step.number))
 }
 
+pub fn times_charged(step: Step, repairs: [Repair]) -> Int {
+  if is_wanted(step, repairs) { 1 } else { 0 }
+}
+
+// The price of all the approved repairs.
 pub fn total(steps: [Step], repairs: [Repair]) -> Int {
   steps.sum(step => step.cents * times_charged(step, repairs))
-    + repairs.sum(repair => Int(repair.part_cents))
+    + repairs.sum(repair => if repair.status.has_consent { Int(repair.part_cents) } else { 0 })
 }

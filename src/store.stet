@@ -5,12 +5,14 @@ import server/db { Tx }
 import server/row
 import server/row_ids { Id }
 import ./access { Jobs, User }
-import ./job { Job }
+import ./job { Job, Money }
 import ./lines { Repair, Step }
 
 // What the counter wrote down when the laptop came in.
 pub data Intake { id: Id<Jobs>, customer_id: Int, device: Text, complaint: Text, opened_at: Moment }
 pub Intake is Row
+
+data JobRow is Row { intake: Intake, money: Money }
 
 pub data Stored { intake: Intake, job: Job }
 
@@ -24,8 +26,8 @@ pub fn add(edit tx: Tx, user: User, customer_id: Int, device: Str, complaint: St
 
 // The transaction has to be a snapshot, or the rows could come from different moments.
 pub fn read(edit tx: Tx, user: User, id: Int) -> Stored {
-  intake = error.found(tx.find<Intake>(access.jobs(user), id))
-  Stored { job: load(edit tx, user, id), intake }
+  found = error.found(tx.find<JobRow>(access.jobs(user), id))
+  Stored { job: load(edit tx, user, id, found.money), intake: found.intake }
 }
 
 // Every change to a job goes through here. It locks the job's row before it reads the others, so
@@ -36,20 +38,21 @@ pub fn change(
   id: Int,
   apply: pure fn(edit Job) fails error.Error,
 ) -> Stored {
-  intake = error.found(tx.find_for_update<Intake>(access.jobs(user), id))
-  before = load(edit tx, user, id)
+  found = error.found(tx.find_for_update<JobRow>(access.jobs(user), id))
+  before = load(edit tx, user, id, found.money)
   var after = copy before
   apply(edit after)
 
   save_rows(edit tx, access.steps(user, id), before.steps, after.steps)
   save_rows(edit tx, access.repairs(user, id), before.repairs, after.repairs)
-  Stored { intake, job: after }
+  tx.save(access.jobs(user), found, JobRow { ..found, money: after.money })
+  Stored { intake: found.intake, job: after }
 }
 
-fn load(edit tx: Tx, user: User, id: Int) -> Job {
+fn load(edit tx: Tx, user: User, id: Int, money: Money) -> Job {
   steps = tx.all<Step>("select * from {access.steps(user, id)} order by number")
   repairs = tx.all<Repair>("select * from {access.repairs(user, id)} order by number")
-  Job.restore(steps, repairs)
+  Job.restore(steps, repairs, money)
 }
 
 // Steps and repairs are only edited or added at the end.

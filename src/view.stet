@@ -2,7 +2,7 @@
 import json { Json }
 import server/row_ids { Id }
 import ./access { Jobs }
-import ./lines { Repair, Step, StepKind }
+import ./lines { Repair, Status, Step, StepKind }
 import ./pricing
 import ./store { Stored }
 
@@ -15,6 +15,9 @@ pub data JobView {
   repairs: List<RepairView>,
   steps: List<StepView>,
   estimate_cents: Int,
+  approved_cents: Int?,
+  ceiling_cents: Int?,
+  bill: Bill,
 }
 
 pub JobView is Json { writes_null = true }
@@ -23,6 +26,7 @@ pub JobView is Json { writes_null = true }
 pub JobView is row_ids.Searchable {
   skip repairs
   skip steps
+  skip bill
 }
 
 pub data RepairView {
@@ -32,6 +36,9 @@ pub data RepairView {
   steps: List<Int>,
   depends_on: List<Int>,
   part: PartView?,
+  is_supplement: Bool,
+  status: Status,
+  blocked_by: Int?,
 }
 
 pub data PartView { name: Text, cents: Int }
@@ -45,13 +52,16 @@ pub fn show(stored: Stored) -> JobView {
     device: intake.device,
     complaint: intake.complaint,
     opened_at: intake.opened_at,
-    repairs: job.repairs.map(repair => show_repair(repair)),
+    repairs: job.repairs.map(repair => show_repair(repair, job.repairs)),
     steps: job.steps.map(step => show_step(step)),
-    estimate_cents: pricing.total(job.steps, job.repairs),
+    estimate_cents: job.estimate(),
+    approved_cents: job.money.approved_cents,
+    ceiling_cents: job.money.ceiling_cents,
+    bill: bill(job.steps, job.repairs),
   }
 }
 
-fn show_repair(repair: Repair) -> RepairView {
+fn show_repair(repair: Repair, repairs: [Repair]) -> RepairView {
   RepairView {
     number: repair.number,
     title: repair.title,
@@ -59,9 +69,40 @@ fn show_repair(repair: Repair) -> RepairView {
     steps: repair.steps,
     depends_on: repair.depends_on,
     part: repair.part.map(name => PartView { name, cents: repair.part_cents }),
+    is_supplement: repair.is_supplement,
+    status: repair.status,
+    blocked_by: repair.blocker(repairs),
   }
 }
 
 fn show_step(step: Step) -> StepView {
   StepView { number: step.number, name: step.name, kind: step.kind, cents: step.cents }
+}
+
+// The price of the approved repairs, item by item.
+pub data Bill { labor: List<LaborCharge>, parts: List<PartCharge>, total_cents: Int }
+pub Bill is Json
+
+pub data LaborCharge { step: Int, name: Text, repairs: List<Int>, cents: Int }
+pub data PartCharge { repair: Int, name: Text, cents: Int }
+
+pub fn bill(steps: [Step], repairs: [Repair]) -> Bill {
+  approved = repairs.filter(repair => repair.status.has_consent)
+  Bill {
+    labor: steps.filter_map(step => labor_charge(step, approved)),
+    parts: approved.filter_map(repair => part_charge(repair)),
+    total_cents: pricing.total(steps, repairs),
+  }
+}
+
+fn labor_charge(step: Step, approved: [Repair]) -> LaborCharge? {
+  times = pricing.times_charged(step, approved)
+  if times == 0 { return none }
+
+  repairs = approved.filter(repair => repair.steps.has(step.number)).map(repair => repair.number)
+  LaborCharge { step: step.number, name: step.name, repairs, cents: step.cents * times }
+}
+
+fn part_charge(repair: Repair) -> PartCharge? {
+  PartCharge { repair: repair.number, name: try repair.part, cents: repair.part_cents }
 }
