@@ -153,3 +153,15 @@ Repairs is tables.OfParent {
 pub fn repairs(user: User, job_id: Int) -> sql.Writable<Repairs> {
   Repairs.under(jobs(user).as_parents()).writable().under_parent(job_id)
 }
+
+pub type Decisions {}
+
+Decisions is tables.OfParent {
+  Parent = Jobs
+  name = "decision"
+  parent_column = "job_id"
+}
+
+pub fn decisions(user: User, job_id: Int) -> sql.Writable<Decisions> {
+  Decisions.under(jobs(user).as_parents()).writable().under_parent(job_id)
+}

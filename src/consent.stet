@@ -1,6 +1,11 @@
 // The routes by which a customer prices and decides on their repairs.
-import server/db { Tx }
+import error
+import json { Json }
+import sql { Row }
+import server/db { Page, Tx }
 import server/http
+import server/owned
+import server/row
 import server/verbs { Verbs }
 import ./access { Customer, User }
 import ./job { Decision }
@@ -11,6 +16,7 @@ import ./view { Bill, JobView }
 pub fn add_routes(edit router: http.Router<Text>) {
   router.query("GET /jobs/:id/quote", quote)
   router.change("POST /jobs/:id/decisions", decide)
+  router.query("GET /jobs/:id/decisions", list_decisions)
 }
 
 data Choice is http.Query { approve: RepairNumbers = [], decline: RepairNumbers = [] }
@@ -21,6 +27,41 @@ fn quote(user: User, edit tx: Tx, id: Int, choice: Choice) -> Bill {
   view.bill(quoted.steps, quoted.repairs)
 }
 
+const max_decisions = 1_000
+
 fn decide(by: Customer, edit tx: Tx, id: Int, decision: Decision) -> JobView {
-  view.show(store.change(edit tx, by.user, id, job => job.decide(decision)))
+  stored = store.change(edit tx, by.user, id, job => job.decide(decision))
+
+  decisions = access.decisions(by.user, id)
+  if row.required(tx.one<Int>("select count(*) from {decisions}")) >= max_decisions {
+    fail error.conflict("a job has at most {max_decisions} decisions", code: "job_full")
+  }
+
+  tx.execute("""
+    insert into {decisions} (approve, decline, total_cents, ceiling_cents)
+    values (
+      {decision.approve}::bigint[], {decision.decline}::bigint[],
+      {decision.total_cents}, {stored.job.money.ceiling_cents})
+    """)
+  view.show(stored)
+}
+
+data PastDecision is Json, Row {
+  id: Int,
+  approve: List<Int>,
+  decline: List<Int>,
+  total_cents: Int,
+  ceiling_cents: Int?,
+  decided_at: Moment,
+}
+
+// The record of what the customer agreed to, oldest first.
+fn list_decisions(
+  user: User,
+  edit tx: Tx,
+  id: Int,
+  paging: owned.Wanted<100>,
+) -> Page<PastDecision> {
+  _ = store.find_intake(edit tx, user, id)
+  tx.page<PastDecision>(access.decisions(user, id), "id", paging.page())
 }

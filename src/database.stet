@@ -1,5 +1,6 @@
 // The tables.
 import server/db
+import server/db_rules
 import server/idempotency_sql
 
 pub type Migrations {}
@@ -65,6 +66,29 @@ pub Migrations is db.Schema {
         alter table repair
           add status text not null default 'proposed',
           add is_supplement boolean not null default false
+        """,
+    ),
+    db.step(
+      "create_decision",
+      """
+        create table decision (
+          id bigserial primary key,
+          job_id bigint not null references job,
+          approve bigint[] not null,
+          decline bigint[] not null,
+          total_cents bigint not null,
+          ceiling_cents bigint,
+          decided_at timestamptz not null default now());
+        create index decision_by_job on decision (job_id, id)
+        """,
+    ),
+    db_rules.on_update("decision_is_final", "decision", "false"),
+    db_rules.always(
+      "approved_total_is_on_record",
+      "job",
+      """
+        approved_cents is not distinct from
+          (select total_cents from decision where job_id = job.id order by decision.id desc limit 1)
         """,
     ),
   ]

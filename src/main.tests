@@ -234,3 +234,18 @@ test "a supplement isn't approved while a repair that it depends on is declined"
     expect shop.decide(`{"decline": [3, 4], "total_cents": 0}`).status() == 200
   })
 }
+
+test "each decision is kept on record, and a refused one isn't" {
+  with_server(() => {
+    shop = estimated_shop()
+    _ = shop.decide(`{"approve": [1], "total_cents": 14500, "ceiling_cents": 15000}`)
+    _ = shop.decide(`{"approve": [3], "total_cents": 19000}`)
+    _ = shop.decide(`{"decline": [2], "total_cents": 14500}`)
+
+    record = shop.counter.get("{shop.path}/decisions")
+    expect record.int_at("items.size") == 2 and record.json_at("items.0.approve") == "[1]"
+    expect record.json_at("items.1.decline") == "[2]"
+      and record.int_at("items.1.ceiling_cents") == 15_000
+    expect add_person("bo", :customer).client.get("{shop.path}/decisions").status() == 404
+  })
+}

@@ -24,6 +24,11 @@ pub fn add(edit tx: Tx, user: User, customer_id: Int, device: Str, complaint: St
   Stored { intake, job: Job() }
 }
 
+// Fails with 404 unless the user may see the job.
+pub fn find_intake(edit tx: Tx, user: User, id: Int) -> Intake {
+  error.found(tx.find<Intake>(access.jobs(user), id))
+}
+
 // The transaction has to be a snapshot, or the rows could come from different moments.
 pub fn read(edit tx: Tx, user: User, id: Int) -> Stored {
   found = error.found(tx.find<JobRow>(access.jobs(user), id))
