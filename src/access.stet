@@ -68,6 +68,17 @@ pub Customer is verbs.Caller<Text> {
   }
 }
 
+// Anyone who works for the shop.
+pub check Employee { pub user: User }
+
+pub Employee is verbs.Caller<Text> {
+  checks = ["not customer"]
+
+  fn admit(take by: Staff<Text>, _given: (), edit _tx: verbs.NoDatabase) -> Employee {
+    Employee { user: User.of_staff(by) }
+  }
+}
+
 // A technician, or a manager.
 pub check Technician { pub user: User }
 

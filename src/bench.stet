@@ -2,7 +2,7 @@
 import server/db { Tx }
 import server/http { Created }
 import server/verbs { Verbs }
-import ./access { Technician }
+import ./access { Employee, Technician }
 import ./job { NewRepair, NewStep }
 import ./store
 import ./view { JobView }
@@ -10,6 +10,10 @@ import ./view { JobView }
 pub fn add_routes(edit router: http.Router<Text>) {
   router.change("POST /jobs/:id/steps", add_step)
   router.change("POST /jobs/:id/repairs", add_repair)
+  router.change("POST /jobs/:id/steps/:number/done", do_step)
+  router.change("POST /jobs/:id/steps/:number/closed", close_step)
+  router.change("POST /jobs/:id/repairs/:number/part-arrived", receive_part)
+  router.change("POST /jobs/:id/repairs/:number/finished", finish_repair)
 }
 
 fn add_step(by: Technician, edit tx: Tx, id: Int, new: NewStep) -> Created<JobView> {
@@ -18,4 +22,21 @@ fn add_step(by: Technician, edit tx: Tx, id: Int, new: NewStep) -> Created<JobVi
 
 fn add_repair(by: Technician, edit tx: Tx, id: Int, new: NewRepair) -> Created<JobView> {
   Created(view.show(store.change(edit tx, by.user, id, job => job.add_repair(new))))
+}
+
+fn do_step(by: Technician, edit tx: Tx, id: Int, number: Int) -> JobView {
+  view.show(store.change(edit tx, by.user, id, job => job.do_step(number)))
+}
+
+fn close_step(by: Technician, edit tx: Tx, id: Int, number: Int) -> JobView {
+  view.show(store.change(edit tx, by.user, id, job => job.close_step(number)))
+}
+
+// Deliveries often come to the counter.
+fn receive_part(by: Employee, edit tx: Tx, id: Int, number: Int) -> JobView {
+  view.show(store.change(edit tx, by.user, id, job => job.receive_part(number)))
+}
+
+fn finish_repair(by: Technician, edit tx: Tx, id: Int, number: Int) -> JobView {
+  view.show(store.change(edit tx, by.user, id, job => job.finish_repair(number)))
 }

@@ -91,5 +91,15 @@ pub Migrations is db.Schema {
           (select total_cents from decision where job_id = job.id order by decision.id desc limit 1)
         """,
     ),
+    db.step(
+      "add_work",
+      """
+        alter table step
+          add stage text not null default 'idle',
+          add billed_for bigint[] not null default '\{}',
+          add is_covered boolean not null default false;
+        alter table repair add is_part_missing boolean not null default false
+        """,
+    ),
   ]
 }

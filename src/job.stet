@@ -3,7 +3,7 @@ import error
 import json { Json }
 import sql { Row }
 import unicode
-import ./lines { Price, Repair, RepairNumbers, Step, StepKind, max_repairs, max_steps }
+import ./lines { Price, Repair, RepairNumbers, Status, Step, StepKind, max_repairs, max_steps }
 import ./pricing
 
 pub type Amount = Int where it >= 0
@@ -38,7 +38,7 @@ type StepNumbers = List<Int> where 1 <= it.size <= 30
 pub data NewStep { name: Name, kind: StepKind, cents: Price }
 pub NewStep is Json
 
-pub data NewPart { name: Name, cents: Price }
+pub data NewPart { name: Name, cents: Price, is_in_stock: Bool = false }
 
 pub data NewRepair {
   title: Name,
@@ -85,6 +85,7 @@ pub fn Job.add_repair(edit self, new: NewRepair) {
     depends_on: @with_prerequisites(new.depends_on),
     part: new.part?.name,
     part_cents: new.part?.cents else 0,
+    is_part_missing: new.part is some(part) and not part.is_in_stock,
     is_supplement: @money.approved_cents is not none,
   })
 }
@@ -123,8 +124,13 @@ pub fn Job.quote(self, approve: [Int], decline: [Int]) -> Quote {
     fail error.bad_request("repair {number} is both approved and declined", code: "contradiction")
   }
 
+  for repair in @repairs {
+    if approve.has(repair.number) or decline.has(repair.number) { check_is_open(repair) }
+  }
+
   quote = @apply_choice(approve, decline)
   check_prerequisites(quote.repairs)
+  @check_work_is_paid_for(quote.repairs)
   quote
 }
 
@@ -136,6 +142,22 @@ fn chosen(repair: Repair, approve: [Int], decline: [Int]) -> Repair {
   if approve.has(repair.number) { return Repair { ..repair, status: :approved } }
   if decline.has(repair.number) { return Repair { ..repair, status: :declined } }
   repair
+}
+
+fn check_is_open(repair: Repair) {
+  if repair.status == :finished {
+    fail error.conflict("repair {repair.number} is {repair.status}", code: "repair_closed")
+  }
+}
+
+// Work that was done on the strength of an approval has to keep an approved repair behind it.
+fn Job.check_work_is_paid_for(self, chosen_repairs: [Repair]) {
+  for step in @steps {
+    is_owed = step.stage != :idle and not step.is_covered and pricing.is_wanted(step, @repairs)
+    if is_owed and not pricing.is_wanted(step, chosen_repairs) {
+      fail error.conflict("step {step.number} has already been done", code: "work_started")
+    }
+  }
 }
 
 fn check_prerequisites(repairs: [Repair]) {
@@ -174,4 +196,102 @@ pub fn Job.decide(edit self, decision: Decision) {
     repairs: quote.repairs,
     money: Money { ..@money, approved_cents: decision.total_cents, ceiling_cents: ceiling },
   }
+}
+
+// ## The work
+
+// Returns where a step or a repair is in its list of `count`.
+fn position(number: Int, count: Int) -> Int {
+  if not (1 <= number <= count) { fail error.not_found() }
+  number - 1
+}
+
+pub fn Job.receive_part(edit self, number: Int) {
+  edit repair = @repairs[position(number, @repairs.size)]
+  if repair.part is none {
+    fail error.conflict("repair {number} has no part", code: "no_part")
+  }
+
+  repair.is_part_missing = false
+}
+
+pub fn Job.do_step(edit self, number: Int) {
+  at = position(number, @steps.size)
+  step = @steps[at]
+  if step.kind == :finishing {
+    if step.stage != :due {
+      fail error.conflict("no finished repair is waiting for step {number}", code: "not_due")
+    }
+
+    @steps[at].stage = :idle
+    return
+  }
+
+  if step.stage != :idle {
+    fail error.conflict("step {number} is already {step.stage}", code: "already_recorded")
+  }
+
+  if not @repairs.any(repair => repair.steps.has(number) and repair.may_start(@repairs)) {
+    fail error.conflict("no repair that may start needs step {number}", code: "not_approved")
+  }
+
+  @steps[at].stage = if step.kind == :access { :open } else { :done }
+}
+
+// This is always allowed, as when a laptop is shelved to wait for a part.
+pub fn Job.close_step(edit self, number: Int) {
+  edit step = @steps[position(number, @steps.size)]
+  if step.stage != :open {
+    fail error.conflict("step {number} isn't open", code: "not_open")
+  }
+
+  step.stage = :idle
+}
+
+pub fn Job.finish_repair(edit self, number: Int) {
+  at = position(number, @repairs.size)
+  @check_can_finish(@repairs[at])
+  self = Job {
+    steps: @steps.map(step => after_finishing(step, @repairs[at])),
+    repairs: with_status(@repairs, at, :finished),
+    money: @money,
+  }
+}
+
+fn with_status(repairs: [Repair], at: Int, status: Status) -> List<Repair> {
+  var changed = copy repairs
+  changed[at].status = status
+  changed
+}
+
+fn Job.check_can_finish(self, repair: Repair) {
+  check_is_open(repair)
+  if repair.status != :approved {
+    fail error.conflict("repair {repair.number} is {repair.status}", code: "not_approved")
+  }
+
+  if repair.depends_on.first_where(number => @repairs[number - 1].status != :finished)
+      is some(number) {
+    fail error.conflict("repair {number} has to be finished first", code: "prerequisite_unfinished")
+  }
+
+  if repair.is_part_missing {
+    fail error.conflict("the part for repair {repair.number} hasn't arrived", code: "part_missing")
+  }
+
+  for step in @steps {
+    if repair.steps.has(step.number) and step.kind != :finishing and step.stage == :idle {
+      fail error.conflict("step {step.number} has to be done first", code: "step_missing")
+    }
+  }
+}
+
+fn after_finishing(step: Step, repair: Repair) -> Step {
+  if not repair.steps.has(step.number) { return step }
+
+  var used = copy step
+  if step.kind == :finishing { used.stage = :due }
+  if not step.is_covered { used.billed_for.push(repair.number) }
+  used.is_covered = true
+  used
 }

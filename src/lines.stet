@@ -20,13 +20,34 @@ pub type StepKind =
 pub StepKind is Json
 pub StepKind is Row
 
-pub data Step { number: Int, name: Text, kind: StepKind, cents: Price }
+pub type Stage =
+  | idle  // It hasn't been done, or it's no longer in effect.
+  | done  // A `once` step has been done.
+  | open  // An `access` step has been done, and not yet closed.
+  | due   // A finished repair is waiting for this `finishing` step.
+
+pub Stage is Json
+pub Stage is Row
+
+pub data Step {
+  number: Int,
+  name: Text,
+  kind: StepKind,
+  cents: Price,
+  stage: Stage = :idle,
+  // It's billed once for each of these repairs, which was the first to be finished with it.
+  billed_for: List<Int> = [],
+  // The last of those charges also pays for the repairs that are now waiting for it.
+  is_covered: Bool = false,
+}
+
 pub Step is Row { keyed_by = ["number"] }
 
 pub table Status | has_consent: Bool | is_refused: Bool {
   proposed       | false             | false
   approved       | true              | false
   declined       | false             | true
+  finished       | true              | false
 }
 
 pub Status is Json
@@ -41,6 +62,7 @@ pub data Repair {
   depends_on: List<Int>,
   part: Text?,
   part_cents: Price,
+  is_part_missing: Bool,
   is_supplement: Bool,  // It was listed after the customer first decided.
   status: Status = :proposed,
 }
@@ -55,4 +77,8 @@ pub fn Repair.blocker(self, repairs: [Repair]) -> Int? {
 // A blocked repair can't be approved, so the shop isn't waiting for an answer about it.
 pub fn Repair.awaits_consent(self, repairs: [Repair]) -> Bool {
   @status == :proposed and @blocker(repairs) is none
+}
+
+pub fn Repair.may_start(self, repairs: [Repair]) -> Bool {
+  @status == :approved and @depends_on.all(number => repairs[number - 1].status.has_consent)
 }

@@ -8,10 +8,10 @@ pub fn is_wanted(step: Step, repairs: [Repair]) -> Bool {
 }
 
 pub fn times_charged(step: Step, repairs: [Repair]) -> Int {
-  if is_wanted(step, repairs) { 1 } else { 0 }
+  step.billed_for.size + if not step.is_covered and is_wanted(step, repairs) { 1 } else { 0 }
 }
 
-// The price of all the approved repairs.
+// The price of all the approved repairs, whether or not they're finished.
 pub fn total(steps: [Step], repairs: [Repair]) -> Int {
   steps.sum(step => step.cents * times_charged(step, repairs))
     + repairs.sum(repair => if repair.status.has_consent { Int(repair.part_cents) } else { 0 })

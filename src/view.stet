@@ -2,7 +2,7 @@
 import json { Json }
 import server/row_ids { Id }
 import ./access { Jobs }
-import ./lines { Repair, Status, Step, StepKind }
+import ./lines { Repair, Stage, Status, Step, StepKind }
 import ./pricing
 import ./store { Stored }
 
@@ -41,8 +41,8 @@ pub data RepairView {
   blocked_by: Int?,
 }
 
-pub data PartView { name: Text, cents: Int }
-pub data StepView { number: Int, name: Text, kind: StepKind, cents: Int }
+pub data PartView { name: Text, cents: Int, is_missing: Bool }
+pub data StepView { number: Int, name: Text, kind: StepKind, cents: Int, stage: Stage }
 
 pub fn show(stored: Stored) -> JobView {
   Stored { intake, job } = stored
@@ -68,7 +68,11 @@ fn show_repair(repair: Repair, repairs: [Repair]) -> RepairView {
     finding: repair.finding,
     steps: repair.steps,
     depends_on: repair.depends_on,
-    part: repair.part.map(name => PartView { name, cents: repair.part_cents }),
+    part: repair.part.map(name => PartView {
+      name,
+      cents: repair.part_cents,
+      is_missing: repair.is_part_missing,
+    }),
     is_supplement: repair.is_supplement,
     status: repair.status,
     blocked_by: repair.blocker(repairs),
@@ -76,7 +80,13 @@ fn show_repair(repair: Repair, repairs: [Repair]) -> RepairView {
 }
 
 fn show_step(step: Step) -> StepView {
-  StepView { number: step.number, name: step.name, kind: step.kind, cents: step.cents }
+  StepView {
+    number: step.number,
+    name: step.name,
+    kind: step.kind,
+    cents: step.cents,
+    stage: step.stage,
+  }
 }
 
 // The price of the approved repairs, item by item.
