@@ -135,7 +135,10 @@ pub fn Job.quote(self, approve: [Int], decline: [Int]) -> Quote {
 }
 
 fn Job.apply_choice(self, approve: [Int], decline: [Int]) -> Quote {
-  Quote { steps: @steps, repairs: @repairs.map(repair => chosen(repair, approve, decline)) }
+  Quote {
+    steps: @steps.map(step => pricing.before_approval(step, @repairs)),
+    repairs: @repairs.map(repair => chosen(repair, approve, decline)),
+  }
 }
 
 fn chosen(repair: Repair, approve: [Int], decline: [Int]) -> Repair {

@@ -181,7 +181,7 @@ test "shared labor is repriced as the customer approves and declines" {
     job = shop.decide(`{"approve": [1, 3], "decline": [2], "total_cents": 19000}`)
     expect job.int_at("approved_cents") == 19_000 and job.int_at("estimate_cents") == 19_000
     expect job.json_at("bill.labor.0")
-      == `{"step":1,"name":"Open the case","repairs":[1,3],"cents":4000}`
+      == `{"step":1,"name":"Open the case","repairs":[1,3],"times":1,"cents":4000}`
 
     // The fan now bears the shared steps alone.
     expect shop.decide(`{"decline": [1], "total_cents": 9500}`).status() == 200
@@ -305,5 +305,55 @@ test "an approval can be taken back until it would leave work unpaid" {
 
     shop.work("steps/2/done repairs/1/part-arrived repairs/1/finished")
     expect shop.decide(`{"decline": [1], "total_cents": 0}`).text_at("code") == "repair_closed"
+  })
+}
+
+// ## Late approvals
+
+// The battery is fitted, the case is still open and the final test is due.
+fn shop_with_battery_fitted(decision: Str = `{"approve": [1], "total_cents": 14500}`) -> Shop {
+  shop = estimated_shop()
+  expect shop.decide(decision).status() == 200
+  shop.work("steps/1/done steps/2/done repairs/1/part-arrived repairs/1/finished")
+  shop
+}
+
+test "a late approval repeats only the steps that are no longer in effect" {
+  with_server(() => {
+    shop = shop_with_battery_fitted()
+    expect shop.job().int_at("repairs.2.adds_cents") == 4500
+    shop.work("steps/1/closed")
+    expect shop.job().int_at("repairs.2.adds_cents") == 4500 + 4000
+    shop.work("steps/5/done")
+    expect shop.job().int_at("repairs.2.adds_cents") == 4500 + 4000 + 1000
+
+    // The price from before the case was closed is no longer on offer.
+    expect shop.decide(`{"approve": [3], "total_cents": 19000}`).text_at("code") == "total_differs"
+    job = shop.decide(`{"approve": [3], "total_cents": 24000}`)
+    expect job.int_at("bill.labor.0.times") == 2 and job.int_at("bill.labor.0.cents") == 8000
+
+    // A second late approval shares the repeat.
+    expect job.int_at("repairs.1.adds_cents") == 9000
+  })
+}
+
+test "a step isn't charged again if the shop has to repeat it anyway" {
+  with_server(() => {
+    shop = shop_with_battery_fitted(`{"approve": [1, 3], "total_cents": 19000}`)
+    shop.work("steps/1/closed steps/5/done")  // It's shelved until the fan arrives.
+    expect shop.decide(`{"approve": [2], "total_cents": 28000}`).status() == 200
+
+    shop.work("steps/1/done steps/4/done repairs/3/part-arrived repairs/3/finished")
+    expect shop.job().int_at("bill.total_cents") == 28_000
+  })
+}
+
+test "a step that lasts is never charged again" {
+  with_server(() => {
+    shop = shop_with_battery_fitted()
+    shop.work("steps/1/closed steps/5/done")
+    job = shop.bench("/repairs", `{"title": "Calibrate the battery", "steps": [2]}`)
+    expect job.int_at("repairs.3.adds_cents") == 0
+    expect shop.decide(`{"approve": [4], "total_cents": 14500}`).status() == 200
   })
 }

@@ -11,6 +11,23 @@ pub fn times_charged(step: Step, repairs: [Repair]) -> Int {
   step.billed_for.size + if not step.is_covered and is_wanted(step, repairs) { 1 } else { 0 }
 }
 
+// Returns the step as a new approval finds it. While an approved repair is waiting for it, the shop
+// has to do it anyway, and the newcomer shares that. Otherwise an earlier charge only counts if the
+// step is still in effect.
+pub fn before_approval(step: Step, repairs: [Repair]) -> Step {
+  if is_wanted(step, repairs) { return step }
+  Step { ..step, is_covered: step.stage != :idle and not step.billed_for.is_empty() }
+}
+
+// What approving this repair would add to the total, apart from any that it depends on.
+pub fn added_by(repair: Repair, steps: [Step], repairs: [Repair]) -> Int {
+  repair.part_cents + repair.steps.sum(number => {
+    step = steps[number - 1]
+    is_shared = is_wanted(step, repairs) or before_approval(step, repairs).is_covered
+    if is_shared { 0 } else { Int(step.cents) }
+  })
+}
+
 // The price of all the approved repairs, whether or not they're finished.
 pub fn total(steps: [Step], repairs: [Repair]) -> Int {
   steps.sum(step => step.cents * times_charged(step, repairs))

@@ -2,6 +2,7 @@
 import json { Json }
 import server/row_ids { Id }
 import ./access { Jobs }
+import ./job { Job }
 import ./lines { Repair, Stage, Status, Step, StepKind }
 import ./pricing
 import ./store { Stored }
@@ -39,6 +40,7 @@ pub data RepairView {
   is_supplement: Bool,
   status: Status,
   blocked_by: Int?,
+  adds_cents: Int?,  // What approving it would add to the total, if it isn't approved.
 }
 
 pub data PartView { name: Text, cents: Int, is_missing: Bool }
@@ -52,7 +54,7 @@ pub fn show(stored: Stored) -> JobView {
     device: intake.device,
     complaint: intake.complaint,
     opened_at: intake.opened_at,
-    repairs: job.repairs.map(repair => show_repair(repair, job.repairs)),
+    repairs: job.repairs.map(repair => show_repair(repair, job)),
     steps: job.steps.map(step => show_step(step)),
     estimate_cents: job.estimate(),
     approved_cents: job.money.approved_cents,
@@ -61,7 +63,8 @@ pub fn show(stored: Stored) -> JobView {
   }
 }
 
-fn show_repair(repair: Repair, repairs: [Repair]) -> RepairView {
+fn show_repair(repair: Repair, job: Job) -> RepairView {
+  may_approve = repair.status is :proposed | :declined
   RepairView {
     number: repair.number,
     title: repair.title,
@@ -75,7 +78,8 @@ fn show_repair(repair: Repair, repairs: [Repair]) -> RepairView {
     }),
     is_supplement: repair.is_supplement,
     status: repair.status,
-    blocked_by: repair.blocker(repairs),
+    blocked_by: repair.blocker(job.repairs),
+    adds_cents: if may_approve { pricing.added_by(repair, job.steps, job.repairs) } else { none },
   }
 }
 
@@ -93,7 +97,7 @@ fn show_step(step: Step) -> StepView {
 pub data Bill { labor: List<LaborCharge>, parts: List<PartCharge>, total_cents: Int }
 pub Bill is Json
 
-pub data LaborCharge { step: Int, name: Text, repairs: List<Int>, cents: Int }
+pub data LaborCharge { step: Int, name: Text, repairs: List<Int>, times: Int, cents: Int }
 pub data PartCharge { repair: Int, name: Text, cents: Int }
 
 pub fn bill(steps: [Step], repairs: [Repair]) -> Bill {
@@ -110,7 +114,7 @@ fn labor_charge(step: Step, approved: [Repair]) -> LaborCharge? {
   if times == 0 { return none }
 
   repairs = approved.filter(repair => repair.steps.has(step.number)).map(repair => repair.number)
-  LaborCharge { step: step.number, name: step.name, repairs, cents: step.cents * times }
+  LaborCharge { step: step.number, name: step.name, repairs, times, cents: step.cents * times }
 }
 
 fn part_charge(repair: Repair) -> PartCharge? {
