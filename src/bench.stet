@@ -10,6 +10,8 @@ import ./view { JobView }
 pub fn add_routes(edit router: http.Router<Text>) {
   router.change("POST /jobs/:id/steps", add_step)
   router.change("POST /jobs/:id/repairs", add_repair)
+  router.change("PUT /jobs/:id/steps/:number", correct_step)
+  router.change("POST /jobs/:id/repairs/:number/withdrawn", withdraw_repair)
   router.change("POST /jobs/:id/steps/:number/done", do_step)
   router.change("POST /jobs/:id/steps/:number/closed", close_step)
   router.change("POST /jobs/:id/repairs/:number/part-arrived", receive_part)
@@ -22,6 +24,15 @@ fn add_step(by: Technician, edit tx: Tx, id: Int, new: NewStep) -> Created<JobVi
 
 fn add_repair(by: Technician, edit tx: Tx, id: Int, new: NewRepair) -> Created<JobView> {
   Created(view.show(store.change(edit tx, by.user, id, job => job.add_repair(new))))
+}
+
+fn correct_step(by: Technician, edit tx: Tx, id: Int, number: Int, new: NewStep) -> JobView {
+  view.show(store.change(edit tx, by.user, id, job => job.correct_step(number, new)))
+}
+
+// The counter needs this too, for a customer who never answers.
+fn withdraw_repair(by: Employee, edit tx: Tx, id: Int, number: Int) -> JobView {
+  view.show(store.change(edit tx, by.user, id, job => job.withdraw_repair(number)))
 }
 
 fn do_step(by: Technician, edit tx: Tx, id: Int, number: Int) -> JobView {

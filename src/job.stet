@@ -55,16 +55,29 @@ pub fn Job.add_step(edit self, new: NewStep) {
     fail error.conflict("a job has at most {max_steps} steps", code: "job_full")
   }
 
-  @check_name_is_free(new.name)
-  @steps.push(Step { number: @steps.size + 1, name: new.name, kind: new.kind, cents: new.cents })
+  @steps.push(@listed_step(@steps.size + 1, new))
 }
 
-// A step that was listed twice would be charged twice.
-fn Job.check_name_is_free(self, name: Str) {
-  key = unicode.name_key(name)
-  if @steps.first_where(step => unicode.name_key(step.name) == key) is some(twin) {
-    fail error.conflict("step {twin.number} already has that name", code: "step_exists")
+// Mends a mistake in a step, as long as nothing has been agreed or done on the strength of it.
+pub fn Job.correct_step(edit self, number: Int, new: NewStep) {
+  at = position(number, @steps.size)
+  if @steps[at].stage != :idle or pricing.times_charged(@steps[at], @repairs) > 0 {
+    fail error.conflict("step {number} has been approved or done", code: "step_in_use")
   }
+
+  @steps[at] = @listed_step(number, new)
+}
+
+fn Job.listed_step(self, number: Int, new: NewStep) -> Step {
+  // A step that was listed twice would be charged twice.
+  key = unicode.name_key(new.name)
+  for other in @steps {
+    if other.number != number and unicode.name_key(other.name) == key {
+      fail error.conflict("step {other.number} already has that name", code: "step_exists")
+    }
+  }
+
+  Step { number, name: new.name, kind: new.kind, cents: new.cents }
 }
 
 pub fn Job.add_repair(edit self, new: NewRepair) {
@@ -101,6 +114,15 @@ fn Job.with_prerequisites(self, numbers: [Int]) -> List<Int> {
   var all = Set.of(numbers)
   for number in numbers { all.extend(@repairs[number - 1].depends_on) }
   all.keys().sorted()
+}
+
+// The shop takes a repair off the estimate for good, and bears any work that was done only for it.
+pub fn Job.withdraw_repair(edit self, number: Int) {
+  at = position(number, @repairs.size)
+  check_is_open(@repairs[at])
+  repairs = with_status(@repairs, at, :withdrawn)
+  check_prerequisites(repairs)
+  @repairs = repairs
 }
 
 // ## The customer's decisions
@@ -148,7 +170,7 @@ fn chosen(repair: Repair, approve: [Int], decline: [Int]) -> Repair {
 }
 
 fn check_is_open(repair: Repair) {
-  if repair.status == :finished {
+  if repair.status is :finished | :withdrawn {
     fail error.conflict("repair {repair.number} is {repair.status}", code: "repair_closed")
   }
 }

@@ -47,6 +47,7 @@ pub table Status | has_consent: Bool | is_refused: Bool {
   proposed       | false             | false
   approved       | true              | false
   declined       | false             | true
+  withdrawn      | false             | true  // The shop has taken it off the estimate.
   finished       | true              | false
 }
 

@@ -357,3 +357,31 @@ test "a step that lasts is never charged again" {
     expect shop.decide(`{"approve": [4], "total_cents": 14500}`).status() == 200
   })
 }
+
+// ## Corrections
+
+test "a step can be corrected until it's approved" {
+  with_server(() => {
+    (shop, dearer) =
+      (estimated_shop(), `{"name": "Open the case", "kind": "access", "cents": 5000}`)
+    expect shop.technician.put("{shop.path}/steps/2", dearer).text_at("code") == "step_exists"
+    expect shop.technician.put("{shop.path}/steps/1", dearer).status() == 200
+    expect shop.decide(`{"approve": [1], "total_cents": 14500}`).text_at("code") == "total_differs"
+    expect shop.decide(`{"approve": [1], "total_cents": 15500}`).status() == 200
+    expect shop.technician.put("{shop.path}/steps/1", dearer).text_at("code") == "step_in_use"
+  })
+}
+
+test "the shop bears the work on a repair that it withdraws" {
+  with_server(() => {
+    shop = estimated_shop()
+    _ = shop.bench("/repairs", `{"title": "Heat pipe", "steps": [1], "depends_on": [3]}`)
+    _ = shop.decide(`{"approve": [3, 4], "total_cents": 9500}`)
+    shop.work("steps/1/done steps/4/done")
+
+    expect shop.bench("/repairs/3/withdrawn").text_at("code") == "prerequisite_declined"
+    shop.work("repairs/4/withdrawn repairs/3/withdrawn")
+    expect shop.job().int_at("bill.total_cents") == 0
+    expect shop.decide(`{"approve": [3], "total_cents": 9500}`).text_at("code") == "repair_closed"
+  })
+}
