@@ -1,4 +1,4 @@
-// The routes for taking a laptop in, and seeing how its job stands.
+// The routes for taking a laptop in, seeing how its job stands, and settling up.
 import error
 import json { Json }
 import server/db { Tx }
@@ -11,6 +11,7 @@ import ./view { JobView }
 pub fn add_routes(edit router: http.Router<Text>) {
   router.change("POST /jobs", open_job)
   router.query("GET /jobs/:id", show_job)
+  router.change("POST /jobs/:id/invoice", issue_invoice)
 }
 
 type Device = Text where 1 <= it.char_count() <= 200
@@ -29,4 +30,8 @@ fn open_job(counter: Counter, edit tx: Tx, new: NewJob) -> Created<JobView> {
 
 fn show_job(user: User, edit tx: Tx, id: Int) -> JobView {
   view.show(store.read(edit tx, user, id))
+}
+
+fn issue_invoice(counter: Counter, edit tx: Tx, id: Int) -> Created<JobView> {
+  Created(view.show(store.change(edit tx, counter.user, id, job => job.issue_invoice())))
 }

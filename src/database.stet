@@ -101,5 +101,19 @@ pub Migrations is db.Schema {
         alter table repair add is_part_missing boolean not null default false
         """,
     ),
+    db.step(
+      "add_invoice",
+      """
+        alter table job
+          add invoiced_cents bigint,
+          add constraint invoice_within_approval
+            check (invoiced_cents between 0 and coalesce(approved_cents, 0))
+        """,
+    ),
+    db_rules.on_update(
+      "invoice_is_final",
+      "job",
+      "old.invoiced_cents is null or new.invoiced_cents is not distinct from old.invoiced_cents",
+    ),
   ]
 }

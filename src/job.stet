@@ -11,6 +11,7 @@ pub type Amount = Int where it >= 0
 pub data Money {
   approved_cents: Amount? = none,  // The total that the customer accepted in their latest decision.
   ceiling_cents: Amount? = none,
+  invoiced_cents: Amount? = none,
 }
 
 pub Money is Row
@@ -51,6 +52,7 @@ pub data NewRepair {
 pub NewRepair is Json
 
 pub fn Job.add_step(edit self, new: NewStep) {
+  @check_not_invoiced()
   if @steps.size >= max_steps {
     fail error.conflict("a job has at most {max_steps} steps", code: "job_full")
   }
@@ -60,6 +62,7 @@ pub fn Job.add_step(edit self, new: NewStep) {
 
 // Mends a mistake in a step, as long as nothing has been agreed or done on the strength of it.
 pub fn Job.correct_step(edit self, number: Int, new: NewStep) {
+  @check_not_invoiced()
   at = position(number, @steps.size)
   if @steps[at].stage != :idle or pricing.times_charged(@steps[at], @repairs) > 0 {
     fail error.conflict("step {number} has been approved or done", code: "step_in_use")
@@ -81,6 +84,7 @@ fn Job.listed_step(self, number: Int, new: NewStep) -> Step {
 }
 
 pub fn Job.add_repair(edit self, new: NewRepair) {
+  @check_not_invoiced()
   if @repairs.size >= max_repairs {
     fail error.conflict("a job has at most {max_repairs} repairs", code: "job_full")
   }
@@ -118,6 +122,7 @@ fn Job.with_prerequisites(self, numbers: [Int]) -> List<Int> {
 
 // The shop takes a repair off the estimate for good, and bears any work that was done only for it.
 pub fn Job.withdraw_repair(edit self, number: Int) {
+  @check_not_invoiced()
   at = position(number, @repairs.size)
   check_is_open(@repairs[at])
   repairs = with_status(@repairs, at, :withdrawn)
@@ -140,6 +145,7 @@ pub Decision is Json
 pub data Quote { steps: List<Step>, repairs: List<Repair> }
 
 pub fn Job.quote(self, approve: [Int], decline: [Int]) -> Quote {
+  @check_not_invoiced()
   @check_repairs_exist(approve)
   @check_repairs_exist(decline)
   if approve.first_where(number => decline.has(number)) is some(number) {
@@ -232,6 +238,7 @@ fn position(number: Int, count: Int) -> Int {
 }
 
 pub fn Job.receive_part(edit self, number: Int) {
+  @check_not_invoiced()
   edit repair = @repairs[position(number, @repairs.size)]
   if repair.part is none {
     fail error.conflict("repair {number} has no part", code: "no_part")
@@ -241,6 +248,7 @@ pub fn Job.receive_part(edit self, number: Int) {
 }
 
 pub fn Job.do_step(edit self, number: Int) {
+  @check_not_invoiced()
   at = position(number, @steps.size)
   step = @steps[at]
   if step.kind == :finishing {
@@ -265,6 +273,7 @@ pub fn Job.do_step(edit self, number: Int) {
 
 // This is always allowed, as when a laptop is shelved to wait for a part.
 pub fn Job.close_step(edit self, number: Int) {
+  @check_not_invoiced()
   edit step = @steps[position(number, @steps.size)]
   if step.stage != :open {
     fail error.conflict("step {number} isn't open", code: "not_open")
@@ -274,6 +283,7 @@ pub fn Job.close_step(edit self, number: Int) {
 }
 
 pub fn Job.finish_repair(edit self, number: Int) {
+  @check_not_invoiced()
   at = position(number, @repairs.size)
   @check_can_finish(@repairs[at])
   self = Job {
@@ -319,4 +329,30 @@ fn after_finishing(step: Step, repair: Repair) -> Step {
   if not step.is_covered { used.billed_for.push(repair.number) }
   used.is_covered = true
   used
+}
+
+// ## The invoice
+
+fn Job.check_not_invoiced(self) {
+  if @money.invoiced_cents is not none {
+    fail error.conflict("the job has been invoiced", code: "invoiced")
+  }
+}
+
+// This closes the job to any more work, so nothing may be left hanging.
+pub fn Job.issue_invoice(edit self) {
+  @check_not_invoiced()
+  if @repairs.first_where(repair => repair.awaits_consent(@repairs)) is some(repair) {
+    fail error.conflict("repair {repair.number} awaits consent", code: "awaiting_consent")
+  }
+
+  if @repairs.first_where(repair => repair.status == :approved) is some(repair) {
+    fail error.conflict("repair {repair.number} isn't finished", code: "awaiting_work")
+  }
+
+  if @steps.first_where(step => step.stage is :open | :due) is some(step) {
+    fail error.conflict("step {step.number} is still {step.stage}", code: "awaiting_work")
+  }
+
+  @money.invoiced_cents = pricing.finished_total(@steps, @repairs)
 }

@@ -385,3 +385,49 @@ test "the shop bears the work on a repair that it withdraws" {
     expect shop.decide(`{"approve": [3], "total_cents": 9500}`).text_at("code") == "repair_closed"
   })
 }
+
+// ## Invoices
+
+fn Shop.invoice(self) -> Reply { @counter.post("{@path}/invoice", "") }
+
+const battery_only: Str = `{"approve": [1], "decline": [2, 3], "total_cents": 14500}`
+
+fn invoiced_shop() -> Shop {
+  shop = shop_with_battery_fitted(battery_only)
+  shop.work("steps/1/closed steps/5/done")
+  expect shop.invoice().int_at("invoice.total_cents") == 14_500
+  shop
+}
+
+test "a job is invoiced once nothing is left hanging, for just what was finished" {
+  with_server(() => {
+    shop = shop_with_battery_fitted(`{"approve": [1, 3], "total_cents": 19000}`)
+    expect shop.invoice().text_at("code") == "awaiting_consent"
+    _ = shop.decide(`{"decline": [2], "total_cents": 19000}`)
+    expect shop.invoice().text_at("error") == "repair 3 isn't finished"
+    shop.work("repairs/3/withdrawn")
+    expect shop.invoice().text_at("error") == "step 1 is still open"
+    shop.work("steps/1/closed")
+    expect shop.invoice().text_at("error") == "step 5 is still due"
+    shop.work("steps/5/done")
+
+    expect shop.bench("/invoice").status() == 403
+    job = shop.invoice()
+    expect job.int_at("invoice.total_cents") == 14_500 and job.int_at("approved_cents") == 19_000
+    expect job.int_at("bill.total_cents") == 14_500 and job.int_at("bill.parts.size") == 1
+  })
+}
+
+test "an invoiced job takes no more work or decisions" {
+  with_server(() => {
+    shop = invoiced_shop()
+    for reply in [
+      shop.invoice(),
+      shop.decide(`{"approve": [3], "total_cents": 24000}`),
+      shop.bench("/repairs", example_repairs[0]),
+      shop.bench("/steps/1/done"),
+    ] {
+      expect reply.text_at("code") == "invoiced"
+    }
+  })
+}

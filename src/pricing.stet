@@ -33,3 +33,9 @@ pub fn total(steps: [Step], repairs: [Repair]) -> Int {
   steps.sum(step => step.cents * times_charged(step, repairs))
     + repairs.sum(repair => if repair.status.has_consent { Int(repair.part_cents) } else { 0 })
 }
+
+// The price of the finished repairs alone.
+pub fn finished_total(steps: [Step], repairs: [Repair]) -> Int {
+  steps.sum(step => step.cents * step.billed_for.size)
+    + repairs.sum(repair => if repair.status == :finished { Int(repair.part_cents) } else { 0 })
+}

@@ -18,7 +18,8 @@ pub data JobView {
   estimate_cents: Int,
   approved_cents: Int?,
   ceiling_cents: Int?,
-  bill: Bill,
+  bill: Bill,  // Once the job is invoiced, these are the invoice's items.
+  invoice: InvoiceView?,
 }
 
 pub JobView is Json { writes_null = true }
@@ -29,6 +30,8 @@ pub JobView is row_ids.Searchable {
   skip steps
   skip bill
 }
+
+pub data InvoiceView { total_cents: Int }
 
 pub data RepairView {
   number: Int,
@@ -60,6 +63,7 @@ pub fn show(stored: Stored) -> JobView {
     approved_cents: job.money.approved_cents,
     ceiling_cents: job.money.ceiling_cents,
     bill: bill(job.steps, job.repairs),
+    invoice: job.money.invoiced_cents.map(total_cents => InvoiceView { total_cents }),
   }
 }
 
