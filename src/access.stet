@@ -176,3 +176,22 @@ Decisions is tables.OfParent {
 pub fn decisions(user: User, job_id: Int) -> sql.Writable<Decisions> {
   Decisions.under(jobs(user).as_parents()).writable().under_parent(job_id)
 }
+
+pub type Payments {}
+
+Payments is tables.OfParent {
+  Parent = Jobs
+  name = "payment"
+  parent_column = "job_id"
+  author_column = "taken_by"
+}
+
+pub fn payments(user: User) -> sql.Rows<Payments> {
+  Payments.under(jobs(user).as_parents()).readable()
+}
+
+// A payment that's added to these is put down as taken by this caller.
+pub fn own_payments(counter: Counter, job_id: Int) -> sql.Writable<Payments> {
+  me = http.caller_of_staff(counter.staff).owner()
+  Payments.under(jobs(counter.user).as_parents()).mine(me).under_parent(job_id)
+}

@@ -1,10 +1,13 @@
 // The routes for taking a laptop in, seeing how its job stands, and settling up.
 import error
 import json { Json }
-import server/db { Tx }
+import sql { Row }
+import server/db { Page, Tx }
 import server/http { Created }
+import server/owned
 import server/verbs { Verbs }
 import ./access { Counter, Role, User }
+import ./job { Payment }
 import ./store
 import ./view { JobView }
 
@@ -12,6 +15,10 @@ pub fn add_routes(edit router: http.Router<Text>) {
   router.change("POST /jobs", open_job)
   router.query("GET /jobs/:id", show_job)
   router.change("POST /jobs/:id/invoice", issue_invoice)
+  router.query("GET /jobs/:id/payments", list_payments)
+
+  // Without a key, a retry would look just like a second payment of the same amount.
+  router.change("POST /jobs/:id/payments", take_payment, key: :required)
 }
 
 type Device = Text where 1 <= it.char_count() <= 200
@@ -34,4 +41,19 @@ fn show_job(user: User, edit tx: Tx, id: Int) -> JobView {
 
 fn issue_invoice(counter: Counter, edit tx: Tx, id: Int) -> Created<JobView> {
   Created(view.show(store.change(edit tx, counter.user, id, job => job.issue_invoice())))
+}
+
+data NewPayment is Json { cents: Payment }
+
+fn take_payment(counter: Counter, edit tx: Tx, id: Int, new: NewPayment) -> Created<JobView> {
+  stored = store.change(edit tx, counter.user, id, job => job.take_payment(new.cents))
+  tx.execute("insert into {access.own_payments(counter, id)} (cents) values ({new.cents})")
+  Created(view.show(stored))
+}
+
+data PastPayment is Json, Row { id: Int, cents: Int, taken_by: Int, taken_at: Moment }
+
+fn list_payments(user: User, edit tx: Tx, id: Int, paging: owned.Wanted<100>) -> Page<PastPayment> {
+  _ = store.find_intake(edit tx, user, id)
+  tx.page<PastPayment>(access.payments(user).where("job_id = {id}"), "id", paging.page())
 }

@@ -115,5 +115,26 @@ pub Migrations is db.Schema {
       "job",
       "old.invoiced_cents is null or new.invoiced_cents is not distinct from old.invoiced_cents",
     ),
+    db.step(
+      "create_payment",
+      """
+        alter table job
+          add paid_cents bigint not null default 0,
+          add constraint paid_within_invoice
+            check (paid_cents between 0 and coalesce(invoiced_cents, 0));
+        create table payment (
+          id bigserial primary key,
+          job_id bigint not null references job,
+          cents bigint not null check (cents > 0),
+          taken_by bigint not null references account,
+          taken_at timestamptz not null default now());
+        create index payment_by_job on payment (job_id, id)
+        """,
+    ),
+    db_rules.always(
+      "payments_add_up",
+      "job",
+      "paid_cents = (select coalesce(sum(cents), 0) from payment where job_id = job.id)",
+    ),
   ]
 }

@@ -12,6 +12,7 @@ pub data Money {
   approved_cents: Amount? = none,  // The total that the customer accepted in their latest decision.
   ceiling_cents: Amount? = none,
   invoiced_cents: Amount? = none,
+  paid_cents: Amount = 0,
 }
 
 pub Money is Row
@@ -355,4 +356,17 @@ pub fn Job.issue_invoice(edit self) {
   }
 
   @money.invoiced_cents = pricing.finished_total(@steps, @repairs)
+}
+
+pub type Payment = Int where it >= 1
+
+pub fn Job.take_payment(edit self, cents: Payment) {
+  invoiced = @money.invoiced_cents
+    else fail error.conflict("the job hasn't been invoiced", code: "not_invoiced")
+  due = invoiced - @money.paid_cents
+  if cents > due {
+    fail error.conflict("only {due} cents are due", code: "overpayment")
+  }
+
+  @money.paid_cents += cents
 }

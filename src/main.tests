@@ -1,6 +1,7 @@
 // These tests run the real server beside an empty database, on a simulated network and clock.
 import json
 import keys { FakeKeys }
+import tasks
 import server/db { Schema }
 import server/scenarios { Reply, TestClient, anonymous, as_user }
 import server/test_db
@@ -429,5 +430,43 @@ test "an invoiced job takes no more work or decisions" {
     ] {
       expect reply.text_at("code") == "invoiced"
     }
+  })
+}
+
+// ## Payments
+
+fn Shop.pay(self, cents: Int, key: Str) -> Reply {
+  body = json.object().put("cents", cents).finish()
+  @counter.with_header("idempotency-key", key).post("{@path}/payments", body)
+}
+
+test "an invoice is paid in parts, and never overpaid" {
+  with_server(() => {
+    expect estimated_shop("bo").pay(1, "early").text_at("code") == "not_invoiced"
+
+    shop = invoiced_shop()
+    expect shop.counter.post("{shop.path}/payments", `{"cents": 1}`).status() == 400
+    expect shop.pay(0, "a").status() == 400
+    expect shop.pay(4500, "b").int_at("invoice.due_cents") == 10_000
+    expect shop.pay(10_001, "c").text_at("code") == "overpayment"
+    expect shop.pay(10_000, "d").int_at("invoice.due_cents") == 0
+    expect shop.ann.client.get("{shop.path}/payments").int_at("items.1.cents") == 10_000
+  })
+}
+
+test "when two tills take the balance at once, only one gets it" {
+  with_server(() => {
+    shop = invoiced_shop()
+    statuses = tasks.map_index(2, till => shop.pay(14_500, "till {till}").status())
+    expect statuses.sorted() == [201, 409]
+  })
+}
+
+test "a retry doesn't pay twice, even if a reply is lost" {
+  with_server(() => {
+    shop = invoiced_shop()
+    _ = simulate(only: [:lost_reply], () => shop.pay(5000, "k"))
+    expect shop.pay(5000, "k").status() == 201
+    expect shop.job().int_at("invoice.paid_cents") == 5000
   })
 }

@@ -2,7 +2,7 @@
 import json { Json }
 import server/row_ids { Id }
 import ./access { Jobs }
-import ./job { Job }
+import ./job { Job, Money }
 import ./lines { Repair, Stage, Status, Step, StepKind }
 import ./pricing
 import ./store { Stored }
@@ -31,7 +31,7 @@ pub JobView is row_ids.Searchable {
   skip bill
 }
 
-pub data InvoiceView { total_cents: Int }
+pub data InvoiceView { total_cents: Int, paid_cents: Int, due_cents: Int }
 
 pub data RepairView {
   number: Int,
@@ -63,7 +63,16 @@ pub fn show(stored: Stored) -> JobView {
     approved_cents: job.money.approved_cents,
     ceiling_cents: job.money.ceiling_cents,
     bill: bill(job.steps, job.repairs),
-    invoice: job.money.invoiced_cents.map(total_cents => InvoiceView { total_cents }),
+    invoice: show_invoice(job.money),
+  }
+}
+
+fn show_invoice(money: Money) -> InvoiceView? {
+  total_cents = try money.invoiced_cents
+  InvoiceView {
+    total_cents,
+    paid_cents: money.paid_cents,
+    due_cents: total_cents - money.paid_cents,
   }
 }
 
