@@ -7,12 +7,14 @@ import server/http { Created }
 import server/owned
 import server/verbs { Verbs }
 import ./access { Counter, Role, User }
+import ./board { Awaited }
 import ./job { Payment }
 import ./store
 import ./view { JobView }
 
 pub fn add_routes(edit router: http.Router<Text>) {
   router.change("POST /jobs", open_job)
+  router.read("GET /jobs", list_jobs)
   router.query("GET /jobs/:id", show_job)
   router.change("POST /jobs/:id/invoice", issue_invoice)
   router.query("GET /jobs/:id/payments", list_payments)
@@ -33,6 +35,33 @@ fn open_job(counter: Counter, edit tx: Tx, new: NewJob) -> Created<JobView> {
   }
 
   Created(view.show(store.add(edit tx, counter.user, new.customer_id, new.device, new.complaint)))
+}
+
+data Filter is http.Query { awaiting: Awaited? = none, customer_id: Int? = none }
+
+data JobSummary is Row {
+  id: Int,
+  customer_id: Int,
+  device: Text,
+  opened_at: Moment,
+  awaiting: List<Awaited>,
+  approved_cents: Int?,
+  invoiced_cents: Int?,
+  paid_cents: Int,
+}
+
+JobSummary is Json { writes_null = true }
+
+// This is the counter's board, with the oldest job first. A customer gets just their own jobs.
+fn list_jobs(user: User, filter: Filter, paging: owned.Wanted<100>) -> Page<JobSummary> {
+  var jobs = access.jobs(user).read_only()
+  if filter.customer_id is some(id) { jobs = jobs.where("customer_id = {id}") }
+  if filter.awaiting is some(awaited) {
+    // The first test lets Postgres use the index of unsettled jobs.
+    jobs = jobs.where("cardinality(awaiting) > 0 and {awaited} = any(awaiting)")
+  }
+
+  db.page<JobSummary>(jobs, "id", paging.page())
 }
 
 fn show_job(user: User, edit tx: Tx, id: Int) -> JobView {

@@ -136,5 +136,13 @@ pub Migrations is db.Schema {
       "job",
       "paid_cents = (select coalesce(sum(cents), 0) from payment where job_id = job.id)",
     ),
+    // The index keeps the board quick however many jobs have been settled.
+    db.step(
+      "add_board",
+      """
+        alter table job add awaiting text[] not null default '\{estimate}';
+        create index job_unsettled on job (id) where cardinality(awaiting) > 0
+        """,
+    ),
   ]
 }

@@ -67,8 +67,8 @@ test "the counter finds a customer and replaces their token, but can't do that t
 
 // ## Jobs
 
-// Ann's job, and the people who work on it.
-data Shop { ann: Person, technician: TestClient, counter: TestClient, path: Text }
+// One job, its customer and the people who work on it.
+data Shop { customer: Person, technician: TestClient, counter: TestClient, path: Text }
 
 fn post_job(client: TestClient, customer_id: Int, device: Str = "ThinkPad T480") -> Reply {
   body = json.object().put("customer_id", customer_id).put("device", device)
@@ -76,11 +76,11 @@ fn post_job(client: TestClient, customer_id: Int, device: Str = "ThinkPad T480")
 }
 
 fn open_shop(name: Str = "ann") -> Shop {
-  (ann, counter) = (add_person(name, :customer), add_person("cleo", :counter).client)
+  (customer, counter) = (add_person(name, :customer), add_person("cleo", :counter).client)
   Shop {
-    path: "/jobs/{post_job(counter, ann.id, "{name}'s laptop").int_at("id")}",
+    path: "/jobs/{post_job(counter, customer.id, "{name}'s laptop").int_at("id")}",
     technician: add_person("tom", :technician).client,
-    ann,
+    customer,
     counter,
   }
 }
@@ -88,7 +88,7 @@ fn open_shop(name: Str = "ann") -> Shop {
 test "the counter opens a job for a customer, and no other customer sees it" {
   with_server(() => {
     (shop, bo) = (open_shop(), add_person("bo", :customer))
-    expect shop.ann.client.get(shop.path).text_at("device") == "ann's laptop"
+    expect shop.customer.client.get(shop.path).text_at("device") == "ann's laptop"
     expect shop.technician.get(shop.path).status() == 200
     expect bo.client.get(shop.path).status() == 404
 
@@ -118,7 +118,7 @@ const example_repairs: List<Text> = [
 
 fn Shop.bench(self, path: Str, body: Str = "") -> Reply { @technician.post(@path + path, body) }
 
-fn Shop.job(self) -> Reply { @ann.client.get(@path) }
+fn Shop.job(self) -> Reply { @customer.client.get(@path) }
 
 fn estimated_shop(name: Str = "ann") -> Shop {
   shop = open_shop(name)
@@ -138,7 +138,7 @@ test "an estimate counts the steps that its repairs share once" {
 test "only technicians write an estimate, and it has to make sense" {
   with_server(() => {
     shop = estimated_shop()
-    for client in [shop.ann.client, shop.counter] {
+    for client in [shop.customer.client, shop.counter] {
       expect client.post("{shop.path}/steps", example_steps[0]).status() == 403
       expect client.post("{shop.path}/repairs", example_repairs[0]).status() == 403
     }
@@ -168,9 +168,9 @@ test "a repair depends on whatever its prerequisites depend on" {
 
 // ## Decisions
 
-fn Shop.decide(self, body: Str) -> Reply { @ann.client.post("{@path}/decisions", body) }
+fn Shop.decide(self, body: Str) -> Reply { @customer.client.post("{@path}/decisions", body) }
 
-fn Shop.quote(self, query: Str) -> Reply { @ann.client.get("{@path}/quote?{query}") }
+fn Shop.quote(self, query: Str) -> Reply { @customer.client.get("{@path}/quote?{query}") }
 
 test "shared labor is repriced as the customer approves and declines" {
   with_server(() => {
@@ -450,7 +450,7 @@ test "an invoice is paid in parts, and never overpaid" {
     expect shop.pay(4500, "b").int_at("invoice.due_cents") == 10_000
     expect shop.pay(10_001, "c").text_at("code") == "overpayment"
     expect shop.pay(10_000, "d").int_at("invoice.due_cents") == 0
-    expect shop.ann.client.get("{shop.path}/payments").int_at("items.1.cents") == 10_000
+    expect shop.customer.client.get("{shop.path}/payments").int_at("items.1.cents") == 10_000
   })
 }
 
@@ -468,5 +468,56 @@ test "a retry doesn't pay twice, even if a reply is lost" {
     _ = simulate(only: [:lost_reply], () => shop.pay(5000, "k"))
     expect shop.pay(5000, "k").status() == 201
     expect shop.job().int_at("invoice.paid_cents") == 5000
+  })
+}
+
+// ## The board
+
+// The lists that the only job is on, such as "consent parts".
+fn Shop.lists(self) -> Text {
+  names: List<Text> = ["estimate", "consent", "parts", "work", "invoice", "payment"]
+  names.filter(name => @counter.get("/jobs?awaiting={name}").int_at("items.size") == 1).join(" ")
+}
+
+test "the board follows a job from intake to payment" {
+  with_server(() => {
+    shop = open_shop()
+    expect shop.lists() == "estimate"
+    for step in example_steps { _ = shop.bench("/steps", step) }
+    for repair in example_repairs { _ = shop.bench("/repairs", repair) }
+    expect shop.lists() == "consent"
+    _ = shop.decide(`{"approve": [1], "total_cents": 14500}`)
+    expect shop.lists() == "consent parts"
+    _ = shop.decide(battery_only)
+    shop.work("repairs/1/part-arrived")
+    expect shop.lists() == "work"
+
+    // A supplement that can't be approved doesn't wait for consent, but another does.
+    _ = shop.bench("/repairs", `{"title": "Heat pipe", "steps": [1], "depends_on": [3]}`)
+    expect shop.lists() == "work"
+    _ = shop.bench("/repairs", `{"title": "Hinge", "steps": [1]}`)
+    expect shop.lists() == "consent work"
+
+    shop.work("repairs/5/withdrawn steps/1/done steps/2/done repairs/1/finished steps/5/done")
+    expect shop.lists() == "work"
+    shop.work("steps/1/closed")
+    expect shop.lists() == "invoice"
+    _ = shop.invoice()
+    _ = shop.pay(14_499, "a")
+    expect shop.lists() == "payment"
+    _ = shop.pay(1, "b")
+    expect shop.lists() == "" and shop.job().json_at("awaiting") == "[]"
+  })
+}
+
+test "a customer's list has only their own jobs" {
+  with_server(() => {
+    (shop, other) = (open_shop(), open_shop("bo"))
+    expect shop.counter.get("/jobs").int_at("items.size") == 2
+    expect shop.counter.get("/jobs?customer_id={other.customer.id}").text_at("items.0.device")
+      == "bo's laptop"
+    expect shop.customer.client.get("/jobs").int_at("items.size") == 1
+    expect shop.customer.client.get("/jobs?customer_id={other.customer.id}").int_at("items.size")
+      == 0
   })
 }

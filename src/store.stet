@@ -5,6 +5,7 @@ import server/db { Tx }
 import server/row
 import server/row_ids { Id }
 import ./access { Jobs, User }
+import ./board { Awaited }
 import ./job { Job, Money }
 import ./lines { Repair, Step }
 
@@ -12,7 +13,7 @@ import ./lines { Repair, Step }
 pub data Intake { id: Id<Jobs>, customer_id: Int, device: Text, complaint: Text, opened_at: Moment }
 pub Intake is Row
 
-data JobRow is Row { intake: Intake, money: Money }
+data JobRow is Row { intake: Intake, money: Money, awaiting: List<Awaited> }
 
 pub data Stored { intake: Intake, job: Job }
 
@@ -50,7 +51,8 @@ pub fn change(
 
   save_rows(edit tx, access.steps(user, id), before.steps, after.steps)
   save_rows(edit tx, access.repairs(user, id), before.repairs, after.repairs)
-  tx.save(access.jobs(user), found, JobRow { ..found, money: after.money })
+  changed = JobRow { intake: found.intake, money: after.money, awaiting: board.awaited_by(after) }
+  tx.save(access.jobs(user), found, changed)
   Stored { intake: found.intake, job: after }
 }
 

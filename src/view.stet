@@ -2,6 +2,7 @@
 import json { Json }
 import server/row_ids { Id }
 import ./access { Jobs }
+import ./board { Awaited }
 import ./job { Job, Money }
 import ./lines { Repair, Stage, Status, Step, StepKind }
 import ./pricing
@@ -13,6 +14,7 @@ pub data JobView {
   device: Text,
   complaint: Text,
   opened_at: Moment,
+  awaiting: List<Awaited>,
   repairs: List<RepairView>,
   steps: List<StepView>,
   estimate_cents: Int,
@@ -57,6 +59,7 @@ pub fn show(stored: Stored) -> JobView {
     device: intake.device,
     complaint: intake.complaint,
     opened_at: intake.opened_at,
+    awaiting: board.awaited_by(job),
     repairs: job.repairs.map(repair => show_repair(repair, job)),
     steps: job.steps.map(step => show_step(step)),
     estimate_cents: job.estimate(),
