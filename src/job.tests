@@ -1,0 +1,293 @@
+// Random jobs are run beside a plain model, which is written from SPEC.md and NOTES.md and calls
+// none of the code. It keeps a ticket for each time that a step is sold, with the repairs on it.
+import random
+import ./board
+
+data ModelStep {
+  kind: StepKind,
+  cents: Int,
+  is_in_effect: Bool = false,  // For a finishing step, that it's still to come.
+  times_done: Int = 0,
+  tickets: List<List<Int>> = [],
+}
+
+data ModelRepair {
+  steps: List<Int>,
+  needs: List<Int>,
+  part_cents: Int,
+  has_part: Bool,
+  status: Status,
+}
+
+data Model {
+  steps: Map<Int, ModelStep> = Map(),
+  repairs: Map<Int, ModelRepair> = Map(),
+  ceiling: Int? = none,
+  accepted_total: Int = 0,
+}
+
+// Whether a repair that this one depends on, however indirectly, has one of these statuses.
+fn Model.needs_any(self, number: Int, statuses: [Status]) -> Bool {
+  @repairs[number].needs.any(other => {
+    statuses.has(@repairs[other].status) or @needs_any(other, statuses)
+  })
+}
+
+fn Model.is_consistent(self) -> Bool {
+  @repairs.all((number, repair) => {
+    repair.status is not :approved | :finished or not @needs_any(number, [:declined, :withdrawn])
+  })
+}
+
+fn Model.is_waiting_for(self, step: Int) -> Bool {
+  @repairs.any((_, repair) => repair.status == :approved and repair.steps.has(step))
+}
+
+fn Model.total(self) -> Int {
+  var total = 0
+  for _, step in @steps { total += step.cents * step.tickets.size }
+  for _, repair in @repairs {
+    if repair.status is :approved | :finished { total += repair.part_cents }
+  }
+
+  total
+}
+
+fn Model.drop(edit self, number: Int, status: Status) {
+  @repairs[number].status = status
+  for step in copy @repairs[number].steps {
+    for edit ticket in @steps[step].tickets { ticket.retain(each => each != number) }
+    @steps[step].tickets.retain(ticket => not ticket.is_empty())
+  }
+}
+
+// Returns the model after a choice, or none if the rules refuse it.
+fn Model.after_choice(self, approve: [Int], decline: [Int]) -> Model? {
+  if approve.any(number => decline.has(number)) { return none }
+  if (approve + decline).any(number => @repairs[number].status is :finished | :withdrawn) {
+    return none
+  }
+
+  var next = copy self
+  newly_approved = Set.of(approve).keys().filter(number => @repairs[number].status != :approved)
+  for number, step in @steps {
+    newcomers = newly_approved.filter(repair => @repairs[repair].steps.has(number))
+    if newcomers.is_empty() { continue }
+
+    edit tickets = next.steps[number].tickets
+    can_join = not tickets.is_empty() and (step.is_in_effect or @is_waiting_for(number))
+    if can_join { tickets[tickets.size - 1].extend(newcomers) } else { tickets.push(newcomers) }
+  }
+
+  for number in newly_approved { next.repairs[number].status = :approved }
+  for number in decline { next.drop(number, :declined) }
+
+  strands_work = @steps.any((number, step) => {
+    step.is_in_effect and next.steps[number].tickets.size < step.tickets.size
+  })
+
+  if strands_work or not next.is_consistent() { none } else { next }
+}
+
+fn Model.do_step(edit self, number: Int) -> Bool {
+  step = copy @steps[number]
+  is_allowed = if step.kind == :finishing {
+    step.is_in_effect
+  } else {
+    not step.is_in_effect and @repairs.any((each, repair) => {
+      repair.status == :approved and repair.steps.has(number) and not @needs_any(each, [:proposed])
+    })
+  }
+
+  if is_allowed {
+    @steps[number].is_in_effect = step.kind != :finishing
+    @steps[number].times_done += 1
+  }
+
+  is_allowed
+}
+
+fn Model.close_step(edit self, number: Int) -> Bool {
+  edit step = @steps[number]
+  if step.kind != :access or not step.is_in_effect { return false }
+  step.is_in_effect = false
+  true
+}
+
+fn Model.finish(edit self, number: Int) -> Bool {
+  repair = copy @repairs[number]
+  if repair.status != :approved or not repair.has_part { return false }
+  if @needs_any(number, [:proposed, :approved]) { return false }
+  if repair.steps.any(step => @steps[step].kind != :finishing and not @steps[step].is_in_effect) {
+    return false
+  }
+
+  @repairs[number].status = :finished
+  for step in repair.steps { @steps[step].is_in_effect = true }
+  true
+}
+
+fn Model.withdraw(edit self, number: Int) -> Bool {
+  if @repairs[number].status is :finished | :withdrawn { return false }
+  var next = copy self
+  next.drop(number, :withdrawn)
+  if not next.is_consistent() { return false }
+  self = next
+  true
+}
+
+// ## Driving both
+
+type Run { rng: random.Rng, job: Job = Job(), model: Model = Model {} }
+
+fn succeeded(action: fn() fails error.Error) -> Bool {
+  action() catch _ { return false }
+  true
+}
+
+// Up to `most` numbers from 1 to `count`, which may repeat.
+fn Run.some_of(edit self, count: Int, most: Int) -> List<Int> {
+  var numbers = List<Int>()
+  if count == 0 { return numbers }
+  for _ in 0..@rng.below(most + 1) { numbers.push(@rng.below(count) + 1) }
+  numbers
+}
+
+fn Run.add_step(edit self) {
+  (number, kind, cents) = (@model.steps.size + 1, StepKind.all[@rng.below(3)], @rng.below(1000))
+  @job.add_step(NewStep { name: "step {number}", kind, cents })
+  @model.steps[number] = ModelStep { kind, cents }
+}
+
+fn Run.add_repair(edit self) {
+  steps = @some_of(@model.steps.size, 2) + [@rng.below(@model.steps.size) + 1]
+  needs = if @rng.below(3) == 0 { @some_of(@model.repairs.size, 2) } else { [] }
+  (part_cents, has_part) = (@rng.below(1000), @rng.below(2) == 0)
+  part = NewPart { name: "part", cents: part_cents, is_in_stock: has_part }
+  @job.add_repair(NewRepair { title: "repair", steps, depends_on: needs, part })
+
+  repair = ModelRepair { steps, needs, part_cents, has_part, status: :proposed }
+  @model.repairs[@model.repairs.size + 1] = repair
+}
+
+fn Run.decide(edit self, approve: [Int], decline: [Int], new_ceiling: Int?) {
+  var next = @model.after_choice(approve, decline) else {
+    expect not succeeded(() => _ = @job.quote(approve, decline))
+    return
+  }
+
+  next.accepted_total = next.total()
+  next.ceiling = new_ceiling else next.ceiling
+  is_allowed = next.total() <= (next.ceiling else Int.max_value())
+  decision = Decision { approve, decline, total_cents: next.total(), ceiling_cents: new_ceiling }
+  expect succeeded(() => @job.decide(decision)) == is_allowed
+  if not is_allowed { return }
+
+  if approve.is_empty() { expect next.total() <= @model.total() }
+  @model = next
+}
+
+fn Run.act(edit self) {
+  (step, repair) = (@rng.below(@model.steps.size) + 1, @rng.below(@model.repairs.size) + 1)
+  match @rng.below(40) {
+    0 | 28 => @add_repair()
+    29 => @catch_up()
+    1 => expect succeeded(() => @job.withdraw_repair(repair)) == @model.withdraw(repair)
+    2 => @decide([], [], @rng.below(12_000))
+    3..=6 => @decide(@some_of(@model.repairs.size, 2), @some_of(@model.repairs.size, 1), none)
+    7..=10 => {
+      @job.receive_part(repair)
+      @model.repairs[repair].has_part = true
+    }
+    11..=15 => expect succeeded(() => @job.close_step(step)) == @model.close_step(step)
+    16..=27 => expect succeeded(() => @job.do_step(step)) == @model.do_step(step)
+    else => expect succeeded(() => @job.finish_repair(repair)) == @model.finish(repair)
+  }
+}
+
+fn Run.compare_prices(self) {
+  expect pricing.total(@job.steps, @job.repairs) == @model.total()
+  for repair in @job.repairs {
+    if repair.status is :proposed | :declined
+        and @model.after_choice([repair.number], []) is some(next) {
+      expect pricing.added_by(repair, @job.steps, @job.repairs) == next.total() - @model.total()
+    }
+  }
+
+  open = @model.repairs.keys().filter(number => {
+    @model.repairs[number].status == :proposed
+      and not @model.needs_any(number, [:declined, :withdrawn])
+  })
+
+  expect @model.after_choice(open, []).map(next => next.total()) == some(@job.estimate())
+  expect board.awaited_by(@job).has(:consent) == not open.is_empty()
+
+  var trial = copy @job
+  expect succeeded(() => trial.issue_invoice()) == (board.awaited_by(@job) == [:invoice])
+}
+
+// From any state, the shop can drop what's unanswered, finish the rest and close up.
+fn Run.wrap_up(edit self) {
+  for number in reverse 1..@model.repairs.size + 1 {
+    if @model.repairs[number].status == :proposed or @model.needs_any(number, [:proposed]) {
+      expect succeeded(() => @job.withdraw_repair(number)) == @model.withdraw(number)
+    }
+  }
+
+  @catch_up()
+}
+
+// Finishes every repair that can be, and closes up, so that the next approval is a late one.
+fn Run.catch_up(edit self) {
+  for number in 1..=@model.repairs.size {
+    @job.receive_part(number)
+    @model.repairs[number].has_part = true
+    @do_every_step()
+    expect succeeded(() => @job.finish_repair(number)) == @model.finish(number)
+  }
+
+  @do_every_step()
+  for step in 1..=@model.steps.size {
+    expect succeeded(() => @job.close_step(step)) == @model.close_step(step)
+  }
+}
+
+fn Run.do_every_step(edit self) {
+  for step in 1..=@model.steps.size {
+    expect succeeded(() => @job.do_step(step)) == @model.do_step(step)
+  }
+}
+
+// Returns whether a step was charged more than once.
+fn run_job(seed: u64) -> Bool {
+  var run = Run { rng: random.new(seed) }
+  for _ in 0..4 { run.add_step() }
+  for _ in 0..3 { run.add_repair() }
+  for _ in 0..run.rng.below(150) {
+    run.act()
+    run.compare_prices()
+  }
+
+  run.wrap_up()
+  run.job.issue_invoice()
+  expect run.job.money.invoiced_cents == some(run.model.total())
+  expect run.model.total() <= run.model.accepted_total
+
+  // Nothing is billed more often than it was really done.
+  for step in run.job.steps {
+    expect step.billed_for.size <= run.model.steps[step.number].times_done
+  }
+
+  run.job.steps.any(step => step.billed_for.size > 1)
+}
+
+test "a job agrees with the model from estimate to invoice" (seed: u64) { _ = run_job(seed) }
+
+test "those jobs often have to repeat a step" {
+  var with_repeats = 0
+  for seed in 0..200 {
+    if run_job(u64(seed)) { with_repeats += 1 }
+  }
+
+  expect with_repeats >= 20
+}
