@@ -2,7 +2,9 @@
 import json
 import keys { FakeKeys }
 import tasks
+import server/access_test { Customer }
 import server/db { Schema }
+import server/request_search
 import server/scenarios { Reply, TestClient, anonymous, as_user }
 import server/test_db
 
@@ -120,10 +122,14 @@ fn Shop.bench(self, path: Str, body: Str = "") -> Reply { @technician.post(@path
 
 fn Shop.job(self) -> Reply { @customer.client.get(@path) }
 
+fn Shop.list_example(self) {
+  for step in example_steps { expect @bench("/steps", step).status() == 201 }
+  for repair in example_repairs { expect @bench("/repairs", repair).status() == 201 }
+}
+
 fn estimated_shop(name: Str = "ann") -> Shop {
   shop = open_shop(name)
-  for step in example_steps { expect shop.bench("/steps", step).status() == 201 }
-  for repair in example_repairs { expect shop.bench("/repairs", repair).status() == 201 }
+  shop.list_example()
   shop
 }
 
@@ -483,8 +489,7 @@ test "the board follows a job from intake to payment" {
   with_server(() => {
     shop = open_shop()
     expect shop.lists() == "estimate"
-    for step in example_steps { _ = shop.bench("/steps", step) }
-    for repair in example_repairs { _ = shop.bench("/repairs", repair) }
+    shop.list_example()
     expect shop.lists() == "consent"
     _ = shop.decide(`{"approve": [1], "total_cents": 14500}`)
     expect shop.lists() == "consent parts"
@@ -520,4 +525,103 @@ test "a customer's list has only their own jobs" {
     expect shop.customer.client.get("/jobs?customer_id={other.customer.id}").int_at("items.size")
       == 0
   })
+}
+
+// ## Callers who act at once
+
+test "an approval that races the closing of the case is never charged more than it accepted" {
+  with_server(() => {
+    shop = shop_with_battery_fitted()
+    statuses = simulate(only: [], () => {
+      tasks.map_index(2, turn => {
+        if turn == 0 { return shop.bench("/steps/1/closed").status() }
+        shop.decide(`{"approve": [3], "total_cents": 19000}`).status()
+      })
+    })
+
+    expect statuses[0] == 200 and statuses[1] is 200 | 409
+    expect shop.job().int_at("bill.total_cents") == if statuses[1] == 200 { 19_000 } else { 14_500 }
+  })
+}
+
+test "a repair isn't approved while its prerequisite is being declined" {
+  with_server(() => {
+    shop = estimated_shop()
+    _ = shop.bench("/repairs", `{"title": "Heat pipe", "steps": [1], "depends_on": [3]}`)
+    bodies = [`{"approve": [4], "total_cents": 4000}`, `{"decline": [3], "total_cents": 0}`]
+    expect tasks.map_index(2, at => shop.decide(bodies[at]).status()).sorted() == [200, 409]
+  })
+}
+
+test "technicians who list supplements at once all get their own numbers" {
+  with_server(() => {
+    shop = estimated_shop()
+    added =
+      tasks.map_index(4, _ => shop.bench("/repairs", example_repairs[0]).int_at("repairs.size"))
+    expect added.sorted() == [4, 5, 6, 7]
+  })
+}
+
+test "whatever fails, a decision is saved whole or not at all" {
+  set_time_limit(5m)
+  with_server(() => {
+    shop = estimated_shop()
+    reply = simulate(() => shop.decide(battery_only))
+
+    job = shop.job()
+    is_saved = job.text_at("repairs.0.status") == "approved"
+    expect is_saved or reply.end is not :status(200)
+    expect job.text_at("repairs.1.status") == if is_saved { "declined" } else { "proposed" }
+    expect job.json_at("approved_cents") == if is_saved { "14500" } else { "null" }
+    expect shop.counter.get("{shop.path}/decisions").int_at("items.size")
+      == if is_saved { 1 } else { 0 }
+  })
+}
+
+// ## Every route
+
+// The set-up leaves one job open with work under way, and one that's partly paid.
+fn set_up_customer(name: Str) -> Customer {
+  shop = estimated_shop(name)
+  _ = shop.decide(battery_only)
+  shop.work("steps/1/done steps/2/done repairs/1/part-arrived repairs/1/finished")
+  shop.work("steps/1/closed steps/5/done")
+  _ = shop.invoice()
+  _ = shop.pay(100, name)
+
+  id = post_job(shop.counter, shop.customer.id, "{name}'s other laptop").int_at("id")
+  other = Shop { ..copy shop, path: "/jobs/{id}" }
+  other.list_example()
+  _ = other.decide(`{"approve": [1], "total_cents": 14500, "ceiling_cents": 30000}`)
+  other.work("steps/1/done")
+
+  Customer {
+    people: [shop.customer.client],
+    staff: [shop.technician, shop.counter],
+    staff_only: [
+      "/accounts/*",
+      "POST /jobs",
+      "/jobs/:id/steps/*",
+      "/jobs/:id/repairs/*",
+      "/jobs/:id/invoice",
+      "POST /jobs/:id/payments",
+    ],
+  }
+}
+
+// This finds each route by itself, including any that are added later.
+test "each route keeps customers apart" {
+  set_time_limit(5m)
+  access_test.run(with_server, set_up_customer, [
+    // Every job numbers its repairs from 1, so these don't name another customer's rows.
+    :shared_input("GET /jobs/:id/quote", "approve"),
+    :shared_input("GET /jobs/:id/quote", "decline"),
+    :shared_input("POST /jobs/:id/decisions", "approve"),
+    :shared_input("POST /jobs/:id/decisions", "decline"),
+  ])
+}
+
+test "no generated request gets a 500" (seed: request_search.Seed) {
+  set_time_limit(5m)
+  request_search.run(with_server, seed, set_up_customer, requests: 300)
 }
