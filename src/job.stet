@@ -5,6 +5,7 @@ import sql { Row }
 import unicode
 import ./lines { Price, Repair, RepairNumbers, Status, Step, StepKind, max_repairs, max_steps }
 import ./pricing
+import ./rules
 
 pub type Amount = Int where it >= 0
 
@@ -17,16 +18,35 @@ pub data Money {
 
 pub Money is Row
 
+// What's paid, what's invoiced, what's approved and the ceiling are each at most the next.
+fn Money.is_in_order(self) -> Bool {
+  @paid_cents <= (@invoiced_cents else 0) <= (@approved_cents else 0)
+    and (@approved_cents else 0) <= (@ceiling_cents else Int.max_value())
+}
+
 pub type Job {
   pub readonly steps: List<Step> = [],
   pub readonly repairs: List<Repair> = [],
   pub readonly money: Money = Money {},
 }
+  claim rules.is_numbered(@steps, @repairs)
+  claim rules.keeps_prerequisites(@repairs)
+  claim rules.bills_finished_work(@steps, @repairs)
+  claim every step in @steps { rules.is_covered_soundly(step) }
+  claim @money.is_in_order()
+  claim rules.price(@steps, @repairs) <= (@money.approved_cents else 0)
 
 pub fn Job.new() -> Job { Job {} }
 
-pub fn Job.restore(take steps: List<Step>, take repairs: List<Repair>, money: Money) -> Job {
-  Job { steps, repairs, money }
+// Returns none if these break a rule, which means that something else has changed the rows.
+pub fn Job.restore(take steps: List<Step>, take repairs: List<Repair>, money: Money) -> Job? {
+  is_sound = rules.is_numbered(steps, repairs)
+    and rules.keeps_prerequisites(repairs)
+    and rules.bills_finished_work(steps, repairs)
+    and steps.all(step => rules.is_covered_soundly(step))
+    and money.is_in_order()
+    and pricing.total(steps, repairs) <= (money.approved_cents else 0)
+  if is_sound { Job { steps, repairs, money } } else { none }
 }
 
 // ## Writing the estimate
@@ -73,6 +93,10 @@ pub fn Job.correct_step(edit self, number: Int, new: NewStep) {
 }
 
 fn Job.listed_step(self, number: Int, new: NewStep) -> Step {
+  claim if succeeds {
+    result == Step { number, name: new.name, kind: new.kind, cents: new.cents }
+  }
+
   // A step that was listed twice would be charged twice.
   key = unicode.name_key(new.name)
   for other in @steps {
@@ -116,8 +140,27 @@ fn Job.check_repairs_exist(self, numbers: [Int]) {
 
 // One level is enough, since each repair's own list is already complete.
 fn Job.with_prerequisites(self, numbers: [Int]) -> List<Int> {
+  require every number in numbers { 1 <= number <= @repairs.size }
+
+  claim every number in numbers { result.has(number) }
+  claim every number in numbers {
+    every other in @repairs[number - 1].depends_on { result.has(other) }
+  }
+
+  claim every number in result { 1 <= number <= @repairs.size }
+
   var all = Set.of(numbers)
-  for number in numbers { all.extend(@repairs[number - 1].depends_on) }
+  for at, number in numbers {
+    invariant every each in numbers { all.has(each) }
+    invariant every done in numbers[..at] {
+      every other in @repairs[done - 1].depends_on { all.has(other) }
+    }
+
+    invariant every each in all { 1 <= each <= @repairs.size }
+
+    all.extend(@repairs[number - 1].depends_on)
+  }
+
   all.keys().sorted()
 }
 
@@ -287,11 +330,16 @@ pub fn Job.finish_repair(edit self, number: Int) {
   @check_not_invoiced()
   at = position(number, @repairs.size)
   @check_can_finish(@repairs[at])
-  self = Job {
-    steps: @steps.map(step => after_finishing(step, @repairs[at])),
-    repairs: with_status(@repairs, at, :finished),
-    money: @money,
+  steps = @steps.map(step => after_finishing(step, @repairs[at]))
+  repairs = with_status(@repairs, at, :finished)
+  prove every other in 0..repairs.size {
+    repairs[other].depends_on == @repairs[other].depends_on
+      and repairs[other].status.has_consent == @repairs[other].status.has_consent
+      and repairs[other].status.is_refused == @repairs[other].status.is_refused
   }
+
+  proof rules.price_falls(@steps, @repairs, steps, repairs)
+  self = Job { steps, repairs, money: @money }
 }
 
 fn with_status(repairs: [Repair], at: Int, status: Status) -> List<Repair> {

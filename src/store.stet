@@ -59,7 +59,7 @@ pub fn change(
 fn load(edit tx: Tx, user: User, id: Int, money: Money) -> Job {
   steps = tx.all<Step>("select * from {access.steps(user, id)} order by number")
   repairs = tx.all<Repair>("select * from {access.repairs(user, id)} order by number")
-  Job.restore(steps, repairs, money)
+  Job.restore(steps, repairs, money) else fail error.other("the rows of job {id} break its rules")
 }
 
 // Steps and repairs are only edited or added at the end.

@@ -1,0 +1,105 @@
+// The rules of NOTES.md, as the terms that Job's claims are written in. They call none of the code
+// that they judge. Those that aren't specs also run, on each job that's read from the database.
+import ./lines { Repair, Step }
+
+// ## The shape of a job
+
+pub fn is_numbered(steps: [Step], repairs: [Repair]) -> Bool {
+  (every at, step in steps { step.number == at + 1 })
+    and (every at, repair in repairs { repair.number == at + 1 })
+    and repairs.all(repair => repair.steps.all(number => 1 <= number <= steps.size))
+}
+
+// No repair is approved or finished while one that it depends on is declined or withdrawn.
+pub fn keeps_prerequisites(repairs: [Repair]) -> Bool {
+  repairs.all(repair => repair.depends_on.all(number => {
+    1 <= number <= repairs.size
+      and (repair.status is not :approved | :finished
+        or repairs[number - 1].status is not :declined | :withdrawn)
+  }))
+}
+
+// Each billed step was needed by a finished repair.
+pub fn bills_finished_work(steps: [Step], repairs: [Repair]) -> Bool {
+  steps.all(step => step.billed_for.all(number => {
+    1 <= number <= repairs.size
+      and repairs[number - 1].status == :finished
+      and repairs[number - 1].steps.has(step.number)
+  }))
+}
+
+// A step is covered only by a real charge, and one that lasts stays covered by its first.
+pub fn is_covered_soundly(step: Step) -> Bool {
+  if step.kind == :once and step.stage is :open | :due { return false }
+  if step.billed_for.is_empty() { return not step.is_covered }
+  step.kind != :once or (step.billed_for.size == 1 and step.stage == :done and step.is_covered)
+}
+
+// ## Prices
+
+pub spec fn is_waited_for(step: Step, repairs: [Repair]) -> Bool {
+  any repair in repairs { repair.status == :approved and repair.steps.has(step.number) }
+}
+
+pub spec fn charges(step: Step, repairs: [Repair]) -> Int {
+  if is_waited_for(step, repairs) and not step.is_covered {
+    step.billed_for.size + 1
+  } else {
+    step.billed_for.size
+  }
+}
+
+pub spec fn labor_price(step: Step, repairs: [Repair]) -> Int {
+  step.cents * charges(step, repairs)
+}
+
+pub spec fn part_price(repair: Repair) -> Int {
+  if repair.status is :approved | :finished { repair.part_cents } else { 0 }
+}
+
+pub spec fn price(steps: [Step], repairs: [Repair]) -> Int {
+  steps.sum(step => labor_price(step, repairs)) + repairs.sum(repair => part_price(repair))
+}
+
+// A change that makes no step and no part dearer doesn't raise the price.
+pub proof fn price_falls(
+  steps: [Step],
+  repairs: [Repair],
+  new_steps: [Step],
+  new_repairs: [Repair],
+) {
+  require new_steps.size == steps.size and new_repairs.size == repairs.size
+  require every at in 0..steps.size {
+    labor_price(new_steps[at], new_repairs) <= labor_price(steps[at], repairs)
+  }
+
+  require every at in 0..repairs.size { part_price(new_repairs[at]) <= part_price(repairs[at]) }
+  claim price(new_steps, new_repairs) <= price(steps, repairs)
+
+  labor_falls(steps, repairs, new_steps, new_repairs)
+  parts_fall(repairs, new_repairs)
+}
+
+proof fn labor_falls(steps: [Step], repairs: [Repair], new_steps: [Step], new_repairs: [Repair]) {
+  require new_steps.size == steps.size
+  require every at in 0..steps.size {
+    labor_price(new_steps[at], new_repairs) <= labor_price(steps[at], repairs)
+  }
+
+  claim new_steps.sum(step => labor_price(step, new_repairs))
+    <= steps.sum(step => labor_price(step, repairs))
+
+  if steps.size > 0 {
+    labor_falls(steps[..steps.size - 1], repairs, new_steps[..steps.size - 1], new_repairs)
+  }
+}
+
+proof fn parts_fall(repairs: [Repair], new_repairs: [Repair]) {
+  require new_repairs.size == repairs.size
+  require every at in 0..repairs.size { part_price(new_repairs[at]) <= part_price(repairs[at]) }
+  claim new_repairs.sum(repair => part_price(repair)) <= repairs.sum(repair => part_price(repair))
+
+  if repairs.size > 0 {
+    parts_fall(repairs[..repairs.size - 1], new_repairs[..repairs.size - 1])
+  }
+}
