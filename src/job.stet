@@ -35,6 +35,24 @@ pub type Job {
   claim every step in @steps { rules.is_covered_soundly(step) }
   claim @money.is_in_order()
   claim rules.price(@steps, @repairs) <= (@money.approved_cents else 0)
+  claim if @money.invoiced_cents is some(invoiced) {
+    invoiced == rules.price(@steps, @repairs) and @repairs.all(repair => repair.status != :approved)
+  }
+  // Nothing that the shop does gives consent, moves a limit or charges a step once more.
+  claim every method except [decide] {
+    @money.approved_cents == (old @money).approved_cents
+      and @money.ceiling_cents == (old @money).ceiling_cents
+      and rules.adds_no_consent(old @repairs, @repairs)
+      and rules.adds_no_charge(old @steps, old @repairs, @steps, @repairs)
+  }
+  // An invoice is final, and so are its items.
+  claim every method {
+    if (old @money).invoiced_cents is not none {
+      @money.invoiced_cents == (old @money).invoiced_cents
+        and @steps == old @steps
+        and @repairs == old @repairs
+    }
+  }
 
 pub fn Job.new() -> Job { Job {} }
 
@@ -45,8 +63,15 @@ pub fn Job.restore(take steps: List<Step>, take repairs: List<Repair>, money: Mo
     and rules.bills_finished_work(steps, repairs)
     and steps.all(step => rules.is_covered_soundly(step))
     and money.is_in_order()
-    and pricing.total(steps, repairs) <= (money.approved_cents else 0)
-  if is_sound { Job { steps, repairs, money } } else { none }
+  if not is_sound { return none }
+
+  total = pricing.total(steps, repairs)
+  if total > (money.approved_cents else 0) { return none }
+  if money.invoiced_cents is some(invoiced) {
+    if invoiced != total or repairs.any(repair => repair.status == :approved) { return none }
+  }
+
+  Job { steps, repairs, money }
 }
 
 // ## Writing the estimate
@@ -109,6 +134,14 @@ fn Job.listed_step(self, number: Int, new: NewStep) -> Step {
 }
 
 pub fn Job.add_repair(edit self, new: NewRepair) {
+  // It depends on the repairs that were named, and on all that they depend on.
+  claim if succeeds {
+    @repairs.last() is some(added) and every number in new.depends_on {
+      added.depends_on.has(number)
+        and every other in @repairs[number - 1].depends_on { added.depends_on.has(other) }
+    }
+  }
+
   @check_not_invoiced()
   if @repairs.size >= max_repairs {
     fail error.conflict("a job has at most {max_repairs} repairs", code: "job_full")
@@ -255,6 +288,37 @@ pub fn Job.estimate(self) -> Int {
 
 // The customer names the total, so a price that moved after they saw it is never agreed to.
 pub fn Job.decide(edit self, decision: Decision) {
+  claim if fails { identical(self, old self) }
+  claim if succeeds {
+    @money.approved_cents == some(decision.total_cents)
+      and rules.price(@steps, @repairs) == decision.total_cents
+      and @money.ceiling_cents == (decision.ceiling_cents else (old @money).ceiling_cents)
+  }
+
+  // It changes the repairs that it names, and no others.
+  claim @repairs.size == (old @repairs).size and @steps.size == (old @steps).size
+  claim if succeeds {
+    every at, was in old @repairs {
+      if decision.approve.has(at + 1) {
+        @repairs[at].status == :approved
+      } else if decision.decline.has(at + 1) {
+        @repairs[at].status == :declined
+      } else {
+        @repairs[at].status == was.status
+      }
+    }
+  }
+
+  // It adds at most one charge for a step, and a second only if the step really has to be repeated.
+  claim every at, was in old @steps {
+    rules.charges(@steps[at], @repairs)
+      <= if rules.has_to_be_repeated(was, old @repairs) {
+        rules.charges(was, old @repairs) + 1
+      } else {
+        max(rules.charges(was, old @repairs), 1)
+      }
+  }
+
   quote = @quote(decision.approve, decision.decline)
   total = pricing.total(quote.steps, quote.repairs)
   if total != decision.total_cents {
@@ -409,6 +473,9 @@ pub fn Job.issue_invoice(edit self) {
 pub type Payment = Int where it >= 1
 
 pub fn Job.take_payment(edit self, cents: Payment) {
+  claim succeeds == ((old @money).paid_cents + cents <= (@money.invoiced_cents else 0))
+  claim @money.paid_cents == (old @money).paid_cents + if succeeds { cents } else { 0 }
+
   invoiced = @money.invoiced_cents
     else fail error.conflict("the job hasn't been invoiced", code: "not_invoiced")
   due = invoiced - @money.paid_cents

@@ -61,6 +61,33 @@ pub spec fn price(steps: [Step], repairs: [Repair]) -> Int {
   steps.sum(step => labor_price(step, repairs)) + repairs.sum(repair => part_price(repair))
 }
 
+// ## Changes
+
+// It's been charged, it's no longer in effect, and the shop wasn't going to do it again anyway.
+pub spec fn has_to_be_repeated(step: Step, repairs: [Repair]) -> Bool {
+  not step.billed_for.is_empty() and step.stage == :idle and not is_waited_for(step, repairs)
+}
+
+// Each repair that's approved or finished afterward was so before.
+pub spec fn adds_no_consent(before: [Repair], after: [Repair]) -> Bool {
+  every at, repair in after {
+    if repair.status is :approved | :finished {
+      at < before.size and before[at].status is :approved | :finished
+    }
+  }
+}
+
+pub spec fn adds_no_charge(
+  steps: [Step],
+  repairs: [Repair],
+  new_steps: [Step],
+  new_repairs: [Repair],
+) -> Bool {
+  every at, step in new_steps {
+    charges(step, new_repairs) <= if at < steps.size { charges(steps[at], repairs) } else { 0 }
+  }
+}
+
 // A change that makes no step and no part dearer doesn't raise the price.
 pub proof fn price_falls(
   steps: [Step],
