@@ -8,3 +8,8 @@ limits src/main.stet
   // One file says which rows a statement can reach. Plain SQL can reach any (stet doc POSTGRES).
   only src/access may use server/tables
   nobody may use db.unchecked
+
+  // Job's claims rely on these: only the store makes a job from rows or writes its lines, and only
+  // the customer's route decides.
+  only src/store may use src/job.Job.restore, src/access.steps, src/access.repairs
+  only src/consent may use src/job.Job.decide

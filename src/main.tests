@@ -1,6 +1,7 @@
 // These tests run the real server beside an empty database, on a simulated network and clock.
 import json
 import keys { FakeKeys }
+import sql
 import tasks
 import server/access_test { Customer }
 import server/db { Schema }
@@ -575,6 +576,39 @@ test "whatever fails, a decision is saved whole or not at all" {
     expect job.json_at("approved_cents") == if is_saved { "14500" } else { "null" }
     expect shop.counter.get("{shop.path}/decisions").int_at("items.size")
       == if is_saved { 1 } else { 0 }
+  })
+}
+
+// ## Writes that go around the server
+
+fn is_refused(statement: sql.Statement) -> Bool {
+  with db.Pool = db.new_pool(), db.Db = test_db.of_scene() {
+    _ = db.execute(statement) catch _ { return true }
+  }
+
+  false
+}
+
+test "the database itself refuses totals that are out of order or off the record" {
+  with_server(() => {
+    _ = invoiced_shop()
+    _ = estimated_shop("bo")
+    expect not is_refused("update job set device = 'Another' where id = 1")
+    expect is_refused("update job set invoiced_cents = 1 where id = 2")
+    expect is_refused("update job set invoiced_cents = 1 where id = 1")
+    expect is_refused("update job set ceiling_cents = 1 where id = 1")
+    expect is_refused("update job set approved_cents = 99999 where id = 1")
+    expect is_refused("update job set paid_cents = 1 where id = 1")
+    expect is_refused("update decision set decline = approve")
+  })
+}
+
+test "a job whose rows were tampered with is never billed" {
+  with_server(() => {
+    shop = shop_with_battery_fitted(battery_only)
+    shop.work("steps/1/closed steps/5/done")
+    expect not is_refused("update step set cents = cents + 1")
+    expect shop.invoice().status() == 500
   })
 }
 
