@@ -1,0 +1,113 @@
+#!/usr/bin/env python3
+"""Takes the largest job that the limits allow from intake to payment, on two copies of the built
+server that share a database."""
+import concurrent.futures
+import contextlib
+import json
+import os
+import subprocess
+import time
+import urllib.error
+import urllib.request
+
+ADMIN = "the-admin-token-for-this-script"
+PORTS = [int(os.environ["PORT"]), int(os.environ["PORT"]) + 1]
+STEPS, REPAIRS, STEPS_PER_REPAIR, PRICE = 200, 100, 30, 100_000_000
+slowest = (0, "")
+
+
+def call(path, body=None, token=ADMIN, copy=0, key=None):
+    """Sends a GET, or a POST if there's a body. Returns the status and the reply."""
+    global slowest
+    headers = {"authorization": f"Bearer {token}", "content-type": "application/json"}
+    if key:
+        headers["idempotency-key"] = key
+    data = None if body is None else json.dumps(body).encode()
+    request = urllib.request.Request(f"http://127.0.0.1:{PORTS[copy]}{path}", data, headers)
+    began = time.monotonic()
+    try:
+        reply = urllib.request.urlopen(request, timeout=60)
+    except urllib.error.HTTPError as refusal:
+        reply = refusal
+    text = reply.read()
+    slowest = max(slowest, (time.monotonic() - began, path[:40]))
+    return reply.status, json.loads(text) if text.startswith(b"{") else None
+
+
+def ok(*arguments, **options):
+    status, reply = call(*arguments, **options)
+    assert status in (200, 201), (arguments[0], status, reply)
+    return reply
+
+
+@contextlib.contextmanager
+def server(copy):
+    settings = dict(os.environ, PORT=str(PORTS[copy]), ADMIN_TOKEN=ADMIN)
+    process = subprocess.Popen([os.environ["PROGRAM"]], env=settings)
+    try:
+        for _ in range(300):
+            with contextlib.suppress(urllib.error.URLError):
+                if call("/healthz", copy=copy)[0] == 200:
+                    break
+            time.sleep(0.1)
+        yield
+    finally:
+        process.terminate()
+        process.wait()
+
+
+def longest(size, prefix=""):
+    return str(prefix).ljust(size, "\N{PERSONAL COMPUTER}")
+
+
+def steps_of(repair):
+    return [(2 * repair + offset) % STEPS + 1 for offset in range(STEPS_PER_REPAIR)]
+
+
+def write_estimate(job):
+    for step in range(1, STEPS + 1):
+        ok(f"{job}/steps", {"name": longest(200, step), "kind": "access", "cents": PRICE})
+    for repair in range(1, REPAIRS + 1):
+        line = {
+            "title": longest(200),
+            "finding": longest(2000),
+            "steps": steps_of(repair),
+            "depends_on": list(range(1, repair)),
+            "part": {"name": longest(200), "cents": PRICE, "is_in_stock": True},
+        }
+        ok(f"{job}/repairs", line)
+    assert call(f"{job}/repairs", line)[1]["code"] == "job_full"
+    assert call(f"{job}/steps", {"name": "More", "kind": "once", "cents": 1})[1]["code"] == "job_full"
+
+
+def main():
+    ann = ok("/accounts", {"name": longest(100), "role": "customer"})
+    intake = {"customer_id": ann["id"], "device": longest(200), "complaint": longest(2000)}
+    job = f"/jobs/{ok('/jobs', intake)['id']}"
+    write_estimate(job)
+
+    total, repairs = (STEPS + REPAIRS) * PRICE, list(range(1, REPAIRS + 1))
+    assert ok(job, copy=1)["estimate_cents"] == total
+    assert ok(f"{job}/quote?" + "&".join(f"approve={n}" for n in repairs))["total_cents"] == total
+    ok(f"{job}/decisions", {"approve": repairs, "total_cents": total}, ann["token"])
+
+    work = [f"steps/{n}/done" for n in range(1, STEPS + 1)]
+    work += [f"repairs/{n}/finished" for n in repairs]
+    work += [f"steps/{n}/closed" for n in range(1, STEPS + 1)]
+    for path in work:
+        ok(f"{job}/{path}", {})
+    assert ok(f"{job}/invoice", {})["invoice"]["total_cents"] == total
+    assert len(ok("/jobs?awaiting=payment")["items"]) == 1
+
+    # Eight tills on two servers each try to take a third of the invoice.
+    def pay(till):
+        return call(f"{job}/payments", {"cents": total // 3}, copy=till % 2, key=f"till-{till}")[0]
+
+    with concurrent.futures.ThreadPoolExecutor(8) as tills:
+        assert sorted(tills.map(pay, range(8))) == [201] * 3 + [409] * 5
+    assert ok(job)["awaiting"] == []
+    print(f"the slowest request was {slowest[1]}, at {slowest[0]:.2f} s")
+
+
+with server(0), server(1):
+    main()
