@@ -20,3 +20,30 @@
 4. None of my repairs is approved while one that it depends on is declined.
 5. I never pay more than my invoice, and it doesn't change once I have it.
 6. Only I decide on my repairs, and no other customer sees my job.
+
+## Other rules
+- A decision is all or nothing. It's refused if its total isn't the price at that moment, as when
+  the case was closed after the quote.
+- A ceiling is optional. Once set, it can be moved but not removed, and never below the total.
+- A declined repair can still be approved until the invoice. A withdrawn one can't.
+- A repair can't be declined or withdrawn while an approved one depends on it. One decision may
+  decline both.
+- A repair that depends on a declined or withdrawn one doesn't await consent, and isn't in the
+  estimate.
+- A repair has at most one part, and can depend only on earlier repairs. It can't be edited, so to
+  change it, withdraw it and list it again. Steps that were done still count.
+- The shop bears any work that was done only for a repair that it withdraws.
+- Two steps of a job can't have the same name, whatever their case. A step can be corrected only
+  while it's not in effect, not billed and not part of an approved repair.
+- A step is recorded only for an approved repair. The order of a repair's steps isn't enforced.
+- A repair is finished only once its part is here, the repairs that it depends on are finished, its
+  `once` steps are done and its `access` steps are open. Its `finishing` steps are then due.
+- An `access` step may be closed at any time. Opening it again for a repair that was already
+  approved costs the customer nothing.
+- The invoice waits until no repair awaits consent or work, and no step is open or due. The shop can
+  withdraw what a customer never answers. A job with nothing finished is invoiced at 0.
+- There's no tax, deposit, discount or refund, and neither an invoice nor a payment can be undone.
+- Staff can't decide for a customer. But the counter hands out customers' tokens, so it's trusted
+  not to use them.
+- A job has at most 200 steps, 100 repairs of 30 steps each, and 1,000 decisions. A step or a part
+  costs at most $1,000,000.
