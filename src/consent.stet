@@ -46,7 +46,7 @@ fn decide(by: Customer, edit tx: Tx, id: Int, decision: Decision) -> JobView {
   view.show(stored)
 }
 
-data PastDecision is Json, Row {
+data PastDecision is Row {
   id: Int,
   approve: List<Int>,
   decline: List<Int>,
@@ -54,6 +54,8 @@ data PastDecision is Json, Row {
   ceiling_cents: Int?,
   decided_at: Moment,
 }
+
+PastDecision is Json { writes_null = true }
 
 // The record of what the customer agreed to, oldest first.
 fn list_decisions(

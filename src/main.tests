@@ -233,6 +233,7 @@ test "a supplement isn't approved while a repair that it depends on is declined"
     expect job.json_at("repairs.3.is_supplement") == "true"
       and job.int_at("repairs.3.blocked_by") == 3
     expect job.json_at("repairs.2.is_supplement") == "false"
+    expect job.json_at("repairs.2.blocked_by") == "null"
 
     expect shop.decide(`{"approve": [4], "total_cents": 4000}`).text_at("code")
       == "prerequisite_declined"

@@ -48,6 +48,8 @@ pub data RepairView {
   adds_cents: Int?,  // What approving it would add to the total, if it isn't approved.
 }
 
+pub RepairView is Json { writes_null = true }
+
 pub data PartView { name: Text, cents: Int, is_missing: Bool }
 pub data StepView { number: Int, name: Text, kind: StepKind, cents: Int, stage: Stage }
 
