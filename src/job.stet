@@ -45,6 +45,7 @@ pub type Job {
       and rules.adds_no_consent(old @repairs, @repairs)
       and rules.adds_no_charge(old @steps, old @repairs, @steps, @repairs)
   }
+  claim every method { rules.keeps_terms(old @repairs, @repairs) }
   // An invoice is final, and so are its items.
   claim every method {
     if (old @money).invoiced_cents is not none {

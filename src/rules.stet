@@ -77,6 +77,15 @@ pub spec fn adds_no_consent(before: [Repair], after: [Repair]) -> Bool {
   }
 }
 
+// No repair is removed or rewritten, so what the customer approved is what gets billed.
+pub spec fn keeps_terms(before: [Repair], after: [Repair]) -> Bool {
+  before.size <= after.size and every at, was in before {
+    after[at].steps == was.steps
+      and after[at].depends_on == was.depends_on
+      and after[at].part_cents == was.part_cents
+  }
+}
+
 pub spec fn adds_no_charge(
   steps: [Step],
   repairs: [Repair],
