@@ -223,6 +223,8 @@ pub Decision is Json
 pub data Quote { steps: List<Step>, repairs: List<Repair> }
 
 pub fn Job.quote(self, approve: [Int], decline: [Int]) -> Quote {
+  claim if succeeds { rules.keeps_prerequisites(result.repairs) }
+
   @check_not_invoiced()
   @check_repairs_exist(approve)
   @check_repairs_exist(decline)
@@ -270,6 +272,12 @@ fn Job.check_work_is_paid_for(self, chosen_repairs: [Repair]) {
 }
 
 fn check_prerequisites(repairs: [Repair]) {
+  require every repair in repairs {
+    every number in repair.depends_on { 1 <= number <= repairs.size }
+  }
+
+  claim succeeds == rules.keeps_prerequisites(repairs)
+
   for repair in repairs {
     if repair.status.has_consent and repair.blocker(repairs) is some(number) {
       fail error.conflict(
