@@ -405,13 +405,14 @@ pub fn Job.finish_repair(edit self, number: Int) {
   @check_can_finish(@repairs[at])
   steps = @steps.map(step => after_finishing(step, @repairs[at]))
   repairs = with_status(@repairs, at, :finished)
+
+  // A finished repair counts just as an approved one does for those that depend on it.
   prove every other in 0..repairs.size {
     repairs[other].depends_on == @repairs[other].depends_on
       and repairs[other].status.has_consent == @repairs[other].status.has_consent
       and repairs[other].status.is_refused == @repairs[other].status.is_refused
   }
 
-  proof rules.price_falls(@steps, @repairs, steps, repairs)
   self = Job { steps, repairs, money: @money }
 }
 

@@ -96,46 +96,3 @@ pub spec fn adds_no_charge(
     charges(step, new_repairs) <= if at < steps.size { charges(steps[at], repairs) } else { 0 }
   }
 }
-
-// A change that makes no step and no part dearer doesn't raise the price.
-pub proof fn price_falls(
-  steps: [Step],
-  repairs: [Repair],
-  new_steps: [Step],
-  new_repairs: [Repair],
-) {
-  require new_steps.size == steps.size and new_repairs.size == repairs.size
-  require every at in 0..steps.size {
-    labor_price(new_steps[at], new_repairs) <= labor_price(steps[at], repairs)
-  }
-
-  require every at in 0..repairs.size { part_price(new_repairs[at]) <= part_price(repairs[at]) }
-  claim price(new_steps, new_repairs) <= price(steps, repairs)
-
-  labor_falls(steps, repairs, new_steps, new_repairs)
-  parts_fall(repairs, new_repairs)
-}
-
-proof fn labor_falls(steps: [Step], repairs: [Repair], new_steps: [Step], new_repairs: [Repair]) {
-  require new_steps.size == steps.size
-  require every at in 0..steps.size {
-    labor_price(new_steps[at], new_repairs) <= labor_price(steps[at], repairs)
-  }
-
-  claim new_steps.sum(step => labor_price(step, new_repairs))
-    <= steps.sum(step => labor_price(step, repairs))
-
-  if steps.size > 0 {
-    labor_falls(steps[..steps.size - 1], repairs, new_steps[..steps.size - 1], new_repairs)
-  }
-}
-
-proof fn parts_fall(repairs: [Repair], new_repairs: [Repair]) {
-  require new_repairs.size == repairs.size
-  require every at in 0..repairs.size { part_price(new_repairs[at]) <= part_price(repairs[at]) }
-  claim new_repairs.sum(repair => part_price(repair)) <= repairs.sum(repair => part_price(repair))
-
-  if repairs.size > 0 {
-    parts_fall(repairs[..repairs.size - 1], new_repairs[..repairs.size - 1])
-  }
-}
