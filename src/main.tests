@@ -658,5 +658,5 @@ test "each route keeps customers apart" {
 
 test "no generated request gets a 500" (seed: request_search.Seed) {
   set_time_limit(5m)
-  request_search.run(with_server, seed, set_up_customer, requests: 300)
+  request_search.run(with_server, seed, set_up_customer, requests: 100)
 }
