@@ -656,7 +656,10 @@ test "each route keeps customers apart" {
   ])
 }
 
-test "no generated request gets a 500" (seed: request_search.Seed) {
+// Each seed has a long set-up, so a thorough run tries only these.
+type SearchSeed = request_search.Seed where it < 16
+
+test "no generated request gets a 500" (seed: SearchSeed) {
   set_time_limit(5m)
-  request_search.run(with_server, seed, set_up_customer, requests: 100)
+  request_search.run(with_server, seed, set_up_customer, requests: 300)
 }
