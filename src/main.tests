@@ -6,7 +6,7 @@ import tasks
 import server/access_test { Customer }
 import server/db { Schema }
 import server/request_search
-import server/scenarios { Reply, TestClient, anonymous, as_user }
+import server/scenarios { Reply, TestClient, anonymous, as_user, kill, start }
 import server/test_db
 
 with scenarios
@@ -367,6 +367,137 @@ test "a step that lasts is never charged again" {
   })
 }
 
+// ## Shelved laptops
+
+// The battery is in stock and the keyboard isn't. Either costs 13500, with the case opened.
+fn shop_with_two_repairs() -> Shop {
+  shop = open_shop()
+  for step in [
+    `{"name": "Open the case", "kind": "access", "cents": 4000}`,
+    `{"name": "Swap the battery", "kind": "once", "cents": 1500}`,
+    `{"name": "Swap the keyboard", "kind": "once", "cents": 3500}`,
+  ] {
+    expect shop.bench("/steps", step).status() == 201
+  }
+
+  for repair in [
+    `{"title": "Battery", "steps": [1, 2], "part": {"name": "B", "cents": 8000, "is_in_stock": true}}`,
+    `{"title": "Keyboard", "steps": [1, 3], "part": {"name": "K", "cents": 6000}}`,
+  ] {
+    expect shop.bench("/repairs", repair).status() == 201
+  }
+
+  shop
+}
+
+const keyboard_only: Str = `{"approve": [2], "decline": [1], "total_cents": 13500}`
+
+// The case was opened for the keyboard, and closed again until the part comes.
+fn shelved_shop() -> Shop {
+  shop = shop_with_two_repairs()
+  expect shop.decide(keyboard_only).status() == 200
+  shop.work("steps/1/done steps/1/closed")
+  shop
+}
+
+// The keyboard was approved after the battery was fitted and the case was closed.
+fn shop_with_late_keyboard() -> Shop {
+  shop = shop_with_two_repairs()
+  expect shop.decide(`{"approve": [1], "decline": [2], "total_cents": 13500}`).status() == 200
+  shop.work("steps/1/done steps/2/done repairs/1/finished steps/1/closed")
+  expect shop.decide(`{"approve": [2], "total_cents": 27000}`).status() == 200
+  shop
+}
+
+fn expect_work_started(reply: Reply) {
+  expect reply.status() == 409 and reply.text_at("code") == "work_started"
+}
+
+test "closing the case doesn't let the customer walk away from its opening" {
+  with_server(() => {
+    shop = shelved_shop()
+    for is_restarted in [false, true] {
+      if is_restarted {
+        kill()
+        start([])
+      }
+
+      expect_work_started(shop.decide(`{"decline": [2], "total_cents": 0}`))
+      expect_work_started(shop.quote("decline=2"))
+
+      job = shop.job()
+      expect job.text_at("repairs.1.status") == "approved"
+      expect job.int_at("bill.total_cents") == 13_500 and job.json_at("awaiting") == `["parts"]`
+      expect shop.counter.get("{shop.path}/decisions").int_at("items.size") == 1
+    }
+  })
+}
+
+test "another repair can take over a closed opening, and is then held by it" {
+  with_server(() => {
+    shop = shelved_shop()
+    job = shop.decide(`{"approve": [1], "decline": [2], "total_cents": 13500}`)
+    expect job.status() == 200 and job.int_at("bill.labor.0.times") == 1
+    expect_work_started(shop.decide(`{"decline": [1], "total_cents": 0}`))
+  })
+}
+
+test "a shelved laptop is charged for one opening" {
+  with_server(() => {
+    shop = shelved_shop()
+    shop.work("repairs/2/part-arrived steps/1/done steps/3/done repairs/2/finished steps/1/closed")
+    job = shop.invoice()
+    expect job.int_at("invoice.total_cents") == 13_500 and job.int_at("bill.labor.0.times") == 1
+  })
+}
+
+test "a late approval's repeat can be taken back before the case is opened again" {
+  with_server(() => {
+    shop = shop_with_late_keyboard()
+    expect shop.decide(`{"decline": [2], "total_cents": 13500}`).status() == 200
+  })
+}
+
+test "a late approval's repeat stays once the case has been opened and closed again" {
+  with_server(() => {
+    shop = shop_with_late_keyboard()
+    shop.work("steps/1/done steps/1/closed")
+    expect_work_started(shop.decide(`{"decline": [2], "total_cents": 13500}`))
+    expect shop.job().int_at("bill.total_cents") == 27_000
+  })
+}
+
+test "an opening that a finished repair pays for holds no other" {
+  with_server(() => {
+    shop = shop_with_two_repairs()
+    expect shop.decide(`{"approve": [1, 2], "total_cents": 23000}`).status() == 200
+    shop.work("steps/1/done steps/2/done repairs/1/finished")
+    shop.work("steps/1/closed steps/1/done steps/1/closed")
+    expect shop.decide(`{"decline": [2], "total_cents": 13500}`).status() == 200
+  })
+}
+
+test "an opening that was closed and written off holds no later approval" {
+  with_server(() => {
+    shop = shelved_shop()
+    expect shop.bench("/repairs/2/withdrawn").int_at("bill.total_cents") == 0
+    expect shop.decide(`{"approve": [1], "total_cents": 13500}`).status() == 200
+    expect shop.decide(`{"decline": [1], "total_cents": 0}`).status() == 200
+  })
+}
+
+test "an approval that finds the case open is held by that, even after it's closed" {
+  with_server(() => {
+    shop = shop_with_two_repairs()
+    expect shop.decide(keyboard_only).status() == 200
+    shop.work("steps/1/done repairs/2/withdrawn")
+    expect shop.decide(`{"approve": [1], "total_cents": 13500}`).status() == 200
+    expect_work_started(shop.quote("decline=1"))
+    shop.work("steps/1/closed")
+    expect_work_started(shop.quote("decline=1"))
+  })
+}
+
 // ## Corrections
 
 test "a step can be corrected until it's approved" {
@@ -543,6 +674,22 @@ test "an approval that races the closing of the case is never charged more than 
 
     expect statuses[0] == 200 and statuses[1] is 200 | 409
     expect shop.job().int_at("bill.total_cents") == if statuses[1] == 200 { 19_000 } else { 14_500 }
+  })
+}
+
+test "a decline that races the closing of the case is refused in either order" {
+  with_server(() => {
+    shop = shop_with_two_repairs()
+    expect shop.decide(keyboard_only).status() == 200
+    shop.work("steps/1/done")
+    statuses = simulate(only: [], () => {
+      tasks.map_index(2, turn => {
+        if turn == 0 { return shop.bench("/steps/1/closed").status() }
+        shop.decide(`{"decline": [2], "total_cents": 0}`).status()
+      })
+    })
+
+    expect statuses == [200, 409] and shop.job().int_at("bill.total_cents") == 13_500
   })
 }
 
