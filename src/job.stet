@@ -45,6 +45,22 @@ pub type Job {
       and rules.adds_no_consent(old @repairs, @repairs)
       and rules.adds_no_charge(old @steps, old @repairs, @steps, @repairs)
   }
+  // Work that's been done stays on the bill, unless the shop withdraws a repair.
+  claim every method except [withdraw_repair] {
+    every at, was in old @steps {
+      at < @steps.size
+        and rules.earned_charges(@steps[at], @repairs) >= rules.earned_charges(was, old @repairs)
+    }
+  }
+  // A charge for a step that isn't in effect is earned only by new work.
+  claim every method except [do_step, finish_repair] {
+    every at, was in old @steps {
+      if was.stage == :idle {
+        at < @steps.size
+          and rules.earned_charges(@steps[at], @repairs) <= rules.earned_charges(was, old @repairs)
+      }
+    }
+  }
   claim every method { rules.keeps_terms(old @repairs, @repairs) }
   // An invoice is final, and so are its items.
   claim every method {
@@ -200,6 +216,12 @@ fn Job.with_prerequisites(self, numbers: [Int]) -> List<Int> {
 
 // The shop takes a repair off the estimate for good, and bears any work that was done only for it.
 pub fn Job.withdraw_repair(edit self, number: Int) {
+  // Work is written off only with its charge.
+  claim every at, was in old @steps {
+    rules.earned_charges(@steps[at], @repairs)
+      == min(rules.earned_charges(was, old @repairs), rules.charges(@steps[at], @repairs))
+  }
+
   @check_not_invoiced()
   at = position(number, @repairs.size)
   check_is_open(@repairs[at])
@@ -365,6 +387,12 @@ pub fn Job.receive_part(edit self, number: Int) {
 }
 
 pub fn Job.do_step(edit self, number: Int) {
+  // Doing a step earns its charge. A finishing step's is already billed, with its repair.
+  claim if succeeds and @steps[number - 1].kind != :finishing {
+    rules.earned_charges(@steps[number - 1], @repairs)
+      == rules.charges(@steps[number - 1], @repairs)
+  }
+
   @check_not_invoiced()
   at = position(number, @steps.size)
   step = @steps[at]

@@ -3,13 +3,18 @@
 import random
 import ./board
 
+// Once it's worked, the step was done for these repairs, and only the shop may tear it up.
+data Ticket { repairs: List<Int>, is_worked: Bool }
+
 data ModelStep {
   kind: StepKind,
   cents: Int,
   is_in_effect: Bool = false,  // For a finishing step, that it's still to come.
   times_done: Int = 0,
-  tickets: List<List<Int>> = [],
+  tickets: List<Ticket> = [],
 }
+
+fn ModelStep.worked_tickets(self) -> Int { @tickets.count(ticket => ticket.is_worked) }
 
 data ModelRepair {
   steps: List<Int>,
@@ -56,8 +61,8 @@ fn Model.total(self) -> Int {
 fn Model.drop(edit self, number: Int, status: Status) {
   @repairs[number].status = status
   for step in copy @repairs[number].steps {
-    for edit ticket in @steps[step].tickets { ticket.retain(each => each != number) }
-    @steps[step].tickets.retain(ticket => not ticket.is_empty())
+    for edit ticket in @steps[step].tickets { ticket.repairs.retain(each => each != number) }
+    @steps[step].tickets.retain(ticket => not ticket.repairs.is_empty())
   }
 }
 
@@ -76,15 +81,18 @@ fn Model.after_choice(self, approve: [Int], decline: [Int]) -> Model? {
 
     edit tickets = next.steps[number].tickets
     can_join = not tickets.is_empty() and (step.is_in_effect or @is_waiting_for(number))
-    if can_join { tickets[tickets.size - 1].extend(newcomers) } else { tickets.push(newcomers) }
+    if can_join {
+      tickets[tickets.size - 1].repairs.extend(newcomers)
+    } else {
+      tickets.push(Ticket { repairs: newcomers, is_worked: step.is_in_effect })
+    }
   }
 
   for number in newly_approved { next.repairs[number].status = :approved }
   for number in decline { next.drop(number, :declined) }
 
-  strands_work = @steps.any((number, step) => {
-    step.is_in_effect and next.steps[number].tickets.size < step.tickets.size
-  })
+  strands_work =
+    @steps.any((number, step) => next.steps[number].worked_tickets() < step.worked_tickets())
 
   if strands_work or not next.is_consistent() { none } else { next }
 }
@@ -102,6 +110,7 @@ fn Model.do_step(edit self, number: Int) -> Bool {
   if is_allowed {
     @steps[number].is_in_effect = step.kind != :finishing
     @steps[number].times_done += 1
+    for edit ticket in @steps[number].tickets { ticket.is_worked = true }
   }
 
   is_allowed
@@ -187,6 +196,19 @@ fn Run.decide(edit self, approve: [Int], decline: [Int], new_ceiling: Int?) {
   @model = next
 }
 
+// Whatever the model says, closing a step makes no approval easier or harder to take back.
+fn Run.close_step(edit self, number: Int) {
+  before = declinable(@job)
+  expect succeeded(() => @job.close_step(number)) == @model.close_step(number)
+  expect declinable(@job) == before
+}
+
+fn declinable(job: Job) -> List<Int> {
+  job.repairs
+    .map(repair => repair.number)
+    .filter(number => succeeded(() => _ = job.quote([], [number])))
+}
+
 fn Run.act(edit self) {
   (step, repair) = (@rng.below(@model.steps.size) + 1, @rng.below(@model.repairs.size) + 1)
   match @rng.below(40) {
@@ -199,7 +221,7 @@ fn Run.act(edit self) {
       @job.receive_part(repair)
       @model.repairs[repair].has_part = true
     }
-    11..=15 => expect succeeded(() => @job.close_step(step)) == @model.close_step(step)
+    11..=15 => @close_step(step)
     16..=27 => expect succeeded(() => @job.do_step(step)) == @model.do_step(step)
     else => expect succeeded(() => @job.finish_repair(repair)) == @model.finish(repair)
   }
@@ -226,6 +248,11 @@ fn Run.compare_prices(self) {
   expect succeeded(() => trial.issue_invoice()) == (board.awaited_by(@job) == [:invoice])
 }
 
+fn Run.compare_declines(self) {
+  expect declinable(@job)
+    == @model.repairs.keys().filter(number => @model.after_choice([], [number]) is not none)
+}
+
 // From any state, the shop can drop what's unanswered, finish the rest and close up.
 fn Run.wrap_up(edit self) {
   for number in reverse 1..@model.repairs.size + 1 {
@@ -247,9 +274,7 @@ fn Run.catch_up(edit self) {
   }
 
   @do_every_step()
-  for step in 1..=@model.steps.size {
-    expect succeeded(() => @job.close_step(step)) == @model.close_step(step)
-  }
+  for step in 1..=@model.steps.size { @close_step(step) }
 }
 
 fn Run.do_every_step(edit self) {
@@ -266,6 +291,7 @@ fn run_job(seed: u64) -> Bool {
   for _ in 0..run.rng.below(150) {
     run.act()
     run.compare_prices()
+    run.compare_declines()
   }
 
   run.wrap_up()
