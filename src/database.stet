@@ -144,5 +144,9 @@ pub Migrations is db.Schema {
         create index job_unsettled on job (id) where cardinality(awaiting) > 0
         """,
     ),
+    db.step(
+      "add_step_was_closed",
+      "alter table step add was_closed boolean not null default false",
+    ),
   ]
 }

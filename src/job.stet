@@ -285,8 +285,13 @@ fn check_is_open(repair: Repair) {
 
 // Work that was done on the strength of an approval has to keep an approved repair behind it.
 fn Job.check_work_is_paid_for(self, chosen_repairs: [Repair]) {
+  claim succeeds == every step in @steps {
+    rules.earned_charges(step, @repairs) <= rules.charges(step, chosen_repairs)
+  }
+
   for step in @steps {
-    is_owed = step.stage != :idle and not step.is_covered and pricing.is_wanted(step, @repairs)
+    was_done = step.stage is :done | :open or step.was_closed
+    is_owed = was_done and not step.is_covered and pricing.is_wanted(step, @repairs)
     if is_owed and not pricing.is_wanted(step, chosen_repairs) {
       fail error.conflict("step {step.number} has already been done", code: "work_started")
     }
@@ -425,6 +430,7 @@ pub fn Job.close_step(edit self, number: Int) {
   }
 
   step.stage = :idle
+  step.was_closed = true
 }
 
 pub fn Job.finish_repair(edit self, number: Int) {

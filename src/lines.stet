@@ -39,6 +39,8 @@ pub data Step {
   billed_for: List<Int> = [],
   // The last of those charges also pays for the repairs that are now waiting for it.
   is_covered: Bool = false,
+  // It was opened and closed again for the repairs that are now waiting for it, if there are any.
+  was_closed: Bool = false,
 }
 
 pub Step is Row { keyed_by = ["number"] }

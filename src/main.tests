@@ -498,6 +498,34 @@ test "an approval that finds the case open is held by that, even after it's clos
   })
 }
 
+// Two jobs with an approved keyboard. The first one's case is open, and the second's is closed.
+const jobs_without_was_closed: Sql = """
+  insert into account (name, role) values ('ann', 'customer');
+  with added as (
+    insert into job (customer_id, device, complaint, approved_cents, awaiting)
+    values (2, 'Open', 'Keys stick', 10000, array['parts']),
+      (2, 'Closed', 'Keys stick', 10000, array['parts'])
+    returning id)
+  insert into decision (job_id, approve, decline, total_cents)
+  select id, array[1], array[]::bigint[], 10000 from added;
+  insert into step (job_id, number, name, kind, cents, stage)
+  values (1, 1, 'Open the case', 'access', 4000, 'open'),
+    (2, 1, 'Open the case', 'access', 4000, 'idle');
+  insert into repair
+    (job_id, number, title, steps, depends_on, part, part_cents, is_part_missing, status)
+  select id, 1, 'Keyboard', array[1], array[]::bigint[], 'K', 6000, true, 'approved' from job
+  """
+
+test "jobs that were saved before closings were recorded keep working" {
+  test_db.run(main, database.Migrations.steps[..15], inserts: [jobs_without_was_closed], () => {
+    ann = with_token("ann", admin().post("/accounts/2/token", "").text_at("token"))
+    walk_away = `{"decline": [1], "total_cents": 0}`
+    expect admin().post("/jobs/1/steps/1/closed", "").int_at("bill.total_cents") == 10_000
+    expect_work_started(ann.post("/jobs/1/decisions", walk_away))
+    expect ann.post("/jobs/2/decisions", walk_away).status() == 200
+  })
+}
+
 // ## Corrections
 
 test "a step can be corrected until it's approved" {

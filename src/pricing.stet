@@ -18,10 +18,14 @@ pub fn times_charged(step: Step, repairs: [Repair]) -> Int {
 
 // Returns the step as a new approval finds it. While an approved repair is waiting for it, the shop
 // has to do it anyway, and the newcomer shares that. Otherwise an earlier charge only counts if the
-// step is still in effect.
+// step is still in effect, and an opening that was closed has been billed or written off.
 pub fn before_approval(step: Step, repairs: [Repair]) -> Step {
   if is_wanted(step, repairs) { return step }
-  Step { ..step, is_covered: step.stage != :idle and not step.billed_for.is_empty() }
+  Step {
+    ..step,
+    is_covered: step.stage != :idle and not step.billed_for.is_empty(),
+    was_closed: false,
+  }
 }
 
 // What approving this repair would add to the total, apart from any that it depends on.

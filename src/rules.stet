@@ -51,7 +51,11 @@ pub spec fn charges(step: Step, repairs: [Repair]) -> Int {
 
 // The charges that the shop has earned: those that are billed, and one whose work is on record.
 pub spec fn earned_charges(step: Step, repairs: [Repair]) -> Int {
-  if step.stage is :done | :open { charges(step, repairs) } else { step.billed_for.size }
+  if step.stage is :done | :open or step.was_closed {
+    charges(step, repairs)
+  } else {
+    step.billed_for.size
+  }
 }
 
 pub spec fn labor_price(step: Step, repairs: [Repair]) -> Int {
