@@ -91,11 +91,24 @@ def main():
     assert ok(f"{job}/quote?" + "&".join(f"approve={n}" for n in repairs))["total_cents"] == total
     ok(f"{job}/decisions", {"approve": repairs, "total_cents": total}, ann["token"])
 
-    work = [f"steps/{n}/done" for n in range(1, STEPS + 1)]
-    work += [f"repairs/{n}/finished" for n in repairs]
-    work += [f"steps/{n}/closed" for n in range(1, STEPS + 1)]
-    for path in work:
-        ok(f"{job}/{path}", {})
+    def record_every_step(event):
+        for step in range(1, STEPS + 1):
+            ok(f"{job}/steps/{step}/{event}", {})
+
+    # It's shelved, and the other copy won't let Ann walk away from that work.
+    record_every_step("done")
+    record_every_step("closed")
+    assert call(f"{job}/quote?" + "&".join(f"decline={n}" for n in repairs))[1]["code"] == "work_started"
+    walk_away = {"decline": repairs, "total_cents": 0}
+    assert call(f"{job}/decisions", walk_away, ann["token"], copy=1)[1]["code"] == "work_started"
+
+    record_every_step("done")
+    for repair in repairs:
+        ok(f"{job}/repairs/{repair}/finished", {})
+    record_every_step("closed")
+
+    # With no repair waiting, a decision rewrites every step's row.
+    ok(f"{job}/decisions", {"total_cents": total, "ceiling_cents": total}, ann["token"])
     assert ok(f"{job}/invoice", {})["invoice"]["total_cents"] == total
     assert len(ok("/jobs?awaiting=payment")["items"]) == 1
 
