@@ -1,16 +1,9 @@
 # Notes
 
 ## Open questions about the spec
-- **When does a late approval "really require" repeating a step?** Taken as: when the customer
-  approves, the step has been undone (the case is closed again, or the final test has been run), and
-  no repair that's already approved is waiting for it. If the shop has to do it again anyway, it's
-  free.
-- **Does the ceiling approve anything by itself?** Taken as no. It only refuses approvals, and a
-  supplement needs the customer's consent even if it fits under the ceiling.
-- **May a repair be approved while one that it depends on is undecided?** Taken as yes, since the
-  spec only rules out a declined one. Its work can't start until that one is approved too.
-- **May a customer take an approval back?** Taken as yes, unless the repair is finished, or that
-  would leave a step that's been done with no approved repair to pay for it.
+- **May a repair that can't start yet take over the charge for work that's been done?** Taken as
+  yes, since any approved repair may. But a customer can swap to one whose prerequisite is undecided
+  and then never answer. The shop can only close that job by withdrawing it, and bears the work.
 
 ## Rules that must always hold
 1. I'm billed only for repairs that I approved and that the shop finished.
@@ -20,11 +13,26 @@
 4. None of my repairs is approved while one that it depends on is declined.
 5. I never pay more than my invoice, and it doesn't change once I have it.
 6. Only I decide on my repairs, and no other customer sees my job.
+7. I can't take back an approval so that a step done for it goes unpaid, whether the laptop is open
+   or closed.
+8. I can take back an approval that no work has been done for, within the rules below.
 
 ## Other rules
 - A decision is all or nothing. It's refused if its total isn't the price at that moment, as when
   the case was closed after the quote.
+- A late approval is charged for repeating a step only if, when the customer approves, the step has
+  been undone (the case is closed again, or the final test has been run), and no repair that's
+  already approved is waiting for it. If the shop has to do it again anyway, it's free.
 - A ceiling is optional. Once set, it can be moved but not removed, and never below the total.
+- The ceiling only refuses approvals. A supplement needs the customer's consent even if it fits.
+- A repair may be approved while one that it depends on is undecided. Its work can't start until
+  that one is approved too.
+- A customer may take an approval back, unless the repair is finished, or that would drop the charge
+  for a step that's been done, even one that was closed again. That gets 409 `work_started`, and so
+  does its quote.
+- They may decline a repair if another pays for that step, even one that the same decision approves.
+  The step then holds that one, as it does if the shop withdraws the first.
+- A repeat that a late approval added can be taken back until the step is really opened again.
 - A declined repair can still be approved until the invoice. A withdrawn one can't.
 - A repair can't be declined or withdrawn while an approved one depends on it. One decision may
   decline both.
@@ -32,7 +40,11 @@
   estimate.
 - A repair has at most one part, and can depend only on earlier repairs. It can't be edited, so to
   change it, withdraw it and list it again. Steps that were done still count.
-- The shop bears any work that was done only for a repair that it withdraws.
+- The shop bears any work that was done only for a repair that it withdraws. An opening that was
+  closed and written off holds no later approval. But an approval that's charged for a step while
+  it's still open or done is held by it, even after it's closed.
+- A step that was closed before the service recorded closings holds no approval until it's opened
+  again.
 - Two steps of a job can't have the same name, whatever their case. A step can be corrected only
   while it's not in effect, not billed and not part of an approved repair.
 - A step is recorded only for an approved repair. The order of a repair's steps isn't enforced.
