@@ -32,6 +32,7 @@ pub type Job {
   claim rules.is_numbered(@steps, @repairs)
   claim rules.keeps_prerequisites(@repairs)
   claim rules.bills_finished_work(@steps, @repairs)
+  claim rules.bills_all_finished_work(@steps, @repairs)
   claim every step in @steps { rules.is_covered_soundly(step) }
   claim @money.is_in_order()
   claim rules.price(@steps, @repairs) <= (@money.approved_cents else 0)
@@ -62,6 +63,19 @@ pub type Job {
     }
   }
   claim every method { rules.keeps_terms(old @repairs, @repairs) }
+  claim every method { rules.keeps_step_terms(old @steps, old @repairs, @steps) }
+  // Only finishing a repair marks one as finished or bills a step, and nothing undoes either.
+  claim every method except [finish_repair] {
+    rules.keeps_status(:finished, old @repairs, @repairs) and every at, was in old @steps {
+      at < @steps.size and @steps[at].billed_for == was.billed_for
+    }
+  }
+  claim every method except [withdraw_repair] {
+    rules.keeps_status(:withdrawn, old @repairs, @repairs)
+  }
+  claim every method {
+    if fails { identical(self, old self) }
+  }
   // An invoice is final, and so are its items.
   claim every method {
     if (old @money).invoiced_cents is not none {
@@ -78,6 +92,7 @@ pub fn Job.restore(take steps: List<Step>, take repairs: List<Repair>, money: Mo
   is_sound = rules.is_numbered(steps, repairs)
     and rules.keeps_prerequisites(repairs)
     and rules.bills_finished_work(steps, repairs)
+    and rules.bills_all_finished_work(steps, repairs)
     and steps.all(step => rules.is_covered_soundly(step))
     and money.is_in_order()
   if not is_sound { return none }
@@ -216,6 +231,10 @@ fn Job.with_prerequisites(self, numbers: [Int]) -> List<Int> {
 
 // The shop takes a repair off the estimate for good, and bears any work that was done only for it.
 pub fn Job.withdraw_repair(edit self, number: Int) {
+  claim if succeeds {
+    rules.sets_status(number, :withdrawn, old @repairs, @repairs)
+  }
+
   // Work is written off only with its charge.
   claim every at, was in old @steps {
     rules.earned_charges(@steps[at], @repairs)
@@ -324,7 +343,6 @@ pub fn Job.estimate(self) -> Int {
 
 // The customer names the total, so a price that moved after they saw it is never agreed to.
 pub fn Job.decide(edit self, decision: Decision) {
-  claim if fails { identical(self, old self) }
   claim if succeeds {
     @money.approved_cents == some(decision.total_cents)
       and rules.price(@steps, @repairs) == decision.total_cents
@@ -434,6 +452,9 @@ pub fn Job.close_step(edit self, number: Int) {
 }
 
 pub fn Job.finish_repair(edit self, number: Int) {
+  // It finishes the repair that it names, and no other.
+  claim if succeeds { rules.sets_status(number, :finished, old @repairs, @repairs) }
+
   @check_not_invoiced()
   at = position(number, @repairs.size)
   @check_can_finish(@repairs[at])

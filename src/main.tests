@@ -779,11 +779,22 @@ test "the database itself refuses totals that are out of order or off the record
   })
 }
 
+// Each of these breaks a different rule of a job that's ready for its invoice.
+type Tampering = dearer_steps | unbilled_step
+
+fn tamper(how: Tampering) {
+  expect not match how {
+    :dearer_steps => is_refused("update step set cents = cents + 1")
+    :unbilled_step => is_refused("update step set billed_for = default, is_covered = false")
+  }
+}
+
 test "a job whose rows were tampered with is never billed" {
+  how = each(Tampering.all)
   with_server(() => {
     shop = shop_with_battery_fitted(battery_only)
     shop.work("steps/1/closed steps/5/done")
-    expect not is_refused("update step set cents = cents + 1")
+    tamper(how)
     expect shop.invoice().status() == 500
   })
 }

@@ -1,6 +1,6 @@
 // The rules of NOTES.md, as the terms that Job's claims are written in. They call none of the code
 // that they judge. Those that aren't specs also run, on each job that's read from the database.
-import ./lines { Repair, Step }
+import ./lines { Repair, Status, Step }
 
 // ## The shape of a job
 
@@ -26,6 +26,15 @@ pub fn bills_finished_work(steps: [Step], repairs: [Repair]) -> Bool {
       and repairs[number - 1].status == :finished
       and repairs[number - 1].steps.has(step.number)
   }))
+}
+
+// Each step of a finished repair is billed.
+pub fn bills_all_finished_work(steps: [Step], repairs: [Repair]) -> Bool {
+  repairs.all(
+    repair => repair.status != :finished or repair.steps.all(number => {
+      1 <= number <= steps.size and not steps[number - 1].billed_for.is_empty()
+    })
+  )
 }
 
 // A step is covered only by a real charge, and one that lasts stays covered by its first.
@@ -89,9 +98,40 @@ pub spec fn adds_no_consent(before: [Repair], after: [Repair]) -> Bool {
 // No repair is removed or rewritten, so what the customer approved is what gets billed.
 pub spec fn keeps_terms(before: [Repair], after: [Repair]) -> Bool {
   before.size <= after.size and every at, was in before {
-    after[at].steps == was.steps
-      and after[at].depends_on == was.depends_on
-      and after[at].part_cents == was.part_cents
+    after[at]
+      == Repair { ..was, status: after[at].status, is_part_missing: after[at].is_part_missing }
+  }
+}
+
+pub spec fn has_same_terms(step: Step, was: Step) -> Bool {
+  step.name == was.name and step.kind == was.kind and step.cents == was.cents
+}
+
+// It's one of the steps of a repair that's approved or finished.
+pub spec fn is_agreed(step: Step, repairs: [Repair]) -> Bool {
+  any repair in repairs {
+    repair.status is :approved | :finished and repair.steps.has(step.number)
+  }
+}
+
+// No step is removed, and none is rewritten while it's agreed to or in effect.
+pub spec fn keeps_step_terms(before: [Step], repairs: [Repair], after: [Step]) -> Bool {
+  before.size <= after.size and every at, was in before {
+    if is_agreed(was, repairs) or was.stage != :idle { has_same_terms(after[at], was) }
+  }
+}
+
+// The same repairs have this status before and after.
+pub spec fn keeps_status(status: Status, before: [Repair], after: [Repair]) -> Bool {
+  before.size <= after.size and every at, repair in after {
+    (repair.status == status) == (at < before.size and before[at].status == status)
+  }
+}
+
+// This repair gets this status, and the others keep theirs.
+pub spec fn sets_status(number: Int, status: Status, before: [Repair], after: [Repair]) -> Bool {
+  before.size == after.size and every at, was in before {
+    after[at].status == if at + 1 == number { status } else { was.status }
   }
 }
 
