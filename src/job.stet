@@ -34,11 +34,18 @@ pub type Job {
   claim rules.bills_finished_work(@steps, @repairs)
   claim rules.bills_all_finished_work(@steps, @repairs)
   claim every step in @steps { rules.is_covered_soundly(step) }
+  claim every step in @steps { rules.is_staged_soundly(step) }
   claim @money.is_in_order()
   claim rules.price(@steps, @repairs) <= (@money.approved_cents else 0)
   claim if @money.invoiced_cents is some(invoiced) {
     invoiced == rules.price(@steps, @repairs) and @repairs.all(repair => repair.status != :approved)
   }
+  // The invoice bills a step no more often than `do_step` recorded it. That takes three claims:
+  // these two, and the one on `do_step`.
+  claim if @money.invoiced_cents is not none {
+    every step in @steps { step.billed_for.size <= rules.times_vouched_for(step) }
+  }
+  claim every method except [do_step] { rules.adds_no_work(old @steps, @steps, none) }
   // Nothing that the shop does gives consent, moves a limit or charges a step once more.
   claim every method except [decide] {
     @money.approved_cents == (old @money).approved_cents
@@ -93,7 +100,7 @@ pub fn Job.restore(take steps: List<Step>, take repairs: List<Repair>, money: Mo
     and rules.keeps_prerequisites(repairs)
     and rules.bills_finished_work(steps, repairs)
     and rules.bills_all_finished_work(steps, repairs)
-    and steps.all(step => rules.is_covered_soundly(step))
+    and steps.all(step => rules.is_covered_soundly(step) and rules.is_staged_soundly(step))
     and money.is_in_order()
   if not is_sound { return none }
 
@@ -101,6 +108,7 @@ pub fn Job.restore(take steps: List<Step>, take repairs: List<Repair>, money: Mo
   if total > (money.approved_cents else 0) { return none }
   if money.invoiced_cents is some(invoiced) {
     if invoiced != total or repairs.any(repair => repair.status == :approved) { return none }
+    if steps.any(step => step.stage == :due) { return none }
   }
 
   Job { steps, repairs, money }
@@ -410,6 +418,8 @@ pub fn Job.receive_part(edit self, number: Int) {
 }
 
 pub fn Job.do_step(edit self, number: Int) {
+  claim rules.adds_no_work(old @steps, @steps, number)
+
   // Doing a step earns its charge. A finishing step's is already billed, with its repair.
   claim if succeeds and @steps[number - 1].kind != :finishing {
     rules.earned_charges(@steps[number - 1], @repairs)

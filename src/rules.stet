@@ -39,9 +39,18 @@ pub fn bills_all_finished_work(steps: [Step], repairs: [Repair]) -> Bool {
 
 // A step is covered only by a real charge, and one that lasts stays covered by its first.
 pub fn is_covered_soundly(step: Step) -> Bool {
-  if step.kind == :once and step.stage is :open | :due { return false }
   if step.billed_for.is_empty() { return not step.is_covered }
   step.kind != :once or (step.billed_for.size == 1 and step.stage == :done and step.is_covered)
+}
+
+// Each kind of step has its own stages, and one is only due once it's been billed.
+pub fn is_staged_soundly(step: Step) -> Bool {
+  match step.kind {
+    :once => step.stage is :idle | :done and not step.was_closed
+    :access => step.stage is :idle | :open
+    :finishing =>
+      (step.stage == :idle or (step.stage == :due and step.is_covered)) and not step.was_closed
+  }
 }
 
 // ## Prices
@@ -65,6 +74,14 @@ pub spec fn earned_charges(step: Step, repairs: [Repair]) -> Int {
   } else {
     step.billed_for.size
   }
+}
+
+// How often the step has to have been done to deserve its earned charges. A finishing step is
+// billed with its repair, so its last charge is only a promise while it's due.
+pub spec fn times_vouched_for(step: Step) -> Int {
+  if step.stage == :due { return step.billed_for.size - 1 }
+  has_unbilled_work = not step.is_covered and (step.stage != :idle or step.was_closed)
+  step.billed_for.size + if has_unbilled_work { 1 } else { 0 }
 }
 
 pub spec fn labor_price(step: Step, repairs: [Repair]) -> Int {
@@ -132,6 +149,15 @@ pub spec fn keeps_status(status: Status, before: [Repair], after: [Repair]) -> B
 pub spec fn sets_status(number: Int, status: Status, before: [Repair], after: [Repair]) -> Bool {
   before.size == after.size and every at, was in before {
     after[at].status == if at + 1 == number { status } else { was.status }
+  }
+}
+
+// No step vouches for more work than it did, but for one more doing of the step with this number.
+pub spec fn adds_no_work(before: [Step], after: [Step], except: Int?) -> Bool {
+  every at, step in after {
+    times_vouched_for(step)
+      <= (if at < before.size { times_vouched_for(before[at]) } else { 0 })
+        + (if except is some(number) and number == at + 1 { 1 } else { 0 })
   }
 }
 
