@@ -274,6 +274,14 @@ pub data Quote { steps: List<Step>, repairs: List<Repair> }
 pub fn Job.quote(self, approve: [Int], decline: [Int]) -> Quote {
   claim if succeeds { rules.keeps_prerequisites(result.repairs) }
 
+  // Every fair choice is quoted, at the price that `decide` takes.
+  claim succeeds
+    == (@money.invoiced_cents is none and rules.is_fair_choice(@steps, @repairs, approve, decline))
+  claim if succeeds {
+    rules.price(result.steps, result.repairs)
+      == rules.price_after(@steps, @repairs, approve, decline)
+  }
+
   @check_not_invoiced()
   @check_repairs_exist(approve)
   @check_repairs_exist(decline)
@@ -292,6 +300,19 @@ pub fn Job.quote(self, approve: [Int], decline: [Int]) -> Quote {
 }
 
 fn Job.apply_choice(self, approve: [Int], decline: [Int]) -> Quote {
+  claim result.steps.size == @steps.size and result.repairs.size == @repairs.size
+  claim every at, was in @repairs {
+    result.repairs[at] == Repair { ..was, status: rules.status_after(was, approve, decline) }
+  }
+
+  claim every at, was in @steps {
+    rules.charges(result.steps[at], result.repairs)
+      == rules.charges_after(was, @repairs, approve, decline)
+  }
+
+  claim rules.price(result.steps, result.repairs)
+    == rules.price_after(@steps, @repairs, approve, decline)
+
   Quote {
     steps: @steps.map(step => pricing.before_approval(step, @repairs)),
     repairs: @repairs.map(repair => chosen(repair, approve, decline)),
@@ -351,6 +372,15 @@ pub fn Job.estimate(self) -> Int {
 
 // The customer names the total, so a price that moved after they saw it is never agreed to.
 pub fn Job.decide(edit self, decision: Decision) {
+  // Every fair choice is accepted at its price, unless that's over the ceiling.
+  claim succeeds
+    == ((old @money).invoiced_cents is none
+      and rules.is_fair_choice(old @steps, old @repairs, decision.approve, decision.decline)
+      and decision.total_cents
+        == rules.price_after(old @steps, old @repairs, decision.approve, decision.decline)
+      and decision.total_cents
+        <= (decision.ceiling_cents else (old @money).ceiling_cents else Int.max_value()))
+
   claim if succeeds {
     @money.approved_cents == some(decision.total_cents)
       and rules.price(@steps, @repairs) == decision.total_cents
@@ -379,6 +409,15 @@ pub fn Job.decide(edit self, decision: Decision) {
       } else {
         max(rules.charges(was, old @repairs), 1)
       }
+  }
+
+  // A late approval is charged for each step that has to be repeated for it.
+  claim if succeeds {
+    every at, was in old @steps {
+      if rules.has_to_be_repeated(was, old @repairs) and rules.is_waited_for(was, @repairs) {
+        rules.charges(@steps[at], @repairs) == rules.charges(was, old @repairs) + 1
+      }
+    }
   }
 
   quote = @quote(decision.approve, decision.decline)

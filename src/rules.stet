@@ -171,3 +171,95 @@ pub spec fn adds_no_charge(
     charges(step, new_repairs) <= if at < steps.size { charges(steps[at], repairs) } else { 0 }
   }
 }
+
+// ## What has to be accepted
+
+pub spec fn status_after(repair: Repair, approve: [Int], decline: [Int]) -> Status {
+  if approve.has(repair.number) { return :approved }
+  if decline.has(repair.number) { return :declined }
+  repair.status
+}
+
+pub spec fn is_waited_for_after(
+  step: Step,
+  repairs: [Repair],
+  approve: [Int],
+  decline: [Int],
+) -> Bool {
+  any repair in repairs {
+    status_after(repair, approve, decline) == :approved and repair.steps.has(step.number)
+  }
+}
+
+pub spec fn status_of(number: Int, repairs: [Repair]) -> Status? {
+  if 1 <= number <= repairs.size { repairs[number - 1].status } else { none }
+}
+
+pub spec fn is_open_to_choice(number: Int, repairs: [Repair]) -> Bool {
+  status_of(number, repairs) is some(:proposed | :approved | :declined)
+}
+
+pub spec fn keeps_prerequisites_after(repairs: [Repair], approve: [Int], decline: [Int]) -> Bool {
+  every repair in repairs {
+    if status_after(repair, approve, decline) is :approved | :finished {
+      every number in repair.depends_on {
+        1 <= number <= repairs.size
+          and status_after(repairs[number - 1], approve, decline) is not :declined | :withdrawn
+      }
+    }
+  }
+}
+
+// The step has been done for an approved repair, and no finished one pays for that.
+pub spec fn is_owed(step: Step, repairs: [Repair]) -> Bool {
+  earned_charges(step, repairs) > step.billed_for.size
+}
+
+// A choice names repairs that can still be decided, and strands neither a repair nor work.
+pub spec fn is_fair_choice(
+  steps: [Step],
+  repairs: [Repair],
+  approve: [Int],
+  decline: [Int],
+) -> Bool {
+  (every number in approve {
+    is_open_to_choice(number, repairs) and not decline.has(number)
+  })
+    and (every number in decline { is_open_to_choice(number, repairs) })
+    and keeps_prerequisites_after(repairs, approve, decline)
+    and every step in steps {
+      if is_owed(step, repairs) { is_waited_for_after(step, repairs, approve, decline) }
+    }
+}
+
+// How often a choice has to charge a step: as often as it's billed, and once more if an approved
+// repair then needs it and can't share the last of those.
+pub spec fn charges_after(step: Step, repairs: [Repair], approve: [Int], decline: [Int]) -> Int {
+  needs_own_charge = step.billed_for.is_empty()
+    or has_to_be_repeated(step, repairs)
+    or charges(step, repairs) > step.billed_for.size
+  is_needed = is_waited_for_after(step, repairs, approve, decline)
+  step.billed_for.size + if is_needed and needs_own_charge { 1 } else { 0 }
+}
+
+pub spec fn labor_price_after(
+  step: Step,
+  repairs: [Repair],
+  approve: [Int],
+  decline: [Int],
+) -> Int {
+  step.cents * charges_after(step, repairs, approve, decline)
+}
+
+pub spec fn part_price_after(repair: Repair, approve: [Int], decline: [Int]) -> Int {
+  if status_after(repair, approve, decline) is :approved | :finished {
+    repair.part_cents
+  } else {
+    0
+  }
+}
+
+pub spec fn price_after(steps: [Step], repairs: [Repair], approve: [Int], decline: [Int]) -> Int {
+  steps.sum(step => labor_price_after(step, repairs, approve, decline))
+    + repairs.sum(repair => part_price_after(repair, approve, decline))
+}
