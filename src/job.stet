@@ -282,6 +282,17 @@ pub fn Job.quote(self, approve: [Int], decline: [Int]) -> Quote {
       == rules.price_after(@steps, @repairs, approve, decline)
   }
 
+  claim if approve.is_empty()
+      and not decline.is_empty()
+      and rules.can_be_taken_back(decline, @steps, @repairs) {
+    succeeds
+  }
+
+  // Declining never costs the customer more.
+  claim if succeeds and approve.is_empty() {
+    0 <= rules.price(result.steps, result.repairs) <= rules.price(@steps, @repairs)
+  }
+
   @check_not_invoiced()
   @check_repairs_exist(approve)
   @check_repairs_exist(decline)
@@ -380,6 +391,17 @@ pub fn Job.decide(edit self, decision: Decision) {
         == rules.price_after(old @steps, old @repairs, decision.approve, decision.decline)
       and decision.total_cents
         <= (decision.ceiling_cents else (old @money).ceiling_cents else Int.max_value()))
+
+  // An approval that no work was done for can be taken back, and the ceiling is never in the way.
+  spec only_declines = decision.approve.is_empty()
+    and not decision.decline.is_empty()
+    and decision.ceiling_cents is none
+  claim if only_declines
+      and rules.can_be_taken_back(decision.decline, old @steps, old @repairs)
+      and decision.total_cents
+        == rules.price_after(old @steps, old @repairs, [], decision.decline) {
+    succeeds
+  }
 
   claim if succeeds {
     @money.approved_cents == some(decision.total_cents)

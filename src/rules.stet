@@ -76,12 +76,15 @@ pub spec fn earned_charges(step: Step, repairs: [Repair]) -> Int {
   }
 }
 
+pub spec fn has_unbilled_work(step: Step) -> Bool {
+  not step.is_covered and (step.stage != :idle or step.was_closed)
+}
+
 // How often the step has to have been done to deserve its earned charges. A finishing step is
 // billed with its repair, so its last charge is only a promise while it's due.
 pub spec fn times_vouched_for(step: Step) -> Int {
   if step.stage == :due { return step.billed_for.size - 1 }
-  has_unbilled_work = not step.is_covered and (step.stage != :idle or step.was_closed)
-  step.billed_for.size + if has_unbilled_work { 1 } else { 0 }
+  step.billed_for.size + if has_unbilled_work(step) { 1 } else { 0 }
 }
 
 pub spec fn labor_price(step: Step, repairs: [Repair]) -> Int {
@@ -229,6 +232,21 @@ pub spec fn is_fair_choice(
     and keeps_prerequisites_after(repairs, approve, decline)
     and every step in steps {
       if is_owed(step, repairs) { is_waited_for_after(step, repairs, approve, decline) }
+    }
+}
+
+// Rule 8. These repairs are approved, no step of theirs has been done unless a finished repair pays
+// for it, and no other approval depends on them.
+pub spec fn can_be_taken_back(numbers: [Int], steps: [Step], repairs: [Repair]) -> Bool {
+  (every number in numbers { status_of(number, repairs) is some(:approved) })
+    and every repair in repairs {
+      if numbers.has(repair.number) {
+        every step in steps {
+          not (repair.steps.has(step.number) and has_unbilled_work(step))
+        }
+      } else if repair.status is :approved | :finished {
+        every number in repair.depends_on { not numbers.has(number) }
+      }
     }
 }
 
