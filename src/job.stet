@@ -38,7 +38,9 @@ pub type Job {
   claim @money.is_in_order()
   claim rules.price(@steps, @repairs) <= (@money.approved_cents else 0)
   claim if @money.invoiced_cents is some(invoiced) {
-    invoiced == rules.price(@steps, @repairs) and @repairs.all(repair => repair.status != :approved)
+    invoiced == rules.price(@steps, @repairs)
+      and @repairs.all(repair => repair.status != :approved)
+      and @steps.all(step => step.stage is :idle | :done)
   }
   // The invoice bills a step no more often than `do_step` recorded it. That takes three claims:
   // these two, and the one on `do_step`.
@@ -83,6 +85,8 @@ pub type Job {
   claim every method {
     if fails { identical(self, old self) }
   }
+  claim every method except [issue_invoice] { @money.invoiced_cents == (old @money).invoiced_cents }
+  claim every method except [take_payment] { @money.paid_cents == (old @money).paid_cents }
   // An invoice is final, and so are its items.
   claim every method {
     if (old @money).invoiced_cents is not none {
@@ -108,7 +112,7 @@ pub fn Job.restore(take steps: List<Step>, take repairs: List<Repair>, money: Mo
   if total > (money.approved_cents else 0) { return none }
   if money.invoiced_cents is some(invoiced) {
     if invoiced != total or repairs.any(repair => repair.status == :approved) { return none }
-    if steps.any(step => step.stage == :due) { return none }
+    if steps.any(step => step.stage is :open | :due) { return none }
   }
 
   Job { steps, repairs, money }
@@ -239,6 +243,10 @@ fn Job.with_prerequisites(self, numbers: [Int]) -> List<Int> {
 
 // The shop takes a repair off the estimate for good, and bears any work that was done only for it.
 pub fn Job.withdraw_repair(edit self, number: Int) {
+  claim succeeds
+    == (@money.invoiced_cents is none
+      and rules.is_open_to_choice(number, old @repairs)
+      and not rules.is_relied_on(number, old @repairs))
   claim if succeeds {
     rules.sets_status(number, :withdrawn, old @repairs, @repairs)
   }
@@ -469,6 +477,12 @@ fn position(number: Int, count: Int) -> Int {
 }
 
 pub fn Job.receive_part(edit self, number: Int) {
+  claim succeeds
+    == (@money.invoiced_cents is none
+      and 1 <= number <= @repairs.size
+      and @repairs[number - 1].part is not none)
+  claim if succeeds { not @repairs[number - 1].is_part_missing }
+
   @check_not_invoiced()
   edit repair = @repairs[position(number, @repairs.size)]
   if repair.part is none {
@@ -479,6 +493,9 @@ pub fn Job.receive_part(edit self, number: Int) {
 }
 
 pub fn Job.do_step(edit self, number: Int) {
+  claim succeeds
+    == (1 <= number <= @steps.size and rules.can_be_done((old @steps)[number - 1], old @repairs))
+  claim if succeeds { not rules.can_be_done(@steps[number - 1], @repairs) }
   claim rules.adds_no_work(old @steps, @steps, number)
 
   // Doing a step earns its charge. A finishing step's is already billed, with its repair.
@@ -512,6 +529,9 @@ pub fn Job.do_step(edit self, number: Int) {
 
 // This is always allowed, as when a laptop is shelved to wait for a part.
 pub fn Job.close_step(edit self, number: Int) {
+  claim succeeds == (1 <= number <= @steps.size and (old @steps)[number - 1].stage == :open)
+  claim if succeeds { @steps[number - 1].stage == :idle }
+
   @check_not_invoiced()
   edit step = @steps[position(number, @steps.size)]
   if step.stage != :open {
@@ -523,6 +543,10 @@ pub fn Job.close_step(edit self, number: Int) {
 }
 
 pub fn Job.finish_repair(edit self, number: Int) {
+  claim succeeds
+    == (1 <= number <= @repairs.size
+      and rules.can_be_finished((old @repairs)[number - 1], old @steps, old @repairs))
+
   // It finishes the repair that it names, and no other.
   claim if succeeds { rules.sets_status(number, :finished, old @repairs, @repairs) }
 
@@ -590,6 +614,10 @@ fn Job.check_not_invoiced(self) {
 
 // This closes the job to any more work, so nothing may be left hanging.
 pub fn Job.issue_invoice(edit self) {
+  claim succeeds
+    == ((old @money).invoiced_cents is none and rules.is_ready_to_invoice(old @steps, old @repairs))
+  claim if succeeds { @money.invoiced_cents is not none }
+
   @check_not_invoiced()
   if @repairs.first_where(repair => repair.awaits_consent(@repairs)) is some(repair) {
     fail error.conflict("repair {repair.number} awaits consent", code: "awaiting_consent")

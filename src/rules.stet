@@ -8,6 +8,7 @@ pub fn is_numbered(steps: [Step], repairs: [Repair]) -> Bool {
   (every at, step in steps { step.number == at + 1 })
     and (every at, repair in repairs { repair.number == at + 1 })
     and repairs.all(repair => repair.steps.all(number => 1 <= number <= steps.size))
+    and repairs.all(repair => repair.depends_on.all(number => number < repair.number))
 }
 
 // No repair is approved or finished while one that it depends on is declined or withdrawn.
@@ -280,4 +281,46 @@ pub spec fn part_price_after(repair: Repair, approve: [Int], decline: [Int]) -> 
 pub spec fn price_after(steps: [Step], repairs: [Repair], approve: [Int], decline: [Int]) -> Int {
   steps.sum(step => labor_price_after(step, repairs, approve, decline))
     + repairs.sum(repair => part_price_after(repair, approve, decline))
+}
+
+// It's approved, and so is every repair that it depends on.
+pub spec fn is_cleared(repair: Repair, repairs: [Repair]) -> Bool {
+  repair.status == :approved and every number in repair.depends_on {
+    status_of(number, repairs) is some(:approved | :finished)
+  }
+}
+
+pub spec fn can_be_done(step: Step, repairs: [Repair]) -> Bool {
+  if step.kind == :finishing { return step.stage == :due }
+  step.stage == :idle and any repair in repairs {
+    repair.steps.has(step.number) and is_cleared(repair, repairs)
+  }
+}
+
+pub spec fn can_be_finished(repair: Repair, steps: [Step], repairs: [Repair]) -> Bool {
+  repair.status == :approved
+    and not repair.is_part_missing
+    and (every number in repair.depends_on { status_of(number, repairs) is some(:finished) })
+    and every step in steps {
+      not repair.steps.has(step.number) or step.kind == :finishing or step.stage is :done | :open
+    }
+}
+
+pub spec fn is_relied_on(number: Int, repairs: [Repair]) -> Bool {
+  any repair in repairs {
+    repair.status is :approved | :finished and repair.depends_on.has(number)
+  }
+}
+
+// The customer hasn't decided on it, and could still approve it.
+pub spec fn is_unanswered(repair: Repair, repairs: [Repair]) -> Bool {
+  repair.status == :proposed and every number in repair.depends_on {
+    status_of(number, repairs) is not some(:declined | :withdrawn)
+  }
+}
+
+pub spec fn is_ready_to_invoice(steps: [Step], repairs: [Repair]) -> Bool {
+  (every repair in repairs {
+    repair.status != :approved and not is_unanswered(repair, repairs)
+  }) and every step in steps { step.stage is :idle | :done }
 }
