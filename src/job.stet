@@ -30,6 +30,7 @@ pub type Job {
   pub readonly money: Money = Money {},
 }
   claim rules.is_numbered(@steps, @repairs)
+  claim rules.names_priced_parts(@repairs)
   claim rules.keeps_prerequisites(@repairs)
   claim rules.bills_finished_work(@steps, @repairs)
   claim rules.bills_all_finished_work(@steps, @repairs)
@@ -101,6 +102,7 @@ pub fn Job.new() -> Job { Job {} }
 // Returns none if these break a rule, which means that something else has changed the rows.
 pub fn Job.restore(take steps: List<Step>, take repairs: List<Repair>, money: Money) -> Job? {
   is_sound = rules.is_numbered(steps, repairs)
+    and rules.names_priced_parts(repairs)
     and rules.keeps_prerequisites(repairs)
     and rules.bills_finished_work(steps, repairs)
     and rules.bills_all_finished_work(steps, repairs)
@@ -277,7 +279,8 @@ pub data Decision {
 pub Decision is Json
 
 // A job's lines as a decision would leave them.
-pub data Quote { steps: List<Step>, repairs: List<Repair> }
+pub type Quote { pub readonly steps: List<Step>, pub readonly repairs: List<Repair> }
+  claim rules.names_priced_parts(@repairs)
 
 pub fn Job.quote(self, approve: [Int], decline: [Int]) -> Quote {
   claim if succeeds { rules.keeps_prerequisites(result.repairs) }

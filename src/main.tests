@@ -780,13 +780,14 @@ test "the database itself refuses totals that are out of order or off the record
 }
 
 // Each of these breaks a different rule of a job that's ready for its invoice.
-type Tampering = dearer_steps | unbilled_step | wrong_stage
+type Tampering = dearer_steps | unbilled_step | wrong_stage | nameless_part
 
 fn tamper(how: Tampering) {
   expect not match how {
     :dearer_steps => is_refused("update step set cents = cents + 1")
     :unbilled_step => is_refused("update step set billed_for = default, is_covered = false")
     :wrong_stage => is_refused("update step set stage = 'done' where kind = 'finishing'")
+    :nameless_part => is_refused("update repair set part = null")
   }
 }
 

@@ -11,6 +11,11 @@ pub fn is_numbered(steps: [Step], repairs: [Repair]) -> Bool {
     and repairs.all(repair => repair.depends_on.all(number => number < repair.number))
 }
 
+// Only a part has a price of its own, so the bill has a line for every cent.
+pub fn names_priced_parts(repairs: [Repair]) -> Bool {
+  repairs.all(repair => repair.part is not none or repair.part_cents == 0)
+}
+
 // No repair is approved or finished while one that it depends on is declined or withdrawn.
 pub fn keeps_prerequisites(repairs: [Repair]) -> Bool {
   repairs.all(repair => repair.depends_on.all(number => {

@@ -6,6 +6,7 @@ import ./board { Awaited }
 import ./job { Job, Money }
 import ./lines { Repair, Stage, Status, Step, StepKind }
 import ./pricing
+import ./rules
 import ./store { Stored }
 
 pub data JobView {
@@ -54,6 +55,16 @@ pub data PartView { name: Text, cents: Int, is_missing: Bool }
 pub data StepView { number: Int, name: Text, kind: StepKind, cents: Int, stage: Stage }
 
 pub fn show(stored: Stored) -> JobView {
+  claim adds_up(result.bill)
+  claim result.bill.total_cents == rules.price(stored.job.steps, stored.job.repairs)
+  claim result.bill.total_cents <= (result.approved_cents else 0)
+  claim (result.invoice is none) == (stored.job.money.invoiced_cents is none)
+  claim if result.invoice is some(invoice) {
+    invoice.total_cents == result.bill.total_cents
+      and invoice.paid_cents == stored.job.money.paid_cents
+      and invoice.paid_cents + invoice.due_cents == invoice.total_cents
+  }
+
   Stored { intake, job } = stored
   JobView {
     id: intake.id,
@@ -118,23 +129,76 @@ pub Bill is Json
 pub data LaborCharge { step: Int, name: Text, repairs: List<Int>, times: Int, cents: Int }
 pub data PartCharge { repair: Int, name: Text, cents: Int }
 
+pub spec fn adds_up(shown: Bill) -> Bool {
+  shown.labor.sum(line => line.cents) + shown.parts.sum(line => line.cents) == shown.total_cents
+}
+
 pub fn bill(steps: [Step], repairs: [Repair]) -> Bill {
-  approved = repairs.filter(repair => repair.status.has_consent)
+  proved require rules.names_priced_parts(repairs)
+
+  claim result.total_cents == rules.price(steps, repairs)
+  claim adds_up(result)
+
+  // Each line is a step at its listed price, or the part of a repair that has consent.
+  claim every line in result.labor {
+    any step in steps {
+      line.step == step.number
+        and line.times == rules.charges(step, repairs)
+        and line.cents == step.cents * line.times
+    }
+  }
+
+  claim every line in result.parts {
+    any repair in repairs {
+      line.repair == repair.number
+        and repair.status is :approved | :finished
+        and line.cents == repair.part_cents
+    }
+  }
+
   Bill {
-    labor: steps.filter_map(step => labor_charge(step, approved)),
-    parts: approved.filter_map(repair => part_charge(repair)),
+    labor: labor_charges(steps, repairs),
+    parts: part_charges(repairs),
     total_cents: pricing.total(steps, repairs),
   }
 }
 
-fn labor_charge(step: Step, approved: [Repair]) -> LaborCharge? {
-  times = pricing.times_charged(step, approved)
+fn labor_charges(steps: [Step], repairs: [Repair]) -> List<LaborCharge> {
+  claim result.sum(line => line.cents) == steps.sum(step => rules.labor_price(step, repairs))
+
+  steps.filter_map(step => labor_charge(step, repairs))
+}
+
+fn labor_charge(step: Step, repairs: [Repair]) -> LaborCharge? {
+  times = pricing.times_charged(step, repairs)
   if times == 0 { return none }
 
-  repairs = approved.filter(repair => repair.steps.has(step.number)).map(repair => repair.number)
-  LaborCharge { step: step.number, name: step.name, repairs, times, cents: step.cents * times }
+  sharers = repairs.filter_map(repair => {
+    if repair.status.has_consent and repair.steps.has(step.number) {
+      some(repair.number)
+    } else {
+      none
+    }
+  })
+
+  LaborCharge {
+    step: step.number,
+    name: step.name,
+    repairs: sharers,
+    times,
+    cents: step.cents * times,
+  }
+}
+
+fn part_charges(repairs: [Repair]) -> List<PartCharge> {
+  proved require rules.names_priced_parts(repairs)
+
+  claim result.sum(line => line.cents) == repairs.sum(repair => rules.part_price(repair))
+
+  repairs.filter_map(repair => part_charge(repair))
 }
 
 fn part_charge(repair: Repair) -> PartCharge? {
+  if not repair.status.has_consent { return none }
   PartCharge { repair: repair.number, name: try repair.part, cents: repair.part_cents }
 }
