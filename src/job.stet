@@ -387,7 +387,10 @@ fn check_prerequisites(repairs: [Repair]) {
 
 // The price if the customer approved everything that awaits their consent.
 pub fn Job.estimate(self) -> Int {
+  claim result == rules.price_after(@steps, @repairs, rules.unanswered(@repairs), [])
+
   open = @repairs.filter(repair => repair.awaits_consent(@repairs)).map(repair => repair.number)
+  prove open == rules.unanswered(@repairs)
   quote = @apply_choice(open, [])
   pricing.total(quote.steps, quote.repairs)
 }

@@ -2,6 +2,7 @@
 // 1 within its job.
 import json { Json }
 import sql { Row }
+import ./rules
 
 pub const max_steps = 200
 pub const max_repairs = 100
@@ -79,6 +80,8 @@ pub fn Repair.blocker(self, repairs: [Repair]) -> Int? {
 
 // A blocked repair can't be approved, so the shop isn't waiting for an answer about it.
 pub fn Repair.awaits_consent(self, repairs: [Repair]) -> Bool {
+  claim result == rules.is_unanswered(self, repairs)
+
   @status == :proposed and @blocker(repairs) is none
 }
 

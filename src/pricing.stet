@@ -30,11 +30,36 @@ pub fn before_approval(step: Step, repairs: [Repair]) -> Step {
 
 // What approving this repair would add to the total, apart from any that it depends on.
 pub fn added_by(repair: Repair, steps: [Step], repairs: [Repair]) -> Int {
-  repair.part_cents + repair.steps.sum(number => {
-    step = steps[number - 1]
-    is_shared = is_wanted(step, repairs) or before_approval(step, repairs).is_covered
-    if is_shared { 0 } else { Int(step.cents) }
-  })
+  proved require rules.is_numbered(steps, repairs)
+  proved require every step in steps { rules.is_covered_soundly(step) }
+  proved require repairs.has(repair) and repair.status is :proposed | :declined
+
+  claim rules.price(steps, repairs) + result
+    == rules.price_after(steps, repairs, [repair.number], [])
+
+  prove repairs[repair.number - 1] == repair
+  prove every step in steps {
+    rules.labor_price_after(step, repairs, [repair.number], [])
+      == rules.labor_price(step, repairs) + labor_added_by(repair, step, repairs)
+  }
+
+  prove steps.sum(step => rules.labor_price_after(step, repairs, [repair.number], []))
+    == steps.sum(step => rules.labor_price(step, repairs))
+      + steps.sum(step => labor_added_by(repair, step, repairs))
+  proof sum_differs_at(
+    repairs,
+    repair.number - 1,
+    other => rules.part_price_after(other, [repair.number], []),
+    other => rules.part_price(other),
+  )
+
+  repair.part_cents + steps.sum(step => labor_added_by(repair, step, repairs))
+}
+
+fn labor_added_by(repair: Repair, step: Step, repairs: [Repair]) -> Int {
+  if not repair.steps.has(step.number) { return 0 }
+  is_shared = is_wanted(step, repairs) or before_approval(step, repairs).is_covered
+  if is_shared { 0 } else { step.cents }
 }
 
 // The price of all the approved repairs, whether or not they're finished.

@@ -324,6 +324,10 @@ pub spec fn is_unanswered(repair: Repair, repairs: [Repair]) -> Bool {
   }
 }
 
+pub spec fn unanswered(repairs: [Repair]) -> [Int] {
+  repairs.filter(repair => is_unanswered(repair, repairs)).map(repair => repair.number)
+}
+
 pub spec fn is_ready_to_invoice(steps: [Step], repairs: [Repair]) -> Bool {
   (every repair in repairs {
     repair.status != :approved and not is_unanswered(repair, repairs)

@@ -65,6 +65,17 @@ pub fn show(stored: Stored) -> JobView {
       and invoice.paid_cents + invoice.due_cents == invoice.total_cents
   }
 
+  // The estimate and each `adds_cents` are in terms of the price that `Job.decide` takes.
+  spec steps = stored.job.steps
+  spec repairs = stored.job.repairs
+  claim result.estimate_cents == rules.price_after(steps, repairs, rules.unanswered(repairs), [])
+  claim every shown in result.repairs {
+    if shown.status is :proposed | :declined {
+      shown.adds_cents is some(added)
+        and result.bill.total_cents + added == rules.price_after(steps, repairs, [shown.number], [])
+    }
+  }
+
   Stored { intake, job } = stored
   JobView {
     id: intake.id,
@@ -93,6 +104,8 @@ fn show_invoice(money: Money) -> InvoiceView? {
 }
 
 fn show_repair(repair: Repair, job: Job) -> RepairView {
+  proved require job.repairs.has(repair)
+
   may_approve = repair.status is :proposed | :declined
   RepairView {
     number: repair.number,
