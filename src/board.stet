@@ -3,6 +3,7 @@ import json { Json }
 import sql { Row }
 import ./job { Job }
 import ./pricing
+import ./rules
 
 pub type Awaited = estimate | consent | parts | work | invoice | payment
 pub Awaited is Json
@@ -10,6 +11,23 @@ pub Awaited is Row
 
 // The store keeps this in the job's row. So a change to these rules needs a migration too.
 pub fn awaited_by(job: Job) -> List<Awaited> {
+  spec is_open = job.money.invoiced_cents is none
+  claim result.has(:estimate) == (is_open and job.repairs.is_empty())
+  claim result.has(:consent)
+    == (is_open and any repair in job.repairs { rules.is_unanswered(repair, job.repairs) })
+  claim result.has(:parts)
+    == any repair in job.repairs { repair.status == :approved and repair.is_part_missing }
+  claim result.has(:payment) == (job.money.paid_cents < (job.money.invoiced_cents else 0))
+
+  // A job with repairs awaits its invoice just when `Job.issue_invoice` would accept it.
+  claim result.has(:invoice)
+    == (is_open
+      and not job.repairs.is_empty()
+      and rules.is_ready_to_invoice(job.steps, job.repairs))
+
+  // A job leaves the board only once it's paid in full.
+  claim result.is_empty() == (job.money.invoiced_cents == some(job.money.paid_cents))
+
   if job.money.invoiced_cents is some(invoiced) {
     return if job.money.paid_cents < invoiced { [:payment] } else { [] }
   }

@@ -32,6 +32,7 @@ pub type Job {
   claim rules.is_numbered(@steps, @repairs)
   claim rules.names_priced_parts(@repairs)
   claim rules.keeps_prerequisites(@repairs)
+  claim rules.lists_indirect_prerequisites(@repairs)
   claim rules.bills_finished_work(@steps, @repairs)
   claim rules.bills_all_finished_work(@steps, @repairs)
   claim every step in @steps { rules.is_covered_soundly(step) }
@@ -104,6 +105,7 @@ pub fn Job.restore(take steps: List<Step>, take repairs: List<Repair>, money: Mo
   is_sound = rules.is_numbered(steps, repairs)
     and rules.names_priced_parts(repairs)
     and rules.keeps_prerequisites(repairs)
+    and rules.lists_indirect_prerequisites(repairs)
     and rules.bills_finished_work(steps, repairs)
     and rules.bills_all_finished_work(steps, repairs)
     and steps.all(step => rules.is_covered_soundly(step) and rules.is_staged_soundly(step))
@@ -227,6 +229,9 @@ fn Job.with_prerequisites(self, numbers: [Int]) -> List<Int> {
   }
 
   claim every number in result { 1 <= number <= @repairs.size }
+  claim every other in result {
+    numbers.has(other) or any number in numbers { @repairs[number - 1].depends_on.has(other) }
+  }
 
   var all = Set.of(numbers)
   for at, number in numbers {
@@ -236,6 +241,9 @@ fn Job.with_prerequisites(self, numbers: [Int]) -> List<Int> {
     }
 
     invariant every each in all { 1 <= each <= @repairs.size }
+    invariant every other in all {
+      numbers.has(other) or any named in numbers { @repairs[named - 1].depends_on.has(other) }
+    }
 
     all.extend(@repairs[number - 1].depends_on)
   }

@@ -780,7 +780,7 @@ test "the database itself refuses totals that are out of order or off the record
 }
 
 // Each of these breaks a different rule of a job that's ready for its invoice.
-type Tampering = dearer_steps | unbilled_step | wrong_stage | nameless_part
+type Tampering = dearer_steps | unbilled_step | wrong_stage | nameless_part | lost_prerequisite
 
 fn tamper(how: Tampering) {
   expect not match how {
@@ -788,6 +788,8 @@ fn tamper(how: Tampering) {
     :unbilled_step => is_refused("update step set billed_for = default, is_covered = false")
     :wrong_stage => is_refused("update step set stage = 'done' where kind = 'finishing'")
     :nameless_part => is_refused("update repair set part = null")
+    :lost_prerequisite =>
+      is_refused("update repair set depends_on = array[number - 1] where number > 1")
   }
 }
 

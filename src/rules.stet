@@ -25,6 +25,14 @@ pub fn keeps_prerequisites(repairs: [Repair]) -> Bool {
   }))
 }
 
+// A repair lists all that it depends on, however indirectly.
+pub fn lists_indirect_prerequisites(repairs: [Repair]) -> Bool {
+  repairs.all(repair => repair.depends_on.all(number => {
+    1 <= number <= repairs.size
+      and repairs[number - 1].depends_on.all(other => repair.depends_on.has(other))
+  }))
+}
+
 // Each billed step was needed by a finished repair.
 pub fn bills_finished_work(steps: [Step], repairs: [Repair]) -> Bool {
   steps.all(step => step.billed_for.all(number => {
