@@ -9,7 +9,8 @@ pub type Awaited = estimate | consent | parts | work | invoice | payment
 pub Awaited is Json
 pub Awaited is Row
 
-// The store keeps this in the job's row. So a change to these rules needs a migration too.
+// The store keeps this in the job's row, and the database's rule board_matches_job checks it. So a
+// change to these rules needs a migration that drops that, refills the column and adds a new rule.
 pub fn awaited_by(job: Job) -> List<Awaited> {
   spec is_open = job.money.invoiced_cents is none
   claim result.has(:estimate) == (is_open and job.repairs.is_empty())

@@ -779,6 +779,19 @@ test "the database itself refuses totals that are out of order or off the record
   })
 }
 
+test "the database itself refuses a write that leaves a job on the wrong lists" {
+  with_server(() => {
+    shop = shelved_shop()
+    expect is_refused("update job set awaiting = array['work']")
+    expect is_refused("update job set awaiting = array[]::text[]")
+    expect is_refused("update repair set is_part_missing = false")
+    expect is_refused("update repair set status = 'proposed' where number = 1")
+    expect is_refused("update step set stage = 'due' where number = 2")
+    expect not is_refused("update repair set is_part_missing = true")
+    expect shop.lists() == "parts"
+  })
+}
+
 // Each of these breaks a different rule of a job that's ready for its invoice.
 type Tampering = dearer_steps | unbilled_step | wrong_stage | nameless_part | lost_prerequisite
 
