@@ -40,7 +40,13 @@ pub fn sign_in(request: http.SignInRequest, admin_token: keys.Key) -> auth.SignI
 }
 
 // Anyone with an account.
-pub check User { pub id: Int, is_staff: Bool }
+pub check User { pub readonly id: Int, pub readonly is_staff: Bool }
+
+// `jobs` has left out other customers' rows already, but a proof can't see into SQL. So each job
+// that's found is tested again.
+pub fn User.check_may_see(self, customer_id: Int) {
+  if not @is_staff and @id != customer_id { fail error.not_found() }
+}
 
 fn account_id(id: Str) -> Int {
   id.to_int() else panic("sign_in names an account by its number")
@@ -52,17 +58,24 @@ pub User is verbs.Caller<Text> {
   checks = []
 
   fn admit(take by: SignedIn<Text>, _given: (), edit _tx: verbs.NoDatabase) -> User {
+    claim succeeds
+      and result.is_staff == (by.role != Int(Role.customer))
+      and by.id.to_int() == some(result.id)
+
     User { id: account_id(by.id), is_staff: by.role != Int(Role.customer) }
   }
 }
 
 // No member of staff passes for one, so none can decide on a customer's behalf.
-pub check Customer { pub user: User }
+pub check Customer { pub readonly user: User } where not user.is_staff
 
 pub Customer is verbs.Caller<Text> {
   checks = ["not technician", "not counter", "not manager"]
 
   fn admit(take by: SignedIn<Text>, _given: (), edit _tx: verbs.NoDatabase) -> Customer {
+    claim succeeds == (by.role == Int(Role.customer))
+    claim if succeeds { by.id.to_int() == some(result.user.id) }
+
     if by.role != Int(Role.customer) { fail error.forbidden() }
     Customer { user: User { id: account_id(by.id), is_staff: false } }
   }

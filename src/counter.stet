@@ -54,6 +54,10 @@ JobSummary is Json { writes_null = true }
 
 // This is the counter's board, with the oldest job first. A customer gets just their own jobs.
 fn list_jobs(user: User, filter: Filter, paging: owned.Wanted<100>) -> Page<JobSummary> {
+  claim if succeeds and not user.is_staff {
+    every summary in result.items { summary.customer_id == user.id }
+  }
+
   var jobs = access.jobs(user).read_only()
   if filter.customer_id is some(id) { jobs = jobs.where("customer_id = {id}") }
   if filter.awaiting is some(awaited) {
@@ -61,7 +65,9 @@ fn list_jobs(user: User, filter: Filter, paging: owned.Wanted<100>) -> Page<JobS
     jobs = jobs.where("cardinality(awaiting) > 0 and {awaited} = any(awaiting)")
   }
 
-  db.page<JobSummary>(jobs, "id", paging.page())
+  page = db.page<JobSummary>(jobs, "id", paging.page())
+  for summary in page.items { user.check_may_see(summary.customer_id) }
+  page
 }
 
 fn show_job(user: User, edit tx: Tx, id: Int) -> JobView {

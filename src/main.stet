@@ -14,6 +14,15 @@ import ./database
 import ./consent
 import ./counter
 import ./bench
+import ./job
+import ./store
+
+// Only one route decides, and only once it has locked the job for the job's own customer.
+claim before job.Job.decide(_, _) inside consent.decide {
+  any store.lock(_, user, _) returned found {
+    not user.is_staff and found.intake.customer_id == user.id
+  }
+}
 
 fn add_routes(edit router: http.Router<Text>) {
   accounts.add_routes(edit router)

@@ -27,12 +27,19 @@ pub fn add(edit tx: Tx, user: User, customer_id: Int, device: Str, complaint: St
 
 // Fails with 404 unless the user may see the job.
 pub fn find_intake(edit tx: Tx, user: User, id: Int) -> Intake {
-  error.found(tx.find<Intake>(access.jobs(user), id))
+  claim if succeeds { user.is_staff or result.customer_id == user.id }
+
+  intake = error.found(tx.find<Intake>(access.jobs(user), id))
+  user.check_may_see(intake.customer_id)
+  intake
 }
 
 // The transaction has to be a snapshot, or the rows could come from different moments.
 pub fn read(edit tx: Tx, user: User, id: Int) -> Stored {
+  claim if succeeds { user.is_staff or result.intake.customer_id == user.id }
+
   found = error.found(tx.find<JobRow>(access.jobs(user), id))
+  user.check_may_see(found.intake.customer_id)
   Stored { job: load(edit tx, user, id, found.money), intake: found.intake }
 }
 
@@ -44,7 +51,9 @@ pub fn change(
   id: Int,
   apply: pure fn(edit Job) fails error.Error,
 ) -> Stored {
-  found = error.found(tx.find_for_update<JobRow>(access.jobs(user), id))
+  claim if succeeds { user.is_staff or result.intake.customer_id == user.id }
+
+  found = lock(edit tx, user, id)
   before = load(edit tx, user, id, found.money)
   var after = copy before
   apply(edit after)
@@ -54,6 +63,14 @@ pub fn change(
   changed = JobRow { intake: found.intake, money: after.money, awaiting: board.awaited_by(after) }
   tx.save(access.jobs(user), found, changed)
   Stored { intake: found.intake, job: after }
+}
+
+fn lock(edit tx: Tx, user: User, id: Int) -> JobRow {
+  claim if succeeds { user.is_staff or result.intake.customer_id == user.id }
+
+  found = error.found(tx.find_for_update<JobRow>(access.jobs(user), id))
+  user.check_may_see(found.intake.customer_id)
+  found
 }
 
 fn load(edit tx: Tx, user: User, id: Int, money: Money) -> Job {
