@@ -818,24 +818,41 @@ test "a job whose rows were tampered with is never billed" {
 
 // ## Every route
 
-// The set-up leaves one job open with work under way, and one that's partly paid.
+// Each repair is just the one step, so any choice has the same total, and a generated decision
+// works.
+fn Shop.approve_small_job(self, name: Str, kind: Str, repairs: Int) {
+  step = json.object().put("name", "{name}'s step").put("kind", kind).put("cents", 40)
+  expect @bench("/steps", step.finish()).status() == 201
+  for _ in 0..repairs {
+    part = json.object().put("name", "{name}'s part").put("cents", 0).put("is_in_stock", true)
+    steps: List<Int> = [1]
+    repair = json.object().put("title", "{name}'s repair").put("steps", steps).object("part", part)
+    expect @bench("/repairs", repair.finish()).status() == 201
+  }
+
+  expect @decide(`{"approve": [1], "total_cents": 40, "ceiling_cents": 90}`).status() == 200
+}
+
+// The set-up leaves one job that's partly paid, and one with work under way. It's sent again for
+// each run, so keep it short.
 fn set_up_customer(name: Str) -> Customer {
-  shop = estimated_shop(name)
-  _ = shop.decide(battery_only)
-  shop.work("steps/1/done steps/2/done repairs/1/part-arrived repairs/1/finished")
-  shop.work("steps/1/closed steps/5/done")
-  _ = shop.invoice()
-  _ = shop.pay(100, name)
+  (shop, manager) = (open_shop(name), add_person("mia", :manager).client)
+  shop.approve_small_job(name, "once", repairs: 1)
+  shop.work("steps/1/done repairs/1/finished")
+  expect shop.invoice().status() == 201 and shop.pay(10, name).status() == 201
 
   id = post_job(shop.counter, shop.customer.id, "{name}'s other laptop").int_at("id")
   other = Shop { ..copy shop, path: "/jobs/{id}" }
-  other.list_example()
-  _ = other.decide(`{"approve": [1], "total_cents": 14500, "ceiling_cents": 30000}`)
+  other.approve_small_job(name, "access", repairs: 2)
   other.work("steps/1/done")
+  expect other.quote("approve=1&decline=2").status() == 200
+  expect other.decide(`{"approve": [1], "total_cents": 40, "ceiling_cents": 90}`).status() == 200
 
+  staff: List<TestClient> = [admin(), manager, shop.technician, shop.counter]
   Customer {
     people: [shop.customer.client],
-    staff: [shop.technician, shop.counter],
+    refused: staff.map(client => (copy client, "POST /jobs/:id/decisions")),
+    staff,
     staff_only: [
       "/accounts/*",
       "POST /jobs",
@@ -847,10 +864,20 @@ fn set_up_customer(name: Str) -> Customer {
   }
 }
 
+// These tests tell ids by their values, so no account, job or step may have the same number.
+const distinct_ids: Sql = """
+  select setval('account_id_seq', 1000), setval('job_id_seq', 2000),
+    setval('decision_id_seq', 3000), setval('payment_id_seq', 4000)
+  """
+
+fn with_distinct_ids(scene: fn()) {
+  test_db.run(main, database.Migrations.steps, inserts: [distinct_ids], scene)
+}
+
 // This finds each route by itself, including any that are added later.
 test "each route keeps customers apart" {
   set_time_limit(5m)
-  access_test.run(with_server, set_up_customer, [
+  access_test.run(with_distinct_ids, set_up_customer, [
     // Every job numbers its repairs from 1, so these don't name another customer's rows.
     :shared_input("GET /jobs/:id/quote", "approve"),
     :shared_input("GET /jobs/:id/quote", "decline"),
@@ -864,5 +891,5 @@ type SearchSeed = request_search.Seed where it < 16
 
 test "no generated request gets a 500" (seed: SearchSeed) {
   set_time_limit(5m)
-  request_search.run(with_server, seed, set_up_customer, requests: 300)
+  request_search.run(with_distinct_ids, seed, set_up_customer, requests: 300)
 }
