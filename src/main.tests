@@ -8,6 +8,7 @@ import server/db { Schema }
 import server/request_search
 import server/scenarios { Reply, TestClient, anonymous, as_user, kill, start }
 import server/test_db
+import server/two_worlds
 
 with scenarios
 
@@ -685,6 +686,43 @@ test "a customer's list has only their own jobs" {
     expect shop.customer.client.get("/jobs").int_at("items.size") == 1
     expect shop.customer.client.get("/jobs?customer_id={other.customer.id}").int_at("items.size")
       == 0
+  })
+}
+
+// ## What other customers can tell
+
+test "Bo can't tell that Ann has a job, or what became of it" {
+  set_time_limit(5m)
+  two_worlds.run(with_server, worlds => {
+    (shop, ann) = (open_shop("bo"), add_person("ann", :customer))
+    _ = worlds.secretly(owner: ann.client, outsiders: [shop.customer.client, anonymous()], () => {
+      path = "/jobs/{post_job(shop.counter, ann.id).int_at("id")}"
+      hers = Shop { ..copy shop, customer: ann, path }
+      hers.approve_small_job("ann", "once", repairs: 1)
+      hers.work("steps/1/done repairs/1/finished")
+      expect hers.invoice().status() == 201
+      hers.pay(10, "ann")
+    })
+
+    _ = shop.customer.client.post("/jobs/2/decisions", `{"decline": [1], "total_cents": 0}`)
+    worlds.also_get([
+      "/jobs?limit=1",
+      "/jobs?awaiting=payment",
+      "/jobs?customer_id={ann.id}",
+      "/jobs/2/quote?decline=1",
+    ])
+  })
+}
+
+test "a customer who repeats another's idempotency key doesn't get their reply" {
+  with_server(() => {
+    (shop, bo) = (estimated_shop(), add_person("bo", :customer))
+    path = "{shop.path}/decisions"
+    expect shop.customer.client.with_header("idempotency-key", "k")
+        .post(path, battery_only)
+        .status()
+      == 200
+    expect bo.client.with_header("idempotency-key", "k").post(path, battery_only).status() == 404
   })
 }
 
