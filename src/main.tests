@@ -6,7 +6,7 @@ import tasks
 import server/access_test { Customer }
 import server/db { Schema }
 import server/request_search
-import server/scenarios { Reply, TestClient, anonymous, as_user, kill, start }
+import server/scenarios { Reply, TestClient, anonymous, as_user, kill, start, wait }
 import server/test_db
 import server/two_worlds
 
@@ -728,33 +728,63 @@ test "a customer who repeats another's idempotency key doesn't get their reply" 
 
 // ## Callers who act at once
 
+// How many milliseconds the technician is ahead. Each lead is tried in several orders of the tasks.
+const leads: List<Int> = [-1000, -8, -4, -2, -1, 0, 1, 2, 4, 8, 1000]
+
+// Returns the statuses of a technician's post to `path`, and of the customer's decision.
+fn Shop.race(self, path: Str, decision: Str, lead: Int) -> List<Int> {
+  simulate(only: [], () => {
+    tasks.map_index(2, turn => {
+      delay = if turn == 0 { -lead } else { lead }
+      if delay > 0 { wait(1ms * delay) }
+      if turn == 0 { @bench(path).status() } else { @decide(decision).status() }
+    })
+  })
+}
+
+test "when a decline races a step's recording, the step is either paid for or refused" {
+  set_time_limit(5m)
+  lead = each(leads)
+  with_server(() => {
+    shop = shop_with_two_repairs()
+    expect shop.decide(keyboard_only).status() == 200
+    statuses = shop.race("/steps/1/done", `{"decline": [2], "total_cents": 0}`, lead)
+
+    (job, was_done) = (shop.job(), statuses[0] == 200)
+    expect statuses.sorted() == [200, 409]
+    expect job.text_at("steps.0.stage") == if was_done { "open" } else { "idle" }
+    expect job.text_at("repairs.1.status") == if was_done { "approved" } else { "declined" }
+    expect job.int_at("bill.total_cents") == if was_done { 13_500 } else { 0 }
+
+    // The report names an expect that's never reached, so these show that each side wins some.
+    decisions = shop.counter.get("{shop.path}/decisions").int_at("items.size")
+    if was_done {
+      expect decisions == 1 and job.int_at("approved_cents") == 13_500
+    } else {
+      expect decisions == 2 and job.int_at("approved_cents") == 0
+    }
+  })
+}
+
 test "an approval that races the closing of the case is never charged more than it accepted" {
+  set_time_limit(5m)
+  lead = each(leads)
   with_server(() => {
     shop = shop_with_battery_fitted()
-    statuses = simulate(only: [], () => {
-      tasks.map_index(2, turn => {
-        if turn == 0 { return shop.bench("/steps/1/closed").status() }
-        shop.decide(`{"approve": [3], "total_cents": 19000}`).status()
-      })
-    })
-
+    statuses = shop.race("/steps/1/closed", `{"approve": [3], "total_cents": 19000}`, lead)
     expect statuses[0] == 200 and statuses[1] is 200 | 409
     expect shop.job().int_at("bill.total_cents") == if statuses[1] == 200 { 19_000 } else { 14_500 }
   })
 }
 
 test "a decline that races the closing of the case is refused in either order" {
+  set_time_limit(5m)
+  lead = each(leads)
   with_server(() => {
     shop = shop_with_two_repairs()
     expect shop.decide(keyboard_only).status() == 200
     shop.work("steps/1/done")
-    statuses = simulate(only: [], () => {
-      tasks.map_index(2, turn => {
-        if turn == 0 { return shop.bench("/steps/1/closed").status() }
-        shop.decide(`{"decline": [2], "total_cents": 0}`).status()
-      })
-    })
-
+    statuses = shop.race("/steps/1/closed", `{"decline": [2], "total_cents": 0}`, lead)
     expect statuses == [200, 409] and shop.job().int_at("bill.total_cents") == 13_500
   })
 }
