@@ -1,6 +1,7 @@
 // These tests run the real server beside an empty database, on a simulated network and clock.
 import json
 import keys { FakeKeys }
+import random
 import sql
 import tasks
 import server/access_test { Customer }
@@ -9,6 +10,9 @@ import server/request_search
 import server/scenarios { Reply, TestClient, anonymous, as_user, kill, start, wait }
 import server/test_db
 import server/two_worlds
+import ./lines { Repair, Step }
+import ./pricing
+import ./view
 
 with scenarios
 
@@ -820,6 +824,80 @@ test "whatever fails, a decision is saved whole or not at all" {
     expect job.json_at("approved_cents") == if is_saved { "14500" } else { "null" }
     expect shop.counter.get("{shop.path}/decisions").int_at("items.size")
       == if is_saved { 1 } else { 0 }
+  })
+}
+
+// ## Saving and loading
+
+type Action = approve | decline | do_step | close_step | receive_part | finish | withdraw
+
+// Makes a change to a job in memory, and returns the path and the body that ask the server for it.
+fn act(edit kept: job.Job, action: Action, number: Int) -> (Text, Text) {
+  match action {
+    :approve | :decline => {
+      approve: List<Int> = if action == :approve { [number] } else { [] }
+      decline: List<Int> = if action == :decline { [number] } else { [] }
+      quote = kept.quote(approve, decline)
+      decision = job.Decision {
+        approve,
+        decline,
+        total_cents: pricing.total(quote.steps, quote.repairs),
+      }
+
+      kept.decide(decision)
+      ("/decisions", json.encode(decision))
+    }
+    :do_step => {
+      kept.do_step(number)
+      ("/steps/{number}/done", "")
+    }
+    :close_step => {
+      kept.close_step(number)
+      ("/steps/{number}/closed", "")
+    }
+    :receive_part => {
+      kept.receive_part(number)
+      ("/repairs/{number}/part-arrived", "")
+    }
+    :finish => {
+      kept.finish_repair(number)
+      ("/repairs/{number}/finished", "")
+    }
+    :withdraw => {
+      kept.withdraw_repair(number)
+      ("/repairs/{number}/withdrawn", "")
+    }
+  }
+}
+
+fn expect_rows(kept: job.Job) {
+  with db.Pool = db.new_pool(), db.Db = test_db.of_scene() {
+    expect db.all<Step>("select * from step order by number") == kept.steps
+    expect db.all<Repair>("select * from repair order by number") == kept.repairs
+    expect db.one<job.Money>("select * from job") == some(kept.money)
+  }
+}
+
+test "a job that's saved and loaded at each change stays equal to one in memory" (seed: u8) {
+  set_time_limit(5m)
+  with_server(() => {
+    shop = estimated_shop()
+    var kept = job.Job(), rng = random.new(seed)
+    for step in example_steps { kept.add_step(json.decode<job.NewStep>(step)) }
+    for repair in example_repairs { kept.add_repair(json.decode<job.NewRepair>(repair)) }
+
+    for turn in 0..250 {
+      action = Action.all[rng.below(Action.all.size)]
+      if action == :withdraw and turn < 200 { continue }  // Early ones would leave nothing to do.
+
+      was = copy kept
+      (path, body) = act(edit kept, action, rng.below(5) + 1) catch _ { continue }
+      if kept == was { continue }
+
+      reply = if path == "/decisions" { shop.decide(body) } else { shop.bench(path) }
+      expect reply.json_at("bill") == json.encode(view.bill(kept.steps, kept.repairs))
+      expect_rows(kept)
+    }
   })
 }
 
