@@ -102,6 +102,10 @@ pub fn Job.new() -> Job { Job {} }
 
 // Returns none if these break a rule, which means that something else has changed the rows.
 pub fn Job.restore(take steps: List<Step>, take repairs: List<Repair>, money: Money) -> Job? {
+  claim if result is some(job) {
+    job.steps == old steps and job.repairs == old repairs and job.money == money
+  }
+
   is_sound = rules.is_numbered(steps, repairs)
     and rules.names_priced_parts(repairs)
     and rules.keeps_prerequisites(repairs)
@@ -120,6 +124,12 @@ pub fn Job.restore(take steps: List<Step>, take repairs: List<Repair>, money: Mo
   }
 
   Job { steps, repairs, money }
+}
+
+// Whatever a change leaves is restored just as it was, so the checks above never lock a sound job
+// away.
+pub proof fn is_restored_unchanged(job: Job) {
+  claim Job.restore(job.steps, job.repairs, job.money) == some(job)
 }
 
 // ## Writing the estimate

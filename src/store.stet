@@ -8,6 +8,7 @@ import ./access { Jobs, User }
 import ./board { Awaited }
 import ./job { Job, Money }
 import ./lines { Repair, Step }
+import ./rules
 
 // What the counter wrote down when the laptop came in.
 pub data Intake { id: Id<Jobs>, customer_id: Int, device: Text, complaint: Text, opened_at: Moment }
@@ -56,13 +57,24 @@ pub fn change(
   found = lock(edit tx, user, id)
   before = load(edit tx, user, id, found.money)
   var after = copy before
-  apply(edit after)
+  keep_rules(edit after, apply)
 
   save_rows(edit tx, access.steps(user, id), before.steps, after.steps)
   save_rows(edit tx, access.repairs(user, id), before.repairs, after.repairs)
   changed = JobRow { intake: found.intake, money: after.money, awaiting: board.awaited_by(after) }
   tx.save(access.jobs(user), found, changed)
   Stored { intake: found.intake, job: after }
+}
+
+// Job's claims are about its methods. These also stop a route from swapping the whole job for
+// another.
+fn keep_rules(edit job: Job, apply: pure fn(edit Job) fails error.Error) {
+  claim if succeeds {
+    rules.keeps_terms((old job).repairs, job.repairs)
+      and rules.keeps_step_terms((old job).steps, (old job).repairs, job.steps)
+  }
+
+  apply(edit job)
 }
 
 fn lock(edit tx: Tx, user: User, id: Int) -> JobRow {
