@@ -4,6 +4,9 @@
 - **May a repair that can't start yet take over the charge for work that's been done?** Taken as
   yes, since any approved repair may. But a customer can swap to one whose prerequisite is undecided
   and then never answer. The shop can only close that job by withdrawing it, and bears the work.
+- **May a customer learn how busy the shop is?** Taken as yes. Accounts, jobs, decisions and payments
+  are numbered across the shop, so the gaps between a customer's own ids count other people's. They
+  say nothing of whose those are, or what's in them. Hiding that would change the API's ids.
 
 ## Rules that must always hold
 1. I'm billed only for repairs that I approved and that the shop finished.
