@@ -37,15 +37,11 @@ pub fn added_by(repair: Repair, steps: [Step], repairs: [Repair]) -> Int {
   claim rules.price(steps, repairs) + result
     == rules.price_after(steps, repairs, [repair.number], [])
 
-  prove repairs[repair.number - 1] == repair
   prove every step in steps {
     rules.labor_price_after(step, repairs, [repair.number], [])
       == rules.labor_price(step, repairs) + labor_added_by(repair, step, repairs)
   }
 
-  prove steps.sum(step => rules.labor_price_after(step, repairs, [repair.number], []))
-    == steps.sum(step => rules.labor_price(step, repairs))
-      + steps.sum(step => labor_added_by(repair, step, repairs))
   proof sum_differs_at(
     repairs,
     repair.number - 1,
