@@ -73,6 +73,17 @@ test "the counter finds a customer and replaces their token, but can't do that t
   })
 }
 
+test "the admin's token is a setting, so no route replaces it" {
+  with_server(() => {
+    for manager in [admin(), add_person("mia", :manager).client] {
+      reply = manager.post("/accounts/1/token", "")
+      expect reply.status() == 409 and reply.text_at("code") == "token_is_a_setting"
+    }
+
+    expect admin().get("/accounts").status() == 200
+  })
+}
+
 // ## Jobs
 
 // One job, its customer and the people who work on it.
