@@ -183,5 +183,14 @@ pub Migrations is db.Schema {
         end
         """,
     ).ignorable(),
+    // Only ADMIN_TOKEN signs in as the first account, so changing that setting ends every way in.
+    db.step(
+      "admin_has_no_stored_token",
+      """
+        update account set token_hash = null where id = 1;
+        alter table account
+          add constraint admin_has_no_stored_token check (id <> 1 or token_hash is null)
+        """,
+    ).ignorable(),
   ]
 }

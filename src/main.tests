@@ -84,6 +84,35 @@ test "the admin's token is a setting, so no route replaces it" {
   })
 }
 
+fn is_signed_in(client: TestClient) -> Bool { client.get("/jobs").status() == 200 }
+
+test "an account's old token stops working just when it's given a new one" {
+  with_server(() => {
+    everyone = Role.all.map(role => add_person(role.name, role))
+    for person in everyone + [Person { id: 1, client: admin() }] {
+      reply = admin().post("/accounts/{person.id}/token", "")
+      is_replaced = reply.status() == 201
+      expect is_signed_in(person.client) == not is_replaced
+      if is_replaced {
+        expect is_signed_in(with_token("new", reply.text_at("token")))
+      }
+    }
+  })
+}
+
+const stored_tokens: Sql = """
+  update account set token_hash = sha256('a second token for the admin');
+  insert into account (name, role, token_hash) values ('mia', 'manager', sha256('a token for mia'))
+  """
+
+test "a token that was once stored for the admin stops working, and no other does" {
+  test_db.run(main, database.Migrations.steps[..17], inserts: [stored_tokens], () => {
+    expect not is_signed_in(with_token("spare", "a second token for the admin"))
+    expect is_signed_in(with_token("mia", "a token for mia")) and is_signed_in(admin())
+    expect is_refused("update account set token_hash = sha256('another') where id = 1")
+  })
+}
+
 // ## Jobs
 
 // One job, its customer and the people who work on it.
