@@ -1,4 +1,5 @@
 // The counter signs customers up, and a manager adds staff.
+import error
 import json { Json }
 import sql { Row }
 import server/auth
@@ -45,6 +46,13 @@ fn list_accounts(counter: Counter, search: Search, paging: owned.Wanted<100>) ->
 
 // The account's last token stops working.
 fn replace_token(counter: Counter, edit tx: Tx, id: Int) -> http.Response {
+  if id == access.admin_id {
+    fail error.conflict(
+      "that account's token is the setting ADMIN_TOKEN, so change it there",
+      code: "token_is_a_setting",
+    )
+  }
+
   token = auth.new_token()
   tx.must_change(
     "update {access.managed_accounts(counter)} set token_hash = {token.hash} where id = {id}"
