@@ -113,6 +113,29 @@ test "a token that was once stored for the admin stops working, and no other doe
   })
 }
 
+// The admin replaces the person's token while their request's body is still on its way. Returns
+// the reply to that request, and a client with the new token.
+fn send_across_replacement(person: Person, method: Str, path: Str) -> (Reply, TestClient) {
+  replies = tasks.map_index(2, turn => {
+    if turn == 0 {
+      return person.client.with_slow_body(1s).call(method, path, "\{    \}")
+    }
+
+    wait(500ms)
+    admin().post("/accounts/{person.id}/token", "")
+  })
+
+  (replies[0], with_token("new", replies[1].text_at("token")))
+}
+
+test "a manager whose token is replaced can't take the account back with a slow request" {
+  with_server(() => {
+    mal = add_person("mal", :manager)
+    (reply, heir) = send_across_replacement(mal, "POST", "/accounts/{mal.id}/token")
+    expect reply.status() == 401 and is_signed_in(heir)
+  })
+}
+
 // ## Jobs
 
 // One job, its customer and the people who work on it.
