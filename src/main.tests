@@ -136,6 +136,35 @@ test "a manager whose token is replaced can't take the account back with a slow 
   })
 }
 
+// Each route that saves, and a role that may use it.
+const changes: List<(Role, Text, Text)> = [
+  (:counter, "POST", "/accounts"),
+  (:counter, "POST", "/accounts/2/token"),
+  (:counter, "POST", "/jobs"),
+  (:counter, "POST", "/jobs/1/invoice"),
+  (:counter, "POST", "/jobs/1/payments"),
+  (:counter, "POST", "/jobs/1/repairs/1/part-arrived"),
+  (:counter, "POST", "/jobs/1/repairs/1/withdrawn"),
+  (:technician, "POST", "/jobs/1/steps"),
+  (:technician, "PUT", "/jobs/1/steps/1"),
+  (:technician, "POST", "/jobs/1/steps/1/done"),
+  (:technician, "POST", "/jobs/1/steps/1/closed"),
+  (:technician, "POST", "/jobs/1/repairs"),
+  (:technician, "POST", "/jobs/1/repairs/1/finished"),
+  (:customer, "POST", "/jobs/1/decisions"),
+]
+
+test "no change is let in once its caller's token has been replaced" {
+  with_server(() => {
+    _ = estimated_shop()
+    for (role, method, path) in changes {
+      person = add_person(role.name, role)
+      keyed = Person { id: person.id, client: person.client.with_header("idempotency-key", "k") }
+      expect send_across_replacement(keyed, method, path).0.status() == 401
+    }
+  })
+}
+
 // ## Jobs
 
 // One job, its customer and the people who work on it.
@@ -795,18 +824,23 @@ test "a customer who repeats another's idempotency key doesn't get their reply" 
 
 // ## Callers who act at once
 
-// How many milliseconds the technician is ahead. Each lead is tried in several orders of the tasks.
+// How many milliseconds the first caller is ahead. Each lead is tried in several orders of the
+// tasks.
 const leads: List<Int> = [-1000, -8, -4, -2, -1, 0, 1, 2, 4, 8, 1000]
 
-// Returns the statuses of a technician's post to `path`, and of the customer's decision.
-fn Shop.race(self, path: Str, decision: Str, lead: Int) -> List<Int> {
+fn race(lead: Int, first: fn() -> Reply, second: fn() -> Reply) -> List<Reply> {
   simulate(only: [], () => {
     tasks.map_index(2, turn => {
       delay = if turn == 0 { -lead } else { lead }
       if delay > 0 { wait(1ms * delay) }
-      if turn == 0 { @bench(path).status() } else { @decide(decision).status() }
+      if turn == 0 { first() } else { second() }
     })
   })
+}
+
+// Returns the statuses of a technician's post to `path`, and of the customer's decision.
+fn Shop.race(self, path: Str, decision: Str, lead: Int) -> List<Int> {
+  race(lead, () => @bench(path), () => @decide(decision)).map(reply => reply.status())
 }
 
 test "when a decline races a step's recording, the step is either paid for or refused" {
@@ -871,6 +905,18 @@ test "technicians who list supplements at once all get their own numbers" {
     added =
       tasks.map_index(4, _ => shop.bench("/repairs", example_repairs[0]).int_at("repairs.size"))
     expect added.sorted() == [4, 5, 6, 7]
+  })
+}
+
+test "a manager who races the replacement of their token never ends up with the account" {
+  set_time_limit(5m)
+  lead = each(leads)
+  with_server(() => {
+    mal = add_person("mal", :manager)
+    path = "/accounts/{mal.id}/token"
+    replies = race(lead, () => mal.client.post(path, ""), () => admin().post(path, ""))
+    expect replies[0].status() is 201 | 401
+    expect is_signed_in(with_token("heir", replies[1].text_at("token")))
   })
 }
 
