@@ -19,6 +19,7 @@
 7. I can't take back an approval so that a step done for it goes unpaid, whether the laptop is open
    or closed.
 8. I can take back an approval that no work has been done for, within the rules below.
+9. Once I'm told that a token has been replaced, the old one can change nothing.
 
 ## Other rules
 - A decision is all or nothing. It's refused if its total isn't the price at that moment, as when
@@ -60,5 +61,6 @@
 - There's no tax, deposit, discount or refund, and neither an invoice nor a payment can be undone.
 - Staff can't decide for a customer. But the counter hands out customers' tokens, so it's trusted
   not to use them.
+- A read that has already signed in may still be answered after its token is replaced.
 - A job has at most 200 steps, 100 repairs of 30 steps each, and 1,000 decisions. A step or a part
   costs at most $1,000,000.

@@ -6,6 +6,7 @@ import json { Json }
 import keys
 import sql { Row }
 import server/auth
+import server/db { Tx }
 import server/http { SignedIn, Staff }
 import server/row_ids
 import server/tables
@@ -21,25 +22,43 @@ pub Role is Row
 // The first migration adds this account, which is a manager's.
 pub const admin_id = 1
 
+// The account that a request signed in as, and the hash of its token, unless that's the admin's.
+pub type Login { account_id: Int, token_hash: [u8; 32]? }
+
 data TokenOwner is Row { id: Int, role: Role }
 
 // The admin's token is a setting. Every other is stored, as its hash.
-pub fn sign_in(request: http.SignInRequest, admin_token: keys.Key) -> auth.SignIn<Text> {
+pub fn sign_in(request: http.SignInRequest, admin_token: keys.Key) -> auth.SignIn<Login> {
   proof = auth.verify_key("ADMIN_TOKEN", request.bearer(), admin_token) catch e {
     return auth.key_unavailable(e)
   }
 
   if proof is not none {
-    return auth.by_proof_lookup(proof, _ => :found("{admin_id}", Int(Role.manager)))
+    admin = Login { account_id: admin_id, token_hash: none }
+    return auth.by_proof_lookup_with_id(proof, _ => :found(admin, Int(Role.manager)), account_name)
   }
 
-  auth.by_hash(request.bearer(), hash => {
-    owner = Accounts.whole().find_by_token<TokenOwner>("token_hash", hash) else return :unknown
-    :found("{owner.id}", Int(owner.role))
-  })
+  auth.by_hash_with_id(request.bearer(), find_login, account_name)
 }
 
-// Anyone with an account.
+fn find_login(take hash: [u8; 32]) -> auth.LookupResult<Login> {
+  owner = Accounts.whole().find_by_token<TokenOwner>("token_hash", hash) else return :unknown
+  :found(Login { account_id: owner.id, token_hash: hash }, Int(owner.role))
+}
+
+fn account_name(login: Login) -> Text { "{login.account_id}" }
+
+// A token may be replaced after its request has signed in. So a change looks for it again, and
+// locks its account, which makes a replacement wait for the commit.
+pub fn hold_token(edit tx: Tx, by: SignedIn<Login>) {
+  hash = by.id.token_hash else return
+  account = Accounts.writable(by.owner())
+  if tx.one<Int>("select id from {account} where token_hash = {hash} for no key update") is none {
+    fail error.new(401, "the token has been replaced", code: "token_replaced")
+  }
+}
+
+// Anyone with an account. As a route's caller it may only read, since its token isn't held.
 pub check User { pub readonly id: Int, pub readonly is_staff: Bool }
 
 // `jobs` has left out other customers' rows already, but a proof can't see into SQL. So each job
@@ -48,46 +67,45 @@ pub fn User.check_may_see(self, customer_id: Int) {
   if not @is_staff and @id != customer_id { fail error.not_found() }
 }
 
-fn account_id(id: Str) -> Int {
-  id.to_int() else panic("sign_in names an account by its number")
-}
+fn User.of_staff(staff: Staff<Login>) -> User { User { id: staff.id.account_id, is_staff: true } }
 
-fn User.of_staff(staff: Staff<Text>) -> User { User { id: account_id(staff.id), is_staff: true } }
-
-pub User is verbs.Caller<Text> {
+pub User is verbs.Caller<Login> {
   checks = []
+  may_write = false
 
-  fn admit(take by: SignedIn<Text>, _given: (), edit _tx: verbs.NoDatabase) -> User {
+  fn admit(take by: SignedIn<Login>, _given: (), edit _tx: verbs.NoDatabase) -> User {
     claim succeeds
       and result.is_staff == (by.role != Int(Role.customer))
-      and by.id.to_int() == some(result.id)
+      and by.id.account_id == result.id
 
-    User { id: account_id(by.id), is_staff: by.role != Int(Role.customer) }
+    User { id: by.id.account_id, is_staff: by.role != Int(Role.customer) }
   }
 }
 
 // No member of staff passes for one, so none can decide on a customer's behalf.
 pub check Customer { pub readonly user: User } where not user.is_staff
 
-pub Customer is verbs.Caller<Text> {
+pub Customer is verbs.Caller<Login> {
   checks = ["not technician", "not counter", "not manager"]
 
-  fn admit(take by: SignedIn<Text>, _given: (), edit _tx: verbs.NoDatabase) -> Customer {
-    claim succeeds == (by.role == Int(Role.customer))
-    claim if succeeds { by.id.to_int() == some(result.user.id) }
+  fn admit(take by: SignedIn<Login>, _given: (), edit tx: Tx) -> Customer {
+    claim succeeds == (by.role == Int(Role.customer) and hold_token returned _)
+    claim if succeeds { by.id.account_id == result.user.id }
 
     if by.role != Int(Role.customer) { fail error.forbidden() }
-    Customer { user: User { id: account_id(by.id), is_staff: false } }
+    hold_token(edit tx, by)
+    Customer { user: User { id: by.id.account_id, is_staff: false } }
   }
 }
 
 // Anyone who works for the shop.
 pub check Employee { pub user: User }
 
-pub Employee is verbs.Caller<Text> {
+pub Employee is verbs.Caller<Login> {
   checks = ["not customer"]
 
-  fn admit(take by: Staff<Text>, _given: (), edit _tx: verbs.NoDatabase) -> Employee {
+  fn admit(take by: Staff<Login>, _given: (), edit tx: Tx) -> Employee {
+    hold_token(edit tx, http.caller_of_staff(by))
     Employee { user: User.of_staff(by) }
   }
 }
@@ -95,25 +113,44 @@ pub Employee is verbs.Caller<Text> {
 // A technician, or a manager.
 pub check Technician { pub user: User }
 
-pub Technician is verbs.Caller<Text> {
+pub Technician is verbs.Caller<Login> {
   checks = ["not customer", "not counter"]
 
-  fn admit(take by: Staff<Text>, _given: (), edit _tx: verbs.NoDatabase) -> Technician {
+  fn admit(take by: Staff<Login>, _given: (), edit tx: Tx) -> Technician {
     if by.role != Int(Role.technician) and by.role != Int(Role.manager) { fail error.forbidden() }
+    hold_token(edit tx, http.caller_of_staff(by))
     Technician { user: User.of_staff(by) }
   }
 }
 
 // Someone who works at the counter, or a manager.
-pub check Counter { staff: Staff<Text>, pub user: User, is_manager: Bool }
+pub check Counter { staff: Staff<Login>, pub user: User, is_manager: Bool }
 
-pub Counter is verbs.Caller<Text> {
+fn Counter.of_staff(take by: Staff<Login>) -> Counter {
+  is_manager = by.role == Int(Role.manager)
+  if not is_manager and by.role != Int(Role.counter) { fail error.forbidden() }
+  Counter { user: User.of_staff(by), staff: by, is_manager }
+}
+
+pub Counter is verbs.Caller<Login> {
   checks = ["not customer", "not technician"]
 
-  fn admit(take by: Staff<Text>, _given: (), edit _tx: verbs.NoDatabase) -> Counter {
-    is_manager = by.role == Int(Role.manager)
-    if not is_manager and by.role != Int(Role.counter) { fail error.forbidden() }
-    Counter { user: User.of_staff(by), staff: by, is_manager }
+  fn admit(take by: Staff<Login>, _given: (), edit tx: Tx) -> Counter {
+    counter = Counter.of_staff(by)
+    hold_token(edit tx, http.caller_of_staff(counter.staff))
+    counter
+  }
+}
+
+// The same people, on a route that only reads, where nothing can be locked.
+pub check CounterReader { pub counter: Counter }
+
+pub CounterReader is verbs.Caller<Login> {
+  checks = ["not customer", "not technician"]
+  may_write = false
+
+  fn admit(take by: Staff<Login>, _given: (), edit _tx: verbs.NoDatabase) -> CounterReader {
+    CounterReader { counter: Counter.of_staff(by) }
   }
 }
 

@@ -8,9 +8,9 @@ import server/http
 import server/owned
 import server/row
 import server/verbs { Verbs }
-import ./access { Counter, Role }
+import ./access { Counter, CounterReader, Role }
 
-pub fn add_routes(edit router: http.Router<Text>) {
+pub fn add_routes(edit router: http.Router<access.Login>) {
   router.change("POST /accounts", add_account)
   router.read("GET /accounts", list_accounts)
 
@@ -35,8 +35,8 @@ data Account is Json, Row { id: Int, name: Text, role: Role }
 data Search is http.Query { name: Name? = none }
 
 // The counter finds a returning customer by part of their name.
-fn list_accounts(counter: Counter, search: Search, paging: owned.Wanted<100>) -> Page<Account> {
-  var accounts = access.managed_accounts(counter).read_only()
+fn list_accounts(by: CounterReader, search: Search, paging: owned.Wanted<100>) -> Page<Account> {
+  var accounts = access.managed_accounts(by.counter).read_only()
   if search.name is some(part) {
     accounts = accounts.where("name ilike '%' || {db.escape_like(part)} || '%'")
   }

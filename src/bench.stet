@@ -7,7 +7,7 @@ import ./job { NewRepair, NewStep }
 import ./store
 import ./view { JobView }
 
-pub fn add_routes(edit router: http.Router<Text>) {
+pub fn add_routes(edit router: http.Router<access.Login>) {
   router.change("POST /jobs/:id/steps", add_step)
   router.change("POST /jobs/:id/repairs", add_repair)
   router.change("PUT /jobs/:id/steps/:number", correct_step)

@@ -13,7 +13,7 @@ import ./lines { RepairNumbers }
 import ./store
 import ./view { Bill, JobView }
 
-pub fn add_routes(edit router: http.Router<Text>) {
+pub fn add_routes(edit router: http.Router<access.Login>) {
   router.query("GET /jobs/:id/quote", quote)
   router.change("POST /jobs/:id/decisions", decide)
   router.query("GET /jobs/:id/decisions", list_decisions)

@@ -12,7 +12,7 @@ import ./job { Payment }
 import ./store
 import ./view { JobView }
 
-pub fn add_routes(edit router: http.Router<Text>) {
+pub fn add_routes(edit router: http.Router<access.Login>) {
   router.change("POST /jobs", open_job)
   router.read("GET /jobs", list_jobs)
   router.query("GET /jobs/:id", show_job)

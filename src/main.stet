@@ -24,7 +24,13 @@ claim before job.Job.decide(_, _) inside consent.decide {
   }
 }
 
-fn add_routes(edit router: http.Router<Text>) {
+// No job or account changes unless its caller's token is held in the same transaction.
+claim before store.change(_, _, _, _) inside db.change { access.hold_token returned _ }
+claim before db.Tx.execute(_, _) inside db.change { access.hold_token returned _ }
+claim before db.Tx.execute_one(_, _) inside db.change { access.hold_token returned _ }
+claim before db.Tx.must_change(_, _) inside db.change { access.hold_token returned _ }
+
+fn add_routes(edit router: http.Router<access.Login>) {
   accounts.add_routes(edit router)
   counter.add_routes(edit router)
   bench.add_routes(edit router)

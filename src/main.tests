@@ -721,7 +721,8 @@ test "an invoice is paid in parts, and never overpaid" {
 test "when two tills take the balance at once, only one gets it" {
   with_server(() => {
     shop = invoiced_shop()
-    statuses = tasks.map_index(2, till => shop.pay(14_500, "till {till}").status())
+    tills = [copy shop, Shop { ..copy shop, counter: add_person("cy", :counter).client }]
+    statuses = tasks.map_index(2, till => tills[till].pay(14_500, "till {till}").status())
     expect statuses.sorted() == [201, 409]
   })
 }
@@ -902,8 +903,11 @@ test "a repair isn't approved while its prerequisite is being declined" {
 test "technicians who list supplements at once all get their own numbers" {
   with_server(() => {
     shop = estimated_shop()
-    added =
-      tasks.map_index(4, _ => shop.bench("/repairs", example_repairs[0]).int_at("repairs.size"))
+    technicians = List.filled_by(4, at => add_person("tom {at}", :technician).client)
+    added = tasks.map_index(4, at => {
+      technicians[at].post("{shop.path}/repairs", example_repairs[0]).int_at("repairs.size")
+    })
+
     expect added.sorted() == [4, 5, 6, 7]
   })
 }
@@ -925,6 +929,7 @@ test "whatever fails, a decision is saved whole or not at all" {
   with_server(() => {
     shop = estimated_shop()
     reply = simulate(() => shop.decide(battery_only))
+    wait(1s)  // A write goes on after its connection is reset, and mustn't end between two reads.
 
     job = shop.job()
     is_saved = job.text_at("repairs.0.status") == "approved"
