@@ -539,6 +539,25 @@ test "another repair can take over a closed opening, and is then held by it" {
   })
 }
 
+test "a repair that can't start doesn't take over an opening" {
+  is_closed = each(false, true)
+  with_server(() => {
+    shop = shop_with_two_repairs()
+    _ = shop.bench("/repairs", `{"title": "Calibrate", "steps": [1], "depends_on": [1]}`)
+    expect shop.decide(`{"approve": [2], "total_cents": 13500}`).status() == 200
+    shop.work(if is_closed { "steps/1/done steps/1/closed" } else { "steps/1/done" })
+
+    // The battery is undecided, so the shop could never finish the calibration and bill it.
+    expect_work_started(shop.decide(`{"approve": [3], "decline": [2], "total_cents": 4000}`))
+    expect_work_started(shop.quote("approve=3&decline=2"))
+
+    // It's no different in two decisions, until the battery is approved too.
+    expect shop.decide(`{"approve": [3], "total_cents": 13500}`).status() == 200
+    expect_work_started(shop.decide(`{"decline": [2], "total_cents": 4000}`))
+    expect shop.decide(`{"approve": [1], "decline": [2], "total_cents": 13500}`).status() == 200
+  })
+}
+
 test "a shelved laptop is charged for one opening" {
   with_server(() => {
     shop = shelved_shop()
