@@ -64,6 +64,14 @@ pub type Job {
         and rules.earned_charges(@steps[at], @repairs) >= rules.earned_charges(was, old @repairs)
     }
   }
+  // Nor does it come to hang on an answer that the customer needn't give.
+  claim every method except [withdraw_repair] {
+    every at, was in old @steps {
+      at < @steps.size
+        and rules.collectable_charges(@steps[at], @repairs)
+          >= rules.collectable_charges(was, old @repairs)
+    }
+  }
   // A charge for a step that isn't in effect is earned only by new work.
   claim every method except [do_step, finish_repair] {
     every at, was in old @steps {
@@ -526,6 +534,11 @@ pub fn Job.do_step(edit self, number: Int) {
   claim if succeeds and @steps[number - 1].kind != :finishing {
     rules.earned_charges(@steps[number - 1], @repairs)
       == rules.charges(@steps[number - 1], @repairs)
+  }
+
+  claim if succeeds {
+    rules.collectable_charges(@steps[number - 1], @repairs)
+      == rules.earned_charges(@steps[number - 1], @repairs)
   }
 
   @check_not_invoiced()

@@ -48,6 +48,13 @@ fn Model.is_waiting_for(self, step: Int) -> Bool {
   @repairs.any((_, repair) => repair.status == :approved and repair.steps.has(step))
 }
 
+// The worked tickets that the shop could bill if the customer were never heard from again.
+fn Model.safe_tickets(self, step: Int) -> Int {
+  @steps[step].tickets.count(ticket => {
+    ticket.is_worked and ticket.repairs.any(repair => not @needs_any(repair, [:proposed]))
+  })
+}
+
 fn Model.total(self) -> Int {
   var total = 0
   for _, step in @steps { total += step.cents * step.tickets.size }
@@ -91,8 +98,10 @@ fn Model.after_choice(self, approve: [Int], decline: [Int]) -> Model? {
   for number in newly_approved { next.repairs[number].status = :approved }
   for number in decline { next.drop(number, :declined) }
 
-  strands_work =
-    @steps.any((number, step) => next.steps[number].worked_tickets() < step.worked_tickets())
+  strands_work = @steps.any((number, step) => {
+    next.steps[number].worked_tickets() < step.worked_tickets()
+      or next.safe_tickets(number) < @safe_tickets(number)
+  })
 
   if strands_work or not next.is_consistent() { none } else { next }
 }

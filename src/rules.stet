@@ -90,6 +90,11 @@ pub spec fn earned_charges(step: Step, repairs: [Repair]) -> Int {
   }
 }
 
+// The earned charges that the shop can get onto an invoice without another word from the customer.
+pub spec fn collectable_charges(step: Step, repairs: [Repair]) -> Int {
+  if has_cleared_repair(step, repairs) { earned_charges(step, repairs) } else { step.billed_for.size }
+}
+
 pub spec fn has_unbilled_work(step: Step) -> Bool {
   not step.is_covered and (step.stage != :idle or step.was_closed)
 }
@@ -303,11 +308,13 @@ pub spec fn is_cleared(repair: Repair, repairs: [Repair]) -> Bool {
   }
 }
 
+pub spec fn has_cleared_repair(step: Step, repairs: [Repair]) -> Bool {
+  any repair in repairs { repair.steps.has(step.number) and is_cleared(repair, repairs) }
+}
+
 pub spec fn can_be_done(step: Step, repairs: [Repair]) -> Bool {
   if step.kind == :finishing { return step.stage == :due }
-  step.stage == :idle and any repair in repairs {
-    repair.steps.has(step.number) and is_cleared(repair, repairs)
-  }
+  step.stage == :idle and has_cleared_repair(step, repairs)
 }
 
 pub spec fn can_be_finished(repair: Repair, steps: [Step], repairs: [Repair]) -> Bool {
