@@ -1,9 +1,9 @@
 # Notes
 
 ## Open questions about the spec
-- **May a repair that can't start yet take over the charge for work that's been done?** Taken as
-  yes, since any approved repair may. But a customer can swap to one whose prerequisite is undecided
-  and then never answer. The shop can only close that job by withdrawing it, and bears the work.
+- **May a repair that can't start yet take over the charge for work that's been done?** Taken as no,
+  by rule 7: the customer need never decide on its prerequisite, so the work could go unpaid. They
+  can approve the prerequisite in the same decision.
 - **May a customer learn how busy the shop is?** Taken as yes. Accounts, jobs, decisions and payments
   are numbered across the shop, so the gaps between a customer's own ids count other people's. They
   say nothing of whose those are, or what's in them. Hiding that would change the API's ids.
@@ -35,7 +35,8 @@
   for a step that's been done, even one that was closed again. That gets 409 `work_started`, and so
   does its quote.
 - They may decline a repair if another pays for that step, even one that the same decision approves.
-  The step then holds that one, as it does if the shop withdraws the first.
+  If the first could start, the other has to be able to. The step then holds that one, as it does if
+  the shop withdraws the first.
 - A repeat that a late approval added can be taken back until the step is really opened again.
 - A declined repair can still be approved until the invoice. A withdrawn one can't.
 - A repair can't be declined or withdrawn while an approved one depends on it. One decision may

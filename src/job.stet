@@ -358,6 +358,11 @@ fn Job.apply_choice(self, approve: [Int], decline: [Int]) -> Quote {
       == rules.charges_after(was, @repairs, approve, decline)
   }
 
+  claim every was in @steps {
+    rules.has_cleared_repair(was, result.repairs)
+      == rules.has_cleared_repair_after(was, @repairs, approve, decline)
+  }
+
   claim rules.price(result.steps, result.repairs)
     == rules.price_after(@steps, @repairs, approve, decline)
 
@@ -379,10 +384,13 @@ fn check_is_open(repair: Repair) {
   }
 }
 
-// Work that was done on the strength of an approval has to keep an approved repair behind it.
+// Work that was done on the strength of an approval has to keep an approved repair behind it. One
+// that can't start won't do in place of one that can, since it might never be finished and billed.
 fn Job.check_work_is_paid_for(self, chosen_repairs: [Repair]) {
   claim succeeds == every step in @steps {
     rules.earned_charges(step, @repairs) <= rules.charges(step, chosen_repairs)
+      and rules.collectable_charges(step, @repairs)
+        <= rules.collectable_charges(step, chosen_repairs)
   }
 
   for step in @steps {
@@ -391,7 +399,20 @@ fn Job.check_work_is_paid_for(self, chosen_repairs: [Repair]) {
     if is_owed and not pricing.is_wanted(step, chosen_repairs) {
       fail error.conflict("step {step.number} has already been done", code: "work_started")
     }
+
+    if is_owed and may_work_on(step, @repairs) and not may_work_on(step, chosen_repairs) {
+      fail error.conflict(
+        "step {step.number} has already been done, and no repair that may start would pay for it",
+        code: "work_started",
+      )
+    }
   }
+}
+
+fn may_work_on(step: Step, repairs: [Repair]) -> Bool {
+  claim result == rules.has_cleared_repair(step, repairs)
+
+  repairs.any(repair => repair.steps.has(step.number) and repair.may_start(repairs))
 }
 
 fn check_prerequisites(repairs: [Repair]) {
@@ -557,7 +578,7 @@ pub fn Job.do_step(edit self, number: Int) {
     fail error.conflict("step {number} is already {step.stage}", code: "already_recorded")
   }
 
-  if not @repairs.any(repair => repair.steps.has(number) and repair.may_start(@repairs)) {
+  if not may_work_on(step, @repairs) {
     fail error.conflict("no repair that may start needs step {number}", code: "not_approved")
   }
 

@@ -92,7 +92,11 @@ pub spec fn earned_charges(step: Step, repairs: [Repair]) -> Int {
 
 // The earned charges that the shop can get onto an invoice without another word from the customer.
 pub spec fn collectable_charges(step: Step, repairs: [Repair]) -> Int {
-  if has_cleared_repair(step, repairs) { earned_charges(step, repairs) } else { step.billed_for.size }
+  if has_cleared_repair(step, repairs) {
+    earned_charges(step, repairs)
+  } else {
+    step.billed_for.size
+  }
 }
 
 pub spec fn has_unbilled_work(step: Step) -> Bool {
@@ -237,6 +241,22 @@ pub spec fn is_owed(step: Step, repairs: [Repair]) -> Bool {
   earned_charges(step, repairs) > step.billed_for.size
 }
 
+pub spec fn has_cleared_repair_after(
+  step: Step,
+  repairs: [Repair],
+  approve: [Int],
+  decline: [Int],
+) -> Bool {
+  any repair in repairs {
+    repair.steps.has(step.number)
+      and status_after(repair, approve, decline) == :approved
+      and every number in repair.depends_on {
+        1 <= number <= repairs.size
+          and status_after(repairs[number - 1], approve, decline) is :approved | :finished
+      }
+  }
+}
+
 // A choice names repairs that can still be decided, and strands neither a repair nor work.
 pub spec fn is_fair_choice(
   steps: [Step],
@@ -251,6 +271,11 @@ pub spec fn is_fair_choice(
     and keeps_prerequisites_after(repairs, approve, decline)
     and every step in steps {
       if is_owed(step, repairs) { is_waited_for_after(step, repairs, approve, decline) }
+    }
+    and every step in steps {
+      if is_owed(step, repairs) and has_cleared_repair(step, repairs) {
+        has_cleared_repair_after(step, repairs, approve, decline)
+      }
     }
 }
 
@@ -309,7 +334,9 @@ pub spec fn is_cleared(repair: Repair, repairs: [Repair]) -> Bool {
 }
 
 pub spec fn has_cleared_repair(step: Step, repairs: [Repair]) -> Bool {
-  any repair in repairs { repair.steps.has(step.number) and is_cleared(repair, repairs) }
+  any repair in repairs {
+    repair.steps.has(step.number) and is_cleared(repair, repairs)
+  }
 }
 
 pub spec fn can_be_done(step: Step, repairs: [Repair]) -> Bool {
