@@ -81,6 +81,11 @@ pub type Job {
       }
     }
   }
+  // A repeat is charged by the step's stage, so nothing else may take a step out of effect.
+  claim every method except [do_step, close_step, finish_repair] {
+    rules.keeps_stages(old @steps, @steps, none)
+  }
+  claim every method except [receive_part] { rules.keeps_parts(old @repairs, @repairs, none) }
   claim every method { rules.keeps_terms(old @repairs, @repairs) }
   claim every method { rules.keeps_step_terms(old @steps, old @repairs, @steps) }
   // Only finishing a repair marks one as finished or bills a step, and nothing undoes either.
@@ -535,6 +540,7 @@ pub fn Job.receive_part(edit self, number: Int) {
       and 1 <= number <= @repairs.size
       and @repairs[number - 1].part is not none)
   claim if succeeds { not @repairs[number - 1].is_part_missing }
+  claim rules.keeps_parts(old @repairs, @repairs, number)
 
   @check_not_invoiced()
   edit repair = @repairs[position(number, @repairs.size)]
@@ -550,6 +556,7 @@ pub fn Job.do_step(edit self, number: Int) {
     == (1 <= number <= @steps.size and rules.can_be_done((old @steps)[number - 1], old @repairs))
   claim if succeeds { not rules.can_be_done(@steps[number - 1], @repairs) }
   claim rules.adds_no_work(old @steps, @steps, number)
+  claim rules.keeps_stages(old @steps, @steps, number)
 
   // Doing a step earns its charge. A finishing step's is already billed, with its repair.
   claim if succeeds and @steps[number - 1].kind != :finishing {
@@ -589,6 +596,7 @@ pub fn Job.do_step(edit self, number: Int) {
 pub fn Job.close_step(edit self, number: Int) {
   claim succeeds == (1 <= number <= @steps.size and (old @steps)[number - 1].stage == :open)
   claim if succeeds { @steps[number - 1].stage == :idle }
+  claim rules.keeps_stages(old @steps, @steps, number)
 
   @check_not_invoiced()
   edit step = @steps[position(number, @steps.size)]
@@ -607,6 +615,18 @@ pub fn Job.finish_repair(edit self, number: Int) {
 
   // It finishes the repair that it names, and no other.
   claim if succeeds { rules.sets_status(number, :finished, old @repairs, @repairs) }
+
+  // Its finishing steps fall due, and every other step stays as it is.
+  claim if succeeds {
+    every at, was in old @steps {
+      @steps[at].stage
+        == if was.kind == :finishing and (old @repairs)[number - 1].steps.has(at + 1) {
+          :due
+        } else {
+          was.stage
+        }
+    }
+  }
 
   @check_not_invoiced()
   at = position(number, @repairs.size)

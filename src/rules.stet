@@ -178,6 +178,19 @@ pub spec fn sets_status(number: Int, status: Status, before: [Repair], after: [R
   }
 }
 
+// Each step stays at its stage, but for the one with this number.
+pub spec fn keeps_stages(before: [Step], after: [Step], except: Int?) -> Bool {
+  before.size <= after.size
+    and every at, was in before { after[at].stage == was.stage or except == some(at + 1) }
+}
+
+// Each part stays here or missing, but for that of the repair with this number.
+pub spec fn keeps_parts(before: [Repair], after: [Repair], except: Int?) -> Bool {
+  before.size <= after.size and every at, was in before {
+    after[at].is_part_missing == was.is_part_missing or except == some(at + 1)
+  }
+}
+
 // No step vouches for more work than it did, but for one more doing of the step with this number.
 pub spec fn adds_no_work(before: [Step], after: [Step], except: Int?) -> Bool {
   every at, step in after {
