@@ -4,6 +4,19 @@
 - **May a repair that can't start yet take over the charge for work that's been done?** Taken as no,
   by rule 7: the customer need never decide on its prerequisite, so the work could go unpaid. They
   can approve the prerequisite in the same decision.
+- **Should a part that's been fitted hold its repair?** Taken as no, since only steps are recorded.
+  If an $80 and a $30 battery share all their steps, the customer can swap to the cheaper one after
+  the dearer is in, until that repair is marked finished. Giving each its own fitting step stops it.
+- **Should listing a repair again keep its price?** Taken as no: its approval is a new one. If it
+  shared the opening of a laptop that's now closed, the customer is asked to pay for a repeat. If it
+  had a repeat and the case is open, the shop loses that. Having the new one approved before the old
+  is withdrawn avoids both.
+- **Should work that the shop wrote off hold a repair that couldn't start?** Taken as yes. If the case
+  was opened for a repair that's then withdrawn, another approved one that needs it is held, and so
+  the customer can't decline its undecided prerequisite either. The shop has to withdraw them.
+- **Is the counter trusted with customers' consent?** Taken as yes. It can replace a customer's token
+  and decide with the new one, and the record looks the same as if the customer had. Rule 6 would
+  need tokens that go straight to the customer.
 - **May a customer learn how busy the shop is?** Taken as yes. Accounts, jobs, decisions and payments
   are numbered across the shop, so the gaps between a customer's own ids count other people's. They
   say nothing of whose those are, or what's in them. Hiding that would change the API's ids.
@@ -58,10 +71,10 @@
 - An `access` step may be closed at any time. Opening it again for a repair that was already
   approved costs the customer nothing.
 - The invoice waits until no repair awaits consent or work, and no step is open or due. The shop can
-  withdraw what a customer never answers. A job with nothing finished is invoiced at 0.
+  withdraw what a customer never answers. A job with nothing finished is invoiced at 0, even one that
+  still awaits its estimate.
 - There's no tax, deposit, discount or refund, and neither an invoice nor a payment can be undone.
-- Staff can't decide for a customer. But the counter hands out customers' tokens, so it's trusted
-  not to use them.
+- Staff can't decide for a customer with their own tokens.
 - A read that has already signed in may still be answered after its token is replaced.
 - A job has at most 200 steps, 100 repairs of 30 steps each, and 1,000 decisions. A step or a part
-  costs at most $1,000,000.
+  costs at most $1,000,000. After the last decision, only the shop can take a repair off.
