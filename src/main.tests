@@ -642,6 +642,76 @@ test "jobs that were saved before closings were recorded keep working" {
   })
 }
 
+// ## Work that's written off
+
+// A keyboard, a board, and a fan that depends on the board. Each just needs the case opened.
+fn shop_with_board(is_board_in_stock: Bool = true) -> Shop {
+  shop = open_shop()
+  expect shop.bench("/steps", example_steps[0]).status() == 201
+  for (name, cents) in [("Keyboard", 6000), ("Board", 30_000), ("Fan", 2500)] {
+    steps: List<Int> = [1]
+    depends_on: List<Int> = if name == "Fan" { [2] } else { [] }
+    part = job.NewPart { name, cents, is_in_stock: name != "Board" or is_board_in_stock }
+    repair = job.NewRepair { title: name, steps, depends_on, part }
+    expect shop.bench("/repairs", json.encode(repair)).status() == 201
+  }
+
+  shop
+}
+
+// The case was opened for the keyboard. The fan is approved too, and the board is undecided.
+fn shop_with_waiting_fan() -> Shop {
+  shop = shop_with_board()
+  expect shop.decide(`{"approve": [1, 3], "total_cents": 12500}`).status() == 200
+  shop.work("steps/1/done")
+  shop
+}
+
+fn written_off_shop() -> Shop {
+  shop = shop_with_waiting_fan()
+  expect shop.bench("/repairs/1/withdrawn").int_at("bill.total_cents") == 6500
+  shop
+}
+
+test "written-off work doesn't stop the customer from declining an undecided repair" {
+  with_server(() => {
+    shop = written_off_shop()
+    quote = shop.quote("decline=2&decline=3")
+    expect quote.status() == 200 and quote.int_at("total_cents") == 0
+    expect shop.decide(`{"decline": [2, 3], "total_cents": 0}`).json_at("awaiting") == `["work"]`
+    shop.work("steps/1/closed")
+    expect shop.invoice().int_at("invoice.total_cents") == 0
+  })
+}
+
+test "a written-off opening that's closed holds neither a waiting repair nor a later approval" {
+  with_server(() => {
+    shop = written_off_shop()
+    shop.work("steps/1/closed")
+    expect shop.decide(`{"decline": [3], "total_cents": 0}`).status() == 200
+    expect shop.decide(`{"approve": [2], "total_cents": 34000}`).status() == 200
+    expect shop.decide(`{"decline": [2], "total_cents": 0}`).status() == 200
+  })
+}
+
+test "written-off work holds a waiting repair once that may start" {
+  is_closed = each(false, true)
+  with_server(() => {
+    shop = written_off_shop()
+    if is_closed { shop.work("steps/1/closed") }
+    expect shop.decide(`{"approve": [2], "total_cents": 36500}`).status() == 200
+    expect_work_started(shop.decide(`{"decline": [2, 3], "total_cents": 0}`))
+  })
+}
+
+test "work that isn't written off holds its own repair, and not the one that's waiting" {
+  with_server(() => {
+    shop = shop_with_waiting_fan()
+    expect_work_started(shop.decide(`{"decline": [1], "total_cents": 6500}`))
+    expect shop.decide(`{"decline": [2, 3], "total_cents": 10000}`).status() == 200
+  })
+}
+
 // ## Corrections
 
 test "a step can be corrected until it's approved" {
