@@ -32,6 +32,7 @@ pub type Job {
   claim rules.is_numbered(@steps, @repairs)
   claim rules.names_priced_parts(@repairs)
   claim rules.keeps_prerequisites(@repairs)
+  claim rules.finishes_in_order(@repairs)
   claim rules.lists_indirect_prerequisites(@repairs)
   claim rules.bills_finished_work(@steps, @repairs)
   claim rules.bills_all_finished_work(@steps, @repairs)
@@ -122,6 +123,7 @@ pub fn Job.restore(take steps: List<Step>, take repairs: List<Repair>, money: Mo
   is_sound = rules.is_numbered(steps, repairs)
     and rules.names_priced_parts(repairs)
     and rules.keeps_prerequisites(repairs)
+    and rules.finishes_in_order(repairs)
     and rules.lists_indirect_prerequisites(repairs)
     and rules.bills_finished_work(steps, repairs)
     and rules.bills_all_finished_work(steps, repairs)
@@ -330,6 +332,12 @@ pub fn Job.quote(self, approve: [Int], decline: [Int]) -> Quote {
     succeeds
   }
 
+  claim if @money.invoiced_cents is none
+      and approve.is_empty()
+      and rules.is_undecided_with_dependents(decline, @repairs) {
+    succeeds
+  }
+
   // Declining never costs the customer more.
   claim if succeeds and approve.is_empty() {
     0 <= rules.price(result.steps, result.repairs) <= rules.price(@steps, @repairs)
@@ -464,6 +472,15 @@ pub fn Job.decide(edit self, decision: Decision) {
     and decision.ceiling_cents is none
   claim if only_declines
       and rules.can_be_taken_back(decision.decline, old @steps, old @repairs)
+      and decision.total_cents
+        == rules.price_after(old @steps, old @repairs, [], decision.decline) {
+    succeeds
+  }
+
+  // Until the invoice, the customer can say no to an undecided repair, whatever the shop has done.
+  claim if only_declines
+      and (old @money).invoiced_cents is none
+      and rules.is_undecided_with_dependents(decision.decline, old @repairs)
       and decision.total_cents
         == rules.price_after(old @steps, old @repairs, [], decision.decline) {
     succeeds

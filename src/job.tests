@@ -3,7 +3,7 @@
 import random
 import ./board
 
-// Once it's worked, the step was done for these repairs, and only the shop may tear it up.
+// Once it's worked, and one of these repairs may start, only the shop may tear it up.
 data Ticket { repairs: List<Int>, is_worked: Bool }
 
 data ModelStep {
@@ -13,8 +13,6 @@ data ModelStep {
   times_done: Int = 0,
   tickets: List<Ticket> = [],
 }
-
-fn ModelStep.worked_tickets(self) -> Int { @tickets.count(ticket => ticket.is_worked) }
 
 data ModelRepair {
   steps: List<Int>,
@@ -98,11 +96,7 @@ fn Model.after_choice(self, approve: [Int], decline: [Int]) -> Model? {
   for number in newly_approved { next.repairs[number].status = :approved }
   for number in decline { next.drop(number, :declined) }
 
-  strands_work = @steps.any((number, step) => {
-    next.steps[number].worked_tickets() < step.worked_tickets()
-      or next.safe_tickets(number) < @safe_tickets(number)
-  })
-
+  strands_work = @steps.any((number, _) => next.safe_tickets(number) < @safe_tickets(number))
   if strands_work or not next.is_consistent() { none } else { next }
 }
 
@@ -177,9 +171,9 @@ fn Run.add_step(edit self) {
   @model.steps[number] = ModelStep { kind, cents }
 }
 
-fn Run.add_repair(edit self) {
+fn Run.add_repair(edit self, also_needs: [Int] = []) {
   steps = @some_of(@model.steps.size, 2) + [@rng.below(@model.steps.size) + 1]
-  needs = if @rng.below(3) == 0 { @some_of(@model.repairs.size, 2) } else { [] }
+  needs = also_needs + if @rng.below(3) == 0 { @some_of(@model.repairs.size, 2) } else { [] }
   (part_cents, has_part) = (@rng.below(1000), @rng.below(2) == 0)
   part = NewPart { name: "part", cents: part_cents, is_in_stock: has_part }
   @job.add_repair(NewRepair { title: "repair", steps, depends_on: needs, part })
@@ -220,9 +214,10 @@ fn declinable(job: Job) -> List<Int> {
 
 fn Run.act(edit self) {
   (step, repair) = (@rng.below(@model.steps.size) + 1, @rng.below(@model.repairs.size) + 1)
-  match @rng.below(40) {
+  match @rng.below(41) {
     0 | 28 => @add_repair()
     29 => @catch_up()
+    30 => @write_off()
     1 => expect succeeded(() => @job.withdraw_repair(repair)) == @model.withdraw(repair)
     2 => @decide([], [], @rng.below(12_000))
     3..=6 => @decide(@some_of(@model.repairs.size, 2), @some_of(@model.repairs.size, 1), none)
@@ -262,6 +257,16 @@ fn Run.compare_declines(self) {
     == @model.repairs.keys().filter(number => @model.after_choice([], [number]) is not none)
 }
 
+// Whatever the model says, an undecided repair can be declined with the approvals that hang on it.
+fn Run.check_no_is_an_answer(self) {
+  for undecided in @job.repairs.filter(repair => repair.status == :proposed) {
+    dependents = @job.repairs
+      .filter(repair => repair.status == :approved and repair.depends_on.has(undecided.number))
+      .map(repair => repair.number)
+    expect succeeded(() => _ = @job.quote([], dependents + [undecided.number]))
+  }
+}
+
 // From any state, the shop can drop what's unanswered, finish the rest and close up.
 fn Run.wrap_up(edit self) {
   for number in reverse 1..@model.repairs.size + 1 {
@@ -286,6 +291,18 @@ fn Run.catch_up(edit self) {
   for step in 1..=@model.steps.size { @close_step(step) }
 }
 
+// Approves a new repair that needs another, does every step, and withdraws whatever may start.
+fn Run.write_off(edit self) {
+  @add_repair([@rng.below(@model.repairs.size) + 1])
+  @decide([@model.repairs.size], [], none)
+  @do_every_step()
+  for number in reverse 1..@model.repairs.size + 1 {
+    if @model.repairs[number].status == :approved and not @model.needs_any(number, [:proposed]) {
+      expect succeeded(() => @job.withdraw_repair(number)) == @model.withdraw(number)
+    }
+  }
+}
+
 fn Run.do_every_step(edit self) {
   for step in 1..=@model.steps.size {
     expect succeeded(() => @job.do_step(step)) == @model.do_step(step)
@@ -301,6 +318,7 @@ fn run_job(seed: u64) -> Bool {
     run.act()
     run.compare_prices()
     run.compare_declines()
+    run.check_no_is_an_answer()
   }
 
   run.wrap_up()

@@ -25,6 +25,15 @@ pub fn keeps_prerequisites(repairs: [Repair]) -> Bool {
   }))
 }
 
+// A repair is only finished after those that it depends on.
+pub fn finishes_in_order(repairs: [Repair]) -> Bool {
+  repairs.all(
+    repair => repair.status != :finished or repair.depends_on.all(number => {
+      1 <= number <= repairs.size and repairs[number - 1].status == :finished
+    })
+  )
+}
+
 // A repair lists all that it depends on, however indirectly.
 pub fn lists_indirect_prerequisites(repairs: [Repair]) -> Bool {
   repairs.all(repair => repair.depends_on.all(number => {
@@ -292,19 +301,30 @@ pub spec fn is_fair_choice(
     }
 }
 
-// Rule 8. These repairs are approved, no step of theirs has been done unless a finished repair pays
-// for it, and no other approval depends on them.
+// Rule 8. These repairs are approved, and no other approval depends on them. Each either can't start
+// yet, or has no step that's been done, unless a finished repair pays for it.
 pub spec fn can_be_taken_back(numbers: [Int], steps: [Step], repairs: [Repair]) -> Bool {
   (every number in numbers { status_of(number, repairs) is some(:approved) })
     and every repair in repairs {
       if numbers.has(repair.number) {
-        every step in steps {
+        not is_cleared(repair, repairs) or every step in steps {
           not (repair.steps.has(step.number) and has_unbilled_work(step))
         }
       } else if repair.status is :approved | :finished {
         every number in repair.depends_on { not numbers.has(number) }
       }
     }
+}
+
+// Rule 10. These are just an undecided repair and the approved ones that depend on it.
+pub spec fn is_undecided_with_dependents(numbers: [Int], repairs: [Repair]) -> Bool {
+  (every number in numbers { 1 <= number <= repairs.size }) and any undecided in repairs {
+    undecided.status == :proposed and every repair in repairs {
+      numbers.has(repair.number)
+        == (repair.number == undecided.number
+          or (repair.status == :approved and repair.depends_on.has(undecided.number)))
+    }
+  }
 }
 
 // How often a choice has to charge a step: as often as it's billed, and once more if an approved
