@@ -11,9 +11,6 @@
   shared the opening of a laptop that's now closed, the customer is asked to pay for a repeat. If it
   had a repeat and the case is open, the shop loses that. Having the new one approved before the old
   is withdrawn avoids both.
-- **Should work that the shop wrote off hold a repair that couldn't start?** Taken as yes. If the case
-  was opened for a repair that's then withdrawn, another approved one that needs it is held, and so
-  the customer can't decline its undecided prerequisite either. The shop has to withdraw them.
 - **Is the counter trusted with customers' consent?** Taken as yes. It can replace a customer's token
   and decide with the new one, and the record looks the same as if the customer had. Rule 6 would
   need tokens that go straight to the customer.
@@ -30,9 +27,11 @@
 5. I never pay more than my invoice, and it doesn't change once I have it.
 6. Only I decide on my repairs, and no other customer sees my job.
 7. I can't take back an approval so that a step done for it goes unpaid, whether the laptop is open
-   or closed.
+   or closed. So work that was done for a repair that the shop hasn't withdrawn is paid for.
 8. I can take back an approval that no work has been done for, within the rules below.
 9. Once I'm told that a token has been replaced, the old one can change nothing.
+10. Until the invoice, and within the limit on decisions, I can decline an undecided repair along
+    with the approved ones that depend on it.
 
 ## Other rules
 - A decision is all or nothing. It's refused if its total isn't the price at that moment, as when
@@ -44,12 +43,14 @@
 - The ceiling only refuses approvals. A supplement needs the customer's consent even if it fits.
 - A repair may be approved while one that it depends on is undecided. Its work can't start until
   that one is approved too.
-- A customer may take an approval back, unless the repair is finished, or that would drop the charge
-  for a step that's been done, even one that was closed again. That gets 409 `work_started`, and so
-  does its quote.
-- They may decline a repair if another pays for that step, even one that the same decision approves.
-  If the first could start, the other has to be able to. The step then holds that one, as it does if
-  the shop withdraws the first.
+- A customer may take an approval back, unless the repair is finished, or it may start and that would
+  drop the charge for a step that's been done, even one that was closed again. That gets 409
+  `work_started`, and so does its quote.
+- They may decline a repair if another that may start pays for that step, even one that the same
+  decision approves. The step then holds that one, as it does if the shop withdraws the first.
+- Work that's been done holds only a repair that may start. While every approved repair that needs
+  the step is waiting on an undecided prerequisite, the customer may decline them, open or closed,
+  and the step's charge goes with them. Once one of them may start, it's held.
 - A repeat that a late approval added can be taken back until the step is really opened again.
 - A declined repair can still be approved until the invoice. A withdrawn one can't.
 - A repair can't be declined or withdrawn while an approved one depends on it. One decision may
@@ -59,8 +60,9 @@
 - A repair has at most one part, and can depend only on earlier repairs. It can't be edited, so to
   change it, withdraw it and list it again. Steps that were done still count.
 - The shop bears any work that was done only for a repair that it withdraws. An opening that was
-  closed and written off holds no later approval. But an approval that's charged for a step while
-  it's still open or done is held by it, even after it's closed.
+  closed and written off holds no later approval, unless an approved repair is still waiting for it
+  then. But an approval that's charged for a step while it's still open or done is held by it, even
+  after it's closed.
 - A step that was closed before the service recorded closings holds no approval until it's opened
   again.
 - Two steps of a job can't have the same name, whatever their case. A step can be corrected only

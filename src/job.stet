@@ -58,14 +58,15 @@ pub type Job {
       and rules.adds_no_consent(old @repairs, @repairs)
       and rules.adds_no_charge(old @steps, old @repairs, @steps, @repairs)
   }
-  // Work that's been done stays on the bill, unless the shop withdraws a repair.
-  claim every method except [withdraw_repair] {
+  // Work that's been done stays on the bill, unless a repair is withdrawn or declined.
+  claim every method except [withdraw_repair, decide] {
     every at, was in old @steps {
       at < @steps.size
         and rules.earned_charges(@steps[at], @repairs) >= rules.earned_charges(was, old @repairs)
     }
   }
-  // Nor does it come to hang on an answer that the customer needn't give.
+  // While a repair that may start is behind it, only the shop can drop it, or leave it to hang on
+  // an answer that the customer needn't give.
   claim every method except [withdraw_repair] {
     every at, was in old @steps {
       at < @steps.size
@@ -292,6 +293,17 @@ pub fn Job.withdraw_repair(edit self, number: Int) {
       == min(rules.earned_charges(was, old @repairs), rules.charges(@steps[at], @repairs))
   }
 
+  // None is written off while another repair that may start needs it.
+  claim every at, was in old @steps {
+    every other in old @repairs {
+      if other.number != number
+          and other.steps.has(was.number)
+          and rules.is_cleared(other, old @repairs) {
+        rules.collectable_charges(@steps[at], @repairs) == rules.earned_charges(was, old @repairs)
+      }
+    }
+  }
+
   @check_not_invoiced()
   at = position(number, @repairs.size)
   check_is_open(@repairs[at])
@@ -341,6 +353,17 @@ pub fn Job.quote(self, approve: [Int], decline: [Int]) -> Quote {
   // Declining never costs the customer more.
   claim if succeeds and approve.is_empty() {
     0 <= rules.price(result.steps, result.repairs) <= rules.price(@steps, @repairs)
+  }
+
+  // Whatever depends on one of these depends on the undecided repair too, so it can't be finished.
+  prove if rules.is_undecided_with_dependents(decline, @repairs) {
+    every repair in @repairs {
+      every number in repair.depends_on {
+        if decline.has(number) and repair.status is :approved | :finished {
+          repair.status == :approved and decline.has(repair.number)
+        }
+      }
+    }
   }
 
   @check_not_invoiced()
@@ -397,23 +420,21 @@ fn check_is_open(repair: Repair) {
   }
 }
 
-// Work that was done on the strength of an approval has to keep an approved repair behind it. One
-// that can't start won't do in place of one that can, since it might never be finished and billed.
+// Work that's been done holds only a repair that may start, and has to keep one behind it. One that
+// can't start won't do in its place, since it might never be finished and billed.
 fn Job.check_work_is_paid_for(self, chosen_repairs: [Repair]) {
   claim succeeds == every step in @steps {
-    rules.earned_charges(step, @repairs) <= rules.charges(step, chosen_repairs)
-      and rules.collectable_charges(step, @repairs)
-        <= rules.collectable_charges(step, chosen_repairs)
+    rules.collectable_charges(step, @repairs) <= rules.collectable_charges(step, chosen_repairs)
   }
 
   for step in @steps {
     was_done = step.stage is :done | :open or step.was_closed
-    is_owed = was_done and not step.is_covered and pricing.is_wanted(step, @repairs)
-    if is_owed and not pricing.is_wanted(step, chosen_repairs) {
+    is_held = was_done and not step.is_covered and may_work_on(step, @repairs)
+    if is_held and not pricing.is_wanted(step, chosen_repairs) {
       fail error.conflict("step {step.number} has already been done", code: "work_started")
     }
 
-    if is_owed and may_work_on(step, @repairs) and not may_work_on(step, chosen_repairs) {
+    if is_held and not may_work_on(step, chosen_repairs) {
       fail error.conflict(
         "step {step.number} has already been done, and no repair that may start would pay for it",
         code: "work_started",
@@ -466,7 +487,7 @@ pub fn Job.decide(edit self, decision: Decision) {
       and decision.total_cents
         <= (decision.ceiling_cents else (old @money).ceiling_cents else Int.max_value()))
 
-  // An approval that no work was done for can be taken back, and the ceiling is never in the way.
+  // An approval that no work holds can be taken back, and the ceiling is never in the way.
   spec only_declines = decision.approve.is_empty()
     and not decision.decline.is_empty()
     and decision.ceiling_cents is none

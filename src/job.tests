@@ -214,10 +214,9 @@ fn declinable(job: Job) -> List<Int> {
 
 fn Run.act(edit self) {
   (step, repair) = (@rng.below(@model.steps.size) + 1, @rng.below(@model.repairs.size) + 1)
-  match @rng.below(41) {
+  match @rng.below(40) {
     0 | 28 => @add_repair()
     29 => @catch_up()
-    30 => @write_off()
     1 => expect succeeded(() => @job.withdraw_repair(repair)) == @model.withdraw(repair)
     2 => @decide([], [], @rng.below(12_000))
     3..=6 => @decide(@some_of(@model.repairs.size, 2), @some_of(@model.repairs.size, 1), none)
@@ -310,12 +309,12 @@ fn Run.do_every_step(edit self) {
 }
 
 // Returns whether a step was charged more than once.
-fn run_job(seed: u64) -> Bool {
+fn run_job(seed: u64, has_write_offs: Bool = false) -> Bool {
   var run = Run { rng: random.new(seed) }
   for _ in 0..4 { run.add_step() }
   for _ in 0..3 { run.add_repair() }
   for _ in 0..run.rng.below(150) {
-    run.act()
+    if has_write_offs and run.rng.below(20) == 0 { run.write_off() } else { run.act() }
     run.compare_prices()
     run.compare_declines()
     run.check_no_is_an_answer()
@@ -343,4 +342,9 @@ test "those jobs often have to repeat a step" {
   }
 
   expect with_repeats >= 20
+}
+
+// These have runs of their own, since they leave few repairs to be approved late.
+test "a job whose work is often written off agrees with the model too" (seed: u64) {
+  _ = run_job(seed, has_write_offs: true)
 }

@@ -292,17 +292,14 @@ pub spec fn is_fair_choice(
     and (every number in decline { is_open_to_choice(number, repairs) })
     and keeps_prerequisites_after(repairs, approve, decline)
     and every step in steps {
-      if is_owed(step, repairs) { is_waited_for_after(step, repairs, approve, decline) }
-    }
-    and every step in steps {
       if is_owed(step, repairs) and has_cleared_repair(step, repairs) {
         has_cleared_repair_after(step, repairs, approve, decline)
       }
     }
 }
 
-// Rule 8. These repairs are approved, and no other approval depends on them. Each either can't start
-// yet, or has no step that's been done, unless a finished repair pays for it.
+// Rule 8. These repairs are approved, and no other approval depends on them. Each either can't
+// start yet, or has no step that's been done, unless a finished repair pays for it.
 pub spec fn can_be_taken_back(numbers: [Int], steps: [Step], repairs: [Repair]) -> Bool {
   (every number in numbers { status_of(number, repairs) is some(:approved) })
     and every repair in repairs {
