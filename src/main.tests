@@ -825,6 +825,61 @@ test "a retry doesn't pay twice, even if a reply is lost" {
   })
 }
 
+// A job that's invoiced at 10000.
+fn shop_with_keyboard_invoiced() -> Shop {
+  shop = shop_with_board()
+  expect shop.decide(`{"approve": [1], "decline": [2], "total_cents": 10000}`).status() == 200
+  shop.work("steps/1/done repairs/1/finished steps/1/closed")
+  expect shop.invoice().int_at("invoice.total_cents") == 10_000
+  shop
+}
+
+fn Shop.with_clerk(self, clerk: TestClient) -> Shop { Shop { ..copy self, counter: clerk } }
+
+fn Shop.with_new_clerk(self, name: Str) -> Shop { @with_clerk(add_person(name, :counter).client) }
+
+fn Shop.payment_count(self) -> Int { @counter.get("{@path}/payments").int_at("items.size") }
+
+fn expect_payment_exists(reply: Reply) {
+  expect reply.status() == 409 and reply.text_at("code") == "payment_exists"
+}
+
+test "a payment that another clerk sends again isn't taken twice" {
+  with_server(() => {
+    a = shop_with_keyboard_invoiced()
+    b = a.with_new_clerk("cy")
+    first = a.pay(4000, "till-7")
+    expect first.status() == 201 and a.pay(4000, "till-7").body == first.body
+    expect a.pay(7000, "till-7").text_at("code") == "key_reused"
+
+    for cents in [4000, 7000] { expect_payment_exists(b.pay(cents, "till-7")) }
+    expect a.payment_count() == 1 and a.job().int_at("invoice.due_cents") == 6000
+
+    // A refusal uses up no key, and nor does a payment on another job.
+    expect b.pay(7000, "till-8").text_at("code") == "overpayment"
+    expect a.pay(6000, "till-8").status() == 201
+    expect shop_with_keyboard_invoiced().with_clerk(b.counter).pay(4000, "till-7").status() == 201
+  })
+}
+
+test "when four clerks send one payment at once, it's recorded once, and a restart remembers it" {
+  set_time_limit(5m)
+  with_server(() => {
+    shop = shop_with_keyboard_invoiced()
+    tills = List.filled_by(5, at => shop.with_new_clerk("clerk {at}"))
+    replies = simulate(only: [], () => tasks.map_index(4, at => tills[at].pay(1000, "k")))
+    expect replies.count(reply => reply.status() == 201) == 1
+    for reply in replies {
+      if reply.status() != 201 { expect_payment_exists(reply) }
+    }
+
+    kill()
+    start([])
+    expect_payment_exists(tills[4].pay(1000, "k"))
+    expect shop.payment_count() == 1 and shop.job().int_at("invoice.paid_cents") == 1000
+  })
+}
+
 // ## The board
 
 // The lists that the only job is on, such as "consent parts".
