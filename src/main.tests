@@ -7,7 +7,7 @@ import tasks
 import server/access_test { Customer }
 import server/db { Schema }
 import server/request_search
-import server/scenarios { Reply, TestClient, anonymous, as_user, kill, start, wait }
+import server/scenarios { Reply, TestClient, anonymous, as_user, kill, move_clock, start, wait }
 import server/test_db
 import server/two_worlds
 import ./lines { Repair, Step }
@@ -877,6 +877,55 @@ test "when four clerks send one payment at once, it's recorded once, and a resta
     start([])
     expect_payment_exists(tills[4].pay(1000, "k"))
     expect shop.payment_count() == 1 and shop.job().int_at("invoice.paid_cents") == 1000
+  })
+}
+
+// For a day, a clerk's key stands for the request that it paid with, and its reply.
+data KeptReply { shop: Int, cents: Int, body: Text }
+
+test "whoever sends it and however much later, a key records one payment on a job" (seed: u8) {
+  set_time_limit(5m)
+  with_server(() => {
+    var rng = random.new(seed)
+    shops = List.filled_by(2, _ => shop_with_keyboard_invoiced())
+    clerks = [shops[0].counter, shops[1].counter, admin()]
+
+    // The last two are too long for an index, and differ only at their ends.
+    long = List.filled_by(1000, _ => "{rng.below(100_000_000)}").join("")
+    keys: List<Text> = ["k", "K", "k 2", "{long}a", "{long}b"]
+
+    var paid = List.filled_by(2, _ => Map<Int, Int>()), kept = Map<(Int, Int), KeptReply>()
+    for _ in 0..40 {
+      if rng.below(10) == 0 {
+        kill()
+        move_clock(25h * (1 + rng.below(400)))
+        start([])
+        kept = Map()
+      }
+
+      (at, clerk, key) = (rng.below(2), rng.below(clerks.size), rng.below(keys.size))
+      cents = [1000, 6000][rng.below(2)]
+      reply = shops[at].with_clerk(clerks[clerk]).pay(cents, keys[key])
+      if kept.get((clerk, key)) is some(first) {
+        if first.shop == at and first.cents == cents {
+          expect reply.status() == 201 and reply.body == first.body
+        } else {
+          expect reply.status() == 409 and reply.text_at("code") == "key_reused"
+        }
+      } else if paid[at].has(key) {
+        expect_payment_exists(reply)
+      } else if paid[at].values().sum() + cents > 10_000 {
+        expect reply.status() == 409 and reply.text_at("code") == "overpayment"
+      } else {
+        expect reply.status() == 201
+        paid[at][key] = cents
+        kept[(clerk, key)] = KeptReply { shop: at, cents, body: reply.body }
+      }
+
+      expect shops[at].job().int_at("invoice.paid_cents") == paid[at].values().sum()
+    }
+
+    for at, shop in shops { expect shop.payment_count() == paid[at].size }
   })
 }
 
