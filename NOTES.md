@@ -32,6 +32,7 @@
 9. Once I'm told that a token has been replaced, the old one can change nothing.
 10. Until the invoice, and within the limit on decisions, I can decline an undecided repair along
     with the approved ones that depend on it.
+11. A payment that's sent again under its key is never counted twice.
 
 ## Other rules
 - A decision is all or nothing. It's refused if its total isn't the price at that moment, as when
@@ -76,6 +77,11 @@
   withdraw what a customer never answers. A job with nothing finished is invoiced at 0, even one that
   still awaits its estimate.
 - There's no tax, deposit, discount or refund, and neither an invoice nor a payment can be undone.
+- A key records at most one payment on a job, whoever sends it and however much later. For a day, the
+  same account's repeat gets the first reply, and its other requests under that key get 409
+  `key_reused`. Any other payment under it on that job gets 409 `payment_exists`, whatever its amount.
+- A refused payment doesn't use up its key. Payments that were saved before keys were kept aren't
+  recognized.
 - Staff can't decide for a customer with their own tokens.
 - A read that has already signed in may still be answered after its token is replaced.
 - A job has at most 200 steps, 100 repairs of 30 steps each, and 1,000 decisions. A step or a part

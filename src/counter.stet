@@ -1,6 +1,7 @@
 // The routes for taking a laptop in, seeing how its job stands, and settling up.
 import error
 import json { Json }
+import sha256
 import sql { Row }
 import server/db { Page, Tx }
 import server/http { Created }
@@ -79,10 +80,29 @@ fn issue_invoice(counter: Counter, edit tx: Tx, id: Int) -> Created<JobView> {
 }
 
 data NewPayment is Json { cents: Payment }
+data PaymentHeaders is http.Header { idempotency_key: Text }
 
-fn take_payment(counter: Counter, edit tx: Tx, id: Int, new: NewPayment) -> Created<JobView> {
+// The library only answers a repeat from the same account, and for a day. So each payment keeps its
+// key too, as a hash, since a key may be too long for an index.
+fn take_payment(
+  counter: Counter,
+  edit tx: Tx,
+  id: Int,
+  headers: PaymentHeaders,
+  new: NewPayment,
+) -> Created<JobView> {
+  key_hash = sha256.sha256(headers.idempotency_key)
+  payments = access.payments(counter.user).where("job_id = {id}")
+  store.hold(edit tx, counter.user, id)
+  if tx.one<Int>("select id from {payments} where key_hash = {key_hash}") is not none {
+    fail error.conflict("that key has already recorded a payment", code: "payment_exists")
+  }
+
   stored = store.change(edit tx, counter.user, id, job => job.take_payment(new.cents))
-  tx.execute("insert into {access.own_payments(counter, id)} (cents) values ({new.cents})")
+  tx.execute("""
+    insert into {access.own_payments(counter, id)} (cents, key_hash)
+    values ({new.cents}, {key_hash})
+    """)
   Created(view.show(stored))
 }
 

@@ -192,5 +192,11 @@ pub Migrations is db.Schema {
           add constraint admin_has_no_stored_token check (id <> 1 or token_hash is null)
         """,
     ).ignorable(),
+    // Payments that were saved before this have no key.
+    db.step("add_payment_key", "alter table payment add key_hash bytea"),
+    db.step(
+      "one_payment_per_key",
+      "create unique index concurrently if not exists payment_by_key on payment (job_id, key_hash)",
+    ),
   ]
 }

@@ -798,7 +798,8 @@ test "an invoice is paid in parts, and never overpaid" {
     expect estimated_shop("bo").pay(1, "early").text_at("code") == "not_invoiced"
 
     shop = invoiced_shop()
-    expect shop.counter.post("{shop.path}/payments", `{"cents": 1}`).status() == 400
+    keyless = shop.counter.post("{shop.path}/payments", `{"cents": 1}`)
+    expect keyless.status() == 400 and keyless.text_at("code") == "key_required"
     expect shop.pay(0, "a").status() == 400
     expect shop.pay(4500, "b").int_at("invoice.due_cents") == 10_000
     expect shop.pay(10_001, "c").text_at("code") == "overpayment"
@@ -926,6 +927,34 @@ test "whoever sends it and however much later, a key records one payment on a jo
     }
 
     for at, shop in shops { expect shop.payment_count() == paid[at].size }
+  })
+}
+
+// Its 10000 has been paid in part, twice.
+const job_with_keyless_payments: Sql = """
+  insert into account (name, role) values ('ann', 'customer');
+  with added as (
+    insert into job
+      (customer_id, device, complaint, approved_cents, invoiced_cents, paid_cents, awaiting)
+    values (2, 'ThinkPad', 'Keys stick', 10000, 10000, 2000, array['payment'])
+    returning id),
+  decided as (
+    insert into decision (job_id, approve, decline, total_cents)
+    select id, array[1], array[]::bigint[], 10000 from added),
+  listed as (
+    insert into step (job_id, number, name, kind, cents, stage, billed_for, is_covered)
+    select id, 1, 'Clean the keys', 'once', 10000, 'done', array[1], true from added),
+  finished as (
+    insert into repair (job_id, number, title, steps, depends_on, part_cents, status)
+    select id, 1, 'Keyboard', array[1], array[]::bigint[], 0, 'finished' from added)
+  insert into payment (job_id, cents, taken_by) select id, 1000, 1 from added, generate_series(1, 2)
+  """
+
+test "a job whose payments were saved without keys takes the rest" {
+  test_db.run(main, database.Migrations.steps[..18], inserts: [job_with_keyless_payments], () => {
+    paid = admin().with_header("idempotency-key", "k").post("/jobs/1/payments", `{"cents": 8000}`)
+    expect paid.int_at("invoice.due_cents") == 0
+    expect admin().get("/jobs/1/payments").int_at("items.size") == 3
   })
 }
 
@@ -1242,6 +1271,15 @@ test "the database itself refuses a write that leaves a job on the wrong lists" 
     expect is_refused("update step set stage = 'due' where number = 2")
     expect not is_refused("update repair set is_part_missing = true")
     expect shop.lists() == "parts"
+  })
+}
+
+test "the database itself refuses two payments on a job under one key" {
+  with_server(() => {
+    shop = invoiced_shop()
+    for key in ["a", "b"] { expect shop.pay(1, key).status() == 201 }
+    expect not is_refused("update payment set key_hash = sha256('c') where id = 1")
+    expect is_refused("update payment set key_hash = sha256('c') where id = 2")
   })
 }
 

@@ -77,6 +77,9 @@ fn keep_rules(edit job: Job, apply: pure fn(edit Job) fails error.Error) {
   apply(edit job)
 }
 
+// Takes the job's lock ahead of `change`, so that what's read in between is still true by then.
+pub fn hold(edit tx: Tx, user: User, id: Int) { _ = lock(edit tx, user, id) }
+
 fn lock(edit tx: Tx, user: User, id: Int) -> JobRow {
   claim if succeeds { user.is_staff or result.intake.customer_id == user.id }
 

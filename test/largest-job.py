@@ -112,9 +112,20 @@ def main():
     assert ok(f"{job}/invoice", {})["invoice"]["total_cents"] == total
     assert len(ok("/jobs?awaiting=payment")["items"]) == 1
 
-    # Eight tills on two servers each try to take a third of the invoice.
+    # Eight clerks on two servers send the same payment, under a very long key.
+    clerks = [ok("/accounts", {"name": "Clerk", "role": "counter"})["token"] for _ in range(8)]
+    key = os.urandom(15_000).hex()
+
+    def pay_again(till):
+        status, reply = call(f"{job}/payments", {"cents": 3}, clerks[till], till % 2, key)
+        return status, reply.get("code")
+
+    with concurrent.futures.ThreadPoolExecutor(8) as tills:
+        assert sorted(tills.map(pay_again, range(8))) == [(201, None)] + [(409, "payment_exists")] * 7
+
+    # Eight tills on two servers each try to take a third of the rest.
     def pay(till):
-        return call(f"{job}/payments", {"cents": total // 3}, copy=till % 2, key=f"till-{till}")[0]
+        return call(f"{job}/payments", {"cents": total // 3 - 1}, copy=till % 2, key=f"till-{till}")[0]
 
     with concurrent.futures.ThreadPoolExecutor(8) as tills:
         assert sorted(tills.map(pay, range(8))) == [201] * 3 + [409] * 5
