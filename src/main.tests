@@ -726,6 +726,27 @@ test "a step can be corrected until it's approved" {
   })
 }
 
+fn step_named(name: Str, cents: Int = 4000) -> Text {
+  json.object().put("name", name).put("kind", "access").put("cents", cents).finish()
+}
+
+test "a stray space doesn't make a second step" {
+  with_server(() => {
+    shop = shop_with_board()
+    for gap in ["  ", "\t", "\u{a0}", "\u{200b} "] {
+      reply = shop.bench("/steps", step_named("Open{gap}the case"))
+      expect reply.status() == 409 and reply.text_at("code") == "step_exists"
+    }
+
+    expect shop.bench("/steps", step_named("Open the cases")).int_at("steps.1.number") == 2
+    path = "{shop.path}/steps/2"
+    twin = shop.technician.put(path, step_named("OPEN  THE CASE"))
+    expect twin.status() == 409 and twin.text_at("code") == "step_exists"
+    expect shop.technician.put(path, step_named("Open  the cases")).status() == 200
+    expect shop.job().text_at("steps.1.name") == "Open  the cases"
+  })
+}
+
 test "the shop bears the work on a repair that it withdraws" {
   with_server(() => {
     shop = estimated_shop()
