@@ -1,6 +1,9 @@
 # Notes
 
 ## Open questions about the spec
+- **If a saved job has two step names that match, may one be corrected under the name that it has?**
+  Taken as yes, since such a job keeps both and keeps working. Its kind and price can be corrected if
+  its name is sent exactly as it is. Any other name that matches gets 409 `step_exists`.
 - **May a repair that can't start yet take over the charge for work that's been done?** Taken as no,
   by rule 7: the customer need never decide on its prerequisite, so the work could go unpaid. They
   can approve the prerequisite in the same decision.
@@ -66,8 +69,9 @@
   after it's closed.
 - A step that was closed before the service recorded closings holds no approval until it's opened
   again.
-- Two steps of a job can't have the same name, whatever their case. A step can be corrected only
-  while it's not in effect, not billed and not part of an approved repair.
+- A saved job that already has two step names that match (README.md) keeps both.
+- A step can be corrected only while it's not in effect, not billed and not part of an approved
+  repair.
 - A step is recorded only for an approved repair. The order of a repair's steps isn't enforced.
 - A repair is finished only once its part is here, the repairs that it depends on are finished, its
   `once` steps are done and its `access` steps are open. Its `finishing` steps are then due.

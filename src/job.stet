@@ -196,15 +196,32 @@ fn Job.listed_step(self, number: Int, new: NewStep) -> Step {
     result == Step { number, name: new.name, kind: new.kind, cents: new.cents }
   }
 
-  // A step that was listed twice would be charged twice.
-  key = unicode.name_key(new.name)
+  // A saved job may already have two names that match, and each step can keep its own.
+  keeps_name = @steps.get(number - 1) is some(step) and step.name == new.name
+  if not keeps_name { @check_name_is_free(number, new.name) }
+  Step { number, name: new.name, kind: new.kind, cents: new.cents }
+}
+
+// A step that was listed twice would be charged twice.
+fn Job.check_name_is_free(self, number: Int, name: Str) {
+  key = step_key(name)
   for other in @steps {
-    if other.number != number and unicode.name_key(other.name) == key {
+    if other.number != number and step_key(other.name) == key {
       fail error.conflict("step {other.number} already has that name", code: "step_exists")
     }
   }
+}
 
-  Step { number, name: new.name, kind: new.kind, cents: new.cents }
+// Two names match if they differ only in case, in spacing, or in these invisible characters.
+fn step_key(name: Str) -> Text {
+  var visible = ""
+  for c in name.chars {
+    if c is not '\u{ad}' | '\u{200b}'..='\u{200d}' | '\u{2060}' | '\u{feff}' {
+      visible.push_char(c)
+    }
+  }
+
+  unicode.name_key(unicode.words(visible).join(" "))
 }
 
 pub fn Job.add_repair(edit self, new: NewRepair) {

@@ -747,6 +747,39 @@ test "a stray space doesn't make a second step" {
   })
 }
 
+const job_with_twin_steps: Sql = """
+  insert into account (name, role) values ('ann', 'customer');
+  insert into job (customer_id, device, complaint) values (2, 'ThinkPad', 'Keys stick');
+  insert into step (job_id, number, name, kind, cents)
+  values (1, 1, 'Open the case', 'access', 4000), (1, 2, 'Open  the case', 'access', 4000)
+  """
+
+test "a job that was saved with two names that match keeps both, and keeps working" {
+  test_db.run(main, database.Migrations.steps[..18], inserts: [job_with_twin_steps], () => {
+    ann = with_token("ann", admin().post("/accounts/2/token", "").text_at("token"))
+    shop = Shop {
+      customer: Person { id: 2, client: ann },
+      technician: admin(),
+      counter: admin(),
+      path: "/jobs/1",
+    }
+
+    expect shop.bench("/steps", step_named("Open   the case")).text_at("code") == "step_exists"
+    expect admin().put("/jobs/1/steps/2", step_named("Open the case")).text_at("code")
+      == "step_exists"
+    expect admin().put("/jobs/1/steps/2", step_named("Open  the case", 500)).status() == 200
+    expect shop.bench("/steps", step_named("Lift the keys", 100)).status() == 201
+    expect shop.bench("/repairs", `{"title": "Keys", "steps": [1, 2]}`).status() == 201
+    expect shop.decide(`{"approve": [1], "total_cents": 4500}`).status() == 200
+    shop.work("steps/1/done steps/2/done repairs/1/finished steps/1/closed steps/2/closed")
+
+    job = shop.invoice()
+    expect job.int_at("invoice.total_cents") == 4500
+    expect job.text_at("steps.0.name") == "Open the case"
+    expect job.text_at("steps.1.name") == "Open  the case"
+  })
+}
+
 test "the shop bears the work on a repair that it withdraws" {
   with_server(() => {
     shop = estimated_shop()
