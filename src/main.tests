@@ -1050,6 +1050,72 @@ test "the board follows a job from intake to payment" {
   })
 }
 
+test "a repair isn't work while its prerequisite's part is on order" {
+  does_board_arrive = each(false, true)
+  with_server(() => {
+    shop = shop_with_board(is_board_in_stock: false)
+    job = shop.decide(`{"approve": [2, 3], "decline": [1], "total_cents": 36500}`)
+    expect job.json_at("awaiting") == `["parts"]` and shop.lists() == "parts"
+    shop.work("steps/1/done")
+    expect shop.lists() == "parts"
+
+    if does_board_arrive {
+      expect shop.bench("/repairs/2/part-arrived").json_at("awaiting") == `["work"]`
+      expect shop.lists() == "work"
+    } else {
+      expect shop.decide(`{"approve": [1], "total_cents": 42500}`).json_at("awaiting")
+        == `["parts","work"]`
+      expect shop.lists() == "parts work"
+    }
+  })
+}
+
+// In each, an approved fan depends on an approved board that's on order. The keyboard is declined
+// in the first, undecided in the second and approved in the third. The fourth has a lid to close,
+// and the fifth a final test that's due.
+const jobs_listed_for_work: Sql = """
+  insert into account (name, role) values ('ann', 'customer');
+  with cases (id, keyboard, lid, test, awaiting) as (values
+    (1, 'declined', 'idle', 'idle', array['parts', 'work']),
+    (2, 'proposed', 'idle', 'idle', array['consent', 'parts', 'work']),
+    (3, 'approved', 'idle', 'idle', array['parts', 'work']),
+    (4, 'withdrawn', 'open', 'idle', array['parts', 'work']),
+    (5, 'finished', 'idle', 'due', array['parts', 'work'])),
+  added as (
+    insert into job (id, customer_id, device, complaint, approved_cents, awaiting)
+    select id, 2, 'ThinkPad', 'Dead', 42500, awaiting from cases),
+  decided as (
+    insert into decision (job_id, approve, decline, total_cents)
+    select id, array[2, 3], array[]::bigint[], 42500 from cases),
+  listed as (
+    insert into step (job_id, number, name, kind, cents, stage, billed_for, is_covered)
+    select id, 1, 'Open the case', 'access', 4000, 'idle', array[]::int[], false from cases
+    union all select id, 2, 'Lift the lid', 'access', 0, lid, array[]::int[], false from cases
+    union all select id, 3, 'Final test', 'finishing', 0, test,
+      case when test = 'due' then array[1] else array[]::int[] end, test = 'due' from cases)
+  insert into repair
+    (job_id, number, title, steps, depends_on, part, part_cents, is_part_missing, status)
+  select id, 1, 'Keyboard', array[3], array[]::int[], 'K', 6000, false, keyboard from cases
+  union all select id, 2, 'Board', array[1], array[]::int[], 'B', 30000, true, 'approved' from cases
+  union all select id, 3, 'Fan', array[1], array[2], 'F', 2500, false, 'approved' from cases
+  """
+
+test "saved jobs that only wait for a prerequisite's part leave the work list, and no others do" {
+  test_db.run(main, database.Migrations.steps[..18], inserts: [jobs_listed_for_work], () => {
+    board = admin().get("/jobs")
+    awaited = [`["parts"]`, `["consent","parts"]`] + List.filled(3, `["parts","work"]`)
+    for at, expected in awaited {
+      expect board.json_at("items.{at}.awaiting") == expected
+      expect admin().get("/jobs/{at + 1}").json_at("awaiting") == expected
+    }
+
+    work = admin().get("/jobs?awaiting=work")
+    expect work.int_at("items.size") == 3 and work.int_at("items.0.id") == 3
+    expect admin().post("/jobs/1/steps/1/done", "").json_at("awaiting") == `["parts"]`
+    expect admin().post("/jobs/1/repairs/2/part-arrived", "").json_at("awaiting") == `["work"]`
+  })
+}
+
 test "a customer's list has only their own jobs" {
   with_server(() => {
     (shop, other) = (open_shop(), open_shop("bo"))
