@@ -19,6 +19,15 @@ pub fn awaited_by(job: Job) -> List<Awaited> {
   claim result.has(:parts)
     == any repair in job.repairs { repair.status == :approved and repair.is_part_missing }
   claim result.has(:payment) == (job.money.paid_cents < (job.money.invoiced_cents else 0))
+  claim result.has(:work)
+    == ((not job.repairs.is_empty() and rules.has_step_to_wrap_up(job.steps, job.repairs))
+      or any repair in job.repairs { rules.counts_as_work(repair, job.repairs) })
+
+  // A technician who fetches the laptop can get something done, with no delivery and no decision.
+  claim if result.has(:work) {
+    rules.has_step_to_wrap_up(job.steps, job.repairs)
+      or any repair in job.repairs { rules.only_lacks_steps(repair, job.repairs) }
+  }
 
   // A job with repairs awaits its invoice just when `Job.issue_invoice` would accept it.
   claim result.has(:invoice)

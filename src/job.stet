@@ -33,6 +33,7 @@ pub type Job {
   claim rules.names_priced_parts(@repairs)
   claim rules.keeps_prerequisites(@repairs)
   claim rules.finishes_in_order(@repairs)
+  claim rules.finishes_with_parts(@repairs)
   claim rules.lists_indirect_prerequisites(@repairs)
   claim rules.bills_finished_work(@steps, @repairs)
   claim rules.bills_all_finished_work(@steps, @repairs)
@@ -125,6 +126,7 @@ pub fn Job.restore(take steps: List<Step>, take repairs: List<Repair>, money: Mo
     and rules.names_priced_parts(repairs)
     and rules.keeps_prerequisites(repairs)
     and rules.finishes_in_order(repairs)
+    and rules.finishes_with_parts(repairs)
     and rules.lists_indirect_prerequisites(repairs)
     and rules.bills_finished_work(steps, repairs)
     and rules.bills_all_finished_work(steps, repairs)

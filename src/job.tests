@@ -139,6 +139,22 @@ fn Model.finish(edit self, number: Int) -> Bool {
   true
 }
 
+// Whether a technician who's left alone with the laptop could finish a repair, or has to wrap up.
+fn Model.has_work(self) -> Bool {
+  has_to_wrap_up = @steps.any((number, step) => {
+    step.is_in_effect
+      and (step.kind == :finishing or (step.kind == :access and not @is_waiting_for(number)))
+  })
+
+  var trial = copy self
+  for number in @steps.keys() { _ = trial.do_step(number) }
+  for number in @repairs.keys() {
+    if trial.finish(number) { return true }
+  }
+
+  has_to_wrap_up
+}
+
 fn Model.withdraw(edit self, number: Int) -> Bool {
   if @repairs[number].status is :finished | :withdrawn { return false }
   var next = copy self
@@ -246,6 +262,7 @@ fn Run.compare_prices(self) {
 
   expect @model.after_choice(open, []).map(next => next.total()) == some(@job.estimate())
   expect board.awaited_by(@job).has(:consent) == not open.is_empty()
+  expect board.awaited_by(@job).has(:work) == @model.has_work()
 
   var trial = copy @job
   expect succeeded(() => trial.issue_invoice()) == (board.awaited_by(@job) == [:invoice])

@@ -1342,6 +1342,15 @@ test "a job that's saved and loaded at each change stays equal to one in memory"
     for step in example_steps { kept.add_step(json.decode<job.NewStep>(step)) }
     for repair in example_repairs { kept.add_repair(json.decode<job.NewRepair>(repair)) }
 
+    // The database checks the board at each change, so these try its rule on prerequisites too.
+    for repair in [
+      `{"title": "Heat pipe", "steps": [1], "depends_on": [3]}`,
+      `{"title": "Paste", "steps": [1], "depends_on": [1, 4]}`,
+    ] {
+      expect shop.bench("/repairs", repair).status() == 201
+      kept.add_repair(json.decode<job.NewRepair>(repair))
+    }
+
     for turn in 0..250 {
       action = Action.all[rng.below(Action.all.size)]
       if action == :withdraw and turn < 200 { continue }  // Early ones would leave nothing to do.

@@ -34,6 +34,10 @@ pub fn finishes_in_order(repairs: [Repair]) -> Bool {
   )
 }
 
+pub fn finishes_with_parts(repairs: [Repair]) -> Bool {
+  repairs.all(repair => repair.status != :finished or not repair.is_part_missing)
+}
+
 // A repair lists all that it depends on, however indirectly.
 pub fn lists_indirect_prerequisites(repairs: [Repair]) -> Bool {
   repairs.all(repair => repair.depends_on.all(number => {
@@ -404,4 +408,26 @@ pub spec fn is_ready_to_invoice(steps: [Step], repairs: [Repair]) -> Bool {
   (every repair in repairs {
     repair.status != :approved and not is_unanswered(repair, repairs)
   }) and every step in steps { step.stage is :idle | :done }
+}
+
+// ## The work list
+
+// It may start, its part is here, and so is the part of every repair that it depends on.
+pub spec fn counts_as_work(repair: Repair, repairs: [Repair]) -> Bool {
+  is_cleared(repair, repairs) and not repair.is_part_missing and every other in repairs {
+    if repair.depends_on.has(other.number) { not other.is_part_missing }
+  }
+}
+
+// Only its own steps stand between it and being finished.
+pub spec fn only_lacks_steps(repair: Repair, repairs: [Repair]) -> Bool {
+  repair.status == :approved
+    and not repair.is_part_missing
+    and every number in repair.depends_on { status_of(number, repairs) is some(:finished) }
+}
+
+pub spec fn has_step_to_wrap_up(steps: [Step], repairs: [Repair]) -> Bool {
+  any step in steps {
+    step.stage == :due or (step.stage == :open and not is_waited_for(step, repairs))
+  }
 }
