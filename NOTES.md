@@ -77,6 +77,9 @@
   `once` steps are done and its `access` steps are open. Its `finishing` steps are then due.
 - An `access` step may be closed at any time. Opening it again for a repair that was already
   approved costs the customer nothing.
+- A job awaits `work` if a step is due, or is open and no approved repair needs it, or if a repair
+  counts as work. One does only if it may start, its own part is here, and so is the part of every
+  repair that it depends on. That doesn't limit what may be recorded.
 - The invoice waits until no repair awaits consent or work, and no step is open or due. The shop can
   withdraw what a customer never answers. A job with nothing finished is invoiced at 0, even one that
   still awaits its estimate.

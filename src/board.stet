@@ -2,6 +2,7 @@
 import json { Json }
 import sql { Row }
 import ./job { Job }
+import ./lines { Repair }
 import ./pricing
 import ./rules
 
@@ -9,7 +10,7 @@ pub type Awaited = estimate | consent | parts | work | invoice | payment
 pub Awaited is Json
 pub Awaited is Row
 
-// The store keeps this in the job's row, and the database's rule board_matches_job checks it. So a
+// The store keeps this in the job's row, and the database's rule board_matches_job_2 checks it. A
 // change to these rules needs a migration that drops that, refills the column and adds a new rule.
 pub fn awaited_by(job: Job) -> List<Awaited> {
   spec is_open = job.money.invoiced_cents is none
@@ -50,6 +51,13 @@ pub fn awaited_by(job: Job) -> List<Awaited> {
     awaited.push(:parts)
   }
 
+  // The first repair that counts as work has no unfinished prerequisite, since that would count
+  // too.
+  prove if job.repairs.find_where(repair => rules.counts_as_work(repair, job.repairs))
+      is some(first) {
+    rules.only_lacks_steps(job.repairs[first], job.repairs)
+  }
+
   if has_work(job) { awaited.push(:work) }
   if awaited.is_empty() { awaited.push(:invoice) }
   awaited
@@ -57,7 +65,13 @@ pub fn awaited_by(job: Job) -> List<Awaited> {
 
 // Whether there's a repair to get on with, a finishing step to do, or something to close up.
 fn has_work(job: Job) -> Bool {
-  job.repairs.any(repair => repair.may_start(job.repairs) and not repair.is_part_missing)
+  job.repairs.any(repair => can_get_on_with(repair, job.repairs))
     or job.steps.any(step => step.stage == :due)
     or job.steps.any(step => step.stage == :open and not pricing.is_wanted(step, job.repairs))
+}
+
+fn can_get_on_with(repair: Repair, repairs: [Repair]) -> Bool {
+  repair.may_start(repairs)
+    and not repair.is_part_missing
+    and repair.depends_on.all(number => not repairs[number - 1].is_part_missing)
 }

@@ -148,7 +148,7 @@ pub Migrations is db.Schema {
       "add_step_was_closed",
       "alter table step add was_closed boolean not null default false",
     ),
-    // This is `board.awaited_by` again, so that no write can leave a job on the wrong lists.
+    // board_matches_job_2 takes the place of this rule, below.
     db_rules.always(
       "board_matches_job",
       "job",
@@ -198,5 +198,63 @@ pub Migrations is db.Schema {
       "one_payment_per_key",
       "create unique index concurrently if not exists payment_by_key on payment (job_id, key_hash)",
     ),
+    // A repair isn't work while a prerequisite's part is missing. Such a job still awaits parts.
+    db_rules.drop("board_matches_job"),
+    db.step(
+      "work_needs_prerequisite_parts",
+      """
+        update job set awaiting = array_remove(awaiting, 'work')
+        where awaiting @> array['parts', 'work']
+          and not exists (
+            select 1 from repair
+            where job_id = job.id and status = 'approved' and not is_part_missing
+              and depends_on <@ array(
+                select agreed.number from repair agreed
+                where agreed.job_id = job.id and agreed.status in ('approved', 'finished')
+                  and not agreed.is_part_missing))
+          and not exists (
+            select 1 from step where job_id = job.id and (stage = 'due' or (stage = 'open'
+              and number not in (
+                select unnest(waiting.steps) from repair waiting
+                where waiting.job_id = job.id and waiting.status = 'approved'))))
+        """,
+    ),
+    // This is `board.awaited_by` again, so that no write can leave a job on the wrong lists. An
+    // older build's writes would break it.
+    db_rules.always(
+      "board_matches_job_2",
+      "job",
+      """
+        awaiting = case
+          when paid_cents < invoiced_cents then array['payment']
+          when paid_cents = invoiced_cents then array[]::text[]
+          when not exists (select 1 from repair where job_id = job.id) then array['estimate']
+          else coalesce(nullif(array_remove(array[
+            case when exists (
+              select 1 from repair where job_id = job.id and status = 'proposed'
+                and not depends_on && array(
+                  select refused.number from repair refused
+                  where refused.job_id = job.id and refused.status in ('declined', 'withdrawn'))
+            ) then 'consent' end,
+            case when exists (
+              select 1 from repair where job_id = job.id and status = 'approved' and is_part_missing
+            ) then 'parts' end,
+            case when (exists (
+              select 1 from repair
+              where job_id = job.id and status = 'approved' and not is_part_missing
+                and depends_on <@ array(
+                  select agreed.number from repair agreed
+                  where agreed.job_id = job.id and agreed.status in ('approved', 'finished')
+                    and not agreed.is_part_missing)
+            ) or exists (
+              select 1 from step where job_id = job.id and (stage = 'due' or (stage = 'open'
+                and number not in (
+                  select unnest(waiting.steps) from repair waiting
+                  where waiting.job_id = job.id and waiting.status = 'approved')))
+            )) then 'work' end
+          ], null), array[]::text[]), array['invoice'])
+        end
+        """,
+    ).block_rollback(),
   ]
 }

@@ -1403,6 +1403,14 @@ test "the database itself refuses a write that leaves a job on the wrong lists" 
   })
 }
 
+test "the database itself refuses to list work that waits for a prerequisite's part" {
+  with_server(() => {
+    shop = shop_with_board(is_board_in_stock: false)
+    expect shop.decide(`{"approve": [2, 3], "decline": [1], "total_cents": 36500}`).status() == 200
+    expect is_refused("update job set awaiting = array['parts', 'work']")
+  })
+}
+
 test "the database itself refuses two payments on a job under one key" {
   with_server(() => {
     shop = invoiced_shop()
