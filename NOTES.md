@@ -4,22 +4,6 @@
 - **If a saved job has two step names that match, may one be corrected under the name that it has?**
   Taken as yes, since such a job keeps both and keeps working. Its kind and price can be corrected if
   its name is sent exactly as it is. Any other name that matches gets 409 `step_exists`.
-- **May a repair that can't start yet take over the charge for work that's been done?** Taken as no,
-  by rule 7: the customer need never decide on its prerequisite, so the work could go unpaid. They
-  can approve the prerequisite in the same decision.
-- **Should a part that's been fitted hold its repair?** Taken as no, since only steps are recorded.
-  If an $80 and a $30 battery share all their steps, the customer can swap to the cheaper one after
-  the dearer is in, until that repair is marked finished. Giving each its own fitting step stops it.
-- **Should listing a repair again keep its price?** Taken as no: its approval is a new one. If it
-  shared the opening of a laptop that's now closed, the customer is asked to pay for a repeat. If it
-  had a repeat and the case is open, the shop loses that. Having the new one approved before the old
-  is withdrawn avoids both.
-- **Is the counter trusted with customers' consent?** Taken as yes. It can replace a customer's token
-  and decide with the new one, and the record looks the same as if the customer had. Rule 6 would
-  need tokens that go straight to the customer.
-- **May a customer learn how busy the shop is?** Taken as yes. Accounts, jobs, decisions and payments
-  are numbered across the shop, so the gaps between a customer's own ids count other people's. They
-  say nothing of whose those are, or what's in them. Hiding that would change the API's ids.
 
 ## Rules that must always hold
 1. I'm billed only for repairs that I approved and that the shop finished.
@@ -40,6 +24,7 @@
 ## Other rules
 - A decision is all or nothing. It's refused if its total isn't the price at that moment, as when
   the case was closed after the quote.
+- A decision agrees to repairs and a total, so renaming a step after a quote doesn't stop it.
 - A late approval is charged for repeating a step only if, when the customer approves, the step has
   been undone (the case is closed again, or the final test has been run), and no repair that's
   already approved is waiting for it. If the shop has to do it again anyway, it's free.
@@ -52,9 +37,14 @@
   `work_started`, and so does its quote.
 - They may decline a repair if another that may start pays for that step, even one that the same
   decision approves. The step then holds that one, as it does if the shop withdraws the first.
+- A repair that can't start yet can't take over the charge for work that's been done, since the
+  customer need never decide on its prerequisite. They can approve that in the same decision.
 - Work that's been done holds only a repair that may start. While every approved repair that needs
   the step is waiting on an undecided prerequisite, the customer may decline them, open or closed,
   and the step's charge goes with them. Once one of them may start, it's held.
+- A part that's been fitted doesn't hold its repair, since only steps are recorded. If an $80 and a
+  $30 battery share all their steps, the customer can swap to the cheaper one after the dearer is in,
+  until that repair is marked finished. Giving each its own fitting step stops it.
 - A repeat that a late approval added can be taken back until the step is really opened again.
 - A declined repair can still be approved until the invoice. A withdrawn one can't.
 - A repair can't be declined or withdrawn while an approved one depends on it. One decision may
@@ -63,6 +53,10 @@
   estimate.
 - A repair has at most one part, and can depend only on earlier repairs. It can't be edited, so to
   change it, withdraw it and list it again. Steps that were done still count.
+- A repair that's listed again doesn't keep its price, since its approval is a new one. If it shared
+  the opening of a laptop that's now closed, the customer is asked to pay for a repeat. If it had a
+  repeat and the case is open, the shop loses that. Having the new one approved before the old is
+  withdrawn avoids both.
 - The shop bears any work that was done only for a repair that it withdraws. An opening that was
   closed and written off holds no later approval, unless an approved repair is still waiting for it
   then. But an approval that's charged for a step while it's still open or done is held by it, even
@@ -89,7 +83,12 @@
   `key_reused`. Any other payment under it on that job gets 409 `payment_exists`, whatever its amount.
 - A refused payment doesn't use up its key. Payments that were saved before keys were kept aren't
   recognized.
-- Staff can't decide for a customer with their own tokens.
+- Staff can't decide for a customer with their own tokens. But the counter is trusted with customers'
+  consent: it can replace a customer's token and decide with the new one, and the record looks the
+  same as if the customer had.
+- A customer may learn how busy the shop is. Accounts, jobs, decisions and payments are numbered
+  across the shop, so the gaps between a customer's own ids count other people's. They say nothing of
+  whose those are, or what's in them.
 - A read that has already signed in may still be answered after its token is replaced.
 - A job has at most 200 steps, 100 repairs of 30 steps each, and 1,000 decisions. A step or a part
   costs at most $1,000,000. After the last decision, only the shop can take a repair off.

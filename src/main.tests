@@ -730,6 +730,16 @@ fn step_named(name: Str, cents: Int = 4000) -> Text {
   json.object().put("name", name).put("kind", "access").put("cents", cents).finish()
 }
 
+test "renaming a step after a quote doesn't stop the decision" {
+  with_server(() => {
+    shop = shop_with_board()
+    expect shop.quote("approve=1").int_at("total_cents") == 10_000
+    expect shop.technician.put("{shop.path}/steps/1", step_named("Lift the lid")).status() == 200
+    job = shop.decide(`{"approve": [1], "total_cents": 10000}`)
+    expect job.text_at("bill.labor.0.name") == "Lift the lid"
+  })
+}
+
 test "a stray space doesn't make a second step" {
   with_server(() => {
     shop = shop_with_board()
