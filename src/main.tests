@@ -1431,7 +1431,13 @@ test "the database itself refuses two payments on a job under one key" {
 }
 
 // Each of these breaks a different rule of a job that's ready for its invoice.
-type Tampering = dearer_steps | unbilled_step | wrong_stage | nameless_part | lost_prerequisite
+type Tampering =
+  | dearer_steps
+  | unbilled_step
+  | wrong_stage
+  | nameless_part
+  | missing_part
+  | lost_prerequisite
 
 fn tamper(how: Tampering) {
   expect not match how {
@@ -1439,6 +1445,7 @@ fn tamper(how: Tampering) {
     :unbilled_step => is_refused("update step set billed_for = default, is_covered = false")
     :wrong_stage => is_refused("update step set stage = 'done' where kind = 'finishing'")
     :nameless_part => is_refused("update repair set part = null")
+    :missing_part => is_refused("update repair set is_part_missing = true")
     :lost_prerequisite =>
       is_refused("update repair set depends_on = array[number - 1] where number > 1")
   }
