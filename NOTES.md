@@ -1,12 +1,10 @@
 # Notes
 
 ## Open questions about the spec
-- **If a saved job has two step names that match, may one be corrected under the name that it has?**
-  Taken as yes, since such a job keeps both and keeps working. Its kind and price can be corrected if
-  its name is sent exactly as it is. Any other name that matches gets 409 `step_exists`.
+None.
 
 ## Rules that must always hold
-1. I'm billed only for repairs that I approved and that the shop finished.
+1. I'm billed only for repairs that I approved, and that the shop finished or I stopped.
 2. My invoice is never more than the total that I last approved, and that's never over my ceiling.
 3. I pay once for a step that my repairs share, unless I approved one so late that it really had to
    be done again.
@@ -14,12 +12,18 @@
 5. I never pay more than my invoice, and it doesn't change once I have it.
 6. Only I decide on my repairs, and no other customer sees my job.
 7. I can't take back an approval so that a step done for it goes unpaid, whether the laptop is open
-   or closed. So work that was done for a repair that the shop hasn't withdrawn is paid for.
-8. I can take back an approval that no work has been done for, within the rules below.
+   or closed. A part that stopping would charge for counts as work done. So work that was done for a
+   repair that the shop hasn't withdrawn is paid for.
+8. I can take back an approval that no work has been done for, within the rules below. Here too, a
+   part that stopping would charge for counts as work done.
 9. Once I'm told that a token has been replaced, the old one can change nothing.
 10. Until the invoice, and within the limit on decisions, I can decline an undecided repair along
     with the approved ones that depend on it.
 11. A payment that's sent again under its key is never counted twice.
+12. For a repair that I stopped, I pay for just the steps that were really done, and either the part
+    that was fitted or the return fee that was listed when I approved it.
+13. Until the invoice, and within the limit on decisions, I can stop all my approved repairs in one
+    decision, and that never raises my total.
 
 ## Other rules
 - A decision is all or nothing. It's refused if its total isn't the price at that moment, as when
@@ -32,25 +36,41 @@
 - The ceiling only refuses approvals. A supplement needs the customer's consent even if it fits.
 - A repair may be approved while one that it depends on is undecided. Its work can't start until
   that one is approved too.
-- A customer may take an approval back, unless the repair is finished, or it may start and that would
-  drop the charge for a step that's been done, even one that was closed again. That gets 409
-  `work_started`, and so does its quote.
+- A customer may take an approval back, unless the repair is finished or stopped, or it may start
+  and that would drop the charge for a step that's been done, even one that was closed again. That
+  gets 409 `work_started`, and so does its quote.
 - They may decline a repair if another that may start pays for that step, even one that the same
-  decision approves. The step then holds that one, as it does if the shop withdraws the first.
+  decision approves. The step then holds that one, as it does if the shop withdraws the first. They
+  may also decline it if the same decision stops a repair that's billed for the step.
 - A repair that can't start yet can't take over the charge for work that's been done, since the
   customer need never decide on its prerequisite. They can approve that in the same decision.
 - Work that's been done holds only a repair that may start. While every approved repair that needs
   the step is waiting on an undecided prerequisite, the customer may decline them, open or closed,
   and the step's charge goes with them. Once one of them may start, it's held.
-- A part that's been fitted doesn't hold its repair, since only steps are recorded. If an $80 and a
-  $30 battery share all their steps, the customer can swap to the cheaper one after the dearer is in,
-  until that repair is marked finished. Giving each its own fitting step stops it.
+- While stopping would charge something for a repair's part, declining it gets `work_started` too. So
+  a free part holds nothing, and nor does one that's only ordered and has no return fee. The shop may
+  still withdraw the repair, and bears the cost.
 - A repeat that a late approval added can be taken back until the step is really opened again.
 - A declined repair can still be approved until the invoice. A withdrawn one can't.
-- A repair can't be declined or withdrawn while an approved one depends on it. One decision may
-  decline both.
-- A repair that depends on a declined or withdrawn one doesn't await consent, and isn't in the
-  estimate.
+- A repair can't be declined, stopped or withdrawn while an approved one depends on it. One decision
+  may decline or stop both.
+- A repair that depends on a declined, stopped or withdrawn one doesn't await consent, and isn't in
+  the estimate.
+- Only an approved repair can be stopped, and that's for good: deciding on it, finishing it or
+  withdrawing it gets 409 `repair_closed`. It awaits nothing, and makes no finishing step due.
+- Stopping a repair that may start bills each done step, even one closed again, that would hold it if
+  no other approved repair needed that step. It's billed once however many repairs share it, and the
+  others then treat it as if a finished repair had paid for it.
+- A repair that can't start yet is stopped for nothing.
+- A decision is judged by the job as it stood just before it. So approving a prerequisite in the same
+  decision doesn't make a stop cost anything, and a repair that it approves shares the steps that a
+  repair which it stops was waiting for.
+- A stopped repair's part costs its price if it was fitted, or else its return fee if it was ordered,
+  whether or not it has arrived. Otherwise it costs nothing. A finished repair pays no fee.
+- A part is recorded as ordered or fitted only for a repair that may start, so not once that's
+  finished or stopped. Neither record can be undone, and both outlast a decline. Finishing a repair
+  needs neither, and makes neither.
+- A part that was saved before return fees has none, and counts as neither ordered nor fitted.
 - A repair has at most one part, and can depend only on earlier repairs. It can't be edited, so to
   change it, withdraw it and list it again. Steps that were done still count.
 - A repair that's listed again doesn't keep its price, since its approval is a new one. If it shared
@@ -63,7 +83,9 @@
   after it's closed.
 - A step that was closed before the service recorded closings holds no approval until it's opened
   again.
-- A saved job that already has two step names that match (README.md) keeps both.
+- A saved job that already has two step names that match (README.md) keeps both. Either's kind and
+  price can be corrected if its name is sent exactly as it is. Any other name that matches gets 409
+  `step_exists`.
 - A step can be corrected only while it's not in effect, not billed and not part of an approved
   repair.
 - A step is recorded only for an approved repair. The order of a repair's steps isn't enforced.
@@ -75,8 +97,8 @@
   counts as work. One does only if it may start, its own part is here, and so is the part of every
   repair that it depends on. That doesn't limit what may be recorded.
 - The invoice waits until no repair awaits consent or work, and no step is open or due. The shop can
-  withdraw what a customer never answers. A job with nothing finished is invoiced at 0, even one that
-  still awaits its estimate.
+  withdraw what a customer never answers. A job with nothing finished or stopped is invoiced at 0,
+  even one that still awaits its estimate.
 - There's no tax, deposit, discount or refund, and neither an invoice nor a payment can be undone.
 - A key records at most one payment on a job, whoever sends it and however much later. For a day, the
   same account's repeat gets the first reply, and its other requests under that key get 409
