@@ -256,5 +256,6 @@ pub Migrations is db.Schema {
         end
         """,
     ).block_rollback(),
+    db.step("add_return_fee", "alter table repair add return_fee_cents bigint not null default 0"),
   ]
 }

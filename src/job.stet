@@ -31,6 +31,7 @@ pub type Job {
 }
   claim rules.is_numbered(@steps, @repairs)
   claim rules.names_priced_parts(@repairs)
+  claim rules.keeps_fees_within_prices(@repairs)
   claim rules.keeps_prerequisites(@repairs)
   claim rules.finishes_in_order(@repairs)
   claim rules.finishes_with_parts(@repairs)
@@ -124,6 +125,7 @@ pub fn Job.restore(take steps: List<Step>, take repairs: List<Repair>, money: Mo
 
   is_sound = rules.is_numbered(steps, repairs)
     and rules.names_priced_parts(repairs)
+    and rules.keeps_fees_within_prices(repairs)
     and rules.keeps_prerequisites(repairs)
     and rules.finishes_in_order(repairs)
     and rules.finishes_with_parts(repairs)
@@ -161,7 +163,12 @@ type StepNumbers = List<Int> where 1 <= it.size <= 30
 pub data NewStep { name: Name, kind: StepKind, cents: Price }
 pub NewStep is Json
 
-pub data NewPart { name: Name, cents: Price, is_in_stock: Bool = false }
+pub data NewPart {
+  name: Name,
+  cents: Price,
+  return_fee_cents: Price = 0,
+  is_in_stock: Bool = false,
+} where return_fee_cents <= cents, "can't have a return fee that's over its price"
 
 pub data NewRepair {
   title: Name,
@@ -253,6 +260,7 @@ pub fn Job.add_repair(edit self, new: NewRepair) {
     depends_on: @with_prerequisites(new.depends_on),
     part: new.part?.name,
     part_cents: new.part?.cents else 0,
+    return_fee_cents: new.part?.return_fee_cents else 0,
     is_part_missing: new.part is some(part) and not part.is_in_stock,
     is_supplement: @money.approved_cents is not none,
   })

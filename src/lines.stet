@@ -66,6 +66,7 @@ pub data Repair {
   depends_on: List<Int>,
   part: Text?,
   part_cents: Price,
+  return_fee_cents: Price,  // What it costs to send the part back, once it's been ordered.
   is_part_missing: Bool,
   is_supplement: Bool,  // It was listed after the customer first decided.
   status: Status = :proposed,

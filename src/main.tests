@@ -712,6 +712,49 @@ test "work that isn't written off holds its own repair, and not the one that's w
   })
 }
 
+// ## Ordered and fitted parts
+
+// A battery that's in stock, a keyboard that isn't and has a return fee, and a cable that needs it.
+fn shop_with_cable() -> Shop {
+  shop = open_shop()
+  for step in [
+    `{"name": "Open the case", "kind": "access", "cents": 4000}`,
+    `{"name": "Swap battery", "kind": "once", "cents": 1500}`,
+    `{"name": "Swap keyboard", "kind": "once", "cents": 3500}`,
+    `{"name": "Final test", "kind": "finishing", "cents": 1000}`,
+  ] {
+    expect shop.bench("/steps", step).status() == 201
+  }
+
+  for repair in [
+    `{"title": "Battery", "steps": [1, 2, 4], "part": {"name": "B", "cents": 8000, "is_in_stock": true}}`,
+    `{"title": "Keyboard", "steps": [1, 3, 4], "part": {"name": "K", "cents": 6000, "return_fee_cents": 1200}}`,
+    `{"title": "Cable", "steps": [1], "depends_on": [2], "part": {"name": "C", "cents": 900, "is_in_stock": true}}`,
+  ] {
+    expect shop.bench("/repairs", repair).status() == 201
+  }
+
+  shop
+}
+
+fn Shop.list_with_fee(self, fee: Int) -> Reply {
+  steps: List<Int> = [1]
+  part = json.object().put("name", "Lid").put("cents", 6000).put("return_fee_cents", fee)
+  repair = json.object().put("title", "Lid").put("steps", steps).object("part", part)
+  @bench("/repairs", repair.finish())
+}
+
+test "a part's return fee is from 0, which is the default, up to its price" {
+  with_server(() => {
+    shop = shop_with_cable()
+    expect shop.job().int_at("repairs.0.part.return_fee_cents") == 0
+    expect shop.job().int_at("repairs.1.part.return_fee_cents") == 1200
+    for fee in [-1, 6001] { expect shop.list_with_fee(fee).status() == 400 }
+    expect shop.list_with_fee(6000).int_at("repairs.3.part.return_fee_cents") == 6000
+    expect shop.list_with_fee(0).int_at("repairs.4.part.return_fee_cents") == 0
+  })
+}
+
 // ## Corrections
 
 test "a step can be corrected until it's approved" {
@@ -1436,6 +1479,7 @@ type Tampering =
   | unbilled_step
   | wrong_stage
   | nameless_part
+  | fee_over_price
   | missing_part
   | lost_prerequisite
 
@@ -1445,6 +1489,7 @@ fn tamper(how: Tampering) {
     :unbilled_step => is_refused("update step set billed_for = default, is_covered = false")
     :wrong_stage => is_refused("update step set stage = 'done' where kind = 'finishing'")
     :nameless_part => is_refused("update repair set part = null")
+    :fee_over_price => is_refused("update repair set return_fee_cents = part_cents + 1")
     :missing_part => is_refused("update repair set is_part_missing = true")
     :lost_prerequisite =>
       is_refused("update repair set depends_on = array[number - 1] where number > 1")

@@ -16,6 +16,10 @@ pub fn names_priced_parts(repairs: [Repair]) -> Bool {
   repairs.all(repair => repair.part is not none or repair.part_cents == 0)
 }
 
+pub fn keeps_fees_within_prices(repairs: [Repair]) -> Bool {
+  repairs.all(repair => repair.return_fee_cents <= repair.part_cents)
+}
+
 // No repair is approved or finished while one that it depends on is declined or withdrawn.
 pub fn keeps_prerequisites(repairs: [Repair]) -> Bool {
   repairs.all(repair => repair.depends_on.all(number => {

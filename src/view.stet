@@ -51,7 +51,7 @@ pub data RepairView {
 
 pub RepairView is Json { writes_null = true }
 
-pub data PartView { name: Text, cents: Int, is_missing: Bool }
+pub data PartView { name: Text, cents: Int, return_fee_cents: Int, is_missing: Bool }
 pub data StepView { number: Int, name: Text, kind: StepKind, cents: Int, stage: Stage }
 
 pub fn show(stored: Stored) -> JobView {
@@ -116,6 +116,7 @@ fn show_repair(repair: Repair, job: Job) -> RepairView {
     part: repair.part.map(name => PartView {
       name,
       cents: repair.part_cents,
+      return_fee_cents: repair.return_fee_cents,
       is_missing: repair.is_part_missing,
     }),
     is_supplement: repair.is_supplement,
