@@ -14,7 +14,9 @@ pub fn add_routes(edit router: http.Router<access.Login>) {
   router.change("POST /jobs/:id/repairs/:number/withdrawn", withdraw_repair)
   router.change("POST /jobs/:id/steps/:number/done", do_step)
   router.change("POST /jobs/:id/steps/:number/closed", close_step)
+  router.change("POST /jobs/:id/repairs/:number/part-ordered", order_part)
   router.change("POST /jobs/:id/repairs/:number/part-arrived", receive_part)
+  router.change("POST /jobs/:id/repairs/:number/part-fitted", fit_part)
   router.change("POST /jobs/:id/repairs/:number/finished", finish_repair)
 }
 
@@ -43,9 +45,17 @@ fn close_step(by: Technician, edit tx: Tx, id: Int, number: Int) -> JobView {
   view.show(store.change(edit tx, by.user, id, job => job.close_step(number)))
 }
 
+fn order_part(by: Employee, edit tx: Tx, id: Int, number: Int) -> JobView {
+  view.show(store.change(edit tx, by.user, id, job => job.order_part(number)))
+}
+
 // Deliveries often come to the counter.
 fn receive_part(by: Employee, edit tx: Tx, id: Int, number: Int) -> JobView {
   view.show(store.change(edit tx, by.user, id, job => job.receive_part(number)))
+}
+
+fn fit_part(by: Technician, edit tx: Tx, id: Int, number: Int) -> JobView {
+  view.show(store.change(edit tx, by.user, id, job => job.fit_part(number)))
 }
 
 fn finish_repair(by: Technician, edit tx: Tx, id: Int, number: Int) -> JobView {

@@ -257,5 +257,13 @@ pub Migrations is db.Schema {
         """,
     ).block_rollback(),
     db.step("add_return_fee", "alter table repair add return_fee_cents bigint not null default 0"),
+    db.step(
+      "add_part_records",
+      """
+        alter table repair
+          add is_part_ordered boolean not null default false,
+          add is_part_fitted boolean not null default false
+        """,
+    ),
   ]
 }

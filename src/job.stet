@@ -35,6 +35,7 @@ pub type Job {
   claim rules.keeps_prerequisites(@repairs)
   claim rules.finishes_in_order(@repairs)
   claim rules.finishes_with_parts(@repairs)
+  claim rules.records_parts_soundly(@repairs)
   claim rules.lists_indirect_prerequisites(@repairs)
   claim rules.bills_finished_work(@steps, @repairs)
   claim rules.bills_all_finished_work(@steps, @repairs)
@@ -90,6 +91,8 @@ pub type Job {
     rules.keeps_stages(old @steps, @steps, none)
   }
   claim every method except [receive_part] { rules.keeps_parts(old @repairs, @repairs, none) }
+  claim every method except [order_part] { rules.keeps_orders(old @repairs, @repairs, none) }
+  claim every method except [fit_part] { rules.keeps_fittings(old @repairs, @repairs, none) }
   claim every method { rules.keeps_terms(old @repairs, @repairs) }
   claim every method { rules.keeps_step_terms(old @steps, old @repairs, @steps) }
   // Only finishing a repair marks one as finished or bills a step, and nothing undoes either.
@@ -129,6 +132,7 @@ pub fn Job.restore(take steps: List<Step>, take repairs: List<Repair>, money: Mo
     and rules.keeps_prerequisites(repairs)
     and rules.finishes_in_order(repairs)
     and rules.finishes_with_parts(repairs)
+    and rules.records_parts_soundly(repairs)
     and rules.lists_indirect_prerequisites(repairs)
     and rules.bills_finished_work(steps, repairs)
     and rules.bills_all_finished_work(steps, repairs)
@@ -609,11 +613,66 @@ pub fn Job.receive_part(edit self, number: Int) {
 
   @check_not_invoiced()
   edit repair = @repairs[position(number, @repairs.size)]
+  check_has_part(repair)
+  repair.is_part_missing = false
+}
+
+fn check_has_part(repair: Repair) {
   if repair.part is none {
-    fail error.conflict("repair {number} has no part", code: "no_part")
+    fail error.conflict("repair {repair.number} has no part", code: "no_part")
+  }
+}
+
+pub fn Job.order_part(edit self, number: Int) {
+  claim succeeds
+    == (1 <= number <= @repairs.size
+      and rules.can_be_ordered((old @repairs)[number - 1], old @repairs))
+  claim if succeeds { @repairs[number - 1].is_part_ordered }
+  claim rules.keeps_orders(old @repairs, @repairs, number)
+
+  at = @position_of_cleared_part(number)
+  if not @repairs[at].is_part_missing or @repairs[at].is_part_ordered {
+    fail error.conflict(
+      "the part for repair {number} is already here or on order",
+      code: "already_recorded",
+    )
   }
 
-  repair.is_part_missing = false
+  @repairs[at].is_part_ordered = true
+}
+
+pub fn Job.fit_part(edit self, number: Int) {
+  claim succeeds
+    == (1 <= number <= @repairs.size
+      and rules.can_be_fitted((old @repairs)[number - 1], old @repairs))
+  claim if succeeds { @repairs[number - 1].is_part_fitted }
+  claim rules.keeps_fittings(old @repairs, @repairs, number)
+
+  at = @position_of_cleared_part(number)
+  check_part_is_here(@repairs[at])
+  if @repairs[at].is_part_fitted {
+    fail error.conflict("the part for repair {number} is already fitted", code: "already_recorded")
+  }
+
+  @repairs[at].is_part_fitted = true
+}
+
+// A part is ordered or fitted only for a repair that may start.
+fn Job.position_of_cleared_part(self, number: Int) -> Int {
+  @check_not_invoiced()
+  at = position(number, @repairs.size)
+  check_has_part(@repairs[at])
+  if not @repairs[at].may_start(@repairs) {
+    fail error.conflict("repair {number} isn't one that may start", code: "not_approved")
+  }
+
+  at
+}
+
+fn check_part_is_here(repair: Repair) {
+  if repair.is_part_missing {
+    fail error.conflict("the part for repair {repair.number} hasn't arrived", code: "part_missing")
+  }
 }
 
 pub fn Job.do_step(edit self, number: Int) {
@@ -726,10 +785,7 @@ fn Job.check_can_finish(self, repair: Repair) {
     fail error.conflict("repair {number} has to be finished first", code: "prerequisite_unfinished")
   }
 
-  if repair.is_part_missing {
-    fail error.conflict("the part for repair {repair.number} hasn't arrived", code: "part_missing")
-  }
-
+  check_part_is_here(repair)
   for step in @steps {
     if repair.steps.has(step.number) and step.kind != :finishing and step.stage == :idle {
       fail error.conflict("step {step.number} has to be done first", code: "step_missing")

@@ -68,6 +68,8 @@ pub data Repair {
   part_cents: Price,
   return_fee_cents: Price,  // What it costs to send the part back, once it's been ordered.
   is_part_missing: Bool,
+  is_part_ordered: Bool = false,
+  is_part_fitted: Bool = false,
   is_supplement: Bool,  // It was listed after the customer first decided.
   status: Status = :proposed,
 }

@@ -143,6 +143,7 @@ const changes: List<(Role, Text, Text)> = [
   (:counter, "POST", "/jobs"),
   (:counter, "POST", "/jobs/1/invoice"),
   (:counter, "POST", "/jobs/1/payments"),
+  (:counter, "POST", "/jobs/1/repairs/1/part-ordered"),
   (:counter, "POST", "/jobs/1/repairs/1/part-arrived"),
   (:counter, "POST", "/jobs/1/repairs/1/withdrawn"),
   (:technician, "POST", "/jobs/1/steps"),
@@ -150,6 +151,7 @@ const changes: List<(Role, Text, Text)> = [
   (:technician, "POST", "/jobs/1/steps/1/done"),
   (:technician, "POST", "/jobs/1/steps/1/closed"),
   (:technician, "POST", "/jobs/1/repairs"),
+  (:technician, "POST", "/jobs/1/repairs/1/part-fitted"),
   (:technician, "POST", "/jobs/1/repairs/1/finished"),
   (:customer, "POST", "/jobs/1/decisions"),
 ]
@@ -755,6 +757,59 @@ test "a part's return fee is from 0, which is the default, up to its price" {
   })
 }
 
+fn expect_conflict(reply: Reply, code: Str) {
+  expect reply.status() == 409 and reply.text_at("code") == code
+}
+
+// The battery and the keyboard are approved, and the keyboard's part is on order.
+fn ordered_shop() -> Shop {
+  shop = shop_with_cable()
+  expect shop.decide(`{"approve": [1, 2], "decline": [3], "total_cents": 24000}`).status() == 200
+  expect shop.counter.post("{shop.path}/repairs/2/part-ordered", "").status() == 200
+  shop
+}
+
+test "a part is ordered once while it's missing, and fitted once when it's here" {
+  with_server(() => {
+    shop = ordered_shop()
+    expect shop.job().json_at("repairs.1.part")
+      == `{"name":"K","cents":6000,"return_fee_cents":1200,"is_missing":true,"is_ordered":true,"is_fitted":false}`
+    expect_conflict(shop.bench("/repairs/2/part-ordered"), "already_recorded")
+    expect_conflict(shop.bench("/repairs/1/part-ordered"), "already_recorded")
+    expect_conflict(shop.bench("/repairs/2/part-fitted"), "part_missing")
+
+    shop.work("repairs/2/part-arrived")
+    expect shop.counter.post("{shop.path}/repairs/2/part-fitted", "").status() == 403
+    job = shop.bench("/repairs/2/part-fitted")
+    expect job.json_at("repairs.1.part.is_fitted") == "true"
+    expect job.json_at("repairs.0.part.is_fitted") == "false"
+    expect job.int_at("bill.total_cents") == 24_000
+    expect_conflict(shop.bench("/repairs/2/part-fitted"), "already_recorded")
+  })
+}
+
+test "both records need a job that isn't invoiced, then a part, then a repair that may start" {
+  record = each("part-ordered", "part-fitted")
+  with_server(() => {
+    shop = shop_with_cable()
+    expect shop.bench("/repairs", `{"title": "Dust", "steps": [1]}`).status() == 201
+    expect shop.decide(`{"approve": [1, 3], "total_cents": 15400}`).status() == 200
+    expect shop.customer.client.post("{shop.path}/repairs/1/{record}", "").status() == 403
+    expect shop.bench("/repairs/5/{record}").status() == 404
+    expect_conflict(shop.bench("/repairs/4/{record}"), "no_part")
+
+    // These are finished, undecided, and waiting for the one that's undecided.
+    shop.work("steps/1/done steps/2/done repairs/1/finished steps/1/closed steps/4/done")
+    for number in 1..=3 {
+      expect_conflict(shop.bench("/repairs/{number}/{record}"), "not_approved")
+    }
+
+    expect shop.decide(`{"decline": [2, 3, 4], "total_cents": 14500}`).status() == 200
+    expect shop.invoice().status() == 201
+    expect_conflict(shop.bench("/repairs/4/{record}"), "invoiced")
+  })
+}
+
 // ## Corrections
 
 test "a step can be corrected until it's approved" {
@@ -1338,7 +1393,16 @@ test "whatever fails, a decision is saved whole or not at all" {
 
 // ## Saving and loading
 
-type Action = approve | decline | do_step | close_step | receive_part | finish | withdraw
+type Action =
+  | approve
+  | decline
+  | do_step
+  | close_step
+  | order_part
+  | receive_part
+  | fit_part
+  | finish
+  | withdraw
 
 // Makes a change to a job in memory, and returns the path and the body that ask the server for it.
 fn act(edit kept: job.Job, action: Action, number: Int) -> (Text, Text) {
@@ -1363,6 +1427,14 @@ fn act(edit kept: job.Job, action: Action, number: Int) -> (Text, Text) {
     :close_step => {
       kept.close_step(number)
       ("/steps/{number}/closed", "")
+    }
+    :order_part => {
+      kept.order_part(number)
+      ("/repairs/{number}/part-ordered", "")
+    }
+    :fit_part => {
+      kept.fit_part(number)
+      ("/repairs/{number}/part-fitted", "")
     }
     :receive_part => {
       kept.receive_part(number)
@@ -1404,9 +1476,9 @@ test "a job that's saved and loaded at each change stays equal to one in memory"
       kept.add_repair(json.decode<job.NewRepair>(repair))
     }
 
-    for turn in 0..250 {
+    for turn in 0..350 {
       action = Action.all[rng.below(Action.all.size)]
-      if action == :withdraw and turn < 200 { continue }  // Early ones would leave nothing to do.
+      if action == :withdraw and turn < 280 { continue }  // Early ones would leave nothing to do.
 
       was = copy kept
       (path, body) = act(edit kept, action, rng.below(5) + 1) catch _ { continue }
@@ -1481,6 +1553,7 @@ type Tampering =
   | nameless_part
   | fee_over_price
   | missing_part
+  | fitted_but_missing
   | lost_prerequisite
 
 fn tamper(how: Tampering) {
@@ -1491,6 +1564,7 @@ fn tamper(how: Tampering) {
     :nameless_part => is_refused("update repair set part = null")
     :fee_over_price => is_refused("update repair set return_fee_cents = part_cents + 1")
     :missing_part => is_refused("update repair set is_part_missing = true")
+    :fitted_but_missing => is_refused("update repair set is_part_fitted = true")
     :lost_prerequisite =>
       is_refused("update repair set depends_on = array[number - 1] where number > 1")
   }
@@ -1510,11 +1584,12 @@ test "a job whose rows were tampered with is never billed" {
 
 // Each repair is just the one step, so any choice has the same total, and a generated decision
 // works.
-fn Shop.approve_small_job(self, name: Str, kind: Str, repairs: Int) {
+fn Shop.approve_small_job(self, name: Str, kind: Str, repairs: Int, is_in_stock: Bool = true) {
   step = json.object().put("name", "{name}'s step").put("kind", kind).put("cents", 40)
   expect @bench("/steps", step.finish()).status() == 201
   for _ in 0..repairs {
-    part = json.object().put("name", "{name}'s part").put("cents", 0).put("is_in_stock", true)
+    part =
+      json.object().put("name", "{name}'s part").put("cents", 0).put("is_in_stock", is_in_stock)
     steps: List<Int> = [1]
     repair = json.object().put("title", "{name}'s repair").put("steps", steps).object("part", part)
     expect @bench("/repairs", repair.finish()).status() == 201
@@ -1528,13 +1603,13 @@ fn Shop.approve_small_job(self, name: Str, kind: Str, repairs: Int) {
 fn set_up_customer(name: Str) -> Customer {
   (shop, manager) = (open_shop(name), add_person("mia", :manager).client)
   shop.approve_small_job(name, "once", repairs: 1)
-  shop.work("steps/1/done repairs/1/finished")
+  shop.work("steps/1/done repairs/1/part-fitted repairs/1/finished")
   expect shop.invoice().status() == 201 and shop.pay(10, name).status() == 201
 
   id = post_job(shop.counter, shop.customer.id, "{name}'s other laptop").int_at("id")
   other = Shop { ..copy shop, path: "/jobs/{id}" }
-  other.approve_small_job(name, "access", repairs: 2)
-  other.work("steps/1/done")
+  other.approve_small_job(name, "access", repairs: 2, is_in_stock: false)
+  other.work("steps/1/done repairs/1/part-ordered")
   expect other.quote("approve=1&decline=2").status() == 200
   expect other.decide(`{"approve": [1], "total_cents": 40, "ceiling_cents": 90}`).status() == 200
 

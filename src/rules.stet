@@ -42,6 +42,18 @@ pub fn finishes_with_parts(repairs: [Repair]) -> Bool {
   repairs.all(repair => repair.status != :finished or not repair.is_part_missing)
 }
 
+// A part is ordered or fitted only once its repair may start, so neither that nor any repair that
+// it depends on is still undecided. One that's fitted is here.
+pub fn records_parts_soundly(repairs: [Repair]) -> Bool {
+  repairs.all(repair => not (repair.is_part_fitted and repair.is_part_missing))
+    and repairs.all(repair => {
+      not (repair.is_part_ordered or repair.is_part_fitted)
+        or (repair.status != :proposed and repair.depends_on.all(number => {
+          1 <= number <= repairs.size and repairs[number - 1].status != :proposed
+        }))
+    })
+}
+
 // A repair lists all that it depends on, however indirectly.
 pub fn lists_indirect_prerequisites(repairs: [Repair]) -> Bool {
   repairs.all(repair => repair.depends_on.all(number => {
@@ -158,8 +170,13 @@ pub spec fn adds_no_consent(before: [Repair], after: [Repair]) -> Bool {
 // No repair is removed or rewritten, so what the customer approved is what gets billed.
 pub spec fn keeps_terms(before: [Repair], after: [Repair]) -> Bool {
   before.size <= after.size and every at, was in before {
-    after[at]
-      == Repair { ..was, status: after[at].status, is_part_missing: after[at].is_part_missing }
+    after[at] == Repair {
+      ..was,
+      status: after[at].status,
+      is_part_missing: after[at].is_part_missing,
+      is_part_ordered: after[at].is_part_ordered,
+      is_part_fitted: after[at].is_part_fitted,
+    }
   }
 }
 
@@ -205,6 +222,22 @@ pub spec fn keeps_stages(before: [Step], after: [Step], except: Int?) -> Bool {
 pub spec fn keeps_parts(before: [Repair], after: [Repair], except: Int?) -> Bool {
   before.size <= after.size and every at, was in before {
     after[at].is_part_missing == was.is_part_missing or except == some(at + 1)
+  }
+}
+
+// The same parts are ordered, but for that of the repair with this number.
+pub spec fn keeps_orders(before: [Repair], after: [Repair], except: Int?) -> Bool {
+  every at, repair in after {
+    repair.is_part_ordered == (at < before.size and before[at].is_part_ordered)
+      or except == some(at + 1)
+  }
+}
+
+// The same parts are fitted, but for that of the repair with this number.
+pub spec fn keeps_fittings(before: [Repair], after: [Repair], except: Int?) -> Bool {
+  every at, repair in after {
+    repair.is_part_fitted == (at < before.size and before[at].is_part_fitted)
+      or except == some(at + 1)
   }
 }
 
@@ -380,6 +413,20 @@ pub spec fn has_cleared_repair(step: Step, repairs: [Repair]) -> Bool {
 pub spec fn can_be_done(step: Step, repairs: [Repair]) -> Bool {
   if step.kind == :finishing { return step.stage == :due }
   step.stage == :idle and has_cleared_repair(step, repairs)
+}
+
+pub spec fn can_be_ordered(repair: Repair, repairs: [Repair]) -> Bool {
+  repair.part is not none
+    and is_cleared(repair, repairs)
+    and repair.is_part_missing
+    and not repair.is_part_ordered
+}
+
+pub spec fn can_be_fitted(repair: Repair, repairs: [Repair]) -> Bool {
+  repair.part is not none
+    and is_cleared(repair, repairs)
+    and not repair.is_part_missing
+    and not repair.is_part_fitted
 }
 
 pub spec fn can_be_finished(repair: Repair, steps: [Step], repairs: [Repair]) -> Bool {

@@ -51,7 +51,15 @@ pub data RepairView {
 
 pub RepairView is Json { writes_null = true }
 
-pub data PartView { name: Text, cents: Int, return_fee_cents: Int, is_missing: Bool }
+pub data PartView {
+  name: Text,
+  cents: Int,
+  return_fee_cents: Int,
+  is_missing: Bool,
+  is_ordered: Bool,
+  is_fitted: Bool,
+}
+
 pub data StepView { number: Int, name: Text, kind: StepKind, cents: Int, stage: Stage }
 
 pub fn show(stored: Stored) -> JobView {
@@ -118,6 +126,8 @@ fn show_repair(repair: Repair, job: Job) -> RepairView {
       cents: repair.part_cents,
       return_fee_cents: repair.return_fee_cents,
       is_missing: repair.is_part_missing,
+      is_ordered: repair.is_part_ordered,
+      is_fitted: repair.is_part_fitted,
     }),
     is_supplement: repair.is_supplement,
     status: repair.status,
