@@ -19,11 +19,15 @@ pub fn add_routes(edit router: http.Router<access.Login>) {
   router.query("GET /jobs/:id/decisions", list_decisions)
 }
 
-data Choice is http.Query { approve: RepairNumbers = [], decline: RepairNumbers = [] }
+data Choice is http.Query {
+  approve: RepairNumbers = [],
+  decline: RepairNumbers = [],
+  stop: RepairNumbers = [],
+}
 
 // Staff may ask too, to talk a customer through their choices.
 fn quote(user: User, edit tx: Tx, id: Int, choice: Choice) -> Bill {
-  quoted = store.read(edit tx, user, id).job.quote(choice.approve, choice.decline)
+  quoted = store.read(edit tx, user, id).job.quote(choice.approve, choice.decline, choice.stop)
   view.bill(quoted.steps, quoted.repairs)
 }
 
@@ -38,9 +42,9 @@ fn decide(by: Customer, edit tx: Tx, id: Int, decision: Decision) -> JobView {
   }
 
   tx.execute("""
-    insert into {decisions} (approve, decline, total_cents, ceiling_cents)
+    insert into {decisions} (approve, decline, stop, total_cents, ceiling_cents)
     values (
-      {decision.approve}::bigint[], {decision.decline}::bigint[],
+      {decision.approve}::bigint[], {decision.decline}::bigint[], {decision.stop}::bigint[],
       {decision.total_cents}, {stored.job.money.ceiling_cents})
     """)
   view.show(stored)
@@ -50,6 +54,7 @@ data PastDecision is Row {
   id: Int,
   approve: List<Int>,
   decline: List<Int>,
+  stop: List<Int>,
   total_cents: Int,
   ceiling_cents: Int?,
   decided_at: Moment,

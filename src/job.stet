@@ -95,10 +95,18 @@ pub type Job {
   claim every method except [fit_part] { rules.keeps_fittings(old @repairs, @repairs, none) }
   claim every method { rules.keeps_terms(old @repairs, @repairs) }
   claim every method { rules.keeps_step_terms(old @steps, old @repairs, @steps) }
-  // Only finishing a repair marks one as finished or bills a step, and nothing undoes either.
+  // Only finishing a repair marks one as finished, and only a decision stops one. Nothing else
+  // bills a step, and nothing undoes any of that.
   claim every method except [finish_repair] {
-    rules.keeps_status(:finished, old @repairs, @repairs) and every at, was in old @steps {
-      at < @steps.size and @steps[at].billed_for == was.billed_for
+    rules.keeps_status(:finished, old @repairs, @repairs)
+  }
+  claim every method except [decide] { rules.keeps_status(:stopped, old @repairs, @repairs) }
+  claim every method except [finish_repair, decide] {
+    every at, was in old @steps { at < @steps.size and @steps[at].billed_for == was.billed_for }
+  }
+  claim every method {
+    every at, was in old @repairs {
+      if was.status == :stopped { at < @repairs.size and @repairs[at].status == :stopped }
     }
   }
   claim every method except [withdraw_repair] {
@@ -348,6 +356,7 @@ pub fn Job.withdraw_repair(edit self, number: Int) {
 pub data Decision {
   approve: RepairNumbers = [],
   decline: RepairNumbers = [],
+  stop: RepairNumbers = [],
   total_cents: Amount,            // The price of all that's then approved, as it was quoted.
   ceiling_cents: Amount? = none,  // If it's left out, the last one stands.
 }
@@ -358,18 +367,20 @@ pub Decision is Json
 pub type Quote { pub readonly steps: List<Step>, pub readonly repairs: List<Repair> }
   claim rules.names_priced_parts(@repairs)
 
-pub fn Job.quote(self, approve: [Int], decline: [Int]) -> Quote {
+pub fn Job.quote(self, approve: [Int], decline: [Int], stop: [Int]) -> Quote {
   claim if succeeds { rules.keeps_prerequisites(result.repairs) }
 
   // Every fair choice is quoted, at the price that `decide` takes.
   claim succeeds
-    == (@money.invoiced_cents is none and rules.is_fair_choice(@steps, @repairs, approve, decline))
+    == (@money.invoiced_cents is none
+      and rules.is_fair_choice(@steps, @repairs, approve, decline, stop))
   claim if succeeds {
     rules.price(result.steps, result.repairs)
-      == rules.price_after(@steps, @repairs, approve, decline)
+      == rules.price_after(@steps, @repairs, approve, decline, stop)
   }
 
   claim if approve.is_empty()
+      and stop.is_empty()
       and not decline.is_empty()
       and rules.can_be_taken_back(decline, @steps, @repairs) {
     succeeds
@@ -377,11 +388,19 @@ pub fn Job.quote(self, approve: [Int], decline: [Int]) -> Quote {
 
   claim if @money.invoiced_cents is none
       and approve.is_empty()
+      and stop.is_empty()
       and rules.is_undecided_with_dependents(decline, @repairs) {
     succeeds
   }
 
-  // Declining never costs the customer more.
+  claim if @money.invoiced_cents is none
+      and approve.is_empty()
+      and decline.is_empty()
+      and rules.are_all_approved(stop, @repairs) {
+    succeeds
+  }
+
+  // Declining or stopping never costs the customer more.
   claim if succeeds and approve.is_empty() {
     0 <= rules.price(result.steps, result.repairs) <= rules.price(@steps, @repairs)
   }
@@ -400,67 +419,86 @@ pub fn Job.quote(self, approve: [Int], decline: [Int]) -> Quote {
   @check_not_invoiced()
   @check_repairs_exist(approve)
   @check_repairs_exist(decline)
+  @check_repairs_exist(stop)
   if approve.first_where(number => decline.has(number)) is some(number) {
     fail error.bad_request("repair {number} is both approved and declined", code: "contradiction")
   }
 
-  for repair in @repairs {
-    if approve.has(repair.number) or decline.has(repair.number) { check_is_open(repair) }
+  if stop.first_where(number => approve.has(number) or decline.has(number)) is some(number) {
+    fail error.bad_request("repair {number} is both stopped and decided on", code: "contradiction")
   }
 
-  quote = @apply_choice(approve, decline)
+  for repair in @repairs {
+    if approve.has(repair.number) or decline.has(repair.number) { check_is_open(repair) }
+    if stop.has(repair.number) { check_is_approved(repair) }
+  }
+
+  quote = @apply_choice(approve, decline, stop)
   check_prerequisites(quote.repairs)
-  @check_work_is_paid_for(quote.repairs)
+  @check_work_is_paid_for(quote.repairs, stop)
   quote
 }
 
-fn Job.apply_choice(self, approve: [Int], decline: [Int]) -> Quote {
+fn Job.apply_choice(self, approve: [Int], decline: [Int], stop: [Int]) -> Quote {
   claim result.steps.size == @steps.size and result.repairs.size == @repairs.size
   claim every at, was in @repairs {
-    result.repairs[at] == Repair { ..was, status: rules.status_after(was, approve, decline) }
+    result.repairs[at] == Repair { ..was, status: rules.status_after(was, approve, decline, stop) }
   }
 
   claim every at, was in @steps {
     rules.charges(result.steps[at], result.repairs)
-      == rules.charges_after(was, @repairs, approve, decline)
+      == rules.charges_after(was, @repairs, approve, decline, stop)
   }
 
   claim every was in @steps {
     rules.has_cleared_repair(was, result.repairs)
-      == rules.has_cleared_repair_after(was, @repairs, approve, decline)
+      == rules.has_cleared_repair_after(was, @repairs, approve, decline, stop)
   }
 
   claim rules.price(result.steps, result.repairs)
-    == rules.price_after(@steps, @repairs, approve, decline)
+    == rules.price_after(@steps, @repairs, approve, decline, stop)
 
   Quote {
-    steps: @steps.map(step => pricing.before_approval(step, @repairs)),
-    repairs: @repairs.map(repair => chosen(repair, approve, decline)),
+    steps: @steps.map(
+      step => pricing.after_stopping(pricing.before_approval(step, @repairs), @repairs, stop)
+    ),
+    repairs: @repairs.map(repair => chosen(repair, approve, decline, stop)),
   }
 }
 
-fn chosen(repair: Repair, approve: [Int], decline: [Int]) -> Repair {
+fn chosen(repair: Repair, approve: [Int], decline: [Int], stop: [Int]) -> Repair {
   if approve.has(repair.number) { return Repair { ..repair, status: :approved } }
   if decline.has(repair.number) { return Repair { ..repair, status: :declined } }
+  if stop.has(repair.number) { return Repair { ..repair, status: :stopped } }
   repair
 }
 
 fn check_is_open(repair: Repair) {
-  if repair.status is :finished | :withdrawn {
+  if repair.status is :finished | :withdrawn | :stopped {
     fail error.conflict("repair {repair.number} is {repair.status}", code: "repair_closed")
   }
 }
 
-// Work that's been done holds only a repair that may start, and has to keep one behind it. One that
-// can't start won't do in its place, since it might never be finished and billed.
-fn Job.check_work_is_paid_for(self, chosen_repairs: [Repair]) {
+fn check_is_approved(repair: Repair) {
+  check_is_open(repair)
+  if repair.status != :approved {
+    fail error.conflict("repair {repair.number} is {repair.status}", code: "not_approved")
+  }
+}
+
+// Work that's been done holds only a repair that may start, and has to keep one behind it unless a
+// stop bills it. One that can't start won't do in its place, since it might never be finished and
+// billed.
+fn Job.check_work_is_paid_for(self, chosen_repairs: [Repair], stop: [Int]) {
   claim succeeds == every step in @steps {
-    rules.collectable_charges(step, @repairs) <= rules.collectable_charges(step, chosen_repairs)
+    rules.is_billed_by_stopping(step, @repairs, stop)
+      or rules.collectable_charges(step, @repairs)
+        <= rules.collectable_charges(step, chosen_repairs)
   }
 
   for step in @steps {
-    was_done = step.stage is :done | :open or step.was_closed
-    is_held = was_done and not step.is_covered and may_work_on(step, @repairs)
+    is_unbilled = pricing.after_stopping(step, @repairs, stop).has_unbilled_work()
+    is_held = is_unbilled and may_work_on(step, @repairs)
     if is_held and not pricing.is_wanted(step, chosen_repairs) {
       fail error.conflict("step {step.number} has already been done", code: "work_started")
     }
@@ -499,11 +537,11 @@ fn check_prerequisites(repairs: [Repair]) {
 
 // The price if the customer approved everything that awaits their consent.
 pub fn Job.estimate(self) -> Int {
-  claim result == rules.price_after(@steps, @repairs, rules.unanswered(@repairs), [])
+  claim result == rules.price_after(@steps, @repairs, rules.unanswered(@repairs), [], [])
 
   open = @repairs.filter(repair => repair.awaits_consent(@repairs)).map(repair => repair.number)
   prove open == rules.unanswered(@repairs)
-  quote = @apply_choice(open, [])
+  quote = @apply_choice(open, [], [])
   pricing.total(quote.steps, quote.repairs)
 }
 
@@ -512,20 +550,32 @@ pub fn Job.decide(edit self, decision: Decision) {
   // Every fair choice is accepted at its price, unless that's over the ceiling.
   claim succeeds
     == ((old @money).invoiced_cents is none
-      and rules.is_fair_choice(old @steps, old @repairs, decision.approve, decision.decline)
-      and decision.total_cents
-        == rules.price_after(old @steps, old @repairs, decision.approve, decision.decline)
+      and rules.is_fair_choice(
+        old @steps,
+        old @repairs,
+        decision.approve,
+        decision.decline,
+        decision.stop,
+      )
+      and decision.total_cents == rules.price_after(
+        old @steps,
+        old @repairs,
+        decision.approve,
+        decision.decline,
+        decision.stop,
+      )
       and decision.total_cents
         <= (decision.ceiling_cents else (old @money).ceiling_cents else Int.max_value()))
 
   // An approval that no work holds can be taken back, and the ceiling is never in the way.
   spec only_declines = decision.approve.is_empty()
+    and decision.stop.is_empty()
     and not decision.decline.is_empty()
     and decision.ceiling_cents is none
   claim if only_declines
       and rules.can_be_taken_back(decision.decline, old @steps, old @repairs)
       and decision.total_cents
-        == rules.price_after(old @steps, old @repairs, [], decision.decline) {
+        == rules.price_after(old @steps, old @repairs, [], decision.decline, []) {
     succeeds
   }
 
@@ -534,8 +584,19 @@ pub fn Job.decide(edit self, decision: Decision) {
       and (old @money).invoiced_cents is none
       and rules.is_undecided_with_dependents(decision.decline, old @repairs)
       and decision.total_cents
-        == rules.price_after(old @steps, old @repairs, [], decision.decline) {
+        == rules.price_after(old @steps, old @repairs, [], decision.decline, []) {
     succeeds
+  }
+
+  // They can also stop all that they've approved, and that never raises their total.
+  spec only_stops =
+    decision.approve.is_empty() and decision.decline.is_empty() and decision.ceiling_cents is none
+  claim if only_stops
+      and (old @money).invoiced_cents is none
+      and rules.are_all_approved(decision.stop, old @repairs)
+      and decision.total_cents
+        == rules.price_after(old @steps, old @repairs, [], [], decision.stop) {
+    succeeds and decision.total_cents <= rules.price(old @steps, old @repairs)
   }
 
   claim if succeeds {
@@ -552,9 +613,21 @@ pub fn Job.decide(edit self, decision: Decision) {
         @repairs[at].status == :approved
       } else if decision.decline.has(at + 1) {
         @repairs[at].status == :declined
+      } else if decision.stop.has(at + 1) {
+        @repairs[at].status == :stopped and was.status == :approved
       } else {
         @repairs[at].status == was.status
       }
+    }
+  }
+
+  // It bills just the steps that were done for the repairs that it stops, and each of those once.
+  claim every at, was in old @steps {
+    if succeeds and rules.is_billed_by_stopping(was, old @repairs, decision.stop) {
+      @steps[at].billed_for.size == was.billed_for.size + 1
+        and rules.charges(@steps[at], @repairs) == rules.charges(was, old @repairs)
+    } else {
+      @steps[at].billed_for == was.billed_for
     }
   }
 
@@ -577,7 +650,7 @@ pub fn Job.decide(edit self, decision: Decision) {
     }
   }
 
-  quote = @quote(decision.approve, decision.decline)
+  quote = @quote(decision.approve, decision.decline, decision.stop)
   total = pricing.total(quote.steps, quote.repairs)
   if total != decision.total_cents {
     fail error.conflict("the total for that choice is {total} cents", code: "total_differs")
@@ -775,11 +848,7 @@ fn with_status(repairs: [Repair], at: Int, status: Status) -> List<Repair> {
 }
 
 fn Job.check_can_finish(self, repair: Repair) {
-  check_is_open(repair)
-  if repair.status != :approved {
-    fail error.conflict("repair {repair.number} is {repair.status}", code: "not_approved")
-  }
-
+  check_is_approved(repair)
   if repair.depends_on.first_where(number => @repairs[number - 1].status != :finished)
       is some(number) {
     fail error.conflict("repair {number} has to be finished first", code: "prerequisite_unfinished")

@@ -200,7 +200,7 @@ fn Run.add_repair(edit self, also_needs: [Int] = []) {
 
 fn Run.decide(edit self, approve: [Int], decline: [Int], new_ceiling: Int?) {
   var next = @model.after_choice(approve, decline) else {
-    expect not succeeded(() => _ = @job.quote(approve, decline))
+    expect not succeeded(() => _ = @job.quote(approve, decline, []))
     return
   }
 
@@ -225,7 +225,7 @@ fn Run.close_step(edit self, number: Int) {
 fn declinable(job: Job) -> List<Int> {
   job.repairs
     .map(repair => repair.number)
-    .filter(number => succeeded(() => _ = job.quote([], [number])))
+    .filter(number => succeeded(() => _ = job.quote([], [number], [])))
 }
 
 fn Run.act(edit self) {
@@ -279,7 +279,7 @@ fn Run.check_no_is_an_answer(self) {
     dependents = @job.repairs
       .filter(repair => repair.status == :approved and repair.depends_on.has(undecided.number))
       .map(repair => repair.number)
-    expect succeeded(() => _ = @job.quote([], dependents + [undecided.number]))
+    expect succeeded(() => _ = @job.quote([], dependents + [undecided.number], []))
   }
 }
 

@@ -36,7 +36,8 @@ pub data Step {
   kind: StepKind,
   cents: Price,
   stage: Stage = :idle,
-  // It's billed once for each of these repairs, which was the first to be finished with it.
+  // It's billed once for each of these repairs, which was the first to be finished or stopped with
+  // it.
   billed_for: List<Int> = [],
   // The last of those charges also pays for the repairs that are now waiting for it.
   is_covered: Bool = false,
@@ -46,12 +47,18 @@ pub data Step {
 
 pub Step is Row { keyed_by = ["number"] }
 
+// It's been done, even if it was closed again, and no finished or stopped repair pays for that.
+pub fn Step.has_unbilled_work(self) -> Bool {
+  (@stage is :done | :open or @was_closed) and not @is_covered
+}
+
 pub table Status | has_consent: Bool | is_refused: Bool {
   proposed       | false             | false
   approved       | true              | false
   declined       | false             | true
   withdrawn      | false             | true  // The shop has taken it off the estimate.
   finished       | true              | false
+  stopped        | false             | true  // The customer has ended it, and pays for what was done.
 }
 
 pub Status is Json

@@ -810,6 +810,180 @@ test "both records need a job that isn't invoiced, then a part, then a repair th
   })
 }
 
+// ## Stopped repairs
+
+// The case has been opened for the battery, and the keyboard is declined.
+fn opened_shop() -> Shop {
+  shop = shop_with_cable()
+  expect shop.decide(`{"approve": [1], "decline": [2], "total_cents": 14500}`).status() == 200
+  shop.work("steps/1/done")
+  shop
+}
+
+const stop_battery: Str = `{"stop": [1], "total_cents": 4000}`
+
+test "a customer stops a repair, and pays for the opening" {
+  with_server(() => {
+    shop = opened_shop()
+    expect_work_started(shop.decide(`{"decline": [1], "total_cents": 0}`))
+    quote = shop.quote("stop=1")
+    expect quote.int_at("total_cents") == 4000 and quote.json_at("parts") == "[]"
+    expect quote.json_at("labor")
+      == `[{"step":1,"name":"Open the case","repairs":[1],"times":1,"cents":4000}]`
+
+    expect shop.counter.post("{shop.path}/decisions", stop_battery).status() == 403
+    job = shop.decide(stop_battery)
+    expect job.text_at("repairs.0.status") == "stopped" and job.json_at("bill") == quote.body
+    expect shop.counter.get("{shop.path}/decisions").json_at("items.1.stop") == "[1]"
+
+    expect job.json_at("awaiting") == `["work"]` and shop.lists() == "work"
+    expect_conflict(shop.invoice(), "awaiting_work")
+    expect_conflict(shop.bench("/steps/4/done"), "not_due")
+    shop.work("steps/1/closed")
+    expect shop.invoice().int_at("invoice.total_cents") == 4000
+    expect_conflict(shop.decide(stop_battery), "invoiced")
+  })
+}
+
+test "a stopped repair's opening is shared while the case is open, and holds no other" {
+  with_server(() => {
+    shop = opened_shop()
+    expect shop.decide(stop_battery).status() == 200
+    expect shop.decide(`{"approve": [2], "total_cents": 14500}`).status() == 200
+    expect shop.decide(`{"decline": [2], "total_cents": 4000}`).status() == 200
+  })
+}
+
+test "a repeat after a stop is billed only once the case has been opened again" {
+  with_server(() => {
+    shop = opened_shop()
+    expect shop.decide(stop_battery).status() == 200
+    shop.work("steps/1/closed")
+    expect shop.decide(`{"approve": [2], "total_cents": 18500}`).int_at("bill.labor.0.times") == 2
+    expect shop.quote("stop=2").int_at("total_cents") == 4000
+    shop.work("steps/1/done")
+    expect shop.quote("stop=2").int_at("total_cents") == 8000
+  })
+}
+
+test "a repair that's approved as another is stopped shares its closed opening" {
+  with_server(() => {
+    shop = opened_shop()
+    shop.work("steps/1/closed")
+    job = shop.decide(`{"stop": [1], "approve": [2], "total_cents": 14500}`)
+    expect job.int_at("bill.labor.0.times") == 1 and job.json_at("bill.labor.0.repairs") == "[1,2]"
+    shop.work("steps/1/done")
+    expect shop.quote("stop=2").int_at("total_cents") == 4000
+  })
+}
+
+test "a stopped repair counts as declined for those that depend on it" {
+  with_server(() => {
+    shop = shop_with_cable()
+    expect shop.decide(`{"approve": [2, 3], "decline": [1], "total_cents": 15400}`).status() == 200
+    expect_conflict(shop.decide(`{"stop": [2], "total_cents": 4900}`), "prerequisite_declined")
+
+    job = shop.decide(`{"stop": [2], "decline": [3], "total_cents": 0}`)
+    expect job.int_at("repairs.2.blocked_by") == 2 and job.json_at("awaiting") == `["invoice"]`
+    expect_conflict(shop.decide(`{"approve": [3], "total_cents": 4900}`), "prerequisite_declined")
+
+    // The database's copy of the board's rule has to know that an undecided one is blocked too.
+    added = shop.bench("/repairs", `{"title": "Keycaps", "steps": [1], "depends_on": [2]}`)
+    expect added.int_at("estimate_cents") == 0 and shop.lists() == "invoice"
+    expect is_refused("update job set awaiting = array['consent']")
+  })
+}
+
+test "a repair that can't start is stopped for nothing" {
+  with_server(() => {
+    shop = shop_with_cable()
+    expect shop.decide(`{"approve": [1, 3], "total_cents": 15400}`).status() == 200
+    shop.work("steps/1/done")
+    expect_conflict(shop.bench("/repairs/3/part-fitted"), "not_approved")
+
+    // So it doesn't pay for the battery's opening, though the battery may pay for both.
+    expect_work_started(shop.quote("decline=1&stop=3"))
+    expect shop.quote("stop=1&decline=3").int_at("total_cents") == 4000
+
+    expect shop.bench("/repairs/1/withdrawn").int_at("bill.total_cents") == 4900
+    expect shop.decide(`{"stop": [3], "total_cents": 0}`).status() == 200
+  })
+}
+
+test "only an approved repair is stopped, and only if no other list names it" {
+  with_server(() => {
+    shop = shop_with_cable()
+    expect_conflict(shop.decide(`{"stop": [1], "total_cents": 0}`), "not_approved")
+    expect shop.decide(`{"approve": [1], "decline": [2], "total_cents": 14500}`).status() == 200
+    expect_conflict(shop.quote("stop=2"), "not_approved")
+    expect shop.quote("stop=4").text_at("code") == "no_such_repair"
+    for reply in [
+      shop.decide(`{"stop": [1], "decline": [1], "total_cents": 0}`),
+      shop.quote("stop=1&approve=1"),
+    ] {
+      expect reply.status() == 400 and reply.text_at("code") == "contradiction"
+    }
+
+    expect_conflict(shop.bench("/repairs/1/part-ordered"), "already_recorded")
+    expect_conflict(shop.bench("/repairs/2/part-ordered"), "not_approved")
+    expect shop.decide(`{"stop": [1], "total_cents": 0}`).status() == 200
+  })
+}
+
+test "a finished, withdrawn or stopped repair can't be stopped" {
+  with_server(() => {
+    shop = shop_with_battery_fitted(`{"approve": [1, 3], "total_cents": 19000}`)
+    shop.work("repairs/2/withdrawn")
+    expect shop.decide(`{"stop": [3], "total_cents": 14500}`).status() == 200
+    for number in 1..=3 {
+      expect_conflict(shop.quote("stop={number}"), "repair_closed")
+    }
+  })
+}
+
+test "a step that a stop billed can't be corrected, and one that it didn't can" {
+  with_server(() => {
+    shop = opened_shop()
+    shop.work("steps/1/closed")
+    expect shop.decide(stop_battery).status() == 200
+    expect_conflict(shop.technician.put("{shop.path}/steps/1", step_named("Lid", 1)), "step_in_use")
+    job = shop.technician.put("{shop.path}/steps/2", step_named("Lid", 1))
+    expect job.int_at("bill.total_cents") == 4000
+  })
+}
+
+const job_opened_before_stops: Sql = """
+  insert into account (name, role) values ('ann', 'customer');
+  with added as (
+    insert into job (customer_id, device, complaint, approved_cents, awaiting)
+    values (2, 'ThinkPad', 'Dies fast', 14500, array['work'])
+    returning id),
+  decided as (
+    insert into decision (job_id, approve, decline, total_cents)
+    select id, array[1], array[2], 14500 from added),
+  listed as (
+    insert into step (job_id, number, name, kind, cents, stage)
+    values (1, 1, 'Open the case', 'access', 4000, 'open'),
+      (1, 2, 'Swap battery', 'once', 1500, 'idle'),
+      (1, 3, 'Swap keyboard', 'once', 3500, 'idle'),
+      (1, 4, 'Final test', 'finishing', 1000, 'idle'))
+  insert into repair
+    (job_id, number, title, steps, depends_on, part, part_cents, is_part_missing, status)
+  values (1, 1, 'Battery', array[1, 2, 4], array[]::int[], 'B', 8000, false, 'approved'),
+    (1, 2, 'Keyboard', array[1, 3, 4], array[]::int[], 'K', 6000, true, 'declined'),
+    (1, 3, 'Cable', array[1], array[2], 'C', 900, false, 'proposed')
+  """
+
+test "a repair on a job that was saved before stops can be stopped" {
+  test_db.run(main, database.Migrations.steps[..23], inserts: [job_opened_before_stops], () => {
+    ann = with_token("ann", admin().post("/accounts/2/token", "").text_at("token"))
+    expect ann.get("/jobs/1/decisions").json_at("items.0.stop") == "[]"
+    expect ann.get("/jobs/1").json_at("repairs.1.part")
+      == `{"name":"K","cents":6000,"return_fee_cents":0,"is_missing":true,"is_ordered":false,"is_fitted":false}`
+    expect ann.post("/jobs/1/decisions", stop_battery).int_at("bill.total_cents") == 4000
+  })
+}
+
 // ## Corrections
 
 test "a step can be corrected until it's approved" {
@@ -1410,7 +1584,7 @@ fn act(edit kept: job.Job, action: Action, number: Int) -> (Text, Text) {
     :approve | :decline => {
       approve: List<Int> = if action == :approve { [number] } else { [] }
       decline: List<Int> = if action == :decline { [number] } else { [] }
-      quote = kept.quote(approve, decline)
+      quote = kept.quote(approve, decline, [])
       decision = job.Decision {
         approve,
         decline,
@@ -1646,8 +1820,10 @@ test "each route keeps customers apart" {
     // Every job numbers its repairs from 1, so these don't name another customer's rows.
     :shared_input("GET /jobs/:id/quote", "approve"),
     :shared_input("GET /jobs/:id/quote", "decline"),
+    :shared_input("GET /jobs/:id/quote", "stop"),
     :shared_input("POST /jobs/:id/decisions", "approve"),
     :shared_input("POST /jobs/:id/decisions", "decline"),
+    :shared_input("POST /jobs/:id/decisions", "stop"),
   ])
 }
 

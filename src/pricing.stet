@@ -28,6 +28,17 @@ pub fn before_approval(step: Step, repairs: [Repair]) -> Step {
   }
 }
 
+// Returns the step once these repairs are stopped. If it was done for any that may start, it's
+// billed just as if the first of them had been finished, but never falls due.
+pub fn after_stopping(step: Step, repairs: [Repair], stop: [Int]) -> Step {
+  if not step.has_unbilled_work() { return step }
+  payer = repairs.first_where(repair => {
+    stop.has(repair.number) and repair.steps.has(step.number) and repair.may_start(repairs)
+  }) else return step
+
+  Step { ..step, billed_for: step.billed_for + [payer.number], is_covered: true }
+}
+
 // What approving this repair would add to the total, apart from any that it depends on.
 pub fn added_by(repair: Repair, steps: [Step], repairs: [Repair]) -> Int {
   proved require rules.is_numbered(steps, repairs)
@@ -35,17 +46,17 @@ pub fn added_by(repair: Repair, steps: [Step], repairs: [Repair]) -> Int {
   proved require repairs.has(repair) and repair.status is :proposed | :declined
 
   claim rules.price(steps, repairs) + result
-    == rules.price_after(steps, repairs, [repair.number], [])
+    == rules.price_after(steps, repairs, [repair.number], [], [])
 
   prove every step in steps {
-    rules.labor_price_after(step, repairs, [repair.number], [])
+    rules.labor_price_after(step, repairs, [repair.number], [], [])
       == rules.labor_price(step, repairs) + labor_added_by(repair, step, repairs)
   }
 
   proof sum_differs_at(
     repairs,
     repair.number - 1,
-    other => rules.part_price_after(other, [repair.number], []),
+    other => rules.part_price_after(other, [repair.number], [], []),
     other => rules.part_price(other),
   )
 
@@ -58,7 +69,7 @@ fn labor_added_by(repair: Repair, step: Step, repairs: [Repair]) -> Int {
   if is_shared { 0 } else { step.cents }
 }
 
-// The price of all the approved repairs, whether or not they're finished.
+// The price of all the approved repairs, whether or not they're finished, and of the stopped ones.
 pub fn total(steps: [Step], repairs: [Repair]) -> Int {
   claim result == rules.price(steps, repairs)
 
@@ -66,7 +77,7 @@ pub fn total(steps: [Step], repairs: [Repair]) -> Int {
     + repairs.sum(repair => if repair.status.has_consent { Int(repair.part_cents) } else { 0 })
 }
 
-// The price of the finished repairs alone.
+// The price of the finished and stopped repairs alone.
 pub fn finished_total(steps: [Step], repairs: [Repair]) -> Int {
   claim if repairs.all(repair => repair.status != :approved) {
     result == rules.price(steps, repairs)

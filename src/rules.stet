@@ -20,12 +20,12 @@ pub fn keeps_fees_within_prices(repairs: [Repair]) -> Bool {
   repairs.all(repair => repair.return_fee_cents <= repair.part_cents)
 }
 
-// No repair is approved or finished while one that it depends on is declined or withdrawn.
+// No repair is approved or finished while one that it depends on is declined, withdrawn or stopped.
 pub fn keeps_prerequisites(repairs: [Repair]) -> Bool {
   repairs.all(repair => repair.depends_on.all(number => {
     1 <= number <= repairs.size
       and (repair.status is not :approved | :finished
-        or repairs[number - 1].status is not :declined | :withdrawn)
+        or repairs[number - 1].status is not :declined | :withdrawn | :stopped)
   }))
 }
 
@@ -62,11 +62,11 @@ pub fn lists_indirect_prerequisites(repairs: [Repair]) -> Bool {
   }))
 }
 
-// Each billed step was needed by a finished repair.
+// Each billed step was needed by a finished or stopped repair.
 pub fn bills_finished_work(steps: [Step], repairs: [Repair]) -> Bool {
   steps.all(step => step.billed_for.all(number => {
     1 <= number <= repairs.size
-      and repairs[number - 1].status == :finished
+      and repairs[number - 1].status is :finished | :stopped
       and repairs[number - 1].steps.has(step.number)
   }))
 }
@@ -191,10 +191,12 @@ pub spec fn is_agreed(step: Step, repairs: [Repair]) -> Bool {
   }
 }
 
-// No step is removed, and none is rewritten while it's agreed to or in effect.
+// No step is removed, and none is rewritten while it's agreed to, in effect or billed.
 pub spec fn keeps_step_terms(before: [Step], repairs: [Repair], after: [Step]) -> Bool {
   before.size <= after.size and every at, was in before {
-    if is_agreed(was, repairs) or was.stage != :idle { has_same_terms(after[at], was) }
+    if is_agreed(was, repairs) or was.stage != :idle or not was.billed_for.is_empty() {
+      has_same_terms(after[at], was)
+    }
   }
 }
 
@@ -263,9 +265,10 @@ pub spec fn adds_no_charge(
 
 // ## What has to be accepted
 
-pub spec fn status_after(repair: Repair, approve: [Int], decline: [Int]) -> Status {
+pub spec fn status_after(repair: Repair, approve: [Int], decline: [Int], stop: [Int]) -> Status {
   if approve.has(repair.number) { return :approved }
   if decline.has(repair.number) { return :declined }
+  if stop.has(repair.number) { return :stopped }
   repair.status
 }
 
@@ -274,9 +277,10 @@ pub spec fn is_waited_for_after(
   repairs: [Repair],
   approve: [Int],
   decline: [Int],
+  stop: [Int],
 ) -> Bool {
   any repair in repairs {
-    status_after(repair, approve, decline) == :approved and repair.steps.has(step.number)
+    status_after(repair, approve, decline, stop) == :approved and repair.steps.has(step.number)
   }
 }
 
@@ -288,20 +292,33 @@ pub spec fn is_open_to_choice(number: Int, repairs: [Repair]) -> Bool {
   status_of(number, repairs) is some(:proposed | :approved | :declined)
 }
 
-pub spec fn keeps_prerequisites_after(repairs: [Repair], approve: [Int], decline: [Int]) -> Bool {
+pub spec fn keeps_prerequisites_after(
+  repairs: [Repair],
+  approve: [Int],
+  decline: [Int],
+  stop: [Int],
+) -> Bool {
   every repair in repairs {
-    if status_after(repair, approve, decline) is :approved | :finished {
+    if status_after(repair, approve, decline, stop) is :approved | :finished {
       every number in repair.depends_on {
         1 <= number <= repairs.size
-          and status_after(repairs[number - 1], approve, decline) is not :declined | :withdrawn
+          and status_after(repairs[number - 1], approve, decline, stop) is not :declined
+            | :withdrawn | :stopped
       }
     }
   }
 }
 
-// The step has been done for an approved repair, and no finished one pays for that.
+// The step has been done for an approved repair, and no finished or stopped one pays for that.
 pub spec fn is_owed(step: Step, repairs: [Repair]) -> Bool {
   earned_charges(step, repairs) > step.billed_for.size
+}
+
+// It's owed, and one of these repairs needs it and may start.
+pub spec fn is_billed_by_stopping(step: Step, repairs: [Repair], stop: [Int]) -> Bool {
+  is_owed(step, repairs) and any repair in repairs {
+    stop.has(repair.number) and repair.steps.has(step.number) and is_cleared(repair, repairs)
+  }
 }
 
 pub spec fn has_cleared_repair_after(
@@ -309,13 +326,14 @@ pub spec fn has_cleared_repair_after(
   repairs: [Repair],
   approve: [Int],
   decline: [Int],
+  stop: [Int],
 ) -> Bool {
   any repair in repairs {
     repair.steps.has(step.number)
-      and status_after(repair, approve, decline) == :approved
+      and status_after(repair, approve, decline, stop) == :approved
       and every number in repair.depends_on {
         1 <= number <= repairs.size
-          and status_after(repairs[number - 1], approve, decline) is :approved | :finished
+          and status_after(repairs[number - 1], approve, decline, stop) is :approved | :finished
       }
   }
 }
@@ -326,21 +344,24 @@ pub spec fn is_fair_choice(
   repairs: [Repair],
   approve: [Int],
   decline: [Int],
+  stop: [Int],
 ) -> Bool {
   (every number in approve {
-    is_open_to_choice(number, repairs) and not decline.has(number)
+    is_open_to_choice(number, repairs) and not decline.has(number) and not stop.has(number)
   })
-    and (every number in decline { is_open_to_choice(number, repairs) })
-    and keeps_prerequisites_after(repairs, approve, decline)
+    and (every number in decline { is_open_to_choice(number, repairs) and not stop.has(number) })
+    and (every number in stop { status_of(number, repairs) is some(:approved) })
+    and keeps_prerequisites_after(repairs, approve, decline, stop)
     and every step in steps {
       if is_owed(step, repairs) and has_cleared_repair(step, repairs) {
-        has_cleared_repair_after(step, repairs, approve, decline)
+        is_billed_by_stopping(step, repairs, stop)
+          or has_cleared_repair_after(step, repairs, approve, decline, stop)
       }
     }
 }
 
 // Rule 8. These repairs are approved, and no other approval depends on them. Each either can't
-// start yet, or has no step that's been done, unless a finished repair pays for it.
+// start yet, or has no step that's been done, unless a finished or stopped repair pays for it.
 pub spec fn can_be_taken_back(numbers: [Int], steps: [Step], repairs: [Repair]) -> Bool {
   (every number in numbers { status_of(number, repairs) is some(:approved) })
     and every repair in repairs {
@@ -365,13 +386,27 @@ pub spec fn is_undecided_with_dependents(numbers: [Int], repairs: [Repair]) -> B
   }
 }
 
-// How often a choice has to charge a step: as often as it's billed, and once more if an approved
-// repair then needs it and can't share the last of those.
-pub spec fn charges_after(step: Step, repairs: [Repair], approve: [Int], decline: [Int]) -> Int {
+// Rule 13. These are just the approved repairs.
+pub spec fn are_all_approved(numbers: [Int], repairs: [Repair]) -> Bool {
+  (every number in numbers { 1 <= number <= repairs.size })
+    and every repair in repairs { numbers.has(repair.number) == (repair.status == :approved) }
+}
+
+// How often a choice has to charge a step: as often as it's billed, and once more if a stop bills
+// it, or if an approved repair then needs it and can't share the last of those.
+pub spec fn charges_after(
+  step: Step,
+  repairs: [Repair],
+  approve: [Int],
+  decline: [Int],
+  stop: [Int],
+) -> Int {
+  if is_billed_by_stopping(step, repairs, stop) { return step.billed_for.size + 1 }
+
   needs_own_charge = step.billed_for.is_empty()
     or has_to_be_repeated(step, repairs)
     or charges(step, repairs) > step.billed_for.size
-  is_needed = is_waited_for_after(step, repairs, approve, decline)
+  is_needed = is_waited_for_after(step, repairs, approve, decline, stop)
   step.billed_for.size + if is_needed and needs_own_charge { 1 } else { 0 }
 }
 
@@ -380,21 +415,28 @@ pub spec fn labor_price_after(
   repairs: [Repair],
   approve: [Int],
   decline: [Int],
+  stop: [Int],
 ) -> Int {
-  step.cents * charges_after(step, repairs, approve, decline)
+  step.cents * charges_after(step, repairs, approve, decline, stop)
 }
 
-pub spec fn part_price_after(repair: Repair, approve: [Int], decline: [Int]) -> Int {
-  if status_after(repair, approve, decline) is :approved | :finished {
+pub spec fn part_price_after(repair: Repair, approve: [Int], decline: [Int], stop: [Int]) -> Int {
+  if status_after(repair, approve, decline, stop) is :approved | :finished {
     repair.part_cents
   } else {
     0
   }
 }
 
-pub spec fn price_after(steps: [Step], repairs: [Repair], approve: [Int], decline: [Int]) -> Int {
-  steps.sum(step => labor_price_after(step, repairs, approve, decline))
-    + repairs.sum(repair => part_price_after(repair, approve, decline))
+pub spec fn price_after(
+  steps: [Step],
+  repairs: [Repair],
+  approve: [Int],
+  decline: [Int],
+  stop: [Int],
+) -> Int {
+  steps.sum(step => labor_price_after(step, repairs, approve, decline, stop))
+    + repairs.sum(repair => part_price_after(repair, approve, decline, stop))
 }
 
 // It's approved, and so is every repair that it depends on.
@@ -447,7 +489,7 @@ pub spec fn is_relied_on(number: Int, repairs: [Repair]) -> Bool {
 // The customer hasn't decided on it, and could still approve it.
 pub spec fn is_unanswered(repair: Repair, repairs: [Repair]) -> Bool {
   repair.status == :proposed and every number in repair.depends_on {
-    status_of(number, repairs) is not some(:declined | :withdrawn)
+    status_of(number, repairs) is not some(:declined | :withdrawn | :stopped)
   }
 }
 

@@ -76,11 +76,13 @@ pub fn show(stored: Stored) -> JobView {
   // The estimate and each `adds_cents` are in terms of the price that `Job.decide` takes.
   spec steps = stored.job.steps
   spec repairs = stored.job.repairs
-  claim result.estimate_cents == rules.price_after(steps, repairs, rules.unanswered(repairs), [])
+  claim result.estimate_cents
+    == rules.price_after(steps, repairs, rules.unanswered(repairs), [], [])
   claim every shown in result.repairs {
     if shown.status is :proposed | :declined {
       shown.adds_cents is some(added)
-        and result.bill.total_cents + added == rules.price_after(steps, repairs, [shown.number], [])
+        and result.bill.total_cents + added
+          == rules.price_after(steps, repairs, [shown.number], [], [])
     }
   }
 
@@ -146,7 +148,7 @@ fn show_step(step: Step) -> StepView {
   }
 }
 
-// The price of the approved repairs, item by item.
+// The price of the approved, finished and stopped repairs, item by item.
 pub data Bill { labor: List<LaborCharge>, parts: List<PartCharge>, total_cents: Int }
 pub Bill is Json
 
@@ -198,7 +200,7 @@ fn labor_charge(step: Step, repairs: [Repair]) -> LaborCharge? {
   if times == 0 { return none }
 
   sharers = repairs.filter_map(repair => {
-    if repair.status.has_consent and repair.steps.has(step.number) {
+    if repair.status is :approved | :finished | :stopped and repair.steps.has(step.number) {
       some(repair.number)
     } else {
       none
