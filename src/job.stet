@@ -77,6 +77,14 @@ pub type Job {
           >= rules.collectable_charges(was, old @repairs)
     }
   }
+  // Likewise, only the shop can drop what stopping would charge for a part.
+  claim every method except [withdraw_repair] {
+    every at, was in old @repairs {
+      if was.status is :approved | :finished | :stopped {
+        at < @repairs.size and rules.part_price(@repairs[at]) >= rules.stop_charge(was)
+      }
+    }
+  }
   // A charge for a step that isn't in effect is earned only by new work.
   claim every method except [do_step, finish_repair] {
     every at, was in old @steps {
@@ -104,9 +112,14 @@ pub type Job {
   claim every method except [finish_repair, decide] {
     every at, was in old @steps { at < @steps.size and @steps[at].billed_for == was.billed_for }
   }
+  // A repair stays stopped, and its part's charge stays as it was then.
   claim every method {
     every at, was in old @repairs {
-      if was.status == :stopped { at < @repairs.size and @repairs[at].status == :stopped }
+      if was.status == :stopped {
+        at < @repairs.size
+          and @repairs[at].status == :stopped
+          and rules.part_price(@repairs[at]) == rules.part_price(was)
+      }
     }
   }
   claim every method except [withdraw_repair] {
@@ -436,6 +449,7 @@ pub fn Job.quote(self, approve: [Int], decline: [Int], stop: [Int]) -> Quote {
   quote = @apply_choice(approve, decline, stop)
   check_prerequisites(quote.repairs)
   @check_work_is_paid_for(quote.repairs, stop)
+  @check_parts_are_paid_for(decline)
   quote
 }
 
@@ -506,6 +520,18 @@ fn Job.check_work_is_paid_for(self, chosen_repairs: [Repair], stop: [Int]) {
     if is_held and not may_work_on(step, chosen_repairs) {
       fail error.conflict(
         "step {step.number} has already been done, and no repair that may start would pay for it",
+        code: "work_started",
+      )
+    }
+  }
+}
+
+fn Job.check_parts_are_paid_for(self, decline: [Int]) {
+  for repair in @repairs {
+    is_held = repair.status == :approved and pricing.part_if_stopped(repair) > 0
+    if is_held and decline.has(repair.number) {
+      fail error.conflict(
+        "the part for repair {repair.number} has already been ordered or fitted",
         code: "work_started",
       )
     }
@@ -628,6 +654,13 @@ pub fn Job.decide(edit self, decision: Decision) {
         and rules.charges(@steps[at], @repairs) == rules.charges(was, old @repairs)
     } else {
       @steps[at].billed_for == was.billed_for
+    }
+  }
+
+  // A repair that can't start yet is stopped for nothing.
+  claim every at, was in old @repairs {
+    if succeeds and decision.stop.has(at + 1) and not rules.is_cleared(was, old @repairs) {
+      rules.part_price(@repairs[at]) == 0
     }
   }
 

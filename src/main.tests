@@ -845,6 +845,93 @@ test "a customer stops a repair, and pays for the opening" {
   })
 }
 
+test "a stopped repair's part costs its full price once it's fitted, and the stop is for good" {
+  with_server(() => {
+    shop = opened_shop()
+    shop.work("steps/2/done")
+    expect_conflict(shop.decide(stop_battery), "total_differs")
+    expect shop.quote("stop=1").int_at("total_cents") == 5500
+
+    shop.work("repairs/1/part-fitted")
+    expect shop.decide(`{"stop": [1], "total_cents": 13500}`).json_at("bill.parts")
+      == `[{"repair":1,"name":"B","cents":8000,"is_return_fee":false}]`
+    for reply in [
+      shop.decide(`{"approve": [1], "total_cents": 14500}`),
+      shop.decide(`{"decline": [1], "total_cents": 0}`),
+      shop.bench("/repairs/1/finished"),
+      shop.bench("/repairs/1/withdrawn"),
+    ] {
+      expect_conflict(reply, "repair_closed")
+    }
+  })
+}
+
+test "an ordered part can't be declined for free, and costs its return fee even once it's here" {
+  with_server(() => {
+    shop = ordered_shop()
+    expect_work_started(shop.decide(`{"decline": [2], "total_cents": 14500}`))
+    expect_work_started(shop.quote("decline=2"))
+    expect shop.quote("stop=2").int_at("total_cents") == 15_700
+
+    shop.work("repairs/2/part-arrived")
+    expect shop.decide(`{"stop": [2], "total_cents": 15700}`).status() == 200
+    expect_conflict(shop.bench("/repairs/2/part-fitted"), "not_approved")
+    shop.work("steps/1/done steps/2/done repairs/1/finished steps/1/closed steps/4/done")
+
+    job = shop.invoice()
+    expect job.int_at("invoice.total_cents") == 15_700
+    expect job.json_at("bill.parts.0")
+      == `{"repair":1,"name":"B","cents":8000,"is_return_fee":false}`
+    expect job.json_at("bill.parts.1")
+      == `{"repair":2,"name":"K","cents":1200,"is_return_fee":true}`
+    expect job.json_at("bill.labor.2")
+      == `{"step":4,"name":"Final test","repairs":[1,2],"times":1,"cents":1000}`
+  })
+}
+
+test "the shop bears an ordered part's return if it withdraws the repair" {
+  with_server(() => {
+    expect ordered_shop().bench("/repairs/2/withdrawn").int_at("bill.total_cents") == 14_500
+  })
+}
+
+test "repairs that are stopped together pay for their opening once, and await no part" {
+  with_server(() => {
+    shop = ordered_shop()
+    shop.work("steps/1/done")
+    expect shop.decide(`{"stop": [1, 2], "total_cents": 5200}`).json_at("awaiting") == `["work"]`
+    shop.work("steps/1/closed")
+    expect shop.invoice().int_at("invoice.total_cents") == 5200
+  })
+}
+
+test "a finished repair pays no return fee" {
+  with_server(() => {
+    shop = ordered_shop()
+    shop.work("repairs/1/withdrawn repairs/2/part-arrived steps/1/done steps/3/done")
+    shop.work("repairs/2/finished steps/1/closed steps/4/done")
+    expect shop.invoice().json_at("bill.parts")
+      == `[{"repair":2,"name":"K","cents":6000,"is_return_fee":false}]`
+  })
+}
+
+test "a part holds its repair only once stopping would charge for it" {
+  with_server(() => {
+    shop = shop_with_cable()
+    expect shop.list_with_fee(0).status() == 201
+    approval = `{"approve": [4], "total_cents": 10000}`
+    expect shop.decide(approval).status() == 200
+    shop.work("repairs/4/part-ordered")
+    expect shop.quote("stop=4").json_at("parts") == "[]"
+    expect shop.decide(`{"decline": [4], "total_cents": 0}`).status() == 200
+
+    expect shop.decide(approval).json_at("repairs.3.part.is_ordered") == "true"
+    shop.work("repairs/4/part-arrived repairs/4/part-fitted")
+    expect_work_started(shop.quote("decline=4"))
+    expect shop.quote("stop=4").int_at("total_cents") == 6000
+  })
+}
+
 test "a stopped repair's opening is shared while the case is open, and holds no other" {
   with_server(() => {
     shop = opened_shop()

@@ -1,6 +1,6 @@
 // What a job's repairs cost. Labor is priced by the step and not by the repair, so a step that
 // several repairs share is counted once.
-import ./lines { Repair, Step }
+import ./lines { Price, Repair, Step }
 import ./rules
 
 // Whether an approved repair is waiting for this step.
@@ -39,6 +39,21 @@ pub fn after_stopping(step: Step, repairs: [Repair], stop: [Int]) -> Step {
   Step { ..step, billed_for: step.billed_for + [payer.number], is_covered: true }
 }
 
+// What this repair's part costs if the repair is stopped.
+pub fn part_if_stopped(repair: Repair) -> Price {
+  claim result == rules.stop_charge(repair)
+
+  if repair.is_part_fitted { return repair.part_cents }
+  if repair.is_part_ordered { repair.return_fee_cents } else { 0 }
+}
+
+pub fn charge_for_part(repair: Repair) -> Price {
+  claim result == rules.part_price(repair)
+
+  if repair.status == :stopped { return part_if_stopped(repair) }
+  if repair.status.has_consent { repair.part_cents } else { 0 }
+}
+
 // What approving this repair would add to the total, apart from any that it depends on.
 pub fn added_by(repair: Repair, steps: [Step], repairs: [Repair]) -> Int {
   proved require rules.is_numbered(steps, repairs)
@@ -74,7 +89,7 @@ pub fn total(steps: [Step], repairs: [Repair]) -> Int {
   claim result == rules.price(steps, repairs)
 
   steps.sum(step => step.cents * times_charged(step, repairs))
-    + repairs.sum(repair => if repair.status.has_consent { Int(repair.part_cents) } else { 0 })
+    + repairs.sum(repair => Int(charge_for_part(repair)))
 }
 
 // The price of the finished and stopped repairs alone.
@@ -84,5 +99,9 @@ pub fn finished_total(steps: [Step], repairs: [Repair]) -> Int {
   }
 
   steps.sum(step => step.cents * step.billed_for.size)
-    + repairs.sum(repair => if repair.status == :finished { Int(repair.part_cents) } else { 0 })
+    + repairs.sum(repair => if repair.status is :finished | :stopped {
+      Int(charge_for_part(repair))
+    } else {
+      0
+    })
 }

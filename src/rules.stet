@@ -13,7 +13,9 @@ pub fn is_numbered(steps: [Step], repairs: [Repair]) -> Bool {
 
 // Only a part has a price of its own, so the bill has a line for every cent.
 pub fn names_priced_parts(repairs: [Repair]) -> Bool {
-  repairs.all(repair => repair.part is not none or repair.part_cents == 0)
+  repairs.all(
+    repair => repair.part is not none or (repair.part_cents == 0 and repair.return_fee_cents == 0)
+  )
 }
 
 pub fn keeps_fees_within_prices(repairs: [Repair]) -> Bool {
@@ -143,9 +145,26 @@ pub spec fn labor_price(step: Step, repairs: [Repair]) -> Int {
   step.cents * charges(step, repairs)
 }
 
-pub spec fn part_price(repair: Repair) -> Int {
-  if repair.status is :approved | :finished { repair.part_cents } else { 0 }
+// What stopping a repair charges for its part.
+pub spec fn stop_charge(repair: Repair) -> Int {
+  if repair.is_part_fitted {
+    repair.part_cents
+  } else if repair.is_part_ordered {
+    repair.return_fee_cents
+  } else {
+    0
+  }
 }
+
+pub spec fn part_price_as(status: Status, repair: Repair) -> Int {
+  match status {
+    :approved | :finished => repair.part_cents
+    :stopped => stop_charge(repair)
+    :proposed | :declined | :withdrawn => 0
+  }
+}
+
+pub spec fn part_price(repair: Repair) -> Int { part_price_as(repair.status, repair) }
 
 pub spec fn price(steps: [Step], repairs: [Repair]) -> Int {
   steps.sum(step => labor_price(step, repairs)) + repairs.sum(repair => part_price(repair))
@@ -338,7 +357,7 @@ pub spec fn has_cleared_repair_after(
   }
 }
 
-// A choice names repairs that can still be decided, and strands neither a repair nor work.
+// A choice names repairs that can still be decided, and strands no repair, part or work.
 pub spec fn is_fair_choice(
   steps: [Step],
   repairs: [Repair],
@@ -352,6 +371,9 @@ pub spec fn is_fair_choice(
     and (every number in decline { is_open_to_choice(number, repairs) and not stop.has(number) })
     and (every number in stop { status_of(number, repairs) is some(:approved) })
     and keeps_prerequisites_after(repairs, approve, decline, stop)
+    and (every repair in repairs {
+      if decline.has(repair.number) and repair.status == :approved { stop_charge(repair) == 0 }
+    })
     and every step in steps {
       if is_owed(step, repairs) and has_cleared_repair(step, repairs) {
         is_billed_by_stopping(step, repairs, stop)
@@ -361,14 +383,16 @@ pub spec fn is_fair_choice(
 }
 
 // Rule 8. These repairs are approved, and no other approval depends on them. Each either can't
-// start yet, or has no step that's been done, unless a finished or stopped repair pays for it.
+// start yet, or has no part that stopping would charge for, and no step that's been done, unless a
+// finished or stopped repair pays for it.
 pub spec fn can_be_taken_back(numbers: [Int], steps: [Step], repairs: [Repair]) -> Bool {
   (every number in numbers { status_of(number, repairs) is some(:approved) })
     and every repair in repairs {
       if numbers.has(repair.number) {
-        not is_cleared(repair, repairs) or every step in steps {
-          not (repair.steps.has(step.number) and has_unbilled_work(step))
-        }
+        not is_cleared(repair, repairs)
+          or (stop_charge(repair) == 0 and every step in steps {
+            not (repair.steps.has(step.number) and has_unbilled_work(step))
+          })
       } else if repair.status is :approved | :finished {
         every number in repair.depends_on { not numbers.has(number) }
       }
@@ -421,11 +445,7 @@ pub spec fn labor_price_after(
 }
 
 pub spec fn part_price_after(repair: Repair, approve: [Int], decline: [Int], stop: [Int]) -> Int {
-  if status_after(repair, approve, decline, stop) is :approved | :finished {
-    repair.part_cents
-  } else {
-    0
-  }
+  part_price_as(status_after(repair, approve, decline, stop), repair)
 }
 
 pub spec fn price_after(

@@ -153,7 +153,7 @@ pub data Bill { labor: List<LaborCharge>, parts: List<PartCharge>, total_cents: 
 pub Bill is Json
 
 pub data LaborCharge { step: Int, name: Text, repairs: List<Int>, times: Int, cents: Int }
-pub data PartCharge { repair: Int, name: Text, cents: Int }
+pub data PartCharge { repair: Int, name: Text, cents: Int, is_return_fee: Bool }
 
 pub spec fn adds_up(shown: Bill) -> Bool {
   shown.labor.sum(line => line.cents) + shown.parts.sum(line => line.cents) == shown.total_cents
@@ -165,7 +165,8 @@ pub fn bill(steps: [Step], repairs: [Repair]) -> Bill {
   claim result.total_cents == rules.price(steps, repairs)
   claim adds_up(result)
 
-  // Each line is a step at its listed price, or the part of a repair that has consent.
+  // Each line is a step at its listed price, the part of a repair that has consent, or what a
+  // stopped repair's part costs if that's anything.
   claim every line in result.labor {
     any step in steps {
       line.step == step.number
@@ -177,8 +178,18 @@ pub fn bill(steps: [Step], repairs: [Repair]) -> Bill {
   claim every line in result.parts {
     any repair in repairs {
       line.repair == repair.number
-        and repair.status is :approved | :finished
-        and line.cents == repair.part_cents
+        and line.cents
+          == if line.is_return_fee { repair.return_fee_cents } else { repair.part_cents }
+        and if repair.status == :stopped {
+          line.cents > 0
+            and if line.is_return_fee {
+              repair.is_part_ordered and not repair.is_part_fitted
+            } else {
+              repair.is_part_fitted
+            }
+        } else {
+          repair.status is :approved | :finished and not line.is_return_fee
+        }
     }
   }
 
@@ -225,6 +236,12 @@ fn part_charges(repairs: [Repair]) -> List<PartCharge> {
 }
 
 fn part_charge(repair: Repair) -> PartCharge? {
-  if not repair.status.has_consent { return none }
-  PartCharge { repair: repair.number, name: try repair.part, cents: repair.part_cents }
+  cents = pricing.charge_for_part(repair)
+  if cents == 0 and not repair.status.has_consent { return none }
+  PartCharge {
+    repair: repair.number,
+    name: try repair.part,
+    cents,
+    is_return_fee: repair.status == :stopped and not repair.is_part_fitted,
+  }
 }
