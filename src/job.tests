@@ -20,6 +20,10 @@ data ModelRepair {
   part_cents: Int,
   has_part: Bool,
   status: Status,
+  return_fee: Int,
+  is_ordered: Bool = false,
+  is_fitted: Bool = false,
+  sunk_cents: Int = 0,  // What the shop has put into the part, and would ask for on a stop.
 }
 
 data Model {
@@ -36,9 +40,17 @@ fn Model.needs_any(self, number: Int, statuses: [Status]) -> Bool {
   })
 }
 
+fn Model.is_blocked(self, number: Int) -> Bool {
+  @needs_any(number, [:declined, :withdrawn, :stopped])
+}
+
+fn Model.may_start(self, number: Int) -> Bool {
+  @repairs[number].status == :approved and not @needs_any(number, [:proposed])
+}
+
 fn Model.is_consistent(self) -> Bool {
   @repairs.all((number, repair) => {
-    repair.status is not :approved | :finished or not @needs_any(number, [:declined, :withdrawn])
+    repair.status is not :approved | :finished or not @is_blocked(number)
   })
 }
 
@@ -58,6 +70,7 @@ fn Model.total(self) -> Int {
   for _, step in @steps { total += step.cents * step.tickets.size }
   for _, repair in @repairs {
     if repair.status is :approved | :finished { total += repair.part_cents }
+    if repair.status == :stopped { total += repair.sunk_cents }
   }
 
   total
@@ -71,12 +84,33 @@ fn Model.drop(edit self, number: Int, status: Status) {
   }
 }
 
+// A repair that may start stays on its worked tickets for good, and comes off the rest.
+fn Model.stop(edit self, number: Int, may_start: Bool) {
+  @repairs[number].status = :stopped
+  if not may_start { @repairs[number].sunk_cents = 0 }
+  for step in copy @repairs[number].steps {
+    for edit ticket in @steps[step].tickets {
+      if not (may_start and ticket.is_worked) { ticket.repairs.retain(each => each != number) }
+    }
+
+    @steps[step].tickets.retain(ticket => not ticket.repairs.is_empty())
+  }
+}
+
 // Returns the model after a choice, or none if the rules refuse it.
-fn Model.after_choice(self, approve: [Int], decline: [Int]) -> Model? {
+fn Model.after_choice(self, approve: [Int], decline: [Int], stop: [Int] = []) -> Model? {
   if approve.any(number => decline.has(number)) { return none }
-  if (approve + decline).any(number => @repairs[number].status is :finished | :withdrawn) {
+  if (approve + decline).any(
+    number => @repairs[number].status is :finished | :withdrawn | :stopped
+  ) {
     return none
   }
+
+  if stop.any(number => (approve + decline).has(number) or @repairs[number].status != :approved) {
+    return none
+  }
+
+  if decline.any(number => @repairs[number].sunk_cents > 0) { return none }
 
   var next = copy self
   newly_approved = Set.of(approve).keys().filter(number => @repairs[number].status != :approved)
@@ -95,6 +129,7 @@ fn Model.after_choice(self, approve: [Int], decline: [Int]) -> Model? {
 
   for number in newly_approved { next.repairs[number].status = :approved }
   for number in decline { next.drop(number, :declined) }
+  for number in stop { next.stop(number, @may_start(number)) }
 
   strands_work = @steps.any((number, _) => next.safe_tickets(number) < @safe_tickets(number))
   if strands_work or not next.is_consistent() { none } else { next }
@@ -123,6 +158,24 @@ fn Model.close_step(edit self, number: Int) -> Bool {
   edit step = @steps[number]
   if step.kind != :access or not step.is_in_effect { return false }
   step.is_in_effect = false
+  true
+}
+
+fn Model.order_part(edit self, number: Int) -> Bool {
+  if not @may_start(number) { return false }
+  edit repair = @repairs[number]
+  if repair.has_part or repair.is_ordered { return false }
+  repair.is_ordered = true
+  repair.sunk_cents = repair.return_fee
+  true
+}
+
+fn Model.fit_part(edit self, number: Int) -> Bool {
+  if not @may_start(number) { return false }
+  edit repair = @repairs[number]
+  if not repair.has_part or repair.is_fitted { return false }
+  repair.is_fitted = true
+  repair.sunk_cents = repair.part_cents
   true
 }
 
@@ -156,7 +209,7 @@ fn Model.has_work(self) -> Bool {
 }
 
 fn Model.withdraw(edit self, number: Int) -> Bool {
-  if @repairs[number].status is :finished | :withdrawn { return false }
+  if @repairs[number].status is :finished | :withdrawn | :stopped { return false }
   var next = copy self
   next.drop(number, :withdrawn)
   if not next.is_consistent() { return false }
@@ -191,23 +244,37 @@ fn Run.add_repair(edit self, also_needs: [Int] = []) {
   steps = @some_of(@model.steps.size, 2) + [@rng.below(@model.steps.size) + 1]
   needs = also_needs + if @rng.below(3) == 0 { @some_of(@model.repairs.size, 2) } else { [] }
   (part_cents, has_part) = (@rng.below(1000), @rng.below(2) == 0)
-  part = NewPart { name: "part", cents: part_cents, is_in_stock: has_part }
+  return_fee = [0, part_cents / 3, part_cents][part_cents % 3]
+  part = NewPart {
+    name: "part",
+    cents: part_cents,
+    return_fee_cents: return_fee,
+    is_in_stock: has_part,
+  }
+
   @job.add_repair(NewRepair { title: "repair", steps, depends_on: needs, part })
 
-  repair = ModelRepair { steps, needs, part_cents, has_part, status: :proposed }
+  repair = ModelRepair { steps, needs, part_cents, has_part, status: :proposed, return_fee }
   @model.repairs[@model.repairs.size + 1] = repair
 }
 
-fn Run.decide(edit self, approve: [Int], decline: [Int], new_ceiling: Int?) {
-  var next = @model.after_choice(approve, decline) else {
-    expect not succeeded(() => _ = @job.quote(approve, decline, []))
+fn Run.decide(edit self, approve: [Int], decline: [Int], new_ceiling: Int?, stop: [Int] = []) {
+  var next = @model.after_choice(approve, decline, stop) else {
+    expect not succeeded(() => _ = @job.quote(approve, decline, stop))
     return
   }
 
   next.accepted_total = next.total()
   next.ceiling = new_ceiling else next.ceiling
   is_allowed = next.total() <= (next.ceiling else Int.max_value())
-  decision = Decision { approve, decline, total_cents: next.total(), ceiling_cents: new_ceiling }
+  decision = Decision {
+    approve,
+    decline,
+    stop,
+    total_cents: next.total(),
+    ceiling_cents: new_ceiling,
+  }
+
   expect succeeded(() => @job.decide(decision)) == is_allowed
   if not is_allowed { return }
 
@@ -215,11 +282,22 @@ fn Run.decide(edit self, approve: [Int], decline: [Int], new_ceiling: Int?) {
   @model = next
 }
 
-// Whatever the model says, closing a step makes no approval easier or harder to take back.
+// Whatever the model says, closing a step makes no approval easier or harder to take back, and a
+// stop no cheaper or dearer.
 fn Run.close_step(edit self, number: Int) {
-  before = declinable(@job)
+  (before, to_stop) = (declinable(@job), price_to_stop_all(@job))
   expect succeeded(() => @job.close_step(number)) == @model.close_step(number)
-  expect declinable(@job) == before
+  expect declinable(@job) == before and price_to_stop_all(@job) == to_stop
+}
+
+fn approved(job: Job) -> List<Int> {
+  job.repairs.filter(repair => repair.status == :approved).map(repair => repair.number)
+}
+
+// This fails the test if the stop is refused.
+fn price_to_stop_all(job: Job) -> Int {
+  quote = job.quote([], [], approved(job))
+  pricing.total(quote.steps, quote.repairs)
 }
 
 fn declinable(job: Job) -> List<Int> {
@@ -256,8 +334,7 @@ fn Run.compare_prices(self) {
   }
 
   open = @model.repairs.keys().filter(number => {
-    @model.repairs[number].status == :proposed
-      and not @model.needs_any(number, [:declined, :withdrawn])
+    @model.repairs[number].status == :proposed and not @model.is_blocked(number)
   })
 
   expect @model.after_choice(open, []).map(next => next.total()) == some(@job.estimate())
@@ -271,6 +348,12 @@ fn Run.compare_prices(self) {
 fn Run.compare_declines(self) {
   expect declinable(@job)
     == @model.repairs.keys().filter(number => @model.after_choice([], [number]) is not none)
+}
+
+fn Run.compare_stops(self) {
+  price = price_to_stop_all(@job)
+  expect @model.after_choice([], [], approved(@job)).map(next => next.total()) == some(price)
+  expect price <= pricing.total(@job.steps, @job.repairs)
 }
 
 // Whatever the model says, an undecided repair can be declined with the approvals that hang on it.
@@ -319,21 +402,57 @@ fn Run.write_off(edit self) {
   }
 }
 
+// Records a part, lists a repair, or stops some approved repairs, often while deciding on others.
+fn Run.act_around_stops(edit self) {
+  (count, candidates) = (@model.repairs.size, approved(@job))
+
+  // It's mostly an approved repair, since few others would be accepted.
+  choices = candidates + [@rng.below(count) + 1]
+  repair = choices[@rng.below(choices.size)]
+  match @rng.below(12) {
+    0..=2 => @order_part(repair)
+    3..=5 => expect succeeded(() => @job.fit_part(repair)) == @model.fit_part(repair)
+    6 | 7 => {
+      @add_repair()
+      @decide([count + 1], [], none)
+      if @rng.below(2) == 0 { @order_part(count + 1) }
+    }
+    8 => @do_every_step()
+    9 => @decide(@some_of(count, 1), @some_of(count, 1), none, stop: @some_of(count, 2))
+    else => {
+      stop = @some_of(candidates.size, 1).map(at => candidates[at - 1]) + [repair]
+      @decide(@some_of(count, 1), @some_of(count, 1), none, stop)
+    }
+  }
+}
+
+fn Run.order_part(edit self, number: Int) {
+  expect succeeded(() => @job.order_part(number)) == @model.order_part(number)
+}
+
 fn Run.do_every_step(edit self) {
   for step in 1..=@model.steps.size {
     expect succeeded(() => @job.do_step(step)) == @model.do_step(step)
   }
 }
 
-// Returns whether a step was charged more than once.
-fn run_job(seed: u64, has_write_offs: Bool = false) -> Bool {
+// Returns the invoiced job.
+fn run_job(seed: u64, has_write_offs: Bool = false, has_stops: Bool = false) -> Job {
   var run = Run { rng: random.new(seed) }
   for _ in 0..4 { run.add_step() }
   for _ in 0..3 { run.add_repair() }
   for _ in 0..run.rng.below(150) {
-    if has_write_offs and run.rng.below(20) == 0 { run.write_off() } else { run.act() }
+    if has_write_offs and run.rng.below(20) == 0 {
+      run.write_off()
+    } else if has_stops and run.rng.below(3) == 0 {
+      run.act_around_stops()
+    } else {
+      run.act()
+    }
+
     run.compare_prices()
     run.compare_declines()
+    run.compare_stops()
     run.check_no_is_an_answer()
   }
 
@@ -347,7 +466,7 @@ fn run_job(seed: u64, has_write_offs: Bool = false) -> Bool {
     expect step.billed_for.size <= run.model.steps[step.number].times_done
   }
 
-  run.job.steps.any(step => step.billed_for.size > 1)
+  run.job
 }
 
 test "a job agrees with the model from estimate to invoice" (seed: u64) { _ = run_job(seed) }
@@ -355,7 +474,7 @@ test "a job agrees with the model from estimate to invoice" (seed: u64) { _ = ru
 test "those jobs often have to repeat a step" {
   var with_repeats = 0
   for seed in 0..200 {
-    if run_job(u64(seed)) { with_repeats += 1 }
+    if run_job(u64(seed)).steps.any(step => step.billed_for.size > 1) { with_repeats += 1 }
   }
 
   expect with_repeats >= 20
@@ -364,6 +483,31 @@ test "those jobs often have to repeat a step" {
 // These have runs of their own, since they leave few repairs to be approved late.
 test "a job whose work is often written off agrees with the model too" (seed: u64) {
   _ = run_job(seed, has_write_offs: true)
+}
+
+test "a job whose repairs are often stopped agrees with the model too" (
+  seed: u64,
+  has_write_offs: Bool,
+) {
+  _ = run_job(seed, has_write_offs, has_stops: true)
+}
+
+test "those jobs often bill a stopped repair for a step, a fitted part and a return fee" {
+  var with_step = 0, with_part = 0, with_fee = 0
+  for seed in 0..200 {
+    job = run_job(u64(seed), has_stops: true)
+    stopped = job.repairs.filter(repair => repair.status == :stopped)
+    if stopped.any(repair => job.steps.any(step => step.billed_for.has(repair.number))) {
+      with_step += 1
+    }
+
+    if stopped.any(repair => repair.is_part_fitted) { with_part += 1 }
+    if stopped.any(repair => not repair.is_part_fitted and pricing.charge_for_part(repair) > 0) {
+      with_fee += 1
+    }
+  }
+
+  expect with_step >= 20 and with_part >= 20 and with_fee >= 20
 }
 
 // ## Step names

@@ -1602,6 +1602,24 @@ test "a decline that races the closing of the case is refused in either order" {
   })
 }
 
+test "when a stop races the recording of a step or a part, that's either paid for or refused" {
+  set_time_limit(5m)
+  lead = each(leads)
+  (path, cents) = each(("/steps/1/done", 4000), ("/repairs/2/part-ordered", 1200))
+  with_server(() => {
+    shop = shop_with_cable()
+    expect shop.decide(`{"approve": [2], "total_cents": 14500}`).status() == 200
+    statuses = shop.race(path, `{"stop": [2], "total_cents": 0}`, lead)
+    expect statuses.sorted() == [200, 409]
+    if statuses[0] == 200 {
+      expect shop.quote("stop=2").int_at("total_cents") == cents
+    } else {
+      job = shop.job()
+      expect job.text_at("repairs.1.status") == "stopped" and job.int_at("bill.total_cents") == 0
+    }
+  })
+}
+
 test "a repair isn't approved while its prerequisite is being declined" {
   with_server(() => {
     shop = estimated_shop()
@@ -1657,6 +1675,7 @@ test "whatever fails, a decision is saved whole or not at all" {
 type Action =
   | approve
   | decline
+  | stop
   | do_step
   | close_step
   | order_part
@@ -1668,13 +1687,15 @@ type Action =
 // Makes a change to a job in memory, and returns the path and the body that ask the server for it.
 fn act(edit kept: job.Job, action: Action, number: Int) -> (Text, Text) {
   match action {
-    :approve | :decline => {
+    :approve | :decline | :stop => {
       approve: List<Int> = if action == :approve { [number] } else { [] }
       decline: List<Int> = if action == :decline { [number] } else { [] }
-      quote = kept.quote(approve, decline, [])
+      stop: List<Int> = if action == :stop { [number] } else { [] }
+      quote = kept.quote(approve, decline, stop)
       decision = job.Decision {
         approve,
         decline,
+        stop,
         total_cents: pricing.total(quote.steps, quote.repairs),
       }
 
@@ -1731,15 +1752,17 @@ test "a job that's saved and loaded at each change stays equal to one in memory"
     // The database checks the board at each change, so these try its rule on prerequisites too.
     for repair in [
       `{"title": "Heat pipe", "steps": [1], "depends_on": [3]}`,
-      `{"title": "Paste", "steps": [1], "depends_on": [1, 4]}`,
+      `{"title": "Paste", "steps": [1], "depends_on": [1, 4], "part": {"name": "P", "cents": 900, "return_fee_cents": 200}}`,
     ] {
       expect shop.bench("/repairs", repair).status() == 201
       kept.add_repair(json.decode<job.NewRepair>(repair))
     }
 
-    for turn in 0..350 {
+    for turn in 0..400 {
       action = Action.all[rng.below(Action.all.size)]
-      if action == :withdraw and turn < 280 { continue }  // Early ones would leave nothing to do.
+
+      // Early ones would leave nothing to do.
+      if (action == :withdraw and turn < 320) or (action == :stop and turn < 200) { continue }
 
       was = copy kept
       (path, body) = act(edit kept, action, rng.below(5) + 1) catch _ { continue }
