@@ -1,6 +1,6 @@
 #!/usr/bin/env python3
 """Takes the largest job that the limits allow from intake to payment, on two copies of the built
-server that share a database."""
+server that share a database. Then it stops every repair of another."""
 import concurrent.futures
 import contextlib
 import json
@@ -13,6 +13,7 @@ import urllib.request
 ADMIN = "the-admin-token-for-this-script"
 PORTS = [int(os.environ["PORT"]), int(os.environ["PORT"]) + 1]
 STEPS, REPAIRS, STEPS_PER_REPAIR, PRICE = 200, 100, 30, 100_000_000
+FEE = PRICE - 1
 slowest = (0, "")
 
 
@@ -64,7 +65,9 @@ def steps_of(repair):
     return [(2 * repair + offset) % STEPS + 1 for offset in range(STEPS_PER_REPAIR)]
 
 
-def write_estimate(job):
+def open_job(customer, is_in_stock):
+    intake = {"customer_id": customer["id"], "device": longest(200), "complaint": longest(2000)}
+    job = f"/jobs/{ok('/jobs', intake)['id']}"
     for step in range(1, STEPS + 1):
         ok(f"{job}/steps", {"name": longest(200, step), "kind": "access", "cents": PRICE})
     for repair in range(1, REPAIRS + 1):
@@ -73,18 +76,38 @@ def write_estimate(job):
             "finding": longest(2000),
             "steps": steps_of(repair),
             "depends_on": list(range(1, repair)),
-            "part": {"name": longest(200), "cents": PRICE, "is_in_stock": True},
+            "part": {"name": longest(200), "cents": PRICE, "return_fee_cents": FEE, "is_in_stock": is_in_stock},
         }
         ok(f"{job}/repairs", line)
     assert call(f"{job}/repairs", line)[1]["code"] == "job_full"
     assert call(f"{job}/steps", {"name": "More", "kind": "once", "cents": 1})[1]["code"] == "job_full"
+    return job
+
+
+def stop_every_repair(ann):
+    job, repairs = open_job(ann, is_in_stock=False), list(range(1, REPAIRS + 1))
+    ok(f"{job}/decisions", {"approve": repairs, "total_cents": (STEPS + REPAIRS) * PRICE}, ann["token"])
+    for repair in repairs:
+        ok(f"{job}/repairs/{repair}/part-ordered", {})
+    assert call(f"{job}/quote?decline={REPAIRS}")[1]["code"] == "work_started"
+
+    fitted = repairs[::2]
+    for repair in fitted:
+        ok(f"{job}/repairs/{repair}/part-arrived", {})
+        ok(f"{job}/repairs/{repair}/part-fitted", {})
+    for step in range(1, STEPS + 1):
+        ok(f"{job}/steps/{step}/done", {})
+
+    total = (STEPS + len(fitted)) * PRICE + (REPAIRS - len(fitted)) * FEE
+    assert ok(f"{job}/quote?" + "&".join(f"stop={n}" for n in repairs))["total_cents"] == total
+    stopped = ok(f"{job}/decisions", {"stop": repairs, "total_cents": total}, ann["token"], copy=1)
+    assert [line["is_return_fee"] for line in stopped["bill"]["parts"]] == [n not in fitted for n in repairs]
+    assert ok(job)["bill"] == stopped["bill"]
 
 
 def main():
     ann = ok("/accounts", {"name": longest(100), "role": "customer"})
-    intake = {"customer_id": ann["id"], "device": longest(200), "complaint": longest(2000)}
-    job = f"/jobs/{ok('/jobs', intake)['id']}"
-    write_estimate(job)
+    job = open_job(ann, is_in_stock=True)
 
     total, repairs = (STEPS + REPAIRS) * PRICE, list(range(1, REPAIRS + 1))
     assert ok(job, copy=1)["estimate_cents"] == total
@@ -130,6 +153,8 @@ def main():
     with concurrent.futures.ThreadPoolExecutor(8) as tills:
         assert sorted(tills.map(pay, range(8))) == [201] * 3 + [409] * 5
     assert ok(job)["awaiting"] == []
+
+    stop_every_repair(ann)
     print(f"the slowest request was {slowest[1]}, at {slowest[0]:.2f} s")
 
 
