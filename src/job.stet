@@ -429,7 +429,39 @@ pub fn Job.quote(self, approve: [Int], decline: [Int], stop: [Int]) -> Quote {
     }
   }
 
+  // No part has been ordered or fitted for a repair that can't start.
+  prove every repair in @repairs {
+    if repair.status == :approved and not rules.is_cleared(repair, @repairs) {
+      rules.stop_charge(repair) == 0
+    }
+  }
+
   @check_not_invoiced()
+  @check_names(approve, decline, stop)
+
+  prove if approve.is_empty() {
+    every step in @steps {
+      rules.labor_price_after(step, @repairs, approve, decline, stop)
+        <= rules.labor_price(step, @repairs)
+    }
+  }
+
+  prove if approve.is_empty() {
+    every repair in @repairs {
+      rules.part_price_after(repair, approve, decline, stop) <= rules.part_price(repair)
+    }
+  }
+
+  quote = @apply_choice(approve, decline, stop)
+  check_prerequisites(quote.repairs)
+  @check_work_is_paid_for(quote.repairs, stop)
+  @check_parts_are_paid_for(decline)
+  quote
+}
+
+fn Job.check_names(self, approve: [Int], decline: [Int], stop: [Int]) {
+  claim succeeds == rules.names_fairly(@repairs, approve, decline, stop)
+
   @check_repairs_exist(approve)
   @check_repairs_exist(decline)
   @check_repairs_exist(stop)
@@ -445,12 +477,6 @@ pub fn Job.quote(self, approve: [Int], decline: [Int], stop: [Int]) -> Quote {
     if approve.has(repair.number) or decline.has(repair.number) { check_is_open(repair) }
     if stop.has(repair.number) { check_is_approved(repair) }
   }
-
-  quote = @apply_choice(approve, decline, stop)
-  check_prerequisites(quote.repairs)
-  @check_work_is_paid_for(quote.repairs, stop)
-  @check_parts_are_paid_for(decline)
-  quote
 }
 
 fn Job.apply_choice(self, approve: [Int], decline: [Int], stop: [Int]) -> Quote {
@@ -527,6 +553,8 @@ fn Job.check_work_is_paid_for(self, chosen_repairs: [Repair], stop: [Int]) {
 }
 
 fn Job.check_parts_are_paid_for(self, decline: [Int]) {
+  claim succeeds == rules.strands_no_part(@repairs, decline)
+
   for repair in @repairs {
     is_held = repair.status == :approved and pricing.part_if_stopped(repair) > 0
     if is_held and decline.has(repair.number) {

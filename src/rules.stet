@@ -357,6 +357,21 @@ pub spec fn has_cleared_repair_after(
   }
 }
 
+// Each repair is in one list at most, and can still be decided on. Only an approved one is stopped.
+pub spec fn names_fairly(repairs: [Repair], approve: [Int], decline: [Int], stop: [Int]) -> Bool {
+  (every number in approve {
+    is_open_to_choice(number, repairs) and not decline.has(number) and not stop.has(number)
+  })
+    and (every number in decline { is_open_to_choice(number, repairs) and not stop.has(number) })
+    and (every number in stop { status_of(number, repairs) is some(:approved) })
+}
+
+pub spec fn strands_no_part(repairs: [Repair], decline: [Int]) -> Bool {
+  every repair in repairs {
+    if decline.has(repair.number) and repair.status == :approved { stop_charge(repair) == 0 }
+  }
+}
+
 // A choice names repairs that can still be decided, and strands no repair, part or work.
 pub spec fn is_fair_choice(
   steps: [Step],
@@ -365,15 +380,9 @@ pub spec fn is_fair_choice(
   decline: [Int],
   stop: [Int],
 ) -> Bool {
-  (every number in approve {
-    is_open_to_choice(number, repairs) and not decline.has(number) and not stop.has(number)
-  })
-    and (every number in decline { is_open_to_choice(number, repairs) and not stop.has(number) })
-    and (every number in stop { status_of(number, repairs) is some(:approved) })
+  names_fairly(repairs, approve, decline, stop)
     and keeps_prerequisites_after(repairs, approve, decline, stop)
-    and (every repair in repairs {
-      if decline.has(repair.number) and repair.status == :approved { stop_charge(repair) == 0 }
-    })
+    and strands_no_part(repairs, decline)
     and every step in steps {
       if is_owed(step, repairs) and has_cleared_repair(step, repairs) {
         is_billed_by_stopping(step, repairs, stop)
