@@ -490,6 +490,14 @@ fn Job.apply_choice(self, approve: [Int], decline: [Int], stop: [Int]) -> Quote 
       == rules.charges_after(was, @repairs, approve, decline, stop)
   }
 
+  claim every at, was in @steps {
+    if rules.is_billed_by_stopping(was, @repairs, stop) {
+      result.steps[at].billed_for.size == was.billed_for.size + 1
+    } else {
+      result.steps[at].billed_for == was.billed_for
+    }
+  }
+
   claim every was in @steps {
     rules.has_cleared_repair(was, result.repairs)
       == rules.has_cleared_repair_after(was, @repairs, approve, decline, stop)
@@ -594,7 +602,6 @@ pub fn Job.estimate(self) -> Int {
   claim result == rules.price_after(@steps, @repairs, rules.unanswered(@repairs), [], [])
 
   open = @repairs.filter(repair => repair.awaits_consent(@repairs)).map(repair => repair.number)
-  prove open == rules.unanswered(@repairs)
   quote = @apply_choice(open, [], [])
   pricing.total(quote.steps, quote.repairs)
 }

@@ -31,6 +31,12 @@ pub fn before_approval(step: Step, repairs: [Repair]) -> Step {
 // Returns the step once these repairs are stopped. If it was done for any that may start, it's
 // billed just as if the first of them had been finished, but never falls due.
 pub fn after_stopping(step: Step, repairs: [Repair], stop: [Int]) -> Step {
+  claim if rules.is_billed_by_stopping(step, repairs, stop) {
+    result.billed_for.size == step.billed_for.size + 1 and result.is_covered
+  } else {
+    result == step
+  }
+
   if not step.has_unbilled_work() { return step }
   payer = repairs.first_where(repair => {
     stop.has(repair.number) and repair.steps.has(step.number) and repair.may_start(repairs)
