@@ -1,7 +1,12 @@
 # Notes
 
 ## Open questions about the spec
-None.
+- **What should happen when the wrong customer has already decided?** The ticket on corrections lets a
+  job be moved until it's invoiced, and changes nothing else in it. But the earlier customer's
+  approvals, declines, total and ceiling would then stand as the new one's, against rules 1, 2 and 6.
+  So for now that move is refused, and the way out is still to withdraw the repairs, invoice the job
+  and open another. To allow it, the owner has to say what becomes of those decisions, and who pays
+  for any work that was done on them.
 
 ## Rules that must always hold
 1. I'm billed only for repairs that I approved, and that the shop finished or I stopped.
@@ -24,8 +29,18 @@ None.
     that was fitted or the return fee that was listed when I approved it.
 13. Until the invoice, and within the limit on decisions, I can stop all my approved repairs in one
     decision, and that never raises my total.
+14. A correction changes only the job's customer, device and complaint, and one that's refused changes
+    nothing.
+15. Once I'm told that a job has been moved, a new request from the earlier customer can neither read
+    it nor change it.
 
 ## Other rules
+- The counter can correct a job's device and complaint until it's invoiced, and its customer until
+  the first decision too. Any decision counts, even one that only declines or sets a ceiling, or whose
+  repairs were withdrawn since, because the record doesn't say whose it was.
+- A correction's fields are checked before its job, so an id that isn't a customer's gets
+  `no_such_customer` whatever the job. An invoiced job refuses even the values that it has.
+- Corrections aren't recorded, and if two clerks correct one job, the later one's three values stand.
 - A decision is all or nothing. It's refused if its total isn't the price at that moment, as when
   the case was closed after the quote.
 - A decision agrees to repairs and a total, so renaming a step after a quote doesn't stop it.
@@ -111,6 +126,7 @@ None.
 - A customer may learn how busy the shop is. Accounts, jobs, decisions and payments are numbered
   across the shop, so the gaps between a customer's own ids count other people's. They say nothing of
   whose those are, or what's in them.
-- A read that has already signed in may still be answered after its token is replaced.
+- A read that has already signed in may still be answered after its token is replaced, and one that
+  has already begun, after its job is moved.
 - A job has at most 200 steps, 100 repairs of 30 steps each, and 1,000 decisions. A step or a part
   costs at most $1,000,000. After the last decision, only the shop can take a repair off.
