@@ -176,7 +176,7 @@ pub type Jobs {}
 
 Jobs is tables.Shared {
   name = "job"
-  fixed = ["customer_id"]
+  fixed = ["opened_at"]
 }
 
 pub Jobs is row_ids.Table {

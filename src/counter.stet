@@ -17,6 +17,7 @@ pub fn add_routes(edit router: http.Router<access.Login>) {
   router.change("POST /jobs", open_job)
   router.read("GET /jobs", list_jobs)
   router.query("GET /jobs/:id", show_job)
+  router.change("PUT /jobs/:id", correct_job)
   router.change("POST /jobs/:id/invoice", issue_invoice)
   router.query("GET /jobs/:id/payments", list_payments)
 
@@ -29,13 +30,20 @@ type Complaint = Text where 1 <= it.char_count() <= 2_000
 data NewJob is Json { customer_id: Int, device: Device, complaint: Complaint }
 
 fn open_job(counter: Counter, edit tx: Tx, new: NewJob) -> Created<JobView> {
-  role =
-    tx.one<Role>("select role from {access.managed_accounts(counter)} where id = {new.customer_id}")
+  check_is_customer(counter, edit tx, new.customer_id)
+  Created(view.show(store.add(edit tx, counter.user, new.customer_id, new.device, new.complaint)))
+}
+
+fn correct_job(counter: Counter, edit tx: Tx, id: Int, new: NewJob) -> JobView {
+  check_is_customer(counter, edit tx, new.customer_id)
+  view.show(store.correct(edit tx, counter.user, id, new.customer_id, new.device, new.complaint))
+}
+
+fn check_is_customer(counter: Counter, edit tx: Tx, id: Int) {
+  role = tx.one<Role>("select role from {access.managed_accounts(counter)} where id = {id}")
   if role != some(:customer) {
     fail error.bad_request("no customer has that id", code: "no_such_customer")
   }
-
-  Created(view.show(store.add(edit tx, counter.user, new.customer_id, new.device, new.complaint)))
 }
 
 data Filter is http.Query { awaiting: Awaited? = none, customer_id: Int? = none }

@@ -177,6 +177,17 @@ pub proof fn is_restored_unchanged(job: Job) {
   claim Job.restore(job.steps, job.repairs, job.money) == some(job)
 }
 
+// ## Correcting the intake
+
+// A decision stands as the word of whoever is the job's customer. So once there is one, moving the
+// job would hold someone to a choice that they never made.
+pub fn Job.check_correction(self, is_move: Bool) {
+  @check_not_invoiced()
+  if is_move and @money.approved_cents is not none {
+    fail error.conflict("the job's customer has already decided on it", code: "already_decided")
+  }
+}
+
 // ## Writing the estimate
 
 type Name = Text

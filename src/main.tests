@@ -141,6 +141,7 @@ const changes: List<(Role, Text, Text)> = [
   (:counter, "POST", "/accounts"),
   (:counter, "POST", "/accounts/2/token"),
   (:counter, "POST", "/jobs"),
+  (:counter, "PUT", "/jobs/1"),
   (:counter, "POST", "/jobs/1/invoice"),
   (:counter, "POST", "/jobs/1/payments"),
   (:counter, "POST", "/jobs/1/repairs/1/part-ordered"),
@@ -1163,6 +1164,186 @@ test "the shop bears the work on a repair that it withdraws" {
   })
 }
 
+// ## Correcting the intake
+
+fn intake(
+  customer_id: Int,
+  device: Str = "ThinkPad T480",
+  complaint: Str = "Hot, and dies fast",
+) -> Text {
+  body = json.object().put("customer_id", customer_id).put("device", device)
+  body.put("complaint", complaint).finish()
+}
+
+fn Shop.correct(self, customer: Person) -> Reply { @counter.put(@path, intake(customer.id)) }
+
+// Ann's job has the wrong model, and a battery for 12000. This returns it as Ann and Bob see it.
+fn mistyped_shop() -> (Shop, Shop) {
+  (ann, counter) = (add_person("ann", :customer), add_person("cleo", :counter).client)
+  shop = Shop {
+    path: "/jobs/{counter.post("/jobs", intake(ann.id, "ThinkPad T48", "Hot")).int_at("id")}",
+    technician: add_person("tom", :technician).client,
+    customer: ann,
+    counter,
+  }
+
+  battery =
+    `{"title": "Battery", "steps": [1], "part": {"name": "B", "cents": 8000, "is_in_stock": true}}`
+  expect shop.bench("/steps", example_steps[0]).status() == 201
+  expect shop.bench("/repairs", battery).status() == 201
+  (copy shop, Shop { ..shop, customer: add_person("bob", :customer) })
+}
+
+const approve_battery: Str = `{"approve": [1], "total_cents": 12000}`
+
+test "the counter corrects a device and a complaint, and the job keeps its place on the board" {
+  with_server(() => {
+    (ann, bob) = mistyped_shop()
+    opened = ann.job()
+    wait(1m)
+    expect post_job(ann.counter, bob.customer.id, "A later laptop").status() == 201
+
+    job = ann.correct(ann.customer)
+    expect job.status() == 200 and job.text_at("device") == "ThinkPad T480"
+    expect job.text_at("complaint") == "Hot, and dies fast"
+    for field in ["id", "opened_at"] { expect job.json_at(field) == opened.json_at(field) }
+    expect job.int_at("estimate_cents") == 12_000 and job.json_at("awaiting") == `["consent"]`
+    expect ann.counter.get("/jobs").text_at("items.0.device") == "ThinkPad T480"
+
+    again = ann.correct(ann.customer)
+    expect again.status() == 200 and again.body == job.body and ann.job().body == job.body
+  })
+}
+
+// The job is like anyone else's to this customer, who has no other.
+fn Shop.expect_out_of_reach(self) {
+  for read in ["", "/quote", "/decisions", "/payments"] {
+    expect @customer.client.get(@path + read).status() == 404
+  }
+
+  expect @decide(approve_battery).status() == 404
+  expect @customer.client.get("/jobs").int_at("items.size") == 0
+  expect @counter.get("/jobs?customer_id={@customer.id}").int_at("items.size") == 0
+}
+
+test "a job that's moved is the new customer's, and no longer the earlier one's" {
+  with_server(() => {
+    (ann, bob) = mistyped_shop()
+    moved = ann.correct(bob.customer)
+    expect moved.status() == 200 and moved.int_at("customer_id") == bob.customer.id
+    ann.expect_out_of_reach()
+
+    expect bob.customer.client.get("/jobs").int_at("items.0.id") == moved.int_at("id")
+    expect bob.decide(approve_battery).status() == 200
+    bob.work("steps/1/done repairs/1/finished steps/1/closed")
+    expect bob.invoice().int_at("invoice.total_cents") == 12_000
+  })
+}
+
+test "a job can be moved back" {
+  with_server(() => {
+    (ann, bob) = mistyped_shop()
+    for shop in [bob, ann] { expect shop.correct(shop.customer).status() == 200 }
+    bob.expect_out_of_reach()
+    expect ann.decide(approve_battery).status() == 200
+  })
+}
+
+test "a correction leaves the customer's decision and the work as they were" {
+  with_server(() => {
+    (ann, _) = mistyped_shop()
+    expect ann.decide(`{"approve": [1], "total_cents": 12000, "ceiling_cents": 15000}`).status()
+      == 200
+    ann.work("steps/1/done")
+
+    job = ann.correct(ann.customer)
+    expect job.status() == 200 and job.text_at("device") == "ThinkPad T480"
+    expect job.int_at("approved_cents") == 12_000 and job.int_at("ceiling_cents") == 15_000
+    expect job.text_at("steps.0.stage") == "open" and job.json_at("awaiting") == `["work"]`
+    expect ann.counter.get("{ann.path}/decisions").int_at("items.size") == 1
+  })
+}
+
+test "only the counter or a manager corrects a job, with fields that would open one" {
+  with_server(() => {
+    (ann, _) = mistyped_shop()
+    (id, before) = (ann.customer.id, ann.job())
+    for client in [ann.technician, ann.customer.client] {
+      expect client.put(ann.path, intake(id)).status() == 403
+    }
+
+    // A manager can see staff's accounts, and the counter can't.
+    for client in [ann.counter, admin()] {
+      for other in [add_person("tim", :technician).id, 999] {
+        reply = client.put(ann.path, intake(other))
+        expect reply.status() == 400 and reply.text_at("code") == "no_such_customer"
+      }
+    }
+
+    for body in [
+      intake(id, device: ""),
+      intake(id, device: "x".repeat(201)),
+      intake(id, device: "T\u{0}480"),
+      intake(id, complaint: ""),
+      intake(id, complaint: "x".repeat(2001)),
+      json.object().put("customer_id", id).put("device", "ThinkPad T480").finish(),
+    ] {
+      reply = ann.counter.put(ann.path, body)
+      expect reply.status() == 400 and reply.body == ann.counter.post("/jobs", body).body
+    }
+
+    expect ann.job().body == before.body and before.text_at("device") == "ThinkPad T48"
+    expect ann.counter.put("/jobs/999", intake(id)).status() == 404
+    expect add_person("mia", :manager).client.put(ann.path, intake(id)).status() == 200
+  })
+}
+
+test "an invoiced job can't be corrected" {
+  with_server(() => {
+    (ann, bob) = mistyped_shop()
+    ann.work("repairs/1/withdrawn")
+    expect ann.invoice().int_at("invoice.total_cents") == 0
+    for shop in [ann, bob] { expect_conflict(shop.correct(shop.customer), "invoiced") }
+    unchanged = intake(ann.customer.id, "ThinkPad T48", "Hot")
+    expect_conflict(ann.counter.put(ann.path, unchanged), "invoiced")
+    expect ann.job().text_at("device") == "ThinkPad T48"
+  })
+}
+
+test "a job isn't moved once its customer has decided, so nobody is held to another's choice" {
+  (decision, work) = each(
+    (approve_battery, ""),
+    (approve_battery, "steps/1/done repairs/1/finished steps/1/closed"),
+    (approve_battery, "repairs/1/withdrawn"),
+    (`{"decline": [1], "total_cents": 0}`, ""),
+    (`{"total_cents": 0, "ceiling_cents": 100}`, ""),
+  )
+
+  with_server(() => {
+    (ann, bob) = mistyped_shop()
+    expect ann.decide(decision).status() == 200
+    ann.work(work)
+
+    before = ann.job()
+    expect_conflict(ann.correct(bob.customer), "already_decided")
+    expect ann.job().body == before.body
+    bob.expect_out_of_reach()
+    expect ann.correct(ann.customer).status() == 200
+  })
+}
+
+test "a decision that was refused doesn't keep a job, and its key doesn't reach it afterward" {
+  with_server(() => {
+    (ann, bob) = mistyped_shop()
+    (keyed, path) =
+      (ann.customer.client.with_header("idempotency-key", "k"), "{ann.path}/decisions")
+    too_low = `{"approve": [1], "total_cents": 1}`
+    expect_conflict(keyed.post(path, too_low), "total_differs")
+    expect ann.correct(bob.customer).status() == 200
+    expect keyed.post(path, too_low).status() == 404
+  })
+}
+
 // ## Invoices
 
 fn Shop.invoice(self) -> Reply { @counter.post("{@path}/invoice", "") }
@@ -1905,6 +2086,7 @@ fn set_up_customer(name: Str) -> Customer {
     staff_only: [
       "/accounts/*",
       "POST /jobs",
+      "PUT /jobs/:id",
       "/jobs/:id/steps/*",
       "/jobs/:id/repairs/*",
       "/jobs/:id/invoice",

@@ -44,8 +44,27 @@ pub fn read(edit tx: Tx, user: User, id: Int) -> Stored {
   Stored { job: load(edit tx, user, id, found.money), intake: found.intake }
 }
 
-// Every change to a job goes through here. It locks the job's row before it reads the others, so
-// that changes take turns.
+// Replaces what the counter wrote down. It takes the same lock as `change`, so a decision either
+// comes first and keeps the job where it is, or finds that the job has moved.
+pub fn correct(
+  edit tx: Tx,
+  user: User,
+  id: Int,
+  customer_id: Int,
+  device: Str,
+  complaint: Str,
+) -> Stored {
+  found = lock(edit tx, user, id)
+  job = load(edit tx, user, id, found.money)
+  job.check_correction(is_move: customer_id != found.intake.customer_id)
+
+  intake = Intake { ..found.intake, customer_id, device, complaint }
+  tx.save(access.jobs(user), found.intake, intake)
+  Stored { intake, job }
+}
+
+// Every other change to a job goes through here. It locks the job's row before it reads the others,
+// so that changes take turns.
 pub fn change(
   edit tx: Tx,
   user: User,
