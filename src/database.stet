@@ -305,5 +305,14 @@ pub Migrations is db.Schema {
         end
         """,
     ).block_rollback(),
+    // Decisions and the invoice don't name their customer, so the job has to go on naming them.
+    db_rules.on_update(
+      "customer_stays_once_bound",
+      "job",
+      """
+        new.customer_id = old.customer_id
+          or (new.approved_cents is null and new.invoiced_cents is null)
+        """,
+    ).ignorable(),
   ]
 }

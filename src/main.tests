@@ -1344,6 +1344,35 @@ test "a decision that was refused doesn't keep a job, and its key doesn't reach 
   })
 }
 
+// Bob's id is 3. Ann has decided on the second job, and not on the first.
+const jobs_opened_before_corrections: Sql = """
+  insert into account (name, role) values ('ann', 'customer'), ('bob', 'customer');
+  with added as (
+    insert into job (customer_id, device, complaint, approved_cents)
+    values (2, 'ThinkPad T48', 'Hot', null), (2, 'ThinkPad T48', 'Hot', 0)
+    returning id, approved_cents)
+  insert into decision (job_id, approve, decline, total_cents)
+  select id, array[]::bigint[], array[]::bigint[], 0 from added where approved_cents = 0
+  """
+
+test "jobs that were saved before corrections can be corrected" {
+  test_db.run(
+    main,
+    database.Migrations.steps[..28],
+    inserts: [jobs_opened_before_corrections],
+    () => {
+      opened_at = admin().get("/jobs/1").text_at("opened_at")
+      moved = admin().put("/jobs/1", intake(3))
+      expect moved.int_at("customer_id") == 3 and moved.text_at("opened_at") == opened_at
+      expect admin().get("/jobs/1").body == moved.body
+      expect admin().get("/jobs/2").text_at("device") == "ThinkPad T48"
+
+      expect_conflict(admin().put("/jobs/2", intake(3)), "already_decided")
+      expect admin().put("/jobs/2", intake(2)).text_at("device") == "ThinkPad T480"
+    },
+  )
+}
+
 // ## Invoices
 
 fn Shop.invoice(self) -> Reply { @counter.post("{@path}/invoice", "") }
@@ -1998,6 +2027,22 @@ test "the database itself refuses to list work that waits for a prerequisite's p
     shop = shop_with_board(is_board_in_stock: false)
     expect shop.decide(`{"approve": [2, 3], "decline": [1], "total_cents": 36500}`).status() == 200
     expect is_refused("update job set awaiting = array['parts', 'work']")
+  })
+}
+
+test "the database itself refuses to move a job that has a decision or an invoice" {
+  is_invoiced = each(false, true)
+  with_server(() => {
+    (ann, bob) = mistyped_shop()
+    expect not is_refused("update job set customer_id = {bob.customer.id}")
+    if is_invoiced {
+      bob.work("repairs/1/withdrawn")
+      expect bob.invoice().status() == 201
+    } else {
+      expect bob.decide(approve_battery).status() == 200
+    }
+
+    expect is_refused("update job set customer_id = {ann.customer.id}")
   })
 }
 
