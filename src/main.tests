@@ -1830,6 +1830,76 @@ test "when a stop races the recording of a step or a part, that's either paid fo
   })
 }
 
+test "when a move races the earlier customer's decision, just one of them is saved" {
+  set_time_limit(5m)
+  lead = each(leads)
+  with_server(() => {
+    (ann, bob) = mistyped_shop()
+    replies = race(lead, () => ann.correct(bob.customer), () => ann.decide(approve_battery))
+    if replies[0].status() == 200 {
+      expect replies[1].status() == 404 and bob.job().text_at("repairs.0.status") == "proposed"
+      ann.expect_out_of_reach()
+    } else {
+      expect_conflict(replies[0], "already_decided")
+      expect replies[1].status() == 200 and ann.job().body == replies[1].body
+      bob.expect_out_of_reach()
+    }
+  })
+}
+
+test "when a move races the invoice, the job stays as the invoice showed it" {
+  set_time_limit(5m)
+  lead = each(leads)
+  with_server(() => {
+    (ann, bob) = mistyped_shop()
+    ann.work("repairs/1/withdrawn")
+    replies = race(lead, () => admin().put(ann.path, intake(bob.customer.id)), () => ann.invoice())
+    expect replies[1].status() == 201 and admin().get(ann.path).body == replies[1].body
+    if replies[0].status() == 200 {
+      expect replies[1].int_at("customer_id") == bob.customer.id
+    } else {
+      expect_conflict(replies[0], "invoiced")
+      expect replies[1].int_at("customer_id") == ann.customer.id
+    }
+  })
+}
+
+test "two clerks and a technician who change a job at once leave one whole correction, and the work" {
+  set_time_limit(5m)
+  with_server(() => {
+    (ann, bob) = mistyped_shop()
+    bodies = [intake(bob.customer.id, "ThinkPad T48", "Loud"), intake(ann.customer.id, "X1", "Hot")]
+    clerks = [ann.counter, admin()]
+    replies = simulate(only: [], () => tasks.map_index(3, at => {
+      if at < 2 { clerks[at].put(ann.path, bodies[at]) } else { ann.bench("/repairs/1/withdrawn") }
+    }))
+
+    job = admin().get(ann.path)
+    expect replies.all(reply => reply.status() == 200)
+    expect bodies.has(
+      intake(job.int_at("customer_id"), job.text_at("device"), job.text_at("complaint"))
+    )
+    expect job.text_at("repairs.0.status") == "withdrawn"
+  })
+}
+
+test "whatever fails, a move is saved whole or not at all" {
+  set_time_limit(5m)
+  with_server(() => {
+    (ann, bob) = mistyped_shop()
+    before = ann.job()
+    reply = simulate(() => ann.correct(bob.customer))
+    wait(1s)  // A write goes on after its connection is reset, and mustn't end between two reads.
+
+    if bob.job().status() == 200 {
+      expect bob.job().text_at("device") == "ThinkPad T480"
+      ann.expect_out_of_reach()
+    } else {
+      expect reply.end is not :status(200) and ann.job().body == before.body
+    }
+  })
+}
+
 test "a repair isn't approved while its prerequisite is being declined" {
   with_server(() => {
     shop = estimated_shop()
@@ -1981,6 +2051,13 @@ test "a job that's saved and loaded at each change stays equal to one in memory"
       reply = if path == "/decisions" { shop.decide(body) } else { shop.bench(path) }
       expect reply.json_at("bill") == json.encode(view.bill(kept.steps, kept.repairs))
       expect_rows(kept)
+
+      // Whatever state the job is in, a correction leaves it so.
+      if turn % 3 == 0 {
+        corrected = shop.counter.put(shop.path, intake(shop.customer.id, "laptop {turn}"))
+        expect corrected.text_at("device") == "laptop {turn}"
+        expect_rows(kept)
+      }
     }
   })
 }
