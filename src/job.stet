@@ -42,6 +42,9 @@ pub type Job {
   claim every step in @steps { rules.is_covered_soundly(step) }
   claim every step in @steps { rules.is_staged_soundly(step) }
   claim @money.is_in_order()
+  claim if @money.approved_cents is none {
+    @money.ceiling_cents is none and rules.has_no_answers(@repairs)
+  }
   claim rules.price(@steps, @repairs) <= (@money.approved_cents else 0)
   claim if @money.invoiced_cents is some(invoiced) {
     invoiced == rules.price(@steps, @repairs)
@@ -159,6 +162,8 @@ pub fn Job.restore(take steps: List<Step>, take repairs: List<Repair>, money: Mo
     and rules.bills_all_finished_work(steps, repairs)
     and steps.all(step => rules.is_covered_soundly(step) and rules.is_staged_soundly(step))
     and money.is_in_order()
+    and (money.approved_cents is not none
+      or (money.ceiling_cents is none and rules.has_no_answers(repairs)))
   if not is_sound { return none }
 
   total = pricing.total(steps, repairs)
@@ -182,6 +187,16 @@ pub proof fn is_restored_unchanged(job: Job) {
 // A decision stands as the word of whoever is the job's customer. So once there is one, moving the
 // job would hold someone to a choice that they never made.
 pub fn Job.check_correction(self, is_move: Bool) {
+  claim succeeds
+    == (@money.invoiced_cents is none and (not is_move or @money.approved_cents is none))
+
+  // Whoever gets the job owes nothing, and nothing has been chosen for them.
+  claim if succeeds and is_move {
+    rules.price(@steps, @repairs) == 0
+      and rules.has_no_answers(@repairs)
+      and @money.ceiling_cents is none
+  }
+
   @check_not_invoiced()
   if is_move and @money.approved_cents is not none {
     fail error.conflict("the job's customer has already decided on it", code: "already_decided")
@@ -512,6 +527,16 @@ fn Job.apply_choice(self, approve: [Int], decline: [Int], stop: [Int]) -> Quote 
   claim every was in @steps {
     rules.has_cleared_repair(was, result.repairs)
       == rules.has_cleared_repair_after(was, @repairs, approve, decline, stop)
+  }
+
+  // The two totals are equal line by line.
+  claim every at, was in @steps {
+    rules.labor_price(result.steps[at], result.repairs)
+      == rules.labor_price_after(was, @repairs, approve, decline, stop)
+  }
+
+  claim every at, was in @repairs {
+    rules.part_price(result.repairs[at]) == rules.part_price_after(was, approve, decline, stop)
   }
 
   claim rules.price(result.steps, result.repairs)

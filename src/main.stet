@@ -26,6 +26,7 @@ claim before job.Job.decide(_, _) inside consent.decide {
 
 // No job or account changes unless its caller's token is held in the same transaction.
 claim before store.change(_, _, _, _) inside db.change { access.hold_token returned _ }
+claim before store.correct(_, _, _, _, _, _) inside db.change { access.hold_token returned _ }
 claim before db.Tx.execute(_, _) inside db.change { access.hold_token returned _ }
 claim before db.Tx.execute_one(_, _) inside db.change { access.hold_token returned _ }
 claim before db.Tx.must_change(_, _) inside db.change { access.hold_token returned _ }

@@ -2167,6 +2167,17 @@ test "a job whose rows were tampered with is never billed" {
   })
 }
 
+test "a job whose rows hide that it was decided on isn't moved" {
+  with_server(() => {
+    (ann, bob) = mistyped_shop()
+    expect not is_refused("""
+      with declined as (update repair set status = 'declined')
+      update job set awaiting = array['invoice']
+      """)
+    expect ann.correct(bob.customer).status() == 500
+  })
+}
+
 // ## Every route
 
 // Each repair is just the one step, so any choice has the same total, and a generated decision

@@ -98,6 +98,11 @@ pub fn is_staged_soundly(step: Step) -> Bool {
   }
 }
 
+// No repair stands as a customer chose. Each is undecided, or the shop has withdrawn it.
+pub fn has_no_answers(repairs: [Repair]) -> Bool {
+  repairs.all(repair => repair.status is :proposed | :withdrawn)
+}
+
 // ## Prices
 
 pub spec fn is_waited_for(step: Step, repairs: [Repair]) -> Bool {

@@ -54,6 +54,27 @@ pub fn correct(
   device: Str,
   complaint: Str,
 ) -> Stored {
+  // It's judged by the row that it has locked, and replaces three fields of that.
+  claim if succeeds {
+    last lock(_, _, locked) returned held
+      and locked == id
+      and result.intake == Intake { ..held.intake, customer_id, device, complaint }
+      and result.job.money == held.money
+      and held.money.invoiced_cents is none
+      and (customer_id == held.intake.customer_id or rules.has_no_answers(result.job.repairs))
+  }
+
+  // It writes nothing but that, and nothing if it's refused.
+  claim never uses db.Db.write except [db.Tx.save, lock]
+  claim if fails { db.Tx.save never called }
+  claim db.Tx.save.calls.size <= 1
+  claim if succeeds { db.Tx.save<Jobs, sql.Everyone, Intake> called }
+  claim before db.Tx.save<Jobs, sql.Everyone, Intake>(_, _, was, now) {
+    any lock(_, _, _) returned held {
+      was == held.intake and now == Intake { ..held.intake, customer_id, device, complaint }
+    }
+  }
+
   found = lock(edit tx, user, id)
   job = load(edit tx, user, id, found.money)
   job.check_correction(is_move: customer_id != found.intake.customer_id)
@@ -72,6 +93,8 @@ pub fn change(
   apply: pure fn(edit Job) fails error.Error,
 ) -> Stored {
   claim if succeeds { user.is_staff or result.intake.customer_id == user.id }
+
+  claim before db.Tx.save<Jobs, sql.Everyone, JobRow>(_, _, was, now) { now.intake == was.intake }
 
   found = lock(edit tx, user, id)
   before = load(edit tx, user, id, found.money)
