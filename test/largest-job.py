@@ -1,6 +1,6 @@
 #!/usr/bin/env python3
 """Takes the largest job that the limits allow from intake to payment, on two copies of the built
-server that share a database. Then it stops every repair of another."""
+server that share a database. Then it stops every repair of another, and races moves with decisions."""
 import concurrent.futures
 import contextlib
 import json
@@ -17,14 +17,14 @@ FEE = PRICE - 1
 slowest = (0, "")
 
 
-def call(path, body=None, token=ADMIN, copy=0, key=None):
-    """Sends a GET, or a POST if there's a body. Returns the status and the reply."""
+def call(path, body=None, token=ADMIN, copy=0, key=None, method=None):
+    """Sends a GET, or by default a POST if there's a body. Returns the status and the reply."""
     global slowest
     headers = {"authorization": f"Bearer {token}", "content-type": "application/json"}
     if key:
         headers["idempotency-key"] = key
     data = None if body is None else json.dumps(body).encode()
-    request = urllib.request.Request(f"http://127.0.0.1:{PORTS[copy]}{path}", data, headers)
+    request = urllib.request.Request(f"http://127.0.0.1:{PORTS[copy]}{path}", data, headers, method=method)
     began = time.monotonic()
     try:
         reply = urllib.request.urlopen(request, timeout=60)
@@ -84,6 +84,31 @@ def open_job(customer, is_in_stock):
     return job
 
 
+def correct(job, customer, copy=0):
+    intake = {"customer_id": customer["id"], "device": longest(200, "X"), "complaint": longest(2000, "X")}
+    return intake, *call(job, intake, copy=copy, method="PUT")
+
+
+def move(job, earlier, later):
+    before = ok(job, token=earlier["token"], copy=1)
+    began = time.monotonic()
+    intake, status, moved = correct(job, later)
+    print(f"moving the largest job took {time.monotonic() - began:.3f} s")
+    assert status == 200 and moved == before | intake == ok(job, token=later["token"], copy=1)
+    assert call(job, token=earlier["token"], copy=1)[0] == 404
+
+
+def race_moves_with_decisions(ann, bob):
+    with concurrent.futures.ThreadPoolExecutor(2) as callers:
+        for _ in range(50):
+            job = f"/jobs/{ok('/jobs', {'customer_id': ann['id'], 'device': 'X1', 'complaint': 'Hot'})['id']}"
+            moved = callers.submit(correct, job, bob)
+            decided = callers.submit(call, f"{job}/decisions", {"total_cents": 0}, ann["token"], 1)
+            statuses, after = (moved.result()[1], decided.result()[0]), ok(job)
+            outcome = (*statuses, after["customer_id"], after["approved_cents"])
+            assert outcome in [(200, 404, bob["id"], None), (409, 200, ann["id"], 0)], outcome
+
+
 def stop_every_repair(ann):
     job, repairs = open_job(ann, is_in_stock=False), list(range(1, REPAIRS + 1))
     ok(f"{job}/decisions", {"approve": repairs, "total_cents": (STEPS + REPAIRS) * PRICE}, ann["token"])
@@ -107,7 +132,9 @@ def stop_every_repair(ann):
 
 def main():
     ann = ok("/accounts", {"name": longest(100), "role": "customer"})
-    job = open_job(ann, is_in_stock=True)
+    bob = ok("/accounts", {"name": longest(100), "role": "customer"})
+    job = open_job(bob, is_in_stock=True)
+    move(job, bob, ann)
 
     total, repairs = (STEPS + REPAIRS) * PRICE, list(range(1, REPAIRS + 1))
     assert ok(job, copy=1)["estimate_cents"] == total
@@ -155,6 +182,7 @@ def main():
     assert ok(job)["awaiting"] == []
 
     stop_every_repair(ann)
+    race_moves_with_decisions(ann, bob)
     print(f"the slowest request was {slowest[1]}, at {slowest[0]:.2f} s")
 
 
