@@ -66,3 +66,68 @@ README.md or NOTES.md names each of these, and I saw each. The likeliest to hurt
   `parts` or the ceiling, the board's filter was reversed, the quote route swapped `decline` and `stop`, and
   a correction ignored a decision that names no repair. The program has none of those slips, but README.md
   read as if the proofs ruled some of them out.
+
+## 2027-01-09, a second review, at c67afad
+
+### What I tried
+All on the built server, with Postgres, and mostly where the first review didn't look.
+- 150 jobs from intake to payment while the connection to the database was cut about 1,300 times, 425
+  of them just after a commit. Retried under its key, every change was saved exactly once.
+- Upgrades through 7c70551, a940e81 and 5f17de3 to this build, with 20,000 random actions along the
+  way, and then a dump and a restore. No upgrade changed a total, and all 320 jobs could be invoiced.
+- A shop with 200,000 jobs and 50,000 customers, where the slowest request that I timed took 17 ms.
+  Paging through the board while jobs were paid off missed none.
+- Two managers replacing each other's tokens, a job that stays locked, bodies that are cut short,
+  callers who hang up, misspelled and repeated fields and headers, and step names in other scripts.
+- A shop's everyday slips, against the rules in NOTES.md.
+
+I found one very small bug. Nothing was lost or counted twice by a retry. The prices below are the
+first review's.
+
+### Bug: a step's name in Turkish capitals is charged as a second step
+**Input.** List "Kapağı aç" and then "KAPAĞI AÇ", both `access` at 4000. The battery needs the first,
+and the fan the second. Ann approves both.
+
+**The right answer** is 409 `step_exists` for the second name, so that the repairs share one step and
+cost 14500. The names differ only in case, and README.md says "Case is ignored".
+
+**The program** lists both, and charges 18500. "İ" and "i" don't match either. German and Greek
+capitals do. If the shop never writes Turkish, the owner may prefer to name the exception.
+
+### For the owner to decide
+README.md or NOTES.md names each of these, and I saw each. They're numbered on from the first review's,
+with the likeliest to hurt first.
+
+10. **A repair that's marked finished by mistake has to be billed.** Ann approves the battery and the
+    board, and the technician finishes 2 when he meant 1. The board can then be neither withdrawn nor
+    stopped (409 `repair_closed`), and there's no discount. She's invoiced 42000, even if it's never done.
+11. **A mistyped payment stands.** Ann pays 1200 of 12000, and the clerk types 12000. The job awaits
+    nothing, and no route can take that back or record what she really paid.
+12. **A new finding can't become the prerequisite of an approved repair.** With the case open for the
+    battery, the technician finds that it needs a new connector. If he lists that as a supplement, Ann can
+    decline it and the battery stays approved, against the spirit of rule 4. If he lists the battery again
+    to depend on it and withdraws the first, she can decline both, and the opening is invoiced at 0.
+13. **Listing a repair again drops the undecided ones that depend on it.** The fan depends on the
+    battery, which is withdrawn and listed again, as NOTES.md says to change it. The fan still shows as
+    `proposed` with `adds_cents` 2500, but can never be approved. It leaves the estimate, and the job is
+    invoiced without Ann's answer. A new repair that depends on the withdrawn one gets 201, and the same fate.
+14. **Mending a typo can undo a move.** One clerk moves a job from Ann to Bob. Another, who fetched it
+    earlier, corrects the device, and has to send a `customer_id` too. That gets 200, and Ann can read the
+    job again while Bob gets 404. Nothing records it.
+15. **One wrong id closes a new job for good.** `POST /jobs/:id/invoice` on a job that still awaits its
+    estimate gets 201. It awaits nothing from then on, and takes no steps.
+16. **The board asks for a part whose order can't be recorded.** Ann approves a fan that's out of stock,
+    with a return fee of 500, and that depends on an undecided board. The job awaits `parts`, but
+    `part-ordered` gets 409 `not_approved`. If the counter has ordered it, she still declines for nothing.
+    The fee is also lost if `part-arrived` is recorded before `part-ordered`.
+17. **A laptop can go home with a new part and no final test.** The battery is swapped and fitted, and
+    Ann stops the repair. Its `finishing` step, "Reassemble and test", then gets 409 `not_due`, so the shop
+    can neither record it nor charge for it.
+
+### Noticed
+- A quote ignores a query name that it doesn't know, so `approve[]=2` gets 200 and the price without
+  repair 2. A decision at that total would be refused. The board ignores a misspelled filter too.
+- The search for a customer ignores case, but doesn't find "O’Brien" by "O'Brien", or "José" if its accent
+  was typed the other way. A customer's name may be all spaces.
+- While one of an account's changes waits for a locked job, its changes to other jobs wait too, here for
+  29 s. That would matter if several technicians shared a token.
