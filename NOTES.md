@@ -1,12 +1,7 @@
 # Notes
 
 ## Open questions about the spec
-- **What should happen when the wrong customer has already decided?** The ticket on corrections lets a
-  job be moved until it's invoiced, and changes nothing else in it. But the earlier customer's
-  approvals, declines, total and ceiling would then stand as the new one's, against rules 1, 2 and 6.
-  So for now that move is refused, and the way out is still to withdraw the repairs, invoice the job
-  and open another. To allow it, the owner has to say what becomes of those decisions, and who pays
-  for any work that was done on them.
+None.
 
 ## Rules that must always hold
 1. I'm billed only for repairs that I approved, and that the shop finished or I stopped.
@@ -18,7 +13,9 @@
 6. Only I decide on my repairs, and no other customer sees my job.
 7. I can't take back an approval so that a step done for it goes unpaid, whether the laptop is open
    or closed. A part that stopping would charge for counts as work done. So work that was done for a
-   repair that the shop hasn't withdrawn is paid for.
+   repair that the shop hasn't withdrawn is paid for, with one exception. A declined repair is never
+   billed, so if I leave a done step's charge with another repair, and the shop then withdraws that
+   one, the shop bears it.
 8. I can take back an approval that no work has been done for, within the rules below. Here too, a
    part that stopping would charge for counts as work done.
 9. Once I'm told that a token has been replaced, the old one can change nothing.
@@ -37,7 +34,8 @@
 ## Other rules
 - The counter can correct a job's device and complaint until it's invoiced, and its customer until
   the first decision too. Any decision counts, even one that only declines or sets a ceiling, or whose
-  repairs were withdrawn since, because the record doesn't say whose it was.
+  repairs were withdrawn since, because the record doesn't say whose it was. The way out is to
+  withdraw the repairs, invoice the job and open another.
 - A correction's fields are checked before its job, so an id that isn't a customer's gets
   `no_such_customer` whatever the job. An invoiced job refuses even the values that it has.
 - Corrections aren't recorded, and if two clerks correct one job, the later one's three values stand.

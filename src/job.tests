@@ -581,3 +581,7 @@ test "no other character counts as a space, or as nothing" {
 test "an accent is the same whether it's typed with its letter or after it" {
   for name in ["cafe\u{301}", "cafe\u{200d}\u{301}"] { expect is_twin("caf\u{e9}", name) }
 }
+
+test "the Turkish dotless and dotted i don't match the plain ones" {
+  expect not is_twin("Kapağı aç", "KAPAĞI AÇ") and not is_twin("pil", "PİL")
+}

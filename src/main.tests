@@ -715,6 +715,30 @@ test "work that isn't written off holds its own repair, and not the one that's w
   })
 }
 
+fn Shop.list(self, title: Str, cents: Int, depends_on: [Int] = [], steps: [Int] = [1]) -> Reply {
+  part = job.NewPart { name: title, cents, is_in_stock: true }
+  @bench("/repairs", json.encode(job.NewRepair { title, steps, depends_on, part }))
+}
+
+// A battery for 8000 and a board for 30000. Both are in stock, and just need the case opened.
+fn shop_with_battery_and_board() -> Shop {
+  shop = open_shop()
+  expect shop.bench("/steps", example_steps[0]).status() == 201
+  expect shop.list("Battery", 8000).status() == 201 and shop.list("Board", 30_000).status() == 201
+  shop
+}
+
+test "the shop bears an opening that the customer left with a repair that it then withdraws" {
+  with_server(() => {
+    shop = shop_with_battery_and_board()
+    expect shop.decide(`{"approve": [1], "decline": [2], "total_cents": 12000}`).status() == 200
+    shop.work("steps/1/done")
+    expect shop.decide(`{"approve": [2], "decline": [1], "total_cents": 34000}`).status() == 200
+    shop.work("repairs/2/withdrawn steps/1/closed")
+    expect shop.invoice().int_at("invoice.total_cents") == 0
+  })
+}
+
 // ## Ordered and fitted parts
 
 // A battery that's in stock, a keyboard that isn't and has a return fee, and a cable that needs it.
