@@ -1188,6 +1188,104 @@ test "the shop bears the work on a repair that it withdraws" {
   })
 }
 
+// ## Repairs that are finished by mistake
+
+fn Shop.withdraw_as_manager(self, number: Int) -> Reply {
+  admin().post("{@path}/repairs/{number}/withdrawn", "")
+}
+
+// Both repairs are approved, and the case is open.
+fn shop_with_both_started() -> Shop {
+  shop = shop_with_battery_and_board()
+  expect shop.decide(`{"approve": [1, 2], "total_cents": 42000}`).status() == 200
+  shop.work("steps/1/done")
+  shop
+}
+
+test "only a manager withdraws a finished repair, and its opening then holds the approved one" {
+  with_server(() => {
+    shop = shop_with_both_started()
+    shop.work("repairs/2/finished")
+    path = "{shop.path}/repairs/2/withdrawn"
+    for staff in [shop.technician, shop.counter] {
+      expect_conflict(staff.post(path, ""), "repair_closed")
+    }
+
+    job = add_person("mia", :manager).client.post(path, "")
+    expect job.status() == 200 and job.text_at("repairs.1.status") == "withdrawn"
+    expect job.int_at("bill.total_cents") == 12_000 and job.int_at("approved_cents") == 42_000
+    expect_conflict(shop.withdraw_as_manager(2), "repair_closed")
+    expect_work_started(shop.decide(`{"decline": [1], "total_cents": 0}`))
+
+    shop.work("repairs/1/finished steps/1/closed")
+    expect shop.invoice().int_at("invoice.total_cents") == 12_000
+    expect_conflict(shop.withdraw_as_manager(1), "invoiced")
+  })
+}
+
+test "an opening stays on the bill of a finished repair that shared it with a withdrawn one" {
+  with_server(() => {
+    shop = shop_with_both_started()
+    shop.work("repairs/2/finished repairs/1/finished")
+    expect shop.withdraw_as_manager(2).status() == 200
+    shop.work("steps/1/closed")
+    expect shop.invoice().int_at("invoice.total_cents") == 12_000
+  })
+}
+
+test "a withdrawn repair takes its repeat, its own steps and its final test with it" {
+  with_server(() => {
+    shop = open_shop()
+    reflow = `{"name": "Reflow", "kind": "once", "cents": 5000}`
+    for step in [example_steps[0], reflow, example_steps[4]] {
+      expect shop.bench("/steps", step).status() == 201
+    }
+
+    expect shop.list("Battery", 8000).status() == 201
+    expect shop.list("Board", 30_000, steps: [1, 2, 3]).status() == 201
+    expect shop.decide(approve_battery).status() == 200
+    shop.work("steps/1/done repairs/1/finished steps/1/closed")
+    expect shop.decide(`{"approve": [2], "total_cents": 52000}`).status() == 200
+    shop.work("steps/1/done steps/2/done repairs/2/finished")
+
+    job = shop.withdraw_as_manager(2)
+    expect job.int_at("bill.total_cents") == 12_000 and job.int_at("bill.labor.0.times") == 1
+    expect job.text_at("steps.2.stage") == "idle"
+    shop.work("steps/1/closed")
+    expect shop.invoice().int_at("invoice.total_cents") == 12_000
+  })
+}
+
+test "a finished repair is withdrawn only after one that depends on it" {
+  with_server(() => {
+    shop = shop_with_battery_and_board()
+    expect shop.list("Fan", 2500, depends_on: [1]).status() == 201
+    expect shop.decide(`{"approve": [1, 3], "decline": [2], "total_cents": 14500}`).status() == 200
+    shop.work("steps/1/done repairs/1/finished repairs/3/finished")
+    expect_conflict(shop.withdraw_as_manager(1), "prerequisite_declined")
+    expect shop.withdraw_as_manager(3).int_at("bill.total_cents") == 12_000
+    expect shop.withdraw_as_manager(1).int_at("bill.total_cents") == 0
+  })
+}
+
+test "a stopped repair goes on paying for an opening just if that was done before the stop" {
+  (earlier, later, left) = each(
+    ("steps/1/done", "repairs/2/finished", 4000),
+    ("steps/1/done repairs/2/finished", "", 4000),
+    ("", "steps/1/done repairs/2/finished", 0),
+  )
+
+  with_server(() => {
+    shop = shop_with_battery_and_board()
+    expect shop.decide(`{"approve": [1, 2], "total_cents": 42000}`).status() == 200
+    shop.work(earlier)
+    expect shop.decide(`{"stop": [1], "total_cents": 34000}`).status() == 200
+    shop.work(later)
+    expect shop.withdraw_as_manager(2).int_at("bill.total_cents") == left
+    expect_conflict(shop.withdraw_as_manager(1), "repair_closed")
+  })
+}
+
 // ## Correcting the intake
 
 fn intake(
