@@ -99,14 +99,14 @@ pub Customer is verbs.Caller<Login> {
 }
 
 // Anyone who works for the shop.
-pub check Employee { pub user: User }
+pub check Employee { pub user: User, pub readonly is_manager: Bool }
 
 pub Employee is verbs.Caller<Login> {
   checks = ["not customer"]
 
   fn admit(take by: Staff<Login>, _given: (), edit tx: Tx) -> Employee {
     hold_token(edit tx, http.caller_of_staff(by))
-    Employee { user: User.of_staff(by) }
+    Employee { user: User.of_staff(by), is_manager: by.role == Int(Role.manager) }
   }
 }
 

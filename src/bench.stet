@@ -34,7 +34,7 @@ fn correct_step(by: Technician, edit tx: Tx, id: Int, number: Int, new: NewStep)
 
 // The counter needs this too, for a customer who never answers.
 fn withdraw_repair(by: Employee, edit tx: Tx, id: Int, number: Int) -> JobView {
-  view.show(store.change(edit tx, by.user, id, job => job.withdraw_repair(number)))
+  view.show(store.change(edit tx, by.user, id, job => job.withdraw_repair(number, by.is_manager)))
 }
 
 fn do_step(by: Technician, edit tx: Tx, id: Int, number: Int) -> JobView {

@@ -356,13 +356,36 @@ fn Job.with_prerequisites(self, numbers: [Int]) -> List<Int> {
 }
 
 // The shop takes a repair off the estimate for good, and bears any work that was done only for it.
-pub fn Job.withdraw_repair(edit self, number: Int) {
+pub fn Job.withdraw_repair(edit self, number: Int, is_manager: Bool) {
+  spec was_finished = rules.status_of(number, old @repairs) is some(:finished)
   claim succeeds
     == (@money.invoiced_cents is none
-      and rules.is_open_to_choice(number, old @repairs)
+      and (rules.is_open_to_choice(number, old @repairs) or (is_manager and was_finished))
       and not rules.is_relied_on(number, old @repairs))
   claim if succeeds {
     rules.sets_status(number, :withdrawn, old @repairs, @repairs)
+  }
+
+  // The total falls by at least the repair's part, and no step is left on the bill for it alone.
+  claim if succeeds {
+    rules.price(@steps, @repairs)
+      <= rules.price(old @steps, old @repairs) - rules.part_price((old @repairs)[number - 1])
+  }
+
+  claim every step in @steps {
+    rules.charges(step, @repairs) == 0 or any other in @repairs {
+      other.status is :approved | :finished | :stopped and other.steps.has(step.number)
+    }
+  }
+
+  // A finishing step stops being due once no finished repair has it. No other stage changes.
+  claim every at, was in old @steps {
+    @steps[at].stage
+      == if was.stage == :due and not rules.has_finished_repair(was, @repairs) {
+        :idle
+      } else {
+        was.stage
+      }
   }
 
   // Work is written off only with its charge.

@@ -148,7 +148,9 @@ fn Model.do_step(edit self, number: Int) -> Bool {
   if is_allowed {
     @steps[number].is_in_effect = step.kind != :finishing
     @steps[number].times_done += 1
-    for edit ticket in @steps[number].tickets { ticket.is_worked = true }
+
+    // A finishing step is done only for the repairs that are finished, and holds no other.
+    for edit ticket in @steps[number].tickets { ticket.is_worked = step.kind != :finishing }
   }
 
   is_allowed
@@ -208,11 +210,17 @@ fn Model.has_work(self) -> Bool {
   has_to_wrap_up
 }
 
-fn Model.withdraw(edit self, number: Int) -> Bool {
-  if @repairs[number].status is :finished | :withdrawn | :stopped { return false }
+fn Model.withdraw(edit self, number: Int, is_manager: Bool) -> Bool {
+  status = @repairs[number].status
+  if status is :withdrawn | :stopped or (status == :finished and not is_manager) { return false }
   var next = copy self
   next.drop(number, :withdrawn)
   if not next.is_consistent() { return false }
+  for step in @repairs[number].steps {
+    is_needed = next.repairs.any((_, other) => other.status == :finished and other.steps.has(step))
+    if @steps[step].kind == :finishing and not is_needed { next.steps[step].is_in_effect = false }
+  }
+
   self = next
   true
 }
@@ -290,6 +298,13 @@ fn Run.close_step(edit self, number: Int) {
   expect declinable(@job) == before and price_to_stop_all(@job) == to_stop
 }
 
+fn Run.withdraw(edit self, number: Int, is_manager: Bool = false) {
+  before = @model.total()
+  expect succeeded(() => @job.withdraw_repair(number, is_manager))
+    == @model.withdraw(number, is_manager)
+  expect pricing.total(@job.steps, @job.repairs) == @model.total() and @model.total() <= before
+}
+
 fn approved(job: Job) -> List<Int> {
   job.repairs.filter(repair => repair.status == :approved).map(repair => repair.number)
 }
@@ -311,7 +326,7 @@ fn Run.act(edit self) {
   match @rng.below(40) {
     0 | 28 => @add_repair()
     29 => @catch_up()
-    1 => expect succeeded(() => @job.withdraw_repair(repair)) == @model.withdraw(repair)
+    1 => @withdraw(repair)
     2 => @decide([], [], @rng.below(12_000))
     3..=6 => @decide(@some_of(@model.repairs.size, 2), @some_of(@model.repairs.size, 1), none)
     7..=10 => {
@@ -370,7 +385,7 @@ fn Run.check_no_is_an_answer(self) {
 fn Run.wrap_up(edit self) {
   for number in reverse 1..@model.repairs.size + 1 {
     if @model.repairs[number].status == :proposed or @model.needs_any(number, [:proposed]) {
-      expect succeeded(() => @job.withdraw_repair(number)) == @model.withdraw(number)
+      @withdraw(number)
     }
   }
 
@@ -380,10 +395,8 @@ fn Run.wrap_up(edit self) {
 // Finishes every repair that can be, and closes up, so that the next approval is a late one.
 fn Run.catch_up(edit self) {
   for number in 1..=@model.repairs.size {
-    @job.receive_part(number)
-    @model.repairs[number].has_part = true
     @do_every_step()
-    expect succeeded(() => @job.finish_repair(number)) == @model.finish(number)
+    @finish(number)
   }
 
   @do_every_step()
@@ -397,7 +410,7 @@ fn Run.write_off(edit self) {
   @do_every_step()
   for number in reverse 1..@model.repairs.size + 1 {
     if @model.repairs[number].status == :approved and not @model.needs_any(number, [:proposed]) {
-      expect succeeded(() => @job.withdraw_repair(number)) == @model.withdraw(number)
+      @withdraw(number)
     }
   }
 }
@@ -426,6 +439,34 @@ fn Run.act_around_stops(edit self) {
   }
 }
 
+// Approves a new repair, finishes some, or withdraws one, which is mostly a finished one.
+fn Run.act_around_mistakes(edit self) {
+  count = @model.repairs.size
+  match @rng.below(6) {
+    0 | 1 => {
+      @add_repair()
+      @decide([count + 1], [], none)
+    }
+    2 | 3 => {
+      @do_every_step()
+      for number in approved(@job) {
+        if @rng.below(3) > 0 { @finish(number) }
+      }
+    }
+    else => {
+      finished = @model.repairs.keys().filter(number => @model.repairs[number].status == :finished)
+      choices = finished + [@rng.below(count) + 1]
+      @withdraw(choices[@rng.below(choices.size)], is_manager: @rng.below(8) > 0)
+    }
+  }
+}
+
+fn Run.finish(edit self, number: Int) {
+  @job.receive_part(number)
+  @model.repairs[number].has_part = true
+  expect succeeded(() => @job.finish_repair(number)) == @model.finish(number)
+}
+
 fn Run.order_part(edit self, number: Int) {
   expect succeeded(() => @job.order_part(number)) == @model.order_part(number)
 }
@@ -437,13 +478,20 @@ fn Run.do_every_step(edit self) {
 }
 
 // Returns the invoiced job.
-fn run_job(seed: u64, has_write_offs: Bool = false, has_stops: Bool = false) -> Job {
+fn run_job(
+  seed: u64,
+  has_write_offs: Bool = false,
+  has_stops: Bool = false,
+  has_mistakes: Bool = false,
+) -> Job {
   var run = Run { rng: random.new(seed) }
   for _ in 0..4 { run.add_step() }
   for _ in 0..3 { run.add_repair() }
   for _ in 0..run.rng.below(150) {
     if has_write_offs and run.rng.below(20) == 0 {
       run.write_off()
+    } else if has_mistakes and run.rng.below(3) == 0 {
+      run.act_around_mistakes()
     } else if has_stops and run.rng.below(3) == 0 {
       run.act_around_stops()
     } else {
@@ -508,6 +556,13 @@ test "those jobs often bill a stopped repair for a step, a fitted part and a ret
   }
 
   expect with_step >= 20 and with_part >= 20 and with_fee >= 20
+}
+
+test "a job whose finished repairs are often withdrawn agrees with the model too" (
+  seed: u64,
+  has_stops: Bool,
+) {
+  _ = run_job(seed, has_stops: has_stops, has_mistakes: true)
 }
 
 // ## Step names

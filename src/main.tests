@@ -2129,7 +2129,7 @@ fn act(edit kept: job.Job, action: Action, number: Int) -> (Text, Text) {
       ("/repairs/{number}/finished", "")
     }
     :withdraw => {
-      kept.withdraw_repair(number)
+      kept.withdraw_repair(number, is_manager: true)
       ("/repairs/{number}/withdrawn", "")
     }
   }
@@ -2170,7 +2170,12 @@ test "a job that's saved and loaded at each change stays equal to one in memory"
       (path, body) = act(edit kept, action, rng.below(5) + 1) catch _ { continue }
       if kept == was { continue }
 
-      reply = if path == "/decisions" { shop.decide(body) } else { shop.bench(path) }
+      reply = if path == "/decisions" {
+        shop.decide(body)
+      } else {
+        admin().post(shop.path + path, "")
+      }
+
       expect reply.json_at("bill") == json.encode(view.bill(kept.steps, kept.repairs))
       expect_rows(kept)
 

@@ -109,6 +109,10 @@ pub spec fn is_waited_for(step: Step, repairs: [Repair]) -> Bool {
   any repair in repairs { repair.status == :approved and repair.steps.has(step.number) }
 }
 
+pub spec fn has_finished_repair(step: Step, repairs: [Repair]) -> Bool {
+  any repair in repairs { repair.status == :finished and repair.steps.has(step.number) }
+}
+
 pub spec fn charges(step: Step, repairs: [Repair]) -> Int {
   if is_waited_for(step, repairs) and not step.is_covered {
     step.billed_for.size + 1
