@@ -30,6 +30,7 @@ None.
     nothing.
 15. Once I'm told that a job has been moved, a new request from the earlier customer can neither read
     it nor change it.
+16. A withdrawal never raises my total, and removes each charge that was only for that repair.
 
 ## Other rules
 - The counter can correct a job's device and complaint until it's invoiced, and its customer until
@@ -94,6 +95,12 @@ None.
   closed and written off holds no later approval, unless an approved repair is still waiting for it
   then. But an approval that's charged for a step while it's still open or done is held by it, even
   after it's closed.
+- A stopped repair shares a charge only if the step had been done by the stop, and the repair could
+  start. It never shares a `finishing` step's.
+- When a finished repair is withdrawn, a charge that only approved repairs still share is theirs as if
+  it had never been billed. So it holds them if the step has been done, unless that's a `finishing` one.
+- A `finishing` step that's due stays due while any finished repair has it, even one that it was
+  already done for. Doing it again then costs nothing.
 - A step that was closed before the service recorded closings holds no approval until it's opened
   again.
 - A saved job that already has two step names that match (README.md) keeps both. Either's kind and

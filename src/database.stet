@@ -314,5 +314,13 @@ pub Migrations is db.Schema {
           or (new.approved_cents is null and new.invoiced_cents is null)
         """,
     ).ignorable(),
+    // Who shared a charge wasn't recorded before this. An older build would go on leaving it out.
+    db.step(
+      "add_step_used_by",
+      """
+        alter table step add used_by bigint[] not null default '\{}';
+        update step set used_by = billed_for where cardinality(billed_for) > 0
+        """,
+    ).block_rollback(),
   ]
 }

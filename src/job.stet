@@ -98,7 +98,7 @@ pub type Job {
     }
   }
   // A repeat is charged by the step's stage, so nothing else may take a step out of effect.
-  claim every method except [do_step, close_step, finish_repair] {
+  claim every method except [do_step, close_step, finish_repair, withdraw_repair] {
     rules.keeps_stages(old @steps, @steps, none)
   }
   claim every method except [receive_part] { rules.keeps_parts(old @repairs, @repairs, none) }
@@ -107,12 +107,12 @@ pub type Job {
   claim every method { rules.keeps_terms(old @repairs, @repairs) }
   claim every method { rules.keeps_step_terms(old @steps, old @repairs, @steps) }
   // Only finishing a repair marks one as finished, and only a decision stops one. Nothing else
-  // bills a step, and nothing undoes any of that.
-  claim every method except [finish_repair] {
+  // bills a step, and only withdrawing a finished repair undoes any of that.
+  claim every method except [finish_repair, withdraw_repair] {
     rules.keeps_status(:finished, old @repairs, @repairs)
   }
   claim every method except [decide] { rules.keeps_status(:stopped, old @repairs, @repairs) }
-  claim every method except [finish_repair, decide] {
+  claim every method except [finish_repair, decide, withdraw_repair] {
     every at, was in old @steps { at < @steps.size and @steps[at].billed_for == was.billed_for }
   }
   // A repair stays stopped, and its part's charge stays as it was then.
@@ -356,6 +356,7 @@ fn Job.with_prerequisites(self, numbers: [Int]) -> List<Int> {
 }
 
 // The shop takes a repair off the estimate for good, and bears any work that was done only for it.
+// Only a manager may do that to a finished one.
 pub fn Job.withdraw_repair(edit self, number: Int, is_manager: Bool) {
   spec was_finished = rules.status_of(number, old @repairs) is some(:finished)
   claim succeeds
@@ -388,18 +389,37 @@ pub fn Job.withdraw_repair(edit self, number: Int, is_manager: Bool) {
       }
   }
 
-  // Work is written off only with its charge.
+  // It removes just the charges that were only for that repair, and bills no step more often.
   claim every at, was in old @steps {
-    rules.earned_charges(@steps[at], @repairs)
-      == min(rules.earned_charges(was, old @repairs), rules.charges(@steps[at], @repairs))
+    rules.charges(@steps[at], @repairs)
+      == rules.charges(was, @repairs)
+        - if succeeds { rules.charges_only_for(number, was, old @repairs) } else { 0 }
   }
 
-  // None is written off while another repair that may start needs it.
+  claim every at, was in old @steps {
+    @steps[at].billed_for.size <= was.billed_for.size
+      and every payer in was.billed_for { payer == number or @steps[at].billed_for.has(payer) }
+  }
+
+  claim if not was_finished { @steps == old @steps }
+
+  // Work is written off only with its charge. An approved repair that takes a charge over is held
+  // by it if the step has been done, which leaves out a finishing step.
+  claim every at, was in old @steps {
+    if not was_finished or was.stage is :done | :open or was.was_closed {
+      rules.earned_charges(@steps[at], @repairs)
+        == min(rules.earned_charges(was, old @repairs), rules.charges(@steps[at], @repairs))
+    }
+  }
+
+  // None is written off while another repair that may start needs it, unless it was billed for this
+  // one.
   claim every at, was in old @steps {
     every other in old @repairs {
       if other.number != number
           and other.steps.has(was.number)
-          and rules.is_cleared(other, old @repairs) {
+          and rules.is_cleared(other, old @repairs)
+          and not was.billed_for.has(number) {
         rules.collectable_charges(@steps[at], @repairs) == rules.earned_charges(was, old @repairs)
       }
     }
@@ -407,10 +427,24 @@ pub fn Job.withdraw_repair(edit self, number: Int, is_manager: Bool) {
 
   @check_not_invoiced()
   at = position(number, @repairs.size)
-  check_is_open(@repairs[at])
+  if not (is_manager and @repairs[at].status == :finished) { check_is_open(@repairs[at]) }
   repairs = with_status(@repairs, at, :withdrawn)
   check_prerequisites(repairs)
-  @repairs = repairs
+  steps = @steps.map(step => pricing.after_withdrawing(step, @repairs, number))
+
+  prove every step in steps { rules.is_used_soundly(step, @repairs) }
+  prove every step in steps {
+    not step.billed_for.has(number) and not step.used_by.has(number)
+  }
+
+  prove every step in steps { rules.is_used_soundly(step, repairs) }
+  prove if @repairs[at].status == :finished {
+    every step in @steps {
+      rules.is_waited_for(step, repairs) == rules.is_waited_for(step, @repairs)
+    }
+  }
+
+  self = Job { steps, repairs, money: @money }
 }
 
 // ## The customer's decisions
@@ -431,6 +465,7 @@ pub type Quote { pub readonly steps: List<Step>, pub readonly repairs: List<Repa
 
 pub fn Job.quote(self, approve: [Int], decline: [Int], stop: [Int]) -> Quote {
   claim if succeeds { rules.keeps_prerequisites(result.repairs) }
+  claim if succeeds { rules.bills_finished_work(result.steps, result.repairs) }
 
   // Every fair choice is quoted, at the price that `decide` takes.
   claim succeeds
@@ -545,6 +580,10 @@ fn Job.apply_choice(self, approve: [Int], decline: [Int], stop: [Int]) -> Quote 
     } else {
       result.steps[at].billed_for == was.billed_for
     }
+  }
+
+  claim if rules.names_fairly(@repairs, approve, decline, stop) {
+    rules.bills_finished_work(result.steps, result.repairs)
   }
 
   claim every was in @steps {
@@ -996,6 +1035,7 @@ fn after_finishing(step: Step, repair: Repair) -> Step {
   if step.kind == :finishing { used.stage = :due }
   if not step.is_covered { used.billed_for.push(repair.number) }
   used.is_covered = true
+  used.used_by.push(repair.number)
   used
 }
 

@@ -1286,6 +1286,53 @@ test "a stopped repair goes on paying for an opening just if that was done befor
   })
 }
 
+test "each of two openings goes with the last repair that it was for" {
+  (first, left) = each((1, 40_500), (3, 42_000))
+  with_server(() => {
+    shop = shop_with_both_started()
+    shop.work("repairs/1/finished repairs/2/finished steps/1/closed")
+    expect shop.list("Fan", 2500).status() == 201
+    expect shop.decide(`{"approve": [3], "total_cents": 48500}`).status() == 200
+    shop.work("steps/1/done repairs/3/finished")
+    expect shop.withdraw_as_manager(first).int_at("bill.total_cents") == left
+    expect shop.withdraw_as_manager(4 - first).int_at("bill.total_cents") == 34_000
+  })
+}
+
+// Each has a finished battery, which the case's first opening is billed for, and a board. The
+// second also has a finished fan, which a repeat is billed for.
+const jobs_without_used_by: Sql = """
+  insert into account (name, role) values ('ann', 'customer');
+  with cases (id, board, billed_for) as (values
+    (1, 'finished', array[1]), (2, 'finished', array[1, 3]),
+    (3, 'stopped', array[1]), (4, 'approved', array[1])),
+  added as (
+    insert into job (id, customer_id, device, complaint, approved_cents, awaiting)
+    select id, 2, 'ThinkPad', 'Dead', 48500, array['work'] from cases),
+  decided as (
+    insert into decision (job_id, approve, decline, total_cents)
+    select id, array[1, 2], array[]::bigint[], 48500 from cases),
+  listed as (
+    insert into step (job_id, number, name, kind, cents, stage, billed_for, is_covered)
+    select id, 1, 'Open the case', 'access', 4000, 'open', billed_for, true from cases)
+  insert into repair (job_id, number, title, steps, depends_on, part, part_cents, status)
+  select id, 1, 'Battery', array[1], array[]::int[], 'B', 8000, 'finished' from cases
+  union all select id, 2, 'Board', array[1], array[]::int[], 'B', 30000, board from cases
+  union all select 2, 3, 'Fan', array[1], array[]::int[], 'F', 2500, 'finished'
+  """
+
+test "a saved job keeps a withdrawn repair's charge just if its record shows that it was shared" {
+  test_db.run(main, database.Migrations.steps[..29], inserts: [jobs_without_used_by], () => {
+    for (id, left) in [(1, 34_000), (2, 36_500), (3, 0), (4, 34_000)] {
+      job = admin().post("/jobs/{id}/repairs/1/withdrawn", "")
+      expect job.int_at("bill.total_cents") == left and admin().get("/jobs/{id}").body == job.body
+    }
+
+    // The board still needs one opening.
+    expect admin().post("/jobs/2/repairs/3/withdrawn", "").int_at("bill.total_cents") == 34_000
+  })
+}
+
 // ## Correcting the intake
 
 fn intake(
@@ -1952,6 +1999,24 @@ test "when a stop races the recording of a step or a part, that's either paid fo
   })
 }
 
+test "when a finished repair's withdrawal races a decline, the opening is paid for or written off" {
+  set_time_limit(5m)
+  lead = each(leads)
+  with_server(() => {
+    shop = shop_with_both_started()
+    shop.work("repairs/2/finished")
+    decline = `{"decline": [1], "total_cents": 34000}`
+    replies = race(lead, () => shop.withdraw_as_manager(2), () => shop.decide(decline))
+    expect replies[0].status() == 200
+    if replies[1].status() == 200 {
+      expect shop.job().int_at("bill.total_cents") == 0
+    } else {
+      expect_work_started(replies[1])
+      expect shop.job().int_at("bill.total_cents") == 12_000
+    }
+  })
+}
+
 test "when a move races the earlier customer's decision, just one of them is saved" {
   set_time_limit(5m)
   lead = each(leads)
@@ -2268,6 +2333,7 @@ type Tampering =
   | fee_over_price
   | missing_part
   | fitted_but_missing
+  | declined_sharer
   | lost_prerequisite
 
 fn tamper(how: Tampering) {
@@ -2279,6 +2345,7 @@ fn tamper(how: Tampering) {
     :fee_over_price => is_refused("update repair set return_fee_cents = part_cents + 1")
     :missing_part => is_refused("update repair set is_part_missing = true")
     :fitted_but_missing => is_refused("update repair set is_part_fitted = true")
+    :declined_sharer => is_refused("update step set used_by = array[1, 2] where number = 1")
     :lost_prerequisite =>
       is_refused("update repair set depends_on = array[number - 1] where number > 1")
   }

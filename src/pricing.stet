@@ -34,15 +34,77 @@ pub fn after_stopping(step: Step, repairs: [Repair], stop: [Int]) -> Step {
   claim if rules.is_billed_by_stopping(step, repairs, stop) {
     result.billed_for.size == step.billed_for.size + 1 and result.is_covered
   } else {
-    result == step
+    result == Step { ..step, used_by: result.used_by }
   }
 
-  if not step.has_unbilled_work() { return step }
-  payer = repairs.first_where(repair => {
-    stop.has(repair.number) and repair.steps.has(step.number) and repair.may_start(repairs)
-  }) else return step
+  claim every number in result.billed_for + result.used_by {
+    step.billed_for.has(number)
+      or step.used_by.has(number)
+      or (step.has_work() and any repair in repairs {
+        repair.number == number and stop.has(number) and repair.steps.has(step.number)
+      })
+  }
 
-  Step { ..step, billed_for: step.billed_for + [payer.number], is_covered: true }
+  if not step.has_work() { return step }
+  users = repairs
+    .filter(repair => {
+      stop.has(repair.number) and repair.steps.has(step.number) and repair.may_start(repairs)
+    })
+    .map(repair => repair.number)
+  payer = users.first() else return step
+
+  billed_for = if step.is_covered { step.billed_for } else { step.billed_for + [payer] }
+  Step { ..step, billed_for, is_covered: true, used_by: step.used_by + users }
+}
+
+// Returns the step once this repair is withdrawn. A charge that was billed for it passes to a
+// finished or stopped repair that shares it. Otherwise it's no longer billed, and is left to any
+// approved repairs that it covered.
+pub fn after_withdrawing(step: Step, repairs: [Repair], number: Int) -> Step {
+  claim rules.charges(result, repairs)
+    == rules.charges(step, repairs) - rules.charges_only_for(number, step, repairs)
+
+  claim not result.billed_for.has(number) and not result.used_by.has(number)
+  claim if rules.is_used_soundly(step, repairs)
+      and every at, repair in repairs { repair.number == at + 1 } {
+    rules.is_used_soundly(result, repairs)
+  }
+
+  used_by = step.used_by.filter(other => other != number)
+  if not step.billed_for.has(number) { return Step { ..step, used_by } }
+
+  if heir(step, repairs, number) is some(next) {
+    billed_for = step.billed_for.map(payer => if payer == number { next } else { payer })
+    return Step { ..step, billed_for, used_by }
+  }
+
+  billed_for = step.billed_for.filter(payer => payer != number)
+  Step {
+    ..step,
+    billed_for,
+    used_by,
+    is_covered: step.is_covered and step.billed_for.last() != some(number),
+    stage: if step.stage == :due and billed_for.is_empty() { :idle } else { step.stage },
+  }
+}
+
+// Returns a finished or stopped repair that's known to share the charge that's billed for this one.
+fn heir(step: Step, repairs: [Repair], number: Int) -> Int? {
+  claim (result is not none) == rules.is_shared_for_good(number, step, repairs)
+
+  if step.used_by.find(number) is some(at)
+      and step.used_by.get(at + 1) is some(next)
+      and not step.billed_for.has(next) {
+    return next
+  }
+
+  // Even where `used_by` lacks it, a finished repair has to share the step's only charge.
+  if step.billed_for.any(payer => payer != number) { return none }
+  sharer = repairs.first_where(repair => {
+    repair.number != number and repair.status == :finished and repair.steps.has(step.number)
+  })
+
+  sharer?.number
 }
 
 // What this repair's part costs if the repair is stopped.

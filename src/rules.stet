@@ -64,13 +64,22 @@ pub fn lists_indirect_prerequisites(repairs: [Repair]) -> Bool {
   }))
 }
 
-// Each billed step was needed by a finished or stopped repair.
+// Each repair that a step is billed for, or could pass its charge to, has used it.
 pub fn bills_finished_work(steps: [Step], repairs: [Repair]) -> Bool {
-  steps.all(step => step.billed_for.all(number => {
-    1 <= number <= repairs.size
-      and repairs[number - 1].status is :finished | :stopped
-      and repairs[number - 1].steps.has(step.number)
-  }))
+  steps.all(step => is_used_soundly(step, repairs))
+}
+
+pub fn is_used_soundly(step: Step, repairs: [Repair]) -> Bool {
+  step.billed_for.all(number => has_used(number, step, repairs))
+    and step.used_by.all(number => has_used(number, step, repairs))
+}
+
+// This repair needed the step, and is finished or stopped. A stopped one uses no finishing step.
+fn has_used(number: Int, step: Step, repairs: [Repair]) -> Bool {
+  1 <= number <= repairs.size
+    and repairs[number - 1].steps.has(step.number)
+    and (repairs[number - 1].status == :finished
+      or (repairs[number - 1].status == :stopped and step.kind != :finishing))
 }
 
 // Each step of a finished repair is billed.
@@ -93,8 +102,8 @@ pub fn is_staged_soundly(step: Step) -> Bool {
   match step.kind {
     :once => step.stage is :idle | :done and not step.was_closed
     :access => step.stage is :idle | :open
-    :finishing =>
-      (step.stage == :idle or (step.stage == :due and step.is_covered)) and not step.was_closed
+    :finishing => (step.stage == :idle or (step.stage == :due and not step.billed_for.is_empty()))
+      and not step.was_closed
   }
 }
 
@@ -140,13 +149,13 @@ pub spec fn collectable_charges(step: Step, repairs: [Repair]) -> Int {
 }
 
 pub spec fn has_unbilled_work(step: Step) -> Bool {
-  not step.is_covered and (step.stage != :idle or step.was_closed)
+  not step.is_covered and (step.stage is :done | :open or step.was_closed)
 }
 
 // How often the step has to have been done to deserve its earned charges. A finishing step is
-// billed with its repair, so its last charge is only a promise while it's due.
+// billed with its repair, so a charge that covers it is only a promise while it's due.
 pub spec fn times_vouched_for(step: Step) -> Int {
-  if step.stage == :due { return step.billed_for.size - 1 }
+  if step.stage == :due and step.is_covered { return step.billed_for.size - 1 }
   step.billed_for.size + if has_unbilled_work(step) { 1 } else { 0 }
 }
 
@@ -184,6 +193,28 @@ pub spec fn price(steps: [Step], repairs: [Repair]) -> Int {
 // It's been charged, it's no longer in effect, and the shop wasn't going to do it again anyway.
 pub spec fn has_to_be_repeated(step: Step, repairs: [Repair]) -> Bool {
   not step.billed_for.is_empty() and step.stage == :idle and not is_waited_for(step, repairs)
+}
+
+// The record shows that a finished or stopped repair shares the charge that's billed for this one.
+// It was the next to use the step, and has no charge of its own. Or it's finished, and the step has
+// no other charge.
+pub spec fn is_shared_for_good(number: Int, step: Step, repairs: [Repair]) -> Bool {
+  (step.used_by.find(number) is some(at)
+      and at + 1 < step.used_by.size
+      and not step.billed_for.has(step.used_by[at + 1]))
+    or ((every payer in step.billed_for { payer == number }) and any other in repairs {
+      other.number != number and other.status == :finished and other.steps.has(step.number)
+    })
+}
+
+// How many of the charges that are billed for this repair no approved, finished or stopped one
+// shares.
+pub spec fn charges_only_for(number: Int, step: Step, repairs: [Repair]) -> Int {
+  if is_shared_for_good(number, step, repairs) { return 0 }
+
+  covers_another =
+    step.billed_for.last() == some(number) and step.is_covered and is_waited_for(step, repairs)
+  step.billed_for.count(payer => payer == number) - if covers_another { 1 } else { 0 }
 }
 
 // Each repair that's approved or finished afterward was so before.

@@ -1,6 +1,7 @@
 #!/usr/bin/env python3
 """Takes the largest job that the limits allow from intake to payment, on two copies of the built
-server that share a database. Then it stops every repair of another, and races moves with decisions."""
+server that share a database. Then it stops every repair of another, withdraws every finished
+repair of a third, and races moves with decisions."""
 import concurrent.futures
 import contextlib
 import json
@@ -130,6 +131,21 @@ def stop_every_repair(ann):
     assert ok(job)["bill"] == stopped["bill"]
 
 
+def withdraw_every_finished_repair(ann):
+    job, repairs = open_job(ann, is_in_stock=True), list(range(1, REPAIRS + 1))
+    ok(f"{job}/decisions", {"approve": repairs, "total_cents": (STEPS + REPAIRS) * PRICE}, ann["token"])
+    for step in range(1, STEPS + 1):
+        ok(f"{job}/steps/{step}/done", {})
+    for repair in repairs:
+        ok(f"{job}/repairs/{repair}/finished", {})
+
+    assert call(f"{job}/repairs/1/withdrawn", {})[1]["code"] == "prerequisite_declined"
+    for repair in reversed(repairs):
+        steps_left = {step for earlier in range(1, repair) for step in steps_of(earlier)}
+        bill = ok(f"{job}/repairs/{repair}/withdrawn", {}, copy=repair % 2)["bill"]
+        assert bill["total_cents"] == (len(steps_left) + repair - 1) * PRICE
+
+
 def main():
     ann = ok("/accounts", {"name": longest(100), "role": "customer"})
     bob = ok("/accounts", {"name": longest(100), "role": "customer"})
@@ -182,6 +198,7 @@ def main():
     assert ok(job)["awaiting"] == []
 
     stop_every_repair(ann)
+    withdraw_every_finished_repair(ann)
     race_moves_with_decisions(ann, bob)
     print(f"the slowest request was {slowest[1]}, at {slowest[0]:.2f} s")
 
