@@ -1760,6 +1760,74 @@ test "a job whose payments were saved without keys takes the rest" {
   })
 }
 
+// ## Voided payments
+
+fn Shop.void(self, client: TestClient, payment: Int) -> Reply {
+  client.post("{@path}/payments/{payment}/voided", "")
+}
+
+// Its 12000 is put down as paid in full, under the key till-7. That payment's id is 1.
+fn shop_with_mistyped_payment() -> Shop {
+  shop = shop_with_battery_and_board()
+  expect shop.decide(`{"approve": [1], "decline": [2], "total_cents": 12000}`).status() == 200
+  shop.work("steps/1/done repairs/1/finished steps/1/closed")
+  expect shop.invoice().status() == 201 and shop.pay(12_000, "till-7").json_at("awaiting") == "[]"
+  shop
+}
+
+test "only a manager voids a payment, and only under its own job" {
+  with_server(() => {
+    (shop, other) = (shop_with_mistyped_payment(), open_shop("bo"))
+    for client in [shop.counter, shop.technician, shop.customer.client] {
+      expect shop.void(client, 1).status() == 403
+    }
+
+    expect other.void(admin(), 1).status() == 404 and shop.void(admin(), 2).status() == 404
+    expect shop.job().int_at("invoice.paid_cents") == 12_000
+  })
+}
+
+test "when four managers void a payment at once, it's voided once, and its key stays used" {
+  set_time_limit(5m)
+  with_server(() => {
+    a = shop_with_mistyped_payment()
+    managers = List.filled_by(4, at => add_person("manager {at}", :manager).client)
+    replies = simulate(only: [], () => tasks.map_index(4, at => a.void(managers[at], 1)))
+    expect replies.count(reply => reply.status() == 200) == 1
+    for reply in replies {
+      if reply.status() == 200 {
+        expect reply.body == a.job().body
+      } else {
+        expect_conflict(reply, "already_recorded")
+      }
+    }
+
+    unpaid = `{"total_cents":12000,"paid_cents":0,"due_cents":12000}`
+    expect a.job().json_at("invoice") == unpaid and a.lists() == "payment"
+    expect a.pay(12_000, "till-7").status() == 201 and a.job().json_at("invoice") == unpaid
+
+    b = a.with_new_clerk("cy")
+    expect_payment_exists(b.pay(1200, "till-7"))
+    paid = b.pay(1200, "till-8")
+    expect paid.status() == 201 and paid.int_at("invoice.due_cents") == 10_800
+
+    record = a.customer.client.get("{a.path}/payments")
+    expect record.int_at("items.size") == 2
+    expect record.int_at("items.0.cents") == 12_000
+      and record.json_at("items.0.is_voided") == "true"
+    expect record.int_at("items.1.cents") == 1200 and record.json_at("items.1.is_voided") == "false"
+  })
+}
+
+test "a payment that was saved before voiding counts until it's voided" {
+  test_db.run(main, database.Migrations.steps[..18], inserts: [job_with_keyless_payments], () => {
+    expect admin().post("/jobs/1/payments/2/voided", "").int_at("invoice.paid_cents") == 1000
+    record = admin().get("/jobs/1/payments")
+    expect record.json_at("items.0.is_voided") == "false"
+    expect record.json_at("items.1.is_voided") == "true"
+  })
+}
+
 // ## The board
 
 // The lists that the only job is on, such as "consent parts".
