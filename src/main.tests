@@ -1686,7 +1686,15 @@ test "when four clerks send one payment at once, it's recorded once, and a resta
 // For a day, a clerk's key stands for the request that it paid with, and its reply.
 data KeptReply { shop: Int, cents: Int, body: Text }
 
-test "whoever sends it and however much later, a key records one payment on a job" (seed: u8) {
+data Taken { id: Int, cents: Int, is_voided: Bool = false }
+
+fn counted(payments: Map<Int, Taken>) -> Int {
+  payments.values().sum(taken => if taken.is_voided { 0 } else { taken.cents })
+}
+
+test "whoever sends it and however much later, a key records one payment, which counts until it's voided" (
+  seed: u8,
+) {
   set_time_limit(5m)
   with_server(() => {
     var rng = random.new(seed)
@@ -1697,7 +1705,7 @@ test "whoever sends it and however much later, a key records one payment on a jo
     long = List.filled_by(1000, _ => "{rng.below(100_000_000)}").join("")
     keys: List<Text> = ["k", "K", "k 2", "{long}a", "{long}b"]
 
-    var paid = List.filled_by(2, _ => Map<Int, Int>()), kept = Map<(Int, Int), KeptReply>()
+    var paid = List.filled_by(2, _ => Map<Int, Taken>()), kept = Map<(Int, Int), KeptReply>()
     for _ in 0..40 {
       if rng.below(10) == 0 {
         kill()
@@ -1717,18 +1725,44 @@ test "whoever sends it and however much later, a key records one payment on a jo
         }
       } else if paid[at].has(key) {
         expect_payment_exists(reply)
-      } else if paid[at].values().sum() + cents > 10_000 {
+      } else if counted(paid[at]) + cents > 10_000 {
         expect reply.status() == 409 and reply.text_at("code") == "overpayment"
       } else {
         expect reply.status() == 201
-        paid[at][key] = cents
+        paid[at][key] = Taken { id: paid[0].size + paid[1].size + 1, cents }
         kept[(clerk, key)] = KeptReply { shop: at, cents, body: reply.body }
       }
 
-      expect shops[at].job().int_at("invoice.paid_cents") == paid[at].values().sum()
+      // The payment may be this job's, the other's or nobody's.
+      if rng.below(3) == 0 {
+        id = rng.below(paid[0].size + paid[1].size + 1) + 1
+        voided = shops[at].void(admin(), id)
+        match paid[at].keys().first_where(each => paid[at][each].id == id) {
+          none => expect voided.status() == 404
+          some(its_key) if paid[at][its_key].is_voided =>
+            expect_conflict(voided, "already_recorded")
+          some(its_key) => {
+            expect voided.status() == 200
+            paid[at][its_key].is_voided = true
+          }
+        }
+      }
+
+      job = shops[at].job()
+      expect job.int_at("invoice.total_cents") == 10_000
+      expect job.int_at("invoice.paid_cents") == counted(paid[at])
+      expect job.json_at("awaiting")
+        == if counted(paid[at]) < 10_000 { `["payment"]` } else { "[]" }
     }
 
-    for at, shop in shops { expect shop.payment_count() == paid[at].size }
+    for at, shop in shops {
+      record = shop.counter.get("{shop.path}/payments")
+      expect record.int_at("items.size") == paid[at].size
+      for line, taken in paid[at].values() {
+        expect record.int_at("items.{line}.cents") == taken.cents
+        expect record.json_at("items.{line}.is_voided") == "{taken.is_voided}"
+      }
+    }
   })
 }
 
