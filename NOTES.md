@@ -21,7 +21,7 @@ None.
 9. Once I'm told that a token has been replaced, the old one can change nothing.
 10. Until the invoice, and within the limit on decisions, I can decline an undecided repair along
     with the approved ones that depend on it.
-11. A payment that's sent again under its key is never counted twice.
+11. A payment that's sent again under its key is never counted twice, even after it's voided.
 12. For a repair that I stopped, I pay for just the steps that were really done, and either the part
     that was fitted or the return fee that was listed when I approved it.
 13. Until the invoice, and within the limit on decisions, I can stop all my approved repairs in one
@@ -31,6 +31,7 @@ None.
 15. Once I'm told that a job has been moved, a new request from the earlier customer can neither read
     it nor change it.
 16. A withdrawal never raises my total, and removes each charge that was only for that repair.
+17. What I've paid is the sum of my payments that aren't voided, and voiding never changes my invoice.
 
 ## Other rules
 - The counter can correct a job's device and complaint until it's invoiced, and its customer until
@@ -119,10 +120,12 @@ None.
 - The invoice waits until no repair awaits consent or work, and no step is open or due. The shop can
   withdraw what a customer never answers. A job with nothing finished or stopped is invoiced at 0,
   even one that still awaits its estimate.
-- There's no tax, deposit, discount or refund, and neither an invoice nor a payment can be undone.
+- There's no tax, deposit, discount or refund, and an invoice can't be undone. Nor can a voiding,
+  so a payment that's voided by mistake is taken again under a new key. Who voided it isn't recorded.
 - A key records at most one payment on a job, whoever sends it and however much later. For a day, the
-  same account's repeat gets the first reply, and its other requests under that key get 409
-  `key_reused`. Any other payment under it on that job gets 409 `payment_exists`, whatever its amount.
+  same account's repeat gets the first reply, as it was then, even if the payment has been voided
+  since. Its other requests under that key get 409 `key_reused`. Any other payment under it on that job
+  gets 409 `payment_exists`, whatever its amount.
 - A refused payment doesn't use up its key. Payments that were saved before keys were kept aren't
   recognized.
 - Staff can't decide for a customer with their own tokens. But the counter is trusted with customers'

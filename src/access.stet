@@ -154,6 +154,18 @@ pub CounterReader is verbs.Caller<Login> {
   }
 }
 
+pub check Manager { pub user: User }
+
+pub Manager is verbs.Caller<Login> {
+  checks = ["not customer", "not technician", "not counter"]
+
+  fn admit(take by: Staff<Login>, _given: (), edit tx: Tx) -> Manager {
+    if by.role != Int(Role.manager) { fail error.forbidden() }
+    hold_token(edit tx, http.caller_of_staff(by))
+    Manager { user: User.of_staff(by) }
+  }
+}
+
 // ## Accounts
 
 pub type Accounts {}
@@ -244,4 +256,9 @@ pub fn payments(user: User) -> sql.Rows<Payments> {
 pub fn own_payments(counter: Counter, job_id: Int) -> sql.Writable<Payments> {
   me = http.caller_of_staff(counter.staff).owner()
   Payments.under(jobs(counter.user).as_parents()).mine(me).under_parent(job_id)
+}
+
+// Only a manager changes a payment, whoever took it.
+pub fn payments_to_void(manager: Manager) -> tables.ByAnyone<Payments> {
+  Payments.under(jobs(manager.user).as_parents()).by_anyone()
 }

@@ -7,7 +7,7 @@ import server/db { Page, Tx }
 import server/http { Created }
 import server/owned
 import server/verbs { Verbs }
-import ./access { Counter, Role, User }
+import ./access { Counter, Manager, Role, User }
 import ./board { Awaited }
 import ./job { Payment }
 import ./store
@@ -20,6 +20,7 @@ pub fn add_routes(edit router: http.Router<access.Login>) {
   router.change("PUT /jobs/:id", correct_job)
   router.change("POST /jobs/:id/invoice", issue_invoice)
   router.query("GET /jobs/:id/payments", list_payments)
+  router.change("POST /jobs/:id/payments/:payment/voided", void_payment)
 
   // Without a key, a retry would look just like a second payment of the same amount.
   router.change("POST /jobs/:id/payments", take_payment, key: :required)
@@ -114,7 +115,29 @@ fn take_payment(
   Created(view.show(stored))
 }
 
-data PastPayment is Json, Row { id: Int, cents: Int, taken_by: Int, taken_at: Moment }
+data PastPayment is Json, Row {
+  id: Int,
+  cents: Int,
+  taken_by: Int,
+  taken_at: Moment,
+  is_voided: Bool,
+}
+
+// The payment's row stays, so its key stays used.
+fn void_payment(manager: Manager, edit tx: Tx, id: Int, payment: Int) -> JobView {
+  store.hold(edit tx, manager.user, id)
+  payments = access.payments(manager.user).where("job_id = {id}")
+  taken = error.found(tx.find<PastPayment>(payments, payment))
+  if taken.is_voided {
+    fail error.conflict("that payment has already been voided", code: "already_recorded")
+  }
+
+  stored = store.change(edit tx, manager.user, id, job => job.void_payment(taken.cents))
+  tx.must_change(
+    "update {access.payments_to_void(manager)} set is_voided = true where id = {payment}"
+  )
+  view.show(stored)
+}
 
 fn list_payments(user: User, edit tx: Tx, id: Int, paging: owned.Wanted<100>) -> Page<PastPayment> {
   _ = store.find_intake(edit tx, user, id)

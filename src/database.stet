@@ -131,6 +131,7 @@ pub Migrations is db.Schema {
         create index payment_by_job on payment (job_id, id)
         """,
     ),
+    // counted_payments_add_up takes the place of this rule, below.
     db_rules.always(
       "payments_add_up",
       "job",
@@ -322,5 +323,19 @@ pub Migrations is db.Schema {
         update step set used_by = billed_for where cardinality(billed_for) > 0
         """,
     ).block_rollback(),
+    // An older build would show a voided payment as if it counted.
+    db.step(
+      "add_payment_is_voided",
+      "alter table payment add is_voided boolean not null default false",
+    ).block_rollback(),
+    db_rules.drop("payments_add_up"),
+    db_rules.always(
+      "counted_payments_add_up",
+      "job",
+      """
+        paid_cents =
+          (select coalesce(sum(cents), 0) from payment where job_id = job.id and not is_voided)
+        """,
+    ),
   ]
 }

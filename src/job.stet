@@ -132,7 +132,9 @@ pub type Job {
     if fails { identical(self, old self) }
   }
   claim every method except [issue_invoice] { @money.invoiced_cents == (old @money).invoiced_cents }
-  claim every method except [take_payment] { @money.paid_cents == (old @money).paid_cents }
+  claim every method except [take_payment, void_payment] {
+    @money.paid_cents == (old @money).paid_cents
+  }
   // An invoice is final, and so are its items.
   claim every method {
     if (old @money).invoiced_cents is not none {
@@ -1083,4 +1085,13 @@ pub fn Job.take_payment(edit self, cents: Payment) {
   }
 
   @money.paid_cents += cents
+}
+
+// Takes back one of the job's payments. The database checks that the others add up to what's left.
+pub fn Job.void_payment(edit self, cents: Payment) {
+  require cents <= @money.paid_cents
+
+  claim @money.paid_cents == (old @money).paid_cents - cents
+
+  @money.paid_cents -= cents
 }

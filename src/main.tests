@@ -154,6 +154,7 @@ const changes: List<(Role, Text, Text)> = [
   (:technician, "POST", "/jobs/1/repairs"),
   (:technician, "POST", "/jobs/1/repairs/1/part-fitted"),
   (:technician, "POST", "/jobs/1/repairs/1/finished"),
+  (:manager, "POST", "/jobs/1/payments/1/voided"),
   (:customer, "POST", "/jobs/1/decisions"),
 ]
 
@@ -2239,6 +2240,19 @@ test "whatever fails, a decision is saved whole or not at all" {
   })
 }
 
+test "whatever fails, a payment is voided whole or not at all" {
+  set_time_limit(5m)
+  with_server(() => {
+    shop = shop_with_mistyped_payment()
+    reply = simulate(() => shop.void(admin(), 1))
+    wait(1s)  // A write goes on after its connection is reset, and mustn't end between two reads.
+
+    is_saved = shop.counter.get("{shop.path}/payments").json_at("items.0.is_voided") == "true"
+    expect is_saved or reply.end is not :status(200)
+    expect shop.job().int_at("invoice.due_cents") == if is_saved { 12_000 } else { 0 }
+  })
+}
+
 // ## Saving and loading
 
 type Action =
@@ -2426,6 +2440,17 @@ test "the database itself refuses two payments on a job under one key" {
   })
 }
 
+test "the database itself refuses to count a voided payment, or to leave out one that isn't" {
+  with_server(() => {
+    shop = invoiced_shop()
+    for key in ["a", "b"] { expect shop.pay(1, key).status() == 201 }
+    expect shop.void(admin(), 1).status() == 200
+    expect is_refused("update payment set is_voided = false")
+    expect is_refused("update payment set is_voided = true")
+    expect is_refused("update job set paid_cents = 2")
+  })
+}
+
 // Each of these breaks a different rule of a job that's ready for its invoice.
 type Tampering =
   | dearer_steps
@@ -2520,6 +2545,7 @@ fn set_up_customer(name: Str) -> Customer {
       "/jobs/:id/repairs/*",
       "/jobs/:id/invoice",
       "POST /jobs/:id/payments",
+      "POST /jobs/:id/payments/:payment/voided",
     ],
   }
 }

@@ -197,6 +197,12 @@ def main():
         assert sorted(tills.map(pay, range(8))) == [201] * 3 + [409] * 5
     assert ok(job)["awaiting"] == []
 
+    # Eight tills on two servers void the first payment.
+    voided = f"{job}/payments/{ok(f'{job}/payments')['items'][0]['id']}/voided"
+    with concurrent.futures.ThreadPoolExecutor(8) as tills:
+        assert sorted(tills.map(lambda till: call(voided, {}, copy=till % 2)[0], range(8))) == [200] + [409] * 7
+    assert ok(job)["invoice"]["due_cents"] == 3
+
     stop_every_repair(ann)
     withdraw_every_finished_repair(ann)
     race_moves_with_decisions(ann, bob)
