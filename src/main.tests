@@ -1575,6 +1575,40 @@ test "a job is invoiced once nothing is left hanging, for just what was finished
   })
 }
 
+fn Shop.invoice_without_estimate(self) -> Reply {
+  @counter.post("{@path}/invoice?without_estimate=true", "")
+}
+
+test "a job that awaits its estimate is invoiced only if the counter says that there won't be one" {
+  with_server(() => {
+    shop = open_shop()
+    expect shop.bench("/steps", example_steps[0]).status() == 201
+    for query in ["", "?without_estimate=false"] {
+      expect_conflict(shop.counter.post("{shop.path}/invoice{query}", ""), "awaiting_estimate")
+    }
+
+    expect shop.job().json_at("awaiting") == `["estimate"]` and shop.lists() == "estimate"
+
+    job = shop.invoice_without_estimate()
+    expect job.status() == 201 and job.int_at("invoice.total_cents") == 0
+    expect job.json_at("awaiting") == "[]" and shop.lists() == ""
+    for reply in [shop.invoice(), shop.invoice_without_estimate()] {
+      expect_conflict(reply, "invoiced")
+    }
+  })
+}
+
+test "a job that has an estimate is invoiced the same with or without that word" {
+  is_said = each(false, true)
+  with_server(() => {
+    shop = shop_with_battery_and_board()
+    expect_conflict(shop.invoice_without_estimate(), "awaiting_consent")
+    shop.work("repairs/1/withdrawn repairs/2/withdrawn")
+    job = if is_said { shop.invoice_without_estimate() } else { shop.invoice() }
+    expect job.status() == 201 and job.int_at("invoice.total_cents") == 0
+  })
+}
+
 test "an invoiced job takes no more work or decisions" {
   with_server(() => {
     shop = invoiced_shop()
