@@ -30,11 +30,9 @@ pub fn awaited_by(job: Job) -> List<Awaited> {
       or any repair in job.repairs { rules.only_lacks_steps(repair, job.repairs) }
   }
 
-  // A job with repairs awaits its invoice just when `Job.issue_invoice` would accept it.
+  // A job awaits its invoice just when `Job.issue_invoice` would accept it with nothing waived.
   claim result.has(:invoice)
-    == (is_open
-      and not job.repairs.is_empty()
-      and rules.is_ready_to_invoice(job.steps, job.repairs))
+    == (is_open and rules.is_ready_to_invoice(job.steps, job.repairs, false))
 
   // A job leaves the board only once it's paid in full.
   claim result.is_empty() == (job.money.invoiced_cents == some(job.money.paid_cents))

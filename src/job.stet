@@ -1050,9 +1050,10 @@ fn Job.check_not_invoiced(self) {
 }
 
 // This closes the job to any more work, so nothing may be left hanging.
-pub fn Job.issue_invoice(edit self) {
+pub fn Job.issue_invoice(edit self, without_estimate: Bool = false) {
   claim succeeds
-    == ((old @money).invoiced_cents is none and rules.is_ready_to_invoice(old @steps, old @repairs))
+    == ((old @money).invoiced_cents is none
+      and rules.is_ready_to_invoice(old @steps, old @repairs, without_estimate))
   claim if succeeds { @money.invoiced_cents is not none }
 
   @check_not_invoiced()

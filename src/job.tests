@@ -486,6 +486,7 @@ fn run_job(
 ) -> Job {
   var run = Run { rng: random.new(seed) }
   for _ in 0..4 { run.add_step() }
+  run.compare_prices()
   for _ in 0..3 { run.add_repair() }
   for _ in 0..run.rng.below(150) {
     if has_write_offs and run.rng.below(20) == 0 {

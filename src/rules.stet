@@ -566,10 +566,13 @@ pub spec fn unanswered(repairs: [Repair]) -> [Int] {
   repairs.filter(repair => is_unanswered(repair, repairs)).map(repair => repair.number)
 }
 
-pub spec fn is_ready_to_invoice(steps: [Step], repairs: [Repair]) -> Bool {
-  (every repair in repairs {
-    repair.status != :approved and not is_unanswered(repair, repairs)
-  }) and every step in steps { step.stage is :idle | :done }
+// The job awaits no consent or work, and no estimate unless the counter has waived that.
+pub spec fn is_ready_to_invoice(steps: [Step], repairs: [Repair], without_estimate: Bool) -> Bool {
+  (without_estimate or not repairs.is_empty())
+    and (every repair in repairs {
+      repair.status != :approved and not is_unanswered(repair, repairs)
+    })
+    and every step in steps { step.stage is :idle | :done }
 }
 
 // ## The work list
