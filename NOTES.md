@@ -118,8 +118,7 @@ None.
   counts as work. One does only if it may start, its own part is here, and so is the part of every
   repair that it depends on. That doesn't limit what may be recorded.
 - The invoice waits until no repair awaits consent or work, and no step is open or due. The shop can
-  withdraw what a customer never answers. A job with nothing finished or stopped is invoiced at 0,
-  even one that still awaits its estimate.
+  withdraw what a customer never answers. A job with nothing finished or stopped is invoiced at 0.
 - There's no tax, deposit, discount or refund, and an invoice can't be undone. Nor can a voiding,
   so a payment that's voided by mistake is taken again under a new key. Who voided it isn't recorded.
 - A key records at most one payment on a job, whoever sends it and however much later. For a day, the

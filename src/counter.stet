@@ -84,8 +84,13 @@ fn show_job(user: User, edit tx: Tx, id: Int) -> JobView {
   view.show(store.read(edit tx, user, id))
 }
 
-fn issue_invoice(counter: Counter, edit tx: Tx, id: Int) -> Created<JobView> {
-  Created(view.show(store.change(edit tx, counter.user, id, job => job.issue_invoice())))
+// This is for a laptop that's taken away unexamined.
+data Waiver is http.Query { without_estimate: Bool = false }
+
+fn issue_invoice(counter: Counter, edit tx: Tx, id: Int, waiver: Waiver) -> Created<JobView> {
+  stored =
+    store.change(edit tx, counter.user, id, job => job.issue_invoice(waiver.without_estimate))
+  Created(view.show(stored))
 }
 
 data NewPayment is Json { cents: Payment }

@@ -1057,6 +1057,10 @@ pub fn Job.issue_invoice(edit self, without_estimate: Bool = false) {
   claim if succeeds { @money.invoiced_cents is not none }
 
   @check_not_invoiced()
+  if @repairs.is_empty() and not without_estimate {
+    fail error.conflict("the job awaits its estimate", code: "awaiting_estimate")
+  }
+
   if @repairs.first_where(repair => repair.awaits_consent(@repairs)) is some(repair) {
     fail error.conflict("repair {repair.number} awaits consent", code: "awaiting_consent")
   }
