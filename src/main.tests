@@ -1259,8 +1259,7 @@ test "a withdrawn repair takes its repeat, its own steps and its final test with
 
 test "a finished repair is withdrawn only after one that depends on it" {
   with_server(() => {
-    shop = shop_with_battery_and_board()
-    expect shop.list("Fan", 2500, depends_on: [1]).status() == 201
+    shop = shop_with_dependent_fan()
     expect shop.decide(`{"approve": [1, 3], "decline": [2], "total_cents": 14500}`).status() == 200
     shop.work("steps/1/done repairs/1/finished repairs/3/finished")
     expect_conflict(shop.withdraw_as_manager(1), "prerequisite_declined")
@@ -1331,6 +1330,64 @@ test "a saved job keeps a withdrawn repair's charge just if its record shows tha
 
     // The board still needs one opening.
     expect admin().post("/jobs/2/repairs/3/withdrawn", "").int_at("bill.total_cents") == 34_000
+  })
+}
+
+// ## Repairs that can never be approved
+
+// The fan depends on the battery, and nothing is decided.
+fn shop_with_dependent_fan() -> Shop {
+  shop = shop_with_battery_and_board()
+  expect shop.list("Fan", 2500, depends_on: [1]).status() == 201
+  shop
+}
+
+test "a repair isn't withdrawn from under an undecided one, and none is listed on a withdrawn one" {
+  with_server(() => {
+    shop = shop_with_dependent_fan()
+    expect_conflict(shop.bench("/repairs/1/withdrawn"), "prerequisite_declined")
+    shop.work("repairs/3/withdrawn repairs/1/withdrawn")
+    expect_conflict(shop.list("Cable", 900, depends_on: [1]), "repair_closed")
+    expect shop.job().int_at("repairs.size") == 3
+  })
+}
+
+test "a repair that can never be approved has no price, and none is listed on it" {
+  with_server(() => {
+    shop = shop_with_dependent_fan()
+    expect shop.decide(`{"approve": [1], "decline": [2], "total_cents": 12000}`).status() == 200
+    job = shop.decide(`{"stop": [1], "total_cents": 0}`)
+    expect job.json_at("repairs.2.adds_cents") == "null"
+    expect_conflict(shop.list("Cable", 900, depends_on: [3]), "repair_closed")
+
+    expect job.int_at("repairs.1.adds_cents") == 34_000
+    invoiced = shop.invoice()
+    expect invoiced.int_at("invoice.total_cents") == 0
+    expect invoiced.json_at("repairs.1.adds_cents") == "null"
+  })
+}
+
+const job_with_stranded_fan: Sql = """
+  insert into account (name, role) values ('ann', 'customer');
+  with added as (
+    insert into job (customer_id, device, complaint, awaiting)
+    values (2, 'ThinkPad', 'Dead', array['consent'])),
+  listed as (
+    insert into step (job_id, number, name, kind, cents)
+    values (1, 1, 'Open the case', 'access', 4000))
+  insert into repair (job_id, number, title, steps, depends_on, part, part_cents, status)
+  values (1, 1, 'Battery', array[1], array[]::int[], 'B', 8000, 'withdrawn'),
+    (1, 2, 'Board', array[1], array[]::int[], 'B', 30000, 'proposed'),
+    (1, 3, 'Fan', array[1], array[1], 'F', 2500, 'proposed')
+  """
+
+test "a saved job keeps an undecided repair that depends on a withdrawn one, and keeps working" {
+  test_db.run(main, database.Migrations.steps[..29], inserts: [job_with_stranded_fan], () => {
+    job = admin().get("/jobs/1")
+    expect job.text_at("repairs.2.status") == "proposed"
+    expect job.json_at("repairs.2.adds_cents") == "null"
+    expect admin().post("/jobs/1/repairs/2/withdrawn", "").json_at("awaiting") == `["invoice"]`
+    expect admin().post("/jobs/1/invoice", "").status() == 201
   })
 }
 
