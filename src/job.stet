@@ -64,6 +64,14 @@ pub type Job {
       and rules.adds_no_consent(old @repairs, @repairs)
       and rules.adds_no_charge(old @steps, old @repairs, @steps, @repairs)
   }
+  // Nor does it list a repair that can never be approved, or leave an undecided one so.
+  claim every method except [decide] {
+    every at, repair in @repairs {
+      if repair.status == :proposed and rules.is_cut_off(repair, @repairs) {
+        at < (old @repairs).size and rules.is_cut_off((old @repairs)[at], old @repairs)
+      }
+    }
+  }
   // Work that's been done stays on the bill, unless a repair is withdrawn or declined.
   claim every method except [withdraw_repair, decide] {
     every at, was in old @steps {

@@ -40,6 +40,15 @@ fn Model.needs_any(self, number: Int, statuses: [Status]) -> Bool {
   })
 }
 
+fn Model.needs(self, number: Int, other: Int) -> Bool {
+  @repairs[number].needs.any(each => each == other or @needs(each, other))
+}
+
+// Whether this repair, and so any that depends on it, will never be done.
+fn Model.is_dead_end(self, number: Int) -> Bool {
+  @repairs[number].status is :withdrawn | :stopped or @needs_any(number, [:withdrawn, :stopped])
+}
+
 fn Model.is_blocked(self, number: Int) -> Bool {
   @needs_any(number, [:declined, :withdrawn, :stopped])
 }
@@ -216,6 +225,10 @@ fn Model.withdraw(edit self, number: Int, is_manager: Bool) -> Bool {
   var next = copy self
   next.drop(number, :withdrawn)
   if not next.is_consistent() { return false }
+  if @repairs.any((other, repair) => repair.status == :proposed and @needs(other, number)) {
+    return false
+  }
+
   for step in @repairs[number].steps {
     is_needed = next.repairs.any((_, other) => other.status == :finished and other.steps.has(step))
     if @steps[step].kind == :finishing and not is_needed { next.steps[step].is_in_effect = false }
@@ -250,7 +263,7 @@ fn Run.add_step(edit self) {
 
 fn Run.add_repair(edit self, also_needs: [Int] = []) {
   steps = @some_of(@model.steps.size, 2) + [@rng.below(@model.steps.size) + 1]
-  needs = also_needs + if @rng.below(3) == 0 { @some_of(@model.repairs.size, 2) } else { [] }
+  wanted = also_needs + if @rng.below(3) == 0 { @some_of(@model.repairs.size, 2) } else { [] }
   (part_cents, has_part) = (@rng.below(1000), @rng.below(2) == 0)
   return_fee = [0, part_cents / 3, part_cents][part_cents % 3]
   part = NewPart {
@@ -258,6 +271,17 @@ fn Run.add_repair(edit self, also_needs: [Int] = []) {
     cents: part_cents,
     return_fee_cents: return_fee,
     is_in_stock: has_part,
+  }
+
+  // If it's refused, it's listed without the prerequisites that are in the way.
+  needs = wanted.filter(number => not @model.is_dead_end(number))
+  if needs != wanted {
+    expect not succeeded(() => @job.add_repair(NewRepair {
+      title: "repair",
+      steps,
+      depends_on: wanted,
+      part,
+    }))
   }
 
   @job.add_repair(NewRepair { title: "repair", steps, depends_on: needs, part })

@@ -2415,6 +2415,18 @@ fn expect_rows(kept: job.Job) {
   }
 }
 
+// A repair has a price just if the customer could approve it, along with all that it still needs.
+fn expect_prices_for_approvals(reply: Reply, kept: job.Job) {
+  for at, repair in kept.repairs {
+    needed = repair.depends_on.filter(number => kept.repairs[number - 1].status != :finished)
+    is_quoted = (kept.quote(needed + [repair.number], [], []).repairs[at] != repair) catch _ {
+      false
+    }
+
+    expect (reply.json_at("repairs.{at}.adds_cents") != "null") == is_quoted
+  }
+}
+
 test "a job that's saved and loaded at each change stays equal to one in memory" (seed: u8) {
   set_time_limit(5m)
   with_server(() => {
@@ -2449,6 +2461,7 @@ test "a job that's saved and loaded at each change stays equal to one in memory"
       }
 
       expect reply.json_at("bill") == json.encode(view.bill(kept.steps, kept.repairs))
+      expect_prices_for_approvals(reply, kept)
       expect_rows(kept)
 
       // Whatever state the job is in, a correction leaves it so.

@@ -551,8 +551,13 @@ pub spec fn can_be_finished(repair: Repair, steps: [Step], repairs: [Repair]) ->
 
 pub spec fn is_relied_on(number: Int, repairs: [Repair]) -> Bool {
   any repair in repairs {
-    repair.status is :approved | :finished and repair.depends_on.has(number)
+    repair.status is :proposed | :approved | :finished and repair.depends_on.has(number)
   }
+}
+
+// It can never be approved, since it depends on a repair that's withdrawn or stopped.
+pub spec fn is_cut_off(repair: Repair, repairs: [Repair]) -> Bool {
+  any number in repair.depends_on { status_of(number, repairs) is some(:withdrawn | :stopped) }
 }
 
 // The customer hasn't decided on it, and could still approve it.

@@ -79,11 +79,17 @@ pub fn show(stored: Stored) -> JobView {
   claim result.estimate_cents
     == rules.price_after(steps, repairs, rules.unanswered(repairs), [], [])
   claim every shown in result.repairs {
-    if shown.status is :proposed | :declined {
-      shown.adds_cents is some(added)
-        and result.bill.total_cents + added
-          == rules.price_after(steps, repairs, [shown.number], [], [])
+    if shown.adds_cents is some(added) {
+      result.bill.total_cents + added == rules.price_after(steps, repairs, [shown.number], [], [])
     }
+  }
+
+  // A repair has that price just if it may yet be approved.
+  claim result.repairs.size == repairs.size and every at, repair in repairs {
+    (result.repairs[at].adds_cents is not none)
+      == (stored.job.money.invoiced_cents is none
+        and repair.status is :proposed | :declined
+        and not rules.is_cut_off(repair, repairs))
   }
 
   Stored { intake, job } = stored
