@@ -67,8 +67,11 @@ None.
   still withdraw the repair, and bears the cost.
 - A repeat that a late approval added can be taken back until the step is really opened again.
 - A declined repair can still be approved until the invoice. A withdrawn one can't.
-- A repair can't be declined, stopped or withdrawn while an approved one depends on it. One decision
-  may decline or stop both.
+- A repair can't be declined or stopped while an approved one depends on it. One decision may decline
+  or stop both.
+- An undecided repair keeps its prerequisites from being withdrawn even while it's blocked, so the shop
+  withdraws it first. A declined or stopped one doesn't. A saved job may still have an undecided repair
+  that depends on a withdrawn one.
 - A repair that depends on a declined, stopped or withdrawn one doesn't await consent, and isn't in
   the estimate.
 - Only an approved repair can be stopped, and that's for good: deciding on it, finishing it or
@@ -87,7 +90,7 @@ None.
   needs neither, and makes neither.
 - A part that was saved before return fees has none, and counts as neither ordered nor fitted.
 - A repair has at most one part, and can depend only on earlier repairs. It can't be edited, so to
-  change it, withdraw it and list it again. Steps that were done still count.
+  change it, withdraw it and list it again, along with those that depend on it. Steps that were done still count.
 - A repair that's listed again doesn't keep its price, since its approval is a new one. If it shared
   the opening of a laptop that's now closed, the customer is asked to pay for a repeat. If it had a
   repeat and the case is open, the shop loses that. Having the new one approved before the old is

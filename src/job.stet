@@ -313,12 +313,17 @@ pub fn Job.add_repair(edit self, new: NewRepair) {
   }
 
   @check_repairs_exist(new.depends_on)
+  depends_on = @with_prerequisites(new.depends_on)
+  if lines.dead_end(depends_on, @repairs) is some(number) {
+    fail error.conflict("repair {number} is {@repairs[number - 1].status}", code: "repair_closed")
+  }
+
   @repairs.push(Repair {
     number: @repairs.size + 1,
     title: new.title,
     finding: new.finding,
     steps: Set.of(new.steps).keys(),
-    depends_on: @with_prerequisites(new.depends_on),
+    depends_on,
     part: new.part?.name,
     part_cents: new.part?.cents else 0,
     return_fee_cents: new.part?.return_fee_cents else 0,
@@ -440,6 +445,14 @@ pub fn Job.withdraw_repair(edit self, number: Int, is_manager: Bool) {
   if not (is_manager and @repairs[at].status == :finished) { check_is_open(@repairs[at]) }
   repairs = with_status(@repairs, at, :withdrawn)
   check_prerequisites(repairs)
+  if @repairs.first_where(other => other.status == :proposed and other.depends_on.has(number))
+      is some(other) {
+    fail error.conflict(
+      "repair {other.number} could never be approved without repair {number}",
+      code: "prerequisite_declined",
+    )
+  }
+
   steps = @steps.map(step => pricing.after_withdrawing(step, @repairs, number))
 
   prove every step in steps { rules.is_used_soundly(step, @repairs) }

@@ -92,6 +92,11 @@ pub fn Repair.blocker(self, repairs: [Repair]) -> Int? {
   @depends_on.first_where(number => repairs[number - 1].status.is_refused)
 }
 
+// Returns one of these repairs that will never be done, so that none that needs it can be approved.
+pub fn dead_end(numbers: [Int], repairs: [Repair]) -> Int? {
+  numbers.first_where(number => repairs[number - 1].status is :withdrawn | :stopped)
+}
+
 // A blocked repair can't be approved, so the shop isn't waiting for an answer about it.
 pub fn Repair.awaits_consent(self, repairs: [Repair]) -> Bool {
   claim result == rules.is_unanswered(self, repairs)

@@ -995,14 +995,15 @@ test "a stopped repair counts as declined for those that depend on it" {
     shop = shop_with_cable()
     expect shop.decide(`{"approve": [2, 3], "decline": [1], "total_cents": 15400}`).status() == 200
     expect_conflict(shop.decide(`{"stop": [2], "total_cents": 4900}`), "prerequisite_declined")
+    expect shop.bench("/repairs", `{"title": "Keycaps", "steps": [1], "depends_on": [2]}`).status()
+      == 201
 
     job = shop.decide(`{"stop": [2], "decline": [3], "total_cents": 0}`)
     expect job.int_at("repairs.2.blocked_by") == 2 and job.json_at("awaiting") == `["invoice"]`
     expect_conflict(shop.decide(`{"approve": [3], "total_cents": 4900}`), "prerequisite_declined")
 
     // The database's copy of the board's rule has to know that an undecided one is blocked too.
-    added = shop.bench("/repairs", `{"title": "Keycaps", "steps": [1], "depends_on": [2]}`)
-    expect added.int_at("estimate_cents") == 0 and shop.lists() == "invoice"
+    expect job.int_at("estimate_cents") == 0 and shop.lists() == "invoice"
     expect is_refused("update job set awaiting = array['consent']")
   })
 }
@@ -2207,6 +2208,22 @@ test "when a finished repair's withdrawal races a decline, the opening is paid f
     } else {
       expect_work_started(replies[1])
       expect shop.job().int_at("bill.total_cents") == 12_000
+    }
+  })
+}
+
+test "when a withdrawal races the listing of a repair that depends on it, just one of them is saved" {
+  set_time_limit(5m)
+  lead = each(leads)
+  with_server(() => {
+    shop = shop_with_battery_and_board()
+    replies =
+      race(lead, () => shop.withdraw_as_manager(1), () => shop.list("Fan", 2500, depends_on: [1]))
+    if replies[0].status() == 200 {
+      expect_conflict(replies[1], "repair_closed")
+    } else {
+      expect_conflict(replies[0], "prerequisite_declined")
+      expect replies[1].status() == 201
     }
   })
 }

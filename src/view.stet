@@ -46,7 +46,7 @@ pub data RepairView {
   is_supplement: Bool,
   status: Status,
   blocked_by: Int?,
-  adds_cents: Int?,  // What approving it would add to the total, if it isn't approved.
+  adds_cents: Int?,  // What approving it would add to the total, if it may yet be approved.
 }
 
 pub RepairView is Json { writes_null = true }
@@ -122,7 +122,9 @@ fn show_invoice(money: Money) -> InvoiceView? {
 fn show_repair(repair: Repair, job: Job) -> RepairView {
   proved require job.repairs.has(repair)
 
-  may_approve = repair.status is :proposed | :declined
+  may_approve = job.money.invoiced_cents is none
+    and repair.status is :proposed | :declined
+    and lines.dead_end(repair.depends_on, job.repairs) is none
   RepairView {
     number: repair.number,
     title: repair.title,
