@@ -2059,6 +2059,61 @@ test "saved jobs that only wait for a prerequisite's part leave the work list, a
   })
 }
 
+test "a job awaits a part only once its order can be recorded" {
+  with_server(() => {
+    shop = shop_with_battery_and_board()
+    fan = `{"title": "Fan", "steps": [1], "depends_on": [2], "part": {"name": "F", "cents": 2500, "return_fee_cents": 500}}`
+    expect shop.bench("/repairs", fan).status() == 201
+    job = shop.decide(`{"approve": [3], "decline": [1], "total_cents": 6500}`)
+    expect job.json_at("awaiting") == `["consent"]` and shop.lists() == "consent"
+    expect is_refused("update job set awaiting = array['consent', 'parts']")
+
+    cleared = shop.decide(`{"approve": [2], "total_cents": 36500}`)
+    expect cleared.json_at("awaiting") == `["parts","work"]` and shop.lists() == "parts work"
+    shop.work("repairs/3/part-ordered")
+  })
+}
+
+// In each, an approved fan is out of stock, and depends on a board. That's undecided in the first
+// three. The battery is declined in the first, approved in the second, and out of stock too in the
+// third. In the fourth, the board is approved.
+const jobs_listed_for_parts: Sql = """
+  insert into account (name, role) values ('ann', 'customer');
+  with cases (id, battery, is_missing, board, awaiting) as (values
+    (1, 'declined', true, 'proposed', array['consent', 'parts']),
+    (2, 'approved', false, 'proposed', array['consent', 'parts', 'work']),
+    (3, 'approved', true, 'proposed', array['consent', 'parts']),
+    (4, 'declined', false, 'approved', array['parts', 'work'])),
+  added as (
+    insert into job (id, customer_id, device, complaint, approved_cents, awaiting)
+    select id, 2, 'ThinkPad', 'Dead', 44500, awaiting from cases),
+  decided as (
+    insert into decision (job_id, approve, decline, total_cents)
+    select id, array[3], array[]::bigint[], 44500 from cases),
+  listed as (
+    insert into step (job_id, number, name, kind, cents)
+    select id, 1, 'Open the case', 'access', 4000 from cases)
+  insert into repair
+    (job_id, number, title, steps, depends_on, part, part_cents, is_part_missing, status)
+  select id, 1, 'Battery', array[1], array[]::int[], 'B', 8000, is_missing, battery from cases
+  union all select id, 2, 'Board', array[1], array[]::int[], 'B', 30000, false, board from cases
+  union all select id, 3, 'Fan', array[1], array[2], 'F', 2500, true, 'approved' from cases
+  """
+
+test "saved jobs whose missing parts can't be ordered leave the list for parts, and no others do" {
+  test_db.run(main, database.Migrations.steps[..29], inserts: [jobs_listed_for_parts], () => {
+    board = admin().get("/jobs")
+    awaited = [`["consent"]`, `["consent","work"]`, `["consent","parts"]`, `["parts","work"]`]
+    for at, expected in awaited {
+      expect board.json_at("items.{at}.awaiting") == expected
+      expect admin().get("/jobs/{at + 1}").json_at("awaiting") == expected
+    }
+
+    parts = admin().get("/jobs?awaiting=parts")
+    expect parts.int_at("items.size") == 2 and parts.int_at("items.0.id") == 3
+  })
+}
+
 test "a customer's list has only their own jobs" {
   with_server(() => {
     (shop, other) = (open_shop(), open_shop("bo"))
