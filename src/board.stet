@@ -17,8 +17,10 @@ pub fn awaited_by(job: Job) -> List<Awaited> {
   claim result.has(:estimate) == (is_open and job.repairs.is_empty())
   claim result.has(:consent)
     == (is_open and any repair in job.repairs { rules.is_unanswered(repair, job.repairs) })
-  claim result.has(:parts)
-    == any repair in job.repairs { repair.status == :approved and repair.is_part_missing }
+  claim result.has(:parts) == any repair in job.repairs {
+    rules.is_cleared(repair, job.repairs) and repair.is_part_missing
+  }
+
   claim result.has(:payment) == (job.money.paid_cents < (job.money.invoiced_cents else 0))
   claim result.has(:work)
     == ((not job.repairs.is_empty() and rules.has_step_to_wrap_up(job.steps, job.repairs))

@@ -405,6 +405,18 @@ fn Run.check_no_is_an_answer(self) {
   }
 }
 
+// Whatever the model says, a job awaits parts just if the counter could record an order, or is
+// waiting for one that it has recorded.
+fn Run.check_parts_list(self) {
+  has_to_get_part = @job.repairs.any(repair => {
+    var trial = copy @job
+    succeeded(() => trial.order_part(repair.number))
+      or (repair.status == :approved and repair.is_part_ordered and repair.is_part_missing)
+  })
+
+  expect board.awaited_by(@job).has(:parts) == has_to_get_part
+}
+
 // From any state, the shop can drop what's unanswered, finish the rest and close up.
 fn Run.wrap_up(edit self) {
   for number in reverse 1..@model.repairs.size + 1 {
@@ -527,6 +539,7 @@ fn run_job(
     run.compare_declines()
     run.compare_stops()
     run.check_no_is_an_answer()
+    run.check_parts_list()
   }
 
   run.wrap_up()
