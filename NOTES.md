@@ -117,6 +117,7 @@ None.
   `once` steps are done and its `access` steps are open. Its `finishing` steps are then due.
 - An `access` step may be closed at any time. Opening it again for a repair that was already
   approved costs the customer nothing.
+- A job awaits `parts` only while a repair that may start lacks its part, whether or not that's on order.
 - A job awaits `work` if a step is due, or is open and no approved repair needs it, or if a repair
   counts as work. One does only if it may start, its own part is here, and so is the part of every
   repair that it depends on. That doesn't limit what may be recorded.

@@ -10,7 +10,7 @@ pub type Awaited = estimate | consent | parts | work | invoice | payment
 pub Awaited is Json
 pub Awaited is Row
 
-// The store keeps this in the job's row, and the database's rule board_matches_job_3 checks it. A
+// The store keeps this in the job's row, and the database's rule board_matches_job_4 checks it. A
 // change to these rules needs a migration that drops that, refills the column and adds a new rule.
 pub fn awaited_by(job: Job) -> List<Awaited> {
   spec is_open = job.money.invoiced_cents is none
@@ -47,7 +47,7 @@ pub fn awaited_by(job: Job) -> List<Awaited> {
 
   var awaited = List<Awaited>()
   if job.repairs.any(repair => repair.awaits_consent(job.repairs)) { awaited.push(:consent) }
-  if job.repairs.any(repair => repair.status == :approved and repair.is_part_missing) {
+  if job.repairs.any(repair => repair.is_part_missing and repair.may_start(job.repairs)) {
     awaited.push(:parts)
   }
 

@@ -268,8 +268,7 @@ pub Migrations is db.Schema {
     db.step("add_decision_stop", "alter table decision add stop bigint[] not null default '\{}'"),
     // A repair that depends on a stopped one doesn't await consent. No saved job has one yet.
     db_rules.drop("board_matches_job_2"),
-    // This is `board.awaited_by` again, so that no write can leave a job on the wrong lists. An
-    // older build can't read a stopped repair.
+    // board_matches_job_4 takes the place of this rule, below.
     db_rules.always(
       "board_matches_job_3",
       "job",
@@ -337,5 +336,60 @@ pub Migrations is db.Schema {
           (select coalesce(sum(cents), 0) from payment where job_id = job.id and not is_voided)
         """,
     ),
+    // A part isn't awaited until its repair may start. Such a job still awaits consent.
+    db_rules.drop("board_matches_job_3"),
+    db.step(
+      "parts_need_a_repair_that_may_start",
+      """
+        update job set awaiting = array_remove(awaiting, 'parts')
+        where awaiting @> array['parts']
+          and not exists (
+            select 1 from repair where job_id = job.id and status = 'approved' and is_part_missing
+              and depends_on <@ array(
+                select agreed.number from repair agreed
+                where agreed.job_id = job.id and agreed.status in ('approved', 'finished')))
+        """,
+    ),
+    // This is `board.awaited_by` again, so that no write can leave a job on the wrong lists. An
+    // older build's writes would break it.
+    db_rules.always(
+      "board_matches_job_4",
+      "job",
+      """
+        awaiting = case
+          when paid_cents < invoiced_cents then array['payment']
+          when paid_cents = invoiced_cents then array[]::text[]
+          when not exists (select 1 from repair where job_id = job.id) then array['estimate']
+          else coalesce(nullif(array_remove(array[
+            case when exists (
+              select 1 from repair where job_id = job.id and status = 'proposed'
+                and not depends_on && array(
+                  select refused.number from repair refused
+                  where refused.job_id = job.id
+                    and refused.status in ('declined', 'withdrawn', 'stopped'))
+            ) then 'consent' end,
+            case when exists (
+              select 1 from repair where job_id = job.id and status = 'approved' and is_part_missing
+                and depends_on <@ array(
+                  select agreed.number from repair agreed
+                  where agreed.job_id = job.id and agreed.status in ('approved', 'finished'))
+            ) then 'parts' end,
+            case when (exists (
+              select 1 from repair
+              where job_id = job.id and status = 'approved' and not is_part_missing
+                and depends_on <@ array(
+                  select agreed.number from repair agreed
+                  where agreed.job_id = job.id and agreed.status in ('approved', 'finished')
+                    and not agreed.is_part_missing)
+            ) or exists (
+              select 1 from step where job_id = job.id and (stage = 'due' or (stage = 'open'
+                and number not in (
+                  select unnest(waiting.steps) from repair waiting
+                  where waiting.job_id = job.id and waiting.status = 'approved')))
+            )) then 'work' end
+          ], null), array[]::text[]), array['invoice'])
+        end
+        """,
+    ).block_rollback(),
   ]
 }
