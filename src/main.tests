@@ -2693,13 +2693,16 @@ fn Shop.approve_small_job(self, name: Str, kind: Str, repairs: Int, is_in_stock:
   expect @decide(`{"approve": [1], "total_cents": 40, "ceiling_cents": 90}`).status() == 200
 }
 
-// The set-up leaves one job that's partly paid, and one with work under way. It's sent again for
-// each run, so keep it short.
+// The set-up leaves one job that's partly paid, with a voided payment, and one with work under way.
+// It's sent again for each run, so keep it short.
 fn set_up_customer(name: Str) -> Customer {
   (shop, manager) = (open_shop(name), add_person("mia", :manager).client)
   shop.approve_small_job(name, "once", repairs: 1)
   shop.work("steps/1/done repairs/1/part-fitted repairs/1/finished")
   expect shop.invoice().status() == 201 and shop.pay(10, name).status() == 201
+  expect shop.pay(10, "{name} again").status() == 201
+  payment = shop.counter.get("{shop.path}/payments").int_at("items.0.id")
+  expect shop.void(admin(), payment).status() == 200
 
   id = post_job(shop.counter, shop.customer.id, "{name}'s other laptop").int_at("id")
   other = Shop { ..copy shop, path: "/jobs/{id}" }
