@@ -31,6 +31,7 @@ None.
 15. Once I'm told that a job has been moved, a new request from the earlier customer can neither read
     it nor change it.
 16. A withdrawal never raises my total, and removes each charge that was only for that repair.
+    On an older job it may also drop one that was shared, in spite of rule 7 (README.md).
 17. What I've paid is the sum of my payments that aren't voided, and voiding never changes my invoice.
 
 ## Other rules
@@ -66,7 +67,8 @@ None.
   a free part holds nothing, and nor does one that's only ordered and has no return fee. The shop may
   still withdraw the repair, and bears the cost.
 - A repeat that a late approval added can be taken back until the step is really opened again.
-- A declined repair can still be approved until the invoice. A withdrawn one can't.
+- A declined repair can still be approved until the invoice, unless one that it depends on has been
+  withdrawn or stopped. A withdrawn one can't.
 - A repair can't be declined or stopped while an approved one depends on it. One decision may decline
   or stop both.
 - An undecided repair keeps its prerequisites from being withdrawn even while it's blocked, so the shop
@@ -90,7 +92,8 @@ None.
   needs neither, and makes neither.
 - A part that was saved before return fees has none, and counts as neither ordered nor fitted.
 - A repair has at most one part, and can depend only on earlier repairs. It can't be edited, so to
-  change it, withdraw it and list it again, along with those that depend on it. Steps that were done still count.
+  change it, withdraw it and list it again, along with those that depend on it. Steps that were done
+  still count.
 - A repair that's listed again doesn't keep its price, since its approval is a new one. If it shared
   the opening of a laptop that's now closed, the customer is asked to pay for a repeat. If it had a
   repeat and the case is open, the shop loses that. Having the new one approved before the old is
@@ -117,7 +120,7 @@ None.
   `once` steps are done and its `access` steps are open. Its `finishing` steps are then due.
 - An `access` step may be closed at any time. Opening it again for a repair that was already
   approved costs the customer nothing.
-- A job awaits `parts` only while a repair that may start lacks its part, whether or not that's on order.
+- A job awaits `parts` just while a repair that may start lacks its part, even if that's on order.
 - A job awaits `work` if a step is due, or is open and no approved repair needs it, or if a repair
   counts as work. One does only if it may start, its own part is here, and so is the part of every
   repair that it depends on. That doesn't limit what may be recorded.

@@ -154,6 +154,7 @@ pub CounterReader is verbs.Caller<Login> {
   }
 }
 
+// A manager, and nobody else.
 pub check Manager { pub user: User }
 
 pub Manager is verbs.Caller<Login> {

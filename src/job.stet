@@ -418,8 +418,8 @@ pub fn Job.withdraw_repair(edit self, number: Int, is_manager: Bool) {
 
   claim if not was_finished { @steps == old @steps }
 
-  // Work is written off only with its charge. An approved repair that takes a charge over is held
-  // by it if the step has been done, which leaves out a finishing step.
+  // Work is written off only with its charge. A charge that passes to an approved repair is earned
+  // only if the step has been done for that one too, which a finishing step hasn't.
   claim every at, was in old @steps {
     if not was_finished or was.stage is :done | :open or was.was_closed {
       rules.earned_charges(@steps[at], @repairs)
@@ -455,12 +455,15 @@ pub fn Job.withdraw_repair(edit self, number: Int, is_manager: Bool) {
 
   steps = @steps.map(step => pricing.after_withdrawing(step, @repairs, number))
 
+  // No step names the withdrawn repair any more, so its new status takes nothing from them.
   prove every step in steps { rules.is_used_soundly(step, @repairs) }
   prove every step in steps {
     not step.billed_for.has(number) and not step.used_by.has(number)
   }
 
   prove every step in steps { rules.is_used_soundly(step, repairs) }
+
+  // No step was waiting for a finished repair.
   prove if @repairs[at].status == :finished {
     every step in @steps {
       rules.is_waited_for(step, repairs) == rules.is_waited_for(step, @repairs)

@@ -53,7 +53,7 @@ pub Step is Row { keyed_by = ["number"] }
 // It's been done for the repairs that are waiting for it, even if it was closed again.
 pub fn Step.has_work(self) -> Bool { @stage is :done | :open or @was_closed }
 
-// No finished or stopped repair pays for that.
+// It's been done, and no finished or stopped repair pays for that.
 pub fn Step.has_unbilled_work(self) -> Bool { @has_work() and not @is_covered }
 
 pub table Status | has_consent: Bool | is_refused: Bool {
