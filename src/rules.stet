@@ -448,7 +448,7 @@ pub spec fn can_be_taken_back(numbers: [Int], steps: [Step], repairs: [Repair]) 
     }
 }
 
-// Rule 10. These are just an undecided repair and the approved ones that depend on it.
+// Rule 8. These are just an undecided repair and the approved ones that depend on it.
 pub spec fn is_undecided_with_dependents(numbers: [Int], repairs: [Repair]) -> Bool {
   (every number in numbers { 1 <= number <= repairs.size }) and any undecided in repairs {
     undecided.status == :proposed and every repair in repairs {
@@ -459,7 +459,7 @@ pub spec fn is_undecided_with_dependents(numbers: [Int], repairs: [Repair]) -> B
   }
 }
 
-// Rule 13. These are just the approved repairs.
+// Rule 8. These are just the approved repairs.
 pub spec fn are_all_approved(numbers: [Int], repairs: [Repair]) -> Bool {
   (every number in numbers { 1 <= number <= repairs.size })
     and every repair in repairs { numbers.has(repair.number) == (repair.status == :approved) }
