@@ -30,6 +30,10 @@ fn with_token(name: Str, token: Str) -> TestClient {
 
 fn admin() -> TestClient { with_token("admin", admin_token) }
 
+fn expect_conflict(reply: Reply, code: Str) {
+  expect reply.status() == 409 and reply.text_at("code") == code
+}
+
 // ## Accounts
 
 data Person { id: Int, client: TestClient }
@@ -77,7 +81,7 @@ test "the admin's token is a setting, so no route replaces it" {
   with_server(() => {
     for manager in [admin(), add_person("mia", :manager).client] {
       reply = manager.post("/accounts/1/token", "")
-      expect reply.status() == 409 and reply.text_at("code") == "token_is_a_setting"
+      expect_conflict(reply, "token_is_a_setting")
     }
 
     expect admin().get("/accounts").status() == 200
@@ -174,15 +178,19 @@ test "no change is let in once its caller's token has been replaced" {
 // One job, its customer and the people who work on it.
 data Shop { customer: Person, technician: TestClient, counter: TestClient, path: Text }
 
-fn post_job(client: TestClient, customer_id: Int, device: Str = "ThinkPad T480") -> Reply {
+fn intake(
+  customer_id: Int,
+  device: Str = "ThinkPad T480",
+  complaint: Str = "Hot, and dies fast",
+) -> Text {
   body = json.object().put("customer_id", customer_id).put("device", device)
-  client.post("/jobs", body.put("complaint", "It's hot, and dies in an hour").finish())
+  body.put("complaint", complaint).finish()
 }
 
 fn open_shop(name: Str = "ann") -> Shop {
   (customer, counter) = (add_person(name, :customer), add_person("cleo", :counter).client)
   Shop {
-    path: "/jobs/{post_job(counter, customer.id, "{name}'s laptop").int_at("id")}",
+    path: "/jobs/{counter.post("/jobs", intake(customer.id, "{name}'s laptop")).int_at("id")}",
     technician: add_person("tom", :technician).client,
     customer,
     counter,
@@ -196,10 +204,12 @@ test "the counter opens a job for a customer, and no other customer sees it" {
     expect shop.technician.get(shop.path).status() == 200
     expect bo.client.get(shop.path).status() == 404
 
-    expect post_job(bo.client, bo.id).status() == 403
-    expect post_job(shop.technician, bo.id).status() == 403
-    expect post_job(shop.counter, 999).text_at("code") == "no_such_customer"
-    expect post_job(admin(), 1).text_at("code") == "no_such_customer"  // That's the admin's id.
+    expect bo.client.post("/jobs", intake(bo.id)).status() == 403
+    expect shop.technician.post("/jobs", intake(bo.id)).status() == 403
+    expect shop.counter.post("/jobs", intake(999)).text_at("code") == "no_such_customer"
+
+    // That's the admin's id.
+    expect admin().post("/jobs", intake(1)).text_at("code") == "no_such_customer"
   })
 }
 
@@ -510,10 +520,6 @@ fn shop_with_late_keyboard() -> Shop {
   shop
 }
 
-fn expect_work_started(reply: Reply) {
-  expect reply.status() == 409 and reply.text_at("code") == "work_started"
-}
-
 test "closing the case doesn't let the customer walk away from its opening" {
   with_server(() => {
     shop = shelved_shop()
@@ -523,8 +529,8 @@ test "closing the case doesn't let the customer walk away from its opening" {
         start([])
       }
 
-      expect_work_started(shop.decide(`{"decline": [2], "total_cents": 0}`))
-      expect_work_started(shop.quote("decline=2"))
+      expect_conflict(shop.decide(`{"decline": [2], "total_cents": 0}`), "work_started")
+      expect_conflict(shop.quote("decline=2"), "work_started")
 
       job = shop.job()
       expect job.text_at("repairs.1.status") == "approved"
@@ -539,7 +545,7 @@ test "another repair can take over a closed opening, and is then held by it" {
     shop = shelved_shop()
     job = shop.decide(`{"approve": [1], "decline": [2], "total_cents": 13500}`)
     expect job.status() == 200 and job.int_at("bill.labor.0.times") == 1
-    expect_work_started(shop.decide(`{"decline": [1], "total_cents": 0}`))
+    expect_conflict(shop.decide(`{"decline": [1], "total_cents": 0}`), "work_started")
   })
 }
 
@@ -552,12 +558,15 @@ test "a repair that can't start doesn't take over an opening" {
     shop.work(if is_closed { "steps/1/done steps/1/closed" } else { "steps/1/done" })
 
     // The battery is undecided, so the shop could never finish the calibration and bill it.
-    expect_work_started(shop.decide(`{"approve": [3], "decline": [2], "total_cents": 4000}`))
-    expect_work_started(shop.quote("approve=3&decline=2"))
+    expect_conflict(
+      shop.decide(`{"approve": [3], "decline": [2], "total_cents": 4000}`),
+      "work_started",
+    )
+    expect_conflict(shop.quote("approve=3&decline=2"), "work_started")
 
     // It's no different in two decisions, until the battery is approved too.
     expect shop.decide(`{"approve": [3], "total_cents": 13500}`).status() == 200
-    expect_work_started(shop.decide(`{"decline": [2], "total_cents": 4000}`))
+    expect_conflict(shop.decide(`{"decline": [2], "total_cents": 4000}`), "work_started")
     expect shop.decide(`{"approve": [1], "decline": [2], "total_cents": 13500}`).status() == 200
   })
 }
@@ -582,7 +591,7 @@ test "a late approval's repeat stays once the case has been opened and closed ag
   with_server(() => {
     shop = shop_with_late_keyboard()
     shop.work("steps/1/done steps/1/closed")
-    expect_work_started(shop.decide(`{"decline": [2], "total_cents": 13500}`))
+    expect_conflict(shop.decide(`{"decline": [2], "total_cents": 13500}`), "work_started")
     expect shop.job().int_at("bill.total_cents") == 27_000
   })
 }
@@ -612,9 +621,9 @@ test "an approval that finds the case open is held by that, even after it's clos
     expect shop.decide(keyboard_only).status() == 200
     shop.work("steps/1/done repairs/2/withdrawn")
     expect shop.decide(`{"approve": [1], "total_cents": 13500}`).status() == 200
-    expect_work_started(shop.quote("decline=1"))
+    expect_conflict(shop.quote("decline=1"), "work_started")
     shop.work("steps/1/closed")
-    expect_work_started(shop.quote("decline=1"))
+    expect_conflict(shop.quote("decline=1"), "work_started")
   })
 }
 
@@ -641,7 +650,7 @@ test "jobs that were saved before closings were recorded keep working" {
     ann = with_token("ann", admin().post("/accounts/2/token", "").text_at("token"))
     walk_away = `{"decline": [1], "total_cents": 0}`
     expect admin().post("/jobs/1/steps/1/closed", "").int_at("bill.total_cents") == 10_000
-    expect_work_started(ann.post("/jobs/1/decisions", walk_away))
+    expect_conflict(ann.post("/jobs/1/decisions", walk_away), "work_started")
     expect ann.post("/jobs/2/decisions", walk_away).status() == 200
   })
 }
@@ -704,14 +713,14 @@ test "written-off work holds a waiting repair once that may start" {
     shop = written_off_shop()
     if is_closed { shop.work("steps/1/closed") }
     expect shop.decide(`{"approve": [2], "total_cents": 36500}`).status() == 200
-    expect_work_started(shop.decide(`{"decline": [2, 3], "total_cents": 0}`))
+    expect_conflict(shop.decide(`{"decline": [2, 3], "total_cents": 0}`), "work_started")
   })
 }
 
 test "work that isn't written off holds its own repair, and not the one that's waiting" {
   with_server(() => {
     shop = shop_with_waiting_fan()
-    expect_work_started(shop.decide(`{"decline": [1], "total_cents": 6500}`))
+    expect_conflict(shop.decide(`{"decline": [1], "total_cents": 6500}`), "work_started")
     expect shop.decide(`{"decline": [2, 3], "total_cents": 10000}`).status() == 200
   })
 }
@@ -783,10 +792,6 @@ test "a part's return fee is from 0, which is the default, up to its price" {
   })
 }
 
-fn expect_conflict(reply: Reply, code: Str) {
-  expect reply.status() == 409 and reply.text_at("code") == code
-}
-
 // The battery and the keyboard are approved, and the keyboard's part is on order.
 fn ordered_shop() -> Shop {
   shop = shop_with_cable()
@@ -851,7 +856,7 @@ const stop_battery: Str = `{"stop": [1], "total_cents": 4000}`
 test "a customer stops a repair, and pays for the opening" {
   with_server(() => {
     shop = opened_shop()
-    expect_work_started(shop.decide(`{"decline": [1], "total_cents": 0}`))
+    expect_conflict(shop.decide(`{"decline": [1], "total_cents": 0}`), "work_started")
     quote = shop.quote("stop=1")
     expect quote.int_at("total_cents") == 4000 and quote.json_at("parts") == "[]"
     expect quote.json_at("labor")
@@ -895,8 +900,8 @@ test "a stopped repair's part costs its full price once it's fitted, and the sto
 test "an ordered part can't be declined for free, and costs its return fee even once it's here" {
   with_server(() => {
     shop = ordered_shop()
-    expect_work_started(shop.decide(`{"decline": [2], "total_cents": 14500}`))
-    expect_work_started(shop.quote("decline=2"))
+    expect_conflict(shop.decide(`{"decline": [2], "total_cents": 14500}`), "work_started")
+    expect_conflict(shop.quote("decline=2"), "work_started")
     expect shop.quote("stop=2").int_at("total_cents") == 15_700
 
     shop.work("repairs/2/part-arrived")
@@ -953,7 +958,7 @@ test "a part holds its repair only once stopping would charge for it" {
 
     expect shop.decide(approval).json_at("repairs.3.part.is_ordered") == "true"
     shop.work("repairs/4/part-arrived repairs/4/part-fitted")
-    expect_work_started(shop.quote("decline=4"))
+    expect_conflict(shop.quote("decline=4"), "work_started")
     expect shop.quote("stop=4").int_at("total_cents") == 6000
   })
 }
@@ -1016,7 +1021,7 @@ test "a repair that can't start is stopped for nothing" {
     expect_conflict(shop.bench("/repairs/3/part-fitted"), "not_approved")
 
     // So it doesn't pay for the battery's opening, though the battery may pay for both.
-    expect_work_started(shop.quote("decline=1&stop=3"))
+    expect_conflict(shop.quote("decline=1&stop=3"), "work_started")
     expect shop.quote("stop=1&decline=3").int_at("total_cents") == 4000
 
     expect shop.bench("/repairs/1/withdrawn").int_at("bill.total_cents") == 4900
@@ -1131,13 +1136,13 @@ test "a stray space doesn't make a second step" {
     shop = shop_with_board()
     for gap in ["  ", "\t", "\u{a0}", "\u{200b} "] {
       reply = shop.bench("/steps", step_named("Open{gap}the case"))
-      expect reply.status() == 409 and reply.text_at("code") == "step_exists"
+      expect_conflict(reply, "step_exists")
     }
 
     expect shop.bench("/steps", step_named("Open the cases")).int_at("steps.1.number") == 2
     path = "{shop.path}/steps/2"
     twin = shop.technician.put(path, step_named("OPEN  THE CASE"))
-    expect twin.status() == 409 and twin.text_at("code") == "step_exists"
+    expect_conflict(twin, "step_exists")
     expect shop.technician.put(path, step_named("Open  the cases")).status() == 200
     expect shop.job().text_at("steps.1.name") == "Open  the cases"
   })
@@ -1217,7 +1222,7 @@ test "only a manager withdraws a finished repair, and its opening then holds the
     expect job.status() == 200 and job.text_at("repairs.1.status") == "withdrawn"
     expect job.int_at("bill.total_cents") == 12_000 and job.int_at("approved_cents") == 42_000
     expect_conflict(shop.withdraw_as_manager(2), "repair_closed")
-    expect_work_started(shop.decide(`{"decline": [1], "total_cents": 0}`))
+    expect_conflict(shop.decide(`{"decline": [1], "total_cents": 0}`), "work_started")
 
     shop.work("repairs/1/finished steps/1/closed")
     expect shop.invoice().int_at("invoice.total_cents") == 12_000
@@ -1394,15 +1399,6 @@ test "a saved job keeps an undecided repair that depends on a withdrawn one, and
 
 // ## Correcting the intake
 
-fn intake(
-  customer_id: Int,
-  device: Str = "ThinkPad T480",
-  complaint: Str = "Hot, and dies fast",
-) -> Text {
-  body = json.object().put("customer_id", customer_id).put("device", device)
-  body.put("complaint", complaint).finish()
-}
-
 fn Shop.correct(self, customer: Person) -> Reply { @counter.put(@path, intake(customer.id)) }
 
 // Ann's job has the wrong model, and a battery for 12000. This returns it as Ann and Bob see it.
@@ -1429,7 +1425,7 @@ test "the counter corrects a device and a complaint, and the job keeps its place
     (ann, bob) = mistyped_shop()
     opened = ann.job()
     wait(1m)
-    expect post_job(ann.counter, bob.customer.id, "A later laptop").status() == 201
+    expect ann.counter.post("/jobs", intake(bob.customer.id, "A later laptop")).status() == 201
 
     job = ann.correct(ann.customer)
     expect job.status() == 200 and job.text_at("device") == "ThinkPad T480"
@@ -1736,10 +1732,6 @@ fn Shop.with_new_clerk(self, name: Str) -> Shop { @with_clerk(add_person(name, :
 
 fn Shop.payment_count(self) -> Int { @counter.get("{@path}/payments").int_at("items.size") }
 
-fn expect_payment_exists(reply: Reply) {
-  expect reply.status() == 409 and reply.text_at("code") == "payment_exists"
-}
-
 test "a payment that another clerk sends again isn't taken twice" {
   with_server(() => {
     a = shop_with_keyboard_invoiced()
@@ -1748,7 +1740,7 @@ test "a payment that another clerk sends again isn't taken twice" {
     expect first.status() == 201 and a.pay(4000, "till-7").body == first.body
     expect a.pay(7000, "till-7").text_at("code") == "key_reused"
 
-    for cents in [4000, 7000] { expect_payment_exists(b.pay(cents, "till-7")) }
+    for cents in [4000, 7000] { expect_conflict(b.pay(cents, "till-7"), "payment_exists") }
     expect a.payment_count() == 1 and a.job().int_at("invoice.due_cents") == 6000
 
     // A refusal uses up no key, and nor does a payment on another job.
@@ -1766,12 +1758,12 @@ test "when four clerks send one payment at once, it's recorded once, and a resta
     replies = simulate(only: [], () => tasks.map_index(4, at => tills[at].pay(1000, "k")))
     expect replies.count(reply => reply.status() == 201) == 1
     for reply in replies {
-      if reply.status() != 201 { expect_payment_exists(reply) }
+      if reply.status() != 201 { expect_conflict(reply, "payment_exists") }
     }
 
     kill()
     start([])
-    expect_payment_exists(tills[4].pay(1000, "k"))
+    expect_conflict(tills[4].pay(1000, "k"), "payment_exists")
     expect shop.payment_count() == 1 and shop.job().int_at("invoice.paid_cents") == 1000
   })
 }
@@ -1814,12 +1806,12 @@ test "whoever sends it and however much later, a key records one payment, which 
         if first.shop == at and first.cents == cents {
           expect reply.status() == 201 and reply.body == first.body
         } else {
-          expect reply.status() == 409 and reply.text_at("code") == "key_reused"
+          expect_conflict(reply, "key_reused")
         }
       } else if paid[at].has(key) {
-        expect_payment_exists(reply)
+        expect_conflict(reply, "payment_exists")
       } else if counted(paid[at]) + cents > 10_000 {
-        expect reply.status() == 409 and reply.text_at("code") == "overpayment"
+        expect_conflict(reply, "overpayment")
       } else {
         expect reply.status() == 201
         paid[at][key] = Taken { id: paid[0].size + paid[1].size + 1, cents }
@@ -1934,7 +1926,7 @@ test "when four managers void a payment at once, it's voided once, and its key s
     expect a.pay(12_000, "till-7").status() == 201 and a.job().json_at("invoice") == unpaid
 
     b = a.with_new_clerk("cy")
-    expect_payment_exists(b.pay(1200, "till-7"))
+    expect_conflict(b.pay(1200, "till-7"), "payment_exists")
     paid = b.pay(1200, "till-8")
     expect paid.status() == 201 and paid.int_at("invoice.due_cents") == 10_800
 
@@ -2133,7 +2125,7 @@ test "Bo can't tell that Ann has a job, or what became of it" {
   two_worlds.run(with_server, worlds => {
     (shop, ann) = (open_shop("bo"), add_person("ann", :customer))
     _ = worlds.secretly(owner: ann.client, outsiders: [shop.customer.client, anonymous()], () => {
-      path = "/jobs/{post_job(shop.counter, ann.id).int_at("id")}"
+      path = "/jobs/{shop.counter.post("/jobs", intake(ann.id)).int_at("id")}"
       hers = Shop { ..copy shop, customer: ann, path }
       hers.approve_small_job("ann", "once", repairs: 1)
       hers.work("steps/1/done repairs/1/finished")
@@ -2261,7 +2253,7 @@ test "when a finished repair's withdrawal races a decline, the opening is paid f
     if replies[1].status() == 200 {
       expect shop.job().int_at("bill.total_cents") == 0
     } else {
-      expect_work_started(replies[1])
+      expect_conflict(replies[1], "work_started")
       expect shop.job().int_at("bill.total_cents") == 12_000
     }
   })
@@ -2704,7 +2696,7 @@ fn set_up_customer(name: Str) -> Customer {
   payment = shop.counter.get("{shop.path}/payments").int_at("items.0.id")
   expect shop.void(admin(), payment).status() == 200
 
-  id = post_job(shop.counter, shop.customer.id, "{name}'s other laptop").int_at("id")
+  id = shop.counter.post("/jobs", intake(shop.customer.id, "{name}'s other laptop")).int_at("id")
   other = Shop { ..copy shop, path: "/jobs/{id}" }
   other.approve_small_job(name, "access", repairs: 2, is_in_stock: false)
   other.work("steps/1/done repairs/1/part-ordered")
