@@ -1,5 +1,5 @@
 // These tests run the real server beside an empty database, on a simulated network and clock.
-import json
+import json { Json }
 import keys { FakeKeys }
 import random
 import sql
@@ -164,7 +164,7 @@ const changes: List<(Role, Text, Text)> = [
 
 test "no change is let in once its caller's token has been replaced" {
   with_server(() => {
-    _ = estimated_shop()
+    _ = full_estimate()
     for (role, method, path) in changes {
       person = add_person(role.name, role)
       keyed = Person { id: person.id, client: person.client.with_header("idempotency-key", "k") }
@@ -190,7 +190,7 @@ fn intake(
 fn open_shop(name: Str = "ann") -> Shop {
   (customer, counter) = (add_person(name, :customer), add_person("cleo", :counter).client)
   Shop {
-    path: "/jobs/{counter.post("/jobs", intake(customer.id, "{name}'s laptop")).int_at("id")}",
+    path: "/jobs/{counter.post("/jobs", intake(customer.id, "{name}'s laptop", "Hot")).int_at("id")}",
     technician: add_person("tom", :technician).client,
     customer,
     counter,
@@ -215,50 +215,96 @@ test "the counter opens a job for a customer, and no other customer sees it" {
 
 // ## Estimates
 
-// A battery, a keyboard and a fan, which all need the case opened and a final test.
-const example_steps: List<Text> = [
-  `{"name": "Open the case", "kind": "access", "cents": 4000}`,
+// Every test takes its prices from here. Repair 1 is always the battery, 2 the board and 3 the fan,
+// and step 1 is always the opening of the case.
+//
+//     Repair      Its part   Alone, in a short estimate   Alone, in a full one
+//     1 battery       8000                        12000                  14500
+//     2 board        30000                        34000                  38000
+//     3 fan           2500                         6500                   9500
+//
+// In a short estimate, the repairs share just the opening, for 4000. In a full one they share the
+// final test too, for 1000, and each has a step of its own.
+const opening: Text = `{"name": "Open the case", "kind": "access", "cents": 4000}`
+const final_test: Text = `{"name": "Final test", "kind": "finishing", "cents": 1000}`
+const reflow: Text = `{"name": "Reflow", "kind": "once", "cents": 5000}`
+
+const full_steps: List<Text> = [
+  opening,
   `{"name": "Swap the battery", "kind": "once", "cents": 1500}`,
-  `{"name": "Swap the keyboard", "kind": "once", "cents": 3000}`,
+  `{"name": "Swap the board", "kind": "once", "cents": 3000}`,
   `{"name": "Swap the fan", "kind": "once", "cents": 2000}`,
-  `{"name": "Final test", "kind": "finishing", "cents": 1000}`,
+  final_test,
 ]
 
-const example_repairs: List<Text> = [
-  `{"title": "Battery", "steps": [1, 2, 5], "part": {"name": "57 Wh battery", "cents": 8000}}`,
-  `{"title": "Keyboard", "steps": [1, 3, 5], "part": {"name": "US keyboard", "cents": 6000}}`,
-  `{"title": "Fan", "steps": [1, 4, 5], "part": {"name": "Fan", "cents": 2500}}`,
+// A repair as a technician sends it. A field that's none is left out, and gets the server's
+// default.
+data Listing is Json { title: Text, steps: List<Int>, depends_on: List<Int>? = none, part: Part }
+data Part { name: Text, cents: Int, is_in_stock: Bool? = none, return_fee_cents: Int? = none }
+
+// Its part is in stock, and it needs just the opening.
+fn listing(title: Str, cents: Int) -> Listing {
+  Listing { title, steps: [1], part: Part { name: title, cents, is_in_stock: true } }
+}
+
+const battery = listing("Battery", 8000)
+const board = listing("Board", 30_000)
+const fan = listing("Fan", 2500)
+
+fn Listing.needing(self, repair: Int) -> Listing { Listing { ..self, depends_on: some([repair]) } }
+
+fn Listing.with_steps(self, steps: [Int]) -> Listing { Listing { ..self, steps } }
+
+fn Listing.out_of_stock(self, return_fee_cents: Int? = none) -> Listing {
+  Listing { ..self, part: Part { name: @part.name, cents: @part.cents, return_fee_cents } }
+}
+
+const all_out_of_stock: List<Listing> = [
+  battery.out_of_stock(),
+  board.out_of_stock(),
+  fan.out_of_stock(),
 ]
+
+// Gives each repair its own one of `full_steps`, and the final test.
+fn with_full_steps(repairs: [Listing]) -> List<Listing> {
+  List.filled_by(repairs.size, at => repairs[at].with_steps([1, at + 2, 5]))
+}
 
 fn Shop.bench(self, path: Str, body: Str = "") -> Reply { @technician.post(@path + path, body) }
 
 fn Shop.job(self) -> Reply { @customer.client.get(@path) }
 
-fn Shop.list_example(self) {
-  for step in example_steps { expect @bench("/steps", step).status() == 201 }
-  for repair in example_repairs { expect @bench("/repairs", repair).status() == 201 }
+fn Shop.list(self, repair: Listing) -> Reply { @bench("/repairs", json.encode(repair)) }
+
+fn Shop.write_estimate(self, steps: [Text], repairs: [Listing]) {
+  for step in steps { expect @bench("/steps", step).status() == 201 }
+  for repair in repairs { expect @list(repair).status() == 201 }
 }
 
-fn estimated_shop(name: Str = "ann") -> Shop {
-  shop = open_shop(name)
-  shop.list_example()
+fn short_estimate(repairs: [Listing], steps: [Text] = [opening]) -> Shop {
+  shop = open_shop()
+  shop.write_estimate(steps, repairs)
   shop
+}
+
+fn full_estimate(repairs: [Listing] = all_out_of_stock) -> Shop {
+  short_estimate(with_full_steps(repairs), full_steps)
 }
 
 test "an estimate counts the steps that its repairs share once" {
   with_server(() => {
-    job = estimated_shop().job()
+    job = full_estimate().job()
     expect job.int_at("repairs.size") == 3 and job.text_at("repairs.2.part.name") == "Fan"
-    expect job.int_at("estimate_cents") == 4000 + 1000 + 9500 + 9000 + 4500
+    expect job.int_at("estimate_cents") == 4000 + 1000 + 9500 + 33_000 + 4500
   })
 }
 
 test "only technicians write an estimate, and it has to make sense" {
   with_server(() => {
-    shop = estimated_shop()
+    shop = full_estimate()
     for client in [shop.customer.client, shop.counter] {
-      expect client.post("{shop.path}/steps", example_steps[0]).status() == 403
-      expect client.post("{shop.path}/repairs", example_repairs[0]).status() == 403
+      expect client.post("{shop.path}/steps", opening).status() == 403
+      expect client.post("{shop.path}/repairs", json.encode(battery)).status() == 403
     }
 
     twin = `{"name": " OPEN the case", "kind": "once", "cents": 1}`
@@ -276,7 +322,7 @@ test "only technicians write an estimate, and it has to make sense" {
 
 test "a repair depends on whatever its prerequisites depend on" {
   with_server(() => {
-    shop = estimated_shop()
+    shop = full_estimate()
     _ = shop.bench("/repairs", `{"title": "Heat pipe", "steps": [1], "depends_on": [3]}`)
     job = shop.bench("/repairs", `{"title": "Paste", "steps": [1, 1], "depends_on": [4]}`)
     expect job.json_at("repairs.4.depends_on") == "[3,4]"
@@ -292,7 +338,7 @@ fn Shop.quote(self, query: Str) -> Reply { @customer.client.get("{@path}/quote?{
 
 test "shared labor is repriced as the customer approves and declines" {
   with_server(() => {
-    shop = estimated_shop()
+    shop = full_estimate()
     expect shop.quote("approve=1").int_at("total_cents") == 14_500
     expect shop.quote("approve=1&approve=3").int_at("total_cents") == 19_000
     expect shop.job().json_at("approved_cents") == "null"
@@ -310,7 +356,7 @@ test "shared labor is repriced as the customer approves and declines" {
 
 test "only the job's customer decides, and only at the right total" {
   with_server(() => {
-    (shop, body) = (estimated_shop(), `{"approve": [1], "total_cents": 14500}`)
+    (shop, body) = (full_estimate(), `{"approve": [1], "total_cents": 14500}`)
     for staff in [shop.technician, shop.counter, admin()] {
       expect staff.post("{shop.path}/decisions", body).status() == 403
     }
@@ -325,7 +371,7 @@ test "only the job's customer decides, and only at the right total" {
 
 test "the ceiling stands until the customer moves it" {
   with_server(() => {
-    shop = estimated_shop()
+    shop = full_estimate()
     expect shop.decide(`{"approve": [1], "total_cents": 14500, "ceiling_cents": 18999}`).status()
       == 200
     expect shop.decide(`{"approve": [3], "total_cents": 19000}`).text_at("code") == "over_ceiling"
@@ -338,7 +384,7 @@ test "the ceiling stands until the customer moves it" {
 
 test "a supplement isn't approved while a repair that it depends on is declined" {
   with_server(() => {
-    shop = estimated_shop()
+    shop = full_estimate()
     _ = shop.decide(`{"decline": [3], "total_cents": 0}`)
     job = shop.bench("/repairs", `{"title": "Heat pipe", "steps": [1], "depends_on": [3]}`)
     expect job.json_at("repairs.3.is_supplement") == "true"
@@ -357,7 +403,7 @@ test "a supplement isn't approved while a repair that it depends on is declined"
 
 test "each decision is kept on record, and a refused one isn't" {
   with_server(() => {
-    shop = estimated_shop()
+    shop = full_estimate()
     _ = shop.decide(`{"approve": [1], "total_cents": 14500, "ceiling_cents": 15000}`)
     _ = shop.decide(`{"approve": [3], "total_cents": 19000}`)
     _ = shop.decide(`{"decline": [2], "total_cents": 14500}`)
@@ -379,7 +425,7 @@ fn Shop.work(self, paths: Str) {
 
 test "work is recorded only for an approved repair, and in a possible order" {
   with_server(() => {
-    shop = estimated_shop()
+    shop = full_estimate()
     expect shop.bench("/steps/1/done").text_at("code") == "not_approved"
     _ = shop.decide(`{"approve": [1], "total_cents": 14500}`)
     expect shop.bench("/steps/3/done").text_at("code") == "not_approved"
@@ -403,7 +449,7 @@ test "work is recorded only for an approved repair, and in a possible order" {
 
 test "an approved repair waits for one that it depends on" {
   with_server(() => {
-    shop = estimated_shop()
+    shop = full_estimate()
     _ = shop.bench("/repairs", `{"title": "Heat pipe", "steps": [1], "depends_on": [3]}`)
     expect shop.decide(`{"approve": [4], "total_cents": 4000}`).status() == 200
     expect shop.bench("/steps/1/done").text_at("code") == "not_approved"
@@ -417,7 +463,7 @@ test "an approved repair waits for one that it depends on" {
 
 test "an approval can be taken back until it would leave work unpaid" {
   with_server(() => {
-    shop = estimated_shop()
+    shop = full_estimate()
     _ = shop.decide(`{"approve": [1, 3], "total_cents": 19000}`)
     shop.work("steps/1/done")
     expect shop.decide(`{"decline": [1, 3], "total_cents": 0}`).text_at("code") == "work_started"
@@ -432,7 +478,7 @@ test "an approval can be taken back until it would leave work unpaid" {
 
 // The battery is fitted, the case is still open and the final test is due.
 fn shop_with_battery_fitted(decision: Str = `{"approve": [1], "total_cents": 14500}`) -> Shop {
-  shop = estimated_shop()
+  shop = full_estimate()
   expect shop.decide(decision).status() == 200
   shop.work("steps/1/done steps/2/done repairs/1/part-arrived repairs/1/finished")
   shop
@@ -453,7 +499,7 @@ test "a late approval repeats only the steps that are no longer in effect" {
     expect job.int_at("bill.labor.0.times") == 2 and job.int_at("bill.labor.0.cents") == 8000
 
     // A second late approval shares the repeat.
-    expect job.int_at("repairs.1.adds_cents") == 9000
+    expect job.int_at("repairs.1.adds_cents") == 33_000
   })
 }
 
@@ -461,10 +507,10 @@ test "a step isn't charged again if the shop has to repeat it anyway" {
   with_server(() => {
     shop = shop_with_battery_fitted(`{"approve": [1, 3], "total_cents": 19000}`)
     shop.work("steps/1/closed steps/5/done")  // It's shelved until the fan arrives.
-    expect shop.decide(`{"approve": [2], "total_cents": 28000}`).status() == 200
+    expect shop.decide(`{"approve": [2], "total_cents": 52000}`).status() == 200
 
     shop.work("steps/1/done steps/4/done repairs/3/part-arrived repairs/3/finished")
-    expect shop.job().int_at("bill.total_cents") == 28_000
+    expect shop.job().int_at("bill.total_cents") == 52_000
   })
 }
 
@@ -657,25 +703,10 @@ test "jobs that were saved before closings were recorded keep working" {
 
 // ## Work that's written off
 
-// A keyboard, a board, and a fan that depends on the board. Each just needs the case opened.
-fn shop_with_board(is_board_in_stock: Bool = true) -> Shop {
-  shop = open_shop()
-  expect shop.bench("/steps", example_steps[0]).status() == 201
-  for (name, cents) in [("Keyboard", 6000), ("Board", 30_000), ("Fan", 2500)] {
-    steps: List<Int> = [1]
-    depends_on: List<Int> = if name == "Fan" { [2] } else { [] }
-    part = job.NewPart { name, cents, is_in_stock: name != "Board" or is_board_in_stock }
-    repair = job.NewRepair { title: name, steps, depends_on, part }
-    expect shop.bench("/repairs", json.encode(repair)).status() == 201
-  }
-
-  shop
-}
-
-// The case was opened for the keyboard. The fan is approved too, and the board is undecided.
+// The case was opened for the battery. The fan is approved too, and the board is undecided.
 fn shop_with_waiting_fan() -> Shop {
-  shop = shop_with_board()
-  expect shop.decide(`{"approve": [1, 3], "total_cents": 12500}`).status() == 200
+  shop = short_estimate([battery, board, fan.needing(2)])
+  expect shop.decide(`{"approve": [1, 3], "total_cents": 14500}`).status() == 200
   shop.work("steps/1/done")
   shop
 }
@@ -721,26 +752,13 @@ test "work that isn't written off holds its own repair, and not the one that's w
   with_server(() => {
     shop = shop_with_waiting_fan()
     expect_conflict(shop.decide(`{"decline": [1], "total_cents": 6500}`), "work_started")
-    expect shop.decide(`{"decline": [2, 3], "total_cents": 10000}`).status() == 200
+    expect shop.decide(`{"decline": [2, 3], "total_cents": 12000}`).status() == 200
   })
-}
-
-fn Shop.list(self, title: Str, cents: Int, depends_on: [Int] = [], steps: [Int] = [1]) -> Reply {
-  part = job.NewPart { name: title, cents, is_in_stock: true }
-  @bench("/repairs", json.encode(job.NewRepair { title, steps, depends_on, part }))
-}
-
-// A battery for 8000 and a board for 30000. Both are in stock, and just need the case opened.
-fn shop_with_battery_and_board() -> Shop {
-  shop = open_shop()
-  expect shop.bench("/steps", example_steps[0]).status() == 201
-  expect shop.list("Battery", 8000).status() == 201 and shop.list("Board", 30_000).status() == 201
-  shop
 }
 
 test "the shop bears an opening that the customer left with a repair that it then withdraws" {
   with_server(() => {
-    shop = shop_with_battery_and_board()
+    shop = short_estimate([battery, board])
     expect shop.decide(`{"approve": [1], "decline": [2], "total_cents": 12000}`).status() == 200
     shop.work("steps/1/done")
     expect shop.decide(`{"approve": [2], "decline": [1], "total_cents": 34000}`).status() == 200
@@ -1107,8 +1125,7 @@ test "a repair on a job that was saved before stops can be stopped" {
 
 test "a step can be corrected until it's approved" {
   with_server(() => {
-    (shop, dearer) =
-      (estimated_shop(), `{"name": "Open the case", "kind": "access", "cents": 5000}`)
+    (shop, dearer) = (full_estimate(), `{"name": "Open the case", "kind": "access", "cents": 5000}`)
     expect shop.technician.put("{shop.path}/steps/2", dearer).text_at("code") == "step_exists"
     expect shop.technician.put("{shop.path}/steps/1", dearer).status() == 200
     expect shop.decide(`{"approve": [1], "total_cents": 14500}`).text_at("code") == "total_differs"
@@ -1123,17 +1140,17 @@ fn step_named(name: Str, cents: Int = 4000) -> Text {
 
 test "renaming a step after a quote doesn't stop the decision" {
   with_server(() => {
-    shop = shop_with_board()
-    expect shop.quote("approve=1").int_at("total_cents") == 10_000
+    shop = short_estimate([battery])
+    expect shop.quote("approve=1").int_at("total_cents") == 12_000
     expect shop.technician.put("{shop.path}/steps/1", step_named("Lift the lid")).status() == 200
-    job = shop.decide(`{"approve": [1], "total_cents": 10000}`)
+    job = shop.decide(`{"approve": [1], "total_cents": 12000}`)
     expect job.text_at("bill.labor.0.name") == "Lift the lid"
   })
 }
 
 test "a stray space doesn't make a second step" {
   with_server(() => {
-    shop = shop_with_board()
+    shop = short_estimate([battery])
     for gap in ["  ", "\t", "\u{a0}", "\u{200b} "] {
       reply = shop.bench("/steps", step_named("Open{gap}the case"))
       expect_conflict(reply, "step_exists")
@@ -1183,7 +1200,7 @@ test "a job that was saved with two names that match keeps both, and keeps worki
 
 test "the shop bears the work on a repair that it withdraws" {
   with_server(() => {
-    shop = estimated_shop()
+    shop = full_estimate()
     _ = shop.bench("/repairs", `{"title": "Heat pipe", "steps": [1], "depends_on": [3]}`)
     _ = shop.decide(`{"approve": [3, 4], "total_cents": 9500}`)
     shop.work("steps/1/done steps/4/done")
@@ -1203,7 +1220,7 @@ fn Shop.withdraw_as_manager(self, number: Int) -> Reply {
 
 // Both repairs are approved, and the case is open.
 fn shop_with_both_started() -> Shop {
-  shop = shop_with_battery_and_board()
+  shop = short_estimate([battery, board])
   expect shop.decide(`{"approve": [1, 2], "total_cents": 42000}`).status() == 200
   shop.work("steps/1/done")
   shop
@@ -1242,14 +1259,7 @@ test "an opening stays on the bill of a finished repair that shared it with a wi
 
 test "a withdrawn repair takes its repeat, its own steps and its final test with it" {
   with_server(() => {
-    shop = open_shop()
-    reflow = `{"name": "Reflow", "kind": "once", "cents": 5000}`
-    for step in [example_steps[0], reflow, example_steps[4]] {
-      expect shop.bench("/steps", step).status() == 201
-    }
-
-    expect shop.list("Battery", 8000).status() == 201
-    expect shop.list("Board", 30_000, steps: [1, 2, 3]).status() == 201
+    shop = short_estimate([battery, board.with_steps([1, 2, 3])], [opening, reflow, final_test])
     expect shop.decide(approve_battery).status() == 200
     shop.work("steps/1/done repairs/1/finished steps/1/closed")
     expect shop.decide(`{"approve": [2], "total_cents": 52000}`).status() == 200
@@ -1265,7 +1275,7 @@ test "a withdrawn repair takes its repeat, its own steps and its final test with
 
 test "a finished repair is withdrawn only after one that depends on it" {
   with_server(() => {
-    shop = shop_with_dependent_fan()
+    shop = short_estimate([battery, board, fan.needing(1)])
     expect shop.decide(`{"approve": [1, 3], "decline": [2], "total_cents": 14500}`).status() == 200
     shop.work("steps/1/done repairs/1/finished repairs/3/finished")
     expect_conflict(shop.withdraw_as_manager(1), "prerequisite_declined")
@@ -1282,7 +1292,7 @@ test "a stopped repair goes on paying for an opening just if that was done befor
   )
 
   with_server(() => {
-    shop = shop_with_battery_and_board()
+    shop = short_estimate([battery, board])
     expect shop.decide(`{"approve": [1, 2], "total_cents": 42000}`).status() == 200
     shop.work(earlier)
     expect shop.decide(`{"stop": [1], "total_cents": 34000}`).status() == 200
@@ -1297,7 +1307,7 @@ test "each of two openings goes with the last repair that it was for" {
   with_server(() => {
     shop = shop_with_both_started()
     shop.work("repairs/1/finished repairs/2/finished steps/1/closed")
-    expect shop.list("Fan", 2500).status() == 201
+    expect shop.list(fan).status() == 201
     expect shop.decide(`{"approve": [3], "total_cents": 48500}`).status() == 200
     shop.work("steps/1/done repairs/3/finished")
     expect shop.withdraw_as_manager(first).int_at("bill.total_cents") == left
@@ -1341,30 +1351,23 @@ test "a saved job keeps a withdrawn repair's charge just if its record shows tha
 
 // ## Repairs that can never be approved
 
-// The fan depends on the battery, and nothing is decided.
-fn shop_with_dependent_fan() -> Shop {
-  shop = shop_with_battery_and_board()
-  expect shop.list("Fan", 2500, depends_on: [1]).status() == 201
-  shop
-}
-
 test "a repair isn't withdrawn from under an undecided one, and none is listed on a withdrawn one" {
   with_server(() => {
-    shop = shop_with_dependent_fan()
+    shop = short_estimate([battery, board, fan.needing(1)])
     expect_conflict(shop.bench("/repairs/1/withdrawn"), "prerequisite_declined")
     shop.work("repairs/3/withdrawn repairs/1/withdrawn")
-    expect_conflict(shop.list("Cable", 900, depends_on: [1]), "repair_closed")
+    expect_conflict(shop.list(listing("Cable", 900).needing(1)), "repair_closed")
     expect shop.job().int_at("repairs.size") == 3
   })
 }
 
 test "a repair that can never be approved has no price, and none is listed on it" {
   with_server(() => {
-    shop = shop_with_dependent_fan()
+    shop = short_estimate([battery, board, fan.needing(1)])
     expect shop.decide(`{"approve": [1], "decline": [2], "total_cents": 12000}`).status() == 200
     job = shop.decide(`{"stop": [1], "total_cents": 0}`)
     expect job.json_at("repairs.2.adds_cents") == "null"
-    expect_conflict(shop.list("Cable", 900, depends_on: [3]), "repair_closed")
+    expect_conflict(shop.list(listing("Cable", 900).needing(3)), "repair_closed")
 
     expect job.int_at("repairs.1.adds_cents") == 34_000
     invoiced = shop.invoice()
@@ -1401,20 +1404,9 @@ test "a saved job keeps an undecided repair that depends on a withdrawn one, and
 
 fn Shop.correct(self, customer: Person) -> Reply { @counter.put(@path, intake(customer.id)) }
 
-// Ann's job has the wrong model, and a battery for 12000. This returns it as Ann and Bob see it.
-fn mistyped_shop() -> (Shop, Shop) {
-  (ann, counter) = (add_person("ann", :customer), add_person("cleo", :counter).client)
-  shop = Shop {
-    path: "/jobs/{counter.post("/jobs", intake(ann.id, "ThinkPad T48", "Hot")).int_at("id")}",
-    technician: add_person("tom", :technician).client,
-    customer: ann,
-    counter,
-  }
-
-  battery =
-    `{"title": "Battery", "steps": [1], "part": {"name": "B", "cents": 8000, "is_in_stock": true}}`
-  expect shop.bench("/steps", example_steps[0]).status() == 201
-  expect shop.bench("/repairs", battery).status() == 201
+// Ann's job has just the battery. This returns it as she and Bob would reach it.
+fn ann_and_bob() -> (Shop, Shop) {
+  shop = short_estimate([battery])
   (copy shop, Shop { ..shop, customer: add_person("bob", :customer) })
 }
 
@@ -1422,7 +1414,7 @@ const approve_battery: Str = `{"approve": [1], "total_cents": 12000}`
 
 test "the counter corrects a device and a complaint, and the job keeps its place on the board" {
   with_server(() => {
-    (ann, bob) = mistyped_shop()
+    (ann, bob) = ann_and_bob()
     opened = ann.job()
     wait(1m)
     expect ann.counter.post("/jobs", intake(bob.customer.id, "A later laptop")).status() == 201
@@ -1452,7 +1444,7 @@ fn Shop.expect_out_of_reach(self) {
 
 test "a job that's moved is the new customer's, and no longer the earlier one's" {
   with_server(() => {
-    (ann, bob) = mistyped_shop()
+    (ann, bob) = ann_and_bob()
     moved = ann.correct(bob.customer)
     expect moved.status() == 200 and moved.int_at("customer_id") == bob.customer.id
     ann.expect_out_of_reach()
@@ -1466,7 +1458,7 @@ test "a job that's moved is the new customer's, and no longer the earlier one's"
 
 test "a job can be moved back" {
   with_server(() => {
-    (ann, bob) = mistyped_shop()
+    (ann, bob) = ann_and_bob()
     for shop in [bob, ann] { expect shop.correct(shop.customer).status() == 200 }
     bob.expect_out_of_reach()
     expect ann.decide(approve_battery).status() == 200
@@ -1475,7 +1467,7 @@ test "a job can be moved back" {
 
 test "a correction leaves the customer's decision and the work as they were" {
   with_server(() => {
-    (ann, _) = mistyped_shop()
+    (ann, _) = ann_and_bob()
     expect ann.decide(`{"approve": [1], "total_cents": 12000, "ceiling_cents": 15000}`).status()
       == 200
     ann.work("steps/1/done")
@@ -1490,7 +1482,7 @@ test "a correction leaves the customer's decision and the work as they were" {
 
 test "only the counter or a manager corrects a job, with fields that would open one" {
   with_server(() => {
-    (ann, _) = mistyped_shop()
+    (ann, _) = ann_and_bob()
     (id, before) = (ann.customer.id, ann.job())
     for client in [ann.technician, ann.customer.client] {
       expect client.put(ann.path, intake(id)).status() == 403
@@ -1516,7 +1508,7 @@ test "only the counter or a manager corrects a job, with fields that would open 
       expect reply.status() == 400 and reply.body == ann.counter.post("/jobs", body).body
     }
 
-    expect ann.job().body == before.body and before.text_at("device") == "ThinkPad T48"
+    expect ann.job().body == before.body and before.text_at("device") == "ann's laptop"
     expect ann.counter.put("/jobs/999", intake(id)).status() == 404
     expect add_person("mia", :manager).client.put(ann.path, intake(id)).status() == 200
   })
@@ -1524,13 +1516,13 @@ test "only the counter or a manager corrects a job, with fields that would open 
 
 test "an invoiced job can't be corrected" {
   with_server(() => {
-    (ann, bob) = mistyped_shop()
+    (ann, bob) = ann_and_bob()
     ann.work("repairs/1/withdrawn")
     expect ann.invoice().int_at("invoice.total_cents") == 0
     for shop in [ann, bob] { expect_conflict(shop.correct(shop.customer), "invoiced") }
-    unchanged = intake(ann.customer.id, "ThinkPad T48", "Hot")
+    unchanged = intake(ann.customer.id, "ann's laptop", "Hot")
     expect_conflict(ann.counter.put(ann.path, unchanged), "invoiced")
-    expect ann.job().text_at("device") == "ThinkPad T48"
+    expect ann.job().text_at("device") == "ann's laptop"
   })
 }
 
@@ -1544,7 +1536,7 @@ test "a job isn't moved once its customer has decided, so nobody is held to anot
   )
 
   with_server(() => {
-    (ann, bob) = mistyped_shop()
+    (ann, bob) = ann_and_bob()
     expect ann.decide(decision).status() == 200
     ann.work(work)
 
@@ -1558,7 +1550,7 @@ test "a job isn't moved once its customer has decided, so nobody is held to anot
 
 test "a decision that was refused doesn't keep a job, and its key doesn't reach it afterward" {
   with_server(() => {
-    (ann, bob) = mistyped_shop()
+    (ann, bob) = ann_and_bob()
     (keyed, path) =
       (ann.customer.client.with_header("idempotency-key", "k"), "{ann.path}/decisions")
     too_low = `{"approve": [1], "total_cents": 1}`
@@ -1603,10 +1595,12 @@ fn Shop.invoice(self) -> Reply { @counter.post("{@path}/invoice", "") }
 
 const battery_only: Str = `{"approve": [1], "decline": [2, 3], "total_cents": 14500}`
 
+// Just the battery was done, and the job is invoiced at 12000.
 fn invoiced_shop() -> Shop {
-  shop = shop_with_battery_fitted(battery_only)
-  shop.work("steps/1/closed steps/5/done")
-  expect shop.invoice().int_at("invoice.total_cents") == 14_500
+  shop = short_estimate([battery, board, fan.needing(2)])
+  expect shop.decide(`{"approve": [1], "decline": [2], "total_cents": 12000}`).status() == 200
+  shop.work("steps/1/done repairs/1/finished steps/1/closed")
+  expect shop.invoice().int_at("invoice.total_cents") == 12_000
   shop
 }
 
@@ -1635,8 +1629,7 @@ fn Shop.invoice_without_estimate(self) -> Reply {
 
 test "a job that awaits its estimate is invoiced only if the counter says that there won't be one" {
   with_server(() => {
-    shop = open_shop()
-    expect shop.bench("/steps", example_steps[0]).status() == 201
+    shop = short_estimate([])
     for query in ["", "?without_estimate=false"] {
       expect_conflict(shop.counter.post("{shop.path}/invoice{query}", ""), "awaiting_estimate")
     }
@@ -1655,7 +1648,7 @@ test "a job that awaits its estimate is invoiced only if the counter says that t
 test "a job that has an estimate is invoiced the same with or without that word" {
   is_said = each(false, true)
   with_server(() => {
-    shop = shop_with_battery_and_board()
+    shop = short_estimate([battery, board])
     expect_conflict(shop.invoice_without_estimate(), "awaiting_consent")
     shop.work("repairs/1/withdrawn repairs/2/withdrawn")
     job = if is_said { shop.invoice_without_estimate() } else { shop.invoice() }
@@ -1668,8 +1661,8 @@ test "an invoiced job takes no more work or decisions" {
     shop = invoiced_shop()
     for reply in [
       shop.invoice(),
-      shop.decide(`{"approve": [3], "total_cents": 24000}`),
-      shop.bench("/repairs", example_repairs[0]),
+      shop.decide(`{"approve": [2], "total_cents": 46000}`),
+      shop.list(battery),
       shop.bench("/steps/1/done"),
     ] {
       expect reply.text_at("code") == "invoiced"
@@ -1686,13 +1679,13 @@ fn Shop.pay(self, cents: Int, key: Str) -> Reply {
 
 test "an invoice is paid in parts, and never overpaid" {
   with_server(() => {
-    expect estimated_shop("bo").pay(1, "early").text_at("code") == "not_invoiced"
+    expect full_estimate().pay(1, "early").text_at("code") == "not_invoiced"
 
     shop = invoiced_shop()
     keyless = shop.counter.post("{shop.path}/payments", `{"cents": 1}`)
     expect keyless.status() == 400 and keyless.text_at("code") == "key_required"
     expect shop.pay(0, "a").status() == 400
-    expect shop.pay(4500, "b").int_at("invoice.due_cents") == 10_000
+    expect shop.pay(2000, "b").int_at("invoice.due_cents") == 10_000
     expect shop.pay(10_001, "c").text_at("code") == "overpayment"
     expect shop.pay(10_000, "d").int_at("invoice.due_cents") == 0
     expect shop.customer.client.get("{shop.path}/payments").int_at("items.1.cents") == 10_000
@@ -1703,7 +1696,7 @@ test "when two tills take the balance at once, only one gets it" {
   with_server(() => {
     shop = invoiced_shop()
     tills = [copy shop, Shop { ..copy shop, counter: add_person("cy", :counter).client }]
-    statuses = tasks.map_index(2, till => tills[till].pay(14_500, "till {till}").status())
+    statuses = tasks.map_index(2, till => tills[till].pay(12_000, "till {till}").status())
     expect statuses.sorted() == [201, 409]
   })
 }
@@ -1717,15 +1710,6 @@ test "a retry doesn't pay twice, even if a reply is lost" {
   })
 }
 
-// A job that's invoiced at 10000.
-fn shop_with_keyboard_invoiced() -> Shop {
-  shop = shop_with_board()
-  expect shop.decide(`{"approve": [1], "decline": [2], "total_cents": 10000}`).status() == 200
-  shop.work("steps/1/done repairs/1/finished steps/1/closed")
-  expect shop.invoice().int_at("invoice.total_cents") == 10_000
-  shop
-}
-
 fn Shop.with_clerk(self, clerk: TestClient) -> Shop { Shop { ..copy self, counter: clerk } }
 
 fn Shop.with_new_clerk(self, name: Str) -> Shop { @with_clerk(add_person(name, :counter).client) }
@@ -1734,26 +1718,26 @@ fn Shop.payment_count(self) -> Int { @counter.get("{@path}/payments").int_at("it
 
 test "a payment that another clerk sends again isn't taken twice" {
   with_server(() => {
-    a = shop_with_keyboard_invoiced()
+    a = invoiced_shop()
     b = a.with_new_clerk("cy")
     first = a.pay(4000, "till-7")
     expect first.status() == 201 and a.pay(4000, "till-7").body == first.body
-    expect a.pay(7000, "till-7").text_at("code") == "key_reused"
+    expect a.pay(9000, "till-7").text_at("code") == "key_reused"
 
-    for cents in [4000, 7000] { expect_conflict(b.pay(cents, "till-7"), "payment_exists") }
-    expect a.payment_count() == 1 and a.job().int_at("invoice.due_cents") == 6000
+    for cents in [4000, 9000] { expect_conflict(b.pay(cents, "till-7"), "payment_exists") }
+    expect a.payment_count() == 1 and a.job().int_at("invoice.due_cents") == 8000
 
     // A refusal uses up no key, and nor does a payment on another job.
-    expect b.pay(7000, "till-8").text_at("code") == "overpayment"
-    expect a.pay(6000, "till-8").status() == 201
-    expect shop_with_keyboard_invoiced().with_clerk(b.counter).pay(4000, "till-7").status() == 201
+    expect b.pay(9000, "till-8").text_at("code") == "overpayment"
+    expect a.pay(8000, "till-8").status() == 201
+    expect invoiced_shop().with_clerk(b.counter).pay(4000, "till-7").status() == 201
   })
 }
 
 test "when four clerks send one payment at once, it's recorded once, and a restart remembers it" {
   set_time_limit(5m)
   with_server(() => {
-    shop = shop_with_keyboard_invoiced()
+    shop = invoiced_shop()
     tills = List.filled_by(5, at => shop.with_new_clerk("clerk {at}"))
     replies = simulate(only: [], () => tasks.map_index(4, at => tills[at].pay(1000, "k")))
     expect replies.count(reply => reply.status() == 201) == 1
@@ -1783,7 +1767,7 @@ test "whoever sends it and however much later, a key records one payment, which 
   set_time_limit(5m)
   with_server(() => {
     var rng = random.new(seed)
-    shops = List.filled_by(2, _ => shop_with_keyboard_invoiced())
+    shops = List.filled_by(2, _ => invoiced_shop())
     clerks = [shops[0].counter, shops[1].counter, admin()]
 
     // The last two are too long for an index, and differ only at their ends.
@@ -1800,7 +1784,7 @@ test "whoever sends it and however much later, a key records one payment, which 
       }
 
       (at, clerk, key) = (rng.below(2), rng.below(clerks.size), rng.below(keys.size))
-      cents = [1000, 6000][rng.below(2)]
+      cents = [1200, 7200][rng.below(2)]
       reply = shops[at].with_clerk(clerks[clerk]).pay(cents, keys[key])
       if kept.get((clerk, key)) is some(first) {
         if first.shop == at and first.cents == cents {
@@ -1810,7 +1794,7 @@ test "whoever sends it and however much later, a key records one payment, which 
         }
       } else if paid[at].has(key) {
         expect_conflict(reply, "payment_exists")
-      } else if counted(paid[at]) + cents > 10_000 {
+      } else if counted(paid[at]) + cents > 12_000 {
         expect_conflict(reply, "overpayment")
       } else {
         expect reply.status() == 201
@@ -1834,10 +1818,10 @@ test "whoever sends it and however much later, a key records one payment, which 
       }
 
       job = shops[at].job()
-      expect job.int_at("invoice.total_cents") == 10_000
+      expect job.int_at("invoice.total_cents") == 12_000
       expect job.int_at("invoice.paid_cents") == counted(paid[at])
       expect job.json_at("awaiting")
-        == if counted(paid[at]) < 10_000 { `["payment"]` } else { "[]" }
+        == if counted(paid[at]) < 12_000 { `["payment"]` } else { "[]" }
     }
 
     for at, shop in shops {
@@ -1886,17 +1870,15 @@ fn Shop.void(self, client: TestClient, payment: Int) -> Reply {
 }
 
 // Its 12000 is put down as paid in full, under the key till-7. That payment's id is 1.
-fn shop_with_mistyped_payment() -> Shop {
-  shop = shop_with_battery_and_board()
-  expect shop.decide(`{"approve": [1], "decline": [2], "total_cents": 12000}`).status() == 200
-  shop.work("steps/1/done repairs/1/finished steps/1/closed")
-  expect shop.invoice().status() == 201 and shop.pay(12_000, "till-7").json_at("awaiting") == "[]"
+fn paid_shop() -> Shop {
+  shop = invoiced_shop()
+  expect shop.pay(12_000, "till-7").json_at("awaiting") == "[]"
   shop
 }
 
 test "only a manager voids a payment, and only under its own job" {
   with_server(() => {
-    (shop, other) = (shop_with_mistyped_payment(), open_shop("bo"))
+    (shop, other) = (paid_shop(), open_shop("bo"))
     for client in [shop.counter, shop.technician, shop.customer.client] {
       expect shop.void(client, 1).status() == 403
     }
@@ -1909,7 +1891,7 @@ test "only a manager voids a payment, and only under its own job" {
 test "when four managers void a payment at once, it's voided once, and its key stays used" {
   set_time_limit(5m)
   with_server(() => {
-    a = shop_with_mistyped_payment()
+    a = paid_shop()
     managers = List.filled_by(4, at => add_person("manager {at}", :manager).client)
     replies = simulate(only: [], () => tasks.map_index(4, at => a.void(managers[at], 1)))
     expect replies.count(reply => reply.status() == 200) == 1
@@ -1959,7 +1941,7 @@ test "the board follows a job from intake to payment" {
   with_server(() => {
     shop = open_shop()
     expect shop.lists() == "estimate"
-    shop.list_example()
+    shop.write_estimate(full_steps, with_full_steps(all_out_of_stock))
     expect shop.lists() == "consent"
     _ = shop.decide(`{"approve": [1], "total_cents": 14500}`)
     expect shop.lists() == "consent parts"
@@ -1988,7 +1970,7 @@ test "the board follows a job from intake to payment" {
 test "a repair isn't work while its prerequisite's part is on order" {
   does_board_arrive = each(false, true)
   with_server(() => {
-    shop = shop_with_board(is_board_in_stock: false)
+    shop = short_estimate([battery, board.out_of_stock(), fan.needing(2)])
     job = shop.decide(`{"approve": [2, 3], "decline": [1], "total_cents": 36500}`)
     expect job.json_at("awaiting") == `["parts"]` and shop.lists() == "parts"
     shop.work("steps/1/done")
@@ -1998,7 +1980,7 @@ test "a repair isn't work while its prerequisite's part is on order" {
       expect shop.bench("/repairs/2/part-arrived").json_at("awaiting") == `["work"]`
       expect shop.lists() == "work"
     } else {
-      expect shop.decide(`{"approve": [1], "total_cents": 42500}`).json_at("awaiting")
+      expect shop.decide(`{"approve": [1], "total_cents": 44500}`).json_at("awaiting")
         == `["parts","work"]`
       expect shop.lists() == "parts work"
     }
@@ -2037,10 +2019,10 @@ const jobs_listed_for_work: Sql = """
 
 test "saved jobs that only wait for a prerequisite's part leave the work list, and no others do" {
   test_db.run(main, database.Migrations.steps[..18], inserts: [jobs_listed_for_work], () => {
-    board = admin().get("/jobs")
+    listed = admin().get("/jobs")
     awaited = [`["parts"]`, `["consent","parts"]`] + List.filled(3, `["parts","work"]`)
     for at, expected in awaited {
-      expect board.json_at("items.{at}.awaiting") == expected
+      expect listed.json_at("items.{at}.awaiting") == expected
       expect admin().get("/jobs/{at + 1}").json_at("awaiting") == expected
     }
 
@@ -2053,9 +2035,7 @@ test "saved jobs that only wait for a prerequisite's part leave the work list, a
 
 test "a job awaits a part only once its order can be recorded" {
   with_server(() => {
-    shop = shop_with_battery_and_board()
-    fan = `{"title": "Fan", "steps": [1], "depends_on": [2], "part": {"name": "F", "cents": 2500, "return_fee_cents": 500}}`
-    expect shop.bench("/repairs", fan).status() == 201
+    shop = short_estimate([battery, board, fan.needing(2).out_of_stock(return_fee_cents: 500)])
     job = shop.decide(`{"approve": [3], "decline": [1], "total_cents": 6500}`)
     expect job.json_at("awaiting") == `["consent"]` and shop.lists() == "consent"
     expect is_refused("update job set awaiting = array['consent', 'parts']")
@@ -2094,10 +2074,10 @@ const jobs_listed_for_parts: Sql = """
 
 test "saved jobs whose missing parts can't be ordered leave the list for parts, and no others do" {
   test_db.run(main, database.Migrations.steps[..29], inserts: [jobs_listed_for_parts], () => {
-    board = admin().get("/jobs")
+    listed = admin().get("/jobs")
     awaited = [`["consent"]`, `["consent","work"]`, `["consent","parts"]`, `["parts","work"]`]
     for at, expected in awaited {
-      expect board.json_at("items.{at}.awaiting") == expected
+      expect listed.json_at("items.{at}.awaiting") == expected
       expect admin().get("/jobs/{at + 1}").json_at("awaiting") == expected
     }
 
@@ -2145,7 +2125,7 @@ test "Bo can't tell that Ann has a job, or what became of it" {
 
 test "a customer who repeats another's idempotency key doesn't get their reply" {
   with_server(() => {
-    (shop, bo) = (estimated_shop(), add_person("bo", :customer))
+    (shop, bo) = (full_estimate(), add_person("bo", :customer))
     path = "{shop.path}/decisions"
     expect shop.customer.client.with_header("idempotency-key", "k")
         .post(path, battery_only)
@@ -2263,9 +2243,8 @@ test "when a withdrawal races the listing of a repair that depends on it, just o
   set_time_limit(5m)
   lead = each(leads)
   with_server(() => {
-    shop = shop_with_battery_and_board()
-    replies =
-      race(lead, () => shop.withdraw_as_manager(1), () => shop.list("Fan", 2500, depends_on: [1]))
+    shop = short_estimate([battery, board])
+    replies = race(lead, () => shop.withdraw_as_manager(1), () => shop.list(fan.needing(1)))
     if replies[0].status() == 200 {
       expect_conflict(replies[1], "repair_closed")
     } else {
@@ -2279,7 +2258,7 @@ test "when a move races the earlier customer's decision, just one of them is sav
   set_time_limit(5m)
   lead = each(leads)
   with_server(() => {
-    (ann, bob) = mistyped_shop()
+    (ann, bob) = ann_and_bob()
     replies = race(lead, () => ann.correct(bob.customer), () => ann.decide(approve_battery))
     if replies[0].status() == 200 {
       expect replies[1].status() == 404 and bob.job().text_at("repairs.0.status") == "proposed"
@@ -2296,7 +2275,7 @@ test "when a move races the invoice, the job stays as the invoice showed it" {
   set_time_limit(5m)
   lead = each(leads)
   with_server(() => {
-    (ann, bob) = mistyped_shop()
+    (ann, bob) = ann_and_bob()
     ann.work("repairs/1/withdrawn")
     replies = race(lead, () => admin().put(ann.path, intake(bob.customer.id)), () => ann.invoice())
     expect replies[1].status() == 201 and admin().get(ann.path).body == replies[1].body
@@ -2312,7 +2291,7 @@ test "when a move races the invoice, the job stays as the invoice showed it" {
 test "two clerks and a technician who change a job at once leave one whole correction, and the work" {
   set_time_limit(5m)
   with_server(() => {
-    (ann, bob) = mistyped_shop()
+    (ann, bob) = ann_and_bob()
     bodies = [intake(bob.customer.id, "ThinkPad T48", "Loud"), intake(ann.customer.id, "X1", "Hot")]
     clerks = [ann.counter, admin()]
     replies = simulate(only: [], () => tasks.map_index(3, at => {
@@ -2331,7 +2310,7 @@ test "two clerks and a technician who change a job at once leave one whole corre
 test "whatever fails, a move is saved whole or not at all" {
   set_time_limit(5m)
   with_server(() => {
-    (ann, bob) = mistyped_shop()
+    (ann, bob) = ann_and_bob()
     before = ann.job()
     reply = simulate(() => ann.correct(bob.customer))
     wait(1s)  // A write goes on after its connection is reset, and mustn't end between two reads.
@@ -2347,7 +2326,7 @@ test "whatever fails, a move is saved whole or not at all" {
 
 test "a repair isn't approved while its prerequisite is being declined" {
   with_server(() => {
-    shop = estimated_shop()
+    shop = full_estimate()
     _ = shop.bench("/repairs", `{"title": "Heat pipe", "steps": [1], "depends_on": [3]}`)
     bodies = [`{"approve": [4], "total_cents": 4000}`, `{"decline": [3], "total_cents": 0}`]
     expect tasks.map_index(2, at => shop.decide(bodies[at]).status()).sorted() == [200, 409]
@@ -2356,10 +2335,10 @@ test "a repair isn't approved while its prerequisite is being declined" {
 
 test "technicians who list supplements at once all get their own numbers" {
   with_server(() => {
-    shop = estimated_shop()
+    shop = full_estimate()
     technicians = List.filled_by(4, at => add_person("tom {at}", :technician).client)
     added = tasks.map_index(4, at => {
-      technicians[at].post("{shop.path}/repairs", example_repairs[0]).int_at("repairs.size")
+      technicians[at].post("{shop.path}/repairs", json.encode(battery)).int_at("repairs.size")
     })
 
     expect added.sorted() == [4, 5, 6, 7]
@@ -2381,7 +2360,7 @@ test "a manager who races the replacement of their token never ends up with the 
 test "whatever fails, a decision is saved whole or not at all" {
   set_time_limit(5m)
   with_server(() => {
-    shop = estimated_shop()
+    shop = full_estimate()
     reply = simulate(() => shop.decide(battery_only))
     wait(1s)  // A write goes on after its connection is reset, and mustn't end between two reads.
 
@@ -2398,7 +2377,7 @@ test "whatever fails, a decision is saved whole or not at all" {
 test "whatever fails, a payment is voided whole or not at all" {
   set_time_limit(5m)
   with_server(() => {
-    shop = shop_with_mistyped_payment()
+    shop = paid_shop()
     reply = simulate(() => shop.void(admin(), 1))
     wait(1s)  // A write goes on after its connection is reset, and mustn't end between two reads.
 
@@ -2494,10 +2473,12 @@ fn expect_prices_for_approvals(reply: Reply, kept: job.Job) {
 test "a job that's saved and loaded at each change stays equal to one in memory" (seed: u8) {
   set_time_limit(5m)
   with_server(() => {
-    shop = estimated_shop()
+    shop = full_estimate()
     var kept = job.Job(), rng = random.new(seed)
-    for step in example_steps { kept.add_step(json.decode<job.NewStep>(step)) }
-    for repair in example_repairs { kept.add_repair(json.decode<job.NewRepair>(repair)) }
+    for step in full_steps { kept.add_step(json.decode<job.NewStep>(step)) }
+    for repair in with_full_steps(all_out_of_stock) {
+      kept.add_repair(json.decode<job.NewRepair>(json.encode(repair)))
+    }
 
     // The database checks the board at each change, so these try its rule on prerequisites too.
     for repair in [
@@ -2551,7 +2532,7 @@ fn is_refused(statement: sql.Statement) -> Bool {
 test "the database itself refuses totals that are out of order or off the record" {
   with_server(() => {
     _ = invoiced_shop()
-    _ = estimated_shop("bo")
+    _ = full_estimate()
     expect not is_refused("update job set device = 'Another' where id = 1")
     expect is_refused("update job set invoiced_cents = 1 where id = 2")
     expect is_refused("update job set invoiced_cents = 1 where id = 1")
@@ -2577,7 +2558,7 @@ test "the database itself refuses a write that leaves a job on the wrong lists" 
 
 test "the database itself refuses to list work that waits for a prerequisite's part" {
   with_server(() => {
-    shop = shop_with_board(is_board_in_stock: false)
+    shop = short_estimate([battery, board.out_of_stock(), fan.needing(2)])
     expect shop.decide(`{"approve": [2, 3], "decline": [1], "total_cents": 36500}`).status() == 200
     expect is_refused("update job set awaiting = array['parts', 'work']")
   })
@@ -2586,7 +2567,7 @@ test "the database itself refuses to list work that waits for a prerequisite's p
 test "the database itself refuses to move a job that has a decision or an invoice" {
   is_invoiced = each(false, true)
   with_server(() => {
-    (ann, bob) = mistyped_shop()
+    (ann, bob) = ann_and_bob()
     expect not is_refused("update job set customer_id = {bob.customer.id}")
     if is_invoiced {
       bob.work("repairs/1/withdrawn")
@@ -2658,7 +2639,7 @@ test "a job whose rows were tampered with is never billed" {
 
 test "a job whose rows hide that it was decided on isn't moved" {
   with_server(() => {
-    (ann, bob) = mistyped_shop()
+    (ann, bob) = ann_and_bob()
     expect not is_refused("""
       with declined as (update repair set status = 'declined')
       update job set awaiting = array['invoice']
