@@ -476,8 +476,8 @@ test "an approval can be taken back until it would leave work unpaid" {
 
 // ## Late approvals
 
-// The battery is fitted, the case is still open and the final test is due.
-fn shop_with_battery_fitted(decision: Str = `{"approve": [1], "total_cents": 14500}`) -> Shop {
+// In the full estimate, the battery is finished, the case is still open and the final test is due.
+fn shop_with_battery_finished(decision: Str = `{"approve": [1], "total_cents": 14500}`) -> Shop {
   shop = full_estimate()
   expect shop.decide(decision).status() == 200
   shop.work("steps/1/done steps/2/done repairs/1/part-arrived repairs/1/finished")
@@ -486,7 +486,7 @@ fn shop_with_battery_fitted(decision: Str = `{"approve": [1], "total_cents": 145
 
 test "a late approval repeats only the steps that are no longer in effect" {
   with_server(() => {
-    shop = shop_with_battery_fitted()
+    shop = shop_with_battery_finished()
     expect shop.job().int_at("repairs.2.adds_cents") == 4500
     shop.work("steps/1/closed")
     expect shop.job().int_at("repairs.2.adds_cents") == 4500 + 4000
@@ -505,7 +505,7 @@ test "a late approval repeats only the steps that are no longer in effect" {
 
 test "a step isn't charged again if the shop has to repeat it anyway" {
   with_server(() => {
-    shop = shop_with_battery_fitted(`{"approve": [1, 3], "total_cents": 19000}`)
+    shop = shop_with_battery_finished(`{"approve": [1, 3], "total_cents": 19000}`)
     shop.work("steps/1/closed steps/5/done")  // It's shelved until the fan arrives.
     expect shop.decide(`{"approve": [2], "total_cents": 52000}`).status() == 200
 
@@ -516,7 +516,7 @@ test "a step isn't charged again if the shop has to repeat it anyway" {
 
 test "a step that lasts is never charged again" {
   with_server(() => {
-    shop = shop_with_battery_fitted()
+    shop = shop_with_battery_finished()
     shop.work("steps/1/closed steps/5/done")
     job = shop.bench("/repairs", `{"title": "Calibrate the battery", "steps": [2]}`)
     expect job.int_at("repairs.3.adds_cents") == 0
@@ -526,43 +526,22 @@ test "a step that lasts is never charged again" {
 
 // ## Shelved laptops
 
-// The battery is in stock and the keyboard isn't. Either costs 13500, with the case opened.
-fn shop_with_two_repairs() -> Shop {
-  shop = open_shop()
-  for step in [
-    `{"name": "Open the case", "kind": "access", "cents": 4000}`,
-    `{"name": "Swap the battery", "kind": "once", "cents": 1500}`,
-    `{"name": "Swap the keyboard", "kind": "once", "cents": 3500}`,
-  ] {
-    expect shop.bench("/steps", step).status() == 201
-  }
+const board_only: Str = `{"approve": [2], "decline": [1], "total_cents": 38000}`
 
-  for repair in [
-    `{"title": "Battery", "steps": [1, 2], "part": {"name": "B", "cents": 8000, "is_in_stock": true}}`,
-    `{"title": "Keyboard", "steps": [1, 3], "part": {"name": "K", "cents": 6000}}`,
-  ] {
-    expect shop.bench("/repairs", repair).status() == 201
-  }
-
-  shop
-}
-
-const keyboard_only: Str = `{"approve": [2], "decline": [1], "total_cents": 13500}`
-
-// The case was opened for the keyboard, and closed again until the part comes.
+// The case was opened for the board, and closed again until the part comes.
 fn shelved_shop() -> Shop {
-  shop = shop_with_two_repairs()
-  expect shop.decide(keyboard_only).status() == 200
+  shop = full_estimate([battery, board.out_of_stock()])
+  expect shop.decide(board_only).status() == 200
   shop.work("steps/1/done steps/1/closed")
   shop
 }
 
-// The keyboard was approved after the battery was fitted and the case was closed.
-fn shop_with_late_keyboard() -> Shop {
-  shop = shop_with_two_repairs()
-  expect shop.decide(`{"approve": [1], "decline": [2], "total_cents": 13500}`).status() == 200
+// The board was approved after the battery was finished and the case was closed.
+fn shop_with_late_board() -> Shop {
+  shop = full_estimate([battery, board.out_of_stock()])
+  expect shop.decide(`{"approve": [1], "decline": [2], "total_cents": 14500}`).status() == 200
   shop.work("steps/1/done steps/2/done repairs/1/finished steps/1/closed")
-  expect shop.decide(`{"approve": [2], "total_cents": 27000}`).status() == 200
+  expect shop.decide(`{"approve": [2], "total_cents": 51500}`).status() == 200
   shop
 }
 
@@ -580,7 +559,7 @@ test "closing the case doesn't let the customer walk away from its opening" {
 
       job = shop.job()
       expect job.text_at("repairs.1.status") == "approved"
-      expect job.int_at("bill.total_cents") == 13_500 and job.json_at("awaiting") == `["parts"]`
+      expect job.int_at("bill.total_cents") == 38_000 and job.json_at("awaiting") == `["parts"]`
       expect shop.counter.get("{shop.path}/decisions").int_at("items.size") == 1
     }
   })
@@ -589,7 +568,7 @@ test "closing the case doesn't let the customer walk away from its opening" {
 test "another repair can take over a closed opening, and is then held by it" {
   with_server(() => {
     shop = shelved_shop()
-    job = shop.decide(`{"approve": [1], "decline": [2], "total_cents": 13500}`)
+    job = shop.decide(`{"approve": [1], "decline": [2], "total_cents": 14500}`)
     expect job.status() == 200 and job.int_at("bill.labor.0.times") == 1
     expect_conflict(shop.decide(`{"decline": [1], "total_cents": 0}`), "work_started")
   })
@@ -598,22 +577,21 @@ test "another repair can take over a closed opening, and is then held by it" {
 test "a repair that can't start doesn't take over an opening" {
   is_closed = each(false, true)
   with_server(() => {
-    shop = shop_with_two_repairs()
-    _ = shop.bench("/repairs", `{"title": "Calibrate", "steps": [1], "depends_on": [1]}`)
-    expect shop.decide(`{"approve": [2], "total_cents": 13500}`).status() == 200
+    shop = full_estimate([battery, board.out_of_stock(), fan.needing(1)])
+    expect shop.decide(`{"approve": [2], "total_cents": 38000}`).status() == 200
     shop.work(if is_closed { "steps/1/done steps/1/closed" } else { "steps/1/done" })
 
-    // The battery is undecided, so the shop could never finish the calibration and bill it.
+    // The battery is undecided, so the shop could never finish the fan and bill it.
     expect_conflict(
-      shop.decide(`{"approve": [3], "decline": [2], "total_cents": 4000}`),
+      shop.decide(`{"approve": [3], "decline": [2], "total_cents": 9500}`),
       "work_started",
     )
     expect_conflict(shop.quote("approve=3&decline=2"), "work_started")
 
     // It's no different in two decisions, until the battery is approved too.
-    expect shop.decide(`{"approve": [3], "total_cents": 13500}`).status() == 200
-    expect_conflict(shop.decide(`{"decline": [2], "total_cents": 4000}`), "work_started")
-    expect shop.decide(`{"approve": [1], "decline": [2], "total_cents": 13500}`).status() == 200
+    expect shop.decide(`{"approve": [3], "total_cents": 42500}`).status() == 200
+    expect_conflict(shop.decide(`{"decline": [2], "total_cents": 9500}`), "work_started")
+    expect shop.decide(`{"approve": [1], "decline": [2], "total_cents": 19000}`).status() == 200
   })
 }
 
@@ -621,34 +599,35 @@ test "a shelved laptop is charged for one opening" {
   with_server(() => {
     shop = shelved_shop()
     shop.work("repairs/2/part-arrived steps/1/done steps/3/done repairs/2/finished steps/1/closed")
+    shop.work("steps/5/done")
     job = shop.invoice()
-    expect job.int_at("invoice.total_cents") == 13_500 and job.int_at("bill.labor.0.times") == 1
+    expect job.int_at("invoice.total_cents") == 38_000 and job.int_at("bill.labor.0.times") == 1
   })
 }
 
 test "a late approval's repeat can be taken back before the case is opened again" {
   with_server(() => {
-    shop = shop_with_late_keyboard()
-    expect shop.decide(`{"decline": [2], "total_cents": 13500}`).status() == 200
+    shop = shop_with_late_board()
+    expect shop.decide(`{"decline": [2], "total_cents": 14500}`).status() == 200
   })
 }
 
 test "a late approval's repeat stays once the case has been opened and closed again" {
   with_server(() => {
-    shop = shop_with_late_keyboard()
+    shop = shop_with_late_board()
     shop.work("steps/1/done steps/1/closed")
-    expect_conflict(shop.decide(`{"decline": [2], "total_cents": 13500}`), "work_started")
-    expect shop.job().int_at("bill.total_cents") == 27_000
+    expect_conflict(shop.decide(`{"decline": [2], "total_cents": 14500}`), "work_started")
+    expect shop.job().int_at("bill.total_cents") == 51_500
   })
 }
 
 test "an opening that a finished repair pays for holds no other" {
   with_server(() => {
-    shop = shop_with_two_repairs()
-    expect shop.decide(`{"approve": [1, 2], "total_cents": 23000}`).status() == 200
+    shop = full_estimate([battery, board.out_of_stock()])
+    expect shop.decide(`{"approve": [1, 2], "total_cents": 47500}`).status() == 200
     shop.work("steps/1/done steps/2/done repairs/1/finished")
     shop.work("steps/1/closed steps/1/done steps/1/closed")
-    expect shop.decide(`{"decline": [2], "total_cents": 13500}`).status() == 200
+    expect shop.decide(`{"decline": [2], "total_cents": 14500}`).status() == 200
   })
 }
 
@@ -656,17 +635,17 @@ test "an opening that was closed and written off holds no later approval" {
   with_server(() => {
     shop = shelved_shop()
     expect shop.bench("/repairs/2/withdrawn").int_at("bill.total_cents") == 0
-    expect shop.decide(`{"approve": [1], "total_cents": 13500}`).status() == 200
+    expect shop.decide(`{"approve": [1], "total_cents": 14500}`).status() == 200
     expect shop.decide(`{"decline": [1], "total_cents": 0}`).status() == 200
   })
 }
 
 test "an approval that finds the case open is held by that, even after it's closed" {
   with_server(() => {
-    shop = shop_with_two_repairs()
-    expect shop.decide(keyboard_only).status() == 200
+    shop = full_estimate([battery, board.out_of_stock()])
+    expect shop.decide(board_only).status() == 200
     shop.work("steps/1/done repairs/2/withdrawn")
-    expect shop.decide(`{"approve": [1], "total_cents": 13500}`).status() == 200
+    expect shop.decide(`{"approve": [1], "total_cents": 14500}`).status() == 200
     expect_conflict(shop.quote("decline=1"), "work_started")
     shop.work("steps/1/closed")
     expect_conflict(shop.quote("decline=1"), "work_started")
@@ -769,51 +748,31 @@ test "the shop bears an opening that the customer left with a repair that it the
 
 // ## Ordered and fitted parts
 
-// A battery that's in stock, a keyboard that isn't and has a return fee, and a cable that needs it.
-fn shop_with_cable() -> Shop {
-  shop = open_shop()
-  for step in [
-    `{"name": "Open the case", "kind": "access", "cents": 4000}`,
-    `{"name": "Swap battery", "kind": "once", "cents": 1500}`,
-    `{"name": "Swap keyboard", "kind": "once", "cents": 3500}`,
-    `{"name": "Final test", "kind": "finishing", "cents": 1000}`,
-  ] {
-    expect shop.bench("/steps", step).status() == 201
-  }
+// The board is out of stock and has a return fee, and the fan depends on it.
+const with_return_fee: List<Listing> = [
+  battery,
+  board.out_of_stock(return_fee_cents: 1200),
+  fan.needing(2),
+]
 
-  for repair in [
-    `{"title": "Battery", "steps": [1, 2, 4], "part": {"name": "B", "cents": 8000, "is_in_stock": true}}`,
-    `{"title": "Keyboard", "steps": [1, 3, 4], "part": {"name": "K", "cents": 6000, "return_fee_cents": 1200}}`,
-    `{"title": "Cable", "steps": [1], "depends_on": [2], "part": {"name": "C", "cents": 900, "is_in_stock": true}}`,
-  ] {
-    expect shop.bench("/repairs", repair).status() == 201
-  }
-
-  shop
-}
-
-fn Shop.list_with_fee(self, fee: Int) -> Reply {
-  steps: List<Int> = [1]
-  part = json.object().put("name", "Lid").put("cents", 6000).put("return_fee_cents", fee)
-  repair = json.object().put("title", "Lid").put("steps", steps).object("part", part)
-  @bench("/repairs", repair.finish())
-}
+// A fourth repair, which is out of stock. Alone, it costs 10000.
+fn lid(return_fee_cents: Int) -> Listing { listing("Lid", 6000).out_of_stock(return_fee_cents) }
 
 test "a part's return fee is from 0, which is the default, up to its price" {
   with_server(() => {
-    shop = shop_with_cable()
+    shop = full_estimate(with_return_fee)
     expect shop.job().int_at("repairs.0.part.return_fee_cents") == 0
     expect shop.job().int_at("repairs.1.part.return_fee_cents") == 1200
-    for fee in [-1, 6001] { expect shop.list_with_fee(fee).status() == 400 }
-    expect shop.list_with_fee(6000).int_at("repairs.3.part.return_fee_cents") == 6000
-    expect shop.list_with_fee(0).int_at("repairs.4.part.return_fee_cents") == 0
+    for fee in [-1, 6001] { expect shop.list(lid(return_fee_cents: fee)).status() == 400 }
+    expect shop.list(lid(return_fee_cents: 6000)).int_at("repairs.3.part.return_fee_cents") == 6000
+    expect shop.list(lid(return_fee_cents: 0)).int_at("repairs.4.part.return_fee_cents") == 0
   })
 }
 
-// The battery and the keyboard are approved, and the keyboard's part is on order.
+// The battery and the board are approved, and the board's part is on order.
 fn ordered_shop() -> Shop {
-  shop = shop_with_cable()
-  expect shop.decide(`{"approve": [1, 2], "decline": [3], "total_cents": 24000}`).status() == 200
+  shop = full_estimate(with_return_fee)
+  expect shop.decide(`{"approve": [1, 2], "decline": [3], "total_cents": 47500}`).status() == 200
   expect shop.counter.post("{shop.path}/repairs/2/part-ordered", "").status() == 200
   shop
 }
@@ -822,7 +781,7 @@ test "a part is ordered once while it's missing, and fitted once when it's here"
   with_server(() => {
     shop = ordered_shop()
     expect shop.job().json_at("repairs.1.part")
-      == `{"name":"K","cents":6000,"return_fee_cents":1200,"is_missing":true,"is_ordered":true,"is_fitted":false}`
+      == `{"name":"Board","cents":30000,"return_fee_cents":1200,"is_missing":true,"is_ordered":true,"is_fitted":false}`
     expect_conflict(shop.bench("/repairs/2/part-ordered"), "already_recorded")
     expect_conflict(shop.bench("/repairs/1/part-ordered"), "already_recorded")
     expect_conflict(shop.bench("/repairs/2/part-fitted"), "part_missing")
@@ -832,7 +791,7 @@ test "a part is ordered once while it's missing, and fitted once when it's here"
     job = shop.bench("/repairs/2/part-fitted")
     expect job.json_at("repairs.1.part.is_fitted") == "true"
     expect job.json_at("repairs.0.part.is_fitted") == "false"
-    expect job.int_at("bill.total_cents") == 24_000
+    expect job.int_at("bill.total_cents") == 47_500
     expect_conflict(shop.bench("/repairs/2/part-fitted"), "already_recorded")
   })
 }
@@ -840,15 +799,15 @@ test "a part is ordered once while it's missing, and fitted once when it's here"
 test "both records need a job that isn't invoiced, then a part, then a repair that may start" {
   record = each("part-ordered", "part-fitted")
   with_server(() => {
-    shop = shop_with_cable()
+    shop = full_estimate(with_return_fee)
     expect shop.bench("/repairs", `{"title": "Dust", "steps": [1]}`).status() == 201
-    expect shop.decide(`{"approve": [1, 3], "total_cents": 15400}`).status() == 200
+    expect shop.decide(`{"approve": [1, 3], "total_cents": 19000}`).status() == 200
     expect shop.customer.client.post("{shop.path}/repairs/1/{record}", "").status() == 403
     expect shop.bench("/repairs/5/{record}").status() == 404
     expect_conflict(shop.bench("/repairs/4/{record}"), "no_part")
 
     // These are finished, undecided, and waiting for the one that's undecided.
-    shop.work("steps/1/done steps/2/done repairs/1/finished steps/1/closed steps/4/done")
+    shop.work("steps/1/done steps/2/done repairs/1/finished steps/1/closed steps/5/done")
     for number in 1..=3 {
       expect_conflict(shop.bench("/repairs/{number}/{record}"), "not_approved")
     }
@@ -861,9 +820,9 @@ test "both records need a job that isn't invoiced, then a part, then a repair th
 
 // ## Stopped repairs
 
-// The case has been opened for the battery, and the keyboard is declined.
+// The case has been opened for the battery, and the board is declined.
 fn opened_shop() -> Shop {
-  shop = shop_with_cable()
+  shop = full_estimate(with_return_fee)
   expect shop.decide(`{"approve": [1], "decline": [2], "total_cents": 14500}`).status() == 200
   shop.work("steps/1/done")
   shop
@@ -887,7 +846,7 @@ test "a customer stops a repair, and pays for the opening" {
 
     expect job.json_at("awaiting") == `["work"]` and shop.lists() == "work"
     expect_conflict(shop.invoice(), "awaiting_work")
-    expect_conflict(shop.bench("/steps/4/done"), "not_due")
+    expect_conflict(shop.bench("/steps/5/done"), "not_due")
     shop.work("steps/1/closed")
     expect shop.invoice().int_at("invoice.total_cents") == 4000
     expect_conflict(shop.decide(stop_battery), "invoiced")
@@ -903,7 +862,7 @@ test "a stopped repair's part costs its full price once it's fitted, and the sto
 
     shop.work("repairs/1/part-fitted")
     expect shop.decide(`{"stop": [1], "total_cents": 13500}`).json_at("bill.parts")
-      == `[{"repair":1,"name":"B","cents":8000,"is_return_fee":false}]`
+      == `[{"repair":1,"name":"Battery","cents":8000,"is_return_fee":false}]`
     for reply in [
       shop.decide(`{"approve": [1], "total_cents": 14500}`),
       shop.decide(`{"decline": [1], "total_cents": 0}`),
@@ -925,16 +884,16 @@ test "an ordered part can't be declined for free, and costs its return fee even 
     shop.work("repairs/2/part-arrived")
     expect shop.decide(`{"stop": [2], "total_cents": 15700}`).status() == 200
     expect_conflict(shop.bench("/repairs/2/part-fitted"), "not_approved")
-    shop.work("steps/1/done steps/2/done repairs/1/finished steps/1/closed steps/4/done")
+    shop.work("steps/1/done steps/2/done repairs/1/finished steps/1/closed steps/5/done")
 
     job = shop.invoice()
     expect job.int_at("invoice.total_cents") == 15_700
     expect job.json_at("bill.parts.0")
-      == `{"repair":1,"name":"B","cents":8000,"is_return_fee":false}`
+      == `{"repair":1,"name":"Battery","cents":8000,"is_return_fee":false}`
     expect job.json_at("bill.parts.1")
-      == `{"repair":2,"name":"K","cents":1200,"is_return_fee":true}`
+      == `{"repair":2,"name":"Board","cents":1200,"is_return_fee":true}`
     expect job.json_at("bill.labor.2")
-      == `{"step":4,"name":"Final test","repairs":[1,2],"times":1,"cents":1000}`
+      == `{"step":5,"name":"Final test","repairs":[1,2],"times":1,"cents":1000}`
   })
 }
 
@@ -958,16 +917,16 @@ test "a finished repair pays no return fee" {
   with_server(() => {
     shop = ordered_shop()
     shop.work("repairs/1/withdrawn repairs/2/part-arrived steps/1/done steps/3/done")
-    shop.work("repairs/2/finished steps/1/closed steps/4/done")
+    shop.work("repairs/2/finished steps/1/closed steps/5/done")
     expect shop.invoice().json_at("bill.parts")
-      == `[{"repair":2,"name":"K","cents":6000,"is_return_fee":false}]`
+      == `[{"repair":2,"name":"Board","cents":30000,"is_return_fee":false}]`
   })
 }
 
 test "a part holds its repair only once stopping would charge for it" {
   with_server(() => {
-    shop = shop_with_cable()
-    expect shop.list_with_fee(0).status() == 201
+    shop = full_estimate(with_return_fee)
+    expect shop.list(lid(return_fee_cents: 0)).status() == 201
     approval = `{"approve": [4], "total_cents": 10000}`
     expect shop.decide(approval).status() == 200
     shop.work("repairs/4/part-ordered")
@@ -985,7 +944,7 @@ test "a stopped repair's opening is shared while the case is open, and holds no 
   with_server(() => {
     shop = opened_shop()
     expect shop.decide(stop_battery).status() == 200
-    expect shop.decide(`{"approve": [2], "total_cents": 14500}`).status() == 200
+    expect shop.decide(`{"approve": [2], "total_cents": 38000}`).status() == 200
     expect shop.decide(`{"decline": [2], "total_cents": 4000}`).status() == 200
   })
 }
@@ -995,7 +954,7 @@ test "a repeat after a stop is billed only once the case has been opened again" 
     shop = opened_shop()
     expect shop.decide(stop_battery).status() == 200
     shop.work("steps/1/closed")
-    expect shop.decide(`{"approve": [2], "total_cents": 18500}`).int_at("bill.labor.0.times") == 2
+    expect shop.decide(`{"approve": [2], "total_cents": 42000}`).int_at("bill.labor.0.times") == 2
     expect shop.quote("stop=2").int_at("total_cents") == 4000
     shop.work("steps/1/done")
     expect shop.quote("stop=2").int_at("total_cents") == 8000
@@ -1006,7 +965,7 @@ test "a repair that's approved as another is stopped shares its closed opening" 
   with_server(() => {
     shop = opened_shop()
     shop.work("steps/1/closed")
-    job = shop.decide(`{"stop": [1], "approve": [2], "total_cents": 14500}`)
+    job = shop.decide(`{"stop": [1], "approve": [2], "total_cents": 38000}`)
     expect job.int_at("bill.labor.0.times") == 1 and job.json_at("bill.labor.0.repairs") == "[1,2]"
     shop.work("steps/1/done")
     expect shop.quote("stop=2").int_at("total_cents") == 4000
@@ -1015,15 +974,15 @@ test "a repair that's approved as another is stopped shares its closed opening" 
 
 test "a stopped repair counts as declined for those that depend on it" {
   with_server(() => {
-    shop = shop_with_cable()
-    expect shop.decide(`{"approve": [2, 3], "decline": [1], "total_cents": 15400}`).status() == 200
-    expect_conflict(shop.decide(`{"stop": [2], "total_cents": 4900}`), "prerequisite_declined")
-    expect shop.bench("/repairs", `{"title": "Keycaps", "steps": [1], "depends_on": [2]}`).status()
+    shop = full_estimate(with_return_fee)
+    expect shop.decide(`{"approve": [2, 3], "decline": [1], "total_cents": 42500}`).status() == 200
+    expect_conflict(shop.decide(`{"stop": [2], "total_cents": 9500}`), "prerequisite_declined")
+    expect shop.bench("/repairs", `{"title": "Solder", "steps": [1], "depends_on": [2]}`).status()
       == 201
 
     job = shop.decide(`{"stop": [2], "decline": [3], "total_cents": 0}`)
     expect job.int_at("repairs.2.blocked_by") == 2 and job.json_at("awaiting") == `["invoice"]`
-    expect_conflict(shop.decide(`{"approve": [3], "total_cents": 4900}`), "prerequisite_declined")
+    expect_conflict(shop.decide(`{"approve": [3], "total_cents": 9500}`), "prerequisite_declined")
 
     // The database's copy of the board's rule has to know that an undecided one is blocked too.
     expect job.int_at("estimate_cents") == 0 and shop.lists() == "invoice"
@@ -1033,8 +992,8 @@ test "a stopped repair counts as declined for those that depend on it" {
 
 test "a repair that can't start is stopped for nothing" {
   with_server(() => {
-    shop = shop_with_cable()
-    expect shop.decide(`{"approve": [1, 3], "total_cents": 15400}`).status() == 200
+    shop = full_estimate(with_return_fee)
+    expect shop.decide(`{"approve": [1, 3], "total_cents": 19000}`).status() == 200
     shop.work("steps/1/done")
     expect_conflict(shop.bench("/repairs/3/part-fitted"), "not_approved")
 
@@ -1042,14 +1001,14 @@ test "a repair that can't start is stopped for nothing" {
     expect_conflict(shop.quote("decline=1&stop=3"), "work_started")
     expect shop.quote("stop=1&decline=3").int_at("total_cents") == 4000
 
-    expect shop.bench("/repairs/1/withdrawn").int_at("bill.total_cents") == 4900
+    expect shop.bench("/repairs/1/withdrawn").int_at("bill.total_cents") == 9500
     expect shop.decide(`{"stop": [3], "total_cents": 0}`).status() == 200
   })
 }
 
 test "only an approved repair is stopped, and only if no other list names it" {
   with_server(() => {
-    shop = shop_with_cable()
+    shop = full_estimate(with_return_fee)
     expect_conflict(shop.decide(`{"stop": [1], "total_cents": 0}`), "not_approved")
     expect shop.decide(`{"approve": [1], "decline": [2], "total_cents": 14500}`).status() == 200
     expect_conflict(shop.quote("stop=2"), "not_approved")
@@ -1069,7 +1028,7 @@ test "only an approved repair is stopped, and only if no other list names it" {
 
 test "a finished, withdrawn or stopped repair can't be stopped" {
   with_server(() => {
-    shop = shop_with_battery_fitted(`{"approve": [1, 3], "total_cents": 19000}`)
+    shop = shop_with_battery_finished(`{"approve": [1, 3], "total_cents": 19000}`)
     shop.work("repairs/2/withdrawn")
     expect shop.decide(`{"stop": [3], "total_cents": 14500}`).status() == 200
     for number in 1..=3 {
@@ -1606,7 +1565,7 @@ fn invoiced_shop() -> Shop {
 
 test "a job is invoiced once nothing is left hanging, for just what was finished" {
   with_server(() => {
-    shop = shop_with_battery_fitted(`{"approve": [1, 3], "total_cents": 19000}`)
+    shop = shop_with_battery_finished(`{"approve": [1, 3], "total_cents": 19000}`)
     expect shop.invoice().text_at("code") == "awaiting_consent"
     _ = shop.decide(`{"decline": [2], "total_cents": 19000}`)
     expect shop.invoice().text_at("error") == "repair 3 isn't finished"
@@ -2160,20 +2119,20 @@ test "when a decline races a step's recording, the step is either paid for or re
   set_time_limit(5m)
   lead = each(leads)
   with_server(() => {
-    shop = shop_with_two_repairs()
-    expect shop.decide(keyboard_only).status() == 200
+    shop = full_estimate([battery, board.out_of_stock()])
+    expect shop.decide(board_only).status() == 200
     statuses = shop.race("/steps/1/done", `{"decline": [2], "total_cents": 0}`, lead)
 
     (job, was_done) = (shop.job(), statuses[0] == 200)
     expect statuses.sorted() == [200, 409]
     expect job.text_at("steps.0.stage") == if was_done { "open" } else { "idle" }
     expect job.text_at("repairs.1.status") == if was_done { "approved" } else { "declined" }
-    expect job.int_at("bill.total_cents") == if was_done { 13_500 } else { 0 }
+    expect job.int_at("bill.total_cents") == if was_done { 38_000 } else { 0 }
 
     // The report names an expect that's never reached, so these show that each side wins some.
     decisions = shop.counter.get("{shop.path}/decisions").int_at("items.size")
     if was_done {
-      expect decisions == 1 and job.int_at("approved_cents") == 13_500
+      expect decisions == 1 and job.int_at("approved_cents") == 38_000
     } else {
       expect decisions == 2 and job.int_at("approved_cents") == 0
     }
@@ -2184,7 +2143,7 @@ test "an approval that races the closing of the case is never charged more than 
   set_time_limit(5m)
   lead = each(leads)
   with_server(() => {
-    shop = shop_with_battery_fitted()
+    shop = shop_with_battery_finished()
     statuses = shop.race("/steps/1/closed", `{"approve": [3], "total_cents": 19000}`, lead)
     expect statuses[0] == 200 and statuses[1] is 200 | 409
     expect shop.job().int_at("bill.total_cents") == if statuses[1] == 200 { 19_000 } else { 14_500 }
@@ -2195,11 +2154,11 @@ test "a decline that races the closing of the case is refused in either order" {
   set_time_limit(5m)
   lead = each(leads)
   with_server(() => {
-    shop = shop_with_two_repairs()
-    expect shop.decide(keyboard_only).status() == 200
+    shop = full_estimate([battery, board.out_of_stock()])
+    expect shop.decide(board_only).status() == 200
     shop.work("steps/1/done")
     statuses = shop.race("/steps/1/closed", `{"decline": [2], "total_cents": 0}`, lead)
-    expect statuses == [200, 409] and shop.job().int_at("bill.total_cents") == 13_500
+    expect statuses == [200, 409] and shop.job().int_at("bill.total_cents") == 38_000
   })
 }
 
@@ -2208,8 +2167,8 @@ test "when a stop races the recording of a step or a part, that's either paid fo
   lead = each(leads)
   (path, cents) = each(("/steps/1/done", 4000), ("/repairs/2/part-ordered", 1200))
   with_server(() => {
-    shop = shop_with_cable()
-    expect shop.decide(`{"approve": [2], "total_cents": 14500}`).status() == 200
+    shop = full_estimate(with_return_fee)
+    expect shop.decide(`{"approve": [2], "total_cents": 38000}`).status() == 200
     statuses = shop.race(path, `{"stop": [2], "total_cents": 0}`, lead)
     expect statuses.sorted() == [200, 409]
     if statuses[0] == 200 {
@@ -2630,7 +2589,7 @@ fn tamper(how: Tampering) {
 test "a job whose rows were tampered with is never billed" {
   how = each(Tampering.all)
   with_server(() => {
-    shop = shop_with_battery_fitted(battery_only)
+    shop = shop_with_battery_finished(battery_only)
     shop.work("steps/1/closed steps/5/done")
     tamper(how)
     expect shop.invoice().status() == 500
