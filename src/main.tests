@@ -1,51 +1,32 @@
 // These tests run the real server beside an empty database, on a simulated network and clock.
-import json { Json }
-import keys { FakeKeys }
+import json
 import random
 import sql
 import tasks
 import server/access_test { Customer }
 import server/db { Schema }
 import server/request_search
-import server/scenarios { Reply, TestClient, anonymous, as_user, kill, move_clock, start, wait }
+import server/scenarios { Reply, TestClient, anonymous, kill, move_clock, start, wait }
 import server/test_db
 import server/two_worlds
 import ./lines { Repair, Step }
 import ./pricing
 import ./view
-
-with scenarios
-
-const admin_token: Str = "the admin's token for tests"
-
-// The test database accepts any client, so its password is empty.
-with Keys, KeyChecks =
-  FakeKeys.with_keys([("DATABASE_URL", "".bytes), ("ADMIN_TOKEN", admin_token.bytes)])
-
-fn with_server(scene: fn()) { test_db.run(main, database.Migrations.steps, scene) }
-
-fn with_token(name: Str, token: Str) -> TestClient {
-  as_user(name).with_header("authorization", "Bearer {token}")
+import ./scenes/prices {
+  Listing, all_out_of_stock, approve_battery, battery, battery_only, board, board_only, fan,
+  final_test, full_steps, listing, opening, reflow, step_named, with_full_steps, with_return_fee,
+}
+import ./scenes/shop {
+  Person, Shop, add_person, admin, ann_and_bob, expect_conflict, full_estimate, intake,
+  invoiced_shop, is_refused, is_signed_in, open_shop, paid_shop, post_account, shelved_shop,
+  shop_with_battery_finished, shop_with_both_started, short_estimate, with_token,
 }
 
-fn admin() -> TestClient { with_token("admin", admin_token) }
+with shop
 
-fn expect_conflict(reply: Reply, code: Str) {
-  expect reply.status() == 409 and reply.text_at("code") == code
-}
+pub fn with_server(scene: fn()) { test_db.run(main, database.Migrations.steps, scene) }
 
 // ## Accounts
-
-data Person { id: Int, client: TestClient }
-
-fn post_account(client: TestClient, name: Str, role: Role) -> Reply {
-  client.post("/accounts", json.object().put("name", name).put("role", role).finish())
-}
-
-fn add_person(name: Str, role: Role) -> Person {
-  added = post_account(admin(), name, role)
-  Person { id: added.int_at("id"), client: with_token(name, added.text_at("token")) }
-}
 
 test "the counter adds customers, and only a manager adds staff" {
   with_server(() => {
@@ -87,8 +68,6 @@ test "the admin's token is a setting, so no route replaces it" {
     expect admin().get("/accounts").status() == 200
   })
 }
-
-fn is_signed_in(client: TestClient) -> Bool { client.get("/jobs").status() == 200 }
 
 test "an account's old token stops working just when it's given a new one" {
   with_server(() => {
@@ -175,28 +154,6 @@ test "no change is let in once its caller's token has been replaced" {
 
 // ## Jobs
 
-// One job, its customer and the people who work on it.
-data Shop { customer: Person, technician: TestClient, counter: TestClient, path: Text }
-
-fn intake(
-  customer_id: Int,
-  device: Str = "ThinkPad T480",
-  complaint: Str = "Hot, and dies fast",
-) -> Text {
-  body = json.object().put("customer_id", customer_id).put("device", device)
-  body.put("complaint", complaint).finish()
-}
-
-fn open_shop(name: Str = "ann") -> Shop {
-  (customer, counter) = (add_person(name, :customer), add_person("cleo", :counter).client)
-  Shop {
-    path: "/jobs/{counter.post("/jobs", intake(customer.id, "{name}'s laptop", "Hot")).int_at("id")}",
-    technician: add_person("tom", :technician).client,
-    customer,
-    counter,
-  }
-}
-
 test "the counter opens a job for a customer, and no other customer sees it" {
   with_server(() => {
     (shop, bo) = (open_shop(), add_person("bo", :customer))
@@ -214,82 +171,6 @@ test "the counter opens a job for a customer, and no other customer sees it" {
 }
 
 // ## Estimates
-
-// Every test takes its prices from here. Repair 1 is always the battery, 2 the board and 3 the fan,
-// and step 1 is always the opening of the case.
-//
-//     Repair      Its part   Alone, in a short estimate   Alone, in a full one
-//     1 battery       8000                        12000                  14500
-//     2 board        30000                        34000                  38000
-//     3 fan           2500                         6500                   9500
-//
-// In a short estimate, the repairs share just the opening, for 4000. In a full one they share the
-// final test too, for 1000, and each has a step of its own.
-const opening: Text = `{"name": "Open the case", "kind": "access", "cents": 4000}`
-const final_test: Text = `{"name": "Final test", "kind": "finishing", "cents": 1000}`
-const reflow: Text = `{"name": "Reflow", "kind": "once", "cents": 5000}`
-
-const full_steps: List<Text> = [
-  opening,
-  `{"name": "Swap the battery", "kind": "once", "cents": 1500}`,
-  `{"name": "Swap the board", "kind": "once", "cents": 3000}`,
-  `{"name": "Swap the fan", "kind": "once", "cents": 2000}`,
-  final_test,
-]
-
-// A repair as a technician sends it. A field that's none is left out, and gets the server's
-// default.
-data Listing is Json { title: Text, steps: List<Int>, depends_on: List<Int>? = none, part: Part }
-data Part { name: Text, cents: Int, is_in_stock: Bool? = none, return_fee_cents: Int? = none }
-
-// Its part is in stock, and it needs just the opening.
-fn listing(title: Str, cents: Int) -> Listing {
-  Listing { title, steps: [1], part: Part { name: title, cents, is_in_stock: true } }
-}
-
-const battery = listing("Battery", 8000)
-const board = listing("Board", 30_000)
-const fan = listing("Fan", 2500)
-
-fn Listing.needing(self, repair: Int) -> Listing { Listing { ..self, depends_on: some([repair]) } }
-
-fn Listing.with_steps(self, steps: [Int]) -> Listing { Listing { ..self, steps } }
-
-fn Listing.out_of_stock(self, return_fee_cents: Int? = none) -> Listing {
-  Listing { ..self, part: Part { name: @part.name, cents: @part.cents, return_fee_cents } }
-}
-
-const all_out_of_stock: List<Listing> = [
-  battery.out_of_stock(),
-  board.out_of_stock(),
-  fan.out_of_stock(),
-]
-
-// Gives each repair its own one of `full_steps`, and the final test.
-fn with_full_steps(repairs: [Listing]) -> List<Listing> {
-  List.filled_by(repairs.size, at => repairs[at].with_steps([1, at + 2, 5]))
-}
-
-fn Shop.bench(self, path: Str, body: Str = "") -> Reply { @technician.post(@path + path, body) }
-
-fn Shop.job(self) -> Reply { @customer.client.get(@path) }
-
-fn Shop.list(self, repair: Listing) -> Reply { @bench("/repairs", json.encode(repair)) }
-
-fn Shop.write_estimate(self, steps: [Text], repairs: [Listing]) {
-  for step in steps { expect @bench("/steps", step).status() == 201 }
-  for repair in repairs { expect @list(repair).status() == 201 }
-}
-
-fn short_estimate(repairs: [Listing], steps: [Text] = [opening]) -> Shop {
-  shop = open_shop()
-  shop.write_estimate(steps, repairs)
-  shop
-}
-
-fn full_estimate(repairs: [Listing] = all_out_of_stock) -> Shop {
-  short_estimate(with_full_steps(repairs), full_steps)
-}
 
 test "an estimate counts the steps that its repairs share once" {
   with_server(() => {
@@ -331,10 +212,6 @@ test "a repair depends on whatever its prerequisites depend on" {
 }
 
 // ## Decisions
-
-fn Shop.decide(self, body: Str) -> Reply { @customer.client.post("{@path}/decisions", body) }
-
-fn Shop.quote(self, query: Str) -> Reply { @customer.client.get("{@path}/quote?{query}") }
 
 test "shared labor is repriced as the customer approves and declines" {
   with_server(() => {
@@ -418,11 +295,6 @@ test "each decision is kept on record, and a refused one isn't" {
 
 // ## Work
 
-// Posts to each of these paths, which are separated by spaces.
-fn Shop.work(self, paths: Str) {
-  for path in paths.words() { expect @bench("/{path}").status() == 200 }
-}
-
 test "work is recorded only for an approved repair, and in a possible order" {
   with_server(() => {
     shop = full_estimate()
@@ -476,14 +348,6 @@ test "an approval can be taken back until it would leave work unpaid" {
 
 // ## Late approvals
 
-// In the full estimate, the battery is finished, the case is still open and the final test is due.
-fn shop_with_battery_finished(decision: Str = `{"approve": [1], "total_cents": 14500}`) -> Shop {
-  shop = full_estimate()
-  expect shop.decide(decision).status() == 200
-  shop.work("steps/1/done steps/2/done repairs/1/part-arrived repairs/1/finished")
-  shop
-}
-
 test "a late approval repeats only the steps that are no longer in effect" {
   with_server(() => {
     shop = shop_with_battery_finished()
@@ -525,16 +389,6 @@ test "a step that lasts is never charged again" {
 }
 
 // ## Shelved laptops
-
-const board_only: Str = `{"approve": [2], "decline": [1], "total_cents": 38000}`
-
-// The case was opened for the board, and closed again until the part comes.
-fn shelved_shop() -> Shop {
-  shop = full_estimate([battery, board.out_of_stock()])
-  expect shop.decide(board_only).status() == 200
-  shop.work("steps/1/done steps/1/closed")
-  shop
-}
 
 // The board was approved after the battery was finished and the case was closed.
 fn shop_with_late_board() -> Shop {
@@ -747,13 +601,6 @@ test "the shop bears an opening that the customer left with a repair that it the
 }
 
 // ## Ordered and fitted parts
-
-// The board is out of stock and has a return fee, and the fan depends on it.
-const with_return_fee: List<Listing> = [
-  battery,
-  board.out_of_stock(return_fee_cents: 1200),
-  fan.needing(2),
-]
 
 // A fourth repair, which is out of stock. Alone, it costs 10000.
 fn lid(return_fee_cents: Int) -> Listing { listing("Lid", 6000).out_of_stock(return_fee_cents) }
@@ -1093,10 +940,6 @@ test "a step can be corrected until it's approved" {
   })
 }
 
-fn step_named(name: Str, cents: Int = 4000) -> Text {
-  json.object().put("name", name).put("kind", "access").put("cents", cents).finish()
-}
-
 test "renaming a step after a quote doesn't stop the decision" {
   with_server(() => {
     shop = short_estimate([battery])
@@ -1172,18 +1015,6 @@ test "the shop bears the work on a repair that it withdraws" {
 }
 
 // ## Repairs that are finished by mistake
-
-fn Shop.withdraw_as_manager(self, number: Int) -> Reply {
-  admin().post("{@path}/repairs/{number}/withdrawn", "")
-}
-
-// Both repairs are approved, and the case is open.
-fn shop_with_both_started() -> Shop {
-  shop = short_estimate([battery, board])
-  expect shop.decide(`{"approve": [1, 2], "total_cents": 42000}`).status() == 200
-  shop.work("steps/1/done")
-  shop
-}
 
 test "only a manager withdraws a finished repair, and its opening then holds the approved one" {
   with_server(() => {
@@ -1361,16 +1192,6 @@ test "a saved job keeps an undecided repair that depends on a withdrawn one, and
 
 // ## Correcting the intake
 
-fn Shop.correct(self, customer: Person) -> Reply { @counter.put(@path, intake(customer.id)) }
-
-// Ann's job has just the battery. This returns it as she and Bob would reach it.
-fn ann_and_bob() -> (Shop, Shop) {
-  shop = short_estimate([battery])
-  (copy shop, Shop { ..shop, customer: add_person("bob", :customer) })
-}
-
-const approve_battery: Str = `{"approve": [1], "total_cents": 12000}`
-
 test "the counter corrects a device and a complaint, and the job keeps its place on the board" {
   with_server(() => {
     (ann, bob) = ann_and_bob()
@@ -1388,17 +1209,6 @@ test "the counter corrects a device and a complaint, and the job keeps its place
     again = ann.correct(ann.customer)
     expect again.status() == 200 and again.body == job.body and ann.job().body == job.body
   })
-}
-
-// The job is like anyone else's to this customer, who has no other.
-fn Shop.expect_out_of_reach(self) {
-  for read in ["", "/quote", "/decisions", "/payments"] {
-    expect @customer.client.get(@path + read).status() == 404
-  }
-
-  expect @decide(approve_battery).status() == 404
-  expect @customer.client.get("/jobs").int_at("items.size") == 0
-  expect @counter.get("/jobs?customer_id={@customer.id}").int_at("items.size") == 0
 }
 
 test "a job that's moved is the new customer's, and no longer the earlier one's" {
@@ -1550,19 +1360,6 @@ test "jobs that were saved before corrections can be corrected" {
 
 // ## Invoices
 
-fn Shop.invoice(self) -> Reply { @counter.post("{@path}/invoice", "") }
-
-const battery_only: Str = `{"approve": [1], "decline": [2, 3], "total_cents": 14500}`
-
-// Just the battery was done, and the job is invoiced at 12000.
-fn invoiced_shop() -> Shop {
-  shop = short_estimate([battery, board, fan.needing(2)])
-  expect shop.decide(`{"approve": [1], "decline": [2], "total_cents": 12000}`).status() == 200
-  shop.work("steps/1/done repairs/1/finished steps/1/closed")
-  expect shop.invoice().int_at("invoice.total_cents") == 12_000
-  shop
-}
-
 test "a job is invoiced once nothing is left hanging, for just what was finished" {
   with_server(() => {
     shop = shop_with_battery_finished(`{"approve": [1, 3], "total_cents": 19000}`)
@@ -1630,11 +1427,6 @@ test "an invoiced job takes no more work or decisions" {
 }
 
 // ## Payments
-
-fn Shop.pay(self, cents: Int, key: Str) -> Reply {
-  body = json.object().put("cents", cents).finish()
-  @counter.with_header("idempotency-key", key).post("{@path}/payments", body)
-}
 
 test "an invoice is paid in parts, and never overpaid" {
   with_server(() => {
@@ -1824,17 +1616,6 @@ test "a job whose payments were saved without keys takes the rest" {
 
 // ## Voided payments
 
-fn Shop.void(self, client: TestClient, payment: Int) -> Reply {
-  client.post("{@path}/payments/{payment}/voided", "")
-}
-
-// Its 12000 is put down as paid in full, under the key till-7. That payment's id is 1.
-fn paid_shop() -> Shop {
-  shop = invoiced_shop()
-  expect shop.pay(12_000, "till-7").json_at("awaiting") == "[]"
-  shop
-}
-
 test "only a manager voids a payment, and only under its own job" {
   with_server(() => {
     (shop, other) = (paid_shop(), open_shop("bo"))
@@ -1889,12 +1670,6 @@ test "a payment that was saved before voiding counts until it's voided" {
 }
 
 // ## The board
-
-// The lists that the only job is on, such as "consent parts".
-fn Shop.lists(self) -> Text {
-  names: List<Text> = ["estimate", "consent", "parts", "work", "invoice", "payment"]
-  names.filter(name => @counter.get("/jobs?awaiting={name}").int_at("items.size") == 1).join(" ")
-}
 
 test "the board follows a job from intake to payment" {
   with_server(() => {
@@ -2479,14 +2254,6 @@ test "a job that's saved and loaded at each change stays equal to one in memory"
 }
 
 // ## Writes that go around the server
-
-fn is_refused(statement: sql.Statement) -> Bool {
-  with db.Pool = db.new_pool(), db.Db = test_db.of_scene() {
-    _ = db.execute(statement) catch _ { return true }
-  }
-
-  false
-}
 
 test "the database itself refuses totals that are out of order or off the record" {
   with_server(() => {
