@@ -26,6 +26,11 @@ with shop
 
 pub fn with_server(scene: fn()) { test_db.run(main, database.Migrations.steps, scene) }
 
+// The server starts on a database that has had just these migrations, and has these rows.
+pub fn with_database(migrations: [db.Step], rows: Sql, scene: fn()) {
+  test_db.run(main, migrations, inserts: [rows], scene)
+}
+
 // ## Accounts
 
 test "the counter adds customers, and only a manager adds staff" {
@@ -80,19 +85,6 @@ test "an account's old token stops working just when it's given a new one" {
         expect is_signed_in(with_token("new", reply.text_at("token")))
       }
     }
-  })
-}
-
-const stored_tokens: Sql = """
-  update account set token_hash = sha256('a second token for the admin');
-  insert into account (name, role, token_hash) values ('mia', 'manager', sha256('a token for mia'))
-  """
-
-test "a token that was once stored for the admin stops working, and no other does" {
-  test_db.run(main, database.Migrations.steps[..17], inserts: [stored_tokens], () => {
-    expect not is_signed_in(with_token("spare", "a second token for the admin"))
-    expect is_signed_in(with_token("mia", "a token for mia")) and is_signed_in(admin())
-    expect is_refused("update account set token_hash = sha256('another') where id = 1")
   })
 }
 
@@ -506,34 +498,6 @@ test "an approval that finds the case open is held by that, even after it's clos
   })
 }
 
-// Two jobs with an approved keyboard. The first one's case is open, and the second's is closed.
-const jobs_without_was_closed: Sql = """
-  insert into account (name, role) values ('ann', 'customer');
-  with added as (
-    insert into job (customer_id, device, complaint, approved_cents, awaiting)
-    values (2, 'Open', 'Keys stick', 10000, array['parts']),
-      (2, 'Closed', 'Keys stick', 10000, array['parts'])
-    returning id)
-  insert into decision (job_id, approve, decline, total_cents)
-  select id, array[1], array[]::bigint[], 10000 from added;
-  insert into step (job_id, number, name, kind, cents, stage)
-  values (1, 1, 'Open the case', 'access', 4000, 'open'),
-    (2, 1, 'Open the case', 'access', 4000, 'idle');
-  insert into repair
-    (job_id, number, title, steps, depends_on, part, part_cents, is_part_missing, status)
-  select id, 1, 'Keyboard', array[1], array[]::bigint[], 'K', 6000, true, 'approved' from job
-  """
-
-test "jobs that were saved before closings were recorded keep working" {
-  test_db.run(main, database.Migrations.steps[..15], inserts: [jobs_without_was_closed], () => {
-    ann = with_token("ann", admin().post("/accounts/2/token", "").text_at("token"))
-    walk_away = `{"decline": [1], "total_cents": 0}`
-    expect admin().post("/jobs/1/steps/1/closed", "").int_at("bill.total_cents") == 10_000
-    expect_conflict(ann.post("/jobs/1/decisions", walk_away), "work_started")
-    expect ann.post("/jobs/2/decisions", walk_away).status() == 200
-  })
-}
-
 // ## Work that's written off
 
 // The case was opened for the battery. The fan is approved too, and the board is undecided.
@@ -895,38 +859,6 @@ test "a step that a stop billed can't be corrected, and one that it didn't can" 
   })
 }
 
-const job_opened_before_stops: Sql = """
-  insert into account (name, role) values ('ann', 'customer');
-  with added as (
-    insert into job (customer_id, device, complaint, approved_cents, awaiting)
-    values (2, 'ThinkPad', 'Dies fast', 14500, array['work'])
-    returning id),
-  decided as (
-    insert into decision (job_id, approve, decline, total_cents)
-    select id, array[1], array[2], 14500 from added),
-  listed as (
-    insert into step (job_id, number, name, kind, cents, stage)
-    values (1, 1, 'Open the case', 'access', 4000, 'open'),
-      (1, 2, 'Swap battery', 'once', 1500, 'idle'),
-      (1, 3, 'Swap keyboard', 'once', 3500, 'idle'),
-      (1, 4, 'Final test', 'finishing', 1000, 'idle'))
-  insert into repair
-    (job_id, number, title, steps, depends_on, part, part_cents, is_part_missing, status)
-  values (1, 1, 'Battery', array[1, 2, 4], array[]::int[], 'B', 8000, false, 'approved'),
-    (1, 2, 'Keyboard', array[1, 3, 4], array[]::int[], 'K', 6000, true, 'declined'),
-    (1, 3, 'Cable', array[1], array[2], 'C', 900, false, 'proposed')
-  """
-
-test "a repair on a job that was saved before stops can be stopped" {
-  test_db.run(main, database.Migrations.steps[..23], inserts: [job_opened_before_stops], () => {
-    ann = with_token("ann", admin().post("/accounts/2/token", "").text_at("token"))
-    expect ann.get("/jobs/1/decisions").json_at("items.0.stop") == "[]"
-    expect ann.get("/jobs/1").json_at("repairs.1.part")
-      == `{"name":"K","cents":6000,"return_fee_cents":0,"is_missing":true,"is_ordered":false,"is_fitted":false}`
-    expect ann.post("/jobs/1/decisions", stop_battery).int_at("bill.total_cents") == 4000
-  })
-}
-
 // ## Corrections
 
 test "a step can be corrected until it's approved" {
@@ -964,39 +896,6 @@ test "a stray space doesn't make a second step" {
     expect_conflict(twin, "step_exists")
     expect shop.technician.put(path, step_named("Open  the cases")).status() == 200
     expect shop.job().text_at("steps.1.name") == "Open  the cases"
-  })
-}
-
-const job_with_twin_steps: Sql = """
-  insert into account (name, role) values ('ann', 'customer');
-  insert into job (customer_id, device, complaint) values (2, 'ThinkPad', 'Keys stick');
-  insert into step (job_id, number, name, kind, cents)
-  values (1, 1, 'Open the case', 'access', 4000), (1, 2, 'Open  the case', 'access', 4000)
-  """
-
-test "a job that was saved with two names that match keeps both, and keeps working" {
-  test_db.run(main, database.Migrations.steps[..18], inserts: [job_with_twin_steps], () => {
-    ann = with_token("ann", admin().post("/accounts/2/token", "").text_at("token"))
-    shop = Shop {
-      customer: Person { id: 2, client: ann },
-      technician: admin(),
-      counter: admin(),
-      path: "/jobs/1",
-    }
-
-    expect shop.bench("/steps", step_named("Open   the case")).text_at("code") == "step_exists"
-    expect admin().put("/jobs/1/steps/2", step_named("Open the case")).text_at("code")
-      == "step_exists"
-    expect admin().put("/jobs/1/steps/2", step_named("Open  the case", 500)).status() == 200
-    expect shop.bench("/steps", step_named("Lift the keys", 100)).status() == 201
-    expect shop.bench("/repairs", `{"title": "Keys", "steps": [1, 2]}`).status() == 201
-    expect shop.decide(`{"approve": [1], "total_cents": 4500}`).status() == 200
-    shop.work("steps/1/done steps/2/done repairs/1/finished steps/1/closed steps/2/closed")
-
-    job = shop.invoice()
-    expect job.int_at("invoice.total_cents") == 4500
-    expect job.text_at("steps.0.name") == "Open the case"
-    expect job.text_at("steps.1.name") == "Open  the case"
   })
 }
 
@@ -1105,40 +1004,6 @@ test "each of two openings goes with the last repair that it was for" {
   })
 }
 
-// Each has a finished battery, which the case's first opening is billed for, and a board. The
-// second also has a finished fan, which a repeat is billed for.
-const jobs_without_used_by: Sql = """
-  insert into account (name, role) values ('ann', 'customer');
-  with cases (id, board, billed_for) as (values
-    (1, 'finished', array[1]), (2, 'finished', array[1, 3]),
-    (3, 'stopped', array[1]), (4, 'approved', array[1])),
-  added as (
-    insert into job (id, customer_id, device, complaint, approved_cents, awaiting)
-    select id, 2, 'ThinkPad', 'Dead', 48500, array['work'] from cases),
-  decided as (
-    insert into decision (job_id, approve, decline, total_cents)
-    select id, array[1, 2], array[]::bigint[], 48500 from cases),
-  listed as (
-    insert into step (job_id, number, name, kind, cents, stage, billed_for, is_covered)
-    select id, 1, 'Open the case', 'access', 4000, 'open', billed_for, true from cases)
-  insert into repair (job_id, number, title, steps, depends_on, part, part_cents, status)
-  select id, 1, 'Battery', array[1], array[]::int[], 'B', 8000, 'finished' from cases
-  union all select id, 2, 'Board', array[1], array[]::int[], 'B', 30000, board from cases
-  union all select 2, 3, 'Fan', array[1], array[]::int[], 'F', 2500, 'finished'
-  """
-
-test "a saved job keeps a withdrawn repair's charge just if its record shows that it was shared" {
-  test_db.run(main, database.Migrations.steps[..29], inserts: [jobs_without_used_by], () => {
-    for (id, left) in [(1, 34_000), (2, 36_500), (3, 0), (4, 34_000)] {
-      job = admin().post("/jobs/{id}/repairs/1/withdrawn", "")
-      expect job.int_at("bill.total_cents") == left and admin().get("/jobs/{id}").body == job.body
-    }
-
-    // The board still needs one opening.
-    expect admin().post("/jobs/2/repairs/3/withdrawn", "").int_at("bill.total_cents") == 34_000
-  })
-}
-
 // ## Repairs that can never be approved
 
 test "a repair isn't withdrawn from under an undecided one, and none is listed on a withdrawn one" {
@@ -1163,30 +1028,6 @@ test "a repair that can never be approved has no price, and none is listed on it
     invoiced = shop.invoice()
     expect invoiced.int_at("invoice.total_cents") == 0
     expect invoiced.json_at("repairs.1.adds_cents") == "null"
-  })
-}
-
-const job_with_stranded_fan: Sql = """
-  insert into account (name, role) values ('ann', 'customer');
-  with added as (
-    insert into job (customer_id, device, complaint, awaiting)
-    values (2, 'ThinkPad', 'Dead', array['consent'])),
-  listed as (
-    insert into step (job_id, number, name, kind, cents)
-    values (1, 1, 'Open the case', 'access', 4000))
-  insert into repair (job_id, number, title, steps, depends_on, part, part_cents, status)
-  values (1, 1, 'Battery', array[1], array[]::int[], 'B', 8000, 'withdrawn'),
-    (1, 2, 'Board', array[1], array[]::int[], 'B', 30000, 'proposed'),
-    (1, 3, 'Fan', array[1], array[1], 'F', 2500, 'proposed')
-  """
-
-test "a saved job keeps an undecided repair that depends on a withdrawn one, and keeps working" {
-  test_db.run(main, database.Migrations.steps[..29], inserts: [job_with_stranded_fan], () => {
-    job = admin().get("/jobs/1")
-    expect job.text_at("repairs.2.status") == "proposed"
-    expect job.json_at("repairs.2.adds_cents") == "null"
-    expect admin().post("/jobs/1/repairs/2/withdrawn", "").json_at("awaiting") == `["invoice"]`
-    expect admin().post("/jobs/1/invoice", "").status() == 201
   })
 }
 
@@ -1327,35 +1168,6 @@ test "a decision that was refused doesn't keep a job, and its key doesn't reach 
     expect ann.correct(bob.customer).status() == 200
     expect keyed.post(path, too_low).status() == 404
   })
-}
-
-// Bob's id is 3. Ann has decided on the second job, and not on the first.
-const jobs_opened_before_corrections: Sql = """
-  insert into account (name, role) values ('ann', 'customer'), ('bob', 'customer');
-  with added as (
-    insert into job (customer_id, device, complaint, approved_cents)
-    values (2, 'ThinkPad T48', 'Hot', null), (2, 'ThinkPad T48', 'Hot', 0)
-    returning id, approved_cents)
-  insert into decision (job_id, approve, decline, total_cents)
-  select id, array[]::bigint[], array[]::bigint[], 0 from added where approved_cents = 0
-  """
-
-test "jobs that were saved before corrections can be corrected" {
-  test_db.run(
-    main,
-    database.Migrations.steps[..28],
-    inserts: [jobs_opened_before_corrections],
-    () => {
-      opened_at = admin().get("/jobs/1").text_at("opened_at")
-      moved = admin().put("/jobs/1", intake(3))
-      expect moved.int_at("customer_id") == 3 and moved.text_at("opened_at") == opened_at
-      expect admin().get("/jobs/1").body == moved.body
-      expect admin().get("/jobs/2").text_at("device") == "ThinkPad T48"
-
-      expect_conflict(admin().put("/jobs/2", intake(3)), "already_decided")
-      expect admin().put("/jobs/2", intake(2)).text_at("device") == "ThinkPad T480"
-    },
-  )
 }
 
 // ## Invoices
@@ -1586,34 +1398,6 @@ test "whoever sends it and however much later, a key records one payment, which 
   })
 }
 
-// Its 10000 has been paid in part, twice.
-const job_with_keyless_payments: Sql = """
-  insert into account (name, role) values ('ann', 'customer');
-  with added as (
-    insert into job
-      (customer_id, device, complaint, approved_cents, invoiced_cents, paid_cents, awaiting)
-    values (2, 'ThinkPad', 'Keys stick', 10000, 10000, 2000, array['payment'])
-    returning id),
-  decided as (
-    insert into decision (job_id, approve, decline, total_cents)
-    select id, array[1], array[]::bigint[], 10000 from added),
-  listed as (
-    insert into step (job_id, number, name, kind, cents, stage, billed_for, is_covered)
-    select id, 1, 'Clean the keys', 'once', 10000, 'done', array[1], true from added),
-  finished as (
-    insert into repair (job_id, number, title, steps, depends_on, part_cents, status)
-    select id, 1, 'Keyboard', array[1], array[]::bigint[], 0, 'finished' from added)
-  insert into payment (job_id, cents, taken_by) select id, 1000, 1 from added, generate_series(1, 2)
-  """
-
-test "a job whose payments were saved without keys takes the rest" {
-  test_db.run(main, database.Migrations.steps[..18], inserts: [job_with_keyless_payments], () => {
-    paid = admin().with_header("idempotency-key", "k").post("/jobs/1/payments", `{"cents": 8000}`)
-    expect paid.int_at("invoice.due_cents") == 0
-    expect admin().get("/jobs/1/payments").int_at("items.size") == 3
-  })
-}
-
 // ## Voided payments
 
 test "only a manager voids a payment, and only under its own job" {
@@ -1657,15 +1441,6 @@ test "when four managers void a payment at once, it's voided once, and its key s
     expect record.int_at("items.0.cents") == 12_000
       and record.json_at("items.0.is_voided") == "true"
     expect record.int_at("items.1.cents") == 1200 and record.json_at("items.1.is_voided") == "false"
-  })
-}
-
-test "a payment that was saved before voiding counts until it's voided" {
-  test_db.run(main, database.Migrations.steps[..18], inserts: [job_with_keyless_payments], () => {
-    expect admin().post("/jobs/1/payments/2/voided", "").int_at("invoice.paid_cents") == 1000
-    record = admin().get("/jobs/1/payments")
-    expect record.json_at("items.0.is_voided") == "false"
-    expect record.json_at("items.1.is_voided") == "true"
   })
 }
 
@@ -1721,52 +1496,6 @@ test "a repair isn't work while its prerequisite's part is on order" {
   })
 }
 
-// In each, an approved fan depends on an approved board that's on order. The keyboard is declined
-// in the first, undecided in the second and approved in the third. The fourth has a lid to close,
-// and the fifth a final test that's due.
-const jobs_listed_for_work: Sql = """
-  insert into account (name, role) values ('ann', 'customer');
-  with cases (id, keyboard, lid, test, awaiting) as (values
-    (1, 'declined', 'idle', 'idle', array['parts', 'work']),
-    (2, 'proposed', 'idle', 'idle', array['consent', 'parts', 'work']),
-    (3, 'approved', 'idle', 'idle', array['parts', 'work']),
-    (4, 'withdrawn', 'open', 'idle', array['parts', 'work']),
-    (5, 'finished', 'idle', 'due', array['parts', 'work'])),
-  added as (
-    insert into job (id, customer_id, device, complaint, approved_cents, awaiting)
-    select id, 2, 'ThinkPad', 'Dead', 42500, awaiting from cases),
-  decided as (
-    insert into decision (job_id, approve, decline, total_cents)
-    select id, array[2, 3], array[]::bigint[], 42500 from cases),
-  listed as (
-    insert into step (job_id, number, name, kind, cents, stage, billed_for, is_covered)
-    select id, 1, 'Open the case', 'access', 4000, 'idle', array[]::int[], false from cases
-    union all select id, 2, 'Lift the lid', 'access', 0, lid, array[]::int[], false from cases
-    union all select id, 3, 'Final test', 'finishing', 0, test,
-      case when test = 'due' then array[1] else array[]::int[] end, test = 'due' from cases)
-  insert into repair
-    (job_id, number, title, steps, depends_on, part, part_cents, is_part_missing, status)
-  select id, 1, 'Keyboard', array[3], array[]::int[], 'K', 6000, false, keyboard from cases
-  union all select id, 2, 'Board', array[1], array[]::int[], 'B', 30000, true, 'approved' from cases
-  union all select id, 3, 'Fan', array[1], array[2], 'F', 2500, false, 'approved' from cases
-  """
-
-test "saved jobs that only wait for a prerequisite's part leave the work list, and no others do" {
-  test_db.run(main, database.Migrations.steps[..18], inserts: [jobs_listed_for_work], () => {
-    listed = admin().get("/jobs")
-    awaited = [`["parts"]`, `["consent","parts"]`] + List.filled(3, `["parts","work"]`)
-    for at, expected in awaited {
-      expect listed.json_at("items.{at}.awaiting") == expected
-      expect admin().get("/jobs/{at + 1}").json_at("awaiting") == expected
-    }
-
-    work = admin().get("/jobs?awaiting=work")
-    expect work.int_at("items.size") == 3 and work.int_at("items.0.id") == 3
-    expect admin().post("/jobs/1/steps/1/done", "").json_at("awaiting") == `["parts"]`
-    expect admin().post("/jobs/1/repairs/2/part-arrived", "").json_at("awaiting") == `["work"]`
-  })
-}
-
 test "a job awaits a part only once its order can be recorded" {
   with_server(() => {
     shop = short_estimate([battery, board, fan.needing(2).out_of_stock(return_fee_cents: 500)])
@@ -1777,46 +1506,6 @@ test "a job awaits a part only once its order can be recorded" {
     cleared = shop.decide(`{"approve": [2], "total_cents": 36500}`)
     expect cleared.json_at("awaiting") == `["parts","work"]` and shop.lists() == "parts work"
     shop.work("repairs/3/part-ordered")
-  })
-}
-
-// In each, an approved fan is out of stock, and depends on a board. That's undecided in the first
-// three. The battery is declined in the first, approved in the second, and out of stock too in the
-// third. In the fourth, the board is approved.
-const jobs_listed_for_parts: Sql = """
-  insert into account (name, role) values ('ann', 'customer');
-  with cases (id, battery, is_missing, board, awaiting) as (values
-    (1, 'declined', true, 'proposed', array['consent', 'parts']),
-    (2, 'approved', false, 'proposed', array['consent', 'parts', 'work']),
-    (3, 'approved', true, 'proposed', array['consent', 'parts']),
-    (4, 'declined', false, 'approved', array['parts', 'work'])),
-  added as (
-    insert into job (id, customer_id, device, complaint, approved_cents, awaiting)
-    select id, 2, 'ThinkPad', 'Dead', 44500, awaiting from cases),
-  decided as (
-    insert into decision (job_id, approve, decline, total_cents)
-    select id, array[3], array[]::bigint[], 44500 from cases),
-  listed as (
-    insert into step (job_id, number, name, kind, cents)
-    select id, 1, 'Open the case', 'access', 4000 from cases)
-  insert into repair
-    (job_id, number, title, steps, depends_on, part, part_cents, is_part_missing, status)
-  select id, 1, 'Battery', array[1], array[]::int[], 'B', 8000, is_missing, battery from cases
-  union all select id, 2, 'Board', array[1], array[]::int[], 'B', 30000, false, board from cases
-  union all select id, 3, 'Fan', array[1], array[2], 'F', 2500, true, 'approved' from cases
-  """
-
-test "saved jobs whose missing parts can't be ordered leave the list for parts, and no others do" {
-  test_db.run(main, database.Migrations.steps[..29], inserts: [jobs_listed_for_parts], () => {
-    listed = admin().get("/jobs")
-    awaited = [`["consent"]`, `["consent","work"]`, `["consent","parts"]`, `["parts","work"]`]
-    for at, expected in awaited {
-      expect listed.json_at("items.{at}.awaiting") == expected
-      expect admin().get("/jobs/{at + 1}").json_at("awaiting") == expected
-    }
-
-    parts = admin().get("/jobs?awaiting=parts")
-    expect parts.int_at("items.size") == 2 and parts.int_at("items.0.id") == 3
   })
 }
 
@@ -2435,7 +2124,7 @@ const distinct_ids: Sql = """
   """
 
 fn with_distinct_ids(scene: fn()) {
-  test_db.run(main, database.Migrations.steps, inserts: [distinct_ids], scene)
+  with_database(database.Migrations.steps, distinct_ids, scene)
 }
 
 // This finds each route by itself, including any that are added later.
