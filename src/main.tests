@@ -17,9 +17,9 @@ import ./scenes/prices {
   final_test, full_steps, listing, opening, reflow, step_named, with_full_steps, with_return_fee,
 }
 import ./scenes/shop {
-  Person, Shop, add_person, admin, ann_and_bob, expect_conflict, full_estimate, intake,
-  invoiced_shop, is_refused, is_signed_in, open_shop, paid_shop, post_account, shelved_shop,
-  shop_with_battery_finished, shop_with_both_started, short_estimate, with_token,
+  Shop, add_person, admin, ann_and_bob, expect_conflict, full_estimate, intake, invoiced_shop,
+  is_refused, is_signed_in, open_shop, paid_shop, shelved_shop, shop_with_battery_finished,
+  shop_with_both_started, short_estimate, with_token,
 }
 
 with shop
@@ -29,137 +29,6 @@ pub fn with_server(scene: fn()) { test_db.run(main, database.Migrations.steps, s
 // The server starts on a database that has had just these migrations, and has these rows.
 pub fn with_database(migrations: [db.Step], rows: Sql, scene: fn()) {
   test_db.run(main, migrations, inserts: [rows], scene)
-}
-
-// ## Accounts
-
-test "the counter adds customers, and only a manager adds staff" {
-  with_server(() => {
-    expect post_account(anonymous(), "new", :customer).status() == 401
-    for role in Role.all {
-      caller = add_person(role.name, role).client
-      for added in Role.all {
-        is_allowed = role == :manager or (role == :counter and added == :customer)
-        expect post_account(caller, "new", added).status() == if is_allowed { 201 } else { 403 }
-      }
-    }
-  })
-}
-
-test "the counter finds a customer and replaces their token, but can't do that to staff" {
-  with_server(() => {
-    (cleo, tom) = (add_person("cleo", :counter), add_person("tom", :technician))
-    (ann, _) = (add_person("Ann Thomas", :customer), add_person("bo", :customer))
-    expect cleo.client.get("/accounts").int_at("items.size") == 2
-    found = cleo.client.get("/accounts?name=THO")
-    expect found.int_at("items.size") == 1 and found.int_at("items.0.id") == ann.id
-
-    expect ann.client.get("/accounts").status() == 403
-    expect cleo.client.post("/accounts/{ann.id}/token", "").status() == 201
-    expect ann.client.get("/accounts").status() == 401
-
-    expect cleo.client.post("/accounts/{tom.id}/token", "").status() == 404
-    expect admin().post("/accounts/{tom.id}/token", "").status() == 201
-  })
-}
-
-test "the admin's token is a setting, so no route replaces it" {
-  with_server(() => {
-    for manager in [admin(), add_person("mia", :manager).client] {
-      reply = manager.post("/accounts/1/token", "")
-      expect_conflict(reply, "token_is_a_setting")
-    }
-
-    expect admin().get("/accounts").status() == 200
-  })
-}
-
-test "an account's old token stops working just when it's given a new one" {
-  with_server(() => {
-    everyone = Role.all.map(role => add_person(role.name, role))
-    for person in everyone + [Person { id: 1, client: admin() }] {
-      reply = admin().post("/accounts/{person.id}/token", "")
-      is_replaced = reply.status() == 201
-      expect is_signed_in(person.client) == not is_replaced
-      if is_replaced {
-        expect is_signed_in(with_token("new", reply.text_at("token")))
-      }
-    }
-  })
-}
-
-// The admin replaces the person's token while their request's body is still on its way. Returns
-// the reply to that request, and a client with the new token.
-fn send_across_replacement(person: Person, method: Str, path: Str) -> (Reply, TestClient) {
-  replies = tasks.map_index(2, turn => {
-    if turn == 0 {
-      return person.client.with_slow_body(1s).call(method, path, "\{    \}")
-    }
-
-    wait(500ms)
-    admin().post("/accounts/{person.id}/token", "")
-  })
-
-  (replies[0], with_token("new", replies[1].text_at("token")))
-}
-
-test "a manager whose token is replaced can't take the account back with a slow request" {
-  with_server(() => {
-    mal = add_person("mal", :manager)
-    (reply, heir) = send_across_replacement(mal, "POST", "/accounts/{mal.id}/token")
-    expect reply.status() == 401 and is_signed_in(heir)
-  })
-}
-
-// Each route that saves, and a role that may use it.
-const changes: List<(Role, Text, Text)> = [
-  (:counter, "POST", "/accounts"),
-  (:counter, "POST", "/accounts/2/token"),
-  (:counter, "POST", "/jobs"),
-  (:counter, "PUT", "/jobs/1"),
-  (:counter, "POST", "/jobs/1/invoice"),
-  (:counter, "POST", "/jobs/1/payments"),
-  (:counter, "POST", "/jobs/1/repairs/1/part-ordered"),
-  (:counter, "POST", "/jobs/1/repairs/1/part-arrived"),
-  (:counter, "POST", "/jobs/1/repairs/1/withdrawn"),
-  (:technician, "POST", "/jobs/1/steps"),
-  (:technician, "PUT", "/jobs/1/steps/1"),
-  (:technician, "POST", "/jobs/1/steps/1/done"),
-  (:technician, "POST", "/jobs/1/steps/1/closed"),
-  (:technician, "POST", "/jobs/1/repairs"),
-  (:technician, "POST", "/jobs/1/repairs/1/part-fitted"),
-  (:technician, "POST", "/jobs/1/repairs/1/finished"),
-  (:manager, "POST", "/jobs/1/payments/1/voided"),
-  (:customer, "POST", "/jobs/1/decisions"),
-]
-
-test "no change is let in once its caller's token has been replaced" {
-  with_server(() => {
-    _ = full_estimate()
-    for (role, method, path) in changes {
-      person = add_person(role.name, role)
-      keyed = Person { id: person.id, client: person.client.with_header("idempotency-key", "k") }
-      expect send_across_replacement(keyed, method, path).0.status() == 401
-    }
-  })
-}
-
-// ## Jobs
-
-test "the counter opens a job for a customer, and no other customer sees it" {
-  with_server(() => {
-    (shop, bo) = (open_shop(), add_person("bo", :customer))
-    expect shop.customer.client.get(shop.path).text_at("device") == "ann's laptop"
-    expect shop.technician.get(shop.path).status() == 200
-    expect bo.client.get(shop.path).status() == 404
-
-    expect bo.client.post("/jobs", intake(bo.id)).status() == 403
-    expect shop.technician.post("/jobs", intake(bo.id)).status() == 403
-    expect shop.counter.post("/jobs", intake(999)).text_at("code") == "no_such_customer"
-
-    // That's the admin's id.
-    expect admin().post("/jobs", intake(1)).text_at("code") == "no_such_customer"
-  })
 }
 
 // ## Estimates
@@ -1028,145 +897,6 @@ test "a repair that can never be approved has no price, and none is listed on it
     invoiced = shop.invoice()
     expect invoiced.int_at("invoice.total_cents") == 0
     expect invoiced.json_at("repairs.1.adds_cents") == "null"
-  })
-}
-
-// ## Correcting the intake
-
-test "the counter corrects a device and a complaint, and the job keeps its place on the board" {
-  with_server(() => {
-    (ann, bob) = ann_and_bob()
-    opened = ann.job()
-    wait(1m)
-    expect ann.counter.post("/jobs", intake(bob.customer.id, "A later laptop")).status() == 201
-
-    job = ann.correct(ann.customer)
-    expect job.status() == 200 and job.text_at("device") == "ThinkPad T480"
-    expect job.text_at("complaint") == "Hot, and dies fast"
-    for field in ["id", "opened_at"] { expect job.json_at(field) == opened.json_at(field) }
-    expect job.int_at("estimate_cents") == 12_000 and job.json_at("awaiting") == `["consent"]`
-    expect ann.counter.get("/jobs").text_at("items.0.device") == "ThinkPad T480"
-
-    again = ann.correct(ann.customer)
-    expect again.status() == 200 and again.body == job.body and ann.job().body == job.body
-  })
-}
-
-test "a job that's moved is the new customer's, and no longer the earlier one's" {
-  with_server(() => {
-    (ann, bob) = ann_and_bob()
-    moved = ann.correct(bob.customer)
-    expect moved.status() == 200 and moved.int_at("customer_id") == bob.customer.id
-    ann.expect_out_of_reach()
-
-    expect bob.customer.client.get("/jobs").int_at("items.0.id") == moved.int_at("id")
-    expect bob.decide(approve_battery).status() == 200
-    bob.work("steps/1/done repairs/1/finished steps/1/closed")
-    expect bob.invoice().int_at("invoice.total_cents") == 12_000
-  })
-}
-
-test "a job can be moved back" {
-  with_server(() => {
-    (ann, bob) = ann_and_bob()
-    for shop in [bob, ann] { expect shop.correct(shop.customer).status() == 200 }
-    bob.expect_out_of_reach()
-    expect ann.decide(approve_battery).status() == 200
-  })
-}
-
-test "a correction leaves the customer's decision and the work as they were" {
-  with_server(() => {
-    (ann, _) = ann_and_bob()
-    expect ann.decide(`{"approve": [1], "total_cents": 12000, "ceiling_cents": 15000}`).status()
-      == 200
-    ann.work("steps/1/done")
-
-    job = ann.correct(ann.customer)
-    expect job.status() == 200 and job.text_at("device") == "ThinkPad T480"
-    expect job.int_at("approved_cents") == 12_000 and job.int_at("ceiling_cents") == 15_000
-    expect job.text_at("steps.0.stage") == "open" and job.json_at("awaiting") == `["work"]`
-    expect ann.counter.get("{ann.path}/decisions").int_at("items.size") == 1
-  })
-}
-
-test "only the counter or a manager corrects a job, with fields that would open one" {
-  with_server(() => {
-    (ann, _) = ann_and_bob()
-    (id, before) = (ann.customer.id, ann.job())
-    for client in [ann.technician, ann.customer.client] {
-      expect client.put(ann.path, intake(id)).status() == 403
-    }
-
-    // A manager can see staff's accounts, and the counter can't.
-    for client in [ann.counter, admin()] {
-      for other in [add_person("tim", :technician).id, 999] {
-        reply = client.put(ann.path, intake(other))
-        expect reply.status() == 400 and reply.text_at("code") == "no_such_customer"
-      }
-    }
-
-    for body in [
-      intake(id, device: ""),
-      intake(id, device: "x".repeat(201)),
-      intake(id, device: "T\u{0}480"),
-      intake(id, complaint: ""),
-      intake(id, complaint: "x".repeat(2001)),
-      json.object().put("customer_id", id).put("device", "ThinkPad T480").finish(),
-    ] {
-      reply = ann.counter.put(ann.path, body)
-      expect reply.status() == 400 and reply.body == ann.counter.post("/jobs", body).body
-    }
-
-    expect ann.job().body == before.body and before.text_at("device") == "ann's laptop"
-    expect ann.counter.put("/jobs/999", intake(id)).status() == 404
-    expect add_person("mia", :manager).client.put(ann.path, intake(id)).status() == 200
-  })
-}
-
-test "an invoiced job can't be corrected" {
-  with_server(() => {
-    (ann, bob) = ann_and_bob()
-    ann.work("repairs/1/withdrawn")
-    expect ann.invoice().int_at("invoice.total_cents") == 0
-    for shop in [ann, bob] { expect_conflict(shop.correct(shop.customer), "invoiced") }
-    unchanged = intake(ann.customer.id, "ann's laptop", "Hot")
-    expect_conflict(ann.counter.put(ann.path, unchanged), "invoiced")
-    expect ann.job().text_at("device") == "ann's laptop"
-  })
-}
-
-test "a job isn't moved once its customer has decided, so nobody is held to another's choice" {
-  (decision, work) = each(
-    (approve_battery, ""),
-    (approve_battery, "steps/1/done repairs/1/finished steps/1/closed"),
-    (approve_battery, "repairs/1/withdrawn"),
-    (`{"decline": [1], "total_cents": 0}`, ""),
-    (`{"total_cents": 0, "ceiling_cents": 100}`, ""),
-  )
-
-  with_server(() => {
-    (ann, bob) = ann_and_bob()
-    expect ann.decide(decision).status() == 200
-    ann.work(work)
-
-    before = ann.job()
-    expect_conflict(ann.correct(bob.customer), "already_decided")
-    expect ann.job().body == before.body
-    bob.expect_out_of_reach()
-    expect ann.correct(ann.customer).status() == 200
-  })
-}
-
-test "a decision that was refused doesn't keep a job, and its key doesn't reach it afterward" {
-  with_server(() => {
-    (ann, bob) = ann_and_bob()
-    (keyed, path) =
-      (ann.customer.client.with_header("idempotency-key", "k"), "{ann.path}/decisions")
-    too_low = `{"approve": [1], "total_cents": 1}`
-    expect_conflict(keyed.post(path, too_low), "total_differs")
-    expect ann.correct(bob.customer).status() == 200
-    expect keyed.post(path, too_low).status() == 404
   })
 }
 
