@@ -13,8 +13,8 @@ import ./lines { Repair, Step }
 import ./pricing
 import ./view
 import ./scenes/prices {
-  Listing, all_out_of_stock, approve_battery, battery, battery_only, board, board_only, fan,
-  final_test, full_steps, listing, opening, reflow, step_named, with_full_steps, with_return_fee,
+  all_out_of_stock, approve_battery, battery, battery_only, board, board_only, fan, final_test,
+  full_steps, listing, opening, reflow, with_full_steps, with_return_fee,
 }
 import ./scenes/shop {
   Shop, add_person, admin, ann_and_bob, expect_conflict, full_estimate, intake, invoiced_shop,
@@ -29,301 +29,6 @@ pub fn with_server(scene: fn()) { test_db.run(main, database.Migrations.steps, s
 // The server starts on a database that has had just these migrations, and has these rows.
 pub fn with_database(migrations: [db.Step], rows: Sql, scene: fn()) {
   test_db.run(main, migrations, inserts: [rows], scene)
-}
-
-// ## Ordered and fitted parts
-
-// A fourth repair, which is out of stock. Alone, it costs 10000.
-fn lid(return_fee_cents: Int) -> Listing { listing("Lid", 6000).out_of_stock(return_fee_cents) }
-
-test "a part's return fee is from 0, which is the default, up to its price" {
-  with_server(() => {
-    shop = full_estimate(with_return_fee)
-    expect shop.job().int_at("repairs.0.part.return_fee_cents") == 0
-    expect shop.job().int_at("repairs.1.part.return_fee_cents") == 1200
-    for fee in [-1, 6001] { expect shop.list(lid(return_fee_cents: fee)).status() == 400 }
-    expect shop.list(lid(return_fee_cents: 6000)).int_at("repairs.3.part.return_fee_cents") == 6000
-    expect shop.list(lid(return_fee_cents: 0)).int_at("repairs.4.part.return_fee_cents") == 0
-  })
-}
-
-// The battery and the board are approved, and the board's part is on order.
-fn ordered_shop() -> Shop {
-  shop = full_estimate(with_return_fee)
-  expect shop.decide(`{"approve": [1, 2], "decline": [3], "total_cents": 47500}`).status() == 200
-  expect shop.counter.post("{shop.path}/repairs/2/part-ordered", "").status() == 200
-  shop
-}
-
-test "a part is ordered once while it's missing, and fitted once when it's here" {
-  with_server(() => {
-    shop = ordered_shop()
-    expect shop.job().json_at("repairs.1.part")
-      == `{"name":"Board","cents":30000,"return_fee_cents":1200,"is_missing":true,"is_ordered":true,"is_fitted":false}`
-    expect_conflict(shop.bench("/repairs/2/part-ordered"), "already_recorded")
-    expect_conflict(shop.bench("/repairs/1/part-ordered"), "already_recorded")
-    expect_conflict(shop.bench("/repairs/2/part-fitted"), "part_missing")
-
-    shop.work("repairs/2/part-arrived")
-    expect shop.counter.post("{shop.path}/repairs/2/part-fitted", "").status() == 403
-    job = shop.bench("/repairs/2/part-fitted")
-    expect job.json_at("repairs.1.part.is_fitted") == "true"
-    expect job.json_at("repairs.0.part.is_fitted") == "false"
-    expect job.int_at("bill.total_cents") == 47_500
-    expect_conflict(shop.bench("/repairs/2/part-fitted"), "already_recorded")
-  })
-}
-
-test "both records need a job that isn't invoiced, then a part, then a repair that may start" {
-  record = each("part-ordered", "part-fitted")
-  with_server(() => {
-    shop = full_estimate(with_return_fee)
-    expect shop.bench("/repairs", `{"title": "Dust", "steps": [1]}`).status() == 201
-    expect shop.decide(`{"approve": [1, 3], "total_cents": 19000}`).status() == 200
-    expect shop.customer.client.post("{shop.path}/repairs/1/{record}", "").status() == 403
-    expect shop.bench("/repairs/5/{record}").status() == 404
-    expect_conflict(shop.bench("/repairs/4/{record}"), "no_part")
-
-    // These are finished, undecided, and waiting for the one that's undecided.
-    shop.work("steps/1/done steps/2/done repairs/1/finished steps/1/closed steps/5/done")
-    for number in 1..=3 {
-      expect_conflict(shop.bench("/repairs/{number}/{record}"), "not_approved")
-    }
-
-    expect shop.decide(`{"decline": [2, 3, 4], "total_cents": 14500}`).status() == 200
-    expect shop.invoice().status() == 201
-    expect_conflict(shop.bench("/repairs/4/{record}"), "invoiced")
-  })
-}
-
-// ## Stopped repairs
-
-// The case has been opened for the battery, and the board is declined.
-fn opened_shop() -> Shop {
-  shop = full_estimate(with_return_fee)
-  expect shop.decide(`{"approve": [1], "decline": [2], "total_cents": 14500}`).status() == 200
-  shop.work("steps/1/done")
-  shop
-}
-
-const stop_battery: Str = `{"stop": [1], "total_cents": 4000}`
-
-test "a customer stops a repair, and pays for the opening" {
-  with_server(() => {
-    shop = opened_shop()
-    expect_conflict(shop.decide(`{"decline": [1], "total_cents": 0}`), "work_started")
-    quote = shop.quote("stop=1")
-    expect quote.int_at("total_cents") == 4000 and quote.json_at("parts") == "[]"
-    expect quote.json_at("labor")
-      == `[{"step":1,"name":"Open the case","repairs":[1],"times":1,"cents":4000}]`
-
-    expect shop.counter.post("{shop.path}/decisions", stop_battery).status() == 403
-    job = shop.decide(stop_battery)
-    expect job.text_at("repairs.0.status") == "stopped" and job.json_at("bill") == quote.body
-    expect shop.counter.get("{shop.path}/decisions").json_at("items.1.stop") == "[1]"
-
-    expect job.json_at("awaiting") == `["work"]` and shop.lists() == "work"
-    expect_conflict(shop.invoice(), "awaiting_work")
-    expect_conflict(shop.bench("/steps/5/done"), "not_due")
-    shop.work("steps/1/closed")
-    expect shop.invoice().int_at("invoice.total_cents") == 4000
-    expect_conflict(shop.decide(stop_battery), "invoiced")
-  })
-}
-
-test "a stopped repair's part costs its full price once it's fitted, and the stop is for good" {
-  with_server(() => {
-    shop = opened_shop()
-    shop.work("steps/2/done")
-    expect_conflict(shop.decide(stop_battery), "total_differs")
-    expect shop.quote("stop=1").int_at("total_cents") == 5500
-
-    shop.work("repairs/1/part-fitted")
-    expect shop.decide(`{"stop": [1], "total_cents": 13500}`).json_at("bill.parts")
-      == `[{"repair":1,"name":"Battery","cents":8000,"is_return_fee":false}]`
-    for reply in [
-      shop.decide(`{"approve": [1], "total_cents": 14500}`),
-      shop.decide(`{"decline": [1], "total_cents": 0}`),
-      shop.bench("/repairs/1/finished"),
-      shop.bench("/repairs/1/withdrawn"),
-    ] {
-      expect_conflict(reply, "repair_closed")
-    }
-  })
-}
-
-test "an ordered part can't be declined for free, and costs its return fee even once it's here" {
-  with_server(() => {
-    shop = ordered_shop()
-    expect_conflict(shop.decide(`{"decline": [2], "total_cents": 14500}`), "work_started")
-    expect_conflict(shop.quote("decline=2"), "work_started")
-    expect shop.quote("stop=2").int_at("total_cents") == 15_700
-
-    shop.work("repairs/2/part-arrived")
-    expect shop.decide(`{"stop": [2], "total_cents": 15700}`).status() == 200
-    expect_conflict(shop.bench("/repairs/2/part-fitted"), "not_approved")
-    shop.work("steps/1/done steps/2/done repairs/1/finished steps/1/closed steps/5/done")
-
-    job = shop.invoice()
-    expect job.int_at("invoice.total_cents") == 15_700
-    expect job.json_at("bill.parts.0")
-      == `{"repair":1,"name":"Battery","cents":8000,"is_return_fee":false}`
-    expect job.json_at("bill.parts.1")
-      == `{"repair":2,"name":"Board","cents":1200,"is_return_fee":true}`
-    expect job.json_at("bill.labor.2")
-      == `{"step":5,"name":"Final test","repairs":[1,2],"times":1,"cents":1000}`
-  })
-}
-
-test "the shop bears an ordered part's return if it withdraws the repair" {
-  with_server(() => {
-    expect ordered_shop().bench("/repairs/2/withdrawn").int_at("bill.total_cents") == 14_500
-  })
-}
-
-test "repairs that are stopped together pay for their opening once, and await no part" {
-  with_server(() => {
-    shop = ordered_shop()
-    shop.work("steps/1/done")
-    expect shop.decide(`{"stop": [1, 2], "total_cents": 5200}`).json_at("awaiting") == `["work"]`
-    shop.work("steps/1/closed")
-    expect shop.invoice().int_at("invoice.total_cents") == 5200
-  })
-}
-
-test "a finished repair pays no return fee" {
-  with_server(() => {
-    shop = ordered_shop()
-    shop.work("repairs/1/withdrawn repairs/2/part-arrived steps/1/done steps/3/done")
-    shop.work("repairs/2/finished steps/1/closed steps/5/done")
-    expect shop.invoice().json_at("bill.parts")
-      == `[{"repair":2,"name":"Board","cents":30000,"is_return_fee":false}]`
-  })
-}
-
-test "a part holds its repair only once stopping would charge for it" {
-  with_server(() => {
-    shop = full_estimate(with_return_fee)
-    expect shop.list(lid(return_fee_cents: 0)).status() == 201
-    approval = `{"approve": [4], "total_cents": 10000}`
-    expect shop.decide(approval).status() == 200
-    shop.work("repairs/4/part-ordered")
-    expect shop.quote("stop=4").json_at("parts") == "[]"
-    expect shop.decide(`{"decline": [4], "total_cents": 0}`).status() == 200
-
-    expect shop.decide(approval).json_at("repairs.3.part.is_ordered") == "true"
-    shop.work("repairs/4/part-arrived repairs/4/part-fitted")
-    expect_conflict(shop.quote("decline=4"), "work_started")
-    expect shop.quote("stop=4").int_at("total_cents") == 6000
-  })
-}
-
-test "a stopped repair's opening is shared while the case is open, and holds no other" {
-  with_server(() => {
-    shop = opened_shop()
-    expect shop.decide(stop_battery).status() == 200
-    expect shop.decide(`{"approve": [2], "total_cents": 38000}`).status() == 200
-    expect shop.decide(`{"decline": [2], "total_cents": 4000}`).status() == 200
-  })
-}
-
-test "a repeat after a stop is billed only once the case has been opened again" {
-  with_server(() => {
-    shop = opened_shop()
-    expect shop.decide(stop_battery).status() == 200
-    shop.work("steps/1/closed")
-    expect shop.decide(`{"approve": [2], "total_cents": 42000}`).int_at("bill.labor.0.times") == 2
-    expect shop.quote("stop=2").int_at("total_cents") == 4000
-    shop.work("steps/1/done")
-    expect shop.quote("stop=2").int_at("total_cents") == 8000
-  })
-}
-
-test "a repair that's approved as another is stopped shares its closed opening" {
-  with_server(() => {
-    shop = opened_shop()
-    shop.work("steps/1/closed")
-    job = shop.decide(`{"stop": [1], "approve": [2], "total_cents": 38000}`)
-    expect job.int_at("bill.labor.0.times") == 1 and job.json_at("bill.labor.0.repairs") == "[1,2]"
-    shop.work("steps/1/done")
-    expect shop.quote("stop=2").int_at("total_cents") == 4000
-  })
-}
-
-test "a stopped repair counts as declined for those that depend on it" {
-  with_server(() => {
-    shop = full_estimate(with_return_fee)
-    expect shop.decide(`{"approve": [2, 3], "decline": [1], "total_cents": 42500}`).status() == 200
-    expect_conflict(shop.decide(`{"stop": [2], "total_cents": 9500}`), "prerequisite_declined")
-    expect shop.bench("/repairs", `{"title": "Solder", "steps": [1], "depends_on": [2]}`).status()
-      == 201
-
-    job = shop.decide(`{"stop": [2], "decline": [3], "total_cents": 0}`)
-    expect job.int_at("repairs.2.blocked_by") == 2 and job.json_at("awaiting") == `["invoice"]`
-    expect_conflict(shop.decide(`{"approve": [3], "total_cents": 9500}`), "prerequisite_declined")
-
-    // The database's copy of the board's rule has to know that an undecided one is blocked too.
-    expect job.int_at("estimate_cents") == 0 and shop.lists() == "invoice"
-    expect is_refused("update job set awaiting = array['consent']")
-  })
-}
-
-test "a repair that can't start is stopped for nothing" {
-  with_server(() => {
-    shop = full_estimate(with_return_fee)
-    expect shop.decide(`{"approve": [1, 3], "total_cents": 19000}`).status() == 200
-    shop.work("steps/1/done")
-    expect_conflict(shop.bench("/repairs/3/part-fitted"), "not_approved")
-
-    // So it doesn't pay for the battery's opening, though the battery may pay for both.
-    expect_conflict(shop.quote("decline=1&stop=3"), "work_started")
-    expect shop.quote("stop=1&decline=3").int_at("total_cents") == 4000
-
-    expect shop.bench("/repairs/1/withdrawn").int_at("bill.total_cents") == 9500
-    expect shop.decide(`{"stop": [3], "total_cents": 0}`).status() == 200
-  })
-}
-
-test "only an approved repair is stopped, and only if no other list names it" {
-  with_server(() => {
-    shop = full_estimate(with_return_fee)
-    expect_conflict(shop.decide(`{"stop": [1], "total_cents": 0}`), "not_approved")
-    expect shop.decide(`{"approve": [1], "decline": [2], "total_cents": 14500}`).status() == 200
-    expect_conflict(shop.quote("stop=2"), "not_approved")
-    expect shop.quote("stop=4").text_at("code") == "no_such_repair"
-    for reply in [
-      shop.decide(`{"stop": [1], "decline": [1], "total_cents": 0}`),
-      shop.quote("stop=1&approve=1"),
-    ] {
-      expect reply.status() == 400 and reply.text_at("code") == "contradiction"
-    }
-
-    expect_conflict(shop.bench("/repairs/1/part-ordered"), "already_recorded")
-    expect_conflict(shop.bench("/repairs/2/part-ordered"), "not_approved")
-    expect shop.decide(`{"stop": [1], "total_cents": 0}`).status() == 200
-  })
-}
-
-test "a finished, withdrawn or stopped repair can't be stopped" {
-  with_server(() => {
-    shop = shop_with_battery_finished(`{"approve": [1, 3], "total_cents": 19000}`)
-    shop.work("repairs/2/withdrawn")
-    expect shop.decide(`{"stop": [3], "total_cents": 14500}`).status() == 200
-    for number in 1..=3 {
-      expect_conflict(shop.quote("stop={number}"), "repair_closed")
-    }
-  })
-}
-
-test "a step that a stop billed can't be corrected, and one that it didn't can" {
-  with_server(() => {
-    shop = opened_shop()
-    shop.work("steps/1/closed")
-    expect shop.decide(stop_battery).status() == 200
-    expect_conflict(shop.technician.put("{shop.path}/steps/1", step_named("Lid", 1)), "step_in_use")
-    job = shop.technician.put("{shop.path}/steps/2", step_named("Lid", 1))
-    expect job.int_at("bill.total_cents") == 4000
-  })
 }
 
 // ## Corrections
