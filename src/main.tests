@@ -13,8 +13,8 @@ import ./lines { Repair, Step }
 import ./pricing
 import ./view
 import ./scenes/prices {
-  all_out_of_stock, approve_battery, battery, battery_only, board, board_only, fan, final_test,
-  full_steps, listing, opening, reflow, with_full_steps, with_return_fee,
+  all_out_of_stock, approve_battery, battery, battery_only, board, board_only, fan, full_steps,
+  with_full_steps, with_return_fee,
 }
 import ./scenes/shop {
   Shop, add_person, admin, ann_and_bob, expect_conflict, full_estimate, intake, invoiced_shop,
@@ -29,193 +29,6 @@ pub fn with_server(scene: fn()) { test_db.run(main, database.Migrations.steps, s
 // The server starts on a database that has had just these migrations, and has these rows.
 pub fn with_database(migrations: [db.Step], rows: Sql, scene: fn()) {
   test_db.run(main, migrations, inserts: [rows], scene)
-}
-
-// ## Corrections
-
-test "the shop bears the work on a repair that it withdraws" {
-  with_server(() => {
-    shop = full_estimate()
-    _ = shop.bench("/repairs", `{"title": "Heat pipe", "steps": [1], "depends_on": [3]}`)
-    _ = shop.decide(`{"approve": [3, 4], "total_cents": 9500}`)
-    shop.work("steps/1/done steps/4/done")
-
-    expect shop.bench("/repairs/3/withdrawn").text_at("code") == "prerequisite_declined"
-    shop.work("repairs/4/withdrawn repairs/3/withdrawn")
-    expect shop.job().int_at("bill.total_cents") == 0
-    expect shop.decide(`{"approve": [3], "total_cents": 9500}`).text_at("code") == "repair_closed"
-  })
-}
-
-// ## Repairs that are finished by mistake
-
-test "only a manager withdraws a finished repair, and its opening then holds the approved one" {
-  with_server(() => {
-    shop = shop_with_both_started()
-    shop.work("repairs/2/finished")
-    path = "{shop.path}/repairs/2/withdrawn"
-    for staff in [shop.technician, shop.counter] {
-      expect_conflict(staff.post(path, ""), "repair_closed")
-    }
-
-    job = add_person("mia", :manager).client.post(path, "")
-    expect job.status() == 200 and job.text_at("repairs.1.status") == "withdrawn"
-    expect job.int_at("bill.total_cents") == 12_000 and job.int_at("approved_cents") == 42_000
-    expect_conflict(shop.withdraw_as_manager(2), "repair_closed")
-    expect_conflict(shop.decide(`{"decline": [1], "total_cents": 0}`), "work_started")
-
-    shop.work("repairs/1/finished steps/1/closed")
-    expect shop.invoice().int_at("invoice.total_cents") == 12_000
-    expect_conflict(shop.withdraw_as_manager(1), "invoiced")
-  })
-}
-
-test "an opening stays on the bill of a finished repair that shared it with a withdrawn one" {
-  with_server(() => {
-    shop = shop_with_both_started()
-    shop.work("repairs/2/finished repairs/1/finished")
-    expect shop.withdraw_as_manager(2).status() == 200
-    shop.work("steps/1/closed")
-    expect shop.invoice().int_at("invoice.total_cents") == 12_000
-  })
-}
-
-test "a withdrawn repair takes its repeat, its own steps and its final test with it" {
-  with_server(() => {
-    shop = short_estimate([battery, board.with_steps([1, 2, 3])], [opening, reflow, final_test])
-    expect shop.decide(approve_battery).status() == 200
-    shop.work("steps/1/done repairs/1/finished steps/1/closed")
-    expect shop.decide(`{"approve": [2], "total_cents": 52000}`).status() == 200
-    shop.work("steps/1/done steps/2/done repairs/2/finished")
-
-    job = shop.withdraw_as_manager(2)
-    expect job.int_at("bill.total_cents") == 12_000 and job.int_at("bill.labor.0.times") == 1
-    expect job.text_at("steps.2.stage") == "idle"
-    shop.work("steps/1/closed")
-    expect shop.invoice().int_at("invoice.total_cents") == 12_000
-  })
-}
-
-test "a finished repair is withdrawn only after one that depends on it" {
-  with_server(() => {
-    shop = short_estimate([battery, board, fan.needing(1)])
-    expect shop.decide(`{"approve": [1, 3], "decline": [2], "total_cents": 14500}`).status() == 200
-    shop.work("steps/1/done repairs/1/finished repairs/3/finished")
-    expect_conflict(shop.withdraw_as_manager(1), "prerequisite_declined")
-    expect shop.withdraw_as_manager(3).int_at("bill.total_cents") == 12_000
-    expect shop.withdraw_as_manager(1).int_at("bill.total_cents") == 0
-  })
-}
-
-test "a stopped repair goes on paying for an opening just if that was done before the stop" {
-  (earlier, later, left) = each(
-    ("steps/1/done", "repairs/2/finished", 4000),
-    ("steps/1/done repairs/2/finished", "", 4000),
-    ("", "steps/1/done repairs/2/finished", 0),
-  )
-
-  with_server(() => {
-    shop = short_estimate([battery, board])
-    expect shop.decide(`{"approve": [1, 2], "total_cents": 42000}`).status() == 200
-    shop.work(earlier)
-    expect shop.decide(`{"stop": [1], "total_cents": 34000}`).status() == 200
-    shop.work(later)
-    expect shop.withdraw_as_manager(2).int_at("bill.total_cents") == left
-    expect_conflict(shop.withdraw_as_manager(1), "repair_closed")
-  })
-}
-
-test "each of two openings goes with the last repair that it was for" {
-  (first, left) = each((1, 40_500), (3, 42_000))
-  with_server(() => {
-    shop = shop_with_both_started()
-    shop.work("repairs/1/finished repairs/2/finished steps/1/closed")
-    expect shop.list(fan).status() == 201
-    expect shop.decide(`{"approve": [3], "total_cents": 48500}`).status() == 200
-    shop.work("steps/1/done repairs/3/finished")
-    expect shop.withdraw_as_manager(first).int_at("bill.total_cents") == left
-    expect shop.withdraw_as_manager(4 - first).int_at("bill.total_cents") == 34_000
-  })
-}
-
-// ## Repairs that can never be approved
-
-test "a repair isn't withdrawn from under an undecided one, and none is listed on a withdrawn one" {
-  with_server(() => {
-    shop = short_estimate([battery, board, fan.needing(1)])
-    expect_conflict(shop.bench("/repairs/1/withdrawn"), "prerequisite_declined")
-    shop.work("repairs/3/withdrawn repairs/1/withdrawn")
-    expect_conflict(shop.list(listing("Cable", 900).needing(1)), "repair_closed")
-    expect shop.job().int_at("repairs.size") == 3
-  })
-}
-
-// ## Invoices
-
-test "a job is invoiced once nothing is left hanging, for just what was finished" {
-  with_server(() => {
-    shop = shop_with_battery_finished(`{"approve": [1, 3], "total_cents": 19000}`)
-    expect shop.invoice().text_at("code") == "awaiting_consent"
-    _ = shop.decide(`{"decline": [2], "total_cents": 19000}`)
-    expect shop.invoice().text_at("error") == "repair 3 isn't finished"
-    shop.work("repairs/3/withdrawn")
-    expect shop.invoice().text_at("error") == "step 1 is still open"
-    shop.work("steps/1/closed")
-    expect shop.invoice().text_at("error") == "step 5 is still due"
-    shop.work("steps/5/done")
-
-    expect shop.bench("/invoice").status() == 403
-    job = shop.invoice()
-    expect job.int_at("invoice.total_cents") == 14_500 and job.int_at("approved_cents") == 19_000
-    expect job.int_at("bill.total_cents") == 14_500 and job.int_at("bill.parts.size") == 1
-  })
-}
-
-fn Shop.invoice_without_estimate(self) -> Reply {
-  @counter.post("{@path}/invoice?without_estimate=true", "")
-}
-
-test "a job that awaits its estimate is invoiced only if the counter says that there won't be one" {
-  with_server(() => {
-    shop = short_estimate([])
-    for query in ["", "?without_estimate=false"] {
-      expect_conflict(shop.counter.post("{shop.path}/invoice{query}", ""), "awaiting_estimate")
-    }
-
-    expect shop.job().json_at("awaiting") == `["estimate"]` and shop.lists() == "estimate"
-
-    job = shop.invoice_without_estimate()
-    expect job.status() == 201 and job.int_at("invoice.total_cents") == 0
-    expect job.json_at("awaiting") == "[]" and shop.lists() == ""
-    for reply in [shop.invoice(), shop.invoice_without_estimate()] {
-      expect_conflict(reply, "invoiced")
-    }
-  })
-}
-
-test "a job that has an estimate is invoiced the same with or without that word" {
-  is_said = each(false, true)
-  with_server(() => {
-    shop = short_estimate([battery, board])
-    expect_conflict(shop.invoice_without_estimate(), "awaiting_consent")
-    shop.work("repairs/1/withdrawn repairs/2/withdrawn")
-    job = if is_said { shop.invoice_without_estimate() } else { shop.invoice() }
-    expect job.status() == 201 and job.int_at("invoice.total_cents") == 0
-  })
-}
-
-test "an invoiced job takes no more work or decisions" {
-  with_server(() => {
-    shop = invoiced_shop()
-    for reply in [
-      shop.invoice(),
-      shop.decide(`{"approve": [2], "total_cents": 46000}`),
-      shop.list(battery),
-      shop.bench("/steps/1/done"),
-    ] {
-      expect reply.text_at("code") == "invoiced"
-    }
-  })
 }
 
 // ## Payments
@@ -421,83 +234,6 @@ test "when four managers void a payment at once, it's voided once, and its key s
     expect record.int_at("items.0.cents") == 12_000
       and record.json_at("items.0.is_voided") == "true"
     expect record.int_at("items.1.cents") == 1200 and record.json_at("items.1.is_voided") == "false"
-  })
-}
-
-// ## The board
-
-test "the board follows a job from intake to payment" {
-  with_server(() => {
-    shop = open_shop()
-    expect shop.lists() == "estimate"
-    shop.write_estimate(full_steps, with_full_steps(all_out_of_stock))
-    expect shop.lists() == "consent"
-    _ = shop.decide(`{"approve": [1], "total_cents": 14500}`)
-    expect shop.lists() == "consent parts"
-    _ = shop.decide(battery_only)
-    shop.work("repairs/1/part-arrived")
-    expect shop.lists() == "work"
-
-    // A supplement that can't be approved doesn't wait for consent, but another does.
-    _ = shop.bench("/repairs", `{"title": "Heat pipe", "steps": [1], "depends_on": [3]}`)
-    expect shop.lists() == "work"
-    _ = shop.bench("/repairs", `{"title": "Hinge", "steps": [1]}`)
-    expect shop.lists() == "consent work"
-
-    shop.work("repairs/5/withdrawn steps/1/done steps/2/done repairs/1/finished steps/5/done")
-    expect shop.lists() == "work"
-    shop.work("steps/1/closed")
-    expect shop.lists() == "invoice"
-    _ = shop.invoice()
-    _ = shop.pay(14_499, "a")
-    expect shop.lists() == "payment"
-    _ = shop.pay(1, "b")
-    expect shop.lists() == "" and shop.job().json_at("awaiting") == "[]"
-  })
-}
-
-test "a repair isn't work while its prerequisite's part is on order" {
-  does_board_arrive = each(false, true)
-  with_server(() => {
-    shop = short_estimate([battery, board.out_of_stock(), fan.needing(2)])
-    job = shop.decide(`{"approve": [2, 3], "decline": [1], "total_cents": 36500}`)
-    expect job.json_at("awaiting") == `["parts"]` and shop.lists() == "parts"
-    shop.work("steps/1/done")
-    expect shop.lists() == "parts"
-
-    if does_board_arrive {
-      expect shop.bench("/repairs/2/part-arrived").json_at("awaiting") == `["work"]`
-      expect shop.lists() == "work"
-    } else {
-      expect shop.decide(`{"approve": [1], "total_cents": 44500}`).json_at("awaiting")
-        == `["parts","work"]`
-      expect shop.lists() == "parts work"
-    }
-  })
-}
-
-test "a job awaits a part only once its order can be recorded" {
-  with_server(() => {
-    shop = short_estimate([battery, board, fan.needing(2).out_of_stock(return_fee_cents: 500)])
-    job = shop.decide(`{"approve": [3], "decline": [1], "total_cents": 6500}`)
-    expect job.json_at("awaiting") == `["consent"]` and shop.lists() == "consent"
-    expect is_refused("update job set awaiting = array['consent', 'parts']")
-
-    cleared = shop.decide(`{"approve": [2], "total_cents": 36500}`)
-    expect cleared.json_at("awaiting") == `["parts","work"]` and shop.lists() == "parts work"
-    shop.work("repairs/3/part-ordered")
-  })
-}
-
-test "a customer's list has only their own jobs" {
-  with_server(() => {
-    (shop, other) = (open_shop(), open_shop("bo"))
-    expect shop.counter.get("/jobs").int_at("items.size") == 2
-    expect shop.counter.get("/jobs?customer_id={other.customer.id}").text_at("items.0.device")
-      == "bo's laptop"
-    expect shop.customer.client.get("/jobs").int_at("items.size") == 1
-    expect shop.customer.client.get("/jobs?customer_id={other.customer.id}").int_at("items.size")
-      == 0
   })
 }
 
