@@ -39,6 +39,18 @@ test "the counter finds a customer and replaces their token, but can't do that t
   })
 }
 
+test "a search for a name has no wildcards" {
+  with_server(() => {
+    counter = add_person("cleo", :counter).client
+    for name in ["100% Repairs", "100 Repairs"] { _ = add_person(name, :customer) }
+
+    found = counter.get("/accounts?name=100%25")
+    expect found.int_at("items.size") == 1 and found.text_at("items.0.name") == "100% Repairs"
+    expect counter.get("/accounts?name=100").int_at("items.size") == 2
+    expect counter.get("/accounts?name=1_0").int_at("items.size") == 0
+  })
+}
+
 test "the admin's token is a setting, so no route replaces it" {
   with_server(() => {
     for manager in [admin(), add_person("mia", :manager).client] {

@@ -1,7 +1,7 @@
 // The counter's lists of what each job awaits.
 import ../main { with_server }
 import ./prices { all_out_of_stock, battery, battery_only, board, fan, full_steps, with_full_steps }
-import ./shop { is_refused, open_shop, short_estimate }
+import ./shop { intake, is_refused, open_shop, short_estimate }
 
 with shop
 
@@ -77,5 +77,22 @@ test "a customer's list has only their own jobs" {
     expect shop.customer.client.get("/jobs").int_at("items.size") == 1
     expect shop.customer.client.get("/jobs?customer_id={other.customer.id}").int_at("items.size")
       == 0
+  })
+}
+
+test "a list comes in pages, with the oldest job first" {
+  with_server(() => {
+    shop = open_shop()
+    for _ in 0..2 {
+      expect shop.counter.post("/jobs", intake(shop.customer.id)).status() == 201
+    }
+
+    first = shop.customer.client.get("/jobs?limit=2")
+    expect first.int_at("items.size") == 2
+    expect first.int_at("items.0.id") == 1 and first.int_at("items.1.id") == 2
+
+    last = shop.customer.client.get("/jobs?limit=2&after={first.text_at("next")}")
+    expect last.int_at("items.size") == 1 and last.int_at("items.0.id") == 3
+    expect not last.body.contains(`"next"`)
   })
 }

@@ -1,6 +1,9 @@
 // Approving and declining repairs, and what that costs.
 import ../main { with_server }
-import ./shop { add_person, admin, full_estimate, shop_with_battery_finished }
+import ./prices { approve_battery, battery }
+import ./shop {
+  add_person, admin, expect_conflict, full_estimate, shop_with_battery_finished, short_estimate,
+}
 
 with shop
 
@@ -83,6 +86,21 @@ test "each decision is kept on record, and a refused one isn't" {
     expect record.json_at("items.1.decline") == "[2]"
       and record.int_at("items.1.ceiling_cents") == 15_000
     expect add_person("bo", :customer).client.get("{shop.path}/decisions").status() == 404
+  })
+}
+
+test "after 1,000 decisions a stop is still quoted, but only the shop can take a repair off" {
+  set_time_limit(5m)
+  with_server(() => {
+    shop = short_estimate([battery])
+    expect shop.decide(approve_battery).status() == 200
+    for _ in 0..999 { expect shop.decide(`{"total_cents": 12000}`).status() == 200 }
+
+    expect shop.quote("stop=1").int_at("total_cents") == 0
+    expect_conflict(shop.decide(`{"stop": [1], "total_cents": 0}`), "job_full")
+    job = shop.job()
+    expect job.text_at("repairs.0.status") == "approved" and job.int_at("approved_cents") == 12_000
+    expect shop.bench("/repairs/1/withdrawn").int_at("bill.total_cents") == 0
   })
 }
 

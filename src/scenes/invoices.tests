@@ -47,6 +47,14 @@ test "a job that awaits its estimate is invoiced only if the counter says that t
   })
 }
 
+test "a waiver that's neither true nor false is refused" {
+  with_server(() => {
+    shop = short_estimate([])
+    expect shop.counter.post("{shop.path}/invoice?without_estimate=maybe", "").status() == 400
+    expect shop.job().json_at("awaiting") == `["estimate"]`
+  })
+}
+
 test "a job that has an estimate is invoiced the same with or without that word" {
   is_said = each(false, true)
   with_server(() => {

@@ -1,7 +1,7 @@
 // Ordering and fitting parts, and what they then cost.
 import ../main { with_server }
-import ./prices { Listing, listing, with_return_fee }
-import ./shop { Shop, expect_conflict, full_estimate }
+import ./prices { Listing, battery, listing, with_return_fee }
+import ./shop { Shop, expect_conflict, full_estimate, short_estimate }
 
 with shop
 
@@ -45,6 +45,19 @@ test "a part is ordered once while it's missing, and fitted once when it's here"
     expect job.json_at("repairs.0.part.is_fitted") == "false"
     expect job.int_at("bill.total_cents") == 47_500
     expect_conflict(shop.bench("/repairs/2/part-fitted"), "already_recorded")
+  })
+}
+
+test "a part may arrive before any decision, and more than once, but only if the repair has one" {
+  with_server(() => {
+    shop = short_estimate([battery.out_of_stock()])
+    expect shop.bench("/repairs", `{"title": "Dust", "steps": [1]}`).status() == 201
+    shop.work("repairs/1/part-arrived repairs/1/part-arrived")
+    expect_conflict(shop.bench("/repairs/2/part-arrived"), "no_part")
+
+    job = shop.job()
+    expect job.json_at("repairs.0.part.is_missing") == "false"
+    expect job.json_at("awaiting") == `["consent"]`
   })
 }
 

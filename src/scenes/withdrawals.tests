@@ -29,6 +29,30 @@ test "a repair isn't withdrawn from under an undecided one, and none is listed o
   })
 }
 
+test "a blocked repair keeps its prerequisite from being withdrawn until it's declined too" {
+  with_server(() => {
+    shop = short_estimate([battery, board, fan.needing(1)])
+    job = shop.decide(`{"decline": [1], "total_cents": 0}`)
+    expect job.int_at("repairs.2.blocked_by") == 1 and job.int_at("repairs.2.adds_cents") == 6500
+    expect_conflict(shop.bench("/repairs/1/withdrawn"), "prerequisite_declined")
+
+    expect shop.decide(`{"decline": [3], "total_cents": 0}`).status() == 200
+    withdrawn = shop.bench("/repairs/1/withdrawn")
+    expect withdrawn.status() == 200 and withdrawn.json_at("repairs.2.adds_cents") == "null"
+  })
+}
+
+test "a refused withdrawal names an approved repair that depends on it before an undecided one" {
+  with_server(() => {
+    shop = short_estimate([battery, board.needing(1), fan.needing(1)])
+    expect shop.bench("/repairs/1/withdrawn").text_at("error")
+      == "repair 2 could never be approved without repair 1"
+    expect shop.decide(`{"approve": [3], "total_cents": 6500}`).status() == 200
+    expect shop.bench("/repairs/1/withdrawn").text_at("error")
+      == "repair 3 can't stand approved without repair 1"
+  })
+}
+
 // ## Repairs that are finished by mistake
 
 test "only a manager withdraws a finished repair, and its opening then holds the approved one" {
@@ -75,6 +99,44 @@ test "a withdrawn repair takes its repeat, its own steps and its final test with
     expect job.text_at("steps.2.stage") == "idle"
     shop.work("steps/1/closed")
     expect shop.invoice().int_at("invoice.total_cents") == 12_000
+  })
+}
+
+test "a repair that's withdrawn and listed again pays for its own step, which stays done" {
+  with_server(() => {
+    reflowed = board.with_steps([1, 2])
+    shop = short_estimate([battery, reflowed], [opening, reflow])
+    expect shop.decide(`{"approve": [1, 2], "total_cents": 47000}`).status() == 200
+    shop.work("steps/1/done steps/2/done repairs/2/finished")
+    job = shop.withdraw_as_manager(2)
+    expect job.int_at("bill.total_cents") == 12_000 and job.text_at("steps.1.stage") == "done"
+
+    again = shop.list(reflowed)
+    expect again.json_at("repairs.2.is_supplement") == "true"
+    expect again.int_at("repairs.2.adds_cents") == 35_000
+    expect shop.decide(`{"approve": [3], "total_cents": 47000}`).status() == 200
+    expect_conflict(shop.bench("/steps/2/done"), "already_recorded")
+    shop.work("repairs/1/finished repairs/3/finished steps/1/closed")
+    expect shop.invoice().int_at("invoice.total_cents") == 47_000
+  })
+}
+
+test "a final test stays due, for nothing, while a repair that it was already done for has it" {
+  with_server(() => {
+    shop =
+      short_estimate([battery.with_steps([1, 2]), board.with_steps([1, 2])], [opening, final_test])
+    expect shop.decide(`{"approve": [1], "total_cents": 13000}`).status() == 200
+    shop.work("steps/1/done repairs/1/finished steps/2/done")
+    expect shop.decide(`{"approve": [2], "total_cents": 44000}`).status() == 200
+    shop.work("repairs/2/finished")
+    expect shop.withdraw_as_manager(2).status() == 200
+    shop.work("steps/1/closed")
+
+    job = shop.job()
+    expect job.int_at("bill.total_cents") == 13_000 and job.text_at("steps.1.stage") == "due"
+    expect_conflict(shop.invoice(), "awaiting_work")
+    shop.work("steps/2/done")
+    expect shop.invoice().int_at("invoice.total_cents") == 13_000
   })
 }
 
