@@ -23,7 +23,8 @@ These are in a customer's words.
    billed, so if I leave a done step's charge with another repair, and the shop then withdraws that
    one, the shop bears it.
 8. Until the invoice, and within the limit on decisions, I have three ways out:
-   - I can take back an approval that no work has been done for, within the rules below.
+   - I can take back an approval that no work has been done for, as rule 7 counts work, and within the
+     rules below.
    - I can decline an undecided repair, along with the approved ones that depend on it.
    - I can stop all my approved repairs in one decision, and that never raises my total.
 9. Once I'm told that a token has been replaced, the old one can change nothing.

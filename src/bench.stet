@@ -1,4 +1,5 @@
-// The technicians' routes.
+// The routes that write an estimate and record the work. Most are for technicians, but the counter
+// may also order a part, record its arrival or withdraw a repair.
 import server/db { Tx }
 import server/http { Created }
 import server/verbs { Verbs }

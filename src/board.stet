@@ -16,9 +16,9 @@ pub fn awaited_by(job: Job) -> List<Awaited> {
   spec is_open = job.money.invoiced_cents is none
   claim result.has(:estimate) == (is_open and job.repairs.is_empty())
   claim result.has(:consent)
-    == (is_open and any repair in job.repairs { rules.is_unanswered(repair, job.repairs) })
+    == (is_open and any repair in job.repairs { rules.awaits_consent(repair, job.repairs) })
   claim result.has(:parts) == any repair in job.repairs {
-    rules.is_cleared(repair, job.repairs) and repair.is_part_missing
+    rules.may_start(repair, job.repairs) and repair.is_part_missing
   }
 
   claim result.has(:payment) == (job.money.paid_cents < (job.money.invoiced_cents else 0))
@@ -58,19 +58,19 @@ pub fn awaited_by(job: Job) -> List<Awaited> {
     rules.only_lacks_steps(job.repairs[first], job.repairs)
   }
 
-  if has_work(job) { awaited.push(:work) }
+  if awaits_work(job) { awaited.push(:work) }
   if awaited.is_empty() { awaited.push(:invoice) }
   awaited
 }
 
 // Whether there's a repair to get on with, a finishing step to do, or something to close up.
-fn has_work(job: Job) -> Bool {
-  job.repairs.any(repair => can_get_on_with(repair, job.repairs))
+fn awaits_work(job: Job) -> Bool {
+  job.repairs.any(repair => counts_as_work(repair, job.repairs))
     or job.steps.any(step => step.stage == :due)
-    or job.steps.any(step => step.stage == :open and not pricing.is_wanted(step, job.repairs))
+    or job.steps.any(step => step.stage == :open and not pricing.is_waited_for(step, job.repairs))
 }
 
-fn can_get_on_with(repair: Repair, repairs: [Repair]) -> Bool {
+fn counts_as_work(repair: Repair, repairs: [Repair]) -> Bool {
   repair.may_start(repairs)
     and not repair.is_part_missing
     and repair.depends_on.all(number => not repairs[number - 1].is_part_missing)

@@ -28,16 +28,20 @@ pub fn add_routes(edit router: http.Router<access.Login>) {
 
 type Device = Text where 1 <= it.char_count() <= 200
 type Complaint = Text where 1 <= it.char_count() <= 2_000
-data NewJob is Json { customer_id: Int, device: Device, complaint: Complaint }
 
-fn open_job(counter: Counter, edit tx: Tx, new: NewJob) -> Created<JobView> {
-  check_is_customer(counter, edit tx, new.customer_id)
-  Created(view.show(store.add(edit tx, counter.user, new.customer_id, new.device, new.complaint)))
+// What the counter sends to open a job, or to correct one.
+data IntakeFields is Json { customer_id: Int, device: Device, complaint: Complaint }
+
+fn open_job(counter: Counter, edit tx: Tx, sent: IntakeFields) -> Created<JobView> {
+  check_is_customer(counter, edit tx, sent.customer_id)
+  Created(
+    view.show(store.add(edit tx, counter.user, sent.customer_id, sent.device, sent.complaint))
+  )
 }
 
-fn correct_job(counter: Counter, edit tx: Tx, id: Int, new: NewJob) -> JobView {
-  check_is_customer(counter, edit tx, new.customer_id)
-  view.show(store.correct(edit tx, counter.user, id, new.customer_id, new.device, new.complaint))
+fn correct_job(counter: Counter, edit tx: Tx, id: Int, sent: IntakeFields) -> JobView {
+  check_is_customer(counter, edit tx, sent.customer_id)
+  view.show(store.correct(edit tx, counter.user, id, sent.customer_id, sent.device, sent.complaint))
 }
 
 fn check_is_customer(counter: Counter, edit tx: Tx, id: Int) {

@@ -37,7 +37,7 @@ pub type Job {
   claim rules.finishes_with_parts(@repairs)
   claim rules.records_parts_soundly(@repairs)
   claim rules.lists_indirect_prerequisites(@repairs)
-  claim rules.bills_finished_work(@steps, @repairs)
+  claim rules.records_uses_soundly(@steps, @repairs)
   claim rules.bills_all_finished_work(@steps, @repairs)
   claim every step in @steps { rules.is_covered_soundly(step) }
   claim every step in @steps { rules.is_staged_soundly(step) }
@@ -67,8 +67,8 @@ pub type Job {
   // Nor does it list a repair that can never be approved, or leave an undecided one so.
   claim every method except [decide] {
     every at, repair in @repairs {
-      if repair.status == :proposed and rules.is_cut_off(repair, @repairs) {
-        at < (old @repairs).size and rules.is_cut_off((old @repairs)[at], old @repairs)
+      if repair.status == :proposed and rules.is_blocked_for_good(repair, @repairs) {
+        at < (old @repairs).size and rules.is_blocked_for_good((old @repairs)[at], old @repairs)
       }
     }
   }
@@ -92,7 +92,7 @@ pub type Job {
   claim every method except [withdraw_repair] {
     every at, was in old @repairs {
       if was.status is :approved | :finished | :stopped {
-        at < @repairs.size and rules.part_price(@repairs[at]) >= rules.stop_charge(was)
+        at < @repairs.size and rules.part_price(@repairs[at]) >= rules.part_price_if_stopped(was)
       }
     }
   }
@@ -109,7 +109,7 @@ pub type Job {
   claim every method except [do_step, close_step, finish_repair, withdraw_repair] {
     rules.keeps_stages(old @steps, @steps, none)
   }
-  claim every method except [receive_part] { rules.keeps_parts(old @repairs, @repairs, none) }
+  claim every method except [receive_part] { rules.keeps_arrivals(old @repairs, @repairs, none) }
   claim every method except [order_part] { rules.keeps_orders(old @repairs, @repairs, none) }
   claim every method except [fit_part] { rules.keeps_fittings(old @repairs, @repairs, none) }
   claim every method { rules.keeps_terms(old @repairs, @repairs) }
@@ -168,7 +168,7 @@ pub fn Job.restore(take steps: List<Step>, take repairs: List<Repair>, money: Mo
     and rules.finishes_with_parts(repairs)
     and rules.records_parts_soundly(repairs)
     and rules.lists_indirect_prerequisites(repairs)
-    and rules.bills_finished_work(steps, repairs)
+    and rules.records_uses_soundly(steps, repairs)
     and rules.bills_all_finished_work(steps, repairs)
     and steps.all(step => rules.is_covered_soundly(step) and rules.is_staged_soundly(step))
     and money.is_in_order()
@@ -314,7 +314,7 @@ pub fn Job.add_repair(edit self, new: NewRepair) {
 
   @check_repairs_exist(new.depends_on)
   depends_on = @with_prerequisites(new.depends_on)
-  if lines.dead_end(depends_on, @repairs) is some(number) {
+  if lines.blocker_for_good(depends_on, @repairs) is some(number) {
     fail error.conflict("repair {number} is {@repairs[number - 1].status}", code: "repair_closed")
   }
 
@@ -389,7 +389,7 @@ pub fn Job.withdraw_repair(edit self, number: Int, is_manager: Bool) {
   }
 
   claim every step in @steps {
-    rules.charges(step, @repairs) == 0 or any other in @repairs {
+    rules.times_charged(step, @repairs) == 0 or any other in @repairs {
       other.status is :approved | :finished | :stopped and other.steps.has(step.number)
     }
   }
@@ -406,8 +406,8 @@ pub fn Job.withdraw_repair(edit self, number: Int, is_manager: Bool) {
 
   // It removes just the charges that were only for that repair, and bills no step more often.
   claim every at, was in old @steps {
-    rules.charges(@steps[at], @repairs)
-      == rules.charges(was, @repairs)
+    rules.times_charged(@steps[at], @repairs)
+      == rules.times_charged(was, @repairs)
         - if succeeds { rules.charges_only_for(number, was, old @repairs) } else { 0 }
   }
 
@@ -423,7 +423,7 @@ pub fn Job.withdraw_repair(edit self, number: Int, is_manager: Bool) {
   claim every at, was in old @steps {
     if not was_finished or was.stage is :done | :open or was.was_closed {
       rules.earned_charges(@steps[at], @repairs)
-        == min(rules.earned_charges(was, old @repairs), rules.charges(@steps[at], @repairs))
+        == min(rules.earned_charges(was, old @repairs), rules.times_charged(@steps[at], @repairs))
     }
   }
 
@@ -433,7 +433,7 @@ pub fn Job.withdraw_repair(edit self, number: Int, is_manager: Bool) {
     every other in old @repairs {
       if other.number != number
           and other.steps.has(was.number)
-          and rules.is_cleared(other, old @repairs)
+          and rules.may_start(other, old @repairs)
           and not was.billed_for.has(number) {
         rules.collectable_charges(@steps[at], @repairs) == rules.earned_charges(was, old @repairs)
       }
@@ -491,7 +491,7 @@ pub type Quote { pub readonly steps: List<Step>, pub readonly repairs: List<Repa
 
 pub fn Job.quote(self, approve: [Int], decline: [Int], stop: [Int]) -> Quote {
   claim if succeeds { rules.keeps_prerequisites(result.repairs) }
-  claim if succeeds { rules.bills_finished_work(result.steps, result.repairs) }
+  claim if succeeds { rules.records_uses_soundly(result.steps, result.repairs) }
 
   // Every fair choice is quoted, at the price that `decide` takes.
   claim succeeds
@@ -541,8 +541,8 @@ pub fn Job.quote(self, approve: [Int], decline: [Int], stop: [Int]) -> Quote {
 
   // No part has been ordered or fitted for a repair that can't start.
   prove every repair in @repairs {
-    if repair.status == :approved and not rules.is_cleared(repair, @repairs) {
-      rules.stop_charge(repair) == 0
+    if repair.status == :approved and not rules.may_start(repair, @repairs) {
+      rules.part_price_if_stopped(repair) == 0
     }
   }
 
@@ -596,8 +596,8 @@ fn Job.apply_choice(self, approve: [Int], decline: [Int], stop: [Int]) -> Quote 
   }
 
   claim every at, was in @steps {
-    rules.charges(result.steps[at], result.repairs)
-      == rules.charges_after(was, @repairs, approve, decline, stop)
+    rules.times_charged(result.steps[at], result.repairs)
+      == rules.times_charged_after(was, @repairs, approve, decline, stop)
   }
 
   claim every at, was in @steps {
@@ -609,12 +609,12 @@ fn Job.apply_choice(self, approve: [Int], decline: [Int], stop: [Int]) -> Quote 
   }
 
   claim if rules.names_fairly(@repairs, approve, decline, stop) {
-    rules.bills_finished_work(result.steps, result.repairs)
+    rules.records_uses_soundly(result.steps, result.repairs)
   }
 
   claim every was in @steps {
-    rules.has_cleared_repair(was, result.repairs)
-      == rules.has_cleared_repair_after(was, @repairs, approve, decline, stop)
+    rules.may_work_on(was, result.repairs)
+      == rules.may_work_on_after(was, @repairs, approve, decline, stop)
   }
 
   // The two totals are equal line by line.
@@ -671,7 +671,7 @@ fn Job.check_work_is_paid_for(self, chosen_repairs: [Repair], stop: [Int]) {
   for step in @steps {
     is_unbilled = pricing.after_stopping(step, @repairs, stop).has_unbilled_work()
     is_held = is_unbilled and may_work_on(step, @repairs)
-    if is_held and not pricing.is_wanted(step, chosen_repairs) {
+    if is_held and not pricing.is_waited_for(step, chosen_repairs) {
       fail error.conflict("step {step.number} has already been done", code: "work_started")
     }
 
@@ -688,7 +688,7 @@ fn Job.check_parts_are_paid_for(self, decline: [Int]) {
   claim succeeds == rules.strands_no_part(@repairs, decline)
 
   for repair in @repairs {
-    is_held = repair.status == :approved and pricing.part_if_stopped(repair) > 0
+    is_held = repair.status == :approved and pricing.part_price_if_stopped(repair) > 0
     if is_held and decline.has(repair.number) {
       fail error.conflict(
         "the part for repair {repair.number} has already been ordered or fitted",
@@ -699,7 +699,7 @@ fn Job.check_parts_are_paid_for(self, decline: [Int]) {
 }
 
 fn may_work_on(step: Step, repairs: [Repair]) -> Bool {
-  claim result == rules.has_cleared_repair(step, repairs)
+  claim result == rules.may_work_on(step, repairs)
 
   repairs.any(repair => repair.steps.has(step.number) and repair.may_start(repairs))
 }
@@ -723,7 +723,7 @@ fn check_prerequisites(repairs: [Repair]) {
 
 // The price if the customer approved everything that awaits their consent.
 pub fn Job.estimate(self) -> Int {
-  claim result == rules.price_after(@steps, @repairs, rules.unanswered(@repairs), [], [])
+  claim result == rules.price_after(@steps, @repairs, rules.awaiting_consent(@repairs), [], [])
 
   open = @repairs.filter(repair => repair.awaits_consent(@repairs)).map(repair => repair.number)
   quote = @apply_choice(open, [], [])
@@ -810,7 +810,7 @@ pub fn Job.decide(edit self, decision: Decision) {
   claim every at, was in old @steps {
     if succeeds and rules.is_billed_by_stopping(was, old @repairs, decision.stop) {
       @steps[at].billed_for.size == was.billed_for.size + 1
-        and rules.charges(@steps[at], @repairs) == rules.charges(was, old @repairs)
+        and rules.times_charged(@steps[at], @repairs) == rules.times_charged(was, old @repairs)
     } else {
       @steps[at].billed_for == was.billed_for
     }
@@ -818,18 +818,18 @@ pub fn Job.decide(edit self, decision: Decision) {
 
   // A repair that can't start yet is stopped for nothing.
   claim every at, was in old @repairs {
-    if succeeds and decision.stop.has(at + 1) and not rules.is_cleared(was, old @repairs) {
+    if succeeds and decision.stop.has(at + 1) and not rules.may_start(was, old @repairs) {
       rules.part_price(@repairs[at]) == 0
     }
   }
 
   // It adds at most one charge for a step, and a second only if the step really has to be repeated.
   claim every at, was in old @steps {
-    rules.charges(@steps[at], @repairs)
+    rules.times_charged(@steps[at], @repairs)
       <= if rules.has_to_be_repeated(was, old @repairs) {
-        rules.charges(was, old @repairs) + 1
+        rules.times_charged(was, old @repairs) + 1
       } else {
-        max(rules.charges(was, old @repairs), 1)
+        max(rules.times_charged(was, old @repairs), 1)
       }
   }
 
@@ -837,7 +837,7 @@ pub fn Job.decide(edit self, decision: Decision) {
   claim if succeeds {
     every at, was in old @steps {
       if rules.has_to_be_repeated(was, old @repairs) and rules.is_waited_for(was, @repairs) {
-        rules.charges(@steps[at], @repairs) == rules.charges(was, old @repairs) + 1
+        rules.times_charged(@steps[at], @repairs) == rules.times_charged(was, old @repairs) + 1
       }
     }
   }
@@ -874,7 +874,7 @@ pub fn Job.receive_part(edit self, number: Int) {
       and 1 <= number <= @repairs.size
       and @repairs[number - 1].part is not none)
   claim if succeeds { not @repairs[number - 1].is_part_missing }
-  claim rules.keeps_parts(old @repairs, @repairs, number)
+  claim rules.keeps_arrivals(old @repairs, @repairs, number)
 
   @check_not_invoiced()
   edit repair = @repairs[position(number, @repairs.size)]
@@ -895,7 +895,7 @@ pub fn Job.order_part(edit self, number: Int) {
   claim if succeeds { @repairs[number - 1].is_part_ordered }
   claim rules.keeps_orders(old @repairs, @repairs, number)
 
-  at = @position_of_cleared_part(number)
+  at = @position_of_part_to_record(number)
   if not @repairs[at].is_part_missing or @repairs[at].is_part_ordered {
     fail error.conflict(
       "the part for repair {number} is already here or on order",
@@ -913,7 +913,7 @@ pub fn Job.fit_part(edit self, number: Int) {
   claim if succeeds { @repairs[number - 1].is_part_fitted }
   claim rules.keeps_fittings(old @repairs, @repairs, number)
 
-  at = @position_of_cleared_part(number)
+  at = @position_of_part_to_record(number)
   check_part_is_here(@repairs[at])
   if @repairs[at].is_part_fitted {
     fail error.conflict("the part for repair {number} is already fitted", code: "already_recorded")
@@ -923,7 +923,7 @@ pub fn Job.fit_part(edit self, number: Int) {
 }
 
 // A part is ordered or fitted only for a repair that may start.
-fn Job.position_of_cleared_part(self, number: Int) -> Int {
+fn Job.position_of_part_to_record(self, number: Int) -> Int {
   @check_not_invoiced()
   at = position(number, @repairs.size)
   check_has_part(@repairs[at])
@@ -950,7 +950,7 @@ pub fn Job.do_step(edit self, number: Int) {
   // Doing a step earns its charge. A finishing step's is already billed, with its repair.
   claim if succeeds and @steps[number - 1].kind != :finishing {
     rules.earned_charges(@steps[number - 1], @repairs)
-      == rules.charges(@steps[number - 1], @repairs)
+      == rules.times_charged(@steps[number - 1], @repairs)
   }
 
   claim if succeeds {
@@ -1097,7 +1097,7 @@ pub fn Job.issue_invoice(edit self, without_estimate: Bool = false) {
     fail error.conflict("step {step.number} is still {step.stage}", code: "awaiting_work")
   }
 
-  @money.invoiced_cents = pricing.finished_total(@steps, @repairs)
+  @money.invoiced_cents = pricing.billed_total(@steps, @repairs)
 }
 
 pub type Payment = Int where it >= 1

@@ -18,7 +18,7 @@ data ModelRepair {
   steps: List<Int>,
   needs: List<Int>,
   part_cents: Int,
-  has_part: Bool,
+  is_part_here: Bool,
   status: Status,
   return_fee: Int,
   is_ordered: Bool = false,
@@ -45,7 +45,7 @@ fn Model.needs(self, number: Int, other: Int) -> Bool {
 }
 
 // Whether this repair, and so any that depends on it, will never be done.
-fn Model.is_dead_end(self, number: Int) -> Bool {
+fn Model.will_never_be_done(self, number: Int) -> Bool {
   @repairs[number].status is :withdrawn | :stopped or @needs_any(number, [:withdrawn, :stopped])
 }
 
@@ -175,7 +175,7 @@ fn Model.close_step(edit self, number: Int) -> Bool {
 fn Model.order_part(edit self, number: Int) -> Bool {
   if not @may_start(number) { return false }
   edit repair = @repairs[number]
-  if repair.has_part or repair.is_ordered { return false }
+  if repair.is_part_here or repair.is_ordered { return false }
   repair.is_ordered = true
   repair.sunk_cents = repair.return_fee
   true
@@ -184,7 +184,7 @@ fn Model.order_part(edit self, number: Int) -> Bool {
 fn Model.fit_part(edit self, number: Int) -> Bool {
   if not @may_start(number) { return false }
   edit repair = @repairs[number]
-  if not repair.has_part or repair.is_fitted { return false }
+  if not repair.is_part_here or repair.is_fitted { return false }
   repair.is_fitted = true
   repair.sunk_cents = repair.part_cents
   true
@@ -192,7 +192,7 @@ fn Model.fit_part(edit self, number: Int) -> Bool {
 
 fn Model.finish(edit self, number: Int) -> Bool {
   repair = copy @repairs[number]
-  if repair.status != :approved or not repair.has_part { return false }
+  if repair.status != :approved or not repair.is_part_here { return false }
   if @needs_any(number, [:proposed, :approved]) { return false }
   if repair.steps.any(step => @steps[step].kind != :finishing and not @steps[step].is_in_effect) {
     return false
@@ -204,7 +204,7 @@ fn Model.finish(edit self, number: Int) -> Bool {
 }
 
 // Whether a technician who's left alone with the laptop could finish a repair, or has to wrap up.
-fn Model.has_work(self) -> Bool {
+fn Model.awaits_work(self) -> Bool {
   has_to_wrap_up = @steps.any((number, step) => {
     step.is_in_effect
       and (step.kind == :finishing or (step.kind == :access and not @is_waiting_for(number)))
@@ -264,17 +264,17 @@ fn Run.add_step(edit self) {
 fn Run.add_repair(edit self, also_needs: [Int] = []) {
   steps = @some_of(@model.steps.size, 2) + [@rng.below(@model.steps.size) + 1]
   wanted = also_needs + if @rng.below(3) == 0 { @some_of(@model.repairs.size, 2) } else { [] }
-  (part_cents, has_part) = (@rng.below(1000), @rng.below(2) == 0)
+  (part_cents, is_part_here) = (@rng.below(1000), @rng.below(2) == 0)
   return_fee = [0, part_cents / 3, part_cents][part_cents % 3]
   part = NewPart {
     name: "part",
     cents: part_cents,
     return_fee_cents: return_fee,
-    is_in_stock: has_part,
+    is_in_stock: is_part_here,
   }
 
   // If it's refused, it's listed without the prerequisites that are in the way.
-  needs = wanted.filter(number => not @model.is_dead_end(number))
+  needs = wanted.filter(number => not @model.will_never_be_done(number))
   if needs != wanted {
     expect not succeeded(() => @job.add_repair(NewRepair {
       title: "repair",
@@ -286,7 +286,7 @@ fn Run.add_repair(edit self, also_needs: [Int] = []) {
 
   @job.add_repair(NewRepair { title: "repair", steps, depends_on: needs, part })
 
-  repair = ModelRepair { steps, needs, part_cents, has_part, status: :proposed, return_fee }
+  repair = ModelRepair { steps, needs, part_cents, is_part_here, status: :proposed, return_fee }
   @model.repairs[@model.repairs.size + 1] = repair
 }
 
@@ -355,7 +355,7 @@ fn Run.act(edit self) {
     3..=6 => @decide(@some_of(@model.repairs.size, 2), @some_of(@model.repairs.size, 1), none)
     7..=10 => {
       @job.receive_part(repair)
-      @model.repairs[repair].has_part = true
+      @model.repairs[repair].is_part_here = true
     }
     11..=15 => @close_step(step)
     16..=27 => expect succeeded(() => @job.do_step(step)) == @model.do_step(step)
@@ -378,7 +378,7 @@ fn Run.compare_prices(self) {
 
   expect @model.after_choice(open, []).map(next => next.total()) == some(@job.estimate())
   expect board.awaited_by(@job).has(:consent) == not open.is_empty()
-  expect board.awaited_by(@job).has(:work) == @model.has_work()
+  expect board.awaited_by(@job).has(:work) == @model.awaits_work()
 
   var trial = copy @job
   expect succeeded(() => trial.issue_invoice()) == (board.awaited_by(@job) == [:invoice])
@@ -499,7 +499,7 @@ fn Run.act_around_mistakes(edit self) {
 
 fn Run.finish(edit self, number: Int) {
   @job.receive_part(number)
-  @model.repairs[number].has_part = true
+  @model.repairs[number].is_part_here = true
   expect succeeded(() => @job.finish_repair(number)) == @model.finish(number)
 }
 
@@ -588,7 +588,7 @@ test "those jobs often bill a stopped repair for a step, a fitted part and a ret
     }
 
     if stopped.any(repair => repair.is_part_fitted) { with_part += 1 }
-    if stopped.any(repair => not repair.is_part_fitted and pricing.charge_for_part(repair) > 0) {
+    if stopped.any(repair => not repair.is_part_fitted and pricing.part_price(repair) > 0) {
       with_fee += 1
     }
   }

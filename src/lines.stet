@@ -51,10 +51,10 @@ pub data Step {
 pub Step is Row { keyed_by = ["number"] }
 
 // It's been done for the repairs that are waiting for it, even if it was closed again.
-pub fn Step.has_work(self) -> Bool { @stage is :done | :open or @was_closed }
+pub fn Step.was_done(self) -> Bool { @stage is :done | :open or @was_closed }
 
 // It's been done, and no finished or stopped repair pays for that.
-pub fn Step.has_unbilled_work(self) -> Bool { @has_work() and not @is_covered }
+pub fn Step.has_unbilled_work(self) -> Bool { @was_done() and not @is_covered }
 
 pub table Status | has_consent: Bool | is_refused: Bool {
   proposed       | false             | false
@@ -93,13 +93,13 @@ pub fn Repair.blocker(self, repairs: [Repair]) -> Int? {
 }
 
 // Returns one of these repairs that will never be done, so that none that needs it can be approved.
-pub fn dead_end(numbers: [Int], repairs: [Repair]) -> Int? {
+pub fn blocker_for_good(numbers: [Int], repairs: [Repair]) -> Int? {
   numbers.first_where(number => repairs[number - 1].status is :withdrawn | :stopped)
 }
 
 // A blocked repair can't be approved, so the shop isn't waiting for an answer about it.
 pub fn Repair.awaits_consent(self, repairs: [Repair]) -> Bool {
-  claim result == rules.is_unanswered(self, repairs)
+  claim result == rules.awaits_consent(self, repairs)
 
   @status == :proposed and @blocker(repairs) is none
 }

@@ -4,23 +4,23 @@ import ./lines { Price, Repair, Step }
 import ./rules
 
 // Whether an approved repair is waiting for this step.
-pub fn is_wanted(step: Step, repairs: [Repair]) -> Bool {
+pub fn is_waited_for(step: Step, repairs: [Repair]) -> Bool {
   claim result == rules.is_waited_for(step, repairs)
 
   repairs.any(repair => repair.status == :approved and repair.steps.has(step.number))
 }
 
 pub fn times_charged(step: Step, repairs: [Repair]) -> Int {
-  claim result == rules.charges(step, repairs)
+  claim result == rules.times_charged(step, repairs)
 
-  step.billed_for.size + if not step.is_covered and is_wanted(step, repairs) { 1 } else { 0 }
+  step.billed_for.size + if not step.is_covered and is_waited_for(step, repairs) { 1 } else { 0 }
 }
 
 // Returns the step as a new approval finds it. While an approved repair is waiting for it, the shop
 // has to do it anyway, and the newcomer shares that. Otherwise an earlier charge only counts if the
 // step is still in effect, and an opening that was closed has been billed or written off.
 pub fn before_approval(step: Step, repairs: [Repair]) -> Step {
-  if is_wanted(step, repairs) { return step }
+  if is_waited_for(step, repairs) { return step }
   Step {
     ..step,
     is_covered: step.stage != :idle and not step.billed_for.is_empty(),
@@ -40,12 +40,12 @@ pub fn after_stopping(step: Step, repairs: [Repair], stop: [Int]) -> Step {
   claim every number in result.billed_for + result.used_by {
     step.billed_for.has(number)
       or step.used_by.has(number)
-      or (step.has_work() and any repair in repairs {
+      or (step.was_done() and any repair in repairs {
         repair.number == number and stop.has(number) and repair.steps.has(step.number)
       })
   }
 
-  if not step.has_work() { return step }
+  if not step.was_done() { return step }
   users = repairs
     .filter(repair => {
       stop.has(repair.number) and repair.steps.has(step.number) and repair.may_start(repairs)
@@ -61,8 +61,8 @@ pub fn after_stopping(step: Step, repairs: [Repair], stop: [Int]) -> Step {
 // finished or stopped repair that shares it. Otherwise it's no longer billed, and is left to any
 // approved repairs that it covered.
 pub fn after_withdrawing(step: Step, repairs: [Repair], number: Int) -> Step {
-  claim rules.charges(result, repairs)
-    == rules.charges(step, repairs) - rules.charges_only_for(number, step, repairs)
+  claim rules.times_charged(result, repairs)
+    == rules.times_charged(step, repairs) - rules.charges_only_for(number, step, repairs)
 
   claim not result.billed_for.has(number) and not result.used_by.has(number)
   claim if rules.is_used_soundly(step, repairs)
@@ -108,17 +108,17 @@ fn heir(step: Step, repairs: [Repair], number: Int) -> Int? {
 }
 
 // What this repair's part costs if the repair is stopped.
-pub fn part_if_stopped(repair: Repair) -> Price {
-  claim result == rules.stop_charge(repair)
+pub fn part_price_if_stopped(repair: Repair) -> Price {
+  claim result == rules.part_price_if_stopped(repair)
 
   if repair.is_part_fitted { return repair.part_cents }
   if repair.is_part_ordered { repair.return_fee_cents } else { 0 }
 }
 
-pub fn charge_for_part(repair: Repair) -> Price {
+pub fn part_price(repair: Repair) -> Price {
   claim result == rules.part_price(repair)
 
-  if repair.status == :stopped { return part_if_stopped(repair) }
+  if repair.status == :stopped { return part_price_if_stopped(repair) }
   if repair.status.has_consent { repair.part_cents } else { 0 }
 }
 
@@ -148,7 +148,7 @@ pub fn added_by(repair: Repair, steps: [Step], repairs: [Repair]) -> Int {
 
 fn labor_added_by(repair: Repair, step: Step, repairs: [Repair]) -> Int {
   if not repair.steps.has(step.number) { return 0 }
-  is_shared = is_wanted(step, repairs) or before_approval(step, repairs).is_covered
+  is_shared = is_waited_for(step, repairs) or before_approval(step, repairs).is_covered
   if is_shared { 0 } else { step.cents }
 }
 
@@ -157,18 +157,18 @@ pub fn total(steps: [Step], repairs: [Repair]) -> Int {
   claim result == rules.price(steps, repairs)
 
   steps.sum(step => step.cents * times_charged(step, repairs))
-    + repairs.sum(repair => Int(charge_for_part(repair)))
+    + repairs.sum(repair => Int(part_price(repair)))
 }
 
 // The price of the finished and stopped repairs alone.
-pub fn finished_total(steps: [Step], repairs: [Repair]) -> Int {
+pub fn billed_total(steps: [Step], repairs: [Repair]) -> Int {
   claim if repairs.all(repair => repair.status != :approved) {
     result == rules.price(steps, repairs)
   }
 
   steps.sum(step => step.cents * step.billed_for.size)
     + repairs.sum(repair => if repair.status is :finished | :stopped {
-      Int(charge_for_part(repair))
+      Int(part_price(repair))
     } else {
       0
     })

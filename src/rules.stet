@@ -1,5 +1,8 @@
 // The rules of NOTES.md, as the terms that Job's claims are written in. They call none of the code
 // that they judge. Those that aren't specs also run, on each job that's read from the database.
+//
+// A spec that has the same name as a function in the code is a second, independent statement of it.
+// Keep the two apart, so that one slip can't change both.
 import ./lines { Repair, Status, Step }
 
 // ## The shape of a job
@@ -65,7 +68,7 @@ pub fn lists_indirect_prerequisites(repairs: [Repair]) -> Bool {
 }
 
 // Each repair that a step is billed for, or could pass its charge to, has used it.
-pub fn bills_finished_work(steps: [Step], repairs: [Repair]) -> Bool {
+pub fn records_uses_soundly(steps: [Step], repairs: [Repair]) -> Bool {
   steps.all(step => is_used_soundly(step, repairs))
 }
 
@@ -122,7 +125,7 @@ pub spec fn has_finished_repair(step: Step, repairs: [Repair]) -> Bool {
   any repair in repairs { repair.status == :finished and repair.steps.has(step.number) }
 }
 
-pub spec fn charges(step: Step, repairs: [Repair]) -> Int {
+pub spec fn times_charged(step: Step, repairs: [Repair]) -> Int {
   if is_waited_for(step, repairs) and not step.is_covered {
     step.billed_for.size + 1
   } else {
@@ -133,7 +136,7 @@ pub spec fn charges(step: Step, repairs: [Repair]) -> Int {
 // The charges that the shop has earned: those that are billed, and one whose work is on record.
 pub spec fn earned_charges(step: Step, repairs: [Repair]) -> Int {
   if step.stage is :done | :open or step.was_closed {
-    charges(step, repairs)
+    times_charged(step, repairs)
   } else {
     step.billed_for.size
   }
@@ -141,11 +144,7 @@ pub spec fn earned_charges(step: Step, repairs: [Repair]) -> Int {
 
 // The earned charges that the shop can get onto an invoice without another word from the customer.
 pub spec fn collectable_charges(step: Step, repairs: [Repair]) -> Int {
-  if has_cleared_repair(step, repairs) {
-    earned_charges(step, repairs)
-  } else {
-    step.billed_for.size
-  }
+  if may_work_on(step, repairs) { earned_charges(step, repairs) } else { step.billed_for.size }
 }
 
 pub spec fn has_unbilled_work(step: Step) -> Bool {
@@ -160,11 +159,11 @@ pub spec fn times_vouched_for(step: Step) -> Int {
 }
 
 pub spec fn labor_price(step: Step, repairs: [Repair]) -> Int {
-  step.cents * charges(step, repairs)
+  step.cents * times_charged(step, repairs)
 }
 
 // What stopping a repair charges for its part.
-pub spec fn stop_charge(repair: Repair) -> Int {
+pub spec fn part_price_if_stopped(repair: Repair) -> Int {
   if repair.is_part_fitted {
     repair.part_cents
   } else if repair.is_part_ordered {
@@ -177,7 +176,7 @@ pub spec fn stop_charge(repair: Repair) -> Int {
 pub spec fn part_price_as(status: Status, repair: Repair) -> Int {
   match status {
     :approved | :finished => repair.part_cents
-    :stopped => stop_charge(repair)
+    :stopped => part_price_if_stopped(repair)
     :proposed | :declined | :withdrawn => 0
   }
 }
@@ -280,7 +279,7 @@ pub spec fn keeps_stages(before: [Step], after: [Step], except: Int?) -> Bool {
 }
 
 // Each part stays here or missing, but for that of the repair with this number.
-pub spec fn keeps_parts(before: [Repair], after: [Repair], except: Int?) -> Bool {
+pub spec fn keeps_arrivals(before: [Repair], after: [Repair], except: Int?) -> Bool {
   before.size <= after.size and every at, was in before {
     after[at].is_part_missing == was.is_part_missing or except == some(at + 1)
   }
@@ -318,7 +317,8 @@ pub spec fn adds_no_charge(
   new_repairs: [Repair],
 ) -> Bool {
   every at, step in new_steps {
-    charges(step, new_repairs) <= if at < steps.size { charges(steps[at], repairs) } else { 0 }
+    times_charged(step, new_repairs)
+      <= if at < steps.size { times_charged(steps[at], repairs) } else { 0 }
   }
 }
 
@@ -376,11 +376,11 @@ pub spec fn is_owed(step: Step, repairs: [Repair]) -> Bool {
 // It's owed, and one of these repairs needs it and may start.
 pub spec fn is_billed_by_stopping(step: Step, repairs: [Repair], stop: [Int]) -> Bool {
   is_owed(step, repairs) and any repair in repairs {
-    stop.has(repair.number) and repair.steps.has(step.number) and is_cleared(repair, repairs)
+    stop.has(repair.number) and repair.steps.has(step.number) and may_start(repair, repairs)
   }
 }
 
-pub spec fn has_cleared_repair_after(
+pub spec fn may_work_on_after(
   step: Step,
   repairs: [Repair],
   approve: [Int],
@@ -408,7 +408,9 @@ pub spec fn names_fairly(repairs: [Repair], approve: [Int], decline: [Int], stop
 
 pub spec fn strands_no_part(repairs: [Repair], decline: [Int]) -> Bool {
   every repair in repairs {
-    if decline.has(repair.number) and repair.status == :approved { stop_charge(repair) == 0 }
+    if decline.has(repair.number) and repair.status == :approved {
+      part_price_if_stopped(repair) == 0
+    }
   }
 }
 
@@ -424,9 +426,9 @@ pub spec fn is_fair_choice(
     and keeps_prerequisites_after(repairs, approve, decline, stop)
     and strands_no_part(repairs, decline)
     and every step in steps {
-      if is_owed(step, repairs) and has_cleared_repair(step, repairs) {
+      if is_owed(step, repairs) and may_work_on(step, repairs) {
         is_billed_by_stopping(step, repairs, stop)
-          or has_cleared_repair_after(step, repairs, approve, decline, stop)
+          or may_work_on_after(step, repairs, approve, decline, stop)
       }
     }
 }
@@ -438,8 +440,8 @@ pub spec fn can_be_taken_back(numbers: [Int], steps: [Step], repairs: [Repair]) 
   (every number in numbers { status_of(number, repairs) is some(:approved) })
     and every repair in repairs {
       if numbers.has(repair.number) {
-        not is_cleared(repair, repairs)
-          or (stop_charge(repair) == 0 and every step in steps {
+        not may_start(repair, repairs)
+          or (part_price_if_stopped(repair) == 0 and every step in steps {
             not (repair.steps.has(step.number) and has_unbilled_work(step))
           })
       } else if repair.status is :approved | :finished {
@@ -467,7 +469,7 @@ pub spec fn are_all_approved(numbers: [Int], repairs: [Repair]) -> Bool {
 
 // How often a choice has to charge a step: as often as it's billed, and once more if a stop bills
 // it, or if an approved repair then needs it and can't share the last of those.
-pub spec fn charges_after(
+pub spec fn times_charged_after(
   step: Step,
   repairs: [Repair],
   approve: [Int],
@@ -478,7 +480,7 @@ pub spec fn charges_after(
 
   needs_own_charge = step.billed_for.is_empty()
     or has_to_be_repeated(step, repairs)
-    or charges(step, repairs) > step.billed_for.size
+    or times_charged(step, repairs) > step.billed_for.size
   is_needed = is_waited_for_after(step, repairs, approve, decline, stop)
   step.billed_for.size + if is_needed and needs_own_charge { 1 } else { 0 }
 }
@@ -490,7 +492,7 @@ pub spec fn labor_price_after(
   decline: [Int],
   stop: [Int],
 ) -> Int {
-  step.cents * charges_after(step, repairs, approve, decline, stop)
+  step.cents * times_charged_after(step, repairs, approve, decline, stop)
 }
 
 pub spec fn part_price_after(repair: Repair, approve: [Int], decline: [Int], stop: [Int]) -> Int {
@@ -508,34 +510,33 @@ pub spec fn price_after(
     + repairs.sum(repair => part_price_after(repair, approve, decline, stop))
 }
 
-// It's approved, and so is every repair that it depends on.
-pub spec fn is_cleared(repair: Repair, repairs: [Repair]) -> Bool {
+// It's approved, and every repair that it depends on is approved or finished.
+pub spec fn may_start(repair: Repair, repairs: [Repair]) -> Bool {
   repair.status == :approved and every number in repair.depends_on {
     status_of(number, repairs) is some(:approved | :finished)
   }
 }
 
-pub spec fn has_cleared_repair(step: Step, repairs: [Repair]) -> Bool {
-  any repair in repairs {
-    repair.steps.has(step.number) and is_cleared(repair, repairs)
-  }
+// A repair that may start needs this step.
+pub spec fn may_work_on(step: Step, repairs: [Repair]) -> Bool {
+  any repair in repairs { repair.steps.has(step.number) and may_start(repair, repairs) }
 }
 
 pub spec fn can_be_done(step: Step, repairs: [Repair]) -> Bool {
   if step.kind == :finishing { return step.stage == :due }
-  step.stage == :idle and has_cleared_repair(step, repairs)
+  step.stage == :idle and may_work_on(step, repairs)
 }
 
 pub spec fn can_be_ordered(repair: Repair, repairs: [Repair]) -> Bool {
   repair.part is not none
-    and is_cleared(repair, repairs)
+    and may_start(repair, repairs)
     and repair.is_part_missing
     and not repair.is_part_ordered
 }
 
 pub spec fn can_be_fitted(repair: Repair, repairs: [Repair]) -> Bool {
   repair.part is not none
-    and is_cleared(repair, repairs)
+    and may_start(repair, repairs)
     and not repair.is_part_missing
     and not repair.is_part_fitted
 }
@@ -556,26 +557,26 @@ pub spec fn is_relied_on(number: Int, repairs: [Repair]) -> Bool {
 }
 
 // It can never be approved, since it depends on a repair that's withdrawn or stopped.
-pub spec fn is_cut_off(repair: Repair, repairs: [Repair]) -> Bool {
+pub spec fn is_blocked_for_good(repair: Repair, repairs: [Repair]) -> Bool {
   any number in repair.depends_on { status_of(number, repairs) is some(:withdrawn | :stopped) }
 }
 
 // The customer hasn't decided on it, and could still approve it.
-pub spec fn is_unanswered(repair: Repair, repairs: [Repair]) -> Bool {
+pub spec fn awaits_consent(repair: Repair, repairs: [Repair]) -> Bool {
   repair.status == :proposed and every number in repair.depends_on {
     status_of(number, repairs) is not some(:declined | :withdrawn | :stopped)
   }
 }
 
-pub spec fn unanswered(repairs: [Repair]) -> [Int] {
-  repairs.filter(repair => is_unanswered(repair, repairs)).map(repair => repair.number)
+pub spec fn awaiting_consent(repairs: [Repair]) -> [Int] {
+  repairs.filter(repair => awaits_consent(repair, repairs)).map(repair => repair.number)
 }
 
 // The job awaits no consent or work, and no estimate unless the counter has waived that.
 pub spec fn is_ready_to_invoice(steps: [Step], repairs: [Repair], without_estimate: Bool) -> Bool {
   (without_estimate or not repairs.is_empty())
     and (every repair in repairs {
-      repair.status != :approved and not is_unanswered(repair, repairs)
+      repair.status != :approved and not awaits_consent(repair, repairs)
     })
     and every step in steps { step.stage is :idle | :done }
 }
@@ -584,7 +585,7 @@ pub spec fn is_ready_to_invoice(steps: [Step], repairs: [Repair], without_estima
 
 // It may start, its part is here, and so is the part of every repair that it depends on.
 pub spec fn counts_as_work(repair: Repair, repairs: [Repair]) -> Bool {
-  is_cleared(repair, repairs) and not repair.is_part_missing and every other in repairs {
+  may_start(repair, repairs) and not repair.is_part_missing and every other in repairs {
     if repair.depends_on.has(other.number) { not other.is_part_missing }
   }
 }

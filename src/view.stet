@@ -77,7 +77,7 @@ pub fn show(stored: Stored) -> JobView {
   spec steps = stored.job.steps
   spec repairs = stored.job.repairs
   claim result.estimate_cents
-    == rules.price_after(steps, repairs, rules.unanswered(repairs), [], [])
+    == rules.price_after(steps, repairs, rules.awaiting_consent(repairs), [], [])
   claim every shown in result.repairs {
     if shown.adds_cents is some(added) {
       result.bill.total_cents + added == rules.price_after(steps, repairs, [shown.number], [], [])
@@ -89,7 +89,7 @@ pub fn show(stored: Stored) -> JobView {
     (result.repairs[at].adds_cents is not none)
       == (stored.job.money.invoiced_cents is none
         and repair.status is :proposed | :declined
-        and not rules.is_cut_off(repair, repairs))
+        and not rules.is_blocked_for_good(repair, repairs))
   }
 
   Stored { intake, job } = stored
@@ -124,7 +124,7 @@ fn show_repair(repair: Repair, job: Job) -> RepairView {
 
   may_approve = job.money.invoiced_cents is none
     and repair.status is :proposed | :declined
-    and lines.dead_end(repair.depends_on, job.repairs) is none
+    and lines.blocker_for_good(repair.depends_on, job.repairs) is none
   RepairView {
     number: repair.number,
     title: repair.title,
@@ -178,7 +178,7 @@ pub fn bill(steps: [Step], repairs: [Repair]) -> Bill {
   claim every line in result.labor {
     any step in steps {
       line.step == step.number
-        and line.times == rules.charges(step, repairs)
+        and line.times == rules.times_charged(step, repairs)
         and line.cents == step.cents * line.times
     }
   }
@@ -244,7 +244,7 @@ fn part_charges(repairs: [Repair]) -> List<PartCharge> {
 }
 
 fn part_charge(repair: Repair) -> PartCharge? {
-  cents = pricing.charge_for_part(repair)
+  cents = pricing.part_price(repair)
   if cents == 0 and not repair.status.has_consent { return none }
   PartCharge {
     repair: repair.number,
