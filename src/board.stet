@@ -1,9 +1,9 @@
 // What each job is waiting for. It can be several things at once, and a settled job has none.
 import json { Json }
 import sql { Row }
+import ./charges
 import ./job { Job }
 import ./lines { Repair }
-import ./pricing
 import ./rules
 
 pub type Awaited = estimate | consent | parts | work | invoice | payment
@@ -67,7 +67,7 @@ pub fn awaited_by(job: Job) -> List<Awaited> {
 fn awaits_work(job: Job) -> Bool {
   job.repairs.any(repair => counts_as_work(repair, job.repairs))
     or job.steps.any(step => step.stage == :due)
-    or job.steps.any(step => step.stage == :open and not pricing.is_waited_for(step, job.repairs))
+    or job.steps.any(step => step.stage == :open and not charges.is_waited_for(step, job.repairs))
 }
 
 fn counts_as_work(repair: Repair, repairs: [Repair]) -> Bool {

@@ -3,6 +3,7 @@ import error
 import json { Json }
 import sql { Row }
 import unicode
+import ./charges
 import ./lines { Price, Repair, RepairNumbers, Status, Step, StepKind, max_repairs, max_steps }
 import ./pricing
 import ./rules
@@ -254,7 +255,7 @@ pub fn Job.add_step(edit self, new: NewStep) {
 pub fn Job.correct_step(edit self, number: Int, new: NewStep) {
   @check_not_invoiced()
   at = position(number, @steps.size)
-  if @steps[at].stage != :idle or pricing.times_charged(@steps[at], @repairs) > 0 {
+  if @steps[at].stage != :idle or charges.times_charged(@steps[at], @repairs) > 0 {
     fail error.conflict("step {number} has been approved or done", code: "step_in_use")
   }
 
@@ -453,7 +454,7 @@ pub fn Job.withdraw_repair(edit self, number: Int, is_manager: Bool) {
     )
   }
 
-  steps = @steps.map(step => pricing.after_withdrawing(step, @repairs, number))
+  steps = @steps.map(step => charges.after_withdrawing(step, @repairs, number))
 
   // No step names the withdrawn repair any more, so its new status takes nothing from them.
   prove every step in steps { rules.is_used_soundly(step, @repairs) }
@@ -632,7 +633,7 @@ fn Job.apply_choice(self, approve: [Int], decline: [Int], stop: [Int]) -> Quote 
 
   Quote {
     steps: @steps.map(
-      step => pricing.after_stopping(pricing.before_approval(step, @repairs), @repairs, stop)
+      step => charges.after_stopping(charges.before_approval(step, @repairs), @repairs, stop)
     ),
     repairs: @repairs.map(repair => chosen(repair, approve, decline, stop)),
   }
@@ -669,9 +670,9 @@ fn Job.check_work_is_paid_for(self, chosen_repairs: [Repair], stop: [Int]) {
   }
 
   for step in @steps {
-    is_unbilled = pricing.after_stopping(step, @repairs, stop).has_unbilled_work()
+    is_unbilled = charges.has_unbilled_work(charges.after_stopping(step, @repairs, stop))
     is_held = is_unbilled and may_work_on(step, @repairs)
-    if is_held and not pricing.is_waited_for(step, chosen_repairs) {
+    if is_held and not charges.is_waited_for(step, chosen_repairs) {
       fail error.conflict("step {step.number} has already been done", code: "work_started")
     }
 
@@ -993,8 +994,7 @@ pub fn Job.close_step(edit self, number: Int) {
     fail error.conflict("step {number} isn't open", code: "not_open")
   }
 
-  step.stage = :idle
-  step.was_closed = true
+  step = charges.after_closing(step)
 }
 
 pub fn Job.finish_repair(edit self, number: Int) {
@@ -1020,7 +1020,7 @@ pub fn Job.finish_repair(edit self, number: Int) {
   @check_not_invoiced()
   at = position(number, @repairs.size)
   @check_can_finish(@repairs[at])
-  steps = @steps.map(step => after_finishing(step, @repairs[at]))
+  steps = @steps.map(step => charges.after_finishing(step, @repairs[at]))
   repairs = with_status(@repairs, at, :finished)
 
   // A finished repair counts just as an approved one does for those that depend on it.
@@ -1052,17 +1052,6 @@ fn Job.check_can_finish(self, repair: Repair) {
       fail error.conflict("step {step.number} has to be done first", code: "step_missing")
     }
   }
-}
-
-fn after_finishing(step: Step, repair: Repair) -> Step {
-  if not repair.steps.has(step.number) { return step }
-
-  var used = copy step
-  if step.kind == :finishing { used.stage = :due }
-  if not step.is_covered { used.billed_for.push(repair.number) }
-  used.is_covered = true
-  used.used_by.push(repair.number)
-  used
 }
 
 // ## The invoice

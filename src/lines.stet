@@ -36,25 +36,14 @@ pub data Step {
   kind: StepKind,
   cents: Price,
   stage: Stage = :idle,
-  // It's billed once for each of these repairs, which was the first to be finished or stopped with
-  // it, or took its charge over from one that was withdrawn.
+  // These four record how it's charged. charges.stet explains them, and makes every change to them.
   billed_for: List<Int> = [],
-  // The last of those charges also pays for the repairs that are now waiting for it.
   is_covered: Bool = false,
-  // It was opened and closed again for the repairs that are now waiting for it, if there are any.
   was_closed: Bool = false,
-  // The finished and stopped repairs that it was done for, in order. Each that it's billed for is
-  // followed by those that share that charge, unless they were saved before this was recorded.
   used_by: List<Int> = [],
 }
 
 pub Step is Row { keyed_by = ["number"] }
-
-// It's been done for the repairs that are waiting for it, even if it was closed again.
-pub fn Step.was_done(self) -> Bool { @stage is :done | :open or @was_closed }
-
-// It's been done, and no finished or stopped repair pays for that.
-pub fn Step.has_unbilled_work(self) -> Bool { @was_done() and not @is_covered }
 
 pub table Status | has_consent: Bool | is_refused: Bool {
   proposed       | false             | false

@@ -3,6 +3,7 @@ import json { Json }
 import server/row_ids { Id }
 import ./access { Jobs }
 import ./board { Awaited }
+import ./charges
 import ./job { Job, Money }
 import ./lines { Repair, Stage, Status, Step, StepKind }
 import ./pricing
@@ -215,7 +216,7 @@ fn labor_charges(steps: [Step], repairs: [Repair]) -> List<LaborCharge> {
 }
 
 fn labor_charge(step: Step, repairs: [Repair]) -> LaborCharge? {
-  times = pricing.times_charged(step, repairs)
+  times = charges.times_charged(step, repairs)
   if times == 0 { return none }
 
   sharers = repairs.filter_map(repair => {
