@@ -24,6 +24,7 @@
 //     1 is withdrawn                  [2, 3]      [2, 3]     true        false       2
 //
 // Only the last function, `heir_on_older_job`, is for jobs that older builds saved.
+import ./choice { Choice }
 import ./lines { Repair, Step }
 import ./rules
 
@@ -77,10 +78,10 @@ pub fn after_finishing(step: Step, repair: Repair) -> Step {
   used
 }
 
-// Returns the step once these repairs are stopped. If it was done for any that may start, it's
-// billed just as if the first of them had been finished, but never falls due.
-pub fn after_stopping(step: Step, repairs: [Repair], stop: [Int]) -> Step {
-  claim if rules.is_billed_by_stopping(step, repairs, stop) {
+// Returns the step once this choice's repairs are stopped. If it was done for any that may start,
+// it's billed just as if the first of them had been finished, but never falls due.
+pub fn after_stopping(step: Step, repairs: [Repair], choice: Choice) -> Step {
+  claim if rules.is_billed_by_stopping(step, repairs, choice) {
     result.billed_for.size == step.billed_for.size + 1 and result.is_covered
   } else {
     result == Step { ..step, used_by: result.used_by }
@@ -90,14 +91,14 @@ pub fn after_stopping(step: Step, repairs: [Repair], stop: [Int]) -> Step {
     step.billed_for.has(number)
       or step.used_by.has(number)
       or (was_done(step) and any repair in repairs {
-        repair.number == number and stop.has(number) and repair.steps.has(step.number)
+        repair.number == number and choice.stop.has(number) and repair.steps.has(step.number)
       })
   }
 
   if not was_done(step) { return step }
   users = repairs
     .filter(repair => {
-      stop.has(repair.number) and repair.steps.has(step.number) and repair.may_start(repairs)
+      choice.stop.has(repair.number) and repair.steps.has(step.number) and repair.may_start(repairs)
     })
     .map(repair => repair.number)
   payer = users.first() else return step

@@ -1,4 +1,4 @@
-import ./job { Job, Decision, NewRepair, NewStep }
+import ./job { Job, NewRepair, NewStep }
 
 // One line of the table in charges.stet.
 fn record(job: Job) -> Text {
@@ -11,7 +11,7 @@ test "an opening's record goes as the top of charges.stet tells it" {
   job.add_step(NewStep { name: "Open the case", kind: :access, cents: 4000 })
   for title in ["Battery", "Board", "Fan"] { job.add_repair(NewRepair { title, steps: [1] }) }
 
-  job.decide(Decision { approve: [1, 2], total_cents: 4000 })
+  job.decide(Choice { approve: [1, 2] }, total_cents: 4000)
   expect record(job) == "[] [] false false 1"
 
   job.do_step(1)
@@ -26,7 +26,7 @@ test "an opening's record goes as the top of charges.stet tells it" {
   expect record(job) == "[1] [1, 2] true true 1"
 
   job.close_step(1)
-  job.decide(Decision { approve: [3], total_cents: 8000 })
+  job.decide(Choice { approve: [3] }, total_cents: 8000)
   expect record(job) == "[1] [1, 2] false false 2"
 
   job.do_step(1)

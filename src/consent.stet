@@ -8,7 +8,8 @@ import server/owned
 import server/row
 import server/verbs { Verbs }
 import ./access { Customer, User }
-import ./job { Decision }
+import ./choice { Choice }
+import ./job { Amount }
 import ./lines { RepairNumbers }
 import ./store
 import ./view { Bill, JobView }
@@ -19,22 +20,29 @@ pub fn add_routes(edit router: http.Router<access.Login>) {
   router.query("GET /jobs/:id/decisions", list_decisions)
 }
 
-data Choice is http.Query {
+// Staff may ask too, to talk a customer through their choices.
+fn quote(user: User, edit tx: Tx, id: Int, choice: Choice) -> Bill {
+  quoted = store.read(edit tx, user, id).job.quote(choice)
+  view.bill(quoted.steps, quoted.repairs)
+}
+
+// The body of a decision. It spells out a Choice's lists, because with `format.Flat<Choice>` a body
+// that has two faults would no longer be refused for the first.
+data Decision is Json {
   approve: RepairNumbers = [],
   decline: RepairNumbers = [],
   stop: RepairNumbers = [],
-}
-
-// Staff may ask too, to talk a customer through their choices.
-fn quote(user: User, edit tx: Tx, id: Int, choice: Choice) -> Bill {
-  quoted = store.read(edit tx, user, id).job.quote(choice.approve, choice.decline, choice.stop)
-  view.bill(quoted.steps, quoted.repairs)
+  total_cents: Amount,  // The price of all that's then approved, as it was quoted.
+  ceiling_cents: Amount? = none,
 }
 
 const max_decisions = 1_000
 
 fn decide(by: Customer, edit tx: Tx, id: Int, decision: Decision) -> JobView {
-  stored = store.change(edit tx, by.user, id, job => job.decide(decision))
+  choice = Choice { approve: decision.approve, decline: decision.decline, stop: decision.stop }
+  stored = store.change(edit tx, by.user, id, job => {
+    job.decide(choice, decision.total_cents, decision.ceiling_cents)
+  })
 
   decisions = access.decisions(by.user, id)
   if row.required(tx.one<Int>("select count(*) from {decisions}")) >= max_decisions {
@@ -44,7 +52,7 @@ fn decide(by: Customer, edit tx: Tx, id: Int, decision: Decision) -> JobView {
   tx.execute("""
     insert into {decisions} (approve, decline, stop, total_cents, ceiling_cents)
     values (
-      {decision.approve}::bigint[], {decision.decline}::bigint[], {decision.stop}::bigint[],
+      {choice.approve}::bigint[], {choice.decline}::bigint[], {choice.stop}::bigint[],
       {decision.total_cents}, {stored.job.money.ceiling_cents})
     """)
   view.show(stored)

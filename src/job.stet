@@ -4,6 +4,7 @@ import json { Json }
 import sql { Row }
 import unicode
 import ./charges
+import ./choice { Choice }
 import ./lines { Price, Repair, RepairNumbers, Status, Step, StepKind, max_repairs, max_steps }
 import ./pricing
 import ./rules
@@ -476,65 +477,38 @@ pub fn Job.withdraw_repair(edit self, number: Int, is_manager: Bool) {
 
 // ## The customer's decisions
 
-pub data Decision {
-  approve: RepairNumbers = [],
-  decline: RepairNumbers = [],
-  stop: RepairNumbers = [],
-  total_cents: Amount,            // The price of all that's then approved, as it was quoted.
-  ceiling_cents: Amount? = none,  // If it's left out, the last one stands.
-}
-
-pub Decision is Json
-
 // A job's lines as a decision would leave them.
 pub type Quote { pub readonly steps: List<Step>, pub readonly repairs: List<Repair> }
   claim rules.names_priced_parts(@repairs)
 
-pub fn Job.quote(self, approve: [Int], decline: [Int], stop: [Int]) -> Quote {
+pub fn Job.quote(self, choice: Choice) -> Quote {
   claim if succeeds { rules.keeps_prerequisites(result.repairs) }
   claim if succeeds { rules.records_uses_soundly(result.steps, result.repairs) }
 
   // Every fair choice is quoted, at the price that `decide` takes.
   claim succeeds
-    == (@money.invoiced_cents is none
-      and rules.is_fair_choice(@steps, @repairs, approve, decline, stop))
+    == (@money.invoiced_cents is none and rules.is_fair_choice(@steps, @repairs, choice))
   claim if succeeds {
-    rules.price(result.steps, result.repairs)
-      == rules.price_after(@steps, @repairs, approve, decline, stop)
+    rules.price(result.steps, result.repairs) == rules.price_after(@steps, @repairs, choice)
   }
 
-  claim if approve.is_empty()
-      and stop.is_empty()
-      and not decline.is_empty()
-      and rules.can_be_taken_back(decline, @steps, @repairs) {
-    succeeds
-  }
-
-  claim if @money.invoiced_cents is none
-      and approve.is_empty()
-      and stop.is_empty()
-      and rules.is_undecided_with_dependents(decline, @repairs) {
-    succeeds
-  }
-
-  claim if @money.invoiced_cents is none
-      and approve.is_empty()
-      and decline.is_empty()
-      and rules.are_all_approved(stop, @repairs) {
-    succeeds
-  }
+  // Each way out in rule 8 is quoted, so the customer can learn the total that they have to name.
+  // `decide` can't promise that, since it's given the total. It claims the other half of the rule.
+  claim if rules.takes_back_approvals(choice, @steps, @repairs) { succeeds }
+  claim if @money.invoiced_cents is none and rules.declines_undecided(choice, @repairs) { succeeds }
+  claim if @money.invoiced_cents is none and rules.stops_all(choice, @repairs) { succeeds }
 
   // Declining or stopping never costs the customer more.
-  claim if succeeds and approve.is_empty() {
+  claim if succeeds and choice.approve.is_empty() {
     0 <= rules.price(result.steps, result.repairs) <= rules.price(@steps, @repairs)
   }
 
   // Whatever depends on one of these depends on the undecided repair too, so it can't be finished.
-  prove if rules.is_undecided_with_dependents(decline, @repairs) {
+  prove if rules.is_undecided_with_dependents(choice.decline, @repairs) {
     every repair in @repairs {
       every number in repair.depends_on {
-        if decline.has(number) and repair.status is :approved | :finished {
-          repair.status == :approved and decline.has(repair.number)
+        if choice.decline.has(number) and repair.status is :approved | :finished {
+          repair.status == :approved and choice.decline.has(repair.number)
         }
       }
     }
@@ -548,101 +522,108 @@ pub fn Job.quote(self, approve: [Int], decline: [Int], stop: [Int]) -> Quote {
   }
 
   @check_not_invoiced()
-  @check_names(approve, decline, stop)
+  @check_names(choice)
 
-  prove if approve.is_empty() {
+  prove if choice.approve.is_empty() {
     every step in @steps {
-      rules.labor_price_after(step, @repairs, approve, decline, stop)
-        <= rules.labor_price(step, @repairs)
+      rules.labor_price_after(step, @repairs, choice) <= rules.labor_price(step, @repairs)
     }
   }
 
-  prove if approve.is_empty() {
+  prove if choice.approve.is_empty() {
     every repair in @repairs {
-      rules.part_price_after(repair, approve, decline, stop) <= rules.part_price(repair)
+      rules.part_price_after(repair, choice) <= rules.part_price(repair)
     }
   }
 
-  quote = @apply_choice(approve, decline, stop)
+  quote = @apply_choice(choice)
   check_prerequisites(quote.repairs)
-  @check_work_is_paid_for(quote.repairs, stop)
-  @check_parts_are_paid_for(decline)
+  @check_work_is_paid_for(quote.repairs, choice)
+  @check_parts_are_paid_for(choice)
   quote
 }
 
-fn Job.check_names(self, approve: [Int], decline: [Int], stop: [Int]) {
-  claim succeeds == rules.names_fairly(@repairs, approve, decline, stop)
+fn Job.check_names(self, choice: Choice) {
+  claim succeeds == rules.names_fairly(@repairs, choice)
 
-  @check_repairs_exist(approve)
-  @check_repairs_exist(decline)
-  @check_repairs_exist(stop)
-  if approve.first_where(number => decline.has(number)) is some(number) {
+  @check_repairs_exist(choice.approve)
+  @check_repairs_exist(choice.decline)
+  @check_repairs_exist(choice.stop)
+  if choice.approve.first_where(number => choice.decline.has(number)) is some(number) {
     fail error.bad_request("repair {number} is both approved and declined", code: "contradiction")
   }
 
-  if stop.first_where(number => approve.has(number) or decline.has(number)) is some(number) {
+  if choice.stop.first_where(number => choice.approve.has(number) or choice.decline.has(number))
+      is some(number) {
     fail error.bad_request("repair {number} is both stopped and decided on", code: "contradiction")
   }
 
   for repair in @repairs {
-    if approve.has(repair.number) or decline.has(repair.number) { check_is_open(repair) }
-    if stop.has(repair.number) { check_is_approved(repair) }
+    if choice.approve.has(repair.number) or choice.decline.has(repair.number) {
+      check_is_open(repair)
+    }
+
+    if choice.stop.has(repair.number) { check_is_approved(repair) }
   }
 }
 
-fn Job.apply_choice(self, approve: [Int], decline: [Int], stop: [Int]) -> Quote {
+fn Job.apply_choice(self, choice: Choice) -> Quote {
   claim result.steps.size == @steps.size and result.repairs.size == @repairs.size
   claim every at, was in @repairs {
-    result.repairs[at] == Repair { ..was, status: rules.status_after(was, approve, decline, stop) }
+    result.repairs[at] == Repair { ..was, status: rules.status_after(was, choice) }
   }
 
   claim every at, was in @steps {
     rules.times_charged(result.steps[at], result.repairs)
-      == rules.times_charged_after(was, @repairs, approve, decline, stop)
+      == rules.times_charged_after(was, @repairs, choice)
   }
 
   claim every at, was in @steps {
-    if rules.is_billed_by_stopping(was, @repairs, stop) {
+    if rules.is_billed_by_stopping(was, @repairs, choice) {
       result.steps[at].billed_for.size == was.billed_for.size + 1
     } else {
       result.steps[at].billed_for == was.billed_for
     }
   }
 
-  claim if rules.names_fairly(@repairs, approve, decline, stop) {
+  claim if rules.names_fairly(@repairs, choice) {
     rules.records_uses_soundly(result.steps, result.repairs)
   }
 
   claim every was in @steps {
-    rules.may_work_on(was, result.repairs)
-      == rules.may_work_on_after(was, @repairs, approve, decline, stop)
+    rules.may_work_on(was, result.repairs) == rules.may_work_on_after(was, @repairs, choice)
   }
 
   // The two totals are equal line by line.
   claim every at, was in @steps {
     rules.labor_price(result.steps[at], result.repairs)
-      == rules.labor_price_after(was, @repairs, approve, decline, stop)
+      == rules.labor_price_after(was, @repairs, choice)
   }
 
   claim every at, was in @repairs {
-    rules.part_price(result.repairs[at]) == rules.part_price_after(was, approve, decline, stop)
+    rules.part_price(result.repairs[at]) == rules.part_price_after(was, choice)
   }
 
-  claim rules.price(result.steps, result.repairs)
-    == rules.price_after(@steps, @repairs, approve, decline, stop)
+  claim rules.price(result.steps, result.repairs) == rules.price_after(@steps, @repairs, choice)
 
-  Quote {
-    steps: @steps.map(
-      step => charges.after_stopping(charges.before_approval(step, @repairs), @repairs, stop)
-    ),
-    repairs: @repairs.map(repair => chosen(repair, approve, decline, stop)),
+  steps = @steps.map(step => {
+    charges.after_stopping(charges.before_approval(step, @repairs), @repairs, choice)
+  })
+
+  repairs = @repairs.map(repair => chosen(repair, choice))
+
+  // A fair choice leaves alone the repairs that have used a step, and stops those that it adds.
+  prove if rules.names_fairly(@repairs, choice) {
+    every step in @steps { rules.is_used_soundly(step, repairs) }
   }
+
+  Quote { steps, repairs }
 }
 
-fn chosen(repair: Repair, approve: [Int], decline: [Int], stop: [Int]) -> Repair {
-  if approve.has(repair.number) { return Repair { ..repair, status: :approved } }
-  if decline.has(repair.number) { return Repair { ..repair, status: :declined } }
-  if stop.has(repair.number) { return Repair { ..repair, status: :stopped } }
+fn chosen(repair: Repair, choice: Choice) -> Repair {
+  if choice.approve.has(repair.number) { return Repair { ..repair, status: :approved } }
+  if choice.decline.has(repair.number) { return Repair { ..repair, status: :declined } }
+  if choice.stop.has(repair.number) { return Repair { ..repair, status: :stopped } }
   repair
 }
 
@@ -662,15 +643,15 @@ fn check_is_approved(repair: Repair) {
 // Work that's been done holds only a repair that may start, and has to keep one behind it unless a
 // stop bills it. One that can't start won't do in its place, since it might never be finished and
 // billed.
-fn Job.check_work_is_paid_for(self, chosen_repairs: [Repair], stop: [Int]) {
+fn Job.check_work_is_paid_for(self, chosen_repairs: [Repair], choice: Choice) {
   claim succeeds == every step in @steps {
-    rules.is_billed_by_stopping(step, @repairs, stop)
+    rules.is_billed_by_stopping(step, @repairs, choice)
       or rules.collectable_charges(step, @repairs)
         <= rules.collectable_charges(step, chosen_repairs)
   }
 
   for step in @steps {
-    is_unbilled = charges.has_unbilled_work(charges.after_stopping(step, @repairs, stop))
+    is_unbilled = charges.has_unbilled_work(charges.after_stopping(step, @repairs, choice))
     is_held = is_unbilled and may_work_on(step, @repairs)
     if is_held and not charges.is_waited_for(step, chosen_repairs) {
       fail error.conflict("step {step.number} has already been done", code: "work_started")
@@ -685,12 +666,12 @@ fn Job.check_work_is_paid_for(self, chosen_repairs: [Repair], stop: [Int]) {
   }
 }
 
-fn Job.check_parts_are_paid_for(self, decline: [Int]) {
-  claim succeeds == rules.strands_no_part(@repairs, decline)
+fn Job.check_parts_are_paid_for(self, choice: Choice) {
+  claim succeeds == rules.strands_no_part(@repairs, choice)
 
   for repair in @repairs {
     is_held = repair.status == :approved and pricing.part_price_if_stopped(repair) > 0
-    if is_held and decline.has(repair.number) {
+    if is_held and choice.decline.has(repair.number) {
       fail error.conflict(
         "the part for repair {repair.number} has already been ordered or fitted",
         code: "work_started",
@@ -724,82 +705,58 @@ fn check_prerequisites(repairs: [Repair]) {
 
 // The price if the customer approved everything that awaits their consent.
 pub fn Job.estimate(self) -> Int {
-  claim result == rules.price_after(@steps, @repairs, rules.awaiting_consent(@repairs), [], [])
+  claim result
+    == rules.price_after(@steps, @repairs, Choice { approve: rules.awaiting_consent(@repairs) })
 
   open = @repairs.filter(repair => repair.awaits_consent(@repairs)).map(repair => repair.number)
-  quote = @apply_choice(open, [], [])
+  quote = @apply_choice(Choice { approve: open })
   pricing.total(quote.steps, quote.repairs)
 }
 
-// The customer names the total, so a price that moved after they saw it is never agreed to.
-pub fn Job.decide(edit self, decision: Decision) {
+// The customer names the total, so a price that moved after they saw it is never agreed to. Without
+// a new ceiling, the last one stands.
+pub fn Job.decide(edit self, choice: Choice, total_cents: Amount, new_ceiling: Amount? = none) {
+  spec was_open = (old @money).invoiced_cents is none
+  spec is_as_quoted = total_cents == rules.price_after(old @steps, old @repairs, choice)
+
   // Every fair choice is accepted at its price, unless that's over the ceiling.
   claim succeeds
-    == ((old @money).invoiced_cents is none
-      and rules.is_fair_choice(
-        old @steps,
-        old @repairs,
-        decision.approve,
-        decision.decline,
-        decision.stop,
-      )
-      and decision.total_cents == rules.price_after(
-        old @steps,
-        old @repairs,
-        decision.approve,
-        decision.decline,
-        decision.stop,
-      )
-      and decision.total_cents
-        <= (decision.ceiling_cents else (old @money).ceiling_cents else Int.max_value()))
+    == (was_open
+      and rules.is_fair_choice(old @steps, old @repairs, choice)
+      and is_as_quoted
+      and total_cents <= (new_ceiling else (old @money).ceiling_cents else Int.max_value()))
 
-  // An approval that no work holds can be taken back, and the ceiling is never in the way.
-  spec only_declines = decision.approve.is_empty()
-    and decision.stop.is_empty()
-    and not decision.decline.is_empty()
-    and decision.ceiling_cents is none
-  claim if only_declines
-      and rules.can_be_taken_back(decision.decline, old @steps, old @repairs)
-      and decision.total_cents
-        == rules.price_after(old @steps, old @repairs, [], decision.decline, []) {
-    succeeds
+  // Each way out in rule 8 is accepted at its quote. `quote` can't promise that, since it doesn't
+  // look at the ceiling. These add that the ceiling is never in the way.
+  claim if is_as_quoted and new_ceiling is none {
+    if rules.takes_back_approvals(choice, old @steps, old @repairs) { succeeds }
   }
 
-  // Until the invoice, the customer can say no to an undecided repair, whatever the shop has done.
-  claim if only_declines
-      and (old @money).invoiced_cents is none
-      and rules.is_undecided_with_dependents(decision.decline, old @repairs)
-      and decision.total_cents
-        == rules.price_after(old @steps, old @repairs, [], decision.decline, []) {
-    succeeds
+  claim if is_as_quoted and new_ceiling is none {
+    if was_open and rules.declines_undecided(choice, old @repairs) { succeeds }
   }
 
-  // They can also stop all that they've approved, and that never raises their total.
-  spec only_stops =
-    decision.approve.is_empty() and decision.decline.is_empty() and decision.ceiling_cents is none
-  claim if only_stops
-      and (old @money).invoiced_cents is none
-      and rules.are_all_approved(decision.stop, old @repairs)
-      and decision.total_cents
-        == rules.price_after(old @steps, old @repairs, [], [], decision.stop) {
-    succeeds and decision.total_cents <= rules.price(old @steps, old @repairs)
+  claim if is_as_quoted and new_ceiling is none {
+    if was_open and rules.stops_all(choice, old @repairs) {
+      succeeds and total_cents <= rules.price(old @steps, old @repairs)
+    }
   }
 
   claim if succeeds {
-    @money.approved_cents == some(decision.total_cents)
-      and rules.price(@steps, @repairs) == decision.total_cents
-      and @money.ceiling_cents == (decision.ceiling_cents else (old @money).ceiling_cents)
+    @money.approved_cents == some(total_cents)
+      and rules.price(@steps, @repairs) == total_cents
+      and @money.ceiling_cents == (new_ceiling else (old @money).ceiling_cents)
   }
 
   // It changes the repairs that it names, and no others.
   claim @repairs.size == (old @repairs).size and @steps.size == (old @steps).size
   claim if succeeds {
     every at, was in old @repairs {
-      if decision.approve.has(at + 1) {
+      if choice.approve.has(at + 1) {
         @repairs[at].status == :approved
-      } else if decision.decline.has(at + 1) {
+      } else if choice.decline.has(at + 1) {
         @repairs[at].status == :declined
-      } else if decision.stop.has(at + 1) {
+      } else if choice.stop.has(at + 1) {
         @repairs[at].status == :stopped and was.status == :approved
       } else {
         @repairs[at].status == was.status
@@ -809,7 +766,7 @@ pub fn Job.decide(edit self, decision: Decision) {
 
   // It bills just the steps that were done for the repairs that it stops, and each of those once.
   claim every at, was in old @steps {
-    if succeeds and rules.is_billed_by_stopping(was, old @repairs, decision.stop) {
+    if succeeds and rules.is_billed_by_stopping(was, old @repairs, choice) {
       @steps[at].billed_for.size == was.billed_for.size + 1
         and rules.times_charged(@steps[at], @repairs) == rules.times_charged(was, old @repairs)
     } else {
@@ -819,7 +776,7 @@ pub fn Job.decide(edit self, decision: Decision) {
 
   // A repair that can't start yet is stopped for nothing.
   claim every at, was in old @repairs {
-    if succeeds and decision.stop.has(at + 1) and not rules.may_start(was, old @repairs) {
+    if succeeds and choice.stop.has(at + 1) and not rules.may_start(was, old @repairs) {
       rules.part_price(@repairs[at]) == 0
     }
   }
@@ -843,13 +800,13 @@ pub fn Job.decide(edit self, decision: Decision) {
     }
   }
 
-  quote = @quote(decision.approve, decision.decline, decision.stop)
+  quote = @quote(choice)
   total = pricing.total(quote.steps, quote.repairs)
-  if total != decision.total_cents {
+  if total != total_cents {
     fail error.conflict("the total for that choice is {total} cents", code: "total_differs")
   }
 
-  ceiling = decision.ceiling_cents else @money.ceiling_cents
+  ceiling = new_ceiling else @money.ceiling_cents
   if ceiling is some(most) and total > most {
     fail error.conflict("{total} cents is over the ceiling of {most}", code: "over_ceiling")
   }
@@ -857,7 +814,7 @@ pub fn Job.decide(edit self, decision: Decision) {
   self = Job {
     steps: quote.steps,
     repairs: quote.repairs,
-    money: Money { ..@money, approved_cents: decision.total_cents, ceiling_cents: ceiling },
+    money: Money { ..@money, approved_cents: total_cents, ceiling_cents: ceiling },
   }
 }
 

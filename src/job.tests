@@ -107,7 +107,8 @@ fn Model.stop(edit self, number: Int, may_start: Bool) {
 }
 
 // Returns the model after a choice, or none if the rules refuse it.
-fn Model.after_choice(self, approve: [Int], decline: [Int], stop: [Int] = []) -> Model? {
+fn Model.after_choice(self, choice: Choice) -> Model? {
+  Choice { approve, decline, stop } = choice
   if approve.any(number => decline.has(number)) { return none }
   if (approve + decline).any(
     number => @repairs[number].status is :finished | :withdrawn | :stopped
@@ -290,27 +291,19 @@ fn Run.add_repair(edit self, also_needs: [Int] = []) {
   @model.repairs[@model.repairs.size + 1] = repair
 }
 
-fn Run.decide(edit self, approve: [Int], decline: [Int], new_ceiling: Int?, stop: [Int] = []) {
-  var next = @model.after_choice(approve, decline, stop) else {
-    expect not succeeded(() => _ = @job.quote(approve, decline, stop))
+fn Run.decide(edit self, choice: Choice, new_ceiling: Int? = none) {
+  var next = @model.after_choice(choice) else {
+    expect not succeeded(() => _ = @job.quote(choice))
     return
   }
 
   next.accepted_total = next.total()
   next.ceiling = new_ceiling else next.ceiling
   is_allowed = next.total() <= (next.ceiling else Int.max_value())
-  decision = Decision {
-    approve,
-    decline,
-    stop,
-    total_cents: next.total(),
-    ceiling_cents: new_ceiling,
-  }
-
-  expect succeeded(() => @job.decide(decision)) == is_allowed
+  expect succeeded(() => @job.decide(choice, next.total(), new_ceiling)) == is_allowed
   if not is_allowed { return }
 
-  if approve.is_empty() { expect next.total() <= @model.total() }
+  if choice.approve.is_empty() { expect next.total() <= @model.total() }
   @model = next
 }
 
@@ -335,14 +328,14 @@ fn approved(job: Job) -> List<Int> {
 
 // This fails the test if the stop is refused.
 fn price_to_stop_all(job: Job) -> Int {
-  quote = job.quote([], [], approved(job))
+  quote = job.quote(Choice { stop: approved(job) })
   pricing.total(quote.steps, quote.repairs)
 }
 
 fn declinable(job: Job) -> List<Int> {
   job.repairs
     .map(repair => repair.number)
-    .filter(number => succeeded(() => _ = job.quote([], [number], [])))
+    .filter(number => succeeded(() => _ = job.quote(Choice { decline: [number] })))
 }
 
 fn Run.act(edit self) {
@@ -351,8 +344,11 @@ fn Run.act(edit self) {
     0 | 28 => @add_repair()
     29 => @catch_up()
     1 => @withdraw(repair)
-    2 => @decide([], [], @rng.below(12_000))
-    3..=6 => @decide(@some_of(@model.repairs.size, 2), @some_of(@model.repairs.size, 1), none)
+    2 => @decide(Choice {}, new_ceiling: @rng.below(12_000))
+    3..=6 => @decide(Choice {
+      approve: @some_of(@model.repairs.size, 2),
+      decline: @some_of(@model.repairs.size, 1),
+    })
     7..=10 => {
       @job.receive_part(repair)
       @model.repairs[repair].is_part_here = true
@@ -367,7 +363,7 @@ fn Run.compare_prices(self) {
   expect pricing.total(@job.steps, @job.repairs) == @model.total()
   for repair in @job.repairs {
     if repair.status is :proposed | :declined
-        and @model.after_choice([repair.number], []) is some(next) {
+        and @model.after_choice(Choice { approve: [repair.number] }) is some(next) {
       expect pricing.added_by(repair, @job.steps, @job.repairs) == next.total() - @model.total()
     }
   }
@@ -376,7 +372,8 @@ fn Run.compare_prices(self) {
     @model.repairs[number].status == :proposed and not @model.is_blocked(number)
   })
 
-  expect @model.after_choice(open, []).map(next => next.total()) == some(@job.estimate())
+  expect @model.after_choice(Choice { approve: open }).map(next => next.total())
+    == some(@job.estimate())
   expect board.awaited_by(@job).has(:consent) == not open.is_empty()
   expect board.awaited_by(@job).has(:work) == @model.awaits_work()
 
@@ -385,13 +382,14 @@ fn Run.compare_prices(self) {
 }
 
 fn Run.compare_declines(self) {
-  expect declinable(@job)
-    == @model.repairs.keys().filter(number => @model.after_choice([], [number]) is not none)
+  expect declinable(@job) == @model.repairs.keys()
+    .filter(number => @model.after_choice(Choice { decline: [number] }) is not none)
 }
 
 fn Run.compare_stops(self) {
   price = price_to_stop_all(@job)
-  expect @model.after_choice([], [], approved(@job)).map(next => next.total()) == some(price)
+  expect @model.after_choice(Choice { stop: approved(@job) }).map(next => next.total())
+    == some(price)
   expect price <= pricing.total(@job.steps, @job.repairs)
 }
 
@@ -401,7 +399,7 @@ fn Run.check_no_is_an_answer(self) {
     dependents = @job.repairs
       .filter(repair => repair.status == :approved and repair.depends_on.has(undecided.number))
       .map(repair => repair.number)
-    expect succeeded(() => _ = @job.quote([], dependents + [undecided.number], []))
+    expect succeeded(() => _ = @job.quote(Choice { decline: dependents + [undecided.number] }))
   }
 }
 
@@ -442,7 +440,7 @@ fn Run.catch_up(edit self) {
 // Approves a new repair that needs another, does every step, and withdraws whatever may start.
 fn Run.write_off(edit self) {
   @add_repair([@rng.below(@model.repairs.size) + 1])
-  @decide([@model.repairs.size], [], none)
+  @decide(Choice { approve: [@model.repairs.size] })
   @do_every_step()
   for number in reverse 1..@model.repairs.size + 1 {
     if @model.repairs[number].status == :approved and not @model.needs_any(number, [:proposed]) {
@@ -463,14 +461,18 @@ fn Run.act_around_stops(edit self) {
     3..=5 => expect succeeded(() => @job.fit_part(repair)) == @model.fit_part(repair)
     6 | 7 => {
       @add_repair()
-      @decide([count + 1], [], none)
+      @decide(Choice { approve: [count + 1] })
       if @rng.below(2) == 0 { @order_part(count + 1) }
     }
     8 => @do_every_step()
-    9 => @decide(@some_of(count, 1), @some_of(count, 1), none, stop: @some_of(count, 2))
+    9 => @decide(Choice {
+      approve: @some_of(count, 1),
+      decline: @some_of(count, 1),
+      stop: @some_of(count, 2),
+    })
     else => {
       stop = @some_of(candidates.size, 1).map(at => candidates[at - 1]) + [repair]
-      @decide(@some_of(count, 1), @some_of(count, 1), none, stop)
+      @decide(Choice { approve: @some_of(count, 1), decline: @some_of(count, 1), stop })
     }
   }
 }
@@ -481,7 +483,7 @@ fn Run.act_around_mistakes(edit self) {
   match @rng.below(6) {
     0 | 1 => {
       @add_repair()
-      @decide([count + 1], [], none)
+      @decide(Choice { approve: [count + 1] })
     }
     2 | 3 => {
       @do_every_step()

@@ -18,7 +18,7 @@ import ./job
 import ./store
 
 // Only one route decides, and only once it has locked the job for the job's own customer.
-claim before job.Job.decide(_, _) inside consent.decide {
+claim before job.Job.decide(_, _, _, _) inside consent.decide {
   any store.lock(_, user, _) returned found {
     not user.is_staff and found.intake.customer_id == user.id
   }

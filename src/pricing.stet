@@ -1,6 +1,7 @@
 // What a job's repairs cost. Labor is priced by the step and not by the repair, so a step that
 // several repairs share is counted once. charges.stet says how often each step is charged.
 import ./charges
+import ./choice { Choice }
 import ./lines { Price, Repair, Step }
 import ./rules
 
@@ -25,18 +26,18 @@ pub fn added_by(repair: Repair, steps: [Step], repairs: [Repair]) -> Int {
   proved require every step in steps { rules.is_covered_soundly(step) }
   proved require repairs.has(repair) and repair.status is :proposed | :declined
 
-  claim rules.price(steps, repairs) + result
-    == rules.price_after(steps, repairs, [repair.number], [], [])
+  spec approval = Choice { approve: [repair.number] }
+  claim rules.price(steps, repairs) + result == rules.price_after(steps, repairs, approval)
 
   prove every step in steps {
-    rules.labor_price_after(step, repairs, [repair.number], [], [])
+    rules.labor_price_after(step, repairs, approval)
       == rules.labor_price(step, repairs) + labor_added_by(repair, step, repairs)
   }
 
   proof sum_differs_at(
     repairs,
     repair.number - 1,
-    other => rules.part_price_after(other, [repair.number], [], []),
+    other => rules.part_price_after(other, approval),
     other => rules.part_price(other),
   )
 

@@ -3,6 +3,7 @@
 //
 // A spec that has the same name as a function in the code is a second, independent statement of it.
 // Keep the two apart, so that one slip can't change both.
+import ./choice { Choice }
 import ./lines { Repair, Status, Step }
 
 // ## The shape of a job
@@ -324,22 +325,16 @@ pub spec fn adds_no_charge(
 
 // ## What has to be accepted
 
-pub spec fn status_after(repair: Repair, approve: [Int], decline: [Int], stop: [Int]) -> Status {
-  if approve.has(repair.number) { return :approved }
-  if decline.has(repair.number) { return :declined }
-  if stop.has(repair.number) { return :stopped }
+pub spec fn status_after(repair: Repair, choice: Choice) -> Status {
+  if choice.approve.has(repair.number) { return :approved }
+  if choice.decline.has(repair.number) { return :declined }
+  if choice.stop.has(repair.number) { return :stopped }
   repair.status
 }
 
-pub spec fn is_waited_for_after(
-  step: Step,
-  repairs: [Repair],
-  approve: [Int],
-  decline: [Int],
-  stop: [Int],
-) -> Bool {
+pub spec fn is_waited_for_after(step: Step, repairs: [Repair], choice: Choice) -> Bool {
   any repair in repairs {
-    status_after(repair, approve, decline, stop) == :approved and repair.steps.has(step.number)
+    status_after(repair, choice) == :approved and repair.steps.has(step.number)
   }
 }
 
@@ -351,18 +346,12 @@ pub spec fn is_open_to_choice(number: Int, repairs: [Repair]) -> Bool {
   status_of(number, repairs) is some(:proposed | :approved | :declined)
 }
 
-pub spec fn keeps_prerequisites_after(
-  repairs: [Repair],
-  approve: [Int],
-  decline: [Int],
-  stop: [Int],
-) -> Bool {
+pub spec fn keeps_prerequisites_after(repairs: [Repair], choice: Choice) -> Bool {
   every repair in repairs {
-    if status_after(repair, approve, decline, stop) is :approved | :finished {
+    if status_after(repair, choice) is :approved | :finished {
       every number in repair.depends_on {
         1 <= number <= repairs.size
-          and status_after(repairs[number - 1], approve, decline, stop) is not :declined
-            | :withdrawn | :stopped
+          and status_after(repairs[number - 1], choice) is not :declined | :withdrawn | :stopped
       }
     }
   }
@@ -374,140 +363,79 @@ pub spec fn is_owed(step: Step, repairs: [Repair]) -> Bool {
 }
 
 // It's owed, and one of these repairs needs it and may start.
-pub spec fn is_billed_by_stopping(step: Step, repairs: [Repair], stop: [Int]) -> Bool {
+pub spec fn is_billed_by_stopping(step: Step, repairs: [Repair], choice: Choice) -> Bool {
   is_owed(step, repairs) and any repair in repairs {
-    stop.has(repair.number) and repair.steps.has(step.number) and may_start(repair, repairs)
+    choice.stop.has(repair.number) and repair.steps.has(step.number) and may_start(repair, repairs)
   }
 }
 
-pub spec fn may_work_on_after(
-  step: Step,
-  repairs: [Repair],
-  approve: [Int],
-  decline: [Int],
-  stop: [Int],
-) -> Bool {
+pub spec fn may_work_on_after(step: Step, repairs: [Repair], choice: Choice) -> Bool {
   any repair in repairs {
     repair.steps.has(step.number)
-      and status_after(repair, approve, decline, stop) == :approved
+      and status_after(repair, choice) == :approved
       and every number in repair.depends_on {
         1 <= number <= repairs.size
-          and status_after(repairs[number - 1], approve, decline, stop) is :approved | :finished
+          and status_after(repairs[number - 1], choice) is :approved | :finished
       }
   }
 }
 
 // Each repair is in one list at most, and can still be decided on. Only an approved one is stopped.
-pub spec fn names_fairly(repairs: [Repair], approve: [Int], decline: [Int], stop: [Int]) -> Bool {
-  (every number in approve {
-    is_open_to_choice(number, repairs) and not decline.has(number) and not stop.has(number)
+pub spec fn names_fairly(repairs: [Repair], choice: Choice) -> Bool {
+  (every number in choice.approve {
+    is_open_to_choice(number, repairs)
+      and not choice.decline.has(number)
+      and not choice.stop.has(number)
   })
-    and (every number in decline { is_open_to_choice(number, repairs) and not stop.has(number) })
-    and (every number in stop { status_of(number, repairs) is some(:approved) })
+    and (every number in choice.decline {
+      is_open_to_choice(number, repairs) and not choice.stop.has(number)
+    })
+    and (every number in choice.stop { status_of(number, repairs) is some(:approved) })
 }
 
-pub spec fn strands_no_part(repairs: [Repair], decline: [Int]) -> Bool {
+pub spec fn strands_no_part(repairs: [Repair], choice: Choice) -> Bool {
   every repair in repairs {
-    if decline.has(repair.number) and repair.status == :approved {
+    if choice.decline.has(repair.number) and repair.status == :approved {
       part_price_if_stopped(repair) == 0
     }
   }
 }
 
 // A choice names repairs that can still be decided, and strands no repair, part or work.
-pub spec fn is_fair_choice(
-  steps: [Step],
-  repairs: [Repair],
-  approve: [Int],
-  decline: [Int],
-  stop: [Int],
-) -> Bool {
-  names_fairly(repairs, approve, decline, stop)
-    and keeps_prerequisites_after(repairs, approve, decline, stop)
-    and strands_no_part(repairs, decline)
+pub spec fn is_fair_choice(steps: [Step], repairs: [Repair], choice: Choice) -> Bool {
+  names_fairly(repairs, choice)
+    and keeps_prerequisites_after(repairs, choice)
+    and strands_no_part(repairs, choice)
     and every step in steps {
       if is_owed(step, repairs) and may_work_on(step, repairs) {
-        is_billed_by_stopping(step, repairs, stop)
-          or may_work_on_after(step, repairs, approve, decline, stop)
+        is_billed_by_stopping(step, repairs, choice) or may_work_on_after(step, repairs, choice)
       }
     }
-}
-
-// Rule 8. These repairs are approved, and no other approval depends on them. Each either can't
-// start yet, or has no part that stopping would charge for, and no step that's been done, unless a
-// finished or stopped repair pays for it.
-pub spec fn can_be_taken_back(numbers: [Int], steps: [Step], repairs: [Repair]) -> Bool {
-  (every number in numbers { status_of(number, repairs) is some(:approved) })
-    and every repair in repairs {
-      if numbers.has(repair.number) {
-        not may_start(repair, repairs)
-          or (part_price_if_stopped(repair) == 0 and every step in steps {
-            not (repair.steps.has(step.number) and has_unbilled_work(step))
-          })
-      } else if repair.status is :approved | :finished {
-        every number in repair.depends_on { not numbers.has(number) }
-      }
-    }
-}
-
-// Rule 8. These are just an undecided repair and the approved ones that depend on it.
-pub spec fn is_undecided_with_dependents(numbers: [Int], repairs: [Repair]) -> Bool {
-  (every number in numbers { 1 <= number <= repairs.size }) and any undecided in repairs {
-    undecided.status == :proposed and every repair in repairs {
-      numbers.has(repair.number)
-        == (repair.number == undecided.number
-          or (repair.status == :approved and repair.depends_on.has(undecided.number)))
-    }
-  }
-}
-
-// Rule 8. These are just the approved repairs.
-pub spec fn are_all_approved(numbers: [Int], repairs: [Repair]) -> Bool {
-  (every number in numbers { 1 <= number <= repairs.size })
-    and every repair in repairs { numbers.has(repair.number) == (repair.status == :approved) }
 }
 
 // How often a choice has to charge a step: as often as it's billed, and once more if a stop bills
 // it, or if an approved repair then needs it and can't share the last of those.
-pub spec fn times_charged_after(
-  step: Step,
-  repairs: [Repair],
-  approve: [Int],
-  decline: [Int],
-  stop: [Int],
-) -> Int {
-  if is_billed_by_stopping(step, repairs, stop) { return step.billed_for.size + 1 }
+pub spec fn times_charged_after(step: Step, repairs: [Repair], choice: Choice) -> Int {
+  if is_billed_by_stopping(step, repairs, choice) { return step.billed_for.size + 1 }
 
   needs_own_charge = step.billed_for.is_empty()
     or has_to_be_repeated(step, repairs)
     or times_charged(step, repairs) > step.billed_for.size
-  is_needed = is_waited_for_after(step, repairs, approve, decline, stop)
+  is_needed = is_waited_for_after(step, repairs, choice)
   step.billed_for.size + if is_needed and needs_own_charge { 1 } else { 0 }
 }
 
-pub spec fn labor_price_after(
-  step: Step,
-  repairs: [Repair],
-  approve: [Int],
-  decline: [Int],
-  stop: [Int],
-) -> Int {
-  step.cents * times_charged_after(step, repairs, approve, decline, stop)
+pub spec fn labor_price_after(step: Step, repairs: [Repair], choice: Choice) -> Int {
+  step.cents * times_charged_after(step, repairs, choice)
 }
 
-pub spec fn part_price_after(repair: Repair, approve: [Int], decline: [Int], stop: [Int]) -> Int {
-  part_price_as(status_after(repair, approve, decline, stop), repair)
+pub spec fn part_price_after(repair: Repair, choice: Choice) -> Int {
+  part_price_as(status_after(repair, choice), repair)
 }
 
-pub spec fn price_after(
-  steps: [Step],
-  repairs: [Repair],
-  approve: [Int],
-  decline: [Int],
-  stop: [Int],
-) -> Int {
-  steps.sum(step => labor_price_after(step, repairs, approve, decline, stop))
-    + repairs.sum(repair => part_price_after(repair, approve, decline, stop))
+pub spec fn price_after(steps: [Step], repairs: [Repair], choice: Choice) -> Int {
+  steps.sum(step => labor_price_after(step, repairs, choice))
+    + repairs.sum(repair => part_price_after(repair, choice))
 }
 
 // It's approved, and every repair that it depends on is approved or finished.
@@ -579,6 +507,59 @@ pub spec fn is_ready_to_invoice(steps: [Step], repairs: [Repair], without_estima
       repair.status != :approved and not awaits_consent(repair, repairs)
     })
     and every step in steps { step.stage is :idle | :done }
+}
+
+// ## The three ways out in rule 8
+
+pub spec fn takes_back_approvals(choice: Choice, steps: [Step], repairs: [Repair]) -> Bool {
+  choice.approve.is_empty()
+    and choice.stop.is_empty()
+    and not choice.decline.is_empty()
+    and can_be_taken_back(choice.decline, steps, repairs)
+}
+
+pub spec fn declines_undecided(choice: Choice, repairs: [Repair]) -> Bool {
+  choice.approve.is_empty()
+    and choice.stop.is_empty()
+    and is_undecided_with_dependents(choice.decline, repairs)
+}
+
+pub spec fn stops_all(choice: Choice, repairs: [Repair]) -> Bool {
+  choice.approve.is_empty() and choice.decline.is_empty() and are_all_approved(choice.stop, repairs)
+}
+
+// These repairs are approved, and no other approval depends on them. Each either can't
+// start yet, or has no part that stopping would charge for, and no step that's been done, unless a
+// finished or stopped repair pays for it.
+spec fn can_be_taken_back(numbers: [Int], steps: [Step], repairs: [Repair]) -> Bool {
+  (every number in numbers { status_of(number, repairs) is some(:approved) })
+    and every repair in repairs {
+      if numbers.has(repair.number) {
+        not may_start(repair, repairs)
+          or (part_price_if_stopped(repair) == 0 and every step in steps {
+            not (repair.steps.has(step.number) and has_unbilled_work(step))
+          })
+      } else if repair.status is :approved | :finished {
+        every number in repair.depends_on { not numbers.has(number) }
+      }
+    }
+}
+
+// These are just an undecided repair and the approved ones that depend on it.
+pub spec fn is_undecided_with_dependents(numbers: [Int], repairs: [Repair]) -> Bool {
+  (every number in numbers { 1 <= number <= repairs.size }) and any undecided in repairs {
+    undecided.status == :proposed and every repair in repairs {
+      numbers.has(repair.number)
+        == (repair.number == undecided.number
+          or (repair.status == :approved and repair.depends_on.has(undecided.number)))
+    }
+  }
+}
+
+// These are just the approved repairs.
+spec fn are_all_approved(numbers: [Int], repairs: [Repair]) -> Bool {
+  (every number in numbers { 1 <= number <= repairs.size })
+    and every repair in repairs { numbers.has(repair.number) == (repair.status == :approved) }
 }
 
 // ## The work list

@@ -4,6 +4,7 @@ import server/row_ids { Id }
 import ./access { Jobs }
 import ./board { Awaited }
 import ./charges
+import ./choice { Choice }
 import ./job { Job, Money }
 import ./lines { Repair, Stage, Status, Step, StepKind }
 import ./pricing
@@ -78,10 +79,11 @@ pub fn show(stored: Stored) -> JobView {
   spec steps = stored.job.steps
   spec repairs = stored.job.repairs
   claim result.estimate_cents
-    == rules.price_after(steps, repairs, rules.awaiting_consent(repairs), [], [])
+    == rules.price_after(steps, repairs, Choice { approve: rules.awaiting_consent(repairs) })
   claim every shown in result.repairs {
     if shown.adds_cents is some(added) {
-      result.bill.total_cents + added == rules.price_after(steps, repairs, [shown.number], [], [])
+      result.bill.total_cents + added
+        == rules.price_after(steps, repairs, Choice { approve: [shown.number] })
     }
   }
 

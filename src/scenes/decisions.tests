@@ -42,6 +42,13 @@ test "only the job's customer decides, and only at the right total" {
   })
 }
 
+test "a decision whose body has two faults is refused for the first" {
+  with_server(() => {
+    reply = short_estimate([battery]).decide(`{"approve": true, "total_cents": "all"}`)
+    expect reply.status() == 400 and reply.text_at("error") == "approve: must be a list"
+  })
+}
+
 test "the ceiling stands until the customer moves it" {
   with_server(() => {
     shop = full_estimate()

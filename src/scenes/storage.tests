@@ -4,6 +4,7 @@ import random
 import server/db
 import server/scenarios { Reply }
 import server/test_db
+import ../choice { Choice }
 import ../job
 import ../lines { Repair, Step }
 import ../main { with_server }
@@ -36,21 +37,9 @@ type Action =
 // Makes a change to a job in memory, and returns the path and the body that ask the server for it.
 fn act(edit kept: job.Job, action: Action, number: Int) -> (Text, Text) {
   match action {
-    :approve | :decline | :stop => {
-      approve: List<Int> = if action == :approve { [number] } else { [] }
-      decline: List<Int> = if action == :decline { [number] } else { [] }
-      stop: List<Int> = if action == :stop { [number] } else { [] }
-      quote = kept.quote(approve, decline, stop)
-      decision = job.Decision {
-        approve,
-        decline,
-        stop,
-        total_cents: pricing.total(quote.steps, quote.repairs),
-      }
-
-      kept.decide(decision)
-      ("/decisions", json.encode(decision))
-    }
+    :approve => decide(edit kept, Choice { approve: [number] })
+    :decline => decide(edit kept, Choice { decline: [number] })
+    :stop => decide(edit kept, Choice { stop: [number] })
     :do_step => {
       kept.do_step(number)
       ("/steps/{number}/done", "")
@@ -82,6 +71,15 @@ fn act(edit kept: job.Job, action: Action, number: Int) -> (Text, Text) {
   }
 }
 
+fn decide(edit kept: job.Job, choice: Choice) -> (Text, Text) {
+  quote = kept.quote(choice)
+  total = pricing.total(quote.steps, quote.repairs)
+  kept.decide(choice, total)
+
+  lists = json.object().put("approve", choice.approve).put("decline", choice.decline)
+  ("/decisions", lists.put("stop", choice.stop).put("total_cents", total).finish())
+}
+
 fn expect_rows(kept: job.Job) {
   with db.Pool = db.new_pool(), db.Db = test_db.of_scene() {
     expect db.all<Step>("select * from step order by number") == kept.steps
@@ -94,9 +92,8 @@ fn expect_rows(kept: job.Job) {
 fn expect_prices_for_approvals(reply: Reply, kept: job.Job) {
   for at, repair in kept.repairs {
     needed = repair.depends_on.filter(number => kept.repairs[number - 1].status != :finished)
-    is_quoted = (kept.quote(needed + [repair.number], [], []).repairs[at] != repair) catch _ {
-      false
-    }
+    choice = Choice { approve: needed + [repair.number] }
+    is_quoted = (kept.quote(choice).repairs[at] != repair) catch _ { false }
 
     expect (reply.json_at("repairs.{at}.adds_cents") != "null") == is_quoted
   }
