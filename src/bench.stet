@@ -4,7 +4,7 @@ import server/db { Tx }
 import server/http { Created }
 import server/verbs { Verbs }
 import ./access { Employee, Technician }
-import ./job { NewRepair, NewStep }
+import ./requests { NewRepair, NewStep }
 import ./store
 import ./view { JobView }
 

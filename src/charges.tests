@@ -1,4 +1,5 @@
-import ./job { Job, NewRepair, NewStep }
+import ./job { Job }
+import ./requests { NewRepair, NewStep }
 
 // One line of the table in charges.stet.
 fn record(job: Job) -> Text {

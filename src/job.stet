@@ -1,13 +1,13 @@
 // One laptop's job, and every change that can be made to it. Nothing here reads or writes.
 import error
-import json { Json }
 import sql { Row }
-import unicode
 import ./charges
 import ./choice { Choice }
-import ./lines { Price, Repair, RepairNumbers, Status, Step, StepKind, max_repairs, max_steps }
+import ./lines { Repair, Status, Step, max_repairs, max_steps }
 import ./pricing
+import ./requests { NewRepair, NewStep }
 import ./rules
+import ./step_names
 
 pub type Amount = Int where it >= 0
 
@@ -217,32 +217,6 @@ pub fn Job.check_correction(self, is_move: Bool) {
 
 // ## Writing the estimate
 
-type Name = Text
-  where it.char_count() <= 200 and not unicode.trim(it).is_empty(), "needs 1 to 200 characters"
-
-type Finding = Text where it.char_count() <= 2_000
-type StepNumbers = List<Int> where 1 <= it.size <= 30
-
-pub data NewStep { name: Name, kind: StepKind, cents: Price }
-pub NewStep is Json
-
-pub data NewPart {
-  name: Name,
-  cents: Price,
-  return_fee_cents: Price = 0,
-  is_in_stock: Bool = false,
-} where return_fee_cents <= cents, "can't have a return fee that's over its price"
-
-pub data NewRepair {
-  title: Name,
-  finding: Finding? = none,
-  steps: StepNumbers,
-  depends_on: RepairNumbers = [],
-  part: NewPart? = none,
-}
-
-pub NewRepair is Json
-
 pub fn Job.add_step(edit self, new: NewStep) {
   @check_not_invoiced()
   if @steps.size >= max_steps {
@@ -276,24 +250,12 @@ fn Job.listed_step(self, number: Int, new: NewStep) -> Step {
 
 // A step that was listed twice would be charged twice.
 fn Job.check_name_is_free(self, number: Int, name: Str) {
-  key = step_key(name)
+  key = step_names.key(name)
   for other in @steps {
-    if other.number != number and step_key(other.name) == key {
+    if other.number != number and step_names.key(other.name) == key {
       fail error.conflict("step {other.number} already has that name", code: "step_exists")
     }
   }
-}
-
-// Two names match if they differ only in case, in spacing, or in these invisible characters.
-fn step_key(name: Str) -> Text {
-  var visible = ""
-  for c in name.chars {
-    if c is not '\u{ad}' | '\u{200b}'..='\u{200d}' | '\u{2060}' | '\u{feff}' {
-      visible.push_char(c)
-    }
-  }
-
-  unicode.name_key(unicode.words(visible).join(" "))
 }
 
 pub fn Job.add_repair(edit self, new: NewRepair) {

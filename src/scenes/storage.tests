@@ -9,6 +9,7 @@ import ../job
 import ../lines { Repair, Step }
 import ../main { with_server }
 import ../pricing
+import ../requests { NewRepair, NewStep }
 import ../view
 import ./prices {
   all_out_of_stock, approve_battery, battery, battery_only, board, fan, full_steps, with_full_steps,
@@ -104,9 +105,9 @@ test "a job that's saved and loaded at each change stays equal to one in memory"
   with_server(() => {
     shop = full_estimate()
     var kept = job.Job(), rng = random.new(seed)
-    for step in full_steps { kept.add_step(json.decode<job.NewStep>(step)) }
+    for step in full_steps { kept.add_step(json.decode<NewStep>(step)) }
     for repair in with_full_steps(all_out_of_stock) {
-      kept.add_repair(json.decode<job.NewRepair>(json.encode(repair)))
+      kept.add_repair(json.decode<NewRepair>(json.encode(repair)))
     }
 
     // The database checks the board at each change, so these try its rule on prerequisites too.
@@ -115,7 +116,7 @@ test "a job that's saved and loaded at each change stays equal to one in memory"
       `{"title": "Paste", "steps": [1], "depends_on": [1, 4], "part": {"name": "P", "cents": 900, "return_fee_cents": 200}}`,
     ] {
       expect shop.bench("/repairs", repair).status() == 201
-      kept.add_repair(json.decode<job.NewRepair>(repair))
+      kept.add_repair(json.decode<NewRepair>(repair))
     }
 
     for turn in 0..400 {
