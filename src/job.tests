@@ -5,6 +5,8 @@ import ./board
 import ./lines { StepKind }
 import ./requests { NewPart }
 
+// ## The model
+
 // Once it's worked, and one of these repairs may start, only the shop may tear it up.
 data Ticket { repairs: List<Int>, is_worked: Bool }
 
@@ -57,6 +59,10 @@ fn Model.is_blocked(self, number: Int) -> Bool {
 
 fn Model.may_start(self, number: Int) -> Bool {
   @repairs[number].status == :approved and not @needs_any(number, [:proposed])
+}
+
+fn Model.awaiting_consent(self) -> List<Int> {
+  @repairs.keys().filter(number => @repairs[number].status == :proposed and not @is_blocked(number))
 }
 
 fn Model.is_consistent(self) -> Bool {
@@ -241,7 +247,7 @@ fn Model.withdraw(edit self, number: Int, is_manager: Bool) -> Bool {
   true
 }
 
-// ## Driving both
+// ## Making each change to both the job and the model
 
 type Run { rng: random.Rng, job: Job = Job(), model: Model = Model {} }
 
@@ -324,6 +330,203 @@ fn Run.withdraw(edit self, number: Int, is_manager: Bool = false) {
   expect pricing.total(@job.steps, @job.repairs) == @model.total() and @model.total() <= before
 }
 
+fn Run.do_step(edit self, number: Int) {
+  expect succeeded(() => @job.do_step(number)) == @model.do_step(number)
+}
+
+fn Run.do_every_step(edit self) {
+  for step in 1..=@model.steps.size { @do_step(step) }
+}
+
+fn Run.order_part(edit self, number: Int) {
+  expect succeeded(() => @job.order_part(number)) == @model.order_part(number)
+}
+
+fn Run.receive_part(edit self, number: Int) {
+  @job.receive_part(number)
+  @model.repairs[number].is_part_here = true
+}
+
+fn Run.fit_part(edit self, number: Int) {
+  expect succeeded(() => @job.fit_part(number)) == @model.fit_part(number)
+}
+
+fn Run.finish(edit self, number: Int) {
+  expect succeeded(() => @job.finish_repair(number)) == @model.finish(number)
+}
+
+fn Run.receive_and_finish(edit self, number: Int) {
+  @receive_part(number)
+  @finish(number)
+}
+
+// Finishes every repair that can be, and closes up, so that the next approval is a late one.
+fn Run.catch_up(edit self) {
+  for number in 1..=@model.repairs.size {
+    @do_every_step()
+    @receive_and_finish(number)
+  }
+
+  @do_every_step()
+  for step in 1..=@model.steps.size { @close_step(step) }
+}
+
+// From any state, the shop can drop what's unanswered, finish the rest and close up.
+fn Run.wrap_up(edit self) {
+  for number in reverse 1..@model.repairs.size + 1 {
+    if @model.repairs[number].status == :proposed or @model.needs_any(number, [:proposed]) {
+      @withdraw(number)
+    }
+  }
+
+  @catch_up()
+}
+
+// ## Choosing what happens next
+
+// Returns one of these actions, each as often as its weight says.
+fn Run.pick<T: Plain>(edit self, actions: [T], weight: fn(T) -> Size) -> T {
+  lots = actions.flat_map(action => List.filled(weight(action), action))
+  lots[@rng.below(lots.size)]
+}
+
+table Action   | weight: Size {
+  list_repair  | 2
+  decide       | 4
+  set_ceiling  | 1
+  receive_part | 4
+  do_step      | 12
+  close_step   | 5
+  finish       | 10
+  catch_up     | 1
+  withdraw     | 1
+}
+
+fn Run.act(edit self) {
+  count = @model.repairs.size
+  (step, repair) = (@rng.below(@model.steps.size) + 1, @rng.below(count) + 1)
+  match @pick(Action.all, action => action.weight) {
+    :list_repair => @add_repair()
+    :decide => @decide(Choice { approve: @some_of(count, 2), decline: @some_of(count, 1) })
+    :set_ceiling => @decide(Choice {}, new_ceiling: @rng.below(12_000))
+    :receive_part => @receive_part(repair)
+    :do_step => @do_step(step)
+    :close_step => @close_step(step)
+    :finish => @finish(repair)
+    :catch_up => @catch_up()
+    :withdraw => @withdraw(repair)
+  }
+}
+
+// What a run may add to those actions, and in one turn of how many. These have runs of their own,
+// since they leave few repairs to be approved late.
+table Theme  | one_in: Int {
+  write_offs | 20
+  mistakes   | 3
+  stops      | 3
+}
+
+// The first of these themes that's drawn gets the turn.
+fn Run.take_turn(edit self, themes: [Theme]) {
+  for theme in themes {
+    if @rng.below(theme.one_in) > 0 { continue }
+    return match theme {
+      :write_offs => @write_off()
+      :mistakes => @act_around_mistakes()
+      :stops => @act_around_stops()
+    }
+  }
+
+  @act()
+}
+
+// Approves a new repair that needs another, does every step, and withdraws whatever may start.
+fn Run.write_off(edit self) {
+  @add_repair([@rng.below(@model.repairs.size) + 1])
+  @decide(Choice { approve: [@model.repairs.size] })
+  @do_every_step()
+  for number in reverse 1..@model.repairs.size + 1 {
+    if @model.repairs[number].status == :approved and not @model.needs_any(number, [:proposed]) {
+      @withdraw(number)
+    }
+  }
+}
+
+table MistakeAction  | weight: Size {
+  approve_new_repair | 1
+  finish_most        | 1
+  withdraw           | 1
+}
+
+fn Run.act_around_mistakes(edit self) {
+  count = @model.repairs.size
+  match @pick(MistakeAction.all, action => action.weight) {
+    :approve_new_repair => {
+      @add_repair()
+      @decide(Choice { approve: [count + 1] })
+    }
+    :finish_most => {
+      @do_every_step()
+      for number in approved(@job) {
+        if @rng.below(3) > 0 { @receive_and_finish(number) }
+      }
+    }
+    :withdraw => {
+      // It's mostly a finished repair, and mostly a manager who asks.
+      finished = @model.repairs.keys().filter(number => @model.repairs[number].status == :finished)
+      choices = finished + [@rng.below(count) + 1]
+      @withdraw(choices[@rng.below(choices.size)], is_manager: @rng.below(8) > 0)
+    }
+  }
+}
+
+table StopAction     | weight: Size {
+  order_part         | 3
+  fit_part           | 3
+  approve_new_repair | 2
+  do_every_step      | 1
+  stop_any           | 1
+  stop_approved      | 2
+}
+
+fn Run.act_around_stops(edit self) {
+  (count, candidates) = (@model.repairs.size, approved(@job))
+
+  // It's mostly an approved repair, since few others would be accepted.
+  choices = candidates + [@rng.below(count) + 1]
+  repair = choices[@rng.below(choices.size)]
+  match @pick(StopAction.all, action => action.weight) {
+    :order_part => @order_part(repair)
+    :fit_part => @fit_part(repair)
+    :approve_new_repair => {
+      @add_repair()
+      @decide(Choice { approve: [count + 1] })
+      if @rng.below(2) == 0 { @order_part(count + 1) }
+    }
+    :do_every_step => @do_every_step()
+    :stop_any => @stop(@some_of(count, 2))
+    :stop_approved => @stop(@some_of(candidates.size, 1).map(at => candidates[at - 1]) + [repair])
+  }
+}
+
+// Stops these repairs, often while deciding on others.
+fn Run.stop(edit self, stop: [Int]) {
+  count = @model.repairs.size
+  @decide(Choice { approve: @some_of(count, 1), decline: @some_of(count, 1), stop })
+}
+
+// ## What's checked after each turn
+
+fn Run.check(self) {
+  @compare_prices()
+  @compare_board()
+  @compare_declines()
+  @compare_stops()
+  @check_no_is_an_answer()
+  @check_parts_list()
+  @check_invoice_list()
+}
+
 fn approved(job: Job) -> List<Int> {
   job.repairs.filter(repair => repair.status == :approved).map(repair => repair.number)
 }
@@ -340,27 +543,6 @@ fn declinable(job: Job) -> List<Int> {
     .filter(number => succeeded(() => _ = job.quote(Choice { decline: [number] })))
 }
 
-fn Run.act(edit self) {
-  (step, repair) = (@rng.below(@model.steps.size) + 1, @rng.below(@model.repairs.size) + 1)
-  match @rng.below(40) {
-    0 | 28 => @add_repair()
-    29 => @catch_up()
-    1 => @withdraw(repair)
-    2 => @decide(Choice {}, new_ceiling: @rng.below(12_000))
-    3..=6 => @decide(Choice {
-      approve: @some_of(@model.repairs.size, 2),
-      decline: @some_of(@model.repairs.size, 1),
-    })
-    7..=10 => {
-      @job.receive_part(repair)
-      @model.repairs[repair].is_part_here = true
-    }
-    11..=15 => @close_step(step)
-    16..=27 => expect succeeded(() => @job.do_step(step)) == @model.do_step(step)
-    else => expect succeeded(() => @job.finish_repair(repair)) == @model.finish(repair)
-  }
-}
-
 fn Run.compare_prices(self) {
   expect pricing.total(@job.steps, @job.repairs) == @model.total()
   for repair in @job.repairs {
@@ -370,17 +552,14 @@ fn Run.compare_prices(self) {
     }
   }
 
-  open = @model.repairs.keys().filter(number => {
-    @model.repairs[number].status == :proposed and not @model.is_blocked(number)
-  })
+  approve_all = Choice { approve: @model.awaiting_consent() }
+  expect @model.after_choice(approve_all).map(next => next.total()) == some(@job.estimate())
+}
 
-  expect @model.after_choice(Choice { approve: open }).map(next => next.total())
-    == some(@job.estimate())
-  expect board.awaited_by(@job).has(:consent) == not open.is_empty()
-  expect board.awaited_by(@job).has(:work) == @model.awaits_work()
-
-  var trial = copy @job
-  expect succeeded(() => trial.issue_invoice()) == (board.awaited_by(@job) == [:invoice])
+fn Run.compare_board(self) {
+  awaited = board.awaited_by(@job)
+  expect awaited.has(:consent) == not @model.awaiting_consent().is_empty()
+  expect awaited.has(:work) == @model.awaits_work()
 }
 
 fn Run.compare_declines(self) {
@@ -417,133 +596,23 @@ fn Run.check_parts_list(self) {
   expect board.awaited_by(@job).has(:parts) == has_to_get_part
 }
 
-// From any state, the shop can drop what's unanswered, finish the rest and close up.
-fn Run.wrap_up(edit self) {
-  for number in reverse 1..@model.repairs.size + 1 {
-    if @model.repairs[number].status == :proposed or @model.needs_any(number, [:proposed]) {
-      @withdraw(number)
-    }
-  }
-
-  @catch_up()
+// Whatever the model says, a job can be invoiced just when that's all that it awaits.
+fn Run.check_invoice_list(self) {
+  var trial = copy @job
+  expect succeeded(() => trial.issue_invoice()) == (board.awaited_by(@job) == [:invoice])
 }
 
-// Finishes every repair that can be, and closes up, so that the next approval is a late one.
-fn Run.catch_up(edit self) {
-  for number in 1..=@model.repairs.size {
-    @do_every_step()
-    @finish(number)
-  }
-
-  @do_every_step()
-  for step in 1..=@model.steps.size { @close_step(step) }
-}
-
-// Approves a new repair that needs another, does every step, and withdraws whatever may start.
-fn Run.write_off(edit self) {
-  @add_repair([@rng.below(@model.repairs.size) + 1])
-  @decide(Choice { approve: [@model.repairs.size] })
-  @do_every_step()
-  for number in reverse 1..@model.repairs.size + 1 {
-    if @model.repairs[number].status == :approved and not @model.needs_any(number, [:proposed]) {
-      @withdraw(number)
-    }
-  }
-}
-
-// Records a part, lists a repair, or stops some approved repairs, often while deciding on others.
-fn Run.act_around_stops(edit self) {
-  (count, candidates) = (@model.repairs.size, approved(@job))
-
-  // It's mostly an approved repair, since few others would be accepted.
-  choices = candidates + [@rng.below(count) + 1]
-  repair = choices[@rng.below(choices.size)]
-  match @rng.below(12) {
-    0..=2 => @order_part(repair)
-    3..=5 => expect succeeded(() => @job.fit_part(repair)) == @model.fit_part(repair)
-    6 | 7 => {
-      @add_repair()
-      @decide(Choice { approve: [count + 1] })
-      if @rng.below(2) == 0 { @order_part(count + 1) }
-    }
-    8 => @do_every_step()
-    9 => @decide(Choice {
-      approve: @some_of(count, 1),
-      decline: @some_of(count, 1),
-      stop: @some_of(count, 2),
-    })
-    else => {
-      stop = @some_of(candidates.size, 1).map(at => candidates[at - 1]) + [repair]
-      @decide(Choice { approve: @some_of(count, 1), decline: @some_of(count, 1), stop })
-    }
-  }
-}
-
-// Approves a new repair, finishes some, or withdraws one, which is mostly a finished one.
-fn Run.act_around_mistakes(edit self) {
-  count = @model.repairs.size
-  match @rng.below(6) {
-    0 | 1 => {
-      @add_repair()
-      @decide(Choice { approve: [count + 1] })
-    }
-    2 | 3 => {
-      @do_every_step()
-      for number in approved(@job) {
-        if @rng.below(3) > 0 { @finish(number) }
-      }
-    }
-    else => {
-      finished = @model.repairs.keys().filter(number => @model.repairs[number].status == :finished)
-      choices = finished + [@rng.below(count) + 1]
-      @withdraw(choices[@rng.below(choices.size)], is_manager: @rng.below(8) > 0)
-    }
-  }
-}
-
-fn Run.finish(edit self, number: Int) {
-  @job.receive_part(number)
-  @model.repairs[number].is_part_here = true
-  expect succeeded(() => @job.finish_repair(number)) == @model.finish(number)
-}
-
-fn Run.order_part(edit self, number: Int) {
-  expect succeeded(() => @job.order_part(number)) == @model.order_part(number)
-}
-
-fn Run.do_every_step(edit self) {
-  for step in 1..=@model.steps.size {
-    expect succeeded(() => @job.do_step(step)) == @model.do_step(step)
-  }
-}
+// ## The tests
 
 // Returns the invoiced job.
-fn run_job(
-  seed: u64,
-  has_write_offs: Bool = false,
-  has_stops: Bool = false,
-  has_mistakes: Bool = false,
-) -> Job {
+fn run_job(seed: u64, themes: [Theme] = []) -> Job {
   var run = Run { rng: random.new(seed) }
   for _ in 0..4 { run.add_step() }
-  run.compare_prices()
+  run.check()
   for _ in 0..3 { run.add_repair() }
   for _ in 0..run.rng.below(150) {
-    if has_write_offs and run.rng.below(20) == 0 {
-      run.write_off()
-    } else if has_mistakes and run.rng.below(3) == 0 {
-      run.act_around_mistakes()
-    } else if has_stops and run.rng.below(3) == 0 {
-      run.act_around_stops()
-    } else {
-      run.act()
-    }
-
-    run.compare_prices()
-    run.compare_declines()
-    run.compare_stops()
-    run.check_no_is_an_answer()
-    run.check_parts_list()
+    run.take_turn(themes)
+    run.check()
   }
 
   run.wrap_up()
@@ -570,22 +639,21 @@ test "those jobs often have to repeat a step" {
   expect with_repeats >= 20
 }
 
-// These have runs of their own, since they leave few repairs to be approved late.
 test "a job whose work is often written off agrees with the model too" (seed: u64) {
-  _ = run_job(seed, has_write_offs: true)
+  _ = run_job(seed, [:write_offs])
 }
 
 test "a job whose repairs are often stopped agrees with the model too" (
   seed: u64,
   has_write_offs: Bool,
 ) {
-  _ = run_job(seed, has_write_offs, has_stops: true)
+  _ = run_job(seed, if has_write_offs { [:write_offs, :stops] } else { [:stops] })
 }
 
 test "those jobs often bill a stopped repair for a step, a fitted part and a return fee" {
   var with_step = 0, with_part = 0, with_fee = 0
   for seed in 0..200 {
-    job = run_job(u64(seed), has_stops: true)
+    job = run_job(u64(seed), [:stops])
     stopped = job.repairs.filter(repair => repair.status == :stopped)
     if stopped.any(repair => job.steps.any(step => step.billed_for.has(repair.number))) {
       with_step += 1
@@ -604,5 +672,5 @@ test "a job whose finished repairs are often withdrawn agrees with the model too
   seed: u64,
   has_stops: Bool,
 ) {
-  _ = run_job(seed, has_stops: has_stops, has_mistakes: true)
+  _ = run_job(seed, if has_stops { [:mistakes, :stops] } else { [:mistakes] })
 }
