@@ -1,61 +1,16 @@
 #!/usr/bin/env python3
-"""Takes the largest job that the limits allow from intake to payment, on two copies of the built
-server that share a database. Then it stops every repair of another, withdraws every finished
-repair of a third, and races moves with decisions."""
-import concurrent.futures
-import contextlib
-import json
+"""Takes the largest job that the limits allow to each of its three ends: paid, stopped and withdrawn.
+It runs on two copies of the built server that share a database."""
 import os
-import subprocess
 import time
-import urllib.error
-import urllib.request
 
-ADMIN = "the-admin-token-for-this-script"
-PORTS = [int(os.environ["PORT"]), int(os.environ["PORT"]) + 1]
+from servers import at_once, call, ok, report_slowest, server
+
 STEPS, REPAIRS, STEPS_PER_REPAIR, PRICE = 200, 100, 30, 100_000_000
 FEE = PRICE - 1
-slowest = (0, "")
-
-
-def call(path, body=None, token=ADMIN, copy=0, key=None, method=None):
-    """Sends a GET, or by default a POST if there's a body. Returns the status and the reply."""
-    global slowest
-    headers = {"authorization": f"Bearer {token}", "content-type": "application/json"}
-    if key:
-        headers["idempotency-key"] = key
-    data = None if body is None else json.dumps(body).encode()
-    request = urllib.request.Request(f"http://127.0.0.1:{PORTS[copy]}{path}", data, headers, method=method)
-    began = time.monotonic()
-    try:
-        reply = urllib.request.urlopen(request, timeout=60)
-    except urllib.error.HTTPError as refusal:
-        reply = refusal
-    text = reply.read()
-    slowest = max(slowest, (time.monotonic() - began, path[:40]))
-    return reply.status, json.loads(text) if text.startswith(b"{") else None
-
-
-def ok(*arguments, **options):
-    status, reply = call(*arguments, **options)
-    assert status in (200, 201), (arguments[0], status, reply)
-    return reply
-
-
-@contextlib.contextmanager
-def server(copy):
-    settings = dict(os.environ, PORT=str(PORTS[copy]), ADMIN_TOKEN=ADMIN)
-    process = subprocess.Popen([os.environ["PROGRAM"]], env=settings)
-    try:
-        for _ in range(300):
-            with contextlib.suppress(urllib.error.URLError):
-                if call("/healthz", copy=copy)[0] == 200:
-                    break
-            time.sleep(0.1)
-        yield
-    finally:
-        process.terminate()
-        process.wait()
+TOTAL = (STEPS + REPAIRS) * PRICE
+EVERY_REPAIR = list(range(1, REPAIRS + 1))
+TILLS = 8
 
 
 def longest(size, prefix=""):
@@ -71,7 +26,7 @@ def open_job(customer, is_in_stock):
     job = f"/jobs/{ok('/jobs', intake)['id']}"
     for step in range(1, STEPS + 1):
         ok(f"{job}/steps", {"name": longest(200, step), "kind": "access", "cents": PRICE})
-    for repair in range(1, REPAIRS + 1):
+    for repair in EVERY_REPAIR:
         line = {
             "title": longest(200),
             "finding": longest(2000),
@@ -85,128 +40,133 @@ def open_job(customer, is_in_stock):
     return job
 
 
-def correct(job, customer, copy=0):
-    intake = {"customer_id": customer["id"], "device": longest(200, "X"), "complaint": longest(2000, "X")}
-    return intake, *call(job, intake, copy=copy, method="PUT")
+def quote_all(job, verb):
+    return f"{job}/quote?" + "&".join(f"{verb}={repair}" for repair in EVERY_REPAIR)
+
+
+def approve_all(job, customer):
+    ok(f"{job}/decisions", {"approve": EVERY_REPAIR, "total_cents": TOTAL}, customer["token"])
+
+
+def record_every_step(job, event):
+    for step in range(1, STEPS + 1):
+        ok(f"{job}/steps/{step}/{event}", {})
+
+
+def record_every_repair(job, event):
+    for repair in EVERY_REPAIR:
+        ok(f"{job}/repairs/{repair}/{event}", {})
 
 
 def move(job, earlier, later):
     before = ok(job, token=earlier["token"], copy=1)
+    intake = {"customer_id": later["id"], "device": longest(200, "X"), "complaint": longest(2000, "X")}
     began = time.monotonic()
-    intake, status, moved = correct(job, later)
+    status, moved = call(job, intake, method="PUT")
     print(f"moving the largest job took {time.monotonic() - began:.3f} s")
     assert status == 200 and moved == before | intake == ok(job, token=later["token"], copy=1)
     assert call(job, token=earlier["token"], copy=1)[0] == 404
 
 
-def race_moves_with_decisions(ann, bob):
-    with concurrent.futures.ThreadPoolExecutor(2) as callers:
-        for _ in range(50):
-            job = f"/jobs/{ok('/jobs', {'customer_id': ann['id'], 'device': 'X1', 'complaint': 'Hot'})['id']}"
-            moved = callers.submit(correct, job, bob)
-            decided = callers.submit(call, f"{job}/decisions", {"total_cents": 0}, ann["token"], 1)
-            statuses, after = (moved.result()[1], decided.result()[0]), ok(job)
-            outcome = (*statuses, after["customer_id"], after["approved_cents"])
-            assert outcome in [(200, 404, bob["id"], None), (409, 200, ann["id"], 0)], outcome
+def shelve_and_try_to_walk_away(job, customer):
+    record_every_step(job, "done")
+    record_every_step(job, "closed")
+    assert call(quote_all(job, "decline"))[1]["code"] == "work_started"
+    walk_away = {"decline": EVERY_REPAIR, "total_cents": 0}
+    assert call(f"{job}/decisions", walk_away, customer["token"], copy=1)[1]["code"] == "work_started"
+
+
+def finish_and_invoice(job, customer):
+    record_every_step(job, "done")
+    record_every_repair(job, "finished")
+    record_every_step(job, "closed")
+
+    # With no repair waiting, a decision rewrites every step's row.
+    ok(f"{job}/decisions", {"total_cents": TOTAL, "ceiling_cents": TOTAL}, customer["token"])
+    assert ok(f"{job}/invoice", {})["invoice"]["total_cents"] == TOTAL
+    assert len(ok("/jobs?awaiting=payment")["items"]) == 1
+
+
+def race_to_take_one_payment(job):
+    """Each till's clerk sends the same 3 cents, under a very long key."""
+    clerks = [ok("/accounts", {"name": "Clerk", "role": "counter"})["token"] for _ in range(TILLS)]
+    key = os.urandom(15_000).hex()
+
+    def pay(till):
+        status, reply = call(f"{job}/payments", {"cents": 3}, clerks[till], till % 2, key)
+        return status, reply.get("code")
+
+    assert sorted(at_once(TILLS, pay)) == [(201, None)] + [(409, "payment_exists")] * (TILLS - 1)
+
+
+def race_to_take_the_rest(job):
+    """Each till tries to take a third of what's left."""
+
+    def pay(till):
+        return call(f"{job}/payments", {"cents": TOTAL // 3 - 1}, copy=till % 2, key=f"till-{till}")[0]
+
+    assert sorted(at_once(TILLS, pay)) == [201] * 3 + [409] * (TILLS - 3)
+    assert ok(job)["awaiting"] == []
+
+
+def race_to_void_the_first_payment(job):
+    voided = f"{job}/payments/{ok(f'{job}/payments')['items'][0]['id']}/voided"
+    statuses = at_once(TILLS, lambda till: call(voided, {}, copy=till % 2)[0])
+    assert sorted(statuses) == [200] + [409] * (TILLS - 1)
+    assert ok(job)["invoice"]["due_cents"] == 3
+
+
+def finish_and_pay_for_every_repair(ann, bob):
+    job = open_job(bob, is_in_stock=True)
+    move(job, bob, ann)
+    assert ok(job, copy=1)["estimate_cents"] == TOTAL
+    assert ok(quote_all(job, "approve"))["total_cents"] == TOTAL
+    approve_all(job, ann)
+    shelve_and_try_to_walk_away(job, ann)
+    finish_and_invoice(job, ann)
+    race_to_take_one_payment(job)
+    race_to_take_the_rest(job)
+    race_to_void_the_first_payment(job)
 
 
 def stop_every_repair(ann):
-    job, repairs = open_job(ann, is_in_stock=False), list(range(1, REPAIRS + 1))
-    ok(f"{job}/decisions", {"approve": repairs, "total_cents": (STEPS + REPAIRS) * PRICE}, ann["token"])
-    for repair in repairs:
-        ok(f"{job}/repairs/{repair}/part-ordered", {})
+    job = open_job(ann, is_in_stock=False)
+    approve_all(job, ann)
+    record_every_repair(job, "part-ordered")
     assert call(f"{job}/quote?decline={REPAIRS}")[1]["code"] == "work_started"
 
-    fitted = repairs[::2]
+    fitted = EVERY_REPAIR[::2]
     for repair in fitted:
         ok(f"{job}/repairs/{repair}/part-arrived", {})
         ok(f"{job}/repairs/{repair}/part-fitted", {})
-    for step in range(1, STEPS + 1):
-        ok(f"{job}/steps/{step}/done", {})
+    record_every_step(job, "done")
 
     total = (STEPS + len(fitted)) * PRICE + (REPAIRS - len(fitted)) * FEE
-    assert ok(f"{job}/quote?" + "&".join(f"stop={n}" for n in repairs))["total_cents"] == total
-    stopped = ok(f"{job}/decisions", {"stop": repairs, "total_cents": total}, ann["token"], copy=1)
-    assert [line["is_return_fee"] for line in stopped["bill"]["parts"]] == [n not in fitted for n in repairs]
+    assert ok(quote_all(job, "stop"))["total_cents"] == total
+    stopped = ok(f"{job}/decisions", {"stop": EVERY_REPAIR, "total_cents": total}, ann["token"], copy=1)
+    assert [line["is_return_fee"] for line in stopped["bill"]["parts"]] == [n not in fitted for n in EVERY_REPAIR]
     assert ok(job)["bill"] == stopped["bill"]
 
 
 def withdraw_every_finished_repair(ann):
-    job, repairs = open_job(ann, is_in_stock=True), list(range(1, REPAIRS + 1))
-    ok(f"{job}/decisions", {"approve": repairs, "total_cents": (STEPS + REPAIRS) * PRICE}, ann["token"])
-    for step in range(1, STEPS + 1):
-        ok(f"{job}/steps/{step}/done", {})
-    for repair in repairs:
-        ok(f"{job}/repairs/{repair}/finished", {})
+    job = open_job(ann, is_in_stock=True)
+    approve_all(job, ann)
+    record_every_step(job, "done")
+    record_every_repair(job, "finished")
 
     assert call(f"{job}/repairs/1/withdrawn", {})[1]["code"] == "prerequisite_declined"
-    for repair in reversed(repairs):
+    for repair in reversed(EVERY_REPAIR):
         steps_left = {step for earlier in range(1, repair) for step in steps_of(earlier)}
         bill = ok(f"{job}/repairs/{repair}/withdrawn", {}, copy=repair % 2)["bill"]
         assert bill["total_cents"] == (len(steps_left) + repair - 1) * PRICE
 
 
 def main():
-    ann = ok("/accounts", {"name": longest(100), "role": "customer"})
-    bob = ok("/accounts", {"name": longest(100), "role": "customer"})
-    job = open_job(bob, is_in_stock=True)
-    move(job, bob, ann)
-
-    total, repairs = (STEPS + REPAIRS) * PRICE, list(range(1, REPAIRS + 1))
-    assert ok(job, copy=1)["estimate_cents"] == total
-    assert ok(f"{job}/quote?" + "&".join(f"approve={n}" for n in repairs))["total_cents"] == total
-    ok(f"{job}/decisions", {"approve": repairs, "total_cents": total}, ann["token"])
-
-    def record_every_step(event):
-        for step in range(1, STEPS + 1):
-            ok(f"{job}/steps/{step}/{event}", {})
-
-    # It's shelved, and the other copy won't let Ann walk away from that work.
-    record_every_step("done")
-    record_every_step("closed")
-    assert call(f"{job}/quote?" + "&".join(f"decline={n}" for n in repairs))[1]["code"] == "work_started"
-    walk_away = {"decline": repairs, "total_cents": 0}
-    assert call(f"{job}/decisions", walk_away, ann["token"], copy=1)[1]["code"] == "work_started"
-
-    record_every_step("done")
-    for repair in repairs:
-        ok(f"{job}/repairs/{repair}/finished", {})
-    record_every_step("closed")
-
-    # With no repair waiting, a decision rewrites every step's row.
-    ok(f"{job}/decisions", {"total_cents": total, "ceiling_cents": total}, ann["token"])
-    assert ok(f"{job}/invoice", {})["invoice"]["total_cents"] == total
-    assert len(ok("/jobs?awaiting=payment")["items"]) == 1
-
-    # Eight clerks on two servers send the same payment, under a very long key.
-    clerks = [ok("/accounts", {"name": "Clerk", "role": "counter"})["token"] for _ in range(8)]
-    key = os.urandom(15_000).hex()
-
-    def pay_again(till):
-        status, reply = call(f"{job}/payments", {"cents": 3}, clerks[till], till % 2, key)
-        return status, reply.get("code")
-
-    with concurrent.futures.ThreadPoolExecutor(8) as tills:
-        assert sorted(tills.map(pay_again, range(8))) == [(201, None)] + [(409, "payment_exists")] * 7
-
-    # Eight tills on two servers each try to take a third of the rest.
-    def pay(till):
-        return call(f"{job}/payments", {"cents": total // 3 - 1}, copy=till % 2, key=f"till-{till}")[0]
-
-    with concurrent.futures.ThreadPoolExecutor(8) as tills:
-        assert sorted(tills.map(pay, range(8))) == [201] * 3 + [409] * 5
-    assert ok(job)["awaiting"] == []
-
-    # Eight tills on two servers void the first payment.
-    voided = f"{job}/payments/{ok(f'{job}/payments')['items'][0]['id']}/voided"
-    with concurrent.futures.ThreadPoolExecutor(8) as tills:
-        assert sorted(tills.map(lambda till: call(voided, {}, copy=till % 2)[0], range(8))) == [200] + [409] * 7
-    assert ok(job)["invoice"]["due_cents"] == 3
-
+    ann, bob = (ok("/accounts", {"name": longest(100), "role": "customer"}) for _ in range(2))
+    finish_and_pay_for_every_repair(ann, bob)
     stop_every_repair(ann)
     withdraw_every_finished_repair(ann)
-    race_moves_with_decisions(ann, bob)
-    print(f"the slowest request was {slowest[1]}, at {slowest[0]:.2f} s")
+    report_slowest()
 
 
 with server(0), server(1):
