@@ -39,16 +39,17 @@ These are the ones that neither SPEC.md nor README.md gives.
 ### Correcting the intake
 - Any decision keeps a job from being moved, even one that only declines or sets a ceiling, or whose
   repairs were withdrawn since, because the record doesn't say whose it was. The way out is to withdraw
-  the repairs, invoice the job and open another.
+  the repairs, invoice the job and open another. The earlier customer can still read the first.
 - A correction's fields are checked before its job, so an id that isn't a customer's gets
   `no_such_customer` whatever the job. An invoiced job refuses even the values that it has.
 - Corrections aren't recorded, and if two clerks correct one job, the later one's three values stand.
+  So a clerk who mends a typo can undo another's move.
 
 ### Writing the estimate
 - A step can be corrected only while it's not in effect, not billed and not part of an approved repair.
 - A repair has at most one part, and can depend only on earlier repairs. It can't be edited, so to
   change it, withdraw it and list it again, along with those that depend on it. Steps that were done
-  still count.
+  still count. That's also the only way to make a new finding the prerequisite of an approved repair.
 - A repair that's listed again doesn't keep its price, since its approval is a new one. If it shared
   the opening of a laptop that's now closed, the customer is asked to pay for a repeat. If it had a
   repeat and the case is open, the shop loses that. Having the new one approved before the old is
@@ -65,7 +66,8 @@ These are the ones that neither SPEC.md nor README.md gives.
 - A declined repair can still be approved until the invoice, but a withdrawn one can't.
 - A late approval is charged for repeating a step only if, when the customer approves, the step has
   been undone (the case is closed again, or the final test has been run), and no repair that's
-  already approved is waiting for it. If the shop has to do it again anyway, it's free.
+  already approved is waiting for it. If one is, the repeat is free, even if that one can't start or
+  the same decision declines it.
 
 ### Prerequisites
 - A repair may be approved while one that it depends on is undecided. It *may start* only once all of
@@ -92,7 +94,7 @@ These are the ones that neither SPEC.md nor README.md gives.
 
 ### Stopping a repair
 - Deciding on a stopped repair, finishing it or withdrawing it gets 409 `repair_closed`. It awaits
-  nothing, and makes no `finishing` step due.
+  nothing, and makes no `finishing` step due, so the shop can't record or charge for its final test.
 - Stopping a repair that may start bills each done step that would hold it if no other approved repair
   needed that step. It's billed once however many repairs share it, and the others then treat it as if
   a finished repair had paid for it.
@@ -118,6 +120,8 @@ These are the ones that neither SPEC.md nor README.md gives.
   `once` steps are done and its `access` steps are open. Its `finishing` steps are then due.
 - The record that a part was ordered or fitted can't be undone, and outlasts a decline. Finishing a
   repair needs neither record, makes neither, and never bills a return fee.
+- A stop charges only for what's been recorded by then. So a part that was fitted but not yet recorded
+  isn't billed as fitted, and a return fee is lost if the part's arrival is recorded before its order.
 
 ### The board
 - A job awaits `parts` just while a repair that may start lacks its part, even if that's on order.
@@ -134,6 +138,17 @@ These are the ones that neither SPEC.md nor README.md gives.
   if the payment has been voided since. Its other requests under that key get 409 `key_reused`. Any
   other payment under it on that job gets 409 `payment_exists`, whatever its amount and however much
   later. A refused payment doesn't use up its key.
+- If that first reply was over 1 MiB, which takes nearly the largest job, the repeat gets 409
+  `already_done` in its place. The payment is still counted once.
+
+### Accounts and queries
+- The search for an account matches part of its name and ignores case, but nothing else. It has no
+  wildcards, and doesn't find "O’Brien" by "O'Brien", or "José" if its accent was typed the other way. A
+  name may be all spaces.
+- A query name that a route doesn't know is ignored. So a quote for `approve[]=2` leaves repair 2 out,
+  and a misspelled filter lists every job.
+- An account's changes take turns, so while one waits for a locked job, its changes to other jobs wait
+  too. Give each member of staff their own token.
 
 ### Privacy and trust
 - Staff can't decide for a customer with their own tokens. But the counter is trusted with customers'
